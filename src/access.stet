@@ -17,16 +17,35 @@ pub Role is Row
 
 pub type Controller = Staff<Text>
 
+// A migration adds this account.
 const first_controller_id: Str = "1"
 
-// The first controller's token is a setting.
+data TokenOwner is Row { id: Int, role: Role }
+
+// The first controller's token is a setting. Every other is stored, as its hash.
 pub fn sign_in(request: http.SignInRequest, admin_token: keys.Key) -> auth.SignIn<Text> {
   proof = auth.verify_key("ADMIN_TOKEN", request.bearer(), admin_token) catch e {
     return auth.key_unavailable(e)
   }
 
-  auth.by_proof_lookup(proof, _ => :found(copy first_controller_id, Int(Role.controller)))
+  if proof is not none {
+    return auth.by_proof_lookup(proof, _ => :found(copy first_controller_id, Int(Role.controller)))
+  }
+
+  auth.by_hash(request.bearer(), hash => {
+    owner = Accounts.whole().find_by_token<TokenOwner>("token_hash", hash) else return :unknown
+    :found("{owner.id}", Int(owner.role))
+  })
 }
+
+pub type Accounts {}
+
+Accounts is tables.Shared {
+  name = "account"
+  fixed = ["role", "company"]
+}
+
+pub fn accounts(_: Controller) -> sql.Writable<Accounts, sql.Everyone> { Accounts.rows() }
 
 // ## What the whole group shares
 // Everyone who is signed in may read these, and only a controller may change them.
@@ -38,4 +57,18 @@ Policies is tables.Shared {
   fixed = ["currency"]
 }
 
+pub fn policy() -> sql.Rows<Policies> { Policies.rows().read_only() }
 pub fn policy_to_set(_: Controller) -> sql.Writable<Policies, sql.Everyone> { Policies.rows() }
+
+pub type Companies {}
+
+Companies is tables.Shared {
+  name = "company"
+  fixed = ["code", "currency", "decimals", "first_month"]
+}
+
+pub fn companies() -> sql.Rows<Companies> { Companies.rows().read_only() }
+
+pub fn companies_to_manage(_: Controller) -> sql.Writable<Companies, sql.Everyone> {
+  Companies.rows()
+}

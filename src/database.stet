@@ -19,5 +19,30 @@ pub Migrations is db.Schema {
           unexplained_limit numeric(15, 2) not null check (unexplained_limit >= 0))
         """,
     ),
+    // A month is text, such as 2027-01. Months and codes are compared byte by byte, as in the code.
+    db.step(
+      "create_company",
+      """
+        create table company (
+          code text collate "C" primary key,
+          name text not null,
+          currency text not null,
+          decimals integer not null check (decimals between 0 and 3),
+          first_month text collate "C" not null)
+        """,
+    ),
+    db.step(
+      "create_account",
+      """
+        create table account (
+          id bigserial primary key,
+          name text not null,
+          role text not null,
+          company text collate "C" references company,
+          token_hash bytea unique,
+          check ((role = 'accountant') = (company is not null)));
+        insert into account (name, role) values ('admin', 'controller')
+        """,
+    ),
   ]
 }

@@ -3,22 +3,32 @@ import error
 import json { Json }
 import sql { Row }
 import server/db { Tx }
-import server/http
+import server/http { SignedIn }
 import server/verbs { Verbs }
 import ./access { Controller }
 import ./money { Currency, Limit }
 
-pub fn add_routes(edit router: http.Router<Text>) { router.change("PUT /group", set_policy) }
+pub fn add_routes(edit router: http.Router<Text>) {
+  router.query("GET /group", show_policy)
+  router.change("PUT /group", set_policy)
+}
 
 pub data Policy is Json, Row { currency: Currency, unexplained_limit: Limit }
 
+pub fn policy(edit tx: Tx) -> Policy {
+  tx.one<Policy>("select * from {access.policy()}")
+    else fail error.conflict("the controller hasn't set up the group", code: "group_not_set_up")
+}
+
+fn show_policy(_: SignedIn<Text>, edit tx: Tx) -> Policy { policy(edit tx) }
+
 // Every rate and every closed month is in the group's currency, so that's only set once.
 fn set_policy(controller: Controller, edit tx: Tx, new: Policy) {
-  policy = access.policy_to_set(controller)
-  saved = tx.one<Policy>("select * from {policy}") else return tx.insert(policy, new)
+  rows = access.policy_to_set(controller)
+  saved = tx.one<Policy>("select * from {rows}") else return tx.insert(rows, new)
   if saved.currency != new.currency {
     fail error.conflict("the group's currency can't be changed", code: "currency_fixed")
   }
 
-  tx.execute("update {policy} set unexplained_limit = {new.unexplained_limit}")
+  tx.execute("update {rows} set unexplained_limit = {new.unexplained_limit}")
 }

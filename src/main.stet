@@ -9,16 +9,20 @@ import server/config
 import server/db { Db, Tx }
 import server/http
 import ./access { Role }
+import ./accounts
+import ./companies
 import ./database
 import ./group
 
 fn add_routes(edit router: http.Router<Text>) {
   group.add_routes(edit router)
+  companies.add_routes(edit router)
+  accounts.add_routes(edit router)
   router.health("/healthz", () => true)
 }
 
 // HOSTS lists the names that the server answers to, and DATABASE_URL names the database.
-fn main() {
+pub fn main() {
   system.private_file_modes()  // so that this machine's other users can't read what it saves
   host = settings.host("HOST") else "127.0.0.1"
   port = settings.port("PORT") else 8080

@@ -1,0 +1,35 @@
+import keys
+import server/scenarios { anonymous }
+import ./scenes { new_accountant, new_company, controller, with_group }
+
+with scenarios
+with Keys, keys.KeyChecks = scenes.server_keys()
+
+test "only a controller hands out tokens, and one that's replaced or revoked stops working" {
+  with_group(() => {
+    (ann, bo) = (new_company("DE"), new_accountant("bo", "DE"))
+    expect ann.get("/group").status() == 200 and anonymous().get("/group").status() == 401
+    expect ann.post("/accounts/3/token", "").status() == 403
+    expect controller().get("/accounts").text_at("items.2.name") == "bo"
+
+    expect controller().post("/accounts/2/token", "").status() == 201
+    expect ann.get("/group").status() == 401 and bo.get("/group").status() == 200
+    expect controller().delete("/accounts/3/token").status() == 204
+    expect bo.get("/group").status() == 401
+  })
+}
+
+test "an accountant belongs to a company, and a controller to none" {
+  with_group(() => {
+    _ = new_company("DE")
+    for account in [
+      `{"name":"a","role":"accountant"}`,
+      `{"name":"a","role":"accountant","company":"FR"}`,
+      `{"name":"a","role":"controller","company":"DE"}`,
+    ] {
+      expect controller().post("/accounts", account).status() == 400
+    }
+
+    expect controller().post("/accounts", `{"name":"a","role":"controller"}`).status() == 201
+  })
+}

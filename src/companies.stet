@@ -1,0 +1,60 @@
+// The group's companies.
+import error
+import json { Json }
+import sql { Row }
+import time { YearMonth }
+import server/db { Tx }
+import server/http { SignedIn }
+import server/row
+import server/verbs { Verbs }
+import ./access { Controller }
+import ./group
+import ./money { Currency, Decimals }
+
+pub fn add_routes(edit router: http.Router<Text>) {
+  router.query("GET /companies", list_companies)
+  router.change("POST /companies", add_company)
+}
+
+// The controller's table has a row for every pair, so it grows as the square of this.
+const max_companies = 300
+
+pub type Code = Text
+  where 1 <= it.size <= 20 and it.bytes.all(byte => byte is 'A'..='Z' | '0'..='9' | '-'),
+    "must be 1 to 20 capital letters, digits or hyphens"
+
+pub type Name = Text where 1 <= it.char_count() <= 200
+
+pub data Company is Json, Row {
+  code: Code,
+  name: Name,
+  currency: Currency,
+  decimals: Decimals = 2,
+  first_month: YearMonth,
+}
+
+pub fn all(edit tx: Tx) -> List<Company> {
+  tx.all<Company>("select * from {access.companies()} order by code")
+}
+
+pub fn find(edit tx: Tx, code: Str) -> Company? {
+  tx.one<Company>("select * from {access.companies()} where code = {code}")
+}
+
+data Listed is Json { items: List<Company> }
+
+fn list_companies(_: SignedIn<Text>, edit tx: Tx) -> Listed { Listed { items: all(edit tx) } }
+
+fn add_company(controller: Controller, edit tx: Tx, new: Company) -> http.Response {
+  _ = group.policy(edit tx)
+  if find(edit tx, new.code) is not none {
+    fail error.conflict("another company has that code", code: "code_taken")
+  }
+
+  if row.required(tx.one<Int>("select count(*) from {access.companies()}")) >= max_companies {
+    fail error.conflict("a group can have {max_companies} companies", code: "too_many_companies")
+  }
+
+  tx.insert(access.companies_to_manage(controller), new)
+  http.empty(201)
+}

@@ -1,0 +1,58 @@
+// Helpers for tests that run the real server beside an empty database, on a simulated network and
+// clock. That clock starts on 2027-03-01.
+import json
+import keys { FakeKeys }
+import server/db { Schema }
+import server/scenarios { Reply, TestClient, as_user }
+import server/test_db
+import ./database
+import ./main as server
+
+const admin_token: Str = "the admin's token for tests"
+
+// The test database accepts any client, so its password is empty.
+pub fn server_keys() -> FakeKeys {
+  FakeKeys.with_keys([("DATABASE_URL", "".bytes), ("ADMIN_TOKEN", admin_token.bytes)])
+}
+
+pub fn with_server(scene: fn()) { test_db.run(server.main, database.Migrations.steps, scene) }
+
+fn with_token(name: Str, token: Str) -> TestClient {
+  as_user(name).with_header("authorization", "Bearer {token}")
+}
+
+pub fn controller() -> TestClient { with_token("controller", admin_token) }
+
+pub fn is_refused(reply: Reply, status: Int, code: Str) -> Bool {
+  reply.status() == status and reply.text_at("code") == code
+}
+
+pub fn set_limit(limit: Str) {
+  policy = json.object().put("currency", "EUR").put("unexplained_limit", limit).finish()
+  expect controller().put("/group", policy).status() == 204
+}
+
+// Runs a scene in a group that reports in euros, with a limit of 50.
+pub fn with_group(scene: fn()) {
+  with_server(() => {
+    set_limit("50")
+    scene()
+  })
+}
+
+pub fn new_accountant(name: Str, company: Str) -> TestClient {
+  account = json.object().put("name", name).put("role", "accountant").put("company", company)
+  id = controller().post("/accounts", account.finish()).int_at("id")
+  with_token(name, controller().post("/accounts/{id}/token", "").text_at("token"))
+}
+
+// Adds a company, and returns its accountant.
+pub fn new_company(code: Str, currency: Str = "EUR", first_month: Str = "2027-01") -> TestClient {
+  company = json.object()
+    .put("code", code)
+    .put("name", "{code} Ltd")
+    .put("currency", currency)
+    .put("first_month", first_month)
+  expect controller().post("/companies", company.finish()).status() == 201
+  new_accountant(code, code)
+}
