@@ -10,3 +10,55 @@ pub type Limit = Decimal(2) where 0 <= it <= 1_000_000_000_000
 
 // How many decimal places a company's books have, such as 2 for euros or 0 for yen.
 pub type Decimals = Int where 0 <= it <= 3
+
+// A line's amount, in its company's currency. A credit note's is negative.
+pub type Amount = Decimal(3) where -1_000_000_000_000 <= it <= 1_000_000_000_000
+
+// What one unit of a currency is worth in the group's currency.
+pub type Rate = Decimal(12) where 0.0000001 <= it <= 100_000
+
+// A count of thousandths of a company's currency. The largest amounts at the most extreme rates
+// don't fit in an Int, and nor do their sums.
+pub type Thousandths = i128
+
+// A count of hundredths of the group's currency. It's written as text, such as "-12.50", so that no
+// reader of JSON rounds it.
+pub type Money = distinct i128
+
+pub Money is Shown, FromText {
+  fn text(self) -> Text {
+    cents = i128(self).abs()
+    "{if self < 0 { "-" } else { "" }}{cents / 100}.{Int(cents % 100).zero_pad(2)}"
+  }
+
+  fn read(text: Str) -> Money? {
+    (whole, cents) = text.cut('.')
+    if (try cents).size != 2 { return none }
+    Money(i128.parse("{whole}{try cents}") catch _ { return none })
+  }
+}
+
+pub fn Money.size(self) -> Money {
+  if self < 0 { -self } else { self }
+}
+
+pub fn Money.of_limit(limit: Limit) -> Money { Money(i128(limit.units)) }
+
+// An amount has 3 places and a rate has 12, and 2 of those are kept.
+const dropped_places: i128 = 10_000_000_000_000
+
+// Translates an amount to the group's currency, to the nearest hundredth.
+pub fn in_group_currency(amount: Thousandths, rate: Rate) -> Money {
+  claim -dropped_places
+    <= 2 * (i128(result) * dropped_places - amount * rate.units)
+    <= dropped_places
+
+  Money(amount.mul_div(rate.units, dropped_places, :half_up) else panic("a total is too large"))
+}
+
+// Converts an amount from one company's currency to another's, to the nearest thousandth.
+pub fn convert(amount: Thousandths, from: Rate, to: Rate) -> Thousandths {
+  claim -to.units <= 2 * (result * to.units - amount * from.units) <= to.units
+
+  amount.mul_div(from.units, to.units, :half_up) else panic("an amount is too large")
+}

@@ -1,0 +1,44 @@
+// Lines as pairing and explaining see them, for one direction of trade in one month.
+import json { Json }
+import sql { Row }
+import time { Date }
+import ./money { Rate, Thousandths }
+
+pub type Side = sale | purchase
+pub Side is Json
+pub Side is Row
+
+// When a line was booked, as seen from the month that's being reconciled.
+pub type Period = earlier | this_month | next_month
+
+pub data Entry {
+  id: Int,
+  side: Side,
+  reference: Text,
+  date: Date,
+  period: Period,
+  amount: Thousandths,  // in its own company's currency
+  worth: Thousandths,   // in the seller's currency, at the rates of its date
+}
+
+pub fn Entry.is_booked(self) -> Bool { @period != :next_month }
+
+pub data Terms {
+  // The rates at the end of the month.
+  seller_rate: Rate,
+  buyer_rate: Rate,
+
+  // The larger of the two currencies' smallest units, in the seller's currency. It's 0 if they're
+  // the same currency, since nobody has had to round.
+  rounding_unit: Size,
+}
+
+// Without a cap, a heap of tiny lines could hide a real difference.
+const max_rounded_lines = 100
+
+// How far apart the two sides of this many lines can be, just from rounding a conversion.
+pub fn Terms.slack(self, lines: Size) -> Thousandths {
+  claim 0 <= result <= 50 * @rounding_unit
+
+  i128(@rounding_unit) * min(lines, max_rounded_lines) / 2
+}

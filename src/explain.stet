@@ -1,0 +1,108 @@
+// Splits the difference between some sales and the purchases that they were paired with.
+import json { Json }
+import ./entries { Entry, Terms }
+import ./money { Money, Thousandths, in_group_currency }
+
+// A difference is what was sold less what was bought, both at the month's closing rates.
+pub type Split {
+  pub readonly difference: Money,
+  pub readonly timing: Money,
+  pub readonly exchange: Money,
+  pub readonly unexplained: Money,
+}
+  claim @timing + @exchange + @unexplained == @difference
+
+pub Split is Json
+
+pub fn Split.is_agreed(self) -> Bool { @timing == 0 and @unexplained == 0 }
+
+// Returns as much of `a` as `b` also has: the smaller of the two, or 0 if their signs differ.
+fn overlap(a: Thousandths, b: Thousandths) -> Thousandths {
+  if a > 0 { max(min(a, b), 0) } else { min(max(a, b), 0) }
+}
+
+// What these lines add to the seller's lead over the buyer, in the seller's currency.
+fn gap_in(lines: [Entry], period: entries.Period) -> Thousandths {
+  lines.sum(line => {
+    if line.period != period { 0 } else if line.side == :sale { line.worth } else { -line.worth }
+  })
+}
+
+// Returns the part of a gap that opened this month, and that next month's lines close again. An
+// older gap doesn't count, so that nobody can put a difference off month after month.
+fn timing_part(gap: Thousandths, lines: [Entry], slack: Thousandths) -> Thousandths {
+  claim if lines.all(line => line.period != :next_month) { result == 0 }
+  claim if lines.all(line => line.period != :this_month) { result == 0 }
+  claim 0 <= result <= gap or gap <= result <= 0
+
+  late = overlap(overlap(gap, gap_in(lines, :this_month)), -gap_in(lines, :next_month))
+  if late != 0 and (gap - late).abs() <= slack { gap } else { late }
+}
+
+pub fn split(lines: [Entry], terms: Terms) -> Split {
+  // The difference is the one between the two companies' books.
+  claim result.difference
+    == in_group_currency(booked(lines, :sale), terms.seller_rate)
+      - in_group_currency(booked(lines, :purchase), terms.buyer_rate)
+
+  // What the sister has no line for is never explained away.
+  claim if lines.all(line => line.side == :sale) or lines.all(line => line.side == :purchase) {
+    result.unexplained == result.difference and result.timing == 0 and result.exchange == 0
+  }
+
+  // Timing takes a line in this month, and one in the next.
+  claim if lines.all(line => line.period != :next_month) { result.timing == 0 }
+  claim if lines.all(line => line.period != :this_month) { result.timing == 0 }
+
+  // With nothing booked next month, all that the rates and rounding don't cover is unexplained.
+  claim if lines.all(line => line.period != :next_month)
+      and lines.any(line => line.side == :sale)
+      and lines.any(line => line.side == :purchase)
+      and (booked(lines, :sale) - booked_worth(lines, :purchase)).abs() > 50 * terms.rounding_unit {
+    result.unexplained
+      == in_group_currency(booked(lines, :sale), terms.seller_rate)
+        - in_group_currency(booked_worth(lines, :purchase), terms.seller_rate)
+  }
+
+  // Exchange rates explain nothing between books that are kept in one currency.
+  claim if terms.seller_rate == terms.buyer_rate
+      and terms.rounding_unit == 0
+      and lines.all(line => line.worth == line.amount) {
+    result.exchange == 0
+  }
+
+  sold = lines.sum(line => if line.side == :sale and line.is_booked() { line.amount } else { 0 })
+  bought =
+    lines.sum(line => if line.side == :purchase and line.is_booked() { line.amount } else { 0 })
+  in_sellers_books = in_group_currency(sold, terms.seller_rate)
+  in_buyers_books = in_group_currency(bought, terms.buyer_rate)
+  difference = in_sellers_books - in_buyers_books
+  if lines.all(line => line.side == :sale) or lines.all(line => line.side == :purchase) {
+    return Split { difference, timing: 0, exchange: 0, unexplained: difference }
+  }
+
+  slack = terms.slack(lines.size)
+  converted =
+    lines.sum(line => if line.side == :purchase and line.is_booked() { line.worth } else { 0 })
+  worth = if (sold - converted).abs() <= slack { sold } else { converted }
+  late = timing_part(sold - worth, lines, slack)
+
+  // These are the stops on the way from the buyer's figure to the seller's. Each part is the step
+  // from one stop to the next, so however those are rounded, the parts add up.
+  at_sellers_rate = in_group_currency(worth, terms.seller_rate)
+  after_next_month = in_group_currency(worth + late, terms.seller_rate)
+  Split {
+    difference,
+    exchange: at_sellers_rate - in_buyers_books,
+    timing: after_next_month - at_sellers_rate,
+    unexplained: in_sellers_books - after_next_month,
+  }
+}
+
+spec fn booked(lines: [Entry], side: entries.Side) -> Int {
+  lines.sum(line => if line.side == side and line.period != :next_month { line.amount } else { 0 })
+}
+
+spec fn booked_worth(lines: [Entry], side: entries.Side) -> Int {
+  lines.sum(line => if line.side == side and line.period != :next_month { line.worth } else { 0 })
+}

@@ -1,0 +1,39 @@
+// Entries for tests of the pure code, which reconcile January 2027.
+import time { Date }
+import ./entries { Entry, Period, Side, Terms }
+
+pub const one_currency = Terms { seller_rate: 1, buyer_rate: 1, rounding_unit: 0 }
+
+// The buyer's currency closes at 0.80, and both have cents.
+pub const two_currencies = Terms { seller_rate: 1, buyer_rate: 0.8, rounding_unit: 10 }
+
+pub type Books = Decimal(3)
+
+// `day` counts from the first of January, so 32 is in February, and 0 is in December.
+pub fn entry(
+  side: Side,
+  reference: Str,
+  amount: Books,
+  day: Int = 15,
+  worth: Books? = none,
+) -> Entry {
+  date = Date { year: 2027, month: 1, day: 1 }.plus_days(day - 1) else panic("it's a date")
+  period: Period = if day < 1 { :earlier } else if day <= 31 { :this_month } else { :next_month }
+  Entry {
+    id: 0,
+    side,
+    reference,
+    date,
+    period,
+    amount: amount.units,
+    worth: (worth else amount).units,
+  }
+}
+
+pub fn sale(reference: Str, amount: Books, day: Int = 15) -> Entry {
+  entry(:sale, reference, amount, day)
+}
+
+pub fn purchase(reference: Str, amount: Books, day: Int = 15, worth: Books? = none) -> Entry {
+  entry(:purchase, reference, amount, day, worth)
+}
