@@ -8,6 +8,10 @@ pub type Side = sale | purchase
 pub Side is Json
 pub Side is Row
 
+pub fn Side.opposite(self) -> Side {
+  if self == :sale { :purchase } else { :sale }
+}
+
 // When a line was booked, as seen from the month that's being reconciled.
 pub type Period = earlier | this_month | next_month
 

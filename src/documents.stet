@@ -1,0 +1,55 @@
+// A document is one company's lines that have the same reference. Documents are what get paired.
+import json { Json }
+import ./entries { Entry, Side }
+import ./references
+
+// Why documents were paired.
+pub type Rule = unpaired | reference | listed_references
+pub Rule is Json
+
+pub data Document {
+  side: Side,
+  key: references.Key,
+
+  // The position of the document that heads its match, which is its own until it's paired.
+  head: Size,
+  rule: Rule = :unpaired,
+}
+
+pub type Documents {
+  pub readonly all: List<Document> = [],
+  pub readonly position_for_line: List<Size> = [],
+  positions: Map<(Side, references.Key), Size> = Map(),
+}
+
+pub fn Documents.new(lines: [Entry]) -> Documents {
+  var found = Documents {}
+  for line in lines {
+    key = references.key(line.reference)
+    at = found.positions.get_or_insert((line.side, copy key), found.all.size)
+    if at == found.all.size { found.all.push(Document { side: line.side, key, head: at }) }
+    found.position_for_line.push(at)
+  }
+
+  found
+}
+
+pub fn Documents.is_unpaired(self, at: Size) -> Bool { @all[at].rule == :unpaired }
+
+pub fn Documents.find_unpaired(self, side: Side, key: references.Key) -> Size? {
+  at = try @positions.get((side, copy key))
+  if @is_unpaired(at) { at } else { none }
+}
+
+// Pairs one document with some of the other company's. A match never has several documents from
+// both companies, since their differences could then cancel.
+pub fn Documents.join(edit self, head: Size, others: [Size], rule: Rule) {
+  require @is_unpaired(head), not others.is_empty()
+  require others.all(at => @is_unpaired(at) and @all[at].side != @all[head].side)
+
+  @all[head].rule = rule
+  for at in others {
+    @all[at].head = head
+    @all[at].rule = rule
+  }
+}

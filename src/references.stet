@@ -1,0 +1,49 @@
+// Reads references as people do, so that two companies needn't spell one the same way.
+import unicode
+
+// What a line is known by, such as a bill's number, or a list of them.
+pub type Reference = Text
+  where it.char_count() <= 500 and it.char_list().any(c => kind_of(c) != :other),
+    "must have a letter or a digit, and at most 500 characters"
+
+// The documents that a reference names, in a standard spelling and order.
+pub type Key = List<Text>
+
+const separators = ascii_set(",;+")
+
+// "INV-0042; inv 7" names inv-42 and inv-7.
+pub fn key(reference: Str) -> Key {
+  var names = List<Text>()
+  for part in reference.split_in(separators) {
+    name = standard_spelling(part)
+    if not name.is_empty() { names.push(name) }
+  }
+
+  names.sort()
+  names.dedup()
+  names
+}
+
+type Kind = letter | digit | other
+
+fn kind_of(c: Char) -> Kind {
+  if c.is_digit() { :digit } else if unicode.is_letter(c) { :letter } else { :other }
+}
+
+// Keeps the runs of letters and of digits apart, so that 1-23 isn't taken for 12-3.
+fn standard_spelling(name: Str) -> Text {
+  var words = List<Text>(), last = Kind.other
+  for c in unicode.fold_simple(name).chars {
+    kind = kind_of(c)
+    if kind != :other {
+      if kind != last { words.push("") }
+      edit word = words[words.size - 1]
+      if word == "0" { word.clear() }
+      word.push_char(c)
+    }
+
+    last = kind
+  }
+
+  words.join("-")
+}
