@@ -1,19 +1,47 @@
 // A document is one company's lines that have the same reference. Documents are what get paired.
 import json { Json }
+import time { Date }
 import ./entries { Entry, Side }
+import ./money { Thousandths }
 import ./references
 
 // Why documents were paired.
-pub type Rule = unpaired | reference | listed_references
+pub type Rule = unpaired | reference | listed_references | amount
 pub Rule is Json
+
+// Which of a document's lines to add up.
+pub type Scope = booked | with_next_month
+
+pub data Total { worth: Thousandths = 0, lines: Size = 0 }
+
+fn Total.add(edit self, line: Entry) {
+  @worth += line.worth
+  @lines += 1
+}
 
 pub data Document {
   side: Side,
   key: references.Key,
+  date: Date,  // of its earliest line
+  booked: Total = Total {},
+  with_next_month: Total = Total {},
 
   // The position of the document that heads its match, which is its own until it's paired.
   head: Size,
   rule: Rule = :unpaired,
+}
+
+pub fn Document.total(self, scope: Scope) -> Total {
+  match scope {
+    :booked => @booked
+    :with_next_month => @with_next_month
+  }
+}
+
+fn Document.add(edit self, line: Entry) {
+  if line.date < @date { @date = line.date }
+  if line.is_booked() { @booked.add(line) }
+  @with_next_month.add(line)
 }
 
 pub type Documents {
@@ -27,7 +55,11 @@ pub fn Documents.new(lines: [Entry]) -> Documents {
   for line in lines {
     key = references.key(line.reference)
     at = found.positions.get_or_insert((line.side, copy key), found.all.size)
-    if at == found.all.size { found.all.push(Document { side: line.side, key, head: at }) }
+    if at == found.all.size {
+      found.all.push(Document { side: line.side, key, date: line.date, head: at })
+    }
+
+    found.all[at].add(line)
     found.position_for_line.push(at)
   }
 

@@ -1,18 +1,23 @@
 // Pairs one company's sales with the other's purchases. The surest rules go first, and each only
 // looks at the documents that are still unpaired.
+import ./amounts
 import ./documents { Documents, Rule }
-import ./entries { Entry }
+import ./entries { Entry, Terms }
 
 // Lines that belong together. If it's :unpaired, they're one company's document.
 pub data Match { rule: Rule, lines: List<Entry> }
 
-pub fn pair(lines: [Entry]) -> List<Match> {
+pub fn pair(lines: [Entry], terms: Terms) -> List<Match> {
   // No line is lost, counted twice or made up.
   claim every line: Entry { times_in(result, line) == lines.count(each => each == line) }
 
   var found = Documents(lines)
   by_reference(edit found)
   by_listed_references(edit found)
+
+  // Books that agree as they stand mustn't be pulled apart by a line that's booked next month.
+  amounts.pair(edit found, :booked, terms)
+  amounts.pair(edit found, :with_next_month, terms)
   gather(lines, found)
 }
 
