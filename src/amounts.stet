@@ -10,14 +10,25 @@ const max_days_apart = 31
 // Some unpaired documents of one company, taken together.
 data Lot { documents: List<Size>, worth: Thousandths, lines: Size, date: Date }
 
+fn Lot.add(edit self, other: Lot) {
+  @documents.extend(other.documents)
+  @worth += other.worth
+  @lines += other.lines
+  if other.date > @date { @date = other.date }
+}
+
 pub fn pair(edit found: Documents, scope: Scope, terms: Terms) {
-  pair_lots(
-    edit found,
-    singles(found, :sale, scope),
-    singles(found, :purchase, scope),
-    terms,
-    :amount,
-  )
+  (sales, purchases) = (singles(found, :sale, scope), singles(found, :purchase, scope))
+  pair_lots(edit found, sales, purchases, terms, :amount)
+
+  for span in Span.all {
+    for side in Side.all {
+      others = batches(singles(found, side.opposite(), scope), span)
+      pair_lots(edit found, singles(found, side, scope), others, terms, :sum)
+    }
+  }
+
+  for side in Side.all { pair_combinations(edit found, side, scope, terms) }
 }
 
 fn singles(found: Documents, side: Side, scope: Scope) -> List<Lot> {
@@ -80,4 +91,67 @@ fn pair_sorted(edit found: Documents, heads: [Lot], others: [Lot], terms: Terms,
       j += 1
     }
   }
+}
+
+// ## One document for several
+// Bills are only added to bills, and credit notes to credit notes. Otherwise a pair of opposite
+// mistakes could vanish into any sum.
+
+// How much a company may book as one line.
+type Span = day | week | month
+
+fn Span.start(self, date: Date) -> Date {
+  match self {
+    :day => date
+    :week => date.monday()
+    :month => date.with_day(1)
+  }
+}
+
+fn batches(lots: [Lot], span: Span) -> List<Lot> {
+  var spans = Map<(Date, Bool), Lot>()
+  for lot in lots {
+    empty = Lot { documents: [], worth: 0, lines: 0, date: lot.date }
+    spans.get_or_insert((span.start(lot.date), lot.worth > 0), empty).add(lot)
+  }
+
+  spans.values().filter(batch => batch.documents.size > 1)
+}
+
+// Among more documents than these, the search is slow, and some sum would fit by chance.
+const max_searched = 200
+const max_combined = 12
+
+// Pairs a document with the only combination of the other company's that adds up to it.
+fn pair_combinations(edit found: Documents, side: Side, scope: Scope, terms: Terms) {
+  (heads, others) = (singles(found, side, scope), singles(found, side.opposite(), scope))
+  if heads.size + others.size > max_searched { return }
+
+  for head in heads {
+    parts =
+      others.filter(other => found.is_unpaired(other.documents[0]) and may_be_part(other, head))
+    if parts.size <= max_combined and only_combination(head, parts, terms) is some(chosen) {
+      found.join(head.documents[0], chosen, :sum)
+    }
+  }
+}
+
+fn may_be_part(part: Lot, whole: Lot) -> Bool {
+  (0 < part.worth < whole.worth or whole.worth < part.worth < 0)
+    and time.days_between(part.date, whole.date).abs() <= max_days_apart
+}
+
+fn only_combination(whole: Lot, parts: [Lot], terms: Terms) -> List<Size>? {
+  var combinations: List<Lot> = [Lot { documents: [], worth: 0, lines: 0, date: whole.date }]
+  for part in parts {
+    for at in 0..combinations.size {
+      var larger = combinations[at]
+      larger.add(part)
+      combinations.push(larger)
+    }
+  }
+
+  [only] =
+    combinations.filter(lot => lot.documents.size > 1 and agree(lot, whole, terms)) else return none
+  only.documents
 }

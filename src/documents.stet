@@ -6,7 +6,7 @@ import ./money { Thousandths }
 import ./references
 
 // Why documents were paired.
-pub type Rule = unpaired | reference | listed_references | amount
+pub type Rule = unpaired | reference | listed_references | amount | sum
 pub Rule is Json
 
 // Which of a document's lines to add up.

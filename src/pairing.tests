@@ -59,4 +59,63 @@ test "next month's purchase goes with next month's sale, and doesn't hide a miss
   expect paired(lines) == ["unpaired: JAN", "amount: FEB X"]
 }
 
+test "one line is paired with all that the other company has for a day, a week or a month" {
+  // There are too many to search for a combination, and the 4th is a Monday.
+  (days, other_day) = each((1, 5), (7, 11), (28, 0))
+  var lines = List.filled_by(20, n => sale("S{n}", 10, 4 + n % days))
+  lines.push(sale("OTHER", 7, other_day))
+  lines.push(purchase("X", 200, 12))
+  expect pair(lines, one_currency).map(found => (found.rule, found.lines.size))
+    == [(:unpaired, 1), (:sum, 21)]
+}
+
+test "one line is paired with the only combination that adds up to it" {
+  expect paired([sale("A", 10), sale("B", 77), sale("C", 20), purchase("X", 30)])
+    == ["unpaired: B", "sum: A C X"]
+  expect paired([sale("A", 30), purchase("X", 10), purchase("Y", 77), purchase("Z", 20)])
+    == ["sum: A X Z", "unpaired: Y"]
+
+  ambiguous = [sale("A", 10), sale("B", 20), sale("C", 5), sale("D", 25), purchase("X", 30)]
+  expect paired(ambiguous).size == 5
+}
+
+test "opposite mistakes aren't swept into a sum" {
+  expect paired([sale("A", 10), sale("B", 20), sale("C", 500), sale("D", -500), purchase("X", 30)])
+    == ["unpaired: C", "unpaired: D", "sum: A B X"]
+  expect paired([sale("A", 100), sale("B", 100), purchase("X", 90), purchase("Y", 110)]).size == 4
+}
+
+// With so few values, generated lines often share a reference or an amount.
+data Sketch { side: entries.Side, name: u8, amount: i8, day: u8 }
+
+test "only like references or like amounts are paired, and never several with several" (
+  sketches: List<Sketch>,
+) {
+  names = ["A", "B", "C", "D", "E", "F", "G", "A,B", "B,C"]
+  lines = sketches.map(line => {
+    samples.entry(line.side, names[line.name % 9], samples.Books(line.amount % 6), line.day % 60)
+  })
+
+  for found in pair(lines, one_currency) {
+    (sales, purchases) = (
+      found.lines.filter(line => line.side == :sale),
+      found.lines.filter(line => line.side == :purchase),
+    )
+    sold = Set.of(sales.map(line => copy line.reference))
+    bought = Set.of(purchases.map(line => copy line.reference))
+    gap = sales.sum(line => line.worth) - purchases.sum(line => line.worth)
+    late_gap = sales.sum(line => if line.is_booked() { 0 } else { line.worth })
+      - purchases.sum(line => if line.is_booked() { 0 } else { line.worth })
+
+    expect min(sold.size, bought.size) == if found.rule == :unpaired { 0 } else { 1 }
+    expect match found.rule {
+      :unpaired => sold.size + bought.size == 1
+      :reference => sold == bought
+      :listed_references => sold.any(a => bought.all(b => a.contains(b)))
+        or bought.any(b => sold.all(a => b.contains(a)))
+      :amount | :sum => gap == 0 or gap == late_gap
+    }
+  }
+}
+
 expect pair([], one_currency).is_empty()
