@@ -1,0 +1,75 @@
+// Works out a pair of companies' differences for a month, and adds them up.
+import json { Json }
+import sql { Row }
+import ./documents { Rule }
+import ./entries { Entry, Terms }
+import ./explain { Split }
+import ./money { Money }
+import ./pairing { Match }
+
+pub type Difference {
+  pub readonly rule: Rule,
+  pub readonly lines: List<Entry>,
+  pub readonly split: Split,
+}
+
+fn Difference.new(take found: Match, terms: Terms) -> Difference {
+  Difference { rule: found.rule, split: explain.split(found.lines, terms), lines: found.lines }
+}
+
+// `lines` are one company's sales and the other's purchases.
+pub fn differences(lines: [Entry], terms: Terms) -> List<Difference> {
+  // Each line that's in the books at the month's end is in exactly one difference.
+  claim every line: Entry {
+    if line.period != :next_month { times_in(result, line) == lines.count(each => each == line) }
+  }
+
+  matches = pairing.pair(lines, terms)
+  var all = List<Difference>()
+  for at, found in matches {
+    invariant every line: Entry {
+      if line.period != :next_month { times_in(all, line) == pairing.times_in(matches[..at], line) }
+    }
+
+    if found.lines.any(line => line.is_booked()) { all.push(Difference(found, terms)) }
+  }
+
+  all
+}
+
+spec fn times_in(all: [Difference], line: Entry) -> Int {
+  all.sum(found => found.lines.count(each => each == line))
+}
+
+pub data Totals is Json, Row {
+  difference: Money,
+  timing: Money,
+  exchange: Money,
+  unexplained: Money,
+
+  // The unexplained parts with their signs left off. This is what's held against the limit.
+  gross_unexplained: Money,
+}
+
+pub fn Totals.new(all: [Difference]) -> Totals {
+  claim result.timing + result.exchange + result.unexplained == result.difference
+  claim result.difference == all.sum(found => found.split.difference)
+  claim result.timing == all.sum(found => found.split.timing)
+  claim result.exchange == all.sum(found => found.split.exchange)
+
+  // What's over and what's under both count, so no difference makes up for another.
+  claim result.gross_unexplained
+    == all.sum(found => max(found.split.unexplained, 0))
+      - all.sum(found => min(found.split.unexplained, 0))
+  claim every found in all {
+    -result.gross_unexplained <= found.split.unexplained <= result.gross_unexplained
+  }
+
+  Totals {
+    difference: all.sum(found => found.split.difference),
+    timing: all.sum(found => found.split.timing),
+    exchange: all.sum(found => found.split.exchange),
+    unexplained: all.sum(found => found.split.unexplained),
+    gross_unexplained: all.sum(found => found.split.unexplained.size()),
+  }
+}
