@@ -72,3 +72,9 @@ pub fn companies() -> sql.Rows<Companies> { Companies.rows().read_only() }
 pub fn companies_to_manage(_: Controller) -> sql.Writable<Companies, sql.Everyone> {
   Companies.rows()
 }
+
+pub type Rates {}
+Rates is tables.Shared { name = "rate" }
+
+pub fn rates() -> sql.Rows<Rates> { Rates.rows().read_only() }
+pub fn rates_to_publish(_: Controller) -> sql.Writable<Rates, sql.Everyone> { Rates.rows() }

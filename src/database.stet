@@ -44,5 +44,15 @@ pub Migrations is db.Schema {
         insert into account (name, role) values ('admin', 'controller')
         """,
     ),
+    db.step(
+      "create_rate",
+      """
+        create table rate (
+          currency text not null,
+          date date not null,
+          rate numeric(18, 12) not null check (rate > 0),
+          primary key (currency, date))
+        """,
+    ),
   ]
 }

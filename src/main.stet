@@ -13,11 +13,13 @@ import ./accounts
 import ./companies
 import ./database
 import ./group
+import ./rates
 
 fn add_routes(edit router: http.Router<Text>) {
   group.add_routes(edit router)
   companies.add_routes(edit router)
   accounts.add_routes(edit router)
+  rates.add_routes(edit router)
   router.health("/healthz", () => true)
 }
 

@@ -56,3 +56,8 @@ pub fn new_company(code: Str, currency: Str = "EUR", first_month: Str = "2027-01
   expect controller().post("/companies", company.finish()).status() == 201
   new_accountant(code, code)
 }
+
+pub fn publish_rate(currency: Str, date: Str, rate: Str) -> Reply {
+  new = json.object().put("currency", currency).put("date", date).put("rate", rate).finish()
+  controller().put("/rates", "\{\"rates\":[{new}]}")
+}
