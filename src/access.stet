@@ -1,12 +1,17 @@
 // Who is calling, and which rows they may reach. A statement takes each table from one of these
 // functions, so a handler can't forget whose the rows are.
 
+import error
 import json { Json }
 import keys
 import sql { Row }
 import server/auth
-import server/http { Staff }
+import server/db { Tx }
+import server/http { SignedIn, Staff }
+import server/row
 import server/tables
+import server/verbs
+import ./companies { Code }
 
 // ## Callers
 
@@ -16,6 +21,32 @@ pub Role is Json
 pub Role is Row
 
 pub type Controller = Staff<Text>
+
+// Anyone who is signed in. A controller has no company.
+pub check Viewer { pub id: Int, pub company: Code? }
+
+data Employment is Row { id: Int, company: Code? }
+
+pub Viewer is verbs.Caller<Text> {
+  checks = ["account"]
+  fn admit(take by: SignedIn<Text>, _given: (), edit tx: Tx) -> Viewer { viewer_of(by, edit tx) }
+}
+
+fn viewer_of(by: SignedIn<Text>, edit tx: Tx) -> Viewer {
+  id = by.id.to_int() else panic("sign_in gives an account's id")
+  Viewer { id, company: row.required(tx.find<Employment>(Accounts.rows(), id)).company }
+}
+
+pub check Accountant { pub id: Int, pub company: Code }
+
+pub Accountant is verbs.Caller<Text> {
+  checks = ["accountant"]
+  fn admit(take by: SignedIn<Text>, _given: (), edit tx: Tx) -> Accountant {
+    viewer = viewer_of(by, edit tx)
+    company = viewer.company else fail error.forbidden("only a company's accountant may do that")
+    Accountant { id: viewer.id, company }
+  }
+}
 
 // A migration adds this account.
 const first_controller_id: Str = "1"
@@ -78,3 +109,22 @@ Rates is tables.Shared { name = "rate" }
 
 pub fn rates() -> sql.Rows<Rates> { Rates.rows().read_only() }
 pub fn rates_to_publish(_: Controller) -> sql.Writable<Rates, sql.Everyone> { Rates.rows() }
+
+// ## What belongs to a pair of companies
+
+pub type Lines {}
+
+Lines is tables.Shared {
+  name = "line"
+  fixed = ["company"]
+}
+
+// This is the only way to write a line. A write that names another company is refused.
+pub fn own_lines(me: Accountant) -> sql.Writable<Lines, sql.Everyone> {
+  Lines.rows().restrict_to("company = {me.company}")
+}
+
+pub fn lines_seen_by(viewer: Viewer) -> sql.Rows<Lines> {
+  code = viewer.company else return Lines.rows().read_only()
+  Lines.rows().where_any(["company = {code}", "counterparty = {code}"]).read_only()
+}

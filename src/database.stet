@@ -54,5 +54,24 @@ pub Migrations is db.Schema {
           primary key (currency, date))
         """,
     ),
+    db.step(
+      "create_line",
+      """
+        create table line (
+          id bigserial primary key,
+          company text collate "C" not null references company,
+          number text not null,
+          counterparty text collate "C" not null references company check (counterparty <> company),
+          side text not null check (side in ('sale', 'purchase')),
+          reference text not null,
+          date date not null,
+          amount numeric(16, 3) not null,
+          added_by bigint not null references account,
+          unique (company, number));
+        create index line_by_pair on line (company, counterparty, date);
+        create index line_by_company on line (company, id);
+        create index line_by_counterparty on line (counterparty, id)
+        """,
+    ),
   ]
 }

@@ -13,13 +13,17 @@ import ./accounts
 import ./companies
 import ./database
 import ./group
+import ./lines
 import ./rates
+import ./uploads
 
 fn add_routes(edit router: http.Router<Text>) {
   group.add_routes(edit router)
   companies.add_routes(edit router)
   accounts.add_routes(edit router)
   rates.add_routes(edit router)
+  lines.add_routes(edit router)
+  uploads.add_routes(edit router)
   router.health("/healthz", () => true)
 }
 

@@ -11,6 +11,9 @@ pub type Limit = Decimal(2) where 0 <= it <= 1_000_000_000_000
 // How many decimal places a company's books have, such as 2 for euros or 0 for yen.
 pub type Decimals = Int where 0 <= it <= 3
 
+// In thousandths.
+pub fn smallest_unit(decimals: Decimals) -> Size { [1000, 100, 10, 1][decimals] }
+
 // A line's amount, in its company's currency. A credit note's is negative.
 pub type Amount = Decimal(3) where -1_000_000_000_000 <= it <= 1_000_000_000_000
 

@@ -61,3 +61,8 @@ pub fn publish_rate(currency: Str, date: Str, rate: Str) -> Reply {
   new = json.object().put("currency", currency).put("date", date).put("rate", rate).finish()
   controller().put("/rates", "\{\"rates\":[{new}]}")
 }
+
+pub fn send(accountant: TestClient, rows: [Str]) -> Reply {
+  header = "number,counterparty,side,reference,date,amount"
+  accountant.post("/lines/csv", "{header}\n{rows.join("\n")}\n", :text)
+}

@@ -1,0 +1,136 @@
+// An accountant adds lines to their own company's side. No route here names a company, since that's
+// always the caller's.
+import csv { Csv }
+import error
+import json { Json }
+import sql { Row }
+import time { Date }
+import server/db { Tx }
+import server/http
+import server/verbs { Verbs }
+import ./access { Accountant }
+import ./companies { Code, Company }
+import ./entries { Side }
+import ./group
+import ./lines { Number }
+import ./money { Amount }
+import ./rates { Rates }
+import ./references { Reference }
+
+pub fn add_routes(edit router: http.Router<Text>) {
+  router.with(http.Options { max_body: 10_000_000, cpu: 2s }, large => {
+    large.change("POST /lines", upload_json)
+    large.change("POST /lines/csv", upload_csv)
+  })
+}
+
+const max_upload_lines = 10_000
+
+data NewLine is Json, Csv, Row {
+  number: Number,
+  counterparty: Code,
+  side: Side,
+  reference: Reference,
+  date: Date,
+  amount: Amount,
+}
+
+data Upload is Json { lines: List<NewLine> }
+data Uploaded is Json { added: Int, unchanged: Int }
+
+fn upload_json(me: Accountant, edit tx: Tx, new: Upload) -> Uploaded {
+  upload(me, edit tx, new.lines)
+}
+
+fn upload_csv(me: Accountant, edit tx: Tx, body: http.TextBody) -> Uploaded {
+  new = csv.decode<NewLine>(body.text, ',', csv.RecordOptions { trim_cells: true }) catch e {
+    fail match e {
+      csv.ParseError(bad) => bad.error()
+      csv.RecordError(bad) => bad.error()
+    }
+  }
+
+  upload(me, edit tx, new)
+}
+
+data Stored is Row { line: NewLine, company: Code, added_by: Int }
+
+// Saves all of the lines or none. One that's already stored is skipped, so a file can be sent
+// again.
+fn upload(me: Accountant, edit tx: Tx, new: [NewLine]) -> Uploaded {
+  if new.size > max_upload_lines {
+    fail error.new(413, "an upload can have {max_upload_lines} lines", code: "too_many_lines")
+  }
+
+  checks = Checks(edit tx, me, new)
+  var numbers = Set<Text>(), added = List<Stored>()
+  for at, line in new {
+    if not numbers.add(line.number) {
+      fail error.with_field(error.bad_request("is listed twice"), "lines[{at}].number")
+    }
+
+    if checks.is_new(line, prefix: "lines[{at}].") {
+      added.push(Stored { line, company: me.company, added_by: me.id })
+    }
+  }
+
+  _ = tx.insert_all(access.own_lines(me), added)
+  Uploaded { added: added.size, unchanged: new.size - added.size }
+}
+
+// What new lines are checked against.
+type Checks {
+  own: Company,
+  sisters: Map<Text, Company>,
+  rates: Rates,
+  stored: Map<Text, NewLine>,  // by number
+}
+
+fn Checks.new(edit tx: Tx, me: Accountant, new: [NewLine]) -> Checks {
+  var sisters = Map.of(companies.all(edit tx), company => (Text(company.code), copy company))
+  own = sisters.swap_remove(me.company) else panic("an accountant's company exists")
+  var currencies = Set.of(
+    new.filter_map(line => sisters.get(line.counterparty).map(sister => Text(sister.currency)))
+  )
+  currencies.add(own.currency)
+
+  numbers = new.map(line => Text(line.number))
+  stored = tx.all<NewLine>("select * from {access.own_lines(me)} where number = any({numbers})")
+  Checks {
+    own,
+    sisters,
+    rates: rates.load(edit tx, group.policy(edit tx).currency, currencies.keys()),
+    stored: Map.of(stored, line => (Text(line.number), copy line)),
+  }
+}
+
+// Returns false if this very line is stored already, and fails if it can't be added. `prefix` says
+// where it is in the request.
+fn Checks.is_new(self, line: NewLine, prefix: Str) -> Bool {
+  if @stored.get(line.number) is some(stored) {
+    if stored == line { return false }
+    taken = error.conflict("belongs to a different line", code: "number_taken")
+    fail error.with_field(taken, "{prefix}number")
+  }
+
+  sister = @sisters.get(line.counterparty)
+    else fail error.with_field(error.bad_request("isn't a sister company"), "{prefix}counterparty")
+  if line.amount.units % money.smallest_unit(@own.decimals) != 0 {
+    too_fine = error.bad_request("can have {@own.decimals} decimal places")
+    fail error.with_field(too_fine, "{prefix}amount")
+  }
+
+  if line.date.year_month() < @own.first_month or line.date.year_month() < sister.first_month {
+    closed = error.conflict("isn't in a month that's open for both companies", code: "month_closed")
+    fail error.with_field(closed, "{prefix}date")
+  }
+
+  // Rates are never removed, so every stored line can be converted from then on.
+  if @rates.on(@own.currency, line.date) is none or @rates.on(sister.currency, line.date) is none {
+    missing =
+      error.conflict("is before the first rate of a company's currency", code: "rate_missing")
+    fail error.with_field(missing, "{prefix}date")
+  }
+
+  true
+}

@@ -1,0 +1,74 @@
+import keys
+import tasks
+import server/scenarios
+import ./scenes { controller, is_refused, new_company, publish_rate, send, with_group }
+
+with scenarios
+with Keys, keys.KeyChecks = scenes.server_keys()
+
+const bill: Str = "1,FR,sale,INV-1,2027-01-15,100.50"
+
+test "lines go on the caller's own side, and only the pair and the controller see them" {
+  with_group(() => {
+    (de, fr, it) = (new_company("DE"), new_company("FR"), new_company("IT"))
+    line = `{"number":"1","counterparty":"FR","side":"sale","reference":"A","date":"2027-01-15","amount":9.5}`
+    body = "\{\"lines\":[{line}]}"
+    expect controller().post("/lines", body).status() == 403
+    expect it.post("/lines", body.replace(`"number"`, `"company":"DE","number"`)).status() == 400
+    expect de.post("/lines", body).int_at("added") == 1
+
+    for client in [de, fr, controller()] {
+      expect client.get("/lines?month=2027-01&counterparty=FR").text_at("items.0.company") == "DE"
+    }
+
+    expect de.get("/lines?month=2027-02").int_at("items.size") == 0
+    expect it.get("/lines?company=DE").int_at("items.size") == 0
+  })
+}
+
+test "a file can be sent again, but a number can't be used for a different line" {
+  with_group(() => {
+    (de, _) = (new_company("DE"), new_company("FR"))
+    _ = send(de, [bill])
+    expect send(de, [bill, "2,FR,sale,B,2027-01-15,1"]).body == `{"added":1,"unchanged":1}`
+    expect is_refused(send(de, ["1,FR,sale,INV-1,2027-01-15,200"]), 409, "number_taken")
+  })
+}
+
+test "a file that's sent twice at once is saved once" {
+  with_group(() => {
+    (de, _) = (new_company("DE"), new_company("FR"))
+    expect tasks.map_index(2, _ => send(de, [bill]).int_at("added")).sum() == 1
+  })
+}
+
+test "one bad line stops the whole upload, and the reply says which" {
+  with_group(() => {
+    (de, _, _) = (new_company("DE"), new_company("FR"), new_company("US", "USD"))
+    _ = publish_rate("USD", "2027-01-10", "0.9")
+    for (line, status, field) in [
+      ("1,FR,sale,B,2027-01-15,1", 400, "lines[1].number"),
+      ("2,DE,sale,B,2027-01-15,1", 400, "lines[1].counterparty"),
+      ("2,XX,sale,B,2027-01-15,1", 400, "lines[1].counterparty"),
+      ("2,FR,sale,B,2027-01-15,1.005", 400, "lines[1].amount"),
+      ("2,FR,sale,B,2026-12-31,1", 409, "lines[1].date"),
+      ("2,US,sale,B,2027-01-09,1", 409, "lines[1].date"),
+    ] {
+      reply = send(de, [bill, line])
+      expect reply.status() == status and reply.text_at("field") == field
+    }
+
+    for line in [
+      "2,FR,gift,B,2027-01-15,1",
+      "2,FR,sale,-,2027-01-15,1",
+      "2,FR,sale,B,2027-02-30,1",
+      "2,FR,sale,B,2027-01-15,1000000000001",
+      "2,FR,sale",
+    ] {
+      reply = send(de, [bill, line])
+      expect reply.status() == 400 and reply.text_at("error").contains("line 3")
+    }
+
+    expect de.get("/lines").int_at("items.size") == 0
+  })
+}
