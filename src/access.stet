@@ -112,6 +112,21 @@ pub fn rates_to_publish(_: Controller) -> sql.Writable<Rates, sql.Everyone> { Ra
 
 // ## What belongs to a pair of companies
 
+// Two companies, in order of code, whose dealings the caller may see.
+pub check Pair { pub first: Code, pub second: Code }
+
+pub fn pair(viewer: Viewer, a: Code, b: Code) -> Pair? {
+  claim (result is not none)
+    == (a != b and (viewer.company is none or viewer.company == a or viewer.company == b))
+  claim if result is some(found) {
+    (found.first == a and found.second == b) or (found.first == b and found.second == a)
+  }
+
+  if a == b { return none }
+  if viewer.company is some(own) and own != a and own != b { return none }
+  if a < b { Pair { first: a, second: b } } else { Pair { first: b, second: a } }
+}
+
 pub type Lines {}
 
 Lines is tables.Shared {
@@ -127,4 +142,9 @@ pub fn own_lines(me: Accountant) -> sql.Writable<Lines, sql.Everyone> {
 pub fn lines_seen_by(viewer: Viewer) -> sql.Rows<Lines> {
   code = viewer.company else return Lines.rows().read_only()
   Lines.rows().where_any(["company = {code}", "counterparty = {code}"]).read_only()
+}
+
+pub fn lines_between(pair: Pair) -> sql.Rows<Lines> {
+  codes: List<Text> = [pair.first, pair.second]
+  Lines.rows().where("company = any({codes}) and counterparty = any({codes})").read_only()
 }

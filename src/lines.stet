@@ -29,6 +29,14 @@ pub data Line is Json, Row {
   added_by: Int,
 }
 
+pub fn Line.seller(self) -> Code {
+  if @side == :sale { @company } else { @counterparty }
+}
+
+pub fn Line.buyer(self) -> Code {
+  if @side == :sale { @counterparty } else { @company }
+}
+
 data Filter is http.Query { company: Code?, counterparty: Code?, month: YearMonth? }
 
 fn list_lines(

@@ -15,6 +15,7 @@ import ./database
 import ./group
 import ./lines
 import ./rates
+import ./reports
 import ./uploads
 
 fn add_routes(edit router: http.Router<Text>) {
@@ -24,6 +25,7 @@ fn add_routes(edit router: http.Router<Text>) {
   rates.add_routes(edit router)
   lines.add_routes(edit router)
   uploads.add_routes(edit router)
+  reports.add_routes(edit router)
   router.health("/healthz", () => true)
 }
 

@@ -47,11 +47,17 @@ pub fn new_accountant(name: Str, company: Str) -> TestClient {
 }
 
 // Adds a company, and returns its accountant.
-pub fn new_company(code: Str, currency: Str = "EUR", first_month: Str = "2027-01") -> TestClient {
+pub fn new_company(
+  code: Str,
+  currency: Str = "EUR",
+  first_month: Str = "2027-01",
+  decimals: Int = 2,
+) -> TestClient {
   company = json.object()
     .put("code", code)
     .put("name", "{code} Ltd")
     .put("currency", currency)
+    .put("decimals", decimals)
     .put("first_month", first_month)
   expect controller().post("/companies", company.finish()).status() == 201
   new_accountant(code, code)
@@ -65,4 +71,16 @@ pub fn publish_rate(currency: Str, date: Str, rate: Str) -> Reply {
 pub fn send(accountant: TestClient, rows: [Str]) -> Reply {
   header = "number,counterparty,side,reference,date,amount"
   accountant.post("/lines/csv", "{header}\n{rows.join("\n")}\n", :text)
+}
+
+pub fn upload_all(accountant: TestClient, rows: [Str]) {
+  expect send(accountant, rows).int_at("added") == rows.size
+}
+
+// Describes the difference, or the totals, whose fields begin with `path`.
+pub fn figures(reply: Reply, path: Str = "") -> Text {
+  [difference, timing, exchange, unexplained] = [
+    "difference", "timing", "exchange", "unexplained",
+  ].map(name => reply.text_at("{path}{name}")) else panic("there are four")
+  "{difference} = {timing} late + {exchange} rates + {unexplained}"
 }

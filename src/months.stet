@@ -1,0 +1,53 @@
+// What all of a month's pairs share: the companies, the rates and the limit.
+import error
+import time { Date, YearMonth }
+import server/db { Tx }
+import ./access { Pair, Viewer }
+import ./companies { Company }
+import ./entries { Period }
+import ./group { Policy }
+import ./rates { Rates }
+
+pub data Month {
+  name: YearMonth,
+  policy: Policy,
+  companies: Map<Text, Company>,  // those that have joined by then, in order of code
+  rates: Rates,
+}
+
+pub fn load(edit tx: Tx, name: YearMonth) -> Month {
+  policy = group.policy(edit tx)
+  joined = companies.all(edit tx).filter(company => company.first_month <= name)
+  known = rates.load(edit tx, policy.currency, joined.map(company => Text(company.currency)))
+  Month {
+    name,
+    policy,
+    companies: Map.of(joined, company => (Text(company.code), copy company)),
+    rates: known,
+  }
+}
+
+pub fn Month.company(self, code: Str) -> read Company {
+  @companies.get(code) else panic("a pair is made of the month's companies")
+}
+
+// Fails with 404 unless these are two of the month's companies, and the viewer may see their pair.
+pub fn Month.pair(self, viewer: Viewer, a: Str, b: Str) -> Pair {
+  (one, other) = (error.found(@companies.get(a)?.code), error.found(@companies.get(b)?.code))
+  error.found(access.pair(viewer, one, other))
+}
+
+// The last date whose lines can explain one of this month's differences.
+pub fn Month.horizon(self) -> Date { (@name.plus_months(1) else @name).last_day() }
+
+pub fn Month.period_of(self, date: Date) -> Period {
+  require date <= @horizon()
+
+  if date < @name.first_day() {
+    :earlier
+  } else if date <= @name.last_day() {
+    :this_month
+  } else {
+    :next_month
+  }
+}

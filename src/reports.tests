@@ -1,0 +1,76 @@
+import keys
+import server/scenarios
+import ./scenes { controller, figures, new_company, publish_rate, upload_all, with_group }
+
+with scenarios
+with Keys, keys.KeyChecks = scenes.server_keys()
+
+test "a pair's difference is split into timing, exchange and unexplained" {
+  with_group(() => {
+    (de, us) = (new_company("DE"), new_company("US", "USD"))
+    for (date, rate) in [("2027-01-01", "0.8"), ("2027-01-31", "0.9")] {
+      _ = publish_rate("USD", date, rate)
+    }
+
+    upload_all(de, [
+      "1,US,sale,INV-1,2027-01-10,800",
+      "2,US,sale,INV-2,2027-01-30,450",
+      "3,US,sale,INV-3,2027-01-12,160",
+      "4,US,purchase,P-77,2027-01-20,40",
+    ])
+    upload_all(us, [
+      "1,DE,purchase,inv001,2027-01-11,1000",
+      "2,DE,purchase,inv002,2027-02-02,500",
+      "3,DE,purchase,inv003,2027-01-12,100",
+      "4,DE,sale,9001,2027-01-19,50",
+    ])
+
+    report = us.get("/months/2027-01/pairs/US/DE")
+    expect figures(report, "differences.0.") == "70.00 = 0.00 late + -10.00 rates + 80.00"
+    expect figures(report, "differences.1.") == "450.00 = 450.00 late + 0.00 rates + 0.00"
+    expect figures(report, "differences.2.") == "-100.00 = 0.00 late + -100.00 rates + 0.00"
+    expect figures(report, "differences.3.") == "5.00 = 0.00 late + 5.00 rates + 0.00"
+    expect figures(report) == "425.00 = 450.00 late + -105.00 rates + 80.00"
+    expect report.text_at("differences.0.lines.1.reference") == "inv003"
+    expect report.text_at("differences.3.seller") == "US"
+    expect report.text_at("differences.3.paired_by") == "amount"
+
+    page = controller().get("/months/2027-01/pairs/DE/US?offset=1&limit=1")
+    expect page.json_at("differences") == "[{report.json_at("differences.1")}]"
+    expect page.int_at("count") == 4
+    expect de.get("/months/2027-01/pairs/DE/US?offset=9").int_at("differences.size") == 0
+  })
+}
+
+test "rounding to whole yen isn't a disagreement, but two yen more is" {
+  with_group(() => {
+    (de, jp) = (new_company("DE"), new_company("JP", "JPY", decimals: 0))
+    _ = publish_rate("JPY", "2027-01-01", "0.031")
+    upload_all(de, ["1,JP,sale,A,2027-01-10,100", "2,JP,sale,B,2027-01-10,100"])
+    upload_all(jp, ["1,DE,purchase,A,2027-01-10,3226", "2,DE,purchase,B,2027-01-10,3228"])
+
+    report = de.get("/months/2027-01/pairs/DE/JP")
+    expect figures(report, "differences.0.") == "-0.07 = 0.00 late + 0.00 rates + -0.07"
+    expect figures(report, "differences.1.") == "-0.01 = 0.00 late + -0.01 rates + 0.00"
+  })
+}
+
+test "a line that's two months late, or far in the future, explains nothing" {
+  with_group(() => {
+    (de, fr) = (new_company("DE"), new_company("FR"))
+    upload_all(de, ["1,FR,sale,A,2027-01-31,100", "2,FR,sale,B,2027-01-31,10"])
+    upload_all(fr, ["1,DE,purchase,A,2027-03-01,100", "2,DE,purchase,B,9999-12-31,10"])
+    expect de.get("/months/2027-01/pairs/DE/FR").text_at("unexplained") == "110.00"
+    expect de.get("/months/9999-12/pairs/DE/FR").text_at("unexplained") == "0.00"
+  })
+}
+
+test "a pair's differences are hidden from other companies" {
+  with_group(() => {
+    (de, _, it) = (new_company("DE"), new_company("FR"), new_company("IT"))
+    expect it.get("/months/2027-01/pairs/DE/FR").status() == 404
+    for path in ["2027-01/pairs/DE/DE", "2027-01/pairs/DE/XX", "2026-12/pairs/DE/FR"] {
+      expect de.get("/months/{path}").status() == 404
+    }
+  })
+}

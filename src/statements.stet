@@ -1,0 +1,112 @@
+// A statement is a pair of companies' differences for a month, in both directions of trade.
+import codec
+import format { Flat }
+import json { Json }
+import sha256
+import time { Date }
+import server/db { Tx }
+import ./access { Pair }
+import ./companies { Code, Company }
+import ./documents { Rule }
+import ./entries { Entry, Terms }
+import ./explain { Split }
+import ./lines { Line }
+import ./money { Rate, Thousandths }
+import ./months { Month }
+import ./reconcile { Difference, Totals }
+
+pub type Statement {
+  // The largest unexplained ones come first, then timing, and then those that agree.
+  pub readonly differences: List<Difference>,
+  lines: Map<Int, Line>,
+}
+
+pub fn work_out(edit tx: Tx, month: Month, pair: Pair) -> Statement {
+  open = tx.all<Line>(
+    "select * from {access.lines_between(pair)} where date <= {month.horizon()} order by date, id"
+  )
+  (first, second) = (month.company(pair.first), month.company(pair.second))
+  var differences = one_way(month, open, first, second) + one_way(month, open, second, first)
+  differences.sort_by(found => (-found.split.unexplained.size(), -found.split.timing.size()))
+  Statement { differences, lines: Map.of(open, line => (line.id, copy line)) }
+}
+
+pub fn Statement.totals(self) -> Totals { Totals(@differences) }
+
+fn one_way(month: Month, open: [Line], seller: Company, buyer: Company) -> List<Difference> {
+  billed = open.filter_map(line => {
+    if line.seller() == seller.code { entry(month, line, seller, buyer) } else { none }
+  })
+
+  // With no line in the books yet, there may be no closing rates either.
+  if not billed.any(line => line.is_booked()) { return [] }
+  reconcile.differences(billed, terms(month, seller, buyer))
+}
+
+fn rate(month: Month, company: Company, date: Date) -> Rate {
+  month.rates.on(company.currency, date) else panic("a line is only accepted once it has rates")
+}
+
+fn in_sellers_currency(
+  month: Month,
+  amount: Thousandths,
+  date: Date,
+  seller: Company,
+  buyer: Company,
+) -> Thousandths {
+  money.convert(amount, from: rate(month, buyer, date), to: rate(month, seller, date))
+}
+
+fn entry(month: Month, line: Line, seller: Company, buyer: Company) -> Entry {
+  amount = line.amount.units
+  Entry {
+    id: line.id,
+    side: line.side,
+    reference: line.reference,
+    date: line.date,
+    period: month.period_of(line.date),
+    amount,
+    worth: match line.side {
+      :sale => amount
+      :purchase => in_sellers_currency(month, amount, line.date, seller, buyer)
+    },
+  }
+}
+
+fn terms(month: Month, seller: Company, buyer: Company) -> Terms {
+  end = month.name.last_day()
+  buyers_unit = in_sellers_currency(month, money.smallest_unit(buyer.decimals), end, seller, buyer)
+  larger_unit = max(money.smallest_unit(seller.decimals), Int(buyers_unit))
+  Terms {
+    seller_rate: rate(month, seller, end),
+    buyer_rate: rate(month, buyer, end),
+    rounding_unit: if seller.currency == buyer.currency { 0 } else { larger_unit },
+  }
+}
+
+// Names a difference by its lines, so it keeps its id for just as long as it keeps those.
+pub fn id_of(found: Difference) -> Text {
+  ids = found.lines.map(line => line.id).sorted()
+  codec.hex(sha256.sha256("{ids}")[..12])
+}
+
+pub data DifferenceView is Json {
+  id: Text,
+  seller: Code,
+  buyer: Code,
+  paired_by: Rule,
+  split: Flat<Split>,
+  lines: List<Line>,
+}
+
+pub fn Statement.view(self, found: Difference) -> DifferenceView {
+  shown = found.lines.map(line => copy @lines[line.id])
+  DifferenceView {
+    id: id_of(found),
+    seller: shown[0].seller(),
+    buyer: shown[0].buyer(),
+    paired_by: found.rule,
+    split: Flat(found.split),
+    lines: shown,
+  }
+}
