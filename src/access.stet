@@ -110,6 +110,11 @@ Rates is tables.Shared { name = "rate" }
 pub fn rates() -> sql.Rows<Rates> { Rates.rows().read_only() }
 pub fn rates_to_publish(_: Controller) -> sql.Writable<Rates, sql.Everyone> { Rates.rows() }
 
+// An accountant moves their own company from one month to the next.
+pub fn own_company(me: Accountant) -> sql.Writable<Companies, sql.Everyone> {
+  Companies.rows().restrict_to("code = {me.company}")
+}
+
 // ## What belongs to a pair of companies
 
 // Two companies, in order of code, whose dealings the caller may see.

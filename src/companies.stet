@@ -7,7 +7,7 @@ import server/db { Tx }
 import server/http { SignedIn }
 import server/row
 import server/verbs { Verbs }
-import ./access { Controller }
+import ./access { Accountant, Controller }
 import ./group
 import ./money { Currency, Decimals }
 
@@ -25,12 +25,25 @@ pub type Code = Text
 
 pub type Name = Text where 1 <= it.char_count() <= 200
 
-pub data Company is Json, Row {
+data NewCompany is Json, Row {
   code: Code,
   name: Name,
   currency: Currency,
   decimals: Decimals = 2,
   first_month: YearMonth,
+}
+
+pub data Company is Json, Row {
+  code: Code,
+  name: Name,
+  currency: Currency,
+  decimals: Decimals,
+  first_month: YearMonth,
+  submitted_through: YearMonth?,
+}
+
+pub fn Company.has_submitted(self, month: YearMonth) -> Bool {
+  @submitted_through is some(last) and month <= last
 }
 
 pub fn all(edit tx: Tx) -> List<Company> {
@@ -41,11 +54,13 @@ pub fn find(edit tx: Tx, code: Str) -> Company? {
   tx.one<Company>("select * from {access.companies()} where code = {code}")
 }
 
+pub fn own(edit tx: Tx, me: Accountant) -> Company { row.required(find(edit tx, me.company)) }
+
 data Listed is Json { items: List<Company> }
 
 fn list_companies(_: SignedIn<Text>, edit tx: Tx) -> Listed { Listed { items: all(edit tx) } }
 
-fn add_company(controller: Controller, edit tx: Tx, new: Company) -> http.Response {
+fn add_company(controller: Controller, edit tx: Tx, new: NewCompany) -> http.Response {
   _ = group.policy(edit tx)
   if find(edit tx, new.code) is not none {
     fail error.conflict("another company has that code", code: "code_taken")

@@ -73,5 +73,6 @@ pub Migrations is db.Schema {
         create index line_by_counterparty on line (counterparty, id)
         """,
     ),
+    db.step("add_submission", `alter table company add submitted_through text collate "C"`),
   ]
 }

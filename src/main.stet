@@ -10,6 +10,7 @@ import server/db { Db, Tx }
 import server/http
 import ./access { Role }
 import ./accounts
+import ./closing
 import ./companies
 import ./database
 import ./group
@@ -26,6 +27,7 @@ fn add_routes(edit router: http.Router<Text>) {
   lines.add_routes(edit router)
   uploads.add_routes(edit router)
   reports.add_routes(edit router)
+  closing.add_routes(edit router)
   router.health("/healthz", () => true)
 }
 

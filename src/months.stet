@@ -6,6 +6,7 @@ import ./access { Pair, Viewer }
 import ./companies { Company }
 import ./entries { Period }
 import ./group { Policy }
+import ./money { Money }
 import ./rates { Rates }
 
 pub data Month {
@@ -36,6 +37,22 @@ pub fn Month.pair(self, viewer: Viewer, a: Str, b: Str) -> Pair {
   (one, other) = (error.found(@companies.get(a)?.code), error.found(@companies.get(b)?.code))
   error.found(access.pair(viewer, one, other))
 }
+
+// Every pair that the viewer may see.
+pub fn Month.pairs(self, viewer: Viewer) -> List<Pair> {
+  var pairs = List<Pair>()
+  for _, one in @companies {
+    for _, other in @companies {
+      if one.code < other.code and access.pair(viewer, one.code, other.code) is some(pair) {
+        pairs.push(pair)
+      }
+    }
+  }
+
+  pairs
+}
+
+pub fn Month.limit(self) -> Money { Money.of_limit(@policy.unexplained_limit) }
 
 // The last date whose lines can explain one of this month's differences.
 pub fn Month.horizon(self) -> Date { (@name.plus_months(1) else @name).last_day() }

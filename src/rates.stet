@@ -36,6 +36,10 @@ fn Rates.latest(self, currency: Currency, date: Date) -> DatedRate? {
 
 pub fn Rates.on(self, currency: Currency, date: Date) -> Rate? { @latest(currency, date)?.rate }
 
+pub fn Rates.has_one_dated(self, currency: Currency, date: Date) -> Bool {
+  @latest(currency, date)?.date == date
+}
+
 fn list_rates(
   _: SignedIn<Text>,
   edit tx: Tx,

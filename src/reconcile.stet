@@ -51,16 +51,21 @@ pub data Totals is Json, Row {
   gross_unexplained: Money,
 }
 
+// What's over and what's under both count, so no difference makes up for another.
+pub spec fn gross_unexplained(all: [Difference]) -> Int {
+  all.sum(found => max(i128(found.split.unexplained), 0))
+    - all.sum(found => min(i128(found.split.unexplained), 0))
+}
+
 pub fn Totals.new(all: [Difference]) -> Totals {
   claim result.timing + result.exchange + result.unexplained == result.difference
   claim result.difference == all.sum(found => found.split.difference)
   claim result.timing == all.sum(found => found.split.timing)
   claim result.exchange == all.sum(found => found.split.exchange)
 
-  // What's over and what's under both count, so no difference makes up for another.
-  claim result.gross_unexplained
-    == all.sum(found => max(found.split.unexplained, 0))
-      - all.sum(found => min(found.split.unexplained, 0))
+  claim i128(result.gross_unexplained) == gross_unexplained(all)
+
+  // No difference is hidden by the others.
   claim every found in all {
     -result.gross_unexplained <= found.split.unexplained <= result.gross_unexplained
   }

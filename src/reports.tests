@@ -1,6 +1,8 @@
 import keys
 import server/scenarios
-import ./scenes { controller, figures, new_company, publish_rate, upload_all, with_group }
+import ./scenes {
+  controller, figures, new_company, next_up, publish_rate, submit_all, upload_all, with_group,
+}
 
 with scenarios
 with Keys, keys.KeyChecks = scenes.server_keys()
@@ -72,5 +74,45 @@ test "a pair's differences are hidden from other companies" {
     for path in ["2027-01/pairs/DE/DE", "2027-01/pairs/DE/XX", "2026-12/pairs/DE/FR"] {
       expect de.get("/months/{path}").status() == 404
     }
+  })
+}
+
+test "the table has every pair for the controller, and their own for an accountant" {
+  with_group(() => {
+    (de, fr, it) = (new_company("DE"), new_company("FR"), new_company("IT"))
+    _ = new_company("PT", first_month: "2027-02")
+    upload_all(it, ["1,FR,sale,A,2027-01-10,70"])
+    upload_all(fr, ["1,IT,sale,B,2027-01-10,-70"])
+
+    all = controller().get("/months/2027-01")
+    expect all.int_at("pairs.size") == 3 and all.json_at("pairs.2.companies") == `["FR","IT"]`
+    expect all.text_at("pairs.2.unexplained") == "0.00"
+    expect all.text_at("pairs.2.gross_unexplained") == "140.00"
+    expect all.json_at("pairs.2.is_over_limit") == "true"
+    expect all.int_at("pairs.2.open_differences") == 2
+      and all.int_at("pairs.0.open_differences") == 0
+    expect it.get("/months/2027-01").json_at("pairs.1") == all.json_at("pairs.2")
+    expect de.get("/months/2027-01").json_at("pairs")
+      == "[{all.json_at("pairs.0")},{all.json_at("pairs.1")}]"
+  })
+}
+
+test "the table says who has to act next" {
+  with_group(() => {
+    (de, us) = (new_company("DE"), new_company("US", "USD"))
+    _ = publish_rate("USD", "2027-01-01", "1")
+    upload_all(de, ["1,US,sale,A,2027-01-10,100"])
+    expect next_up() == "DE submit"
+    submit_all([de])
+    expect next_up() == "US submit"
+    submit_all([us])
+    expect next_up() == "controller publish_rates"
+    _ = publish_rate("USD", "2027-01-31", "1")
+    expect next_up() == "US resolve"
+    upload_all(us, ["1,DE,purchase,A,2027-01-10,90", "2,DE,purchase,B,2027-01-10,60"])
+    expect next_up() == "DE resolve"
+    upload_all(de, ["2,US,sale,B,2027-01-10,60"])
+    expect next_up() == "DE close"
+    expect de.get("/months/2027-01/pairs/DE/US").text_at("differences.0.next_party") == "US"
   })
 }

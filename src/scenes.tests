@@ -84,3 +84,15 @@ pub fn figures(reply: Reply, path: Str = "") -> Text {
   ].map(name => reply.text_at("{path}{name}")) else panic("there are four")
   "{difference} = {timing} late + {exchange} rates + {unexplained}"
 }
+
+pub fn submit_all(accountants: [TestClient], month: Str = "2027-01") {
+  for each in accountants {
+    expect each.post("/months/{month}/submit", "").status() == 204
+  }
+}
+
+// Who has to do what next, for the table's first pair.
+pub fn next_up(month: Str = "2027-01") -> Text {
+  report = controller().get("/months/{month}")
+  "{report.text_at("pairs.0.next.party")} {report.text_at("pairs.0.next.action")}"
+}

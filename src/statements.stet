@@ -14,11 +14,18 @@ import ./lines { Line }
 import ./money { Rate, Thousandths }
 import ./months { Month }
 import ./reconcile { Difference, Totals }
+import ./turns { Party, Standing, Waiting }
 
 pub type Statement {
   // The largest unexplained ones come first, then timing, and then those that agree.
   pub readonly differences: List<Difference>,
+  pub readonly totals: Totals,
   lines: Map<Int, Line>,
+}
+  claim i128(@totals.gross_unexplained) == reconcile.gross_unexplained(@differences)
+
+pub fn empty() -> Statement {
+  Statement { differences: [], totals: Totals([]), lines: Map() }
 }
 
 pub fn work_out(edit tx: Tx, month: Month, pair: Pair) -> Statement {
@@ -28,10 +35,48 @@ pub fn work_out(edit tx: Tx, month: Month, pair: Pair) -> Statement {
   (first, second) = (month.company(pair.first), month.company(pair.second))
   var differences = one_way(month, open, first, second) + one_way(month, open, second, first)
   differences.sort_by(found => (-found.split.unexplained.size(), -found.split.timing.size()))
-  Statement { differences, lines: Map.of(open, line => (line.id, copy line)) }
+  Statement {
+    totals: Totals(differences),
+    differences,
+    lines: Map.of(open, line => (line.id, copy line)),
+  }
 }
 
-pub fn Statement.totals(self) -> Totals { Totals(@differences) }
+pub fn Statement.open_count(self) -> Int {
+  @differences.count(found => not found.split.is_agreed())
+}
+
+pub fn Statement.standing(self, month: Month, pair: Pair) -> Standing {
+  claim result.gross_unexplained == @totals.gross_unexplained and result.limit == month.limit()
+
+  var waiting = Waiting {}
+  for found in @differences {
+    if @next_party(found) is some(code) {
+      waiting.add(if code == pair.first { :first } else { :second }, found.split.unexplained.size())
+    }
+  }
+
+  (first, second) = (month.company(pair.first), month.company(pair.second))
+  end = month.name.last_day()
+  Standing {
+    has_first_submitted: first.has_submitted(month.name),
+    has_second_submitted: second.has_submitted(month.name),
+    has_closing_rates: @differences.is_empty()
+      or (month.rates.has_one_dated(first.currency, end)
+        and month.rates.has_one_dated(second.currency, end)),
+    gross_unexplained: @totals.gross_unexplained,
+    limit: month.limit(),
+    waiting,
+  }
+}
+
+// The seller's bill is taken to be right, so the buyer answers for a difference unless there's no
+// bill.
+fn Statement.next_party(self, found: Difference) -> Code? {
+  if found.split.unexplained == 0 { return none }
+  line = @lines[found.lines[0].id]
+  if found.lines.any(each => each.side == :sale) { line.buyer() } else { line.seller() }
+}
 
 fn one_way(month: Month, open: [Line], seller: Company, buyer: Company) -> List<Difference> {
   billed = open.filter_map(line => {
@@ -96,6 +141,7 @@ pub data DifferenceView is Json {
   buyer: Code,
   paired_by: Rule,
   split: Flat<Split>,
+  next_party: Text?,
   lines: List<Line>,
 }
 
@@ -107,6 +153,7 @@ pub fn Statement.view(self, found: Difference) -> DifferenceView {
     buyer: shown[0].buyer(),
     paired_by: found.rule,
     split: Flat(found.split),
+    next_party: @next_party(found),
     lines: shown,
   }
 }
