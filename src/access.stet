@@ -48,6 +48,8 @@ pub Accountant is verbs.Caller<Text> {
   }
 }
 
+pub fn Accountant.viewer(self) -> Viewer { Viewer { id: @id, company: @company } }
+
 // A migration adds this account.
 const first_controller_id: Str = "1"
 
@@ -132,6 +134,10 @@ pub fn pair(viewer: Viewer, a: Code, b: Code) -> Pair? {
   if a < b { Pair { first: a, second: b } } else { Pair { first: b, second: a } }
 }
 
+pub fn Pair.other_than(self, code: Code) -> Code {
+  if code == @first { @second } else { @first }
+}
+
 pub type Lines {}
 
 Lines is tables.Shared {
@@ -152,4 +158,31 @@ pub fn lines_seen_by(viewer: Viewer) -> sql.Rows<Lines> {
 pub fn lines_between(pair: Pair) -> sql.Rows<Lines> {
   codes: List<Text> = [pair.first, pair.second]
   Lines.rows().where("company = any({codes}) and counterparty = any({codes})").read_only()
+}
+
+pub type Statements {}
+Statements is tables.Shared { name = "frozen_statement" }
+
+pub fn own_statements(me: Accountant) -> sql.Writable<Statements, sql.Everyone> {
+  Statements.rows().restrict_to("{me.company} in (first, second)")
+}
+
+pub fn statements_of(pair: Pair) -> sql.Rows<Statements> {
+  Statements.rows().where("first = {pair.first} and second = {pair.second}").read_only()
+}
+
+pub fn statements_seen_by(viewer: Viewer) -> sql.Rows<Statements> {
+  code = viewer.company else return Statements.rows().read_only()
+  Statements.rows().where("{code} in (first, second)").read_only()
+}
+
+pub type Differences {}
+Differences is tables.Shared { name = "frozen_difference" }
+
+pub fn own_differences(me: Accountant) -> sql.Writable<Differences, sql.Everyone> {
+  Differences.rows().restrict_to("{me.company} in (first, second)")
+}
+
+pub fn differences_of(pair: Pair) -> sql.Rows<Differences> {
+  Differences.rows().where("first = {pair.first} and second = {pair.second}").read_only()
 }

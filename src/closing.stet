@@ -1,14 +1,23 @@
-// A company submits a month when its lines are all in.
+// A company submits a month when its lines are all in, and closes it when it agrees with every
+// sister.
 import error
 import time { YearMonth }
 import server/db { Tx }
 import server/http
 import server/verbs { Verbs }
-import ./access { Accountant }
+import ./access { Accountant, Pair }
 import ./companies
+import ./frozen
+import ./months { Month }
+import ./refusals
+import ./statements
+import ./turns { Action }
 
 pub fn add_routes(edit router: http.Router<Text>) {
   router.change("POST /months/:month/submit", submit)
+  router.with(http.Options { cpu: 5s, time_limit: 10m }, slow => {
+    slow.change("POST /months/:month/close", close)
+  })
 }
 
 // This covers the earlier months too. The company can still correct its lines afterward.
@@ -21,5 +30,44 @@ fn submit(me: Accountant, edit tx: Tx, month: YearMonth) {
 
   if not own.has_submitted(month) {
     tx.must_change("update {access.own_company(me)} set submitted_through = {month}")
+  }
+}
+
+fn close(me: Accountant, edit tx: Tx, month: YearMonth) {
+  own = companies.own(edit tx, me)
+  if month < own.first_month { fail error.not_found() }
+  if own.has_closed(month) { return }
+  if month.plus_months(-1) is some(before) and own.is_open(before) {
+    fail error.conflict("the months before it have to be closed first", code: "earlier_month_open")
+  }
+
+  if not own.has_submitted(month) {
+    fail error.conflict("submit the month first", code: "not_submitted")
+  }
+
+  shared = months.load(edit tx, month)
+  for pair in shared.pairs(me.viewer()) {
+    if frozen.outcome(edit tx, pair, month) is none { freeze(edit tx, me, shared, pair) }
+  }
+
+  tx.must_change("update {access.own_company(me)} set closed_through = {month}")
+}
+
+fn freeze(edit tx: Tx, me: Accountant, month: Month, pair: Pair) {
+  statement = statements.work_out(edit tx, month, pair)
+  if turns.obstacle(statement.standing(month, pair)) is some(step) {
+    fail refusals.about(refusal(step.action), pair.other_than(me.company))
+  }
+
+  frozen.save(edit tx, me, month, pair, statement)
+}
+
+fn refusal(needed: Action) -> error.Error {
+  match needed {
+    :submit => error.conflict("a sister hasn't submitted the month", code: "sister_not_submitted")
+    :publish_rates =>
+      error.conflict("the rates for the month's last day aren't in", code: "rate_missing")
+    :resolve => error.conflict("too much is unexplained with a sister", code: "over_limit")
+    :close => panic("closing isn't an obstacle to closing")
   }
 }

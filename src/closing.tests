@@ -1,6 +1,10 @@
 import keys
+import tasks
 import server/scenarios
-import ./scenes { controller, is_refused, new_company, with_group }
+import ./scenes {
+  close_month, controller, is_broken, is_refused, new_company, next_up, publish_rate, send,
+  set_limit, submit_all, upload_all, with_group,
+}
 
 with scenarios
 with Keys, keys.KeyChecks = scenes.server_keys()
@@ -14,5 +18,119 @@ test "a month is submitted once it's over, and that covers the earlier ones" {
     expect de.post("/months/2027-02/submit", "").status() == 204
     expect de.post("/months/2027-01/submit", "").status() == 204
     expect de.get("/companies").text_at("items.0.submitted_through") == "2027-02"
+  })
+}
+
+test "neither company closes over the limit, even if its differences cancel" {
+  with_group(() => {
+    (de, fr, it) = (new_company("DE"), new_company("FR"), new_company("IT"))
+    upload_all(de, ["1,IT,sale,A,2027-01-10,100", "2,IT,sale,B,2027-01-10,100"])
+    upload_all(it, ["1,DE,purchase,A,2027-01-10,75", "2,DE,purchase,B,2027-01-10,125.01"])
+    submit_all([de, fr, it])
+    for (accountant, sister) in [(de, "IT"), (it, "DE")] {
+      reply = close_month(accountant)
+      expect is_refused(reply, 409, "over_limit") and reply.text_at("counterparty") == sister
+    }
+
+    // The refused close froze nothing, and it doesn't hold up a company outside the pair.
+    upload_all(de, ["3,FR,sale,C,2027-01-10,1"])
+    expect close_month(fr).status() == 204
+
+    upload_all(it, ["3,DE,purchase,B,2027-01-10,-0.01"])
+    expect close_month(de).status() == 204
+    expect controller().get("/months/2027-01").json_at("can_group_report") == "false"
+    expect close_month(it).status() == 204 and close_month(it).status() == 204
+    expect controller().get("/months/2027-01").json_at("can_group_report") == "true"
+  })
+}
+
+test "a close waits for earlier months, both companies' lines and the closing rates" {
+  with_group(() => {
+    (de, us) = (new_company("DE"), new_company("US", "USD"))
+    _ = publish_rate("USD", "2027-01-01", "1")
+    upload_all(de, ["1,US,sale,A,2027-01-10,1"])
+    expect is_refused(close_month(de), 409, "not_submitted")
+    submit_all([de], "2027-02")
+    expect is_refused(close_month(de, "2027-02"), 409, "earlier_month_open")
+    expect is_refused(close_month(de), 409, "sister_not_submitted")
+    submit_all([us])
+    expect is_refused(close_month(de), 409, "rate_missing")
+    _ = publish_rate("USD", "2027-01-31", "1")
+    expect close_month(controller()).status() == 403 and close_month(de).status() == 204
+    expect next_up() == "US close"
+  })
+}
+
+test "once one company closes, the pair's month stays as it was" {
+  with_group(() => {
+    (de, fr) = (new_company("DE"), new_company("FR"))
+    upload_all(de, ["1,FR,sale,A,2027-01-10,40", "2,FR,sale,B,2027-01-31,900"])
+    upload_all(fr, ["1,DE,purchase,B,2027-02-01,900"])
+    submit_all([de, fr])
+    before = fr.get("/months/2027-01/pairs/DE/FR")
+    expect close_month(de).status() == 204
+
+    expect is_refused(send(de, ["3,FR,sale,C,2027-01-31,1"]), 409, "month_closed")
+    expect is_refused(send(fr, ["3,DE,sale,C,2027-01-31,1"]), 409, "month_closed")
+    expect send(de, ["1,FR,sale,A,2027-01-10,40"]).int_at("unchanged") == 1
+    upload_all(fr, ["2,DE,purchase,B,2027-02-02,-900"])
+    set_limit("0")
+
+    after = fr.get("/months/2027-01/pairs/DE/FR")
+    for field in [
+      "differences", "count", "timing", "gross_unexplained", "limit", "open_differences",
+    ] {
+      expect after.json_at(field) == before.json_at(field)
+    }
+
+    expect after.json_at("closed_by") == `["DE"]`
+    expect fr.get("/months/2027-01/pairs/DE/FR?offset=1").json_at("differences")
+      == "[{before.json_at("differences.1")}]"
+    expect close_month(fr).status() == 204
+  })
+}
+
+test "a close and an upload that would break the limit never both succeed" {
+  with_group(() => {
+    accountants = [new_company("DE"), new_company("FR")]
+    submit_all(accountants)
+    replies = simulate(only: [], () => tasks.map_index(3, i => {
+      if i < 2 {
+        close_month(accountants[i])
+      } else {
+        send(accountants[1], ["1,DE,sale,A,2027-01-10,51"])
+      }
+    }))
+
+    statuses = replies.map(reply => reply.status())
+    expect statuses == [204, 204, 409] or statuses == [409, 409, 200]
+  })
+}
+
+test "the database refuses a close with no statement, one over its limit, and a late line" {
+  with_group(() => {
+    (de, fr) = (new_company("DE"), new_company("FR"))
+    submit_all([de, fr])
+    _ = close_month(de)
+    expect is_broken("close_has_every_statement", "update company set closed_through = '2027-02'")
+    expect is_broken(
+      "frozen_statement_is_final",
+      "update frozen_statement set gross_unexplained = 1",
+    )
+    expect is_broken(
+      "within_limit",
+      "insert into frozen_statement values ('DE', 'FR', '2027-02', 0, 0, 0, 0, 51, 50, 2, 2)",
+    )
+    expect is_broken(
+      "parts_add_up",
+      "insert into frozen_statement values ('DE', 'FR', '2027-02', 1, 0, 0, 0, 0, 50, 2, 2)",
+    )
+    expect is_broken(
+      "line_is_added_to_open_month",
+      """
+        insert into line (company, number, counterparty, side, reference, date, amount, added_by)
+        values ('FR', '1', 'DE', 'sale', 'A', '2027-01-31', 1, 1)
+        """,
+    )
   })
 }

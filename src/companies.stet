@@ -40,10 +40,19 @@ pub data Company is Json, Row {
   decimals: Decimals,
   first_month: YearMonth,
   submitted_through: YearMonth?,
+  closed_through: YearMonth?,
 }
 
 pub fn Company.has_submitted(self, month: YearMonth) -> Bool {
   @submitted_through is some(last) and month <= last
+}
+
+pub fn Company.has_closed(self, month: YearMonth) -> Bool {
+  @closed_through is some(last) and month <= last
+}
+
+pub fn Company.is_open(self, month: YearMonth) -> Bool {
+  month >= @first_month and not @has_closed(month)
 }
 
 pub fn all(edit tx: Tx) -> List<Company> {

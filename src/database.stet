@@ -1,5 +1,6 @@
 // The tables, and the rules that the database keeps about their rows.
 import server/db
+import server/db_rules
 import server/idempotency_sql
 
 pub type Migrations {}
@@ -74,5 +75,58 @@ pub Migrations is db.Schema {
         """,
     ),
     db.step("add_submission", `alter table company add submitted_through text collate "C"`),
+    db.step(
+      "add_closing",
+      """
+        alter table company add closed_through text collate "C";
+        create table frozen_statement (
+          first text collate "C" not null references company,
+          second text collate "C" not null references company check (first < second),
+          month text collate "C" not null,
+          difference numeric not null,
+          timing numeric not null,
+          exchange numeric not null,
+          unexplained numeric not null,
+          gross_unexplained numeric not null,
+          unexplained_limit numeric not null,
+          open_differences integer not null,
+          all_differences integer not null,
+          primary key (first, second, month),
+          constraint parts_add_up check (timing + exchange + unexplained = difference),
+          constraint within_limit check (gross_unexplained between abs(unexplained) and unexplained_limit));
+        create index frozen_statement_by_month on frozen_statement (month);
+        create table frozen_difference (
+          first text collate "C" not null,
+          second text collate "C" not null,
+          month text collate "C" not null,
+          position integer not null,
+          shown text not null,
+          primary key (first, second, month, position),
+          foreign key (first, second, month) references frozen_statement on delete cascade)
+        """,
+    ),
+    db_rules.on_update(
+      "close_has_every_statement",
+      "company",
+      """
+        coalesce(new.closed_through, '') <= coalesce(old.closed_through, '') or not exists (
+          select from company sister
+          where sister.code <> new.code and sister.first_month <= new.closed_through and not exists (
+            select from frozen_statement frozen
+            where frozen.first = least(new.code, sister.code)
+              and frozen.second = greatest(new.code, sister.code)
+              and frozen.month = new.closed_through))
+        """,
+    ),
+    db_rules.on_update("frozen_statement_is_final", "frozen_statement", "false"),
+    db_rules.on_insert(
+      "line_is_added_to_open_month",
+      "line",
+      """
+        not exists (
+          select from company where code in (new.company, new.counterparty)
+            and closed_through >= to_char(new.date, 'YYYY-MM'))
+        """,
+    ),
   ]
 }

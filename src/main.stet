@@ -16,6 +16,7 @@ import ./database
 import ./group
 import ./lines
 import ./rates
+import ./refusals
 import ./reports
 import ./uploads
 
@@ -64,7 +65,7 @@ pub fn main() {
         port,
         http_config,
         request => access.sign_in(request, admin_token),
-        http.json_errors,
+        refusals.respond,
         add_routes,
       )
     }

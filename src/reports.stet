@@ -1,6 +1,7 @@
 // The routes that show a month's differences.
+import error
 import format { Flat }
-import json { Json }
+import json { Json, RawJson }
 import sql { Row }
 import time { YearMonth }
 import server/db { Tx }
@@ -8,11 +9,12 @@ import server/http
 import server/verbs { Verbs }
 import ./access { Pair, Viewer }
 import ./companies { Code }
+import ./frozen
 import ./money { Currency, Money }
 import ./months { Month }
 import ./reconcile { Totals }
-import ./statements { DifferenceView, Statement }
-import ./turns { Action, Step }
+import ./statements { Outcome, Statement }
+import ./turns { Action, Party, Step }
 
 pub fn add_routes(edit router: http.Router<Text>) {
   router.with(http.Options { cpu: 5s, time_limit: 2m }, slow => {
@@ -23,10 +25,6 @@ pub fn add_routes(edit router: http.Router<Text>) {
 
 data Next is Json { party: Text, action: Action }
 
-fn next(pair: Pair, step: Step) -> Next {
-  Next { party: step.party.name_in(pair), action: step.action }
-}
-
 // One row of the table.
 data Summary is Json {
   companies: [Code; 2],
@@ -34,40 +32,74 @@ data Summary is Json {
   limit: Money,
   is_over_limit: Bool,
   open_differences: Int,
+  closed_by: List<Code>,
   next: Next?,
 }
 
-fn summary(month: Month, pair: Pair, statement: Statement) -> Summary {
-  step = turns.obstacle(statement.standing(month, pair)) else Step { party: :first, action: :close }
+fn summary(month: Month, pair: Pair, outcome: Outcome, obstacle: Step? = none) -> Summary {
+  both = [copy pair.first, copy pair.second]
+  step = obstacle else last_step(month, pair)
   Summary {
-    companies: [pair.first, pair.second],
-    totals: Flat(statement.totals),
-    limit: month.limit(),
-    is_over_limit: statement.totals.gross_unexplained > month.limit(),
-    open_differences: statement.open_count(),
-    next: next(pair, step),
+    companies: both,
+    totals: Flat(outcome.totals),
+    limit: outcome.unexplained_limit,
+    is_over_limit: outcome.totals.gross_unexplained > outcome.unexplained_limit,
+    open_differences: outcome.open_differences,
+    closed_by: both.filter(code => month.company(code).has_closed(month.name)),
+    next: step.map(each => Next { party: each.party.name_in(pair), action: each.action }),
   }
 }
 
-data Table is Json { month: YearMonth, currency: Currency, pairs: List<Summary> }
+// What's left to do once the pair's figures are good enough.
+fn last_step(month: Month, pair: Pair) -> Step? {
+  for party in [Party.first, Party.second] {
+    company = month.company(party.name_in(pair))
+    if not company.has_closed(month.name) {
+      return Step {
+        party,
+        action: if company.has_submitted(month.name) { :close } else { :submit },
+      }
+    }
+  }
+
+  none
+}
+
+fn open_summary(month: Month, pair: Pair, statement: Statement) -> Summary {
+  summary(month, pair, statement.outcome(month), turns.obstacle(statement.standing(month, pair)))
+}
+
+data Table is Json {
+  month: YearMonth,
+  currency: Currency,
+  can_group_report: Bool,
+  pairs: List<Summary>,
+}
 
 // A controller gets every pair, and an accountant those that their company is in.
 fn show_table(viewer: Viewer, edit tx: Tx, month: YearMonth) -> Table {
   shared = months.load(edit tx, month)
+  if shared.companies.is_empty() { fail error.not_found("no company had joined by then") }
+
+  saved = frozen.outcomes(edit tx, viewer, month)
   trading = trading_pairs(edit tx, viewer, shared)
   var pairs = List<Summary>()
   for pair in shared.pairs(viewer) {
-    has_lines = trading.has(Codes { first: pair.first, second: pair.second })
-    statement = if has_lines {
-      statements.work_out(edit tx, shared, pair)
+    if saved.get(frozen.key(pair, month)) is some(outcome) {
+      pairs.push(summary(shared, pair, outcome))
+    } else if trading.has(Codes { first: pair.first, second: pair.second }) {
+      pairs.push(open_summary(shared, pair, statements.work_out(edit tx, shared, pair)))
     } else {
-      statements.empty()
+      pairs.push(open_summary(shared, pair, statements.empty()))
     }
-
-    pairs.push(summary(shared, pair, statement))
   }
 
-  Table { month, currency: shared.policy.currency, pairs }
+  Table {
+    month,
+    currency: shared.policy.currency,
+    can_group_report: shared.companies.all((_, company) => company.has_closed(month)),
+    pairs,
+  }
 }
 
 data Codes is Row { first: Text, second: Text }
@@ -87,7 +119,7 @@ fn trading_pairs(edit tx: Tx, viewer: Viewer, month: Month) -> Set<Codes> {
 type PageSize = Int where 1 <= it <= 1000
 data Paging is http.Query { offset: Size = 0, limit: PageSize = 100 }
 
-data PairReport is Json { summary: Flat<Summary>, count: Int, differences: List<DifferenceView> }
+data PairReport is Json { summary: Flat<Summary>, count: Int, differences: List<RawJson> }
 
 fn show_pair(
   viewer: Viewer,
@@ -99,12 +131,20 @@ fn show_pair(
 ) -> PairReport {
   shared = months.load(edit tx, month)
   pair = shared.pair(viewer, a, b)
+  if frozen.outcome(edit tx, pair, month) is some(outcome) {
+    return PairReport {
+      summary: Flat(summary(shared, pair, outcome)),
+      count: outcome.all_differences,
+      differences: frozen.differences(edit tx, pair, month, paging.offset, paging.limit),
+    }
+  }
+
   statement = statements.work_out(edit tx, shared, pair)
   all = statement.differences
   page = all[min(paging.offset, all.size)..].first_items(paging.limit)
   PairReport {
-    summary: Flat(summary(shared, pair, statement)),
+    summary: Flat(open_summary(shared, pair, statement)),
     count: all.size,
-    differences: page.map(found => statement.view(found)),
+    differences: page.map(found => json.encode_raw(statement.view(found))),
   }
 }

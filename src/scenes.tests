@@ -2,6 +2,7 @@
 // clock. That clock starts on 2027-03-01.
 import json
 import keys { FakeKeys }
+import sql
 import server/db { Schema }
 import server/scenarios { Reply, TestClient, as_user }
 import server/test_db
@@ -95,4 +96,17 @@ pub fn submit_all(accountants: [TestClient], month: Str = "2027-01") {
 pub fn next_up(month: Str = "2027-01") -> Text {
   report = controller().get("/months/{month}")
   "{report.text_at("pairs.0.next.party")} {report.text_at("pairs.0.next.action")}"
+}
+
+pub fn close_month(accountant: TestClient, month: Str = "2027-01") -> Reply {
+  accountant.post("/months/{month}/close", "")
+}
+
+// Sends a write straight to the database, and returns true if the rule with that name refuses it.
+pub fn is_broken(rule: Str, write: sql.Statement) -> Bool {
+  with db.Pool = db.new_pool(), db.Db = test_db.of_scene() {
+    db.transaction(tx => tx.execute(write)) catch e { return e.operator_message().contains(rule) }
+  }
+
+  false
 }

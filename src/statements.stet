@@ -3,6 +3,7 @@ import codec
 import format { Flat }
 import json { Json }
 import sha256
+import sql { Row }
 import time { Date }
 import server/db { Tx }
 import ./access { Pair }
@@ -11,7 +12,7 @@ import ./documents { Rule }
 import ./entries { Entry, Terms }
 import ./explain { Split }
 import ./lines { Line }
-import ./money { Rate, Thousandths }
+import ./money { Money, Rate, Thousandths }
 import ./months { Month }
 import ./reconcile { Difference, Totals }
 import ./turns { Party, Standing, Waiting }
@@ -42,8 +43,21 @@ pub fn work_out(edit tx: Tx, month: Month, pair: Pair) -> Statement {
   }
 }
 
-pub fn Statement.open_count(self) -> Int {
-  @differences.count(found => not found.split.is_agreed())
+// A statement without its details.
+pub data Outcome is Row {
+  totals: Totals,
+  unexplained_limit: Money,
+  open_differences: Int,
+  all_differences: Int,
+}
+
+pub fn Statement.outcome(self, month: Month) -> Outcome {
+  Outcome {
+    totals: @totals,
+    unexplained_limit: month.limit(),
+    open_differences: @differences.count(found => not found.split.is_agreed()),
+    all_differences: @differences.size,
+  }
 }
 
 pub fn Statement.standing(self, month: Month, pair: Pair) -> Standing {

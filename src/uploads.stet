@@ -74,7 +74,8 @@ fn upload(me: Accountant, edit tx: Tx, new: [NewLine]) -> Uploaded {
     }
   }
 
-  _ = tx.insert_all(access.own_lines(me), added)
+  // If another upload has just taken a number, `on conflict` has this transaction run again.
+  _ = tx.insert_all(access.own_lines(me), added, on_conflict: "do nothing")
   Uploaded { added: added.size, unchanged: new.size - added.size }
 }
 
@@ -120,7 +121,7 @@ fn Checks.is_new(self, line: NewLine, prefix: Str) -> Bool {
     fail error.with_field(too_fine, "{prefix}amount")
   }
 
-  if line.date.year_month() < @own.first_month or line.date.year_month() < sister.first_month {
+  if not @own.is_open(line.date.year_month()) or not sister.is_open(line.date.year_month()) {
     closed = error.conflict("isn't in a month that's open for both companies", code: "month_closed")
     fail error.with_field(closed, "{prefix}date")
   }

@@ -38,7 +38,8 @@ test "a file can be sent again, but a number can't be used for a different line"
 test "a file that's sent twice at once is saved once" {
   with_group(() => {
     (de, _) = (new_company("DE"), new_company("FR"))
-    expect tasks.map_index(2, _ => send(de, [bill]).int_at("added")).sum() == 1
+    expect simulate(only: [], () => tasks.map_index(2, _ => send(de, [bill]).int_at("added"))).sum()
+      == 1
   })
 }
 

@@ -1,0 +1,63 @@
+// When the first company of a pair closes a month, their statement is saved as it stands. From then
+// on that's what is shown, and what the second company closes on.
+import json { RawJson }
+import sql { Row }
+import time { YearMonth }
+import server/db { Tx }
+import ./access { Accountant, Pair, Viewer }
+import ./companies { Code }
+import ./months { Month }
+import ./reconcile
+import ./statements { Outcome, Statement }
+
+pub data Key is Row { first: Code, second: Code, month: YearMonth }
+
+pub fn key(pair: Pair, month: YearMonth) -> Key {
+  Key { first: pair.first, second: pair.second, month }
+}
+
+data StatementRow is Row { key: Key, outcome: Outcome }
+data DifferenceRow is Row { key: Key, position: Int, shown: Text }
+
+pub fn save(edit tx: Tx, me: Accountant, month: Month, pair: Pair, statement: Statement) {
+  proved require reconcile.gross_unexplained(statement.differences)
+    <= month.policy.unexplained_limit.units
+
+  saved_as = key(pair, month.name)
+  row = StatementRow { key: saved_as, outcome: statement.outcome(month) }
+
+  // If the sister is closing at this moment, `on conflict` has the database run this transaction
+  // again, and it then finds the sister's row. A plain insert would fail as a duplicate.
+  _ = tx.insert_all(access.own_statements(me), [row], on_conflict: "do nothing")
+
+  var rows = List<DifferenceRow>()
+  for position, found in statement.differences {
+    rows.push(DifferenceRow { key: saved_as, position, shown: json.encode(statement.view(found)) })
+  }
+
+  _ = tx.insert_all(access.own_differences(me), rows)
+}
+
+pub fn outcome(edit tx: Tx, pair: Pair, month: YearMonth) -> Outcome? {
+  tx.one<Outcome>("select * from {access.statements_of(pair)} where month = {month}")
+}
+
+pub fn outcomes(edit tx: Tx, viewer: Viewer, month: YearMonth) -> Map<Key, Outcome> {
+  rows =
+    tx.all<StatementRow>("select * from {access.statements_seen_by(viewer)} where month = {month}")
+  Map.of(rows, row => (copy row.key, row.outcome))
+}
+
+pub fn differences(
+  edit tx: Tx,
+  pair: Pair,
+  month: YearMonth,
+  offset: Int,
+  limit: Int,
+) -> List<RawJson> {
+  tx.all<Text>("""
+    select shown from {access.differences_of(pair)}
+    where month = {month} and position >= {offset} order by position limit {limit}
+    """)
+    .map(text => RawJson.read_json(text) else panic("it was saved as JSON"))
+}
