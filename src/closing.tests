@@ -2,7 +2,7 @@ import keys
 import tasks
 import server/scenarios
 import ./scenes {
-  close_month, controller, is_broken, is_refused, new_company, next_up, publish_rate, send,
+  close_month, controller, figures, is_broken, is_refused, new_company, next_up, publish_rate, send,
   set_limit, submit_all, upload_all, with_group,
 }
 
@@ -132,5 +132,30 @@ test "the database refuses a close with no statement, one over its limit, and a 
         values ('FR', '1', 'DE', 'sale', 'A', '2027-01-31', 1, 1)
         """,
     )
+  })
+}
+
+test "next month takes over the late and the unexplained, and leaves what was settled" {
+  with_group(() => {
+    (de, fr) = (new_company("DE"), new_company("FR"))
+    upload_all(de, [
+      "1,FR,sale,AGREED,2027-01-10,7",
+      "2,FR,sale,LATE,2027-01-31,900",
+      "3,FR,sale,MISSING,2027-01-20,30",
+      "4,FR,sale,NEW,2027-02-20,25",
+    ])
+    upload_all(fr, ["1,DE,purchase,AGREED,2027-01-10,7", "2,DE,purchase,LATE,2027-02-01,900"])
+    submit_all([de, fr], "2027-02")
+    expect close_month(de).status() == 204
+
+    february = de.get("/months/2027-02/pairs/DE/FR")
+    expect figures(february) == "55.00 = 0.00 late + 0.00 rates + 55.00"
+    expect february.contains("LATE") and not february.contains("AGREED")
+    expect is_refused(close_month(de, "2027-02"), 409, "over_limit")
+
+    upload_all(fr, ["3,DE,purchase,MISSING,2027-02-25,30"])
+    expect close_month(de, "2027-02").status() == 204
+    march = de.get("/months/2027-03/pairs/DE/FR")
+    expect march.int_at("count") == 1 and march.text_at("differences.0.lines.0.reference") == "NEW"
   })
 }

@@ -128,5 +128,10 @@ pub Migrations is db.Schema {
             and closed_through >= to_char(new.date, 'YYYY-MM'))
         """,
     ),
+    // The lines of the differences that were still open. Every other line until then is settled.
+    db.step(
+      "add_carried_lines",
+      "alter table frozen_statement add carried bigint[] not null default '\{}'",
+    ),
   ]
 }

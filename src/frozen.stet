@@ -17,6 +17,7 @@ pub fn key(pair: Pair, month: YearMonth) -> Key {
 }
 
 data StatementRow is Row { key: Key, outcome: Outcome }
+data NewStatement is Row { key: Key, outcome: Outcome, carried: List<Int> }
 data DifferenceRow is Row { key: Key, position: Int, shown: Text }
 
 pub fn save(edit tx: Tx, me: Accountant, month: Month, pair: Pair, statement: Statement) {
@@ -24,7 +25,11 @@ pub fn save(edit tx: Tx, me: Accountant, month: Month, pair: Pair, statement: St
     <= month.policy.unexplained_limit.units
 
   saved_as = key(pair, month.name)
-  row = StatementRow { key: saved_as, outcome: statement.outcome(month) }
+  row = NewStatement {
+    key: saved_as,
+    outcome: statement.outcome(month),
+    carried: statement.lines_to_carry(),
+  }
 
   // If the sister is closing at this moment, `on conflict` has the database run this transaction
   // again, and it then finds the sister's row. A plain insert would fail as a duplicate.

@@ -4,7 +4,7 @@ import format { Flat }
 import json { Json }
 import sha256
 import sql { Row }
-import time { Date }
+import time { Date, YearMonth }
 import server/db { Tx }
 import ./access { Pair }
 import ./companies { Code, Company }
@@ -30,9 +30,7 @@ pub fn empty() -> Statement {
 }
 
 pub fn work_out(edit tx: Tx, month: Month, pair: Pair) -> Statement {
-  open = tx.all<Line>(
-    "select * from {access.lines_between(pair)} where date <= {month.horizon()} order by date, id"
-  )
+  open = open_lines(edit tx, month, pair)
   (first, second) = (month.company(pair.first), month.company(pair.second))
   var differences = one_way(month, open, first, second) + one_way(month, open, second, first)
   differences.sort_by(found => (-found.split.unexplained.size(), -found.split.timing.size()))
@@ -41,6 +39,41 @@ pub fn work_out(edit tx: Tx, month: Month, pair: Pair) -> Statement {
     differences,
     lines: Map.of(open, line => (line.id, copy line)),
   }
+}
+
+data LastFrozen is Row { month: YearMonth, carried: List<Int> }
+
+// Returns the lines that the pair's last frozen statement left open, and all that came after it.
+fn open_lines(edit tx: Tx, month: Month, pair: Pair) -> List<Line> {
+  rows = access.lines_between(pair)
+  last = tx.one<LastFrozen>("""
+    select month, carried from {access.statements_of(pair)} where month < {month.name}
+    order by month desc limit 1
+    """)
+    else return tx.all<Line>(
+      "select * from {rows} where date <= {month.horizon()} order by date, id"
+    )
+
+  carried = tx.all<Line>("select * from {rows} where id = any({last.carried}) order by date, id")
+  carried + tx.all<Line>("""
+    select * from {rows} where date > {last.month.last_day()} and date <= {month.horizon()}
+    order by date, id
+    """)
+}
+
+pub fn Statement.lines_to_carry(self) -> List<Int> {
+  // Nothing that's late or unexplained is dropped when the month closes.
+  claim every found in @differences {
+    if found.split.timing != 0 or found.split.unexplained != 0 {
+      every line in found.lines {
+        if line.period != :next_month { result.has(line.id) }
+      }
+    }
+  }
+
+  @differences
+    .filter(found => not found.split.is_agreed())
+    .flat_map(found => found.lines.filter(line => line.is_booked()).map(line => line.id))
 }
 
 // A statement without its details.
