@@ -167,6 +167,8 @@ pub fn own_statements(me: Accountant) -> sql.Writable<Statements, sql.Everyone> 
   Statements.rows().restrict_to("{me.company} in (first, second)")
 }
 
+pub fn all_statements(_: Controller) -> sql.Writable<Statements, sql.Everyone> { Statements.rows() }
+
 pub fn statements_of(pair: Pair) -> sql.Rows<Statements> {
   Statements.rows().where("first = {pair.first} and second = {pair.second}").read_only()
 }

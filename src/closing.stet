@@ -5,7 +5,7 @@ import time { YearMonth }
 import server/db { Tx }
 import server/http
 import server/verbs { Verbs }
-import ./access { Accountant, Pair }
+import ./access { Accountant, Controller, Pair }
 import ./companies
 import ./frozen
 import ./months { Month }
@@ -17,6 +17,7 @@ pub fn add_routes(edit router: http.Router<Text>) {
   router.change("POST /months/:month/submit", submit)
   router.with(http.Options { cpu: 5s, time_limit: 10m }, slow => {
     slow.change("POST /months/:month/close", close)
+    slow.change("POST /months/:month/reopen/:company", reopen)
   })
 }
 
@@ -70,4 +71,28 @@ fn refusal(needed: Action) -> error.Error {
     :resolve => error.conflict("too much is unexplained with a sister", code: "over_limit")
     :close => panic("closing isn't an obstacle to closing")
   }
+}
+
+// A pair's statement stays frozen until neither company has the month closed. The company has to
+// submit the month again, so that a sister can't close before its corrections are in.
+fn reopen(controller: Controller, edit tx: Tx, month: YearMonth, company: Str) {
+  found = error.found(companies.find(edit tx, company))
+  if not found.has_closed(month) or month < found.first_month { return }
+  if found.closed_through != month {
+    fail error.conflict("the months after it have to be reopened first", code: "later_month_closed")
+  }
+
+  before = if month == found.first_month { none } else { month.plus_months(-1) }
+  tx.must_change("""
+    update {access.companies_to_manage(controller)}
+    set closed_through = {before}, submitted_through = {before} where code = {company}
+    """)
+
+  still_closed =
+    companies.all(edit tx).filter(each => each.has_closed(month)).map(each => Text(each.code))
+  tx.execute("""
+    delete from {access.all_statements(controller)}
+    where month = {month} and {company} in (first, second)
+      and first <> all({still_closed}) and second <> all({still_closed})
+    """)
 }

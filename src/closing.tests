@@ -159,3 +159,47 @@ test "next month takes over the late and the unexplained, and leaves what was se
     expect march.int_at("count") == 1 and march.text_at("differences.0.lines.0.reference") == "NEW"
   })
 }
+
+test "a pair's month can change again once the controller has reopened it for both" {
+  with_group(() => {
+    (de, fr) = (new_company("DE"), new_company("FR"))
+    submit_all([de, fr], "2027-02")
+    for (accountant, month) in [(de, "2027-01"), (de, "2027-02"), (fr, "2027-01")] {
+      expect close_month(accountant, month).status() == 204
+    }
+
+    late = ["1,FR,sale,A,2027-01-10,60"]
+    expect de.post("/months/2027-02/reopen/DE", "").status() == 403
+    expect is_refused(controller().post("/months/2027-01/reopen/DE", ""), 409, "later_month_closed")
+    for month in ["2027-02", "2027-01", "2027-01"] {
+      expect controller().post("/months/{month}/reopen/DE", "").status() == 204
+    }
+
+    expect is_refused(send(de, late), 409, "month_closed")
+    expect is_broken("closed_month_keeps_statement", "delete from frozen_statement")
+    expect controller().post("/months/2027-01/reopen/FR", "").status() == 204
+    upload_all(de, late)
+    expect next_up() == "DE submit"
+    submit_all([de, fr])
+    expect is_refused(close_month(fr), 409, "over_limit")
+  })
+}
+
+test "the rates that a month was closed on can't be changed" {
+  with_group(() => {
+    (de, us) = (new_company("DE"), new_company("US", "USD"))
+    _ = publish_rate("USD", "2027-01-31", "0.9")
+    upload_all(de, ["1,US,sale,A,2027-01-31,1"])
+    submit_all([de, us])
+    expect close_month(us).status() == 204
+
+    expect is_refused(
+      publish_rate("USD", each("2027-01-31", "2027-01-05"), "0.8"),
+      409,
+      "month_closed",
+    )
+    expect publish_rate("USD", "2027-01-31", "0.9").status() == 204
+    expect publish_rate("USD", "2027-02-01", "0.8").status() == 204
+    expect publish_rate("GBP", "2027-01-31", "1.2").status() == 204
+  })
+}

@@ -133,5 +133,13 @@ pub Migrations is db.Schema {
       "add_carried_lines",
       "alter table frozen_statement add carried bigint[] not null default '\{}'",
     ),
+    db_rules.on_delete(
+      "closed_month_keeps_statement",
+      "frozen_statement",
+      """
+        not exists (
+          select from company where code in (old.first, old.second) and closed_through >= old.month)
+        """,
+    ),
   ]
 }

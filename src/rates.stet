@@ -2,7 +2,7 @@
 import error
 import json { Json }
 import sql { Row }
-import time { Date }
+import time { Date, YearMonth }
 import server/db { Page, Tx }
 import server/http { SignedIn }
 import server/owned
@@ -54,6 +54,8 @@ data NewRates is Json { rates: List<DatedRate> }
 // A rate for a date that already has one replaces it.
 fn publish(controller: Controller, edit tx: Tx, new: NewRates) {
   group_currency = group.policy(edit tx).currency
+  known = load(edit tx, group_currency, new.rates.map(each => Text(each.currency)))
+  last_used = last_frozen_months(controller, edit tx)
   var seen = Set<(Text, Date)>()
   for at, rate in new.rates {
     if rate.currency == group_currency {
@@ -63,6 +65,14 @@ fn publish(controller: Controller, edit tx: Tx, new: NewRates) {
     if not seen.add((copy rate.currency, rate.date)) {
       fail error.with_field(error.bad_request("is listed twice"), "rates[{at}].date")
     }
+
+    if last_used.get(rate.currency) is some(month)
+        and rate.date <= month.last_day()
+        and known.latest(rate.currency, rate.date) != rate {
+      closed =
+        error.conflict("is in a month that has been closed on its rates", code: "month_closed")
+      fail error.with_field(closed, "rates[{at}].date")
+    }
   }
 
   _ = tx.insert_all(
@@ -70,4 +80,17 @@ fn publish(controller: Controller, edit tx: Tx, new: NewRates) {
     new.rates,
     on_conflict: "(currency, date) do update set rate = excluded.rate",
   )
+}
+
+data LastUse is Row { currency: Text, month: YearMonth }
+
+// For each currency, the last month in which a frozen statement used its rates. Those have to stay
+// as they are, or the group's other pairs would close the same month on different ones.
+fn last_frozen_months(controller: Controller, edit tx: Tx) -> Map<Text, YearMonth> {
+  rows = tx.all<LastUse>("""
+    select currency, max(month) as month
+    from {access.all_statements(controller)}, unnest(array[first, second]) party, {access.companies()}
+    where company.code = party and all_differences > 0 group by currency
+    """)
+  Map.of(rows, row => (copy row.currency, row.month))
 }
