@@ -59,6 +59,10 @@ pub fn all(edit tx: Tx) -> List<Company> {
   tx.all<Company>("select * from {access.companies()} order by code")
 }
 
+pub fn by_code(edit tx: Tx) -> Map<Text, Company> {
+  Map.of(all(edit tx), company => (Text(company.code), copy company))
+}
+
 pub fn find(edit tx: Tx, code: Str) -> Company? {
   tx.one<Company>("select * from {access.companies()} where code = {code}")
 }

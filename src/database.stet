@@ -141,5 +141,16 @@ pub Migrations is db.Schema {
           select from company where code in (old.first, old.second) and closed_through >= old.month)
         """,
     ),
+    // Only an adjustment has a reason.
+    db.step("add_adjustments", "alter table line add reason text"),
+    db_rules.on_delete(
+      "line_leaves_only_open_month",
+      "line",
+      """
+        old.reason is null and not exists (
+          select from company where code in (old.company, old.counterparty)
+            and closed_through >= to_char(old.date, 'YYYY-MM'))
+        """,
+    ),
   ]
 }

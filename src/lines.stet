@@ -17,6 +17,9 @@ pub fn add_routes(edit router: http.Router<Text>) { router.query("GET /lines", l
 // A company's own name for a line, which it never uses for another.
 pub type Number = Text where 1 <= it.char_count() <= 100
 
+pub type Reason = Text
+  where not it.is_blank() and it.char_count() <= 2000, "must have 1 to 2000 characters"
+
 pub data Line is Json, Row {
   id: Int,
   company: Code,
@@ -27,6 +30,7 @@ pub data Line is Json, Row {
   date: Date,
   amount: Amount,
   added_by: Int,
+  reason: Text?,  // if it's an adjustment
 }
 
 pub fn Line.seller(self) -> Code {

@@ -18,14 +18,10 @@ pub data Month {
 
 pub fn load(edit tx: Tx, name: YearMonth) -> Month {
   policy = group.policy(edit tx)
-  joined = companies.all(edit tx).filter(company => company.first_month <= name)
-  known = rates.load(edit tx, policy.currency, joined.map(company => Text(company.currency)))
-  Month {
-    name,
-    policy,
-    companies: Map.of(joined, company => (Text(company.code), copy company)),
-    rates: known,
-  }
+  var joined = companies.by_code(edit tx)
+  joined.retain((_, company) => company.first_month <= name)
+  known = rates.load(edit tx, policy.currency, joined.map((_, company) => Text(company.currency)))
+  Month { name, policy, companies: joined, rates: known }
 }
 
 pub fn Month.company(self, code: Str) -> read Company {

@@ -1,18 +1,19 @@
-// An accountant adds lines to their own company's side. No route here names a company, since that's
-// always the caller's.
+// An accountant adds, adjusts and withdraws lines on their own company's side. No route here names
+// that company, since it's always the caller's.
 import csv { Csv }
 import error
+import format { Flat }
 import json { Json }
 import sql { Row }
 import time { Date }
 import server/db { Tx }
-import server/http
+import server/http { Created }
 import server/verbs { Verbs }
 import ./access { Accountant }
 import ./companies { Code, Company }
 import ./entries { Side }
 import ./group
-import ./lines { Number }
+import ./lines { Line, Number, Reason }
 import ./money { Amount }
 import ./rates { Rates }
 import ./references { Reference }
@@ -21,10 +22,13 @@ pub fn add_routes(edit router: http.Router<Text>) {
   router.with(http.Options { max_body: 10_000_000, cpu: 2s }, large => {
     large.change("POST /lines", upload_json)
     large.change("POST /lines/csv", upload_csv)
+    large.change("POST /withdrawals", withdraw)
   })
+
+  router.change("POST /adjustments", adjust)
 }
 
-const max_upload_lines = 10_000
+const max_request_lines = 10_000
 
 data NewLine is Json, Csv, Row {
   number: Number,
@@ -53,15 +57,12 @@ fn upload_csv(me: Accountant, edit tx: Tx, body: http.TextBody) -> Uploaded {
   upload(me, edit tx, new)
 }
 
-data Stored is Row { line: NewLine, company: Code, added_by: Int }
+data Stored is Row { line: NewLine, company: Code, added_by: Int, reason: Text? = none }
 
 // Saves all of the lines or none. One that's already stored is skipped, so a file can be sent
 // again.
 fn upload(me: Accountant, edit tx: Tx, new: [NewLine]) -> Uploaded {
-  if new.size > max_upload_lines {
-    fail error.new(413, "an upload can have {max_upload_lines} lines", code: "too_many_lines")
-  }
-
+  check_size(new.size)
   checks = Checks(edit tx, me, new)
   var numbers = Set<Text>(), added = List<Stored>()
   for at, line in new {
@@ -79,6 +80,67 @@ fn upload(me: Accountant, edit tx: Tx, new: [NewLine]) -> Uploaded {
   Uploaded { added: added.size, unchanged: new.size - added.size }
 }
 
+fn check_size(count: Int) {
+  if count > max_request_lines {
+    fail error.new(413, "a request can have {max_request_lines} lines", code: "too_many_lines")
+  }
+}
+
+data Adjustment is Json { line: Flat<NewLine>, reason: Reason }
+data Adjusted is Json, Row { id: Int }
+
+// An adjustment is one more line, so it joins the document that has its reference.
+fn adjust(me: Accountant, edit tx: Tx, new: Adjustment) -> Created<Adjusted> {
+  line = new.line.value
+  if Checks(edit tx, me, [line]).is_new(line, prefix: "") {
+    added = Stored { line, company: me.company, added_by: me.id, reason: new.reason }
+    _ = tx.insert_all(access.own_lines(me), [added], on_conflict: "do nothing")
+  }
+
+  Created(
+    tx.one<Adjusted>(
+      "select id from {access.own_lines(me)} where number = {line.number} and reason = {new.reason}"
+    ) else fail number_taken(prefix: "")
+  )
+}
+
+data Withdrawal is Json { numbers: List<Text> }
+
+// Removes all of the lines or none. An adjustment stays on record, so it's undone by another.
+fn withdraw(me: Accountant, edit tx: Tx, request: Withdrawal) {
+  check_size(request.numbers.size)
+  own = access.own_lines(me)
+  found = tx.all<Line>("select * from {own} where number = any({request.numbers})")
+  stored = Map.of(found, line => (Text(line.number), copy line))
+  by_code = companies.by_code(edit tx)
+  for at, number in request.numbers {
+    field = "numbers[{at}]"
+    line = stored.get(number)
+      else fail error.with_field(error.bad_request("isn't one of your lines"), field)
+    if line.reason is not none {
+      fail error.with_field(error.conflict("is an adjustment", code: "is_adjustment"), field)
+    }
+
+    check_open(line.date, by_code[line.company], by_code[line.counterparty], field)
+  }
+
+  tx.execute("delete from {own} where number = any({request.numbers})")
+}
+
+fn check_open(date: Date, own: Company, sister: Company, field: Str) {
+  if not own.is_open(date.year_month()) or not sister.is_open(date.year_month()) {
+    closed = error.conflict("isn't in a month that's open for both companies", code: "month_closed")
+    fail error.with_field(closed, field)
+  }
+}
+
+fn number_taken(prefix: Str) -> error.Error {
+  error.with_field(
+    error.conflict("belongs to a different line", code: "number_taken"),
+    "{prefix}number",
+  )
+}
+
 // What new lines are checked against.
 type Checks {
   own: Company,
@@ -88,7 +150,7 @@ type Checks {
 }
 
 fn Checks.new(edit tx: Tx, me: Accountant, new: [NewLine]) -> Checks {
-  var sisters = Map.of(companies.all(edit tx), company => (Text(company.code), copy company))
+  var sisters = companies.by_code(edit tx)
   own = sisters.swap_remove(me.company) else panic("an accountant's company exists")
   var currencies = Set.of(
     new.filter_map(line => sisters.get(line.counterparty).map(sister => Text(sister.currency)))
@@ -110,8 +172,7 @@ fn Checks.new(edit tx: Tx, me: Accountant, new: [NewLine]) -> Checks {
 fn Checks.is_new(self, line: NewLine, prefix: Str) -> Bool {
   if @stored.get(line.number) is some(stored) {
     if stored == line { return false }
-    taken = error.conflict("belongs to a different line", code: "number_taken")
-    fail error.with_field(taken, "{prefix}number")
+    fail number_taken(prefix)
   }
 
   sister = @sisters.get(line.counterparty)
@@ -121,10 +182,7 @@ fn Checks.is_new(self, line: NewLine, prefix: Str) -> Bool {
     fail error.with_field(too_fine, "{prefix}amount")
   }
 
-  if not @own.is_open(line.date.year_month()) or not sister.is_open(line.date.year_month()) {
-    closed = error.conflict("isn't in a month that's open for both companies", code: "month_closed")
-    fail error.with_field(closed, "{prefix}date")
-  }
+  check_open(line.date, @own, sister, "{prefix}date")
 
   // Rates are never removed, so every stored line can be converted from then on.
   if @rates.on(@own.currency, line.date) is none or @rates.on(sister.currency, line.date) is none {

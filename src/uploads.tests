@@ -1,7 +1,10 @@
 import keys
 import tasks
 import server/scenarios
-import ./scenes { controller, is_refused, new_company, publish_rate, send, with_group }
+import ./scenes {
+  close_month, controller, figures, is_broken, is_refused, new_company, publish_rate, send,
+  submit_all, upload_all, with_group,
+}
 
 with scenarios
 with Keys, keys.KeyChecks = scenes.server_keys()
@@ -71,5 +74,60 @@ test "one bad line stops the whole upload, and the reply says which" {
     }
 
     expect de.get("/lines").int_at("items.size") == 0
+  })
+}
+
+const accrual: Str = `{"number":"J1","counterparty":"DE","side":"purchase","reference":"inv 1","date":"2027-01-31","amount":100.5,"reason":"In transit"}`
+
+test "an adjustment changes only the caller's side, once, and stays on record" {
+  with_group(() => {
+    (de, fr) = (new_company("DE"), new_company("FR"))
+    upload_all(de, [bill])
+    expect controller().post("/adjustments", accrual).status() == 403
+    expect de.post("/adjustments", accrual).text_at("field") == "counterparty"
+    expect fr.post("/adjustments", accrual.replace("In transit", " ")).status() == 400
+
+    _ = simulate(only: [:lost_reply], () => fr.post("/adjustments", accrual))
+    expect fr.post("/adjustments", accrual).status() == 201
+    expect is_refused(fr.post("/adjustments", accrual.replace("In", "On")), 409, "number_taken")
+    expect is_refused(fr.post("/withdrawals", `{"numbers":["J1"]}`), 409, "is_adjustment")
+
+    report = de.get("/months/2027-01/pairs/DE/FR")
+    expect figures(report) == "0.00 = 0.00 late + 0.00 rates + 0.00"
+    expect report.text_at("differences.0.lines.1.company") == "FR"
+    expect report.text_at("differences.0.lines.1.reason") == "In transit"
+  })
+}
+
+test "an accountant withdraws only their own lines, and only from an open month" {
+  with_group(() => {
+    (de, fr) = (new_company("DE"), new_company("FR"))
+    upload_all(de, ["1,FR,sale,A,2027-01-15,1", "2,FR,sale,B,2027-01-15,2"])
+    upload_all(fr, ["1,DE,purchase,A,2027-01-15,1"])
+    expect fr.post("/withdrawals", `{"numbers":["1","2"]}`).text_at("field") == "numbers[1]"
+    expect de.get("/lines").int_at("items.size") == 3
+    expect fr.post("/withdrawals", `{"numbers":["1"]}`).status() == 204
+    expect de.get("/lines").int_at("items.size") == 2
+      and de.get("/lines?company=DE").int_at("items.size") == 2
+
+    submit_all([de, fr])
+    expect close_month(fr).status() == 204
+    expect is_refused(de.post("/withdrawals", `{"numbers":["2"]}`), 409, "month_closed")
+    expect is_refused(fr.post("/adjustments", accrual), 409, "month_closed")
+    expect is_broken("line_leaves_only_open_month", "delete from line")
+  })
+}
+
+test "moving a late line on by a month doesn't put its difference off again" {
+  with_group(() => {
+    (de, fr) = (new_company("DE"), new_company("FR"))
+    upload_all(de, [bill])
+    upload_all(fr, ["1,DE,purchase,INV-1,2027-02-01,100.50"])
+    submit_all([de, fr], "2027-02")
+    expect close_month(fr).status() == 204
+
+    expect fr.post("/withdrawals", `{"numbers":["1"]}`).status() == 204
+    upload_all(fr, ["1,DE,purchase,INV-1,2027-03-01,100.50"])
+    expect is_refused(close_month(fr, "2027-02"), 409, "over_limit")
   })
 }
