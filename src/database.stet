@@ -152,5 +152,17 @@ pub Migrations is db.Schema {
             and closed_through >= to_char(old.date, 'YYYY-MM'))
         """,
     ),
+    db.step("add_pair_with", "alter table line add pair_with text"),
+    db_rules.on_update(
+      "line_is_never_rewritten",
+      "line",
+      """
+        (new.id, new.company, new.number, new.counterparty, new.side, new.reference, new.date,
+          new.amount, new.added_by, new.reason)
+        is not distinct from
+        (old.id, old.company, old.number, old.counterparty, old.side, old.reference, old.date,
+          old.amount, old.added_by, old.reason)
+        """,
+    ),
   ]
 }

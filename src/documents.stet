@@ -52,8 +52,8 @@ pub type Documents {
 
 pub fn Documents.new(lines: [Entry]) -> Documents {
   var found = Documents {}
-  for line in lines {
-    key = references.key(line.reference)
+  for index, key in pairing_keys(lines) {
+    line = lines[index]
     at = found.positions.get_or_insert((line.side, copy key), found.all.size)
     if at == found.all.size {
       found.all.push(Document { side: line.side, key, date: line.date, head: at })
@@ -64,6 +64,26 @@ pub fn Documents.new(lines: [Entry]) -> Documents {
   }
 
   found
+}
+
+// Returns the key that each line is paired under. A line's `pair_with` only counts while the sister
+// has that reference, so nobody can use it to merge their own documents and net off their
+// differences.
+fn pairing_keys(lines: [Entry]) -> List<references.Key> {
+  var keys = lines.map(line => references.key(line.reference))
+  var first_with = Map<(Side, references.Key), Size>()
+  for at, line in lines { _ = first_with.get_or_insert((line.side, copy keys[at]), at) }
+
+  // One side goes first and the other follows it, so lines that choose each other end up together.
+  for side in [Side.purchase, Side.sale] {
+    for at, line in lines {
+      if line.side != side { continue }
+      chosen = references.key(line.pair_with else continue)
+      if first_with.get((side.opposite(), chosen)) is some(other) { keys[at] = keys[other] }
+    }
+  }
+
+  keys
 }
 
 pub fn Documents.is_unpaired(self, at: Size) -> Bool { @all[at].rule == :unpaired }

@@ -19,6 +19,7 @@ pub data Entry {
   id: Int,
   side: Side,
   reference: Text,
+  pair_with: Text? = none,  // one of the sister's references, if an accountant has chosen it
   date: Date,
   period: Period,
   amount: Thousandths,  // in its own company's currency

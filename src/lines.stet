@@ -1,4 +1,5 @@
-// A company's sales and purchase lines, as they're stored and listed.
+// A company's sales and purchase lines, as they're stored, listed and paired by hand.
+import error
 import json { Json }
 import sql { Row }
 import time { Date, YearMonth }
@@ -6,13 +7,17 @@ import server/db { Page, Tx }
 import server/http
 import server/owned
 import server/verbs { Verbs }
-import ./access { Viewer }
+import ./access { Accountant, Viewer }
 import ./companies { Code }
 import ./entries { Side }
 import ./money { Amount }
 import ./references { Reference }
 
-pub fn add_routes(edit router: http.Router<Text>) { router.query("GET /lines", list_lines) }
+pub fn add_routes(edit router: http.Router<Text>) {
+  router.query("GET /lines", list_lines)
+  router.change("PUT /lines/:id/pairing", choose_pairing)
+  router.change("DELETE /lines/:id/pairing", clear_pairing)
+}
 
 // A company's own name for a line, which it never uses for another.
 pub type Number = Text where 1 <= it.char_count() <= 100
@@ -30,6 +35,7 @@ pub data Line is Json, Row {
   date: Date,
   amount: Amount,
   added_by: Int,
+  pair_with: Text?,
   reason: Text?,  // if it's an adjustment
 }
 
@@ -57,4 +63,28 @@ fn list_lines(
   }
 
   tx.page<Line>(rows, "id", paging.page())
+}
+
+data Choice is Json { pair_with: Reference }
+
+fn choose_pairing(me: Accountant, edit tx: Tx, id: Int, choice: Choice) {
+  set_pairing(me, edit tx, id, choice.pair_with)
+}
+
+fn clear_pairing(me: Accountant, edit tx: Tx, id: Int) { set_pairing(me, edit tx, id, none) }
+
+// A line that's carried from a closed month can still be paired, since that month's figures are
+// saved.
+fn set_pairing(me: Accountant, edit tx: Tx, id: Int, pair_with: Str?) {
+  line = error.found(tx.find<Line>(access.own_lines(me), id))
+  pair = access.pair(me.viewer(), me.company, line.counterparty) else panic("they're sisters")
+  is_settled = tx.one<Bool>("""
+    select {id} <> all(carried) from {access.statements_of(pair)}
+    where month >= {line.date.year_month()} order by month desc limit 1
+    """)
+  if is_settled == true {
+    fail error.conflict("that line was settled when its month closed", code: "month_closed")
+  }
+
+  tx.must_change("update {access.own_lines(me)} set pair_with = {pair_with} where id = {id}")
 }

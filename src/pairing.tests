@@ -85,6 +85,24 @@ test "opposite mistakes aren't swept into a sum" {
   expect paired([sale("A", 100), sale("B", 100), purchase("X", 90), purchase("Y", 110)]).size == 4
 }
 
+fn choosing(line: Entry, reference: Str) -> Entry {
+  Entry { ..copy line, pair_with: Text(reference) }
+}
+
+test "either accountant, or both, can say which document a line goes with" {
+  (bill, booked) = (sale("A", 100), purchase("X", 90))
+  expect paired([choosing(bill, "x"), booked]) == ["reference: A X"]
+  expect paired([bill, choosing(booked, "a")]) == ["reference: A X"]
+  expect paired([choosing(bill, "X"), choosing(sale("B", 5), "X"), choosing(booked, "A")])
+    == ["reference: A B X"]
+}
+
+test "a choice of the sister's document can't net off two differences" {
+  reference = each("A,B", "ANYTHING")
+  bought = [purchase("A", 90), purchase("B", 110)].map(line => choosing(line, reference))
+  expect paired([sale("A", 100), sale("B", 100)] + bought) == ["reference: A A", "reference: B B"]
+}
+
 // With so few values, generated lines often share a reference or an amount.
 data Sketch { side: entries.Side, name: u8, amount: i8, day: u8 }
 

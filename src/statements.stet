@@ -155,6 +155,7 @@ fn entry(month: Month, line: Line, seller: Company, buyer: Company) -> Entry {
     id: line.id,
     side: line.side,
     reference: line.reference,
+    pair_with: line.pair_with,
     date: line.date,
     period: month.period_of(line.date),
     amount,
