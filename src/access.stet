@@ -25,6 +25,11 @@ pub type Controller = Staff<Text>
 // Anyone who is signed in. A controller has no company.
 pub check Viewer { pub id: Int, pub company: Code? }
 
+// A company's code has no small letters, so it can't be mistaken for this.
+pub const controller_party: Str = "controller"
+
+pub fn Viewer.party(self) -> Text { @company else controller_party }
+
 data Employment is Row { id: Int, company: Code? }
 
 pub Viewer is verbs.Caller<Text> {
@@ -187,4 +192,15 @@ pub fn own_differences(me: Accountant) -> sql.Writable<Differences, sql.Everyone
 
 pub fn differences_of(pair: Pair) -> sql.Rows<Differences> {
   Differences.rows().where("first = {pair.first} and second = {pair.second}").read_only()
+}
+
+pub type Answers {}
+Answers is tables.Shared { name = "answer" }
+
+pub fn own_answers(viewer: Viewer) -> sql.Writable<Answers, sql.Everyone> {
+  Answers.rows().restrict_to("party = {viewer.party()}")
+}
+
+pub fn answers_of(pair: Pair) -> sql.Rows<Answers> {
+  Answers.rows().where("first = {pair.first} and second = {pair.second}").read_only()
 }

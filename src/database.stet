@@ -164,5 +164,20 @@ pub Migrations is db.Schema {
           old.amount, old.added_by, old.reason)
         """,
     ),
+    // `party` is a company's code, or the word controller.
+    db.step(
+      "create_answer",
+      """
+        create table answer (
+          first text collate "C" not null references company,
+          second text collate "C" not null references company check (first < second),
+          difference text not null,
+          party text collate "C" not null check (party in (first, second, 'controller')),
+          must_adjust text collate "C" not null check (must_adjust in (first, second)),
+          note text not null,
+          given_by bigint not null references account,
+          primary key (first, second, difference, party))
+        """,
+    ),
   ]
 }

@@ -37,7 +37,11 @@ pub fn save(edit tx: Tx, me: Accountant, month: Month, pair: Pair, statement: St
 
   var rows = List<DifferenceRow>()
   for position, found in statement.differences {
-    rows.push(DifferenceRow { key: saved_as, position, shown: json.encode(statement.view(found)) })
+    rows.push(DifferenceRow {
+      key: saved_as,
+      position,
+      shown: json.encode(statement.view(found, pair)),
+    })
   }
 
   _ = tx.insert_all(access.own_differences(me), rows)

@@ -10,6 +10,7 @@ import server/db { Db, Tx }
 import server/http
 import ./access { Role }
 import ./accounts
+import ./answers
 import ./closing
 import ./companies
 import ./database
@@ -29,6 +30,7 @@ fn add_routes(edit router: http.Router<Text>) {
   uploads.add_routes(edit router)
   reports.add_routes(edit router)
   closing.add_routes(edit router)
+  answers.add_routes(edit router)
   router.health("/healthz", () => true)
 }
 

@@ -145,6 +145,6 @@ fn show_pair(
   PairReport {
     summary: Flat(open_summary(shared, pair, statement)),
     count: all.size,
-    differences: page.map(found => json.encode_raw(statement.view(found))),
+    differences: page.map(found => json.encode_raw(statement.view(found, pair))),
   }
 }

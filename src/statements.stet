@@ -7,6 +7,7 @@ import sql { Row }
 import time { Date, YearMonth }
 import server/db { Tx }
 import ./access { Pair }
+import ./answers { Answer }
 import ./companies { Code, Company }
 import ./documents { Rule }
 import ./entries { Entry, Terms }
@@ -15,18 +16,19 @@ import ./lines { Line }
 import ./money { Money, Rate, Thousandths }
 import ./months { Month }
 import ./reconcile { Difference, Totals }
-import ./turns { Party, Standing, Waiting }
+import ./turns { Opinions, Party, Standing, Waiting }
 
 pub type Statement {
   // The largest unexplained ones come first, then timing, and then those that agree.
   pub readonly differences: List<Difference>,
   pub readonly totals: Totals,
   lines: Map<Int, Line>,
+  answers: Map<Text, List<Answer>>,  // by their difference's id
 }
   claim i128(@totals.gross_unexplained) == reconcile.gross_unexplained(@differences)
 
 pub fn empty() -> Statement {
-  Statement { differences: [], totals: Totals([]), lines: Map() }
+  Statement { differences: [], totals: Totals([]), lines: Map(), answers: Map() }
 }
 
 pub fn work_out(edit tx: Tx, month: Month, pair: Pair) -> Statement {
@@ -38,6 +40,7 @@ pub fn work_out(edit tx: Tx, month: Month, pair: Pair) -> Statement {
     totals: Totals(differences),
     differences,
     lines: Map.of(open, line => (line.id, copy line)),
+    answers: answers.load(edit tx, pair),
   }
 }
 
@@ -98,8 +101,8 @@ pub fn Statement.standing(self, month: Month, pair: Pair) -> Standing {
 
   var waiting = Waiting {}
   for found in @differences {
-    if @next_party(found) is some(code) {
-      waiting.add(if code == pair.first { :first } else { :second }, found.split.unexplained.size())
+    if @next_party(found, pair) is some(party) {
+      waiting.add(party, found.split.unexplained.size())
     }
   }
 
@@ -117,12 +120,29 @@ pub fn Statement.standing(self, month: Month, pair: Pair) -> Standing {
   }
 }
 
-// The seller's bill is taken to be right, so the buyer answers for a difference unless there's no
-// bill.
-fn Statement.next_party(self, found: Difference) -> Code? {
+fn Statement.next_party(self, found: Difference, pair: Pair) -> Party? {
   if found.split.unexplained == 0 { return none }
+
+  // The seller's bill is taken to be right, so the buyer goes first unless there's no bill.
   line = @lines[found.lines[0].id]
-  if found.lines.any(each => each.side == :sale) { line.buyer() } else { line.seller() }
+  presumed = if found.lines.any(each => each.side == :sale) { line.buyer() } else { line.seller() }
+  given = @answers_about(found)
+  opinions = Opinions {
+    first: opinion(given, :first, pair),
+    second: opinion(given, :second, pair),
+    controller: opinion(given, :controller, pair),
+  }
+
+  turns.whose_turn(opinions, Party.named(presumed, pair))
+}
+
+fn Statement.answers_about(self, found: Difference) -> List<Answer> {
+  @answers.get(id_of(found)) else []
+}
+
+fn opinion(given: [Answer], party: Party, pair: Pair) -> Party? {
+  answer = try given.first_where(each => each.party == party.name_in(pair))
+  Party.named(answer.must_adjust, pair)
 }
 
 fn one_way(month: Month, open: [Line], seller: Company, buyer: Company) -> List<Difference> {
@@ -190,10 +210,11 @@ pub data DifferenceView is Json {
   paired_by: Rule,
   split: Flat<Split>,
   next_party: Text?,
+  answers: List<Answer>,
   lines: List<Line>,
 }
 
-pub fn Statement.view(self, found: Difference) -> DifferenceView {
+pub fn Statement.view(self, found: Difference, pair: Pair) -> DifferenceView {
   shown = found.lines.map(line => copy @lines[line.id])
   DifferenceView {
     id: id_of(found),
@@ -201,7 +222,8 @@ pub fn Statement.view(self, found: Difference) -> DifferenceView {
     buyer: shown[0].buyer(),
     paired_by: found.rule,
     split: Flat(found.split),
-    next_party: @next_party(found),
+    next_party: @next_party(found, pair).map(party => party.name_in(pair)),
+    answers: @answers_about(found),
     lines: shown,
   }
 }

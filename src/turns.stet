@@ -6,13 +6,38 @@ import ./money { Money }
 // The pair's two companies go by the order of their codes.
 pub type Party = first | second | controller
 
-// A company's code has no small letters, so it can't be mistaken for the controller.
 pub fn Party.name_in(self, pair: Pair) -> Text {
   match self {
     :first => pair.first
     :second => pair.second
-    :controller => "controller"
+    :controller => access.controller_party
   }
+}
+
+pub fn Party.named(name: Str, pair: Pair) -> Party {
+  if name == pair.first { :first } else if name == pair.second { :second } else { :controller }
+}
+
+// Which company each party has said must adjust for a difference.
+pub data Opinions { first: Party?, second: Party?, controller: Party? }
+
+// Returns who has to act on an unexplained difference. `presumed` does, until someone says
+// otherwise.
+pub fn whose_turn(opinions: Opinions, presumed: Party) -> Party {
+  // The controller has the last word, and a disagreement is never left between the two companies.
+  claim if opinions.controller is some(ruling) { result == ruling }
+  claim if opinions.controller is none
+      and opinions.first is some(one)
+      and opinions.second is some(other) {
+    result == if one == other { one } else { :controller }
+  }
+
+  if opinions.controller is some(ruling) { return ruling }
+  if opinions.first is some(one) and opinions.second is some(other) and one != other {
+    return :controller
+  }
+
+  opinions.first else opinions.second else presumed
 }
 
 pub type Action = submit | publish_rates | resolve | close
