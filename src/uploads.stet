@@ -8,6 +8,7 @@ import sql { Row }
 import time { Date }
 import server/db { Tx }
 import server/http { Created }
+import server/row
 import server/verbs { Verbs }
 import ./access { Accountant }
 import ./companies { Code, Company }
@@ -17,6 +18,7 @@ import ./lines { Line, Number, Reason }
 import ./money { Amount }
 import ./rates { Rates }
 import ./references { Reference }
+import ./refusals
 
 pub fn add_routes(edit router: http.Router<Text>) {
   router.with(http.Options { max_body: 10_000_000, cpu: 2s }, large => {
@@ -29,6 +31,10 @@ pub fn add_routes(edit router: http.Router<Text>) {
 }
 
 const max_request_lines = 10_000
+
+// A pair's open lines are paired in memory. This is how many one company may have with one sister,
+// in the months that it hasn't closed. It doesn't stop an adjustment, which may be needed to close.
+const max_open_lines = 50_000
 
 data NewLine is Json, Csv, Row {
   number: Number,
@@ -75,6 +81,8 @@ fn upload(me: Accountant, edit tx: Tx, new: [NewLine]) -> Uploaded {
     }
   }
 
+  check_quota(me, edit tx, checks.own, added)
+
   // If another upload has just taken a number, `on conflict` has this transaction run again.
   _ = tx.insert_all(access.own_lines(me), added, on_conflict: "do nothing")
   Uploaded { added: added.size, unchanged: new.size - added.size }
@@ -83,6 +91,24 @@ fn upload(me: Accountant, edit tx: Tx, new: [NewLine]) -> Uploaded {
 fn check_size(count: Int) {
   if count > max_request_lines {
     fail error.new(413, "a request can have {max_request_lines} lines", code: "too_many_lines")
+  }
+}
+
+fn check_quota(me: Accountant, edit tx: Tx, own: Company, added: [Stored]) {
+  var open = access.own_lines(me)
+  if own.closed_through is some(month) { open = open.where("date > {month.last_day()}") }
+
+  var counts = Map<Code, Int>()
+  for each in added { counts.increment(each.line.counterparty) }
+  for sister, count in counts {
+    stored = row.required(tx.one<Int>("select count(*) from {open} where counterparty = {sister}"))
+    if stored + count > max_open_lines {
+      full = error.conflict(
+        "you can have {max_open_lines} open lines with a sister",
+        code: "too_many_lines",
+      )
+      fail refusals.about(full, sister)
+    }
   }
 }
 

@@ -1,0 +1,169 @@
+#!/usr/bin/env python3
+"""Runs two copies of the built server on one database, with the most that the limits allow."""
+import json
+import os
+import subprocess
+import time
+import urllib.error
+import urllib.request
+from concurrent.futures import ThreadPoolExecutor
+
+CONTROLLER = "a controller's token for this test"
+PORTS = [int(os.environ["PORT"]), int(os.environ["PORT"]) + 1]
+MAX_COMPANIES, MAX_REQUEST_LINES, MAX_OPEN_LINES = 300, 10_000, 50_000
+
+
+def call(token, method, path, body=None, status=200, copy=0):
+    is_csv = isinstance(body, str)
+    request = urllib.request.Request(
+        f"http://127.0.0.1:{PORTS[copy % 2]}{path}",
+        method=method,
+        data=None if body is None else (body if is_csv else json.dumps(body)).encode(),
+        headers={
+            "authorization": f"Bearer {token}",
+            "content-type": "text/csv" if is_csv else "application/json",
+        },
+    )
+    started = time.monotonic()
+    try:
+        reply = urllib.request.urlopen(request, timeout=300)
+    except urllib.error.HTTPError as refusal:
+        reply = refusal
+    text = reply.read()
+    if time.monotonic() - started > 0.3:
+        print(f"{method} {path}: {time.monotonic() - started:.1f} s", flush=True)
+    assert reply.status == status, (method, path, reply.status, text[:300])
+    return json.loads(text) if text else None
+
+
+def wait_until_up(copy):
+    for _ in range(600):
+        try:
+            return urllib.request.urlopen(f"http://127.0.0.1:{PORTS[copy]}/healthz").close()
+        except OSError:
+            time.sleep(0.1)
+    raise SystemExit("the server didn't start")
+
+
+def add_company(code, currency="EUR", first_month="2020-01", status=201):
+    company = {"code": code, "name": code, "currency": currency, "first_month": first_month}
+    call(CONTROLLER, "POST", "/companies", company, status)
+
+
+def add_accountant(code):
+    account = {"name": code, "role": "accountant", "company": code}
+    number = call(CONTROLLER, "POST", "/accounts", account, 201)["id"]
+    return call(CONTROLLER, "POST", f"/accounts/{number}/token", status=201)["token"]
+
+
+def upload(token, rows, status=200, copy=0):
+    text = "number,counterparty,side,reference,date,amount\n" + "\n".join(rows)
+    return call(token, "POST", "/lines/csv", text, status, copy)
+
+
+def upload_all(token, rows, copy):
+    for start in range(0, len(rows), MAX_REQUEST_LINES):
+        upload(token, rows[start : start + MAX_REQUEST_LINES], copy=copy)
+
+
+def at_once(work, count):
+    with ThreadPoolExecutor(count) as pool:
+        list(pool.map(work, range(count)))
+
+
+def reconcile_largest_pair(de, us):
+    # Of every ten bills, five pair by reference, four pair by amount, and one is a cent short of
+    # that. A dollar is worth 0.50 when they're booked, and 0.40 at the end of the month.
+    sales, purchases = [], []
+    for n in range(MAX_OPEN_LINES):
+        date, amount = f"2020-01-{n % 28 + 1:02}", 1000 + n
+        reference = f"inv{n:08}" if n % 10 < 5 else f"PO-{n}"
+        booked = f"{2 * amount - 1}.90" if n % 10 == 9 else 2 * amount
+        sales.append(f"{n},US,sale,INV-{n},{date},{amount}")
+        purchases.append(f"{n},DE,purchase,{reference},{date},{booked}")
+
+    upload(de, sales[: MAX_REQUEST_LINES + 1], status=413)
+    at_once(lambda i: upload_all([de, us][i], [sales, purchases][i], i), 2)
+    assert upload(de, ["extra,US,sale,X,2020-01-01,1"], status=409)["code"] == "too_many_lines"
+
+    pair = call(de, "GET", "/months/2020-01/pairs/DE/US?limit=1000")
+    assert (pair["count"], pair["open_differences"]) == (55_000, 10_000), pair["count"]
+    answer = {"must_adjust": "DE", "note": "Never received"}
+    path = f"/months/2020-01/pairs/DE/US/answers/{pair['differences'][0]['id']}"
+    call(us, "PUT", path, answer, 204)
+    assert call(de, "POST", "/months/2020-01/close", status=409)["code"] == "over_limit"
+
+    policy = {"currency": "EUR", "unexplained_limit": pair["gross_unexplained"]}
+    call(CONTROLLER, "PUT", "/group", policy, 204)
+    at_once(lambda i: call([de, us][i], "POST", "/months/2020-01/close", status=204, copy=i), 2)
+    assert call(us, "GET", "/months/2020-01/pairs/DE/US")["exchange"] == pair["exchange"]
+    assert call(us, "GET", "/months/2020-02/pairs/DE/US")["count"] == 10_000
+
+    for code in ["DE", "US"]:
+        call(CONTROLLER, "POST", f"/months/2020-01/reopen/{code}", status=204)
+    call(de, "POST", "/withdrawals", {"numbers": [str(n) for n in range(MAX_REQUEST_LINES)]}, 204)
+
+
+def close_many_at_once():
+    codes = [f"C{n}" for n in range(12)]
+    for code in codes:
+        add_company(code, first_month="2019-12")
+    tokens = [add_accountant(code) for code in codes]
+
+    def send(i):
+        rows = [
+            f"{sister}-{side}-{n},{sister},{side},{side == 'sale' and codes[i] or sister}-{n},2019-12-15,{n}"
+            for sister in codes if sister != codes[i] for side in ["sale", "purchase"] for n in range(50)
+        ]
+        upload(tokens[i], rows, copy=i)
+        call(tokens[i], "POST", "/months/2019-12/submit", status=204, copy=i)
+
+    at_once(send, len(codes))
+    at_once(lambda i: call(tokens[i], "POST", "/months/2019-12/close", status=204, copy=i), len(codes))
+    table = call(CONTROLLER, "GET", "/months/2019-12")
+    assert table["can_group_report"] and len(table["pairs"]) == 66
+    assert all(pair["gross_unexplained"] == "0.00" for pair in table["pairs"])
+
+
+def fill_the_group():
+    for n in range(MAX_COMPANIES - len(call(CONTROLLER, "GET", "/companies")["items"])):
+        add_company(f"X{n}")
+    add_company("LAST", status=409)
+    table = call(CONTROLLER, "GET", "/months/2020-01")
+    assert len(table["pairs"]) == MAX_COMPANIES * (MAX_COMPANIES - 1) // 2
+
+
+def main():
+    call(CONTROLLER, "PUT", "/group", {"currency": "EUR", "unexplained_limit": 50}, 204)
+    rates = [
+        {"currency": "USD", "date": "2020-01-01", "rate": "0.5"},
+        {"currency": "USD", "date": "2020-01-31", "rate": "0.4"},
+    ]
+    call(CONTROLLER, "PUT", "/rates", {"rates": rates}, 204)
+    add_company("DE")
+    add_company("US", "USD")
+    de, us = add_accountant("DE"), add_accountant("US")
+    for token in [de, us]:
+        call(token, "POST", "/months/2020-01/submit", status=204)
+
+    reconcile_largest_pair(de, us)
+    close_many_at_once()
+    fill_the_group()
+
+
+servers = [
+    subprocess.Popen(
+        [os.environ["PROGRAM"]],
+        env={**os.environ, "PORT": str(port), "ADMIN_TOKEN": CONTROLLER},
+    )
+    for port in PORTS
+]
+try:
+    for copy in range(len(servers)):
+        wait_until_up(copy)
+    main()
+finally:
+    for server in servers:
+        server.terminate()
+    for server in servers:
+        server.wait()
