@@ -20,8 +20,6 @@ pub type Role = accountant | controller
 pub Role is Json
 pub Role is Row
 
-pub type Controller = Staff<Text>
-
 // Anyone who is signed in. A controller has no company.
 pub check Viewer { pub id: Int, pub company: Code? }
 
@@ -42,15 +40,56 @@ fn viewer_of(by: SignedIn<Text>, edit tx: Tx) -> Viewer {
   Viewer { id, company: row.required(tx.find<Employment>(Accounts.rows(), id)).company }
 }
 
+// Transactions run at read committed, so each of the next three callers takes a lock before its
+// handler reads anything, and holds it until the commit.
+
+// An accountant who changes their company's own books. Different companies can do that at once.
 pub check Accountant { pub id: Int, pub company: Code }
 
 pub Accountant is verbs.Caller<Text> {
   checks = ["accountant"]
   fn admit(take by: SignedIn<Text>, _given: (), edit tx: Tx) -> Accountant {
-    viewer = viewer_of(by, edit tx)
-    company = viewer.company else fail error.forbidden("only a company's accountant may do that")
-    Accountant { id: viewer.id, company }
+    me = accountant_of(by, edit tx)
+    lock_company(edit tx, me.company)
+    me
   }
+}
+
+// An accountant who closes a month. Nothing else in the group changes meanwhile.
+pub check Closer { pub me: Accountant }
+
+pub Closer is verbs.Caller<Text> {
+  checks = ["accountant"]
+  fn admit(take by: SignedIn<Text>, _given: (), edit tx: Tx) -> Closer {
+    me = accountant_of(by, edit tx)
+    lock_group(edit tx)
+    Closer { me }
+  }
+}
+
+// A controller who changes what the whole group shares. Nothing else in it changes meanwhile.
+pub check Controller {}
+
+pub Controller is verbs.Caller<Text> {
+  checks = ["controller"]
+  fn admit(take _by: Staff<Text>, _given: (), edit tx: Tx) -> Controller {
+    lock_group(edit tx)
+    Controller {}
+  }
+}
+
+fn accountant_of(by: SignedIn<Text>, edit tx: Tx) -> Accountant {
+  viewer = viewer_of(by, edit tx)
+  company = viewer.company else fail error.forbidden("only a company's accountant may do that")
+  Accountant { id: viewer.id, company }
+}
+
+// These are advisory locks because those are granted in turn, so uploads can't starve a close.
+fn lock_group(edit tx: Tx) { _ = tx.one<Text>("select pg_advisory_xact_lock(1, 0)::text") }
+
+fn lock_company(edit tx: Tx, code: Code) {
+  _ = tx.one<Text>("select pg_advisory_xact_lock_shared(1, 0)::text")
+  _ = tx.one<Text>("select pg_advisory_xact_lock(2, hashtext({code}))::text")
 }
 
 pub fn Accountant.viewer(self) -> Viewer { Viewer { id: @id, company: @company } }
@@ -83,7 +122,7 @@ Accounts is tables.Shared {
   fixed = ["role", "company"]
 }
 
-pub fn accounts(_: Controller) -> sql.Writable<Accounts, sql.Everyone> { Accounts.rows() }
+pub fn accounts(_: Staff<Text>) -> sql.Writable<Accounts, sql.Everyone> { Accounts.rows() }
 
 // ## What the whole group shares
 // Everyone who is signed in may read these, and only a controller may change them.
@@ -168,8 +207,8 @@ pub fn lines_between(pair: Pair) -> sql.Rows<Lines> {
 pub type Statements {}
 Statements is tables.Shared { name = "frozen_statement" }
 
-pub fn own_statements(me: Accountant) -> sql.Writable<Statements, sql.Everyone> {
-  Statements.rows().restrict_to("{me.company} in (first, second)")
+pub fn own_statements(closer: Closer) -> sql.Writable<Statements, sql.Everyone> {
+  Statements.rows().restrict_to("{closer.me.company} in (first, second)")
 }
 
 pub fn all_statements(_: Controller) -> sql.Writable<Statements, sql.Everyone> { Statements.rows() }
@@ -186,8 +225,8 @@ pub fn statements_seen_by(viewer: Viewer) -> sql.Rows<Statements> {
 pub type Differences {}
 Differences is tables.Shared { name = "frozen_difference" }
 
-pub fn own_differences(me: Accountant) -> sql.Writable<Differences, sql.Everyone> {
-  Differences.rows().restrict_to("{me.company} in (first, second)")
+pub fn own_differences(closer: Closer) -> sql.Writable<Differences, sql.Everyone> {
+  Differences.rows().restrict_to("{closer.me.company} in (first, second)")
 }
 
 pub fn differences_of(pair: Pair) -> sql.Rows<Differences> {

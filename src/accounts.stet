@@ -4,11 +4,11 @@ import json { Json }
 import sql { Row }
 import server/auth
 import server/db { Page, Tx }
-import server/http { Created }
+import server/http { Created, Staff }
 import server/owned
 import server/row
 import server/verbs { Verbs }
-import ./access { Controller, Role }
+import ./access { Role }
 import ./companies { Code, Name }
 
 pub fn add_routes(edit router: http.Router<Text>) {
@@ -22,14 +22,18 @@ pub fn add_routes(edit router: http.Router<Text>) {
 
 data Account is Json, Row { id: Int, name: Text, role: Role, company: Text? }
 
-fn list_accounts(controller: Controller, edit tx: Tx, paging: owned.Wanted<1000>) -> Page<Account> {
+fn list_accounts(
+  controller: Staff<Text>,
+  edit tx: Tx,
+  paging: owned.Wanted<1000>,
+) -> Page<Account> {
   tx.page<Account>(access.accounts(controller), "id", paging.page())
 }
 
 data NewAccount is Json { name: Name, role: Role, company: Code? }
 data Added is Json, Row { id: Int }
 
-fn add_account(controller: Controller, edit tx: Tx, new: NewAccount) -> Created<Added> {
+fn add_account(controller: Staff<Text>, edit tx: Tx, new: NewAccount) -> Created<Added> {
   error.check(
     (new.role == :accountant) == (new.company is not none),
     "an accountant needs a company, and a controller can't have one",
@@ -45,13 +49,13 @@ fn add_account(controller: Controller, edit tx: Tx, new: NewAccount) -> Created<
 }
 
 // The account's last token stops working.
-fn replace_token(controller: Controller, edit tx: Tx, id: Int) -> http.Response {
+fn replace_token(controller: Staff<Text>, edit tx: Tx, id: Int) -> http.Response {
   token = auth.new_token()
   accounts = access.accounts(controller)
   tx.must_change("update {accounts} set token_hash = {token.hash} where id = {id}")
   http.json_with_token(201, "token", token)
 }
 
-fn revoke_token(controller: Controller, edit tx: Tx, id: Int) {
+fn revoke_token(controller: Staff<Text>, edit tx: Tx, id: Int) {
   tx.must_change("update {access.accounts(controller)} set token_hash = null where id = {id}")
 }

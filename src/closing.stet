@@ -5,7 +5,7 @@ import time { YearMonth }
 import server/db { Tx }
 import server/http
 import server/verbs { Verbs }
-import ./access { Accountant, Controller, Pair }
+import ./access { Accountant, Closer, Controller, Pair }
 import ./companies
 import ./frozen
 import ./months { Month }
@@ -34,7 +34,8 @@ fn submit(me: Accountant, edit tx: Tx, month: YearMonth) {
   }
 }
 
-fn close(me: Accountant, edit tx: Tx, month: YearMonth) {
+fn close(closer: Closer, edit tx: Tx, month: YearMonth) {
+  me = closer.me
   own = companies.own(edit tx, me)
   if month < own.first_month { fail error.not_found() }
   if own.has_closed(month) { return }
@@ -48,19 +49,19 @@ fn close(me: Accountant, edit tx: Tx, month: YearMonth) {
 
   shared = months.load(edit tx, month)
   for pair in shared.pairs(me.viewer()) {
-    if frozen.outcome(edit tx, pair, month) is none { freeze(edit tx, me, shared, pair) }
+    if frozen.outcome(edit tx, pair, month) is none { freeze(edit tx, closer, shared, pair) }
   }
 
   tx.must_change("update {access.own_company(me)} set closed_through = {month}")
 }
 
-fn freeze(edit tx: Tx, me: Accountant, month: Month, pair: Pair) {
+fn freeze(edit tx: Tx, closer: Closer, month: Month, pair: Pair) {
   statement = statements.work_out(edit tx, month, pair)
   if turns.obstacle(statement.standing(month, pair)) is some(step) {
-    fail refusals.about(refusal(step.action), pair.other_than(me.company))
+    fail refusals.about(refusal(step.action), pair.other_than(closer.me.company))
   }
 
-  frozen.save(edit tx, me, month, pair, statement)
+  frozen.save(edit tx, closer, month, pair, statement)
 }
 
 fn refusal(needed: Action) -> error.Error {

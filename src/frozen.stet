@@ -4,7 +4,7 @@ import json { RawJson }
 import sql { Row }
 import time { YearMonth }
 import server/db { Tx }
-import ./access { Accountant, Pair, Viewer }
+import ./access { Closer, Pair, Viewer }
 import ./companies { Code }
 import ./months { Month }
 import ./reconcile
@@ -20,7 +20,7 @@ data StatementRow is Row { key: Key, outcome: Outcome }
 data NewStatement is Row { key: Key, outcome: Outcome, carried: List<Int> }
 data DifferenceRow is Row { key: Key, position: Int, shown: Text }
 
-pub fn save(edit tx: Tx, me: Accountant, month: Month, pair: Pair, statement: Statement) {
+pub fn save(edit tx: Tx, closer: Closer, month: Month, pair: Pair, statement: Statement) {
   proved require reconcile.gross_unexplained(statement.differences)
     <= month.policy.unexplained_limit.units
 
@@ -31,9 +31,7 @@ pub fn save(edit tx: Tx, me: Accountant, month: Month, pair: Pair, statement: St
     carried: statement.lines_to_carry(),
   }
 
-  // If the sister is closing at this moment, `on conflict` has the database run this transaction
-  // again, and it then finds the sister's row. A plain insert would fail as a duplicate.
-  _ = tx.insert_all(access.own_statements(me), [row], on_conflict: "do nothing")
+  tx.insert(access.own_statements(closer), row)
 
   var rows = List<DifferenceRow>()
   for position, found in statement.differences {
@@ -44,7 +42,7 @@ pub fn save(edit tx: Tx, me: Accountant, month: Month, pair: Pair, statement: St
     })
   }
 
-  _ = tx.insert_all(access.own_differences(me), rows)
+  _ = tx.insert_all(access.own_differences(closer), rows)
 }
 
 pub fn outcome(edit tx: Tx, pair: Pair, month: YearMonth) -> Outcome? {

@@ -21,7 +21,7 @@ import ./references { Reference }
 import ./refusals
 
 pub fn add_routes(edit router: http.Router<Text>) {
-  router.with(http.Options { max_body: 10_000_000, cpu: 2s }, large => {
+  router.with(http.Options { max_body: 10_000_000, cpu: 2s, time_limit: 2m }, large => {
     large.change("POST /lines", upload_json)
     large.change("POST /lines/csv", upload_csv)
     large.change("POST /withdrawals", withdraw)
@@ -83,8 +83,7 @@ fn upload(me: Accountant, edit tx: Tx, new: [NewLine]) -> Uploaded {
 
   check_quota(me, edit tx, checks.own, added)
 
-  // If another upload has just taken a number, `on conflict` has this transaction run again.
-  _ = tx.insert_all(access.own_lines(me), added, on_conflict: "do nothing")
+  _ = tx.insert_all(access.own_lines(me), added)
   Uploaded { added: added.size, unchanged: new.size - added.size }
 }
 
@@ -120,7 +119,7 @@ fn adjust(me: Accountant, edit tx: Tx, new: Adjustment) -> Created<Adjusted> {
   line = new.line.value
   if Checks(edit tx, me, [line]).is_new(line, prefix: "") {
     added = Stored { line, company: me.company, added_by: me.id, reason: new.reason }
-    _ = tx.insert_all(access.own_lines(me), [added], on_conflict: "do nothing")
+    tx.insert(access.own_lines(me), added)
   }
 
   Created(

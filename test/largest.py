@@ -113,7 +113,7 @@ def close_many_at_once():
     def send(i):
         rows = [
             f"{sister}-{side}-{n},{sister},{side},{side == 'sale' and codes[i] or sister}-{n},2019-12-15,{n}"
-            for sister in codes if sister != codes[i] for side in ["sale", "purchase"] for n in range(50)
+            for sister in codes if sister != codes[i] for side in ["sale", "purchase"] for n in range(450)
         ]
         upload(tokens[i], rows, copy=i)
         call(tokens[i], "POST", "/months/2019-12/submit", status=204, copy=i)
