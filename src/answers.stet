@@ -15,7 +15,7 @@ import ./months
 import ./statements
 
 pub fn add_routes(edit router: http.Router<Text>) {
-  router.with(http.Options { cpu: 5s, time_limit: 2m }, slow => {
+  router.with(statements.route_limits, slow => {
     slow.change("PUT /months/:month/pairs/:a/:b/answers/:difference", give)
   })
 }

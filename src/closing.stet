@@ -15,7 +15,7 @@ import ./turns { Action }
 
 pub fn add_routes(edit router: http.Router<Text>) {
   router.change("POST /months/:month/submit", submit)
-  router.with(http.Options { cpu: 5s, time_limit: 10m }, slow => {
+  router.with(statements.route_limits, slow => {
     slow.change("POST /months/:month/close", close)
     slow.change("POST /months/:month/reopen/:company", reopen)
   })

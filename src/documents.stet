@@ -88,8 +88,8 @@ fn pairing_keys(lines: [Entry]) -> List<references.Key> {
 
 pub fn Documents.is_unpaired(self, at: Size) -> Bool { @all[at].rule == :unpaired }
 
-pub fn Documents.find_unpaired(self, side: Side, key: references.Key) -> Size? {
-  at = try @positions.get((side, copy key))
+pub fn Documents.find_unpaired(self, side: Side, key: Str) -> Size? {
+  at = try @positions.get((side, Text(key)))
   if @is_unpaired(at) { at } else { none }
 }
 

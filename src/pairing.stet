@@ -3,6 +3,7 @@
 import ./amounts
 import ./documents { Documents, Rule }
 import ./entries { Entry, Terms }
+import ./references
 
 // Lines that belong together. If it's :unpaired, they're one company's document.
 pub data Match { rule: Rule, lines: List<Entry> }
@@ -39,7 +40,8 @@ fn by_listed_references(edit found: Documents) {
   for at in 0..found.all.size {
     if not found.is_unpaired(at) { continue }
     side = found.all[at].side.opposite()
-    named = found.all[at].key.filter_map(name => found.find_unpaired(side, [copy name]))
+    named =
+      references.names_in(found.all[at].key).filter_map(name => found.find_unpaired(side, name))
     if not named.is_empty() { found.join(at, named, :listed_references) }
   }
 }

@@ -3,11 +3,13 @@ import unicode
 
 // What a line is known by, such as a bill's number, or a list of them.
 pub type Reference = Text
-  where it.char_count() <= 500 and it.char_list().any(c => kind_of(c) != :other),
-    "must have a letter or a digit, and at most 500 characters"
+  where it.size <= 500 and it.char_list().any(c => kind_of(c) != :other),
+    "must have a letter or a digit, and at most 500 bytes"
 
-// The documents that a reference names, in a standard spelling and order.
-pub type Key = List<Text>
+// The documents that a reference names, in a standard spelling and order, between commas.
+pub type Key = Text
+
+pub fn names_in(found: Key) -> List<Str> { found.split(',').list() }
 
 const separators = ascii_set(",;+")
 
@@ -21,7 +23,7 @@ pub fn key(reference: Str) -> Key {
 
   names.sort()
   names.dedup()
-  names
+  names.join(",")
 }
 
 type Kind = letter | digit | other

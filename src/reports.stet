@@ -17,7 +17,7 @@ import ./statements { Outcome, Statement }
 import ./turns { Action, Party, Step }
 
 pub fn add_routes(edit router: http.Router<Text>) {
-  router.with(http.Options { cpu: 5s, time_limit: 2m }, slow => {
+  router.with(statements.route_limits, slow => {
     slow.query("GET /months/:month", show_table)
     slow.query("GET /months/:month/pairs/:a/:b", show_pair)
   })

@@ -6,6 +6,7 @@ import sha256
 import sql { Row }
 import time { Date, YearMonth }
 import server/db { Tx }
+import server/http
 import ./access { Pair }
 import ./answers { Answer }
 import ./companies { Code, Company }
@@ -17,6 +18,10 @@ import ./money { Money, Rate, Thousandths }
 import ./months { Month }
 import ./reconcile { Difference, Totals }
 import ./turns { Opinions, Party, Standing, Waiting }
+
+// For any route that works out a statement. The most lines that a pair may have, with the longest
+// references, take about a third of this memory.
+pub const route_limits = http.Options { cpu: 10s, time_limit: 10m, memory: 2 << 30 }
 
 pub type Statement {
   // The largest unexplained ones come first, then timing, and then those that agree.

@@ -72,15 +72,16 @@ def at_once(work, count):
 
 
 def reconcile_largest_pair(de, us):
-    # Of every ten bills, five pair by reference, four pair by amount, and one is a cent short of
-    # that. A dollar is worth 0.50 when they're booked, and 0.40 at the end of the month.
+    # Of every ten bills, five pair by reference, four pair by amount, and one is booked ten cents
+    # short. A dollar is worth 0.50 when they're booked, and 0.40 at the end of the month.
     sales, purchases = [], []
+    padding = " " + "x" * 488  # This makes the longest references 500 bytes.
     for n in range(MAX_OPEN_LINES):
         date, amount = f"2020-01-{n % 28 + 1:02}", 1000 + n
         reference = f"inv{n:08}" if n % 10 < 5 else f"PO-{n}"
         booked = f"{2 * amount - 1}.90" if n % 10 == 9 else 2 * amount
-        sales.append(f"{n},US,sale,INV-{n},{date},{amount}")
-        purchases.append(f"{n},DE,purchase,{reference},{date},{booked}")
+        sales.append(f"{n},US,sale,INV-{n}{padding},{date},{amount}")
+        purchases.append(f"{n},DE,purchase,{reference}{padding},{date},{booked}")
 
     upload(de, sales[: MAX_REQUEST_LINES + 1], status=413)
     at_once(lambda i: upload_all([de, us][i], [sales, purchases][i], i), 2)
