@@ -1,12 +1,13 @@
 // Tests of the whole server: who can reach what, and whole months against a plain model.
 import json
 import keys
+import random
 import server/access_test { Customer }
 import server/scenarios
 import server/test_db
 import ./scenes {
-  close_month, controller, new_accountant, new_company, publish_rate, submit_all, upload_all,
-  with_group,
+  close_month, controller, new_accountant, new_company, is_refused, publish_rate, send, set_limit,
+  submit_all, upload_all, with_group,
 }
 
 with scenarios
@@ -100,4 +101,88 @@ test "no route shows a pair's lines to an outsider, or changes another company's
     ],
     read_rows: test_db.rows,
   )
+}
+
+// ## A plain model of several months
+// Each bill's amounts are of their own size, so its lines can only be paired with each other.
+
+data Booking { bill: Int, month: Int, is_sale: Bool, amount: Int }
+
+data Expected { difference: Int = 0, timing: Int = 0, gross: Int = 0 }
+
+fn lead(bookings: [Booking], bill: Int, from: Int, to: Int) -> Int {
+  bookings
+    .filter(each => each.bill == bill and from <= each.month <= to)
+    .sum(each => if each.is_sale { each.amount } else { -each.amount })
+}
+
+fn expected(bookings: [Booking], month: Int) -> Expected {
+  var all = Expected {}
+  for bill in 0..4 {
+    gap = lead(bookings, bill, 1, month)
+    opened = lead(bookings, bill, month, month)
+    made_up = -lead(bookings, bill, month + 1, month + 1)
+    is_late = gap.sign() == opened.sign() and gap.sign() == made_up.sign()
+    timing = if is_late {
+      gap.sign() * min(gap.abs(), min(opened.abs(), made_up.abs()))
+    } else {
+      0
+    }
+
+    all.difference += gap
+    all.timing += timing
+    all.gross += (gap - timing).abs()
+  }
+
+  all
+}
+
+test "month after month, the figures and the limit agree with a plain model" {
+  var rng = random.new(each(1, 2, 3, 4, 5, 6))
+  var bookings = List<Booking>()
+  for _ in 0..30 {
+    bill = rng.below(4)
+    amount = (1 + rng.below(2)) * 100.pow(bill)
+    bookings.push(Booking { bill, month: 1 + rng.below(5), is_sale: rng.below(2) == 0, amount })
+  }
+
+  with_group(() => {
+    codes = ["DE", "FR"]
+    accountants = codes.map(code => new_company(code, first_month: "2026-01"))
+    for number, each in bookings {
+      // Each company sells two of the bills.
+      own = (each.bill + if each.is_sale { 0 } else { 1 }) % 2
+      side = if each.is_sale { "sale" } else { "purchase" }
+      row = "{number},{codes[1 - own]},{side},B{each.bill},2026-0{each.month}-15,{each.amount}"
+      upload_all(accountants[own], [row])
+    }
+
+    submit_all(accountants, "2026-05")
+    for month in 1..=5 {
+      (name, model) = ("2026-0{month}", expected(bookings, month))
+      if model.gross > 0 {
+        set_limit("{model.gross - 1}.99")
+        for each in accountants {
+          expect is_refused(close_month(each, name), 409, "over_limit")
+        }
+      }
+
+      set_limit("{model.gross}")
+      for each in accountants { expect close_month(each, name).status() == 204 }
+      report = controller().get("/months/{name}")
+      expect report.text_at("pairs.0.difference") == "{model.difference}.00"
+      expect report.text_at("pairs.0.timing") == "{model.timing}.00"
+      expect report.text_at("pairs.0.gross_unexplained") == "{model.gross}.00"
+    }
+  })
+}
+
+test "dates and text that the database can't hold are the caller's mistake" {
+  with_group(() => {
+    (de, _) = (new_company("DE"), new_company("FR"))
+    expect de.get("/lines?month=0000-01").status() == 400
+    expect de.get("/months/0000-01").status() == 404
+    expect publish_rate("USD", "0000-01-01", "1").status() == 400
+    expect send(de, ["1,FR,sale,A\u{0},2027-01-01,1"]).status() == 400
+  })
 }
