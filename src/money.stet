@@ -41,7 +41,7 @@ pub Money is Shown, FromText {
   }
 }
 
-pub fn Money.size(self) -> Money {
+pub fn Money.abs(self) -> Money {
   if self < 0 { -self } else { self }
 }
 

@@ -75,6 +75,6 @@ pub fn Totals.new(all: [Difference]) -> Totals {
     timing: all.sum(found => found.split.timing),
     exchange: all.sum(found => found.split.exchange),
     unexplained: all.sum(found => found.split.unexplained),
-    gross_unexplained: all.sum(found => found.split.unexplained.size()),
+    gross_unexplained: all.sum(found => found.split.unexplained.abs()),
   }
 }

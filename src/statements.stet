@@ -40,7 +40,7 @@ pub fn work_out(edit tx: Tx, month: Month, pair: Pair) -> Statement {
   open = open_lines(edit tx, month, pair)
   (first, second) = (month.company(pair.first), month.company(pair.second))
   var differences = one_way(month, open, first, second) + one_way(month, open, second, first)
-  differences.sort_by(found => (-found.split.unexplained.size(), -found.split.timing.size()))
+  differences.sort_by(found => (-found.split.unexplained.abs(), -found.split.timing.abs()))
   Statement {
     totals: Totals(differences),
     differences,
@@ -106,9 +106,7 @@ pub fn Statement.standing(self, month: Month, pair: Pair) -> Standing {
 
   var waiting = Waiting {}
   for found in @differences {
-    if @next_party(found, pair) is some(party) {
-      waiting.add(party, found.split.unexplained.size())
-    }
+    if @next_party(found, pair) is some(party) { waiting.add(party, found.split.unexplained.abs()) }
   }
 
   (first, second) = (month.company(pair.first), month.company(pair.second))
