@@ -27,3 +27,48 @@ Each has the answer that the program goes by today.
 5. A bill that my sister has no line for is never explained away.
 6. Once I've closed a month, its figures don't change unless the controller reopens it.
 7. A company that isn't part of a pair never sees that pair's lines or differences.
+
+## Other rules
+Lines
+- A line belongs to the month of its date, which has to be open for both companies. Both currencies
+  need a rate on or before that date. A credit note has a negative amount.
+- A line's `number` is unique in its company. Sending the same line again changes nothing, and
+  sending a different one is refused, so withdraw the old one first. One bad line stops an upload.
+- A reference needs a letter or a digit, and may have 500 bytes. An amount may be up to a trillion.
+- An adjustment is a line with a reason, and can't be withdrawn. Give it the reference that the line
+  it corrects is paired under. The cap on open lines doesn't stop it.
+- That cap counts the lines in the months that a company hasn't closed, and not those carried forward.
+
+Pairing, in the order that it's tried
+- References are compared without case, punctuation or leading zeros. One company's lines with the
+  same reference are one document, and are added up. A line's `pair_with` stands in for its
+  reference, as long as the sister has an open line with that one.
+- Documents with the same reference are paired, whatever their amounts. Then one that lists several
+  references, between `,`, `;` or `+`, takes those that are left.
+- Then equal amounts up to 31 days apart are paired, nearest dates first.
+- Then one document is paired with the sister's remaining ones for a day, a week or a month, or with
+  the only combination that adds up to it. Those all have one sign. Combinations are tried among at
+  most 12 candidates, and only when at most 200 documents are left.
+- Amounts are tried on the lines that are booked by the month's end, and then with next month's too.
+- Several documents are never paired with several.
+
+Explaining
+- A difference is sales less purchases, at the rates of the month's last day. A rate holds until its
+  currency's next one, so the figures are provisional until the last day's is published.
+- Exchange is what's explained by converting each purchase at the rates of its own date. Between two
+  currencies it also takes rounding: half of the larger smallest unit for each line, up to 100 lines.
+- Timing is a gap that opened this month, as far as next month's lines in that difference close it.
+- A month shows everything since the pair's last frozen month, and what that one left open.
+
+Who acts next
+- For a pair: a company that hasn't submitted, then the controller if a closing rate is missing, then
+  whoever has the most waiting for them if it's over the limit, and then a company that hasn't closed.
+- For an unexplained difference: the buyer, or the seller if there's no sale. An answer passes it to
+  the company that it names. Answers change no figure, and lapse when the difference's lines change.
+
+Closing
+- A month can be submitted from its last day, in UTC. That covers earlier months, and the company can
+  still correct its lines. Months are closed in order, and reopened in reverse.
+- The first company of a pair to close freezes the pair's figures and limit for both.
+- Once a month has been frozen on a currency's rates, those up to its end can't be changed.
+- A company whose month is reopened has to submit it again.

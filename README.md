@@ -2,3 +2,106 @@
 
 An HTTP service, on Postgres, that pairs one subsidiary's sales lines with another's purchase lines,
 and explains the differences before either can close the month.
+
+Each month, accountants upload their own company's lines. The service pairs them, and splits each
+difference into **timing**, **exchange** and **unexplained**. The controller's table shows every
+pair of companies, and who has to act next. A company submits the month when its lines are all in,
+and can close it once each of its pairs is within the limit. NOTES.md has the rules in detail.
+
+## Running it
+    stet build
+    export ADMIN_TOKEN=$(openssl rand -hex 16)   # the first controller's token
+    kit/bin/with-database tmp/main               # with a development database
+
+It listens on 127.0.0.1:8080, unless you set `HOST` and `PORT`. In production, run the program by
+itself, with `DATABASE_URL` (Postgres 14 or later) and `HOSTS` (its host names). It creates its own
+tables, and several copies can share them.
+
+## A month, from start to close
+In another shell that has the same `ADMIN_TOKEN`:
+
+```sh
+as() { token=$1; path=$2; shift 2; curl -s "127.0.0.1:${PORT:-8080}$path" -H "Authorization: Bearer $token" "$@"; }
+hire() {
+  id=$(as $ADMIN_TOKEN /accounts --json '{"name":"'$1'","role":"accountant","company":"'$2'"}' | tr -dc 0-9)
+  as $ADMIN_TOKEN /accounts/$id/token -X POST | cut -d'"' -f4
+}
+
+as $ADMIN_TOKEN /group -X PUT --json '{"currency":"EUR","unexplained_limit":50}'
+as $ADMIN_TOKEN /companies --json '{"code":"DE","name":"Acme GmbH","currency":"EUR","first_month":"2026-11"}'
+as $ADMIN_TOKEN /companies --json '{"code":"US","name":"Acme Inc","currency":"USD","first_month":"2026-11"}'
+as $ADMIN_TOKEN /rates -X PUT --json '{"rates":[{"currency":"USD","date":"2026-11-01","rate":0.8},
+  {"currency":"USD","date":"2026-11-30","rate":0.9}]}'
+DE=$(hire Greta DE); US=$(hire Sam US)
+
+as $DE /lines/csv --data-binary 'number,counterparty,side,reference,date,amount
+1,US,sale,INV-1,2026-11-10,800
+2,US,sale,INV-2,2026-11-30,450
+3,US,sale,INV-3,2026-11-12,160'
+as $US /lines/csv --data-binary 'number,counterparty,side,reference,date,amount
+a,DE,purchase,inv001,2026-11-11,1000
+b,DE,purchase,PO 77,2026-12-02,500
+c,DE,purchase,inv003,2026-11-12,100'
+as $DE /months/2026-11/submit -X POST; as $US /months/2026-11/submit -X POST
+
+as $ADMIN_TOKEN /months/2026-11         # 420.00 = 450.00 timing - 110.00 exchange + 80.00 unexplained
+as $DE /months/2026-11/close -X POST    # 409 over_limit, and the table says that US is next
+as $US /months/2026-11/pairs/DE/US      # INV-3 comes first
+as $US /adjustments --json '{"number":"J1","counterparty":"DE","side":"purchase","reference":"inv003",
+  "date":"2026-11-12","amount":100,"reason":"The second page was missed"}'
+as $DE /months/2026-11/close -X POST; as $US /months/2026-11/close -X POST
+as $ADMIN_TOKEN /months/2026-11         # "can_group_report":true
+```
+
+## Routes
+| Who | Route | Body, or what it does |
+|-|-|-|
+| Controller | `PUT /group` | `currency`, `unexplained_limit` |
+| | `POST /companies` | `code`, `name`, `currency`, `first_month`, and `decimals` if that isn't 2 |
+| | `POST /accounts`, `GET /accounts` | `name`, `role` (`accountant` or `controller`), and an accountant's `company` |
+| | `POST`, `DELETE /accounts/:id/token` | Replaces or revokes its token |
+| | `PUT /rates` | `rates`, each a `currency`, a `date` and the `rate` of one unit in the group's currency |
+| | `POST /months/:month/reopen/:company` | Reopens that company's latest closed month |
+| Accountant | `POST /lines`, `POST /lines/csv` | `lines`, or CSV rows: `number`, `counterparty`, `side` (`sale` or `purchase`), `reference`, `date`, `amount` |
+| | `POST /adjustments` | One line's fields, and a `reason` |
+| | `POST /withdrawals` | `numbers` of uploaded lines to remove |
+| | `PUT`, `DELETE /lines/:id/pairing` | `pair_with`, the sister's reference that this line belongs with |
+| | `POST /months/:month/submit` | Says that the company's lines are all in |
+| | `POST /months/:month/close` | Closes the month |
+| Both | `GET /months/:month` | The table: totals for each pair, and the `next` party and action |
+| | `GET /months/:month/pairs/:a/:b` | A pair's differences and their lines, worst first. Takes `offset` and `limit` |
+| | `PUT /months/:month/pairs/:a/:b/answers/:difference` | Which company `must_adjust`, and a `note` |
+| | `GET /lines` | Takes `company`, `counterparty` and `month` |
+| | `GET /group`, `GET /companies`, `GET /rates/:currency` | |
+
+An accountant sees only the pairs that their company is in. Lines, accounts and rates come in pages,
+so pass a reply's `next` as `after`. Send amounts as numbers or strings. A report's figures are
+strings, in the group's currency. A refusal has an `error`, and usually a `code` or a `field`. A
+write takes an `idempotency-key` header. `GET /healthz` needs no token.
+
+A group can have 300 companies, and a request 10,000 lines or 10 MB. A company can have 50,000 open
+lines with each sister. A pair of that size takes about half a second to report, and holds a core
+meanwhile. With the longest references, it takes up to 5 s and 700 MB. Other writes wait for a close.
+
+## What's proved
+- Timing, exchange and unexplained add up exactly to each difference, and to a pair's total.
+- Pairing puts each booked line that it's given in exactly one difference.
+- The amount that's held against the limit adds up every unexplained part without its sign, and a
+  pair's month is only ever frozen when that's within the limit.
+- A difference with lines from only one company is wholly unexplained. One has no timing part unless
+  it has a line in this month and a line in the next.
+- The booked lines of every late or unexplained difference are on the list of those to carry forward.
+- Given the answers about a difference, the controller's decides whose turn it is. Without one, two
+  companies that disagree pass it to the controller.
+
+## What's checked at run time
+The database refuses a close that lacks a frozen statement for each sister, a statement that's over
+its limit or doesn't add up, a change to a statement, a change to a line's figures, and a line that's
+added to or removed from a closed month. Each write of a line is limited to the caller's company.
+
+## What's only tested
+- Which lines are paired, and how much of a difference is timing or exchange. Months in one currency
+  are compared with a plain model, and those in two with worked examples.
+- Finding a month's lines, rates and answers, and saving and showing its figures.
+- Who may see and change what. A test tries every route as an outsider, and as each side of a pair.
+- Requests that race, and the largest inputs, on two copies of the server.
