@@ -1,7 +1,8 @@
+import json
 import keys
-import server/scenarios
+import server/scenarios { Reply, TestClient }
 import ./scenes {
-  close_month, is_broken, is_refused, new_company, submit_all, upload_all, with_group,
+  close_month, controller, is_broken, is_refused, new_company, submit_all, upload_all, with_group,
 }
 
 with scenarios
@@ -36,5 +37,167 @@ test "after a close, a carried line can be paired, and a settled one can't" {
     expect fr.put("/lines/3/pairing", with_a).status() == 204
     expect de.get("/months/2027-01/pairs/DE/FR").text_at("gross_unexplained") == "39.00"
     expect de.get("/months/2027-02/pairs/DE/FR").text_at("gross_unexplained") == "1.00"
+  })
+}
+
+// ## Which choices count
+// Lines get their ids in the order that they're uploaded, starting at 1.
+
+const november: Str = "2026-11"
+
+// Runs a scene in which DE sells, FR buys, and both have submitted November.
+fn with_sisters(scene: fn(TestClient, TestClient)) {
+  with_group(() => {
+    (de, fr) = (new_company("DE", first_month: november), new_company("FR", first_month: november))
+    submit_all([de, fr], november)
+    scene(de, fr)
+  })
+}
+
+// Each line is a reference and an amount, as in "INV-1,1000".
+fn sell(de: TestClient, lines: [Str], date: Str = "2026-11-10") { book(de, "FR,sale", lines, date) }
+
+fn buy(fr: TestClient, lines: [Str], date: Str = "2026-11-10") {
+  book(fr, "DE,purchase", lines, date)
+}
+
+fn book(accountant: TestClient, trade: Str, lines: [Str], date: Str) {
+  for line in lines {
+    (reference, rest) = line.cut(',')
+    amount = rest else panic("a line has an amount")
+    upload_all(accountant, ["{reference} {amount},{trade},{reference},{date},{amount}"])
+  }
+}
+
+fn choose(accountant: TestClient, ids: [Int], reference: Str) {
+  choice = json.object().put("pair_with", reference).finish()
+  for id in ids {
+    expect accountant.put("/lines/{id}/pairing", choice).status() == 204
+  }
+}
+
+fn report(month: Str = november) -> Reply { controller().get("/months/{month}/pairs/DE/FR") }
+
+fn gross(month: Str = november) -> Text {
+  amount = report(month).text_at("gross_unexplained")
+  expect controller().get("/months/{month}").text_at("pairs.0.gross_unexplained") == amount
+  amount
+}
+
+fn both_close(de: TestClient, fr: TestClient) -> Bool {
+  [de, fr].all(each => close_month(each, november).status() == 204)
+}
+
+fn neither_closes(de: TestClient, fr: TestClient) -> Bool {
+  [de, fr].all(each => is_refused(close_month(each, november), 409, "over_limit"))
+}
+
+test "a bill and a credit note that are paired by hand don't cancel" {
+  with_sisters((de, fr) => {
+    sell(de, ["INV-1,1000", "INV-2,7000", "CN-3,-7000"])
+    buy(fr, ["INV-1,1000"])
+    choose(de, [2, 3], "INV-1")
+    expect gross() == "14000.00"
+    expect neither_closes(de, fr)
+  })
+}
+
+test "choices that were made before the sister's line came are held to the same rule" {
+  with_sisters((de, fr) => {
+    sell(de, ["INV-1,1000", "INV-2,7000", "CN-3,-7000"])
+    choose(de, [2, 3], "INV-1")
+    buy(fr, ["INV-1,1000"])
+    expect gross() == "14000.00"
+  })
+}
+
+test "the buyer's choices are held to the same rule" {
+  with_sisters((de, fr) => {
+    sell(de, ["INV-1,1000"])
+    buy(fr, ["INV-1,1000", "PO-8,300", "PO-9,-300"])
+    choose(fr, [3, 4], "INV-1")
+    expect gross() == "600.00"
+  })
+}
+
+test "a choice that doesn't count is saved and shown, and counts once the obstacle is withdrawn" {
+  with_sisters((de, fr) => {
+    sell(de, ["INV-1,1000", "INV-2,500", "CN-3,-70"])
+    buy(fr, ["INV-1,1490"])
+    choose(de, [2, 3], "INV-1")
+    expect gross() == "1060.00"
+    expect de.get("/lines").text_at("items.1.pair_with") == "INV-1"
+    expect report().text_at("differences.0.paired_by") == "unpaired"
+    expect report().text_at("differences.0.lines.0.pair_with") == "INV-1"
+
+    expect de.post("/withdrawals", `{"numbers":["CN-3 -70"]}`).status() == 204
+    expect gross() == "10.00"
+  })
+}
+
+test "carried lines don't cancel, and their frozen month keeps its figures" {
+  with_sisters((de, fr) => {
+    sell(de, ["INV-2,20", "CN-3,-20"])
+    expect both_close(de, fr)
+    sell(de, ["INV-1,1000"], "2026-12-10")
+    buy(fr, ["INV-1,1000"], "2026-12-10")
+    choose(de, [1, 2], "INV-1")
+    expect gross("2026-12") == "40.00" and gross() == "40.00"
+  })
+}
+
+test "a credit note that's dated next month doesn't turn a missing bill into timing" {
+  with_sisters((de, fr) => {
+    sell(de, ["INV-1,1000", "INV-2,7000"])
+    sell(de, ["CN-3,-7000"], "2026-12-10")
+    buy(fr, ["INV-1,1000"])
+    choose(de, [2, 3], "INV-1")
+    expect gross() == "7000.00"
+  })
+}
+
+test "a credit note that's reversed next month doesn't cancel a bill in this one" {
+  with_sisters((de, fr) => {
+    sell(de, ["INV-1,1000", "INV-2,7000", "CN-3,-7000"])
+    sell(de, ["CN-3,7000"], "2026-12-10")
+    buy(fr, ["INV-1,1000"])
+    choose(de, [2, 3, 4], "INV-1")
+    expect gross() == "14000.00"
+  })
+}
+
+test "a bill or a credit note can join a document that's paired by its reference" {
+  (second, purchase, left) =
+    each(("INV-2,500", "INV-1,1490", "10.00"), ("CN-2,-200", "INV-1,800", "0.00"))
+  with_sisters((de, fr) => {
+    sell(de, ["INV-1,1000", second])
+    buy(fr, [purchase])
+    choose(de, [2], "INV-1")
+    expect gross() == left
+    expect both_close(de, fr)
+  })
+}
+
+test "lines with one reference are one document, whatever their signs" {
+  with_sisters((de, fr) => {
+    sell(de, ["INV-1,1000", each("INV-1,-100", "inv001,-100")])
+    buy(fr, ["PO-7,880"])
+    choose(de, [1, 2], "PO-7")
+    expect gross() == "20.00"
+    expect both_close(de, fr)
+  })
+}
+
+test "a bill and its credit note go with one net purchase once the buyer has chosen the bill" {
+  with_sisters((de, fr) => {
+    sell(de, ["INV-1,1000", "CN-2,-200"])
+    buy(fr, ["PO-7,800"])
+    choose(de, [1, 2], "PO-7")
+    expect gross() == "2000.00"
+
+    expect de.delete("/lines/1/pairing").status() == 204
+    choose(fr, [3], "INV-1")
+    expect gross() == "0.00"
+    expect both_close(de, fr)
   })
 }
