@@ -1,3 +1,5 @@
+import random
+import ./entries { Side }
 import ./samples { one_currency, purchase, sale, two_currencies }
 
 // Describes each match by its rule and its lines' references.
@@ -137,3 +139,75 @@ test "only like references or like amounts are paired, and never several with se
 }
 
 expect pair([], one_currency).is_empty()
+
+// ## Drawn choices
+// Books in which about half of the lines have a choice. There are few references and amounts, so
+// choices often meet, name a line that has moved itself, or leave lines to be paired by amount.
+fn drawn_books(edit rng: random.Rng) -> List<Entry> {
+  var lines = List<Entry>()
+  for id in 0..rng.below(16) {
+    side = Side.all[rng.below(2)]
+    amount = samples.Books(rng.below(7) - 2)
+    line = Entry { ..samples.entry(side, drawn_name(edit rng), amount, drawn_day(edit rng)), id }
+    lines.push(if rng.below(2) == 0 { choosing(line, drawn_name(edit rng)) } else { line })
+  }
+
+  lines
+}
+
+fn drawn_name(edit rng: random.Rng) -> Str {
+  names = ["A", "a", "B", "C", "D", "E", "A,B", "C;D"]
+  names[rng.below(names.size)]
+}
+
+// One that's carried forward, in this month, or in the next.
+fn drawn_day(edit rng: random.Rng) -> Int { [-5, 15, 15, 16, 40][rng.below(5)] }
+
+const books_per_seed = 200
+
+fn share_a_match(matches: [Match], one: Str, other: Str) -> Bool {
+  matches.any(found => {
+    [one, other].all(name => found.lines.any(line => line.reference == name))
+  })
+}
+
+test "a bill and a credit note that I pair by hand never cancel, whatever else is in the books" (
+  seed: Int,
+) {
+  var rng = random.new(seed)
+  for _ in 0..books_per_seed {
+    (side, chosen) = (Side.all[rng.below(2)], drawn_name(edit rng))
+    (billed, credited) = (samples.Books(1 + rng.below(4)), samples.Books(1 + rng.below(4)))
+    var mine: List<Entry> = [samples.entry(side, "BILL", billed, drawn_day(edit rng))]
+    if rng.below(2) == 0 {
+      mine.push(samples.entry(side, "CREDIT", -credited, drawn_day(edit rng)))
+    } else {
+      // Taking it back next month does nothing for this month's books.
+      mine = [
+        samples.entry(side, "BILL", billed),
+        samples.entry(side, "CREDIT", -credited),
+        samples.entry(side, "CREDIT", credited, 40),
+      ]
+    }
+
+    var lines = drawn_books(edit rng) + mine.map(line => choosing(line, chosen))
+    rng.shuffle(edit lines)
+    expect not share_a_match(pair(lines, one_currency), "BILL", "CREDIT")
+  }
+}
+
+test "I can pair any number of bills, or of credit notes, with one document" (
+  side: Side,
+  amounts: List<u16>,
+  is_credited: Bool,
+  theirs: i16,
+) {
+  var mine = List<Entry>()
+  for at, amount in amounts {
+    signed = if is_credited { -Int(amount) } else { Int(amount) }
+    mine.push(choosing(samples.entry(side, "B{at}", samples.Books(signed), at % 60), "X"))
+  }
+
+  lines = mine + [samples.entry(side.opposite(), "X", samples.Books(theirs))]
+  expect pair(lines, one_currency).size == 1
+}
