@@ -1,6 +1,7 @@
 // A document is one company's lines that have the same reference. Documents are what get paired.
 import json { Json }
 import time { Date }
+import ./choices { Choices }
 import ./entries { Entry, Side }
 import ./money { Thousandths }
 import ./references
@@ -50,10 +51,10 @@ pub type Documents {
   positions: Map<(Side, references.Key), Size> = Map(),
 }
 
-pub fn Documents.new(lines: [Entry]) -> Documents {
+pub fn Documents.new(lines: [Entry], choices: Choices) -> Documents {
   var found = Documents {}
-  for index, key in pairing_keys(lines) {
-    line = lines[index]
+  for index, line in lines {
+    key = Text(choices.key(index))
     at = found.positions.get_or_insert((line.side, copy key), found.all.size)
     if at == found.all.size {
       found.all.push(Document { side: line.side, key, date: line.date, head: at })
@@ -66,24 +67,11 @@ pub fn Documents.new(lines: [Entry]) -> Documents {
   found
 }
 
-// Returns the key that each line is paired under. A line's `pair_with` only counts while the sister
-// has that reference, so nobody can use it to merge their own documents and net off their
-// differences.
-fn pairing_keys(lines: [Entry]) -> List<references.Key> {
-  var keys = lines.map(line => references.key(line.reference))
-  var first_with = Map<(Side, references.Key), Size>()
-  for at, line in lines { _ = first_with.get_or_insert((line.side, copy keys[at]), at) }
-
-  // One side goes first and the other follows it, so lines that choose each other end up together.
-  for side in [Side.purchase, Side.sale] {
-    for at, line in lines {
-      if line.side != side { continue }
-      chosen = references.key(line.pair_with else continue)
-      if first_with.get((side.opposite(), chosen)) is some(other) { keys[at] = keys[other] }
-    }
-  }
-
-  keys
+// Returns the positions of the lines in each match, or in each document that's unpaired.
+pub fn Documents.lines_by_match(self) -> List<List<Size>> {
+  var by_head = Map<Size, List<Size>>()
+  for line, at in @position_for_line { by_head.get_or_insert(@all[at].head, []).push(line) }
+  by_head.values()
 }
 
 pub fn Documents.is_unpaired(self, at: Size) -> Bool { @all[at].rule == :unpaired }

@@ -1,6 +1,7 @@
 // Pairs one company's sales with the other's purchases. The surest rules go first, and each only
 // looks at the documents that are still unpaired.
 import ./amounts
+import ./choices { Choices }
 import ./documents { Documents, Rule }
 import ./entries { Entry, Terms }
 import ./references
@@ -12,14 +13,26 @@ pub fn pair(lines: [Entry], terms: Terms) -> List<Match> {
   // No line is lost, counted twice or made up.
   claim every line: Entry { times_in(result, line) == lines.count(each => each == line) }
 
-  var found = Documents(lines)
+  // Any rule can add lines to those that a choice put together, so it's the finished matches that
+  // are judged. A barred one has a choice to set aside, so this ends.
+  var choices = Choices(lines)
+  loop {
+    found = pair_documents(lines, choices, terms)
+    barred = found.lines_by_match().filter(together => choices.is_barred(lines, together))
+    if barred.is_empty() { return gather(lines, found) }
+    for together in barred { choices.set_aside(together) }
+  }
+}
+
+fn pair_documents(lines: [Entry], choices: Choices, terms: Terms) -> Documents {
+  var found = Documents(lines, choices)
   by_reference(edit found)
   by_listed_references(edit found)
 
   // Books that agree as they stand mustn't be pulled apart by a line that's booked next month.
   amounts.pair(edit found, :booked, terms)
   amounts.pair(edit found, :with_next_month, terms)
-  gather(lines, found)
+  found
 }
 
 pub spec fn times_in(matches: [Match], line: Entry) -> Int {

@@ -1,0 +1,65 @@
+// The choices that accountants make by hand, and which of them count. A line is named here by its
+// position among the lines that are being paired.
+import ./entries { Entry, Side }
+import ./money { Thousandths }
+import ./references { Key }
+
+pub type Choices {
+  own: List<Key>,           // each line's own reference
+  counted: Map<Size, Key>,  // what stands in for it, for each line whose choice counts
+}
+
+// A line's `pair_with` only counts while the sister has that reference, so nobody can use it to
+// merge their own documents and net off their differences.
+pub fn Choices.new(lines: [Entry]) -> Choices {
+  var choices = Choices { own: lines.map(line => references.key(line.reference)), counted: Map() }
+  var first_with = Map<(Side, Key), Size>()
+  for at, line in lines {
+    _ = first_with.get_or_insert((line.side, copy choices.own[at]), at)
+  }
+
+  // One side goes first and the other follows it, so lines that choose each other end up together.
+  for side in [Side.purchase, Side.sale] {
+    for at, line in lines {
+      if line.side != side { continue }
+      chosen = references.key(line.pair_with else continue)
+      if first_with.get((side.opposite(), chosen)) is some(other) {
+        choices.counted[at] = Text(choices.key(other))
+      }
+    }
+  }
+
+  choices
+}
+
+// Returns the key that a line is paired under.
+pub fn Choices.key(self, at: Size) -> Str { @counted.get(at) else @own[at] }
+
+// Returns true if choices aren't allowed to put these lines in one difference.
+pub fn Choices.is_barred(self, lines: [Entry], together: [Size]) -> Bool {
+  by_hand = together.filter(at => @counted.has(at))
+  if by_hand.is_empty() { return false }
+
+  // The month's own lines are also judged by themselves. Otherwise a credit note could cancel a
+  // bill in this month's figures, just by being reversed in the next.
+  @has_opposite_totals(lines, by_hand)
+    or @has_opposite_totals(lines, by_hand.filter(at => lines[at].is_booked()))
+}
+
+// Returns true if one company's lines among these, added up by their own reference, give both a
+// total above zero and a total below zero.
+fn Choices.has_opposite_totals(self, lines: [Entry], among: [Size]) -> Bool {
+  Side.all.any(side => {
+    var totals = Map<Key, Thousandths>()
+    for at in among {
+      if lines[at].side == side { totals.get_or_insert(@own[at], 0) += lines[at].amount }
+    }
+
+    totals.any((_, total) => total > 0) and totals.any((_, total) => total < 0)
+  })
+}
+
+// From now on, these lines are paired as if they had no choices.
+pub fn Choices.set_aside(edit self, together: [Size]) {
+  for at in together { _ = @counted.swap_remove(at) }
+}
