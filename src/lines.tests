@@ -201,3 +201,22 @@ test "a bill and its credit note go with one net purchase once the buyer has cho
     expect both_close(de, fr)
   })
 }
+
+test "two companies can't pair several documents with several between them" {
+  is_seller_first = each(true, false)
+  with_sisters((de, fr) => {
+    sell(de, ["INV-1,1000", "INV-2,1000"])
+    buy(fr, ["INV-1,1500", "INV-2,500"])
+    if is_seller_first { choose(de, [2], "INV-1") }
+    choose(fr, [4], "INV-1")
+    if not is_seller_first { choose(de, [2], "INV-1") }
+
+    found = report()
+    expect gross() == "1000.00" and found.int_at("count") == 2
+    expect [0, 1].map(at => found.text_at("differences.{at}.unexplained")) == ["-500.00", "500.00"]
+    expect neither_closes(de, fr)
+
+    expect de.delete("/lines/2/pairing").status() == 204
+    expect gross() == "2000.00"
+  })
+}

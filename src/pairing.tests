@@ -105,6 +105,35 @@ test "a choice of the sister's document can't net off two differences" {
   expect paired([sale("A", 100), sale("B", 100)] + bought) == ["reference: A A", "reference: B B"]
 }
 
+test "a choice doesn't count if a list or a sum would then pair several with several" {
+  // The chosen sale has gone elsewhere, which leaves X and Y to be paired as one document.
+  name = each("C", "A,B")
+  lines = [
+    choosing(sale(name, 7), "Z"),
+    purchase("Z", 7),
+    sale("A", 100),
+    sale("B", 100),
+    choosing(purchase("X", 150), name),
+    choosing(purchase("Y", 50), name),
+  ]
+  expect paired(lines)
+    == ["reference: {name} Z", "unpaired: A", "unpaired: B", "unpaired: X", "unpaired: Y"]
+}
+
+test "lines that go back to their own references can stop other choices from counting" {
+  lines = [
+    sale("A", 1),
+    purchase("A", 2),
+    choosing(sale("B", 10), "A"),
+    purchase("B", 20),
+    choosing(sale("C", 100), "B"),
+    choosing(purchase("Y", 200), "B"),
+  ]
+  expect paired(lines) == ["reference: A A B", "reference: B C Y"]
+  expect paired(lines + [choosing(purchase("X", 5000), "A")])
+    == ["reference: A A", "reference: B B", "unpaired: C", "unpaired: Y", "unpaired: X"]
+}
+
 // With so few values, generated lines often share a reference or an amount.
 data Sketch { side: entries.Side, name: u8, amount: i8, day: u8 }
 
