@@ -194,6 +194,10 @@ fn drawn_day(edit rng: random.Rng) -> Int { [-5, 15, 15, 16, 40][rng.below(5)] }
 
 const books_per_seed = 200
 
+fn references_of(found: Match, side: Side) -> Set<Text> {
+  Set.of(found.lines.filter(line => line.side == side).map(line => references.key(line.reference)))
+}
+
 fn share_a_match(matches: [Match], one: Str, other: Str) -> Bool {
   matches.any(found => {
     [one, other].all(name => found.lines.any(line => line.reference == name))
@@ -222,6 +226,15 @@ test "a bill and a credit note that I pair by hand never cancel, whatever else i
     var lines = drawn_books(edit rng) + mine.map(line => choosing(line, chosen))
     rng.shuffle(edit lines)
     expect not share_a_match(pair(lines, one_currency), "BILL", "CREDIT")
+  }
+}
+
+test "no choices put several of my documents together with several of my sister's" (seed: Int) {
+  var rng = random.new(seed)
+  for _ in 0..books_per_seed {
+    for found in pair(drawn_books(edit rng), one_currency) {
+      expect Side.all.any(side => references_of(found, side).size <= 1)
+    }
   }
 }
 
