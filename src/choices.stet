@@ -35,15 +35,22 @@ pub fn Choices.new(lines: [Entry]) -> Choices {
 // Returns the key that a line is paired under.
 pub fn Choices.key(self, at: Size) -> Str { @counted.get(at) else @own[at] }
 
-// Returns true if choices aren't allowed to put these lines in one difference.
+// Returns true if choices aren't allowed to put these lines in one difference, because opposite
+// mistakes could cancel there.
 pub fn Choices.is_barred(self, lines: [Entry], together: [Size]) -> Bool {
   by_hand = together.filter(at => @counted.has(at))
   if by_hand.is_empty() { return false }
+  if Side.all.all(side => @has_several_references(lines, together, side)) { return true }
 
   // The month's own lines are also judged by themselves. Otherwise a credit note could cancel a
   // bill in this month's figures, just by being reversed in the next.
   @has_opposite_totals(lines, by_hand)
     or @has_opposite_totals(lines, by_hand.filter(at => lines[at].is_booked()))
+}
+
+fn Choices.has_several_references(self, lines: [Entry], among: [Size], side: Side) -> Bool {
+  ours = among.filter(at => lines[at].side == side)
+  ours.any(at => @own[at] != @own[ours[0]])
 }
 
 // Returns true if one company's lines among these, added up by their own reference, give both a
