@@ -134,6 +134,21 @@ test "lines that go back to their own references can stop other choices from cou
     == ["reference: A A", "reference: B B", "unpaired: C", "unpaired: Y", "unpaired: X"]
 }
 
+test "a choice of a reference that the sister doesn't have is no obstacle to the others" {
+  lines = [choosing(sale("A", 10), "GONE"), choosing(sale("B", -2), "A"), purchase("A", 7)]
+  expect paired(lines) == ["reference: A B A"]
+}
+
+test "a document's sign is that of its total in its own currency, and a total of 0 has none" {
+  bought = [
+    purchase("X", 100, worth: 90),
+    purchase("Y", 50, worth: 40),
+    purchase("Y", -50, worth: -45),
+  ]
+  lines = [sale("A", 90)] + bought.map(line => choosing(line, "A"))
+  expect paired(lines, two_currencies) == ["reference: A X Y Y"]
+}
+
 // With so few values, generated lines often share a reference or an amount.
 data Sketch { side: entries.Side, name: u8, amount: i8, day: u8 }
 
@@ -252,4 +267,69 @@ test "I can pair any number of bills, or of credit notes, with one document" (
 
   lines = mine + [samples.entry(side.opposite(), "X", samples.Books(theirs))]
   expect pair(lines, one_currency).size == 1
+}
+
+// ## A plain model of which choices count
+// It writes each choice in place of the line's reference, and pairs the lines with no choices. Each
+// line's id is its position.
+
+fn first_chosen(lines: [Entry], line: Entry) -> Entry? {
+  chosen = references.key(try line.pair_with)
+  lines.first_where(other => other.side != line.side and references.key(other.reference) == chosen)
+}
+
+fn with_choice_as_reference(lines: [Entry], line: Entry) -> Entry {
+  reference = match first_chosen(lines, line) {
+    none => line.reference
+    some(other) if line.side == :sale and first_chosen(lines, other) is some(bill) => bill.reference
+    some(other) => other.reference
+  }
+
+  Entry { ..copy line, reference, pair_with: none }
+}
+
+fn breaks_the_rule(lines: [Entry], ids: [Int]) -> Bool {
+  var sides_with_several = 0
+  for side in Side.all {
+    own = ids.map(id => copy lines[id]).filter(line => line.side == side)
+    names = Set.of(own.map(line => references.key(line.reference))).keys()
+    if names.size >= 2 { sides_with_several += 1 }
+
+    for counts_next_month in [true, false] {
+      by_hand = own.filter(line => {
+        first_chosen(lines, line) is not none and (counts_next_month or line.period != :next_month)
+      })
+
+      totals = names.map(name => {
+        by_hand.filter(line => references.key(line.reference) == name).sum(line => line.amount)
+      })
+
+      if totals.any(total => total > 0) and totals.any(total => total < 0) { return true }
+    }
+  }
+
+  sides_with_several == 2
+}
+
+fn ids_in(matches: [Match]) -> List<List<Int>> {
+  matches.map(found => found.lines.map(line => line.id))
+}
+
+fn plainly_paired(take lines: List<Entry>) -> List<List<Int>> {
+  matches = ids_in(pair(lines.map(line => with_choice_as_reference(lines, line)), one_currency))
+  barred = matches.filter(ids => breaks_the_rule(lines, ids))
+  if barred.is_empty() { return matches }
+  for ids in barred {
+    for id in ids { lines[id].pair_with = none }
+  }
+
+  plainly_paired(lines)
+}
+
+test "the choices that count are those that a plain model keeps" (seed: Int) {
+  var rng = random.new(seed)
+  for _ in 0..books_per_seed {
+    lines = drawn_books(edit rng)
+    expect ids_in(pair(lines, one_currency)) == plainly_paired(lines)
+  }
 }
