@@ -70,3 +70,35 @@ fn Choices.has_opposite_totals(self, lines: [Entry], among: [Size]) -> Bool {
 pub fn Choices.set_aside(edit self, together: [Size]) {
   for at in together { _ = @counted.swap_remove(at) }
 }
+
+// Setting choices aside sends lines back to their own references, which can bar the choices there,
+// and so on down a chain of any length. This follows such chains without pairing all the lines
+// again for each link. It only saves time, and sets aside the same choices as that would.
+pub fn Choices.follow_chains(edit self, lines: [Entry]) {
+  var under = Map.of(@counted.values(), key => (copy key, List<Size>()))
+  if under.is_empty() { return }
+  for at in 0..lines.size {
+    if edit under.get(@key(at)) is some(together) { together.push(at) }
+  }
+
+  // The lines under a key are a whole match if both companies have some. But purchases may have
+  // chosen a sale that went elsewhere, and only pairing can tell which match those are in.
+  if under.any((_, together) => together.all(at => lines[at].side == :purchase)) { return }
+
+  var suspects = under.keys(), returned = Set<(Side, Key)>()
+  while suspects.pop() is some(key) {
+    if not @is_barred(lines, under.get(key) else continue) { continue }
+    barred = under.swap_remove(key) else panic("it was just found")
+    @set_aside(barred)
+
+    // A line that has gone back isn't paired by hand, so all it can add to a match is its
+    // reference.
+    for at in barred {
+      edit home = under.get(@own[at]) else continue
+      if returned.add((lines[at].side, copy @own[at])) {
+        home.push(at)
+        suspects.push(copy @own[at])
+      }
+    }
+  }
+}

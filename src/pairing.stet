@@ -17,6 +17,7 @@ pub fn pair(lines: [Entry], terms: Terms) -> List<Match> {
   // are judged. A barred one has a choice to set aside, so this ends.
   var choices = Choices(lines)
   loop {
+    choices.follow_chains(lines)
     found = pair_documents(lines, choices, terms)
     barred = found.lines_by_match().filter(together => choices.is_barred(lines, together))
     if barred.is_empty() { return gather(lines, found) }

@@ -134,6 +134,31 @@ test "lines that go back to their own references can stop other choices from cou
     == ["reference: A A", "reference: B B", "unpaired: C", "unpaired: Y", "unpaired: X"]
 }
 
+test "differences are judged together, even if one is only there because of the other" {
+  lines = [
+    choosing(sale("C", 7), "Z"),
+    choosing(sale("D", -3), "Z"),
+    purchase("Z", 1),
+    sale("A", 100),
+    sale("B", 100),
+    choosing(purchase("X", 150), "C"),
+    choosing(purchase("Y", 50), "C"),
+  ]
+  expect paired(lines) == lines.map(line => "unpaired: {line.reference}")
+}
+
+test "a long chain of choices, each barred by the one before, is followed to its end in time" {
+  links = 10_000
+  var lines: List<Entry> = [sale("B0", 1)]
+  for n in 0..links {
+    lines.push(choosing(sale("B{n + 1}", 1), "B{n}"))
+    lines.push(purchase("B{n}", 1))
+    lines.push(choosing(purchase("X{n}", 5), "B{n}"))
+  }
+
+  expect pair(lines, one_currency).size == 2 * links + 1
+}
+
 test "a choice of a reference that the sister doesn't have is no obstacle to the others" {
   lines = [choosing(sale("A", 10), "GONE"), choosing(sale("B", -2), "A"), purchase("A", 7)]
   expect paired(lines) == ["reference: A B A"]

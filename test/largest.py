@@ -105,6 +105,33 @@ def reconcile_largest_pair(de, us):
     call(de, "POST", "/withdrawals", {"numbers": [str(n) for n in range(MAX_REQUEST_LINES)]}, 204)
 
 
+def bar_longest_chain_of_choices():
+    # Each link has two purchases under one bill's reference, and the next bill has chosen it too. So
+    # once a link's own bill comes back to it, it's barred, and sends that next bill back.
+    for code in ["SELLS", "BUYS"]:
+        add_company(code)
+    tokens = [add_accountant(code) for code in ["SELLS", "BUYS"]]
+    links, padding = MAX_OPEN_LINES // 2, " " + "x" * 493
+    sales = [f"{n},BUYS,sale,B{n}{padding},2020-03-15,1" for n in range(links + 1)]
+    purchases = [
+        f"{name}{n},SELLS,purchase,{name}{n}{padding},2020-03-15,{amount}"
+        for n in range(links) for name, amount in [("B", 1), ("X", 5)]
+    ]
+    at_once(lambda i: upload_all(tokens[i], [sales, purchases][i], i), 2)
+
+    # A request for each choice would take minutes.
+    choose = f"""
+        update line set pair_with = 'B' || (number::int - 1) || '{padding}'
+        where company = 'SELLS' and number <> '0';
+        update line set pair_with = 'B' || substr(reference, 2)
+        where company = 'BUYS' and number like 'X%'"""
+    subprocess.run(["psql", "-Xq", os.environ["DATABASE_URL"], "-c", choose], check=True)
+
+    pair = call(tokens[0], "GET", "/months/2020-03/pairs/BUYS/SELLS")
+    assert pair["differences"][0]["lines"][0]["pair_with"].startswith("B")
+    assert (pair["count"], pair["gross_unexplained"]) == (2 * links + 1, f"{5 * links + 1}.00")
+
+
 def close_many_at_once():
     codes = [f"C{n}" for n in range(12)]
     for code in codes:
@@ -148,6 +175,7 @@ def main():
         call(token, "POST", "/months/2020-01/submit", status=204)
 
     reconcile_largest_pair(de, us)
+    bar_longest_chain_of_choices()
     close_many_at_once()
     fill_the_group()
 
