@@ -17,6 +17,9 @@ Each has the answer that the program goes by today.
    has to submit the month first. So one slow company holds up the whole group.
 7. **Can a closed month be changed?** Only if the controller reopens it for both companies of a pair.
 8. **Can a company leave the group, or change its currency?** Not yet.
+9. **Can next month's lines make a choice count?** No. Totals of both signs bar a choice with next
+   month's lines or without them. Otherwise a credit note that's paired by hand, and reversed next
+   month, would cancel a bill in this one, against rule 9.
 
 ## Rules that must always hold
 1. The timing, exchange and unexplained parts of a difference add up to it exactly.
@@ -27,6 +30,9 @@ Each has the answer that the program goes by today.
 5. A bill that my sister has no line for is never explained away.
 6. Once I've closed a month, its figures don't change unless the controller reopens it.
 7. A company that isn't part of a pair never sees that pair's lines or differences.
+8. Pairing by hand never puts several of my documents together with several of my sister's.
+9. The bills and the credit notes that I pair by hand never cancel each other.
+10. I can pair by hand one document with one, or several bills with one.
 
 ## Other rules
 Lines
@@ -42,7 +48,10 @@ Lines
 Pairing, in the order that it's tried
 - References are compared without case, punctuation or leading zeros. One company's lines with the
   same reference are one document, and are added up. A line's `pair_with` stands in for its
-  reference, as long as the sister has an open line with that one.
+  reference, as long as the sister has an open line with that one, and README.md's rule allows it.
+- For that rule, a line is paired by hand if its `pair_with` stands in, even for the same reference.
+  Totals are in the company's own currency. All the differences that break the rule lose their
+  choices at once, including those that a list or a sum made, or that are wholly in next month.
 - Documents with the same reference are paired, whatever their amounts. Then one that lists several
   references, between `,`, `;` or `+`, takes those that are left.
 - Then equal amounts up to 31 days apart are paired, nearest dates first.

@@ -53,6 +53,26 @@ as $DE /months/2026-11/close -X POST; as $US /months/2026-11/close -X POST
 as $ADMIN_TOKEN /months/2026-11         # "can_group_report":true
 ```
 
+## Pairing by hand
+An accountant can say which of the sister's references one of their own lines belongs with. That can
+pair one document with one, or several bills with one. But choices don't count if they would make a
+difference in which:
+- each company has lines of two or more references, or
+- one company's lines that are paired by hand, added up by their own reference, give both a total
+  above zero and a total below zero. The totals are taken with next month's lines, and without them.
+
+References here are the lines' own, compared in the usual way. None of the choices on that
+difference's lines counts, and those lines are paired as if they had none. If that makes another such
+difference, the same goes for it. A choice that doesn't count is still saved and shown, and counts
+once the obstacle is gone. Frozen months keep their figures.
+
+**A bill and its credit note, with one net purchase.** Say that DE has INV-1 for 1,000 and CN-2 for
+-200, and FR has PO-7 for 800. If DE pairs both with PO-7, neither choice counts. So DE pairs only
+CN-2 with PO-7, and FR pairs PO-7 with INV-1. That puts all three in one difference.
+
+**The service can't tell whether a choice that passes this rule is true.** A wrong one can still
+hide a difference. A pair's report shows each line's `pair_with`, for the controller to review.
+
 ## Routes
 | Who | Route | Body, or what it does |
 |-|-|-|
@@ -81,7 +101,12 @@ write takes an `idempotency-key` header. `GET /healthz` needs no token.
 
 A group can have 300 companies, and a request 10,000 lines or 10 MB. A company can have 50,000 open
 lines with each sister. A pair of that size takes about half a second to report, and holds a core
-meanwhile. With the longest references, it takes up to 5 s and 700 MB. Other writes wait for a close.
+meanwhile. With the longest references, it takes up to 5 s and 800 MB. Other writes wait for a close.
+
+While a purchase has chosen a sale that's itself paired by hand elsewhere, the lines are paired
+again for each round of choices that stop counting. Two companies that build a long chain of those
+can pass a request's 10 s of CPU. Then their report, their close and any table that has their pair
+fail, until they remove the choices.
 
 ## What's proved
 - Timing, exchange and unexplained add up exactly to each difference, and to a pair's total.
@@ -102,6 +127,8 @@ added to or removed from a closed month. Each write of a line is limited to the 
 ## What's only tested
 - Which lines are paired, and how much of a difference is timing or exchange. Months in one currency
   are compared with a plain model, and those in two with worked examples.
+- Which choices made by hand count. Pairing checks the rule on every call, and that check is tested
+  on drawn books and against a plain model.
 - Finding a month's lines, rates and answers, and saving and showing its figures.
 - Who may see and change what. A test tries every route as an outsider, and as each side of a pair.
 - Requests that race, and the largest inputs, on two copies of the server.
