@@ -2,7 +2,8 @@ import json
 import keys
 import server/scenarios { Reply, TestClient }
 import ./scenes {
-  close_month, controller, is_broken, is_refused, new_company, submit_all, upload_all, with_group,
+  close_month, controller, is_broken, is_refused, line_id, new_company, submit_all, upload_all,
+  with_group,
 }
 
 with scenarios
@@ -10,16 +11,18 @@ with Keys, keys.KeyChecks = scenes.server_keys()
 
 const with_a: Str = `{"pair_with":"A"}`
 
+fn pairing_of(company: Str, number: Str) -> Text { "/lines/{line_id(company, number)}/pairing" }
+
 test "an accountant pairs their own line by hand, and can undo that" {
   with_group(() => {
     (de, fr) = (new_company("DE"), new_company("FR"))
     upload_all(de, ["1,FR,sale,A,2027-01-15,100"])
     upload_all(fr, ["1,DE,purchase,X,2027-01-15,90"])
-    expect de.put("/lines/2/pairing", with_a).status() == 404
-    expect fr.put("/lines/2/pairing", with_a).status() == 204
-    expect de.delete("/lines/2/pairing").status() == 404
+    expect de.put(pairing_of("FR", "1"), with_a).status() == 404
+    expect fr.put(pairing_of("FR", "1"), with_a).status() == 204
+    expect de.delete(pairing_of("FR", "1")).status() == 404
     expect de.get("/months/2027-01/pairs/DE/FR").text_at("gross_unexplained") == "10.00"
-    expect fr.delete("/lines/2/pairing").status() == 204
+    expect fr.delete(pairing_of("FR", "1")).status() == 204
     expect de.get("/months/2027-01/pairs/DE/FR").text_at("gross_unexplained") == "190.00"
     expect is_broken("line_is_never_rewritten", "update line set amount = 0")
   })
@@ -33,15 +36,14 @@ test "after a close, a carried line can be paired, and a settled one can't" {
     submit_all([de, fr])
     expect close_month(de).status() == 204
 
-    expect is_refused(fr.put("/lines/4/pairing", with_a), 409, "month_closed")
-    expect fr.put("/lines/3/pairing", with_a).status() == 204
+    expect is_refused(fr.put(pairing_of("FR", "2"), with_a), 409, "month_closed")
+    expect fr.put(pairing_of("FR", "1"), with_a).status() == 204
     expect de.get("/months/2027-01/pairs/DE/FR").text_at("gross_unexplained") == "39.00"
     expect de.get("/months/2027-02/pairs/DE/FR").text_at("gross_unexplained") == "1.00"
   })
 }
 
 // ## Which choices count
-// Lines get their ids in the order that they're uploaded, starting at 1.
 
 const november: Str = "2026-11"
 
@@ -69,11 +71,15 @@ fn book(accountant: TestClient, trade: Str, lines: [Str], date: Str) {
   }
 }
 
-fn choose(accountant: TestClient, ids: [Int], reference: Str) {
+fn choose(accountant: TestClient, lines: [Str], reference: Str) {
   choice = json.object().put("pair_with", reference).finish()
-  for id in ids {
-    expect accountant.put("/lines/{id}/pairing", choice).status() == 204
+  for line in lines {
+    expect accountant.put(pairing_in_books(accountant, line), choice).status() == 204
   }
+}
+
+fn pairing_in_books(accountant: TestClient, line: Str) -> Text {
+  pairing_of(accountant.name, line.replace(",", " "))
 }
 
 fn report(month: Str = november) -> Reply { controller().get("/months/{month}/pairs/DE/FR") }
@@ -96,7 +102,7 @@ test "a bill and a credit note that are paired by hand don't cancel" {
   with_sisters((de, fr) => {
     sell(de, ["INV-1,1000", "INV-2,7000", "CN-3,-7000"])
     buy(fr, ["INV-1,1000"])
-    choose(de, [2, 3], "INV-1")
+    choose(de, ["INV-2,7000", "CN-3,-7000"], "INV-1")
     expect gross() == "14000.00"
     expect neither_closes(de, fr)
   })
@@ -105,7 +111,7 @@ test "a bill and a credit note that are paired by hand don't cancel" {
 test "choices that were made before the sister's line came are held to the same rule" {
   with_sisters((de, fr) => {
     sell(de, ["INV-1,1000", "INV-2,7000", "CN-3,-7000"])
-    choose(de, [2, 3], "INV-1")
+    choose(de, ["INV-2,7000", "CN-3,-7000"], "INV-1")
     buy(fr, ["INV-1,1000"])
     expect gross() == "14000.00"
   })
@@ -115,7 +121,7 @@ test "the buyer's choices are held to the same rule" {
   with_sisters((de, fr) => {
     sell(de, ["INV-1,1000"])
     buy(fr, ["INV-1,1000", "PO-8,300", "PO-9,-300"])
-    choose(fr, [3, 4], "INV-1")
+    choose(fr, ["PO-8,300", "PO-9,-300"], "INV-1")
     expect gross() == "600.00"
   })
 }
@@ -124,7 +130,7 @@ test "a choice that doesn't count is saved and shown, and counts once the obstac
   with_sisters((de, fr) => {
     sell(de, ["INV-1,1000", "INV-2,500", "CN-3,-70"])
     buy(fr, ["INV-1,1490"])
-    choose(de, [2, 3], "INV-1")
+    choose(de, ["INV-2,500", "CN-3,-70"], "INV-1")
     expect gross() == "1060.00"
     expect de.get("/lines").text_at("items.1.pair_with") == "INV-1"
     expect report().text_at("differences.0.paired_by") == "unpaired"
@@ -141,7 +147,7 @@ test "carried lines don't cancel, and their frozen month keeps its figures" {
     expect both_close(de, fr)
     sell(de, ["INV-1,1000"], "2026-12-10")
     buy(fr, ["INV-1,1000"], "2026-12-10")
-    choose(de, [1, 2], "INV-1")
+    choose(de, ["INV-2,20", "CN-3,-20"], "INV-1")
     expect gross("2026-12") == "40.00" and gross() == "40.00"
   })
 }
@@ -151,7 +157,7 @@ test "a credit note that's dated next month doesn't turn a missing bill into tim
     sell(de, ["INV-1,1000", "INV-2,7000"])
     sell(de, ["CN-3,-7000"], "2026-12-10")
     buy(fr, ["INV-1,1000"])
-    choose(de, [2, 3], "INV-1")
+    choose(de, ["INV-2,7000", "CN-3,-7000"], "INV-1")
     expect gross() == "7000.00"
   })
 }
@@ -161,7 +167,7 @@ test "a credit note that's reversed next month doesn't cancel a bill in this one
     sell(de, ["INV-1,1000", "INV-2,7000", "CN-3,-7000"])
     sell(de, ["CN-3,7000"], "2026-12-10")
     buy(fr, ["INV-1,1000"])
-    choose(de, [2, 3, 4], "INV-1")
+    choose(de, ["INV-2,7000", "CN-3,-7000", "CN-3,7000"], "INV-1")
     expect gross() == "14000.00"
   })
 }
@@ -172,17 +178,18 @@ test "a bill or a credit note can join a document that's paired by its reference
   with_sisters((de, fr) => {
     sell(de, ["INV-1,1000", second])
     buy(fr, [purchase])
-    choose(de, [2], "INV-1")
+    choose(de, [second], "INV-1")
     expect gross() == left
     expect both_close(de, fr)
   })
 }
 
 test "lines with one reference are one document, whatever their signs" {
+  credit = each("INV-1,-100", "inv001,-100")
   with_sisters((de, fr) => {
-    sell(de, ["INV-1,1000", each("INV-1,-100", "inv001,-100")])
+    sell(de, ["INV-1,1000", credit])
     buy(fr, ["PO-7,880"])
-    choose(de, [1, 2], "PO-7")
+    choose(de, ["INV-1,1000", credit], "PO-7")
     expect gross() == "20.00"
     expect both_close(de, fr)
   })
@@ -192,11 +199,11 @@ test "a bill and its credit note go with one net purchase once the buyer has cho
   with_sisters((de, fr) => {
     sell(de, ["INV-1,1000", "CN-2,-200"])
     buy(fr, ["PO-7,800"])
-    choose(de, [1, 2], "PO-7")
+    choose(de, ["INV-1,1000", "CN-2,-200"], "PO-7")
     expect gross() == "2000.00"
 
-    expect de.delete("/lines/1/pairing").status() == 204
-    choose(fr, [3], "INV-1")
+    expect de.delete(pairing_in_books(de, "INV-1,1000")).status() == 204
+    choose(fr, ["PO-7,800"], "INV-1")
     expect gross() == "0.00"
     expect both_close(de, fr)
   })
@@ -207,16 +214,16 @@ test "two companies can't pair several documents with several between them" {
   with_sisters((de, fr) => {
     sell(de, ["INV-1,1000", "INV-2,1000"])
     buy(fr, ["INV-1,1500", "INV-2,500"])
-    if is_seller_first { choose(de, [2], "INV-1") }
-    choose(fr, [4], "INV-1")
-    if not is_seller_first { choose(de, [2], "INV-1") }
+    if is_seller_first { choose(de, ["INV-2,1000"], "INV-1") }
+    choose(fr, ["INV-2,500"], "INV-1")
+    if not is_seller_first { choose(de, ["INV-2,1000"], "INV-1") }
 
     found = report()
     expect gross() == "1000.00" and found.int_at("count") == 2
     expect [0, 1].map(at => found.text_at("differences.{at}.unexplained")) == ["-500.00", "500.00"]
     expect neither_closes(de, fr)
 
-    expect de.delete("/lines/2/pairing").status() == 204
+    expect de.delete(pairing_in_books(de, "INV-2,1000")).status() == 204
     expect gross() == "2000.00"
   })
 }

@@ -78,6 +78,16 @@ pub fn upload_all(accountant: TestClient, rows: [Str]) {
   expect send(accountant, rows).int_at("added") == rows.size
 }
 
+// Returns the id of one of a company's first thousand lines.
+pub fn line_id(company: Str, number: Str) -> Int {
+  listed = controller().get("/lines?company={company}")
+  for at in 0..listed.int_at("items.size") {
+    if listed.text_at("items.{at}.number") == number { return listed.int_at("items.{at}.id") }
+  }
+
+  panic("{company} has no line {number}")
+}
+
 // Describes the difference, or the totals, whose fields begin with `path`.
 pub fn figures(reply: Reply, path: Str = "") -> Text {
   [difference, timing, exchange, unexplained] = [
