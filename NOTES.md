@@ -40,6 +40,9 @@ Lines
   need a rate on or before that date. A credit note has a negative amount.
 - A line's `number` is unique in its company. Sending the same line again changes nothing, and
   sending a different one is refused, so withdraw the old one first. One bad line stops an upload.
+- A line's `id` counts its company's lines with that sister, up to 999,999,999, and is never used
+  again. Lines are listed by company and sister, and then in the order that they were uploaded. Those
+  that were stored before ids were made this way keep theirs, and come first.
 - A reference needs a letter or a digit, and may have 500 bytes. An amount may be up to a trillion.
 - An adjustment is a line with a reason, and can't be withdrawn. Give it the reference that the line
   it corrects is paired under. The cap on open lines doesn't stop it.

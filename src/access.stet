@@ -141,7 +141,7 @@ pub type Companies {}
 
 Companies is tables.Shared {
   name = "company"
-  fixed = ["code", "currency", "decimals", "first_month"]
+  fixed = ["code", "currency", "decimals", "first_month", "ordinal"]
 }
 
 pub fn companies() -> sql.Rows<Companies> { Companies.rows().read_only() }
@@ -202,6 +202,13 @@ pub fn lines_seen_by(viewer: Viewer) -> sql.Rows<Lines> {
 pub fn lines_between(pair: Pair) -> sql.Rows<Lines> {
   codes: List<Text> = [pair.first, pair.second]
   Lines.rows().where("company = any({codes}) and counterparty = any({codes})").read_only()
+}
+
+pub type LineCounts {}
+LineCounts is tables.Shared { name = "line_count" }
+
+pub fn own_line_counts(me: Accountant) -> sql.Writable<LineCounts, sql.Everyone> {
+  LineCounts.rows().restrict_to("company = {me.company}")
 }
 
 pub type Statements {}

@@ -23,6 +23,9 @@ pub type Code = Text
   where 1 <= it.size <= 20 and it.bytes.all(byte => byte is 'A'..='Z' | '0'..='9' | '-'),
     "must be 1 to 20 capital letters, digits or hyphens"
 
+// The database numbers companies as they're added, and they're never removed.
+pub type Ordinal = Int where 1 <= it <= max_companies
+
 pub type Name = Text where 1 <= it.char_count() <= 200
 
 data NewCompany is Json, Row {
@@ -68,6 +71,13 @@ pub fn find(edit tx: Tx, code: Str) -> Company? {
 }
 
 pub fn own(edit tx: Tx, me: Accountant) -> Company { row.required(find(edit tx, me.company)) }
+
+data Numbered is Row { code: Code, ordinal: Ordinal }
+
+pub fn ordinals(edit tx: Tx) -> Map<Code, Ordinal> {
+  rows = tx.all<Numbered>("select code, ordinal from {access.companies()}")
+  Map.of(rows, each => (copy each.code, each.ordinal))
+}
 
 data Listed is Json { items: List<Company> }
 

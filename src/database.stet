@@ -179,5 +179,35 @@ pub Migrations is db.Schema {
           primary key (first, second, difference, party))
         """,
     ),
+    // A new line's id is made from these (line_ids.stet). Stored lines keep theirs, since frozen
+    // statements and answers refer to them.
+    db.step(
+      "add_company_ordinal",
+      """
+        create function next_company_ordinal() returns integer language sql
+          as 'select count(*)::integer + 1 from company';
+        alter table company add ordinal integer unique;
+        alter table company alter ordinal set default next_company_ordinal()
+        """,
+    ),
+    db.step(
+      "fill_company_ordinal",
+      """
+        update company set ordinal = (
+          select count(*) from company other where other.ordinal is null and other.code <= company.code)
+        where ordinal is null
+        """,
+    ),
+    db.step("require_company_ordinal", "alter table company alter ordinal set not null"),
+    db.step(
+      "create_line_count",
+      """
+        create table line_count (
+          company text collate "C" not null references company,
+          counterparty text collate "C" not null references company,
+          issued bigint not null,
+          primary key (company, counterparty))
+        """,
+    ),
   ]
 }

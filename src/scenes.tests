@@ -41,6 +41,23 @@ pub fn with_group(scene: fn()) {
   })
 }
 
+// Like `with_group`, but with DE, FR and IT already stored, which is much quicker than adding them.
+// Each one's accountant has its code as a token.
+pub fn with_three_sisters(scene: fn()) {
+  test_db.run(server.main, database.Migrations.steps, inserts: [three_sisters], scene)
+}
+
+const three_sisters: Sql = """
+  insert into policy (currency, unexplained_limit) values ('EUR', 50);
+  insert into company (code, name, currency, decimals, first_month, ordinal)
+    select code, code, 'EUR', 2, '2027-01', ordinal
+    from unnest(array['DE', 'FR', 'IT']) with ordinality sister (code, ordinal);
+  insert into account (name, role, company, token_hash)
+    select code, 'accountant', code, sha256(code::bytea) from company order by code
+  """
+
+pub fn accountant_of(code: Str) -> TestClient { with_token(code, code) }
+
 pub fn new_accountant(name: Str, company: Str) -> TestClient {
   account = json.object().put("name", name).put("role", "accountant").put("company", company)
   id = controller().post("/accounts", account.finish()).int_at("id")

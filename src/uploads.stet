@@ -14,6 +14,7 @@ import ./access { Accountant }
 import ./companies { Code, Company }
 import ./entries { Side }
 import ./group
+import ./line_ids
 import ./lines { Line, Number, Reason }
 import ./money { Amount }
 import ./rates { Rates }
@@ -63,27 +64,34 @@ fn upload_csv(me: Accountant, edit tx: Tx, body: http.TextBody) -> Uploaded {
   upload(me, edit tx, new)
 }
 
-data Stored is Row { line: NewLine, company: Code, added_by: Int, reason: Text? = none }
+data Stored is Row { id: Int, line: NewLine, company: Code, added_by: Int, reason: Text? }
+
+fn add(me: Accountant, edit tx: Tx, new: [NewLine], reason: Str? = none) {
+  ids = line_ids.issue(edit tx, me, new.map(line => copy line.counterparty))
+  var rows = List<Stored>()
+  for at, line in new {
+    rows.push(Stored { id: ids[at], line, company: me.company, added_by: me.id, reason })
+  }
+
+  _ = tx.insert_all(access.own_lines(me), rows)
+}
 
 // Saves all of the lines or none. One that's already stored is skipped, so a file can be sent
 // again.
 fn upload(me: Accountant, edit tx: Tx, new: [NewLine]) -> Uploaded {
   check_size(new.size)
   checks = Checks(edit tx, me, new)
-  var numbers = Set<Text>(), added = List<Stored>()
+  var numbers = Set<Text>(), added = List<NewLine>()
   for at, line in new {
     if not numbers.add(line.number) {
       fail error.with_field(error.bad_request("is listed twice"), "lines[{at}].number")
     }
 
-    if checks.is_new(line, prefix: "lines[{at}].") {
-      added.push(Stored { line, company: me.company, added_by: me.id })
-    }
+    if checks.is_new(line, prefix: "lines[{at}].") { added.push(line) }
   }
 
   check_quota(me, edit tx, checks.own, added)
-
-  _ = tx.insert_all(access.own_lines(me), added)
+  add(me, edit tx, added)
   Uploaded { added: added.size, unchanged: new.size - added.size }
 }
 
@@ -93,12 +101,12 @@ fn check_size(count: Int) {
   }
 }
 
-fn check_quota(me: Accountant, edit tx: Tx, own: Company, added: [Stored]) {
+fn check_quota(me: Accountant, edit tx: Tx, own: Company, added: [NewLine]) {
   var open = access.own_lines(me)
   if own.closed_through is some(month) { open = open.where("date > {month.last_day()}") }
 
   var counts = Map<Code, Int>()
-  for each in added { counts.increment(each.line.counterparty) }
+  for each in added { counts.increment(each.counterparty) }
   for sister, count in counts {
     stored = row.required(tx.one<Int>("select count(*) from {open} where counterparty = {sister}"))
     if stored + count > max_open_lines {
@@ -117,10 +125,7 @@ data Adjusted is Json, Row { id: Int }
 // An adjustment is one more line, so it joins the document that has its reference.
 fn adjust(me: Accountant, edit tx: Tx, new: Adjustment) -> Created<Adjusted> {
   line = new.line.value
-  if Checks(edit tx, me, [line]).is_new(line, prefix: "") {
-    added = Stored { line, company: me.company, added_by: me.id, reason: new.reason }
-    tx.insert(access.own_lines(me), added)
-  }
+  if Checks(edit tx, me, [line]).is_new(line, prefix: "") { add(me, edit tx, [line], new.reason) }
 
   Created(
     tx.one<Adjusted>(
