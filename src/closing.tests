@@ -129,7 +129,7 @@ test "the database refuses a close with no statement, one over its limit, and a 
       "line_is_added_to_open_month",
       """
         insert into line (company, number, counterparty, side, reference, date, amount, added_by)
-        values ('FR', '1', 'DE', 'sale', 'A', '2027-01-31', 1, 1)
+        values ('FR', '1', 'DE', 'sale', 'A', '2027-01-31', 1, (select id from account where company = 'FR'))
         """,
     )
   })

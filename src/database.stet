@@ -209,5 +209,17 @@ pub Migrations is db.Schema {
           primary key (company, counterparty))
         """,
     ),
+    db.step("account_is_keyed_with_company", "alter table account add unique (id, company)"),
+    db.step(
+      "add_line_by_own_accountant",
+      """
+        alter table line add constraint line_by_own_accountant
+          foreign key (added_by, company) references account (id, company) not valid
+        """,
+    ),
+    db.step(
+      "validate_line_by_own_accountant",
+      "alter table line validate constraint line_by_own_accountant",
+    ),
   ]
 }

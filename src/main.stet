@@ -4,15 +4,16 @@
 import cores
 import keys
 import settings
+import sql
 import system
 import server/config
 import server/db { Db, Tx }
 import server/http
-import ./access { Role }
+import ./access { Role, Viewer }
 import ./accounts
 import ./answers
 import ./closing
-import ./companies
+import ./companies { Code }
 import ./database
 import ./group
 import ./lines
@@ -20,6 +21,32 @@ import ./rates
 import ./refusals
 import ./reports
 import ./uploads
+
+// ## An accountant changes only their own company's side
+// These cover every route, including any that's added later.
+
+// Whether the request's token was found to be this accountant's.
+spec fn is_signed_in(id: Int, company: Code) -> Bool {
+  any access.viewer_of(_, _) returned caller { caller.id == id and caller.company == company }
+}
+
+// A statement can only write the lines that `own_lines` gives it, and those are the caller's.
+claim before access.own_lines(me) inside db.change { is_signed_in(me.id, me.company) }
+
+// Each line that's added is in the caller's books, and has their name on it.
+claim before Tx.insert_all<access.Lines, sql.Everyone, uploads.Stored>(
+  _, _, items, _,
+) inside db.change {
+  every line in items { is_signed_in(line.added_by, line.company) }
+}
+
+// Nobody submits or closes a month for another company, or answers for another party.
+claim before access.own_company(me) inside db.change { is_signed_in(me.id, me.company) }
+claim before access.own_answers(viewer) inside db.change { is_caller(viewer) }
+
+spec fn is_caller(viewer: Viewer) -> Bool {
+  any access.viewer_of(_, _) returned caller { caller.company == viewer.company }
+}
 
 fn add_routes(edit router: http.Router<Text>) {
   group.add_routes(edit router)

@@ -37,7 +37,7 @@ const max_request_lines = 10_000
 // in the months that it hasn't closed. It doesn't stop an adjustment, which may be needed to close.
 const max_open_lines = 50_000
 
-data NewLine is Json, Csv, Row {
+pub data NewLine is Json, Csv, Row {
   number: Number,
   counterparty: Code,
   side: Side,
@@ -64,7 +64,7 @@ fn upload_csv(me: Accountant, edit tx: Tx, body: http.TextBody) -> Uploaded {
   upload(me, edit tx, new)
 }
 
-data Stored is Row { id: Int, line: NewLine, company: Code, added_by: Int, reason: Text? }
+pub data Stored is Row { id: Int, line: NewLine, company: Code, added_by: Int, reason: Text? }
 
 fn add(me: Accountant, edit tx: Tx, new: [NewLine], reason: Str? = none) {
   ids = line_ids.issue(edit tx, me, new.map(line => copy line.counterparty))
