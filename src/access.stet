@@ -166,9 +166,12 @@ pub fn own_company(me: Accountant) -> sql.Writable<Companies, sql.Everyone> {
 // Two companies, in order of code, whose dealings the caller may see.
 pub check Pair { pub first: Code, pub second: Code }
 
+pub spec fn Viewer.may_see(self, a: Code, b: Code) -> Bool {
+  @company is none or @company == a or @company == b
+}
+
 pub fn pair(viewer: Viewer, a: Code, b: Code) -> Pair? {
-  claim (result is not none)
-    == (a != b and (viewer.company is none or viewer.company == a or viewer.company == b))
+  claim (result is not none) == (a != b and viewer.may_see(a, b))
   claim if result is some(found) {
     (found.first == a and found.second == b) or (found.first == b and found.second == a)
   }

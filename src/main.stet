@@ -9,7 +9,7 @@ import system
 import server/config
 import server/db { Db, Tx }
 import server/http
-import ./access { Role, Viewer }
+import ./access { Pair, Role, Viewer }
 import ./accounts
 import ./answers
 import ./closing
@@ -47,6 +47,29 @@ claim before access.own_answers(viewer) inside db.change { is_caller(viewer) }
 spec fn is_caller(viewer: Viewer) -> Bool {
   any access.viewer_of(_, _) returned caller { caller.company == viewer.company }
 }
+
+// ## A pair's rows are only read for one of the pair, or for the controller
+
+spec fn is_callers_pair(pair: Pair) -> Bool {
+  any access.viewer_of(_, _) returned caller { caller.may_see(pair.first, pair.second) }
+}
+
+claim before access.lines_between(pair) inside http.run_route { is_callers_pair(pair) }
+claim before access.statements_of(pair) inside http.run_route { is_callers_pair(pair) }
+claim before access.differences_of(pair) inside http.run_route { is_callers_pair(pair) }
+claim before access.answers_of(pair) inside http.run_route { is_callers_pair(pair) }
+
+// The rest are limited to the caller's company.
+claim before access.own_statements(closer) inside db.change {
+  is_signed_in(closer.me.id, closer.me.company)
+}
+
+claim before access.own_differences(closer) inside db.change {
+  is_signed_in(closer.me.id, closer.me.company)
+}
+
+claim before access.lines_seen_by(viewer) inside http.run_route { is_caller(viewer) }
+claim before access.statements_seen_by(viewer) inside http.run_route { is_caller(viewer) }
 
 fn add_routes(edit router: http.Router<Text>) {
   group.add_routes(edit router)

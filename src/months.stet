@@ -36,6 +36,8 @@ pub fn Month.pair(self, viewer: Viewer, a: Str, b: Str) -> Pair {
 
 // Every pair that the viewer may see.
 pub fn Month.pairs(self, viewer: Viewer) -> List<Pair> {
+  claim every pair in result { viewer.may_see(pair.first, pair.second) }
+
   var pairs = List<Pair>()
   for _, one in @companies {
     for _, other in @companies {
