@@ -12,6 +12,8 @@ pub type Choices {
 // A line's `pair_with` only counts while the sister has that reference, so nobody can use it to
 // merge their own documents and net off their differences.
 pub fn Choices.new(lines: [Entry]) -> Choices {
+  claim result.is_for(lines)
+
   var choices = Choices { own: lines.map(line => references.key(line.reference)), counted: Map() }
   var first_with = Map<(Side, Key), Size>()
   for at, line in lines {
@@ -32,12 +34,18 @@ pub fn Choices.new(lines: [Entry]) -> Choices {
   choices
 }
 
+pub spec fn Choices.is_for(self, lines: [Entry]) -> Bool {
+  @own.size == lines.size and every at, line in lines { @own[at] == references.key(line.reference) }
+}
+
 // Returns the key that a line is paired under.
 pub fn Choices.key(self, at: Size) -> Str { @counted.get(at) else @own[at] }
 
 // Returns true if choices aren't allowed to put these lines in one difference, because opposite
 // mistakes could cancel there.
 pub fn Choices.is_barred(self, lines: [Entry], together: [Size]) -> Bool {
+  claim if not result { @allows(lines, together) }
+
   by_hand = together.filter(at => @counted.has(at))
   if by_hand.is_empty() { return false }
   if Side.all.all(side => @has_several_references(lines, together, side)) { return true }
@@ -48,7 +56,25 @@ pub fn Choices.is_barred(self, lines: [Entry], together: [Size]) -> Bool {
     or @has_opposite_totals(lines, by_hand.filter(at => lines[at].is_booked()))
 }
 
+pub spec fn Choices.allows(self, lines: [Entry], together: [Size]) -> Bool {
+  (every at in together { not @counted.has(at) })
+    or @has_one_reference(lines, together, :sale)
+    or @has_one_reference(lines, together, :purchase)
+}
+
+spec fn Choices.has_one_reference(self, lines: [Entry], among: [Size], side: Side) -> Bool {
+  every one in among {
+    every other in among {
+      if lines.get(one)?.side == side and lines.get(other)?.side == side {
+        @own.get(one) == @own.get(other)
+      }
+    }
+  }
+}
+
 fn Choices.has_several_references(self, lines: [Entry], among: [Size], side: Side) -> Bool {
+  claim if not result { @has_one_reference(lines, among, side) }
+
   ours = among.filter(at => lines[at].side == side)
   ours.any(at => @own[at] != @own[ours[0]])
 }

@@ -45,34 +45,69 @@ fn Document.add(edit self, line: Entry) {
   @with_next_month.add(line)
 }
 
+// What a line's document goes by.
+pub spec data Label { side: Side, key: references.Key }
+
 pub type Documents {
   pub readonly all: List<Document> = [],
   pub readonly position_for_line: List<Size> = [],
+  pub readonly labels: ProofOnly<List<Label>> = proof_only([]),  // for each line
   positions: Map<(Side, references.Key), Size> = Map(),
 }
-
-pub fn Documents.new(lines: [Entry], choices: Choices) -> Documents {
-  var found = Documents {}
-  for index, line in lines {
-    key = Text(choices.key(index))
-    at = found.positions.get_or_insert((line.side, copy key), found.all.size)
-    if at == found.all.size {
-      found.all.push(Document { side: line.side, key, date: line.date, head: at })
-    }
-
-    found.all[at].add(line)
-    found.position_for_line.push(at)
+  // Each line is in the document that has its label.
+  claim @labels.size == @position_for_line.size
+  claim every line, at in @position_for_line {
+    at < @all.size and @all[at].side == @labels[line].side and @all[at].key == @labels[line].key
   }
 
-  found
+  // A match's other documents are all the other company's.
+  claim every at, document in @all {
+    document.head < @all.size and (document.head == at or @all[document.head].side != document.side)
+  }
+
+pub fn Documents.new(lines: [Entry], choices: Choices) -> Documents {
+  claim result.is_of(lines, choices)
+
+  var all = List<Document>(), position_for_line = List<Size>()
+  var positions = Map<(Side, references.Key), Size>()
+  spec var labels = List<Label>()
+  for index, line in lines {
+    invariant labels.size == index and position_for_line.size == index
+    invariant every at, document in all { document.head == at }
+    invariant every label, at in positions {
+      at < all.size and all[at].side == label.0 and all[at].key == label.1
+    }
+
+    invariant every done, at in position_for_line {
+      at < all.size and all[at].side == labels[done].side and all[at].key == labels[done].key
+    }
+
+    invariant every done, label in labels {
+      label.side == lines[done].side and label.key == choices.key(done)
+    }
+
+    key = Text(choices.key(index))
+    spec labels = labels + [Label { side: line.side, key }]
+    at = positions.get_or_insert((line.side, copy key), all.size)
+    if at == all.size {
+      all.push(Document { side: line.side, key, date: line.date, head: at })
+    }
+
+    all[at].add(line)
+    position_for_line.push(at)
+  }
+
+  Documents { all, position_for_line, labels: proof_only(labels), positions }
 }
 
-// Returns the positions of the lines in each match, or in each document that's unpaired.
-pub fn Documents.lines_by_match(self) -> List<List<Size>> {
-  var by_head = Map<Size, List<Size>>()
-  for line, at in @position_for_line { by_head.get_or_insert(@all[at].head, []).push(line) }
-  by_head.values()
+pub spec fn Documents.is_of(self, lines: [Entry], choices: Choices) -> Bool {
+  @labels.size == lines.size and every at, label in @labels {
+    label.side == lines[at].side and label.key == choices.key(at)
+  }
 }
+
+// The position of the document that heads a line's match.
+pub fn Documents.head_for(self, line: Size) -> Size { @all[@position_for_line[line]].head }
 
 pub fn Documents.is_unpaired(self, at: Size) -> Bool { @all[at].rule == :unpaired }
 

@@ -4,10 +4,12 @@ import ./amounts
 import ./choices { Choices }
 import ./documents { Documents, Rule }
 import ./entries { Entry, Terms }
+import ./netting
 import ./references
 
 // Lines that belong together. If it's :unpaired, they're one company's document.
-pub data Match { rule: Rule, lines: List<Entry> }
+pub type Match { pub readonly rule: Rule, pub readonly lines: List<Entry> }
+  claim netting.has_one_document_on_a_side(@lines)
 
 pub fn pair(lines: [Entry], terms: Terms) -> List<Match> {
   // No line is lost, counted twice or made up.
@@ -17,15 +19,20 @@ pub fn pair(lines: [Entry], terms: Terms) -> List<Match> {
   // are judged. A barred one has a choice to set aside, so this ends.
   var choices = Choices(lines)
   loop {
+    invariant choices.is_for(lines)
+
     choices.follow_chains(lines)
     found = pair_documents(lines, choices, terms)
-    barred = found.lines_by_match().filter(together => choices.is_barred(lines, together))
-    if barred.is_empty() { return gather(lines, found) }
+    by_head = lines_by_head(lines, found)
+    barred = by_head.filter(together => choices.is_barred(lines, together))
+    if barred.is_empty() { return gather(lines, choices, found, by_head) }
     for together in barred { choices.set_aside(together) }
   }
 }
 
 fn pair_documents(lines: [Entry], choices: Choices, terms: Terms) -> Documents {
+  claim result.is_of(lines, choices)
+
   var found = Documents(lines, choices)
   by_reference(edit found)
   by_listed_references(edit found)
@@ -60,19 +67,59 @@ fn by_listed_references(edit found: Documents) {
   }
 }
 
-// Puts each line in the match that its document's head stands for.
-fn gather(lines: [Entry], found: Documents) -> List<Match> {
-  claim every line: Entry { times_in(result, line) == lines.count(each => each == line) }
-
-  var matches = found.all.map(document => Match { rule: document.rule, lines: [] })
-  for at, line in lines {
-    invariant every other: Entry {
-      times_in(matches, other) == lines[..at].count(each => each == other)
-    }
-
-    matches[found.all[found.position_for_line[at]].head].lines.push(line)
+// Returns the positions of the lines in the match that each document heads.
+fn lines_by_head(lines: [Entry], found: Documents) -> List<List<Size>> {
+  claim is_by_head(result, lines, found)
+  claim every line: Entry {
+    times_at(result, lines, line) == lines.count(each => each == line)
   }
 
-  matches.retain(each => not each.lines.is_empty())
+  var by_head = List.filled(found.all.size, List<Size>())
+  for at in 0..lines.size {
+    invariant is_by_head(by_head, lines, found)
+    invariant every line: Entry {
+      times_at(by_head, lines, line) == lines[..at].count(each => each == line)
+    }
+
+    by_head[found.head_for(at)].push(at)
+  }
+
+  by_head
+}
+
+spec fn is_by_head(by_head: [List<Size>], lines: [Entry], found: Documents) -> Bool {
+  by_head.size == found.all.size and every head, together in by_head {
+    every at in together {
+      at < lines.size and at < found.position_for_line.size and found.head_for(at) == head
+    }
+  }
+}
+
+spec fn times_at(by_head: [List<Size>], lines: [Entry], line: Entry) -> Int {
+  by_head.sum(together => together.count(at => lines.get(at) == line))
+}
+
+fn gather(
+  lines: [Entry],
+  choices: Choices,
+  found: Documents,
+  by_head: [List<Size>],
+) -> List<Match> {
+  proved require choices.is_for(lines),
+    found.is_of(lines, choices),
+    is_by_head(by_head, lines, found)
+  proved require every together in by_head { choices.allows(lines, together) }
+  claim every line: Entry { times_in(result, line) == times_at(by_head, lines, line) }
+
+  var matches = List<Match>()
+  for head, together in by_head {
+    invariant every line: Entry {
+      times_in(matches, line) == times_at(by_head[..head], lines, line)
+    }
+
+    if together.is_empty() { continue }
+    matches.push(Match { rule: found.all[head].rule, lines: together.map(at => copy lines[at]) })
+  }
+
   matches
 }

@@ -5,6 +5,7 @@ import ./documents { Rule }
 import ./entries { Entry, Terms }
 import ./explain { Split }
 import ./money { Money }
+import ./netting
 import ./pairing { Match }
 
 pub type Difference {
@@ -12,6 +13,8 @@ pub type Difference {
   pub readonly lines: List<Entry>,
   pub readonly split: Split,
 }
+  // Nothing is held against the limit that puts several documents with several.
+  claim netting.has_one_document_on_a_side(@lines)
 
 fn Difference.new(take found: Match, terms: Terms) -> Difference {
   Difference { rule: found.rule, split: explain.split(found.lines, terms), lines: found.lines }
