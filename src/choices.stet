@@ -2,6 +2,7 @@
 // position among the lines that are being paired.
 import ./entries { Entry, Side }
 import ./money { Thousandths }
+import ./netting
 import ./references { Key }
 
 pub type Choices {
@@ -35,7 +36,9 @@ pub fn Choices.new(lines: [Entry]) -> Choices {
 }
 
 pub spec fn Choices.is_for(self, lines: [Entry]) -> Bool {
-  @own.size == lines.size and every at, line in lines { @own[at] == references.key(line.reference) }
+  @own.size == lines.size
+    and (every at, line in lines { @own[at] == references.key(line.reference) })
+    and every at, _ in @counted { at < lines.size and lines[at].pair_with is not none }
 }
 
 // Returns the key that a line is paired under.
@@ -44,7 +47,7 @@ pub fn Choices.key(self, at: Size) -> Str { @counted.get(at) else @own[at] }
 // Returns true if choices aren't allowed to put these lines in one difference, because opposite
 // mistakes could cancel there.
 pub fn Choices.is_barred(self, lines: [Entry], together: [Size]) -> Bool {
-  claim if not result { @allows(lines, together) }
+  claim if @is_for(lines) and not result { @allows(lines, together) }
 
   by_hand = together.filter(at => @counted.has(at))
   if by_hand.is_empty() { return false }
@@ -52,14 +55,30 @@ pub fn Choices.is_barred(self, lines: [Entry], together: [Size]) -> Bool {
 
   // The month's own lines are also judged by themselves. Otherwise a credit note could cancel a
   // bill in this month's figures, just by being reversed in the next.
-  @has_opposite_totals(lines, by_hand)
-    or @has_opposite_totals(lines, by_hand.filter(at => lines[at].is_booked()))
+  booked = by_hand.filter(at => lines[at].is_booked())
+  proof picks_booked(lines, by_hand)
+  @has_opposite_totals(lines, by_hand) or @has_opposite_totals(lines, booked)
 }
 
 pub spec fn Choices.allows(self, lines: [Entry], together: [Size]) -> Bool {
-  (every at in together { not @counted.has(at) })
-    or @has_one_reference(lines, together, :sale)
-    or @has_one_reference(lines, together, :purchase)
+  not netting.could_cancel(@by_hand(lines, together))
+    and ((every at in together { not @counted.has(at) })
+      or @has_one_reference(lines, together, :sale)
+      or @has_one_reference(lines, together, :purchase))
+}
+
+pub spec fn Choices.by_hand(self, lines: [Entry], together: [Size]) -> [Entry] {
+  picked(lines, together.filter(at => @counted.has(at)))
+}
+
+spec fn picked(lines: [Entry], among: [Size]) -> [Entry] { among.filter_map(at => lines.get(at)) }
+
+proof fn picks_booked(lines: [Entry], among: [Size]) {
+  require every at in among { at < lines.size }
+  claim picked(lines, among.filter(at => lines[at].is_booked()))
+    == picked(lines, among).filter(line => line.period != :next_month)
+
+  if among.size > 0 { picks_booked(lines, among[..among.size - 1]) }
 }
 
 spec fn Choices.has_one_reference(self, lines: [Entry], among: [Size], side: Side) -> Bool {
@@ -82,18 +101,41 @@ fn Choices.has_several_references(self, lines: [Entry], among: [Size], side: Sid
 // Returns true if one company's lines among these, added up by their own reference, give both a
 // total above zero and a total below zero.
 fn Choices.has_opposite_totals(self, lines: [Entry], among: [Size]) -> Bool {
-  Side.all.any(side => {
-    var totals = Map<Key, Thousandths>()
-    for at in among {
-      if lines[at].side == side { totals.get_or_insert(@own[at], 0) += lines[at].amount }
-    }
+  claim if @is_for(lines) and not result {
+    every side: Side { not netting.has_bill_and_credit(picked(lines, among), side) }
+  }
 
+  Side.all.any(side => {
+    totals = @totals(lines, among, side)
     totals.any((_, total) => total > 0) and totals.any((_, total) => total < 0)
   })
 }
 
+fn Choices.totals(self, lines: [Entry], among: [Size], side: Side) -> Map<Key, Thousandths> {
+  claim if @is_for(lines) {
+    every key: Key {
+      (result.get(key) else 0) == netting.total(picked(lines, among), side, key)
+    }
+  }
+
+  var totals = Map<Key, Thousandths>()
+  for done, at in among {
+    invariant if @is_for(lines) {
+      every key: Key {
+        (totals.get(key) else 0) == netting.total(picked(lines, among[..done]), side, key)
+      }
+    }
+
+    if lines[at].side == side { totals.get_or_insert(@own[at], 0) += lines[at].amount }
+  }
+
+  totals
+}
+
 // From now on, these lines are paired as if they had no choices.
 pub fn Choices.set_aside(edit self, together: [Size]) {
+  claim every at, _ in @counted { (old @counted).has(at) }
+
   for at in together { _ = @counted.swap_remove(at) }
 }
 
@@ -101,6 +143,8 @@ pub fn Choices.set_aside(edit self, together: [Size]) {
 // and so on down a chain of any length. This follows such chains without pairing all the lines
 // again for each link. It only saves time, and sets aside the same choices as that would.
 pub fn Choices.follow_chains(edit self, lines: [Entry]) {
+  claim if (old self).is_for(lines) { @is_for(lines) }
+
   var under = Map.of(@counted.values(), key => (copy key, List<Size>()))
   if under.is_empty() { return }
   for at in 0..lines.size {

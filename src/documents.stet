@@ -65,6 +65,15 @@ pub type Documents {
     document.head < @all.size and (document.head == at or @all[document.head].side != document.side)
   }
 
+  // They have its rule, and its key too if that's why they're there.
+  claim every at, document in @all {
+    if document.head != at {
+      document.rule != :unpaired
+        and document.rule == @all[document.head].rule
+        and (document.rule != :reference or document.key == @all[document.head].key)
+    }
+  }
+
 pub fn Documents.new(lines: [Entry], choices: Choices) -> Documents {
   claim result.is_of(lines, choices)
 
@@ -121,9 +130,21 @@ pub fn Documents.find_unpaired(self, side: Side, key: Str) -> Size? {
 pub fn Documents.join(edit self, head: Size, others: [Size], rule: Rule) {
   require @is_unpaired(head), not others.is_empty()
   require others.all(at => @is_unpaired(at) and @all[at].side != @all[head].side)
+  require rule != :unpaired
+  require rule != :reference or others.all(at => @all[at].key == @all[head].key)
 
   @all[head].rule = rule
-  for at in others {
+  for done, at in others {
+    invariant @all.size == (old @all).size
+    invariant every other, document in @all {
+      before = (old @all)[other]
+      is_joined = others[..done].has(other)
+      document.side == before.side
+        and document.key == before.key
+        and document.head == (if is_joined { head } else { before.head })
+        and document.rule == (if is_joined or other == head { rule } else { before.rule })
+    }
+
     @all[at].head = head
     @all[at].rule = rule
   }

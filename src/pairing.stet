@@ -8,8 +8,18 @@ import ./netting
 import ./references
 
 // Lines that belong together. If it's :unpaired, they're one company's document.
-pub type Match { pub readonly rule: Rule, pub readonly lines: List<Entry> }
+pub type Match {
+  pub readonly rule: Rule,
+  pub readonly lines: List<Entry>,
+  pub readonly by_hand: ProofOnly<List<Entry>>,  // those whose choices count
+}
   claim netting.has_one_document_on_a_side(@lines)
+  claim not netting.could_cancel(@by_hand)
+
+  // A line is only paired by hand if its own accountant chose that. Any other that's paired by
+  // reference is there by its own, so no bill or credit note gets round the rule above.
+  claim every line in @by_hand { @lines.has(line) and line.pair_with is not none }
+  claim if @rule is :reference | :unpaired { netting.rest_share_a_reference(@lines, @by_hand) }
 
 pub fn pair(lines: [Entry], terms: Terms) -> List<Match> {
   // No line is lost, counted twice or made up.
@@ -118,7 +128,11 @@ fn gather(
     }
 
     if together.is_empty() { continue }
-    matches.push(Match { rule: found.all[head].rule, lines: together.map(at => copy lines[at]) })
+    matches.push(Match {
+      rule: found.all[head].rule,
+      lines: together.map(at => copy lines[at]),
+      by_hand: proof_only(choices.by_hand(lines, together)),
+    })
   }
 
   matches

@@ -11,13 +11,20 @@ import ./pairing { Match }
 pub type Difference {
   pub readonly rule: Rule,
   pub readonly lines: List<Entry>,
+  by_hand: ProofOnly<List<Entry>>,
   pub readonly split: Split,
 }
   // Nothing is held against the limit that puts several documents with several.
   claim netting.has_one_document_on_a_side(@lines)
+  claim not netting.could_cancel(@by_hand)
 
 fn Difference.new(take found: Match, terms: Terms) -> Difference {
-  Difference { rule: found.rule, split: explain.split(found.lines, terms), lines: found.lines }
+  Difference {
+    rule: found.rule,
+    split: explain.split(found.lines, terms),
+    by_hand: found.by_hand,
+    lines: found.lines,
+  }
 }
 
 // `lines` are one company's sales and the other's purchases.
