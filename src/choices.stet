@@ -47,7 +47,7 @@ pub fn Choices.key(self, at: Size) -> Str { @counted.get(at) else @own[at] }
 // Returns true if choices aren't allowed to put these lines in one difference, because opposite
 // mistakes could cancel there.
 pub fn Choices.is_barred(self, lines: [Entry], together: [Size]) -> Bool {
-  claim if @is_for(lines) and not result { @allows(lines, together) }
+  claim if @is_for(lines) { result == not @allows(lines, together) }
 
   by_hand = together.filter(at => @counted.has(at))
   if by_hand.is_empty() { return false }
@@ -92,7 +92,7 @@ spec fn Choices.has_one_reference(self, lines: [Entry], among: [Size], side: Sid
 }
 
 fn Choices.has_several_references(self, lines: [Entry], among: [Size], side: Side) -> Bool {
-  claim if not result { @has_one_reference(lines, among, side) }
+  claim if @is_for(lines) { result == not @has_one_reference(lines, among, side) }
 
   ours = among.filter(at => lines[at].side == side)
   ours.any(at => @own[at] != @own[ours[0]])
@@ -101,8 +101,8 @@ fn Choices.has_several_references(self, lines: [Entry], among: [Size], side: Sid
 // Returns true if one company's lines among these, added up by their own reference, give both a
 // total above zero and a total below zero.
 fn Choices.has_opposite_totals(self, lines: [Entry], among: [Size]) -> Bool {
-  claim if @is_for(lines) and not result {
-    every side: Side { not netting.has_bill_and_credit(picked(lines, among), side) }
+  claim if @is_for(lines) {
+    result == any side: Side { netting.has_bill_and_credit(picked(lines, among), side) }
   }
 
   Side.all.any(side => {
