@@ -34,6 +34,7 @@ fn timing_part(gap: Thousandths, lines: [Entry], slack: Thousandths) -> Thousand
   claim if lines.all(line => line.period != :next_month) { result == 0 }
   claim if lines.all(line => line.period != :this_month) { result == 0 }
   claim 0 <= result <= gap or gap <= result <= 0
+  claim if slack >= 0 { size_of(result) <= size_of(gap_in_next_month(lines)) + slack }
 
   late = overlap(overlap(gap, gap_in(lines, :this_month)), -gap_in(lines, :next_month))
   if late != 0 and (gap - late).abs() <= slack { gap } else { late }
@@ -71,6 +72,26 @@ pub fn split(lines: [Entry], terms: Terms) -> Split {
     result.exchange == 0
   }
 
+  // Exchange is never more than the rates' movement did to the purchases, apart from rounding.
+  claim size_of(i128(result.exchange)) * cent
+    <= size_of(movement(lines, terms)) + rounding(lines, terms) + cent
+
+  // Whatever the rates did, a gap at the lines' own rates stays unexplained, but for rounding and
+  // what's booked next month.
+  claim if has_both_sides(lines) {
+    least = size_of(own_rates_gap(lines)) - size_of(gap_in_next_month(lines))
+    size_of(i128(result.unexplained)) * cent
+      >= least * terms.seller_rate.units - rounding(lines, terms) - cent
+  }
+
+  // Nor do the rates keep anyone from closing: no more than that gap is ever unexplained, and none
+  // of it if rounding covers it.
+  claim if has_both_sides(lines) {
+    most = size_of(own_rates_gap(lines)) * terms.seller_rate.units
+    size_of(i128(result.unexplained)) * cent <= most + cent
+      and (most > rounding(lines, terms) or result.is_agreed())
+  }
+
   sold = lines.sum(line => if line.side == :sale and line.is_booked() { line.amount } else { 0 })
   bought =
     lines.sum(line => if line.side == :purchase and line.is_booked() { line.amount } else { 0 })
@@ -91,6 +112,23 @@ pub fn split(lines: [Entry], terms: Terms) -> Split {
   // from one stop to the next, so however those are rounded, the parts add up.
   at_sellers_rate = in_group_currency(worth, terms.seller_rate)
   after_next_month = in_group_currency(worth + late, terms.seller_rate)
+  spec rate = terms.seller_rate.units
+  spec most = size_of(own_rates_gap(lines))
+  spec least = most - size_of(gap_in_next_month(lines)) - slack
+  proof keeps_bounds(
+    sold,
+    worth + late,
+    i128(in_sellers_books),
+    i128(after_next_month),
+    rate,
+    least,
+    most,
+  )
+  prove converted == booked_worth(lines, :purchase) and bought == booked(lines, :purchase)
+  prove rounding(lines, terms) == slack * rate
+  prove size_of(worth * rate - converted * rate) <= slack * rate
+  prove size_of(i128(at_sellers_rate - in_buyers_books) * cent - movement(lines, terms))
+    <= slack * rate + cent
   Split {
     difference,
     exchange: at_sellers_rate - in_buyers_books,
@@ -105,4 +143,55 @@ spec fn booked(lines: [Entry], side: entries.Side) -> Int {
 
 spec fn booked_worth(lines: [Entry], side: entries.Side) -> Int {
   lines.sum(line => if line.side == side and line.period != :next_month { line.worth } else { 0 })
+}
+
+spec fn size_of(amount: Int) -> Int { max(amount, -amount) }
+
+spec fn has_both_sides(lines: [Entry]) -> Bool {
+  lines.any(line => line.side == :sale) and lines.any(line => line.side == :purchase)
+}
+
+// The seller's lead, in its own currency, with each purchase converted at the rates of its date.
+spec fn own_rates_gap(lines: [Entry]) -> Int {
+  booked(lines, :sale) - booked_worth(lines, :purchase)
+}
+
+spec fn gap_in_next_month(lines: [Entry]) -> Int {
+  lines.sum(line => if line.period != :next_month {
+    0
+  } else if line.side == :sale {
+    line.worth
+  } else {
+    -line.worth
+  })
+}
+
+// The rest are in the group's currency, with all the places of an amount times a rate.
+const cent = 10_000_000_000_000
+
+// What the purchases were worth when they were booked, less what they're worth at the month's end.
+spec fn movement(lines: [Entry], terms: Terms) -> Int {
+  booked_worth(lines, :purchase) * terms.seller_rate.units
+    - booked(lines, :purchase) * terms.buyer_rate.units
+}
+
+// Half of a smallest unit for each line, up to 100 lines.
+spec fn rounding(lines: [Entry], terms: Terms) -> Int {
+  terms.rounding_unit * min(lines.size, 100) / 2 * terms.seller_rate.units
+}
+
+// Bounds on the distance between two amounts still hold, to a cent, once both are translated.
+proof fn keeps_bounds(
+  a: Int,
+  b: Int,
+  a_cents: Int,
+  b_cents: Int,
+  rate: Int,
+  least: Int,
+  most: Int,
+) {
+  require rate > 0, least <= size_of(a - b) <= most
+  require 2 * size_of(a_cents * cent - a * rate) <= cent,
+    2 * size_of(b_cents * cent - b * rate) <= cent
+  claim least * rate - cent <= size_of(a_cents - b_cents) * cent <= most * rate + cent
 }

@@ -173,6 +173,18 @@ fn in_sellers_currency(
 }
 
 fn entry(month: Month, line: Line, seller: Company, buyer: Company) -> Entry {
+  claim result.amount == line.amount.units and result.side == line.side
+  claim if line.side == :sale { result.worth == result.amount }
+
+  // A purchase is converted to the nearest thousandth, at the controller's rates for its own date.
+  claim if line.side == :purchase {
+    month.rates.on(buyer.currency, line.date) is some(from)
+      and month.rates.on(seller.currency, line.date) is some(to)
+      and 2 * (result.worth * to.units - result.amount * from.units).abs() <= to.units
+  }
+
+  claim if seller.currency == buyer.currency { result.worth == result.amount }
+
   amount = line.amount.units
   Entry {
     id: line.id,
@@ -190,6 +202,10 @@ fn entry(month: Month, line: Line, seller: Company, buyer: Company) -> Entry {
 }
 
 fn terms(month: Month, seller: Company, buyer: Company) -> Terms {
+  claim month.rates.on(seller.currency, month.name.last_day()) == result.seller_rate
+  claim month.rates.on(buyer.currency, month.name.last_day()) == result.buyer_rate
+  claim if seller.currency == buyer.currency { result.rounding_unit == 0 }
+
   end = month.name.last_day()
   buyers_unit = in_sellers_currency(month, money.smallest_unit(buyer.decimals), end, seller, buyer)
   larger_unit = max(money.smallest_unit(seller.decimals), Int(buyers_unit))

@@ -1,0 +1,234 @@
+// Several months in two currencies, against a plain model of NOTES.md's rules for explaining. The
+// model shares no code with the server, and does its own rounding.
+import keys
+import random
+import server/scenarios { Reply, TestClient }
+import ./scenes {
+  close_month, controller, figures, is_refused, new_company, publish_rate, set_limit, submit_all,
+  upload_all, with_group,
+}
+
+with scenarios
+with Keys, keys.KeyChecks = scenes.server_keys()
+
+// `unit` is the smallest, in thousandths, and `usual_rate` is in millionths of a euro.
+table Books | currency: Str | decimals: Int | unit: Int | usual_rate: Int {
+  euros     | "EUR"         | 2             | 10        | 1_000_000
+  dollars   | "USD"         | 2             | 10        | 900_000
+  yen       | "JPY"         | 0             | 1000      | 6_000
+  dinars    | "KWD"         | 3             | 1         | 3_000_000
+}
+
+// The model has three days in each month of 2026: the 10th, the 20th and the last.
+const days_in_month = 3
+const model_months = 3
+const model_days = days_in_month * (model_months + 1)
+const bills = 4
+
+fn month_of(day: Int) -> Int { day / days_in_month }
+fn last_day_of(month: Int) -> Int { (month + 1) * days_in_month - 1 }
+fn month_name(month: Int) -> Text { "2026-0{month + 1}" }
+
+fn date_of(day: Int) -> Text {
+  "{month_name(month_of(day))}-{[10, 20, [31, 28, 31, 30][month_of(day)]][day % days_in_month]}"
+}
+
+fn decimal(units: Int, places: Int) -> Text {
+  one = 10.pow(places)
+  "{if units < 0 { "-" } else { "" }}{units.abs() / one}.{(units.abs() % one).zero_pad(places)}"
+}
+
+// To the nearest, and away from zero in a tie.
+fn nearest(top: i128, bottom: Int) -> Int {
+  size = Int((2 * top.abs() + bottom) / (2 * bottom))
+  if top < 0 { -size } else { size }
+}
+
+// A company's books, with its currency's rate on each day.
+data Sister { code: Text, books: Books, rates: List<Int> }
+
+// In thousandths of its own company's currency. Each company sells every other bill.
+data Booking { bill: Int, day: Int, is_sale: Bool, amount: Int }
+
+fn converted(amount: Int, day: Int, from: Sister, to: Sister) -> Int {
+  nearest(i128(amount) * from.rates[day], to.rates[day])
+}
+
+// In cents.
+data Parts { difference: Int, timing: Int, exchange: Int, unexplained: Int }
+
+fn Parts.figures(self) -> Text {
+  "{decimal(@difference, 2)} = {decimal(@timing, 2)} late + {decimal(@exchange, 2)} rates + {decimal(@unexplained, 2)}"
+}
+
+fn in_cents(amount: Int, owner: Sister, month: Int) -> Int {
+  nearest(i128(amount) * owner.rates[last_day_of(month)], 10_000_000)
+}
+
+// The seller's lead in these lines, with each purchase at the rates of its own day.
+fn lead(bill: [Booking], seller: Sister, buyer: Sister) -> Int {
+  bill.sum(line => if line.is_sale {
+    line.amount
+  } else {
+    -converted(line.amount, line.day, buyer, seller)
+  })
+}
+
+fn expected_parts(bill: [Booking], seller: Sister, buyer: Sister, month: Int) -> Parts {
+  booked = bill.filter(line => month_of(line.day) <= month)
+  sold = booked.filter(line => line.is_sale).sum(line => line.amount)
+  bought = booked.filter(line => not line.is_sale).sum(line => line.amount)
+  difference = in_cents(sold, seller, month) - in_cents(bought, buyer, month)
+  if bill.all(line => line.is_sale == bill[0].is_sale) {
+    return Parts { difference, timing: 0, exchange: 0, unexplained: difference }
+  }
+
+  unit = max(seller.books.unit, converted(buyer.books.unit, last_day_of(month), buyer, seller))
+  rounding = if seller.books == buyer.books { 0 } else { unit * bill.size / 2 }
+  var gap = lead(booked, seller, buyer)
+  if gap.abs() <= rounding { gap = 0 }
+
+  opened = lead(bill.filter(line => month_of(line.day) == month), seller, buyer)
+  made_up = -lead(bill.filter(line => month_of(line.day) == month + 1), seller, buyer)
+  var left = gap
+  if gap.sign() == opened.sign() and gap.sign() == made_up.sign() {
+    left -= gap.sign() * min(gap.abs(), min(opened.abs(), made_up.abs()))
+    if left.abs() <= rounding { left = 0 }
+  }
+
+  unexplained = in_cents(sold, seller, month) - in_cents(sold - left, seller, month)
+  timing = in_cents(sold - left, seller, month) - in_cents(sold - gap, seller, month)
+  Parts { difference, timing, exchange: difference - timing - unexplained, unexplained }
+}
+
+// Publishes rates within a tenth of the usual one. A day without one keeps the day before's.
+fn drawn_rates(edit rng: random.Rng, books: Books) -> List<Int> {
+  if books == :euros { return List.filled(model_days, books.usual_rate) }
+  var rates = List<Int>()
+  for day in 0..model_days {
+    if day > 0 and day != last_day_of(month_of(day)) and rng.below(3) == 0 {
+      rates.push(rates[day - 1])
+    } else {
+      rates.push(books.usual_rate * 9 / 10 + rng.below(books.usual_rate / 5))
+      expect publish_rate(books.currency, date_of(day), decimal(rates[day], 6)).status() == 204
+    }
+  }
+
+  rates
+}
+
+// A bill or a credit note in a few parts. The buyer books each a little early or late, and either
+// exactly, a unit or two out, a long way out, or never. Each bill's amounts are of their own size,
+// so its lines can only be paired with each other.
+fn drawn_bill(edit rng: random.Rng, bill: Int, seller: Sister, buyer: Sister) -> List<Booking> {
+  (size, sign) = (500_000 * 30.pow(bill), if rng.below(4) == 0 { -1 } else { 1 })
+  var lines = List<Booking>()
+  for _ in 0..=rng.below(3) {
+    day = rng.below(days_in_month * model_months)
+    amount = sign * nearest(size + rng.below(size), seller.books.unit) * seller.books.unit
+    lines.push(Booking { bill, day, is_sale: true, amount })
+    if rng.below(10) == 0 { continue }
+
+    booked_on = (day + [0, 0, 1, 2, -1, 4][rng.below(6)]).clamp(0, model_days - 1)
+    units = nearest(converted(amount, booked_on, seller, buyer), buyer.books.unit)
+    mistake = [0, 0, 0, 1, -1, 2, -2, units / 3][rng.below(8)]
+    lines.push(Booking {
+      bill,
+      day: booked_on,
+      is_sale: false,
+      amount: (units + mistake) * buyer.books.unit,
+    })
+  }
+
+  lines
+}
+
+fn upload_bookings(accountants: [TestClient], sisters: [Sister], all: [Booking]) {
+  for own in 0..2 {
+    var rows = List<Text>()
+    for number, line in all {
+      if line.is_sale != (line.bill % 2 == own) { continue }
+      trade = "{sisters[1 - own].code},{if line.is_sale { "sale" } else { "purchase" }}"
+      rows.push("{number},{trade},B{line.bill},{date_of(line.day)},{decimal(line.amount, 3)}")
+    }
+
+    upload_all(accountants[own], rows)
+  }
+}
+
+fn figures_by_reference(report: Reply) -> Map<Text, Text> {
+  var found = Map<Text, Text>()
+  for at in 0..report.int_at("count") {
+    found[report.text_at("differences.{at}.lines.0.reference")] =
+      figures(report, "differences.{at}.")
+  }
+
+  found
+}
+
+// Returns what the model expects of each bill, and takes those that are settled out of `open`.
+fn expected_month(edit open: List<Booking>, sisters: [Sister], month: Int) -> Map<Text, Parts> {
+  var expected = Map<Text, Parts>()
+  for bill in 0..bills {
+    lines = open.filter(line => line.bill == bill and month_of(line.day) <= month + 1)
+    if lines.all(line => month_of(line.day) > month) { continue }
+    parts = expected_parts(lines, sisters[bill % 2], sisters[1 - bill % 2], month)
+    expected["B{bill}"] = parts
+    if parts.timing == 0 and parts.unexplained == 0 {
+      open.retain(line => line.bill != bill or month_of(line.day) > month)
+    }
+  }
+
+  expected
+}
+
+fn expect_months_to_agree(one: Books, other: Books, seed: Int) {
+  var rng = random.new(seed)
+  with_group(() => {
+    rates = drawn_rates(edit rng, one)
+    sisters = [
+      Sister { code: "A", books: one, rates },
+      Sister {
+        code: "B",
+        books: other,
+        rates: if other == one { rates } else { drawn_rates(edit rng, other) },
+      },
+    ]
+    accountants = sisters.map(
+      each => new_company(each.code, each.books.currency, "2026-01", each.books.decimals)
+    )
+
+    var open = List<Booking>()
+    for bill in 0..bills {
+      open += drawn_bill(edit rng, bill, sisters[bill % 2], sisters[1 - bill % 2])
+    }
+
+    upload_bookings(accountants, sisters, open)
+    submit_all(accountants, month_name(model_months))
+
+    for month in 0..model_months {
+      (name, expected) = (month_name(month), expected_month(edit open, sisters, month))
+      expect figures_by_reference(controller().get("/months/{name}/pairs/A/B"))
+        == Map.of_pairs(expected.map((reference, parts) => (copy reference, parts.figures())))
+
+      gross = expected.values().sum(parts => parts.unexplained.abs())
+      if gross > 0 {
+        set_limit(decimal(gross - 1, 2))
+        for each in accountants {
+          expect is_refused(close_month(each, name), 409, "over_limit")
+        }
+      }
+
+      set_limit(decimal(gross, 2))
+      for each in accountants { expect close_month(each, name).status() == 204 }
+    }
+  })
+}
+
+test "in any two currencies, each difference's parts and the limit agree with a plain model" (
+  one: Books,
+  other: Books,
+  seed: Int,
+) {
+  expect_months_to_agree(one, other, seed)
+}
