@@ -40,7 +40,7 @@ fn viewer_of(by: SignedIn<Text>, edit tx: Tx) -> Viewer {
   Viewer { id, company: row.required(tx.find<Employment>(Accounts.rows(), id)).company }
 }
 
-// Transactions run at read committed, so each of the next three callers takes a lock before its
+// Transactions run at read committed, so each of the next four callers takes a lock before its
 // handler reads anything, and holds it until the commit.
 
 // An accountant who changes their company's own books. Different companies can do that at once.
@@ -67,6 +67,18 @@ pub Closer is verbs.Caller<Text> {
   }
 }
 
+// Any party that answers for a difference. No month is closed, and no rate changes, meanwhile.
+pub check Respondent { pub viewer: Viewer }
+
+pub Respondent is verbs.Caller<Text> {
+  checks = ["account"]
+  fn admit(take by: SignedIn<Text>, _given: (), edit tx: Tx) -> Respondent {
+    viewer = viewer_of(by, edit tx)
+    share_group(edit tx)
+    Respondent { viewer }
+  }
+}
+
 // A controller who changes what the whole group shares. Nothing else in it changes meanwhile.
 pub check Controller {}
 
@@ -87,8 +99,12 @@ fn accountant_of(by: SignedIn<Text>, edit tx: Tx) -> Accountant {
 // These are advisory locks because those are granted in turn, so uploads can't starve a close.
 fn lock_group(edit tx: Tx) { _ = tx.one<Text>("select pg_advisory_xact_lock(1, 0)::text") }
 
-fn lock_company(edit tx: Tx, code: Code) {
+fn share_group(edit tx: Tx) {
   _ = tx.one<Text>("select pg_advisory_xact_lock_shared(1, 0)::text")
+}
+
+fn lock_company(edit tx: Tx, code: Code) {
+  share_group(edit tx)
   _ = tx.one<Text>("select pg_advisory_xact_lock(2, hashtext({code}))::text")
 }
 
@@ -246,8 +262,8 @@ pub fn differences_of(pair: Pair) -> sql.Rows<Differences> {
 pub type Answers {}
 Answers is tables.Shared { name = "answer" }
 
-pub fn own_answers(viewer: Viewer) -> sql.Writable<Answers, sql.Everyone> {
-  Answers.rows().restrict_to("party = {viewer.party()}")
+pub fn own_answers(respondent: Respondent) -> sql.Writable<Answers, sql.Everyone> {
+  Answers.rows().restrict_to("party = {respondent.viewer.party()}")
 }
 
 pub fn answers_of(pair: Pair) -> sql.Rows<Answers> {

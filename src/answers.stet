@@ -7,7 +7,7 @@ import time { YearMonth }
 import server/db { Tx }
 import server/http
 import server/verbs { Verbs }
-import ./access { Pair, Viewer }
+import ./access { Pair, Respondent }
 import ./companies { Code }
 import ./frozen
 import ./lines { Reason }
@@ -38,7 +38,7 @@ data NewAnswer is Json { must_adjust: Code, note: Reason }
 
 // This replaces the party's last answer.
 fn give(
-  viewer: Viewer,
+  respondent: Respondent,
   edit tx: Tx,
   month: YearMonth,
   a: Str,
@@ -46,6 +46,7 @@ fn give(
   difference: Str,
   new: NewAnswer,
 ) {
+  viewer = respondent.viewer
   shared = months.load(edit tx, month)
   pair = shared.pair(viewer, a, b)
   if new.must_adjust != a and new.must_adjust != b {
@@ -72,7 +73,7 @@ fn give(
   }
 
   _ = tx.insert_all(
-    access.own_answers(viewer),
+    access.own_answers(respondent),
     [Stored { first: pair.first, second: pair.second, difference, answer }],
     on_conflict: """
       (first, second, difference, party) do update

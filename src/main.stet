@@ -42,7 +42,7 @@ claim before Tx.insert_all<access.Lines, sql.Everyone, uploads.Stored>(
 
 // Nobody submits or closes a month for another company, or answers for another party.
 claim before access.own_company(me) inside db.change { is_signed_in(me.id, me.company) }
-claim before access.own_answers(viewer) inside db.change { is_caller(viewer) }
+claim before access.own_answers(respondent) inside db.change { is_caller(respondent.viewer) }
 
 spec fn is_caller(viewer: Viewer) -> Bool {
   any access.viewer_of(_, _) returned caller { caller.company == viewer.company }

@@ -18,6 +18,10 @@ pub fn server_keys() -> FakeKeys {
 
 pub fn with_server(scene: fn()) { test_db.run(server.main, database.Migrations.steps, scene) }
 
+pub fn with_rows(rows: Sql, scene: fn()) {
+  test_db.run(server.main, database.Migrations.steps, inserts: [rows], scene)
+}
+
 fn with_token(name: Str, token: Str) -> TestClient {
   as_user(name).with_header("authorization", "Bearer {token}")
 }
@@ -43,9 +47,7 @@ pub fn with_group(scene: fn()) {
 
 // Like `with_group`, but with DE, FR and IT already stored, which is much quicker than adding them.
 // Each one's accountant has its code as a token.
-pub fn with_three_sisters(scene: fn()) {
-  test_db.run(server.main, database.Migrations.steps, inserts: [three_sisters], scene)
-}
+pub fn with_three_sisters(scene: fn()) { with_rows(three_sisters, scene) }
 
 const three_sisters: Sql = """
   insert into policy (currency, unexplained_limit) values ('EUR', 50);
