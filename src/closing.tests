@@ -91,10 +91,13 @@ test "once one company closes, the pair's month stays as it was" {
 }
 
 test "a close and an upload that would break the limit never both succeed" {
+  // Each choice gets orders of its own.
+  (late, delay) = (each(0..3), each(0ms, 2ms, 8ms))
   with_group(() => {
     accountants = [new_company("DE"), new_company("FR")]
     submit_all(accountants)
     replies = simulate(only: [], () => tasks.map_index(3, i => {
+      if i == late { _ = tasks.sleep(delay) }
       if i < 2 {
         close_month(accountants[i])
       } else {

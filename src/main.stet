@@ -71,6 +71,23 @@ claim before access.own_differences(closer) inside db.change {
 claim before access.lines_seen_by(viewer) inside http.run_route { is_caller(viewer) }
 claim before access.statements_seen_by(viewer) inside http.run_route { is_caller(viewer) }
 
+// ## Each write holds its lock
+// Transactions run at read committed, so nothing else keeps a handler's checks true until it
+// commits.
+
+claim before access.own_lines(me) inside db.change { is_locked(me.company) }
+claim before access.own_line_counts(me) inside db.change { is_locked(me.company) }
+claim before access.own_company(me) inside db.change { is_locked(me.company) or is_group_locked() }
+claim before access.own_answers(_) inside db.change { access.share_group returned _ }
+claim before access.own_statements(_) inside db.change { is_group_locked() }
+claim before access.all_statements(_) inside db.change { is_group_locked() }
+claim before access.companies_to_manage(_) inside db.change { is_group_locked() }
+claim before access.policy_to_set(_) inside db.change { is_group_locked() }
+claim before access.rates_to_publish(_) inside db.change { is_group_locked() }
+
+spec fn is_locked(company: Code) -> Bool { access.lock_company(_, company) returned _ }
+spec fn is_group_locked() -> Bool { access.lock_group returned _ }
+
 fn add_routes(edit router: http.Router<Text>) {
   group.add_routes(edit router)
   companies.add_routes(edit router)

@@ -39,10 +39,15 @@ test "a file can be sent again, but a number can't be used for a different line"
 }
 
 test "a file that's sent twice at once is saved once" {
+  head_start = 1ms * each(0..8)
   with_group(() => {
     (de, _) = (new_company("DE"), new_company("FR"))
-    expect simulate(only: [], () => tasks.map_index(2, _ => send(de, [bill]).int_at("added"))).sum()
-      == 1
+    added = simulate(only: [], () => tasks.map_index(2, i => {
+      if i == 1 { _ = tasks.sleep(head_start) }
+      send(de, [bill]).int_at("added")
+    }))
+
+    expect added.sum() == 1
   })
 }
 
