@@ -87,6 +87,7 @@ test "once one company closes, the pair's month stays as it was" {
     expect fr.get("/months/2027-01/pairs/DE/FR?offset=1").json_at("differences")
       == "[{before.json_at("differences.1")}]"
     expect close_month(fr).status() == 204
+    expect is_broken("frozen_difference_is_final", "update frozen_difference set shown = '[]'")
   })
 }
 

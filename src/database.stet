@@ -221,5 +221,6 @@ pub Migrations is db.Schema {
       "validate_line_by_own_accountant",
       "alter table line validate constraint line_by_own_accountant",
     ),
+    db_rules.on_update("frozen_difference_is_final", "frozen_difference", "false"),
   ]
 }
