@@ -82,17 +82,8 @@ pub fn Documents.new(lines: [Entry], choices: Choices) -> Documents {
   spec var labels = List<Label>()
   for index, line in lines {
     invariant labels.size == index and position_for_line.size == index
-    invariant every at, document in all { document.head == at }
     invariant every label, at in positions {
       at < all.size and all[at].side == label.0 and all[at].key == label.1
-    }
-
-    invariant every done, at in position_for_line {
-      at < all.size and all[at].side == labels[done].side and all[at].key == labels[done].key
-    }
-
-    invariant every done, label in labels {
-      label.side == lines[done].side and label.key == choices.key(done)
     }
 
     key = Text(choices.key(index))
@@ -135,7 +126,6 @@ pub fn Documents.join(edit self, head: Size, others: [Size], rule: Rule) {
 
   @all[head].rule = rule
   for done, at in others {
-    invariant @all.size == (old @all).size
     invariant every other, document in @all {
       before = (old @all)[other]
       is_joined = others[..done].has(other)

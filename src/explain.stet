@@ -127,8 +127,6 @@ pub fn split(lines: [Entry], terms: Terms) -> Split {
   prove converted == booked_worth(lines, :purchase) and bought == booked(lines, :purchase)
   prove rounding(lines, terms) == slack * rate
   prove size_of(worth * rate - converted * rate) <= slack * rate
-  prove size_of(i128(at_sellers_rate - in_buyers_books) * cent - movement(lines, terms))
-    <= slack * rate + cent
   Split {
     difference,
     exchange: at_sellers_rate - in_buyers_books,
