@@ -40,13 +40,13 @@ test "even a statement with no condition reaches only my company's lines" {
   })
 }
 
-test "the database refuses a line from the controller, or from a sister's accountant" {
+test "the database refuses a line from the controller, a sister's accountant or nobody" {
   with_three_sisters(() => {
     expect is_broken(
       "line_by_own_accountant",
       """
         insert into line (company, number, counterparty, side, reference, date, amount, added_by)
-        values ('FR', '1', 'DE', 'sale', 'A', '2027-01-15', 1, {each(1, 2)})
+        values ('FR', '1', 'DE', 'sale', 'A', '2027-01-15', 1, {each(1, 2, 99)})
         """,
     )
   })

@@ -222,5 +222,11 @@ pub Migrations is db.Schema {
       "alter table line validate constraint line_by_own_accountant",
     ),
     db_rules.on_update("frozen_difference_is_final", "frozen_difference", "false"),
+    // line_by_own_accountant implies both of these, and each key is checked for every uploaded
+    // line.
+    db.step(
+      "drop_implied_line_keys",
+      "alter table line drop constraint line_added_by_fkey, drop constraint line_company_fkey",
+    ),
   ]
 }
