@@ -35,12 +35,6 @@ pub fn Choices.new(lines: [Entry]) -> Choices {
   choices
 }
 
-pub spec fn Choices.is_for(self, lines: [Entry]) -> Bool {
-  @own.size == lines.size
-    and (every at, line in lines { @own[at] == references.key(line.reference) })
-    and every at, _ in @counted { at < lines.size and lines[at].pair_with is not none }
-}
-
 // Returns the key that a line is paired under.
 pub fn Choices.key(self, at: Size) -> Str { @counted.get(at) else @own[at] }
 
@@ -58,37 +52,6 @@ pub fn Choices.is_barred(self, lines: [Entry], together: [Size]) -> Bool {
   booked = by_hand.filter(at => lines[at].is_booked())
   proof picks_booked(lines, by_hand)
   @has_opposite_totals(lines, by_hand) or @has_opposite_totals(lines, booked)
-}
-
-pub spec fn Choices.allows(self, lines: [Entry], together: [Size]) -> Bool {
-  not netting.could_cancel(@by_hand(lines, together))
-    and ((every at in together { not @counted.has(at) })
-      or @has_one_reference(lines, together, :sale)
-      or @has_one_reference(lines, together, :purchase))
-}
-
-pub spec fn Choices.by_hand(self, lines: [Entry], together: [Size]) -> [Entry] {
-  picked(lines, together.filter(at => @counted.has(at)))
-}
-
-spec fn picked(lines: [Entry], among: [Size]) -> [Entry] { among.filter_map(at => lines.get(at)) }
-
-proof fn picks_booked(lines: [Entry], among: [Size]) {
-  require every at in among { at < lines.size }
-  claim picked(lines, among.filter(at => lines[at].is_booked()))
-    == picked(lines, among).filter(line => line.period != :next_month)
-
-  if among.size > 0 { picks_booked(lines, among[..among.size - 1]) }
-}
-
-spec fn Choices.has_one_reference(self, lines: [Entry], among: [Size], side: Side) -> Bool {
-  every one in among {
-    every other in among {
-      if lines.get(one)?.side == side and lines.get(other)?.side == side {
-        @own.get(one) == @own.get(other)
-      }
-    }
-  }
 }
 
 fn Choices.has_several_references(self, lines: [Entry], among: [Size], side: Side) -> Bool {
@@ -168,6 +131,47 @@ pub fn Choices.follow_chains(edit self, lines: [Entry]) {
       if returned.add((lines[at].side, copy @own[at])) {
         home.push(at)
         suspects.push(copy @own[at])
+      }
+    }
+  }
+}
+
+// ## For the claims
+
+// Whether these choices are about those lines, and each one that counts was made on its own line.
+pub spec fn Choices.is_for(self, lines: [Entry]) -> Bool {
+  @own.size == lines.size
+    and (every at, line in lines { @own[at] == references.key(line.reference) })
+    and every at, _ in @counted { at < lines.size and lines[at].pair_with is not none }
+}
+
+// README.md's rule for pairing by hand.
+pub spec fn Choices.allows(self, lines: [Entry], together: [Size]) -> Bool {
+  not netting.could_cancel(@by_hand(lines, together))
+    and ((every at in together { not @counted.has(at) })
+      or @has_one_reference(lines, together, :sale)
+      or @has_one_reference(lines, together, :purchase))
+}
+
+pub spec fn Choices.by_hand(self, lines: [Entry], together: [Size]) -> [Entry] {
+  picked(lines, together.filter(at => @counted.has(at)))
+}
+
+spec fn picked(lines: [Entry], among: [Size]) -> [Entry] { among.filter_map(at => lines.get(at)) }
+
+proof fn picks_booked(lines: [Entry], among: [Size]) {
+  require every at in among { at < lines.size }
+  claim picked(lines, among.filter(at => lines[at].is_booked()))
+    == picked(lines, among).filter(line => line.period != :next_month)
+
+  if among.size > 0 { picks_booked(lines, among[..among.size - 1]) }
+}
+
+spec fn Choices.has_one_reference(self, lines: [Entry], among: [Size], side: Side) -> Bool {
+  every one in among {
+    every other in among {
+      if lines.get(one)?.side == side and lines.get(other)?.side == side {
+        @own.get(one) == @own.get(other)
       }
     }
   }

@@ -112,6 +112,8 @@ pub fn split(lines: [Entry], terms: Terms) -> Split {
   // from one stop to the next, so however those are rounded, the parts add up.
   at_sellers_rate = in_group_currency(worth, terms.seller_rate)
   after_next_month = in_group_currency(worth + late, terms.seller_rate)
+
+  // For the bounds on the unexplained part.
   spec rate = terms.seller_rate.units
   spec most = size_of(own_rates_gap(lines))
   spec least = most - size_of(gap_in_next_month(lines)) - slack
@@ -124,9 +126,12 @@ pub fn split(lines: [Entry], terms: Terms) -> Split {
     least,
     most,
   )
+
+  // For the bound on exchange.
   prove converted == booked_worth(lines, :purchase) and bought == booked(lines, :purchase)
   prove rounding(lines, terms) == slack * rate
   prove size_of(worth * rate - converted * rate) <= slack * rate
+
   Split {
     difference,
     exchange: at_sellers_rate - in_buyers_books,
@@ -134,6 +139,8 @@ pub fn split(lines: [Entry], terms: Terms) -> Split {
     unexplained: in_sellers_books - after_next_month,
   }
 }
+
+// ## For the claims
 
 spec fn booked(lines: [Entry], side: entries.Side) -> Int {
   lines.sum(line => if line.side == side and line.period != :next_month { line.amount } else { 0 })

@@ -1,6 +1,6 @@
 // Within one difference, amounts are added with their signs. So these are the rules about what it
-// may hold, which keep opposite mistakes from cancelling before they reach the limit. Only claims
-// use them.
+// may hold, which keep choices from cancelling opposite mistakes before they reach the limit. Only
+// claims use them.
 import ./entries { Entry, Side }
 import ./references { Key }
 

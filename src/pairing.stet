@@ -13,11 +13,12 @@ pub type Match {
   pub readonly lines: List<Entry>,
   pub readonly by_hand: ProofOnly<List<Entry>>,  // those whose choices count
 }
+  // Several documents are never with several, and those that are paired by hand don't cancel.
   claim netting.has_one_document_on_a_side(@lines)
   claim not netting.could_cancel(@by_hand)
 
   // A line is only paired by hand if its own accountant chose that. Any other that's paired by
-  // reference is there by its own, so no bill or credit note gets round the rule above.
+  // reference is there by its own, so `by_hand` leaves out none that a choice has moved.
   claim every line in @by_hand { @lines.has(line) and line.pair_with is not none }
   claim if @rule is :reference | :unpaired { netting.rest_share_a_reference(@lines, @by_hand) }
 

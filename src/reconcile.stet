@@ -14,7 +14,7 @@ pub type Difference {
   by_hand: ProofOnly<List<Entry>>,
   pub readonly split: Split,
 }
-  // Nothing is held against the limit that puts several documents with several.
+  // What's held against the limit keeps a match's rules, whatever makes it.
   claim netting.has_one_document_on_a_side(@lines)
   claim not netting.could_cancel(@by_hand)
 
