@@ -20,6 +20,14 @@ Each has the answer that the program goes by today.
 9. **Can next month's lines make a choice count?** No. Totals of both signs bar a choice with next
    month's lines or without them. Otherwise a credit note that's paired by hand, and reversed next
    month, would cancel a bill in this one, against rule 9.
+10. **May one line list both a bill and a credit note?** Yes. A purchase of 0 for "INV-2,CN-3" agrees
+    with a bill of 7,000 and a credit note of -7,000. That suits a buyer who books them net, but it
+    also lets one accountant cancel two open documents, and rule 9 doesn't cover it.
+11. **At what rate is a purchase reversed?** At that of the reversal's own date. So booking $1,000 at
+    0.90 and reversing it at 0.80 counts as €100 booked, and explains that much of a bill as exchange.
+    To undo a line exactly, withdraw it, or give the adjustment its date.
+12. **What may a company know of the other pairs?** Only who has submitted and closed each month. A
+    close does show that all of that company's pairs were within the limit.
 
 ## Rules that must always hold
 1. The timing, exchange and unexplained parts of a difference add up to it exactly.
@@ -29,7 +37,8 @@ Each has the answer that the program goes by today.
 4. Every open line is counted once: pairing never loses one, or uses one twice.
 5. A bill that my sister has no line for is never explained away.
 6. Once I've closed a month, its figures don't change unless the controller reopens it.
-7. A company that isn't part of a pair never sees that pair's lines or differences.
+7. A company that isn't part of a pair never sees that pair's lines or differences, and no reply to
+   it depends on them, apart from who has closed.
 8. Pairing by hand never puts several of my documents together with several of my sister's.
 9. The bills and the credit notes that I pair by hand never cancel each other.
 10. I can pair by hand one document with one, or several bills with one.
@@ -77,6 +86,7 @@ Who acts next
   whoever has the most waiting for them if it's over the limit, and then a company that hasn't closed.
 - For an unexplained difference: the buyer, or the seller if there's no sale. An answer passes it to
   the company that it names. Answers change no figure, and lapse when the difference's lines change.
+  One that's given during a close is either in the frozen statement or refused.
 
 Closing
 - A month can be submitted from its last day, in UTC. That covers earlier months, and the company can

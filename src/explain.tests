@@ -45,6 +45,13 @@ test "a rate that moved explains its own part, and no more" {
     == "500.00 = 0.00 late + 50.00 rates + 450.00"
 }
 
+// NOTES.md, question 11.
+test "a purchase that's reversed at another rate leaves that rate's movement behind" {
+  reversed = [purchase("A", 1000, 10, worth: 900), purchase("A", -1000, 31, worth: -800)]
+  expect parts(reversed + [sale("A", 100)], two_currencies)
+    == "100.00 = 0.00 late + 100.00 rates + 0.00"
+}
+
 test "one difference can have all three parts" {
   lines = [sale("A", 900), purchase("A", 500, worth: 450), purchase("A", 500, 40, worth: 400)]
   expect parts(lines, two_currencies) == "500.00 = 400.00 late + 50.00 rates + 50.00"
