@@ -15,6 +15,7 @@ import ./answers
 import ./closing
 import ./companies { Code }
 import ./database
+import ./frozen
 import ./group
 import ./lines
 import ./rates
@@ -47,6 +48,10 @@ claim before access.own_answers(respondent) inside db.change { is_caller(respond
 spec fn is_caller(viewer: Viewer) -> Bool {
   any access.viewer_of(_, _) returned caller { caller.company == viewer.company }
 }
+
+// ## Nobody closes over the limit
+// `frozen.save` has its callers prove that, so it has to be the only way to freeze a month.
+claim never uses access.own_statements except [frozen.save]
 
 // ## A pair's rows are only read for one of the pair, or for the controller
 
