@@ -109,26 +109,61 @@ can pass a request's 10 s of CPU. Then their report, their close and any table t
 fail, until they remove the choices.
 
 ## What's proved
+The figures
 - Timing, exchange and unexplained add up exactly to each difference, and to a pair's total.
-- Pairing puts each booked line that it's given in exactly one difference.
-- The amount that's held against the limit adds up every unexplained part without its sign, and a
-  pair's month is only ever frozen when that's within the limit.
 - A difference with lines from only one company is wholly unexplained. One has no timing part unless
   it has a line in this month and a line in the next.
+- Each purchase is converted at the rates for its own date, and a difference at those for the month's
+  last day. Which company is the seller, looking up a rate and the rounding unit are only tested.
+- Exchange is never more than the rates' movement did to the purchases, plus rounding and a cent.
+- Where both companies have lines, take the gap between them at the lines' own rates. To a cent, no
+  more than that is unexplained, and no less than that minus rounding and next month's net lines. If
+  rounding covers the gap, nothing is late or unexplained.
+
+Pairing and the limit
+- Pairing puts each booked line that it's given in exactly one difference.
+- No difference has several of one company's references together with several of the other's. For
+  choices made by hand that's proved outright. That the automatic rules only join one document with
+  the other company's is checked on every call.
+- In no difference do one company's lines that are paired by hand include both a bill and a credit
+  note, with next month's lines or without. A line is only paired by hand if it has a choice of its own.
+  This says nothing of a line that lists both (NOTES.md, question 10), or of lines with one reference.
+- The amount that's held against the limit adds up every unexplained part of such differences without
+  its sign, and a pair's month is only ever frozen when that's within the limit.
 - The booked lines of every late or unexplained difference are on the list of those to carry forward.
 - Given the answers about a difference, the controller's decides whose turn it is. Without one, two
   companies that disagree pass it to the controller.
 
+Every route, including any that's added later
+- It only asks to write the lines of the signed-in accountant's company, and only asks to submit,
+  close or answer as the caller. An upload or an adjustment puts that company and that accountant on
+  each line.
+- It only asks for a pair's lines, statements and answers if the caller is in that pair, or is a
+  controller.
+- It has taken its lock before it asks to write a line, an answer, a statement, a company, a rate or
+  the limit.
+
+Those last proofs (src/main.stet) stop at the functions in src/access.stet, since a proof can't see
+what SQL does. They don't cover a function that's added there without a claim of its own.
+
 ## What's checked at run time
 The database refuses a close that lacks a frozen statement for each sister, a statement that's over
-its limit or doesn't add up, a change to a statement, a change to a line's figures, and a line that's
-added to or removed from a closed month. Each write of a line is limited to the caller's company.
+its limit or doesn't add up, a change to a statement or its differences, a change to a line's figures,
+a line that's added to or removed from a closed month, and a line that isn't added by one of its
+company's accountants. Each write of a line is limited to the caller's company.
 
 ## What's only tested
-- Which lines are paired, and how much of a difference is timing or exchange. Months in one currency
-  are compared with a plain model, and those in two with worked examples.
-- Which choices made by hand count. Pairing checks the rule on every call, and that check is tested
-  on drawn books and against a plain model.
+- Which lines are paired, how references are compared, and exactly how much of a difference is timing
+  or exchange. Several months in a row are compared with plain models, in one currency and in two.
+- That choices which keep the rule do count. That's tested on drawn books and against a plain model.
+- Counting a company's lines with each sister, for their ids. It's proved that different companies or
+  counts never give the same id.
 - Finding a month's lines, rates and answers, and saving and showing its figures.
-- Who may see and change what. A test tries every route as an outsider, and as each side of a pair.
-- Requests that race, and the largest inputs, on two copies of the server.
+- That a token finds its own account, and that src/access.stet's statements reach just the rows that
+  they should. A test tries every route as an outsider, and as each side of a pair.
+- That no reply depends on another pair's data. A month is played with and without their dealings, and
+  every route has to give an outsider the same status and body. How long a reply takes isn't covered.
+  Lines that were stored when ids came from one sequence keep them, gaps and all.
+- Requests that race. A close is overlapped with ten kinds of write, at each of their statements, and
+  the outcome has to be as if they came in turn. Two races are also simulated in over 100 orders each.
+- The largest inputs, on two copies of the server.
