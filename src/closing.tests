@@ -207,3 +207,15 @@ test "the rates that a month was closed on can't be changed" {
     expect publish_rate("GBP", "2027-01-31", "1.2").status() == 204
   })
 }
+
+test "bills that are numbered in another script are different bills, and don't cancel" {
+  (one, other) = each(("請求１", "請求２"), ("INV-١", "INV-٢"), ("INV-Ⅰ", "INV-Ⅱ"), ("ดี", "ดู"))
+  with_group(() => {
+    (de, fr) = (new_company("DE"), new_company("FR"))
+    upload_all(de, ["1,FR,sale,{one},2027-01-10,1000", "2,FR,sale,{other},2027-01-10,1000"])
+    upload_all(fr, ["1,DE,purchase,{one},2027-01-10,1500", "2,DE,purchase,{other},2027-01-10,500"])
+    submit_all([de, fr])
+    expect de.get("/months/2027-01/pairs/DE/FR").text_at("gross_unexplained") == "1000.00"
+    expect is_refused(close_month(de), 409, "over_limit")
+  })
+}
