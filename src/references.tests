@@ -7,6 +7,21 @@ test "different numbers stay different" {
   expect key("1-23") != key("12-3") and key("100") != key("1") and key("A1") != key("B1")
 }
 
+// Every visible character that Unicode counts as a letter, a mark on one, or a number.
+fn written_characters() -> List<Char> {
+  List.filled_by(0x110000, code => u32(code)).filter_map(Char.of).filter(c => {
+    unicode.category(c).label[0] is 'L' | 'M' | 'N' and not unicode.is_default_ignorable(c)
+  })
+}
+
+test "in any script, references are only the same if a person would read them the same" {
+  var readings = Map.of_pairs([(key("請"), Text(""))])
+  for c in written_characters() {
+    reading = unicode.digit_value(c).map(value => "{value}") else unicode.name_key("{c}")
+    expect readings.get_or_insert(key("請{c}"), copy reading) == reading
+  }
+}
+
 test "a list may be in any order" { expect key("B2 + a1, A01") == "a-1,b-2" }
 
 test "a reference names something" (reference: Reference) { expect not key(reference).is_empty() }
