@@ -58,9 +58,11 @@ Lines
 - That cap counts the lines in the months that a company hasn't closed, and not those carried forward.
 
 Pairing, in the order that it's tried
-- References are compared without case, punctuation or leading zeros. One company's lines with the
-  same reference are one document, and are added up. A line's `pair_with` stands in for its
-  reference, as long as the sister has an open line with that one, and README.md's rule allows it.
+- References are compared without case, punctuation, symbols or leading zeros. Accents and vowel marks
+  count, and a digit is the same in any script.
+- One company's lines with the same reference are one document, and are added up. A line's `pair_with`
+  stands in for its reference, as long as the sister has an open line with that one, and README.md's
+  rule allows it.
 - For that rule, a line is paired by hand if its `pair_with` stands in, even for the same reference.
   Totals are in the company's own currency. All the differences that break the rule lose their
   choices at once, including those that a list or a sum made, or that are wholly in next month.

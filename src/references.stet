@@ -3,7 +3,7 @@ import unicode
 
 // What a line is known by, such as a bill's number, or a list of them.
 pub type Reference = Text
-  where it.size <= 500 and it.char_list().any(c => kind_of(c) != :other),
+  where it.size <= 500 and it.char_list().any(c => unicode.is_letter(c) or unicode.is_digit(c)),
     "must have a letter or a digit, and at most 500 bytes"
 
 // The documents that a reference names, in a standard spelling and order, between commas.
@@ -28,20 +28,28 @@ pub fn key(reference: Str) -> Key {
 
 type Kind = letter | digit | other
 
+// Anything that can tell two references apart counts as a letter, such as a vowel mark or Ⅳ.
 fn kind_of(c: Char) -> Kind {
-  if c.is_digit() { :digit } else if unicode.is_letter(c) { :letter } else { :other }
+  match unicode.category(c) {
+    :decimal_number => :digit
+    :uppercase_letter | :lowercase_letter | :titlecase_letter | :modifier_letter | :other_letter
+      | :letter_number | :other_number => :letter
+    :nonspacing_mark | :spacing_mark | :enclosing_mark if not unicode.is_default_ignorable(c) =>
+      :letter
+    else => :other
+  }
 }
 
 // Keeps the runs of letters and of digits apart, so that 1-23 isn't taken for 12-3.
 fn standard_spelling(name: Str) -> Text {
   var words = List<Text>(), last = Kind.other
-  for c in unicode.fold_simple(name).chars {
+  for c in unicode.name_key(name).chars {
     kind = kind_of(c)
     if kind != :other {
       if kind != last { words.push("") }
       edit word = words[words.size - 1]
       if word == "0" { word.clear() }
-      word.push_char(c)
+      if unicode.digit_value(c) is some(value) { word.add_int(value) } else { word.push_char(c) }
     }
 
     last = kind

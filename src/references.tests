@@ -3,6 +3,11 @@ test "case, punctuation and leading zeros don't matter" {
   expect key("RÉF 000") == "réf-0" and key("請求 7") == "請求-7"
 }
 
+test "nor does a digit's script, or how an accent was typed" {
+  expect key(each("INV-００４２", "INV ٤٢", "inv४2")) == "inv-42"
+  expect key("Re\u{301}f 1") == key("Réf 1") and Reference.of("１２３") is not none
+}
+
 test "different numbers stay different" {
   expect key("1-23") != key("12-3") and key("100") != key("1") and key("A1") != key("B1")
 }
