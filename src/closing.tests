@@ -219,3 +219,19 @@ test "bills that are numbered in another script are different bills, and don't c
     expect is_refused(close_month(de), 409, "over_limit")
   })
 }
+
+test "a bill and a credit note aren't summed together because next month's lines turn one around" {
+  with_group(() => {
+    (de, fr) = (new_company("DE"), new_company("FR"))
+    upload_all(fr, ["1,DE,purchase,PO-9,2027-01-10,20"])
+    upload_all(de, [
+      "1,FR,sale,INV-2,2027-01-10,7000",
+      "2,FR,sale,CN-3,2027-01-10,-6980",
+      "3,FR,sale,INV-2,2027-02-01,-6990",
+      "4,FR,sale,CN-3,2027-02-01,6990",
+    ])
+    submit_all([de, fr])
+    expect de.get("/months/2027-01/pairs/DE/FR").text_at("gross_unexplained") == "14000.00"
+    expect is_refused(close_month(de), 409, "over_limit")
+  })
+}
