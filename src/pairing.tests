@@ -294,6 +294,34 @@ test "I can pair any number of bills, or of credit notes, with one document" (
   expect pair(lines, one_currency).size == 1
 }
 
+// Each document has at most one booked line and one in next month, and a reference of its own.
+fn drawn_documents(edit rng: random.Rng) -> List<Entry> {
+  var lines = List<Entry>()
+  for name in 0..rng.below(8) {
+    side = Side.all[rng.below(2)]
+    for day in [[-5, 15, 16][rng.below(3)], 40] {
+      amount = rng.below(9) - 4
+      if amount != 0 {
+        lines.push(samples.entry(side, "D{name}", samples.Books(amount), day))
+      }
+    }
+  }
+
+  lines
+}
+
+test "amounts never set a bill against a credit note in the month's books" (seed: Int) {
+  var rng = random.new(seed)
+  for _ in 0..books_per_seed {
+    for found in pair(drawn_documents(edit rng), one_currency) {
+      for side in Side.all {
+        booked = found.lines.filter(line => line.side == side and line.is_booked())
+        expect booked.all(line => line.amount > 0) or booked.all(line => line.amount < 0)
+      }
+    }
+  }
+}
+
 // ## A plain model of which choices count
 // It writes each choice in place of the line's reference, and pairs the lines with no choices. Each
 // line's id is its position.
