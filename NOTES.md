@@ -70,8 +70,9 @@ Pairing, in the order that it's tried
   references, between `,`, `;` or `+`, takes those that are left.
 - Then equal amounts up to 31 days apart are paired, nearest dates first.
 - Then one document is paired with the sister's remaining ones for a day, a week or a month, or with
-  the only combination that adds up to it. Those all have one sign. Combinations are tried among at
-  most 12 candidates, and only when at most 200 documents are left.
+  the only combination that adds up to it. Those all have one sign, and none has the other at the
+  month's end. Combinations are tried among at most 12 candidates, and only when at most 200
+  documents are left.
 - Amounts are tried on the lines that are booked by the month's end, and then with next month's too.
 - Several documents are never paired with several.
 

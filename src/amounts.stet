@@ -23,7 +23,7 @@ pub fn pair(edit found: Documents, scope: Scope, terms: Terms) {
 
   for span in Span.all {
     for side in Side.all {
-      others = batches(singles(found, side.opposite(), scope), span)
+      others = batches(summable(found, side.opposite(), scope), span)
       pair_lots(edit found, singles(found, side, scope), others, terms, :sum)
     }
   }
@@ -97,6 +97,15 @@ fn pair_sorted(edit found: Documents, heads: [Lot], others: [Lot], terms: Terms,
 // Bills are only added to bills, and credit notes to credit notes. Otherwise a pair of opposite
 // mistakes could vanish into any sum.
 
+// A document that next month's lines turn from one into the other would still cancel the rest of a
+// sum in this month's figures, so it's left out.
+fn summable(found: Documents, side: Side, scope: Scope) -> List<Lot> {
+  singles(found, side, scope).filter(lot => {
+    booked = found.all[lot.documents[0]].booked.worth
+    booked == 0 or (booked > 0) == (lot.worth > 0)
+  })
+}
+
 // How much a company may book as one line.
 type Span = day | week | month
 
@@ -124,7 +133,7 @@ const max_combined = 12
 
 // Pairs a document with the only combination of the other company's that adds up to it.
 fn pair_combinations(edit found: Documents, side: Side, scope: Scope, terms: Terms) {
-  (heads, others) = (singles(found, side, scope), singles(found, side.opposite(), scope))
+  (heads, others) = (singles(found, side, scope), summable(found, side.opposite(), scope))
   if heads.size + others.size > max_searched { return }
 
   for head in heads {
