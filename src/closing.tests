@@ -2,8 +2,8 @@ import keys
 import tasks
 import server/scenarios
 import ./scenes {
-  close_month, controller, figures, is_broken, is_refused, new_company, next_up, publish_rate, send,
-  set_limit, submit_all, upload_all, with_group,
+  close_month, controller, figures, is_broken, is_refused, line_id, new_company, next_up,
+  publish_rate, send, set_limit, submit_all, upload_all, with_group,
 }
 
 with scenarios
@@ -233,5 +233,35 @@ test "a bill and a credit note aren't summed together because next month's lines
     submit_all([de, fr])
     expect de.get("/months/2027-01/pairs/DE/FR").text_at("gross_unexplained") == "14000.00"
     expect is_refused(close_month(de), 409, "over_limit")
+  })
+}
+
+test "a bill and a credit note that the sister only books next month aren't settled yet" {
+  with_group(() => {
+    (de, fr) = (new_company("DE"), new_company("FR"))
+    upload_all(de, ["1,FR,sale,INV-2,2027-01-10,7000", "2,FR,sale,CN-3,2027-01-10,-7000"])
+    upload_all(fr, ["1,DE,purchase,INV-2+CN-3,2027-02-03,0"])
+    submit_all([de, fr], "2027-02")
+    expect close_month(fr).status() == 204
+    expect de.get("/months/2027-02/pairs/DE/FR").int_at("open_differences") == 0
+
+    expect fr.post("/withdrawals", `{"numbers":["1"]}`).status() == 204
+    expect de.get("/months/2027-02/pairs/DE/FR").text_at("gross_unexplained") == "14000.00"
+    expect is_refused(close_month(fr, "2027-02"), 409, "over_limit")
+  })
+}
+
+test "what the sister books next month finds its bill, even if that was credited in full" {
+  with_group(() => {
+    (de, fr) = (new_company("DE"), new_company("FR"))
+    upload_all(de, ["1,FR,sale,INV-1,2027-01-30,1000", "2,FR,sale,CN-2,2027-01-31,-1000"])
+    upload_all(fr, ["1,DE,purchase,INV-1,2027-02-02,1000"])
+    expect de.put("/lines/{line_id("DE", "2")}/pairing", `{"pair_with":"INV-1"}`).status() == 204
+    submit_all([de, fr])
+    expect close_month(de).status() == 204
+
+    upload_all(fr, ["2,DE,purchase,INV-1,2027-03-01,-1000"])
+    expect figures(de.get("/months/2027-02/pairs/DE/FR"))
+      == "-1000.00 = -1000.00 late + 0.00 rates + 0.00"
   })
 }
