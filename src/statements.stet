@@ -79,6 +79,17 @@ pub fn Statement.lines_to_carry(self) -> List<Int> {
     }
   }
 
+  // Nor is a line settled against the sister's next month alone, which can still be changed.
+  claim every found in @differences {
+    every line in found.lines {
+      if line.period != :next_month
+          and found.lines.any(other => other.side != line.side)
+          and found.lines.all(other => other.side == line.side or other.period == :next_month) {
+        result.has(line.id)
+      }
+    }
+  }
+
   @differences
     .filter(found => not found.split.is_agreed())
     .flat_map(found => found.lines.filter(line => line.is_booked()).map(line => line.id))
