@@ -82,7 +82,9 @@ Explaining
 - Exchange is what's explained by converting each purchase at the rates of its own date. Between two
   currencies it also takes rounding: half of the larger smallest unit for each line, up to 100 lines.
 - Timing is a gap that opened this month, as far as next month's lines in that difference close it.
-- A month shows everything since the pair's last frozen month, and what that one left open.
+- A month shows everything since the pair's last frozen month, and what that one left open. A
+  difference stays open if it has a timing or an unexplained part, or if one company's lines in it are
+  all next month's.
 
 Who acts next
 - For a pair: a company that hasn't submitted, then the controller if a closing rate is missing, then

@@ -2,7 +2,7 @@
 import json { Json }
 import sql { Row }
 import ./documents { Rule }
-import ./entries { Entry, Terms }
+import ./entries { Entry, Side, Terms }
 import ./explain { Split }
 import ./money { Money }
 import ./netting
@@ -25,6 +25,17 @@ fn Difference.new(take found: Match, terms: Terms) -> Difference {
     by_hand: found.by_hand,
     lines: found.lines,
   }
+}
+
+// Whether it's carried into the next month. One company's lines may add up to nothing, and still be
+// waiting for those that the other has booked there.
+pub fn Difference.is_open(self) -> Bool {
+  not @split.is_agreed() or @is_waiting_for(:sale) or @is_waiting_for(:purchase)
+}
+
+fn Difference.is_waiting_for(self, side: Side) -> Bool {
+  @lines.any(line => line.side == side)
+    and not @lines.any(line => line.side == side and line.is_booked())
 }
 
 // `lines` are one company's sales and the other's purchases.

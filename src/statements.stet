@@ -91,7 +91,7 @@ pub fn Statement.lines_to_carry(self) -> List<Int> {
   }
 
   @differences
-    .filter(found => not found.split.is_agreed())
+    .filter(found => found.is_open())
     .flat_map(found => found.lines.filter(line => line.is_booked()).map(line => line.id))
 }
 
@@ -107,7 +107,7 @@ pub fn Statement.outcome(self, month: Month) -> Outcome {
   Outcome {
     totals: @totals,
     unexplained_limit: month.limit(),
-    open_differences: @differences.count(found => not found.split.is_agreed()),
+    open_differences: @differences.count(found => found.is_open()),
     all_differences: @differences.size,
   }
 }
