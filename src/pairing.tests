@@ -147,8 +147,9 @@ test "differences are judged together, even if one is only there because of the 
   expect paired(lines) == lines.map(line => "unpaired: {line.reference}")
 }
 
-test "a long chain of choices, each barred by the one before, is followed to its end in time" {
-  links = 10_000
+// Each link's choices are barred once those of the link before it have been set aside. That leaves
+// two matches for each link, and one more.
+fn chain(links: Int) -> List<Entry> {
   var lines: List<Entry> = [sale("B0", 1)]
   for n in 0..links {
     lines.push(choosing(sale("B{n + 1}", 1), "B{n}"))
@@ -156,7 +157,16 @@ test "a long chain of choices, each barred by the one before, is followed to its
     lines.push(choosing(purchase("X{n}", 5), "B{n}"))
   }
 
-  expect pair(lines, one_currency).size == 2 * links + 1
+  lines
+}
+
+test "a long chain of choices, each barred by the one before, is followed to its end in time" {
+  expect pair(chain(10_000), one_currency).size == 20_001
+}
+
+test "a choice of a sale that's paired elsewhere doesn't hold up a long chain" {
+  others = [choosing(sale("C", 7), "Z"), purchase("Z", 7), choosing(purchase("Y", 9), "C")]
+  expect pair(chain(10_000) + others, one_currency).size == 20_003
 }
 
 test "a choice of a reference that the sister doesn't have is no obstacle to the others" {
