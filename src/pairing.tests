@@ -304,6 +304,21 @@ test "I can pair any number of bills, or of credit notes, with one document" (
   expect pair(lines, one_currency).size == 1
 }
 
+test "a long chain is followed to its end in time, whatever other choices there are" (seed: Int) {
+  var rng = random.new(seed)
+  var lines = chain(8_000)
+  for book in 1..=50 {
+    for line in drawn_books(edit rng) {
+      pair_with = line.pair_with.map(chosen => "{book} {chosen}")
+      lines.push(Entry { ..copy line, id: book, reference: "{book} {line.reference}", pair_with })
+    }
+  }
+
+  // Once all of its choices are set aside, each of its bills has the purchase of that name.
+  matches = pair(lines, one_currency)
+  expect matches.count(found => found.rule == :reference and found.lines[0].id == 0) == 8_000
+}
+
 // Each document has at most one booked line and one in next month, and a reference of its own.
 fn drawn_documents(edit rng: random.Rng) -> List<Entry> {
   var lines = List<Entry>()
