@@ -104,9 +104,8 @@ lines with each sister. A pair of that size takes about half a second to report,
 meanwhile. With the longest references, it takes up to 5 s and 800 MB. Other writes wait for a close.
 
 While a purchase has chosen a sale that's itself paired by hand elsewhere, the lines are paired
-again for each round of choices that stop counting. Two companies that build a long chain of those
-can pass a request's 10 s of CPU. Then their report, their close and any table that has their pair
-fail, until they remove the choices.
+again for each round of choices that stop counting. Once those rounds come to 200,000 lines in all,
+such purchases' choices stop counting too. The largest pair can then take 8 s.
 
 ## What's proved
 The figures

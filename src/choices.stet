@@ -102,21 +102,30 @@ pub fn Choices.set_aside(edit self, together: [Size]) {
   for at in together { _ = @counted.swap_remove(at) }
 }
 
+// Returns the purchases that have chosen a sale which went elsewhere. Only pairing can tell which
+// match those are in. Setting choices aside never makes more of them.
+pub fn Choices.strays(self, lines: [Entry]) -> List<Size> {
+  var sold = Set<Str>()
+  for at, line in lines {
+    if line.side == :sale { sold.add(@key(at)) }
+  }
+
+  @counted.keys().filter(at => not sold.has(@key(at)))
+}
+
 // Setting choices aside sends lines back to their own references, which can bar the choices there,
 // and so on down a chain of any length. This follows such chains without pairing all the lines
 // again for each link. It only saves time, and sets aside the same choices as that would.
 pub fn Choices.follow_chains(edit self, lines: [Entry]) {
   claim if (old self).is_for(lines) { @is_for(lines) }
 
+  if @counted.is_empty() or not @strays(lines).is_empty() { return }
+
+  // With no strays, the lines under each chosen key are a whole match.
   var under = Map.of(@counted.values(), key => (copy key, List<Size>()))
-  if under.is_empty() { return }
   for at in 0..lines.size {
     if edit under.get(@key(at)) is some(together) { together.push(at) }
   }
-
-  // The lines under a key are a whole match if both companies have some. But purchases may have
-  // chosen a sale that went elsewhere, and only pairing can tell which match those are in.
-  if under.any((_, together) => together.all(at => lines[at].side == :purchase)) { return }
 
   var suspects = under.keys(), returned = Set<(Side, Key)>()
   while suspects.pop() is some(key) {

@@ -131,6 +131,21 @@ def bar_longest_chain_of_choices():
     assert pair["differences"][0]["lines"][0]["pair_with"].startswith("B")
     assert (pair["count"], pair["gross_unexplained"]) == (2 * links + 1, f"{5 * links + 1}.00")
 
+    # Now a purchase also chooses a sale that's paired elsewhere, so the chain can't just be followed.
+    for token, sister, side, name, choice in [
+        (tokens[0], "BUYS", "sale", "C", "Z"),
+        (tokens[1], "SELLS", "purchase", "Z", None),
+        (tokens[1], "SELLS", "purchase", "Y", "C"),
+    ]:
+        line = {"number": name, "counterparty": sister, "side": side, "reference": name}
+        line.update(date="2020-03-15", amount=7, reason="There's no room to upload it")
+        number = call(token, "POST", "/adjustments", line, 201)["id"]
+        if choice:
+            call(token, "PUT", f"/lines/{number}/pairing", {"pair_with": choice}, 204)
+
+    pair = call(tokens[0], "GET", "/months/2020-03/pairs/BUYS/SELLS")
+    assert (pair["count"], pair["gross_unexplained"]) == (2 * links + 3, f"{5 * links + 8}.00")
+
 
 def close_many_at_once():
     codes = [f"C{n}" for n in range(12)]
