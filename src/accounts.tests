@@ -1,6 +1,6 @@
 import keys
 import server/scenarios { anonymous }
-import ./scenes { new_accountant, new_company, controller, with_group }
+import ./scenes { is_refused, new_accountant, new_company, controller, with_group }
 
 with scenarios
 with Keys, keys.KeyChecks = scenes.server_keys()
@@ -31,5 +31,16 @@ test "an accountant belongs to a company, and a controller to none" {
     }
 
     expect controller().post("/accounts", `{"name":"a","role":"controller"}`).status() == 201
+  })
+}
+
+test "the first controller isn't told that ADMIN_TOKEN was replaced or revoked" {
+  with_group(() => {
+    for reply in [
+      controller().delete("/accounts/1/token"),
+      controller().post("/accounts/1/token", ""),
+    ] {
+      expect is_refused(reply, 409, "token_is_a_setting")
+    }
   })
 }
