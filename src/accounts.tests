@@ -1,6 +1,6 @@
 import keys
 import server/scenarios { anonymous }
-import ./scenes { is_refused, new_accountant, new_company, controller, with_group }
+import ./scenes { is_refused, new_accountant, new_company, controller, new_controller, with_group }
 
 with scenarios
 with Keys, keys.KeyChecks = scenes.server_keys()
@@ -41,6 +41,18 @@ test "the first controller isn't told that ADMIN_TOKEN was replaced or revoked" 
       controller().post("/accounts/1/token", ""),
     ] {
       expect is_refused(reply, 409, "token_is_a_setting")
+    }
+  })
+}
+
+test "whoever's token it is, it stops working just when the reply says that it does" {
+  (id, method) = (each(1..=3), each("POST", "DELETE"))
+  with_group(() => {
+    holders = [controller(), new_company("DE"), new_controller("deputy")]
+    reply = controller().call(method, "/accounts/{id}/token", "")
+    for at, holder in holders {
+      has_lost_it = at + 1 == id and reply.status() < 300
+      expect holder.get("/group").status() == if has_lost_it { 401 } else { 200 }
     }
   })
 }

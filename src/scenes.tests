@@ -62,7 +62,15 @@ pub fn accountant_of(code: Str) -> TestClient { with_token(code, code) }
 
 pub fn new_accountant(name: Str, company: Str) -> TestClient {
   account = json.object().put("name", name).put("role", "accountant").put("company", company)
-  id = controller().post("/accounts", account.finish()).int_at("id")
+  new_account(name, account.finish())
+}
+
+pub fn new_controller(name: Str) -> TestClient {
+  new_account(name, json.object().put("name", name).put("role", "controller").finish())
+}
+
+fn new_account(name: Str, account: Str) -> TestClient {
+  id = controller().post("/accounts", account).int_at("id")
   with_token(name, controller().post("/accounts/{id}/token", "").text_at("token"))
 }
 
