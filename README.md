@@ -79,7 +79,7 @@ hide a difference. A pair's report shows each line's `pair_with`, for the contro
 | Controller | `PUT /group` | `currency`, `unexplained_limit` |
 | | `POST /companies` | `code`, `name`, `currency`, `first_month`, and `decimals` if that isn't 2 |
 | | `POST /accounts`, `GET /accounts` | `name`, `role` (`accountant` or `controller`), and an accountant's `company` |
-| | `POST`, `DELETE /accounts/:id/token` | Replaces or revokes its token |
+| | `POST`, `DELETE /accounts/:id/token` | Replaces or revokes its token. For account 1, change `ADMIN_TOKEN` instead |
 | | `PUT /rates` | `rates`, each a `currency`, a `date` and the `rate` of one unit in the group's currency |
 | | `POST /months/:month/reopen/:company` | Reopens that company's latest closed month |
 | Accountant | `POST /lines`, `POST /lines/csv` | `lines`, or CSV rows: `number`, `counterparty`, `side` (`sale` or `purchase`), `reference`, `date`, `amount` |

@@ -111,7 +111,7 @@ fn lock_company(edit tx: Tx, code: Code) {
 pub fn Accountant.viewer(self) -> Viewer { Viewer { id: @id, company: @company } }
 
 // A migration adds this account.
-const first_controller_id: Str = "1"
+pub const first_controller_id = 1
 
 data TokenOwner is Row { id: Int, role: Role }
 
@@ -122,7 +122,7 @@ pub fn sign_in(request: http.SignInRequest, admin_token: keys.Key) -> auth.SignI
   }
 
   if proof is not none {
-    return auth.by_proof_lookup(proof, _ => :found(copy first_controller_id, Int(Role.controller)))
+    return auth.by_proof_lookup(proof, _ => :found("{first_controller_id}", Int(Role.controller)))
   }
 
   auth.by_hash(request.bearer(), hash => {

@@ -50,6 +50,7 @@ fn add_account(controller: Staff<Text>, edit tx: Tx, new: NewAccount) -> Created
 
 // The account's last token stops working.
 fn replace_token(controller: Staff<Text>, edit tx: Tx, id: Int) -> http.Response {
+  check_token_is_stored(id)
   token = auth.new_token()
   accounts = access.accounts(controller)
   tx.must_change("update {accounts} set token_hash = {token.hash} where id = {id}")
@@ -57,5 +58,12 @@ fn replace_token(controller: Staff<Text>, edit tx: Tx, id: Int) -> http.Response
 }
 
 fn revoke_token(controller: Staff<Text>, edit tx: Tx, id: Int) {
+  check_token_is_stored(id)
   tx.must_change("update {access.accounts(controller)} set token_hash = null where id = {id}")
+}
+
+fn check_token_is_stored(id: Int) {
+  if id == access.first_controller_id {
+    fail error.conflict("change the ADMIN_TOKEN setting instead", code: "token_is_a_setting")
+  }
 }

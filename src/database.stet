@@ -228,5 +228,7 @@ pub Migrations is db.Schema {
       "drop_implied_line_keys",
       "alter table line drop constraint line_added_by_fkey, drop constraint line_company_fkey",
     ),
+    // The first controller's token is a setting, and no route could revoke a second one.
+    db.step("clear_first_controllers_token", "update account set token_hash = null where id = 1"),
   ]
 }
