@@ -265,3 +265,20 @@ test "what the sister books next month finds its bill, even if that was credited
       == "-1000.00 = -1000.00 late + 0.00 rates + 0.00"
   })
 }
+
+test "a closing rate that the table asks for can be given after another pair has closed a later month" {
+  with_group(() => {
+    (de, fr, us) = (new_company("DE"), new_company("FR"), new_company("US", "USD"))
+
+    // The 31st of January is a Sunday.
+    for date in ["2027-01-29", "2027-02-28"] { _ = publish_rate("USD", date, "0.9") }
+    upload_all(fr, ["1,US,sale,A,2027-01-29,1"])
+    upload_all(de, ["1,US,sale,A,2027-02-10,1"])
+    submit_all([de, fr, us], "2027-02")
+    expect close_month(de).status() == 204 and close_month(de, "2027-02").status() == 204
+
+    expect fr.get("/months/2027-01/pairs/FR/US").text_at("next.action") == "publish_rates"
+    expect publish_rate("USD", "2027-01-31", "0.9").status() == 204
+    expect close_month(fr).status() == 204
+  })
+}
