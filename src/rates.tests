@@ -1,6 +1,9 @@
 import keys
+import random
 import server/scenarios
-import ./scenes { controller, new_company, publish_rate, with_group }
+import ./scenes {
+  close_month, controller, new_company, publish_rate, submit_all, upload_all, with_group,
+}
 
 with scenarios
 with Keys, keys.KeyChecks = scenes.server_keys()
@@ -37,5 +40,29 @@ test "a rate is refused if it's zero, for the group's own currency, or listed tw
     rate = `{"currency":"USD","date":"2027-01-01","rate":1}`
     expect controller().put("/rates", "\{\"rates\":[{rate},{rate}]}").text_at("field")
       == "rates[1].date"
+  })
+}
+
+test "a rate is refused just when it would change one for a day up to a frozen month's end" (
+  seed: Int,
+) {
+  var rng = random.new(seed)
+  with_group(() => {
+    (de, us) = (new_company("DE"), new_company("US", "USD"))
+    for (date, rate) in [("2027-01-10", "1"), ("2027-01-20", "2"), ("2027-01-31", "1")] {
+      _ = publish_rate("USD", date, rate)
+    }
+
+    upload_all(de, ["1,US,sale,A,2027-01-10,1"])
+    submit_all([de, us])
+    expect close_month(de).status() == 204
+
+    for _ in 0..20 {
+      (day, rate) = (1 + rng.below(35), 1 + rng.below(2))
+      frozen_on = if day < 10 { 0 } else if 20 <= day < 31 { 2 } else { 1 }
+      date = january(1).plus_days(day - 1) else panic("it's a date")
+      expect publish_rate("USD", "{date}", "{rate}").status()
+        == if day > 31 or rate == frozen_on { 204 } else { 409 }
+    }
   })
 }
