@@ -97,5 +97,6 @@ Closing
 - A month can be submitted from its last day, in UTC. That covers earlier months, and the company can
   still correct its lines. Months are closed in order, and reopened in reverse.
 - The first company of a pair to close freezes the pair's figures and limit for both.
-- Once a month has been frozen on a currency's rates, those up to its end can't be changed.
+- Once a month has been frozen on a currency's rates, those up to its end can't be changed. The rate
+  that's already in force on a day can still be published for it, as a closing rate may have to be.
 - A company whose month is reopened has to submit it again.

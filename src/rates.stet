@@ -68,7 +68,7 @@ fn publish(controller: Controller, edit tx: Tx, new: NewRates) {
 
     if last_used.get(rate.currency) is some(month)
         and rate.date <= month.last_day()
-        and known.latest(rate.currency, rate.date) != rate {
+        and known.on(rate.currency, rate.date) != rate.rate {
       closed =
         error.conflict("is in a month that has been closed on its rates", code: "month_closed")
       fail error.with_field(closed, "rates[{at}].date")
