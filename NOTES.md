@@ -10,13 +10,15 @@ Each has the answer that the program goes by today.
 3. **Whose exchange rates count?** Only the controller's. If a company books at its bank's rate,
    what that changes is unexplained, or else any error could be passed off as an exchange rate.
 4. **How late may the other side be, for a difference to be timing?** One month, and its line has to
-   be uploaded. A promise to book it explains nothing.
+   be uploaded. A promise to book it explains nothing. But the line can be withdrawn after the close,
+   so one accountant can put any new gap off by a month. It's unexplained in the next.
 5. **What happens to an unexplained difference that was within the limit?** It's carried into the
    next month, and counts there again until it's put right. Nothing is written off.
 6. **What if one company wants to close before its sister has uploaded?** It can't. Every company
    has to submit the month first. So one slow company holds up the whole group.
 7. **Can a closed month be changed?** Only if the controller reopens it for both companies of a pair.
-8. **Can a company leave the group, or change its currency?** Not yet.
+8. **Can a company leave the group, or change its currency or first month?** Not yet. One that's added
+   by mistake has to submit and close every month like the rest.
 9. **Can next month's lines make a choice count?** No. Totals of both signs bar a choice with next
    month's lines or without them. Otherwise a credit note that's paired by hand, and reversed next
    month, would cancel a bill in this one, against rule 9.
@@ -25,9 +27,27 @@ Each has the answer that the program goes by today.
     also lets one accountant cancel two open documents, and rule 9 doesn't cover it.
 11. **At what rate is a purchase reversed?** At that of the reversal's own date. So booking $1,000 at
     0.90 and reversing it at 0.80 counts as €100 booked, and explains that much of a bill as exchange.
-    To undo a line exactly, withdraw it, or give the adjustment its date.
+    There's no cap, so one accountant can settle a bill of any size that way, without booking it. And
+    an honest reversal of a duplicate leaves the €100 unexplained. To undo a line exactly, withdraw it,
+    or give the adjustment its date. Neither is possible once its month has closed.
 12. **What may a company know of the other pairs?** Only who has submitted and closed each month. A
     close does show that all of that company's pairs were within the limit.
+13. **Is it timing if the buyer is a month behind every month, under one reference?** No. Rent that's
+    billed on each month's last day and booked two days later is unexplained, since each month's sale
+    and purchase net off. Its lines look like those of one bill that was never booked. Giving each
+    month's bill its own reference avoids that.
+14. **Does a choice count if the sale that it names is paired by hand elsewhere?** Yes. It can then net
+    off two of the buyer's documents with no sale in their difference. It stops counting if the pair
+    needs too many rounds (README.md), which is an exception to the rule for pairing by hand.
+15. **Can next month's references pull this month's pairs apart?** Yes. If "A;B" agrees with bills A and
+    B, and next month the buyer books a credit note under A, then A goes with that. This month is then
+    unexplained until the bills are paired by hand.
+16. **May a CSV file have other columns?** Yes, and they're ignored, even `currency` or `company`. Every
+    row is booked to the caller's company, in its currency. JSON refuses unknown fields.
+17. **How much work may one company cause?** There's no quota on requests, adjustments or carried lines.
+    Twenty refused closes of the largest pair, sent at once, hold up every write for over 30 s. And a
+    cent that's left unexplained carries every line with its reference, so at 50,000 lines a month on
+    each side, the 17th month can't be closed.
 
 ## Rules that must always hold
 1. The timing, exchange and unexplained parts of a difference add up to it exactly.

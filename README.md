@@ -114,7 +114,8 @@ The figures
   it has a line in this month and a line in the next.
 - Each purchase is converted at the rates for its own date, and a difference at those for the month's
   last day. Which company is the seller, looking up a rate and the rounding unit are only tested.
-- Exchange is never more than the rates' movement did to the purchases, plus rounding and a cent.
+- Exchange is never more than the rates' movement did to the purchases, plus rounding and a cent. That
+  includes purchases that were reversed, so it can be as much as the whole bill (NOTES.md, question 11).
 - Where both companies have lines, take the gap between them at the lines' own rates. To a cent, no
   more than that is unexplained, and no less than that minus rounding and next month's net lines. If
   rounding covers the gap, nothing is late or unexplained.
@@ -130,6 +131,7 @@ Pairing and the limit
 - The amount that's held against the limit adds up every unexplained part of such differences without
   its sign, and a pair's month is only ever frozen when that's within the limit.
 - The booked lines of every late or unexplained difference are on the list of those to carry forward.
+  So are those of a difference in which the other company only has next month's lines.
 - Given the answers about a difference, the controller's decides whose turn it is. Without one, two
   companies that disagree pass it to the controller.
 
@@ -154,6 +156,9 @@ company's accountants. Each write of a line is limited to the caller's company.
 ## What's only tested
 - Which lines are paired, how references are compared, and exactly how much of a difference is timing
   or exchange. Several months in a row are compared with plain models, in one currency and in two.
+  The proofs take it on trust that different references are told apart, which is tried with every
+  letter, mark and number in Unicode.
+- That a sum never sets a bill against a credit note in the month's books.
 - That choices which keep the rule do count. That's tested on drawn books and against a plain model.
 - Counting a company's lines with each sister, for their ids. It's proved that different companies or
   counts never give the same id.

@@ -31,6 +31,12 @@ test "a line that lists two bills can't make their differences cancel" {
   expect paired(lines) == ["reference: A A", "reference: B B", "unpaired: A,B"]
 }
 
+// NOTES.md, question 15.
+test "next month's line takes the bill that it names away from a list" {
+  expect paired([sale("A", 100), sale("B", 200), purchase("A;B", 300), purchase("A", -10, 34)])
+    == ["reference: A A", "listed_references: B A;B"]
+}
+
 test "a reference counts for more than an amount" {
   expect paired([sale("A", 100), purchase("X", 100), purchase("A", 90)])
     == ["reference: A A", "unpaired: X"]
@@ -118,6 +124,13 @@ test "a choice doesn't count if a list or a sum would then pair several with sev
   ]
   expect paired(lines)
     == ["reference: {name} Z", "unpaired: A", "unpaired: B", "unpaired: X", "unpaired: Y"]
+}
+
+// NOTES.md, question 14.
+test "a choice of a sale that's paired elsewhere can put two purchases together by themselves" {
+  moved = [choosing(sale("C", 10), "Z"), purchase("Z", 10)]
+  expect paired(moved + [purchase("C", -7000), choosing(purchase("X", 7000), "C")])
+    == ["reference: C Z", "unpaired: C X"]
 }
 
 test "lines that go back to their own references can stop other choices from counting" {
