@@ -3,39 +3,11 @@
 ## Open questions about the spec
 Each has the answer that the program goes by today.
 
-1. **What is the limit?** One amount in the group's currency, which the controller sets. It applies
-   to each pair of companies, with both directions of trade added together. Reaching it is allowed.
-2. **Which currency is a bill in?** The seller's. A bill in another currency still agrees if both
-   companies book it on the same day. Otherwise a rate's movement may be left unexplained.
-3. **Whose exchange rates count?** Only the controller's. If a company books at its bank's rate,
-   what that changes is unexplained, or else any error could be passed off as an exchange rate.
-4. **How late may the other side be, for a difference to be timing?** One month, and its line has to
-   be uploaded. A promise to book it explains nothing. But the line can be withdrawn after the close,
-   so one accountant can put any new gap off by a month. It's unexplained in the next.
-5. **What happens to an unexplained difference that was within the limit?** It's carried into the
-   next month, and counts there again until it's put right. Nothing is written off.
-6. **What if one company wants to close before its sister has uploaded?** It can't. Every company
-   has to submit the month first. So one slow company holds up the whole group.
-7. **Can a closed month be changed?** Only if the controller reopens it for both companies of a pair.
-8. **Can a company leave the group, or change its currency or first month?** Not yet. One that's added
-   by mistake has to submit and close every month like the rest.
-9. **Can next month's lines make a choice count?** No. Totals of both signs bar a choice with next
-   month's lines or without them. Otherwise a credit note that's paired by hand, and reversed next
-   month, would cancel a bill in this one, against rule 9.
-10. **May one line list both a bill and a credit note?** Yes. A purchase of 0 for "INV-2,CN-3" agrees
-    with a bill of 7,000 and a credit note of -7,000. That suits a buyer who books them net, but it
-    also lets one accountant cancel two open documents, and rule 9 doesn't cover it.
 11. **At what rate is a purchase reversed?** At that of the reversal's own date. So booking $1,000 at
     0.90 and reversing it at 0.80 counts as €100 booked, and explains that much of a bill as exchange.
     There's no cap, so one accountant can settle a bill of any size that way, without booking it. And
     an honest reversal of a duplicate leaves the €100 unexplained. To undo a line exactly, withdraw it,
     or give the adjustment its date. Neither is possible once its month has closed.
-12. **What may a company know of the other pairs?** Only who has submitted and closed each month. A
-    close does show that all of that company's pairs were within the limit.
-13. **Is it timing if the buyer is a month behind every month, under one reference?** No. Rent that's
-    billed on each month's last day and booked two days later is unexplained, since each month's sale
-    and purchase net off. Its lines look like those of one bill that was never booked. Giving each
-    month's bill its own reference avoids that.
 14. **Does a choice count if the sale that it names is paired by hand elsewhere?** Yes. It can then net
     off two of the buyer's documents with no sale in their difference. It stops counting if the pair
     needs too many rounds (README.md), which is an exception to the rule for pairing by hand.
@@ -44,10 +16,6 @@ Each has the answer that the program goes by today.
     unexplained until the bills are paired by hand.
 16. **May a CSV file have other columns?** Yes, and they're ignored, even `currency` or `company`. Every
     row is booked to the caller's company, in its currency. JSON refuses unknown fields.
-17. **How much work may one company cause?** There's no quota on requests, adjustments or carried lines.
-    Twenty refused closes of the largest pair, sent at once, hold up every write for over 30 s. And a
-    cent that's left unexplained carries every line with its reference, so at 50,000 lines a month on
-    each side, the 17th month can't be closed.
 
 ## Rules that must always hold
 1. The timing, exchange and unexplained parts of a difference add up to it exactly.
@@ -64,6 +32,17 @@ Each has the answer that the program goes by today.
 10. I can pair by hand one document with one, or several bills with one.
 
 ## Other rules
+The group
+- The limit is one amount in the group's currency, which the controller sets. It applies to each pair
+  of companies, with both directions of trade added together. Reaching it is allowed.
+- A company can't leave the group, or change its currency or first month. One that's added by mistake
+  has to submit and close every month like the rest.
+- Of the other pairs, a company only knows who has submitted and closed each month. A close does show
+  that all of that company's pairs were within the limit.
+- There's no quota on requests, adjustments or carried lines. Twenty refused closes of the largest
+  pair, sent at once, hold up every write for over 30 s. And a cent that's left unexplained carries
+  every line with its reference, so at 50,000 lines a month on each side, the 17th month can't be closed.
+
 Lines
 - A line belongs to the month of its date, which has to be open for both companies. Both currencies
   need a rate on or before that date. A credit note has a negative amount.
@@ -86,8 +65,12 @@ Pairing, in the order that it's tried
 - For that rule, a line is paired by hand if its `pair_with` stands in, even for the same reference.
   Totals are in the company's own currency. All the differences that break the rule lose their
   choices at once, including those that a list or a sum made, or that are wholly in next month.
+- Totals of both signs bar a choice with next month's lines or without them. Otherwise a credit note
+  that's paired by hand, and reversed next month, would cancel a bill in this one.
 - Documents with the same reference are paired, whatever their amounts. Then one that lists several
   references, between `,`, `;` or `+`, takes those that are left.
+- One line may list both a bill and a credit note, for a buyer who books them net. So a purchase of 0
+  for "INV-2,CN-3" agrees with a bill of 7,000 and a credit note of -7,000. Rule 9 doesn't cover that.
 - Then equal amounts up to 31 days apart are paired, nearest dates first.
 - Then one document is paired with the sister's remaining ones for a day, a week or a month, or with
   the only combination that adds up to it. Those all have one sign, and none has the other at the
@@ -97,14 +80,22 @@ Pairing, in the order that it's tried
 - Several documents are never paired with several.
 
 Explaining
+- A bill is in the seller's currency. One in another currency still agrees if both companies book it on
+  the same day. Otherwise a rate's movement may be left unexplained.
+- Only the controller's rates count. If a company books at its bank's, what that changes is unexplained.
 - A difference is sales less purchases, at the rates of the month's last day. A rate holds until its
   currency's next one, so the figures are provisional until the last day's is published.
 - Exchange is what's explained by converting each purchase at the rates of its own date. Between two
   currencies it also takes rounding: half of the larger smallest unit for each line, up to 100 lines.
 - Timing is a gap that opened this month, as far as next month's lines in that difference close it.
+  They have to be uploaded, but can be withdrawn after the close. The gap is then unexplained next month.
+- Rent that's always booked a month behind under one reference is unexplained, since each month's sale
+  and purchase net off. Giving each month's bill its own reference avoids that.
 - A month shows everything since the pair's last frozen month, and what that one left open. A
   difference stays open if it has a timing or an unexplained part, or if one company's lines in it are
   all next month's.
+- Nothing is written off. What's unexplained but within the limit counts again each month until it's
+  put right.
 
 Who acts next
 - For a pair: a company that hasn't submitted, then the controller if a closing rate is missing, then
@@ -116,6 +107,7 @@ Who acts next
 Closing
 - A month can be submitted from its last day, in UTC. That covers earlier months, and the company can
   still correct its lines. Months are closed in order, and reopened in reverse.
+- A company can't close until every company has submitted the month, so a slow one holds up the group.
 - The first company of a pair to close freezes the pair's figures and limit for both.
 - Once a month has been frozen on a currency's rates, those up to its end can't be changed. The rate
   that's already in force on a day can still be published for it, as a closing rate may have to be.

@@ -127,7 +127,7 @@ Pairing and the limit
   the other company's is checked on every call.
 - In no difference do one company's lines that are paired by hand include both a bill and a credit
   note, with next month's lines or without. A line is only paired by hand if it has a choice of its own.
-  This says nothing of a line that lists both (NOTES.md, question 10), or of lines with one reference.
+  This says nothing of a line that lists both, or of lines with one reference.
 - The amount that's held against the limit adds up every unexplained part of such differences without
   its sign, and a pair's month is only ever frozen when that's within the limit.
 - The booked lines of every late or unexplained difference are on the list of those to carry forward.

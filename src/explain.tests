@@ -33,7 +33,6 @@ test "next month's rent doesn't explain this month's" {
   expect parts(rent) == "100.00 = 0.00 late + 0.00 rates + 100.00"
 }
 
-// NOTES.md, question 13.
 test "rent that's always booked a month behind, under one reference, is unexplained" {
   last_month = [sale("RENT", 100, 0), purchase("RENT", 100, 2)]
   this_month = [sale("RENT", 100, 31), purchase("RENT", 100, 33)]

@@ -7,7 +7,6 @@ test "opposite differences cancel in the net figure, but not in the gross one" {
   expect "{totals.gross_unexplained}" == "60.00"
 }
 
-// NOTES.md, question 10.
 test "a line that lists a bill and a credit note is compared with their net amount" {
   lines = [sale("INV-2", 7000), sale("CN-3", -7000), purchase("INV-2,CN-3", 0)]
   expect Totals(differences(lines, one_currency)).gross_unexplained == 0
