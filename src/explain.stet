@@ -76,6 +76,11 @@ pub fn split(lines: [Entry], terms: Terms) -> Split {
   claim size_of(i128(result.exchange)) * cent
     <= size_of(movement(lines, terms)) + rounding(lines, terms) + cent
 
+  // Purchases that come to nothing leave no exchange, unless the seller has credited some of a bill.
+  claim if booked(lines, :purchase) == 0 and has_one_sign(lines, :sale) {
+    size_of(i128(result.exchange)) * cent <= rounding(lines, terms) + cent / 2
+  }
+
   // Whatever the rates did, a gap at the lines' own rates stays unexplained, but for rounding and
   // what's booked next month.
   claim if has_both_sides(lines) {
@@ -154,6 +159,11 @@ spec fn size_of(amount: Int) -> Int { max(amount, -amount) }
 
 spec fn has_both_sides(lines: [Entry]) -> Bool {
   lines.any(line => line.side == :sale) and lines.any(line => line.side == :purchase)
+}
+
+spec fn has_one_sign(lines: [Entry], side: entries.Side) -> Bool {
+  lines.all(line => line.side != side or line.amount >= 0)
+    or lines.all(line => line.side != side or line.amount <= 0)
 }
 
 // The seller's lead, in its own currency, with each purchase converted at the rates of its date.

@@ -65,13 +65,46 @@ fn in_cents(amount: Int, owner: Sister, month: Int) -> Int {
   nearest(i128(amount) * owner.rates[last_day_of(month)], 10_000_000)
 }
 
-// The seller's lead in these lines, with each purchase at the rates of its own day.
-fn lead(bill: [Booking], seller: Sister, buyer: Sister) -> Int {
-  bill.sum(line => if line.is_sale {
-    line.amount
-  } else {
-    -converted(line.amount, line.day, buyer, seller)
-  })
+fn has_both_signs(lines: [Booking]) -> Bool {
+  lines.any(line => line.amount > 0) and lines.any(line => line.amount < 0)
+}
+
+// What the purchases up to a month's end are worth to the seller. `near` is two lines' rounding.
+fn worth_by(month: Int, bill: [Booking], seller: Sister, buyer: Sister, near: Int) -> Int {
+  var sales = bill.filter(line => line.is_sale)
+  purchases = bill.filter(line => not line.is_sale).sorted_by(line => line.day)
+  if not has_both_signs(sales) { sales.clear() }
+
+  var worth = 0, balances = List.filled(last_day_of(month) + 1, 0)
+  for line in purchases.filter(each => month_of(each.day) <= month) {
+    own = converted(line.amount, line.day, buyer, seller)
+    if not has_both_signs(purchases) {
+      worth += own
+    } else if line.amount < 0
+        and sales.find_where(sale => (sale.amount - own).abs() <= near) is some(at) {
+      _ = sales.remove(at)
+      worth += own
+    } else {
+      for day in line.day..balances.size { balances[day] += line.amount }
+    }
+  }
+
+  // As much as the balance never again falls below dates from that day, or from before it.
+  var older = 0
+  for day, balance in balances {
+    least = balances[day..].map(later => later * balance.sign()).min() else panic("it has this day")
+    lasting = max(least, 0) * balance.sign()
+    worth += converted(lasting - older, day, buyer, seller)
+    older = lasting
+  }
+
+  worth
+}
+
+// The seller's lead at a month's end.
+fn lead(month: Int, bill: [Booking], seller: Sister, buyer: Sister, near: Int) -> Int {
+  bill.filter(line => line.is_sale and month_of(line.day) <= month).sum(line => line.amount)
+    - worth_by(month, bill, seller, buyer, near)
 }
 
 fn expected_parts(bill: [Booking], seller: Sister, buyer: Sister, month: Int) -> Parts {
@@ -84,12 +117,13 @@ fn expected_parts(bill: [Booking], seller: Sister, buyer: Sister, month: Int) ->
   }
 
   unit = max(seller.books.unit, converted(buyer.books.unit, last_day_of(month), buyer, seller))
-  rounding = if seller.books == buyer.books { 0 } else { unit * bill.size / 2 }
-  var gap = lead(booked, seller, buyer)
-  if gap.abs() <= rounding { gap = 0 }
+  near = if seller.books == buyer.books { 0 } else { unit }
+  rounding = near * bill.size / 2
+  now = lead(month, bill, seller, buyer, near)
+  gap = if now.abs() <= rounding { 0 } else { now }
 
-  opened = lead(bill.filter(line => month_of(line.day) == month), seller, buyer)
-  made_up = -lead(bill.filter(line => month_of(line.day) == month + 1), seller, buyer)
+  opened = now - lead(month - 1, bill, seller, buyer, near)
+  made_up = now - lead(month + 1, bill, seller, buyer, near)
   var left = gap
   if gap.sign() == opened.sign() and gap.sign() == made_up.sign() {
     left -= gap.sign() * min(gap.abs(), min(opened.abs(), made_up.abs()))
@@ -143,6 +177,39 @@ fn drawn_bill(edit rng: random.Rng, bill: Int, seller: Sister, buyer: Sister) ->
   lines
 }
 
+// Some purchases are booked again, or reversed wholly, in part or twice over. Some sales are partly
+// credited, and the buyer books that once, twice or never, and may be a unit or two out.
+fn drawn_corrections(
+  edit rng: random.Rng,
+  bill: [Booking],
+  seller: Sister,
+  buyer: Sister,
+) -> List<Booking> {
+  var lines = List<Booking>()
+  for line in bill {
+    if not line.is_sale {
+      units = line.amount / buyer.books.unit
+      for _ in 0..rng.below(3) {
+        amount = [units, -units, -units, -units / 3, -2 * units][rng.below(5)] * buyer.books.unit
+        lines.push(Booking { ..line, day: drawn_day_from(edit rng, line.day), amount })
+      }
+    } else if rng.below(3) == 0 {
+      credited = -line.amount / seller.books.unit / 4 * seller.books.unit
+      lines.push(Booking { ..line, day: drawn_day_from(edit rng, line.day), amount: credited })
+      for _ in 0..rng.below(3) {
+        day = drawn_day_from(edit rng, line.day)
+        units = nearest(converted(credited, day, seller, buyer), buyer.books.unit)
+        amount = (units + [0, 0, 1, -2][rng.below(4)]) * buyer.books.unit
+        lines.push(Booking { bill: line.bill, day, is_sale: false, amount })
+      }
+    }
+  }
+
+  lines
+}
+
+fn drawn_day_from(edit rng: random.Rng, day: Int) -> Int { min(day + rng.below(4), model_days - 1) }
+
 fn upload_bookings(accountants: [TestClient], sisters: [Sister], all: [Booking]) {
   for own in 0..2 {
     var rows = List<Text>()
@@ -174,7 +241,11 @@ fn expected_month(edit open: List<Booking>, sisters: [Sister], month: Int) -> Ma
     if lines.all(line => month_of(line.day) > month) { continue }
     parts = expected_parts(lines, sisters[bill % 2], sisters[1 - bill % 2], month)
     expected["B{bill}"] = parts
-    if parts.timing == 0 and parts.unexplained == 0 {
+    is_waiting = lines.any(line => {
+      lines.all(other => other.is_sale != line.is_sale or month_of(other.day) > month)
+    })
+
+    if parts.timing == 0 and parts.unexplained == 0 and not is_waiting {
       open.retain(line => line.bill != bill or month_of(line.day) > month)
     }
   }
@@ -182,7 +253,7 @@ fn expected_month(edit open: List<Booking>, sisters: [Sister], month: Int) -> Ma
   expected
 }
 
-fn expect_months_to_agree(one: Books, other: Books, seed: Int) {
+fn expect_months_to_agree(one: Books, other: Books, seed: Int, has_corrections: Bool = false) {
   var rng = random.new(seed)
   with_group(() => {
     rates = drawn_rates(edit rng, one)
@@ -200,7 +271,10 @@ fn expect_months_to_agree(one: Books, other: Books, seed: Int) {
 
     var open = List<Booking>()
     for bill in 0..bills {
-      open += drawn_bill(edit rng, bill, sisters[bill % 2], sisters[1 - bill % 2])
+      (seller, buyer) = (sisters[bill % 2], sisters[1 - bill % 2])
+      lines = drawn_bill(edit rng, bill, seller, buyer)
+      open += lines
+      if has_corrections { open += drawn_corrections(edit rng, lines, seller, buyer) }
     }
 
     upload_bookings(accountants, sisters, open)
@@ -231,4 +305,12 @@ test "in any two currencies, each difference's parts and the limit agree with a 
   seed: Int,
 ) {
   expect_months_to_agree(one, other, seed)
+}
+
+test "they agree with it when purchases are reversed and sales are credited, too" (
+  one: Books,
+  other: Books,
+  seed: Int,
+) {
+  expect_months_to_agree(one, other, seed, has_corrections: true)
 }
