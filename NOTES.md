@@ -3,11 +3,6 @@
 ## Open questions about the spec
 Each has the answer that the program goes by today.
 
-11. **At what rate is a purchase reversed?** At that of the reversal's own date. So booking $1,000 at
-    0.90 and reversing it at 0.80 counts as €100 booked, and explains that much of a bill as exchange.
-    There's no cap, so one accountant can settle a bill of any size that way, without booking it. And
-    an honest reversal of a duplicate leaves the €100 unexplained. To undo a line exactly, withdraw it,
-    or give the adjustment its date. Neither is possible once its month has closed.
 14. **Does a choice count if the sale that it names is paired by hand elsewhere?** Yes. It can then net
     off two of the buyer's documents with no sale in their difference. It stops counting if the pair
     needs too many rounds (README.md), which is an exception to the rule for pairing by hand.
@@ -30,6 +25,8 @@ Each has the answer that the program goes by today.
 8. Pairing by hand never puts several of my documents together with several of my sister's.
 9. The bills and the credit notes that I pair by hand never cancel each other.
 10. I can pair by hand one document with one, or several bills with one.
+11. If my purchases in a difference total zero at the month's end, and my sister's lines there all have
+    one sign, none of it is exchange, apart from rounding.
 
 ## Other rules
 The group
@@ -85,8 +82,11 @@ Explaining
 - Only the controller's rates count. If a company books at its bank's, what that changes is unexplained.
 - A difference is sales less purchases, at the rates of the month's last day. A rate holds until its
   currency's next one, so the figures are provisional until the last day's is published.
-- Exchange is what's explained by converting each purchase at the rates of its own date. Between two
-  currencies it also takes rounding: half of the larger smallest unit for each line, up to 100 lines.
+- Exchange is what's explained by converting each purchase at the rates of its own date, or a reversal
+  at those of what it undoes (README.md). Between two currencies it also takes rounding: half of the
+  larger smallest unit for each line, up to 100 lines.
+- A credit note that equals several of the seller's lines, within rounding, uses the nearest in amount.
+  Of one day's credit notes, the first that was uploaded goes first.
 - Timing is a gap that opened this month, as far as next month's lines in that difference close it.
   They have to be uploaded, but can be withdrawn after the close. The gap is then unexplained next month.
 - Rent that's always booked a month behind under one reference is unexplained, since each month's sale

@@ -73,6 +73,23 @@ CN-2 with PO-7, and FR pairs PO-7 with INV-1. That puts all three in one differe
 **The service can't tell whether a choice that passes this rule is true.** A wrong one can still
 hide a difference. A pair's report shows each line's `pair_with`, for the controller to review.
 
+## Reversals and credit notes
+Within a difference, each day's purchases are added up, and the days are taken in order, next month's
+included. A day whose total has the opposite sign to what's left of the earlier days undoes them,
+latest first, at their rates. Any remainder goes at its own day's rates. So $1,000 at 0.90, then $500
+at 0.80 and then -$700 leave $800 at 0.90.
+
+Real credit notes are the exception. Where the seller has lines of both signs in the difference, a
+purchase below zero that equals one of them at its own date's rates, within two lines' rounding, keeps
+those rates and is left out of the days' totals. Each of the seller's lines serves once, for the
+earliest purchase.
+
+This doesn't change which lines are paired, or a difference whose purchases all have one sign.
+
+**A correction must use the original line's rate, or the rate's movement on it is unexplained.** Say
+that a bill of €720 was booked as $1,000 at 0.90, and the dollar is now 0.80. Then -$200 puts it right.
+Converting the extra €180 at the new rate gives -$225, which leaves €22.50 unexplained.
+
 ## Routes
 | Who | Route | Body, or what it does |
 |-|-|-|
@@ -114,8 +131,13 @@ The figures
   it has a line in this month and a line in the next.
 - Each purchase is converted at the rates for its own date, and a difference at those for the month's
   last day. Which company is the seller, looking up a rate and the rounding unit are only tested.
-- Exchange is never more than the rates' movement did to the purchases, plus rounding and a cent. That
-  includes purchases that were reversed, so it can be as much as the whole bill (NOTES.md, question 11).
+- Where a difference's purchases all have one sign, or the books have one currency, those conversions
+  are what the purchases are worth. Otherwise a line's own rates, below, are those that the rule for
+  reversals gives it. Which days it undoes, and which credit notes are real, are only tested.
+- If the purchases total zero at the month's end, and the sales all have one sign, nothing is exchange,
+  apart from rounding. Nor is anything between books in one currency.
+- Exchange is never more than the move from their own rates did to the purchases, plus rounding and a
+  cent.
 - Where both companies have lines, take the gap between them at the lines' own rates. To a cent, no
   more than that is unexplained, and no less than that minus rounding and next month's net lines. If
   rounding covers the gap, nothing is late or unexplained.

@@ -15,6 +15,13 @@ pub fn Side.opposite(self) -> Side {
 // When a line was booked, as seen from the month that's being reconciled.
 pub type Period = earlier | this_month | next_month
 
+// The rates that take a line's amount to the seller's currency. A sale is in that already.
+pub data Conversion { from: Rate = 1, to: Rate = 1 }
+
+pub fn Conversion.apply(self, amount: Thousandths) -> Thousandths {
+  money.convert(amount, @from, @to)
+}
+
 pub data Entry {
   id: Int,
   side: Side,
@@ -24,7 +31,8 @@ pub data Entry {
   period: Period,
   amount: Thousandths,  // in its own company's currency
   worth: Thousandths,   // in the seller's currency, at the rates of its date
-}
+  conversion: Conversion,  // those rates
+} where amount != 0 or worth == 0
 
 pub fn Entry.is_booked(self) -> Bool { @period != :next_month }
 

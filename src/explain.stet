@@ -2,6 +2,7 @@
 import json { Json }
 import ./entries { Entry, Terms }
 import ./money { Money, Thousandths, in_group_currency }
+import ./reversals { has_one_sign, is_one_currency, worth_by }
 
 // A difference is what was sold less what was bought, both at the month's closing rates.
 pub type Split {
@@ -21,26 +22,41 @@ fn overlap(a: Thousandths, b: Thousandths) -> Thousandths {
   if a > 0 { max(min(a, b), 0) } else { min(max(a, b), 0) }
 }
 
-// What these lines add to the seller's lead over the buyer, in the seller's currency.
-fn gap_in(lines: [Entry], period: entries.Period) -> Thousandths {
-  lines.sum(line => {
-    if line.period != period { 0 } else if line.side == :sale { line.worth } else { -line.worth }
-  })
+// What a period's lines add to the seller's lead over the buyer, in the seller's currency.
+fn gap_in(lines: [Entry], terms: Terms, period: entries.Period) -> Thousandths {
+  if lines.all(line => line.period != period) { return 0 }
+
+  sold =
+    lines.sum(line => if line.side == :sale and line.period == period { line.worth } else { 0 })
+  bought_before = match period {
+    :earlier => 0
+    :this_month => worth_by(:earlier, lines, terms)
+    :next_month => worth_by(:this_month, lines, terms)
+  }
+
+  sold - (worth_by(period, lines, terms) - bought_before)
 }
 
 // Returns the part of a gap that opened this month, and that next month's lines close again. An
 // older gap doesn't count, so that nobody can put a difference off month after month.
-fn timing_part(gap: Thousandths, lines: [Entry], slack: Thousandths) -> Thousandths {
+fn timing_part(gap: Thousandths, lines: [Entry], terms: Terms, slack: Thousandths) -> Thousandths {
   claim if lines.all(line => line.period != :next_month) { result == 0 }
   claim if lines.all(line => line.period != :this_month) { result == 0 }
   claim 0 <= result <= gap or gap <= result <= 0
-  claim if slack >= 0 { size_of(result) <= size_of(gap_in_next_month(lines)) + slack }
+  claim if slack >= 0 {
+    size_of(result) <= size_of(gap_in(lines, terms, :next_month)) + slack
+  }
 
-  late = overlap(overlap(gap, gap_in(lines, :this_month)), -gap_in(lines, :next_month))
+  late =
+    overlap(overlap(gap, gap_in(lines, terms, :this_month)), -gap_in(lines, terms, :next_month))
   if late != 0 and (gap - late).abs() <= slack { gap } else { late }
 }
 
 pub fn split(lines: [Entry], terms: Terms) -> Split {
+  // What the purchases are worth at their own rates, and the seller's lead over that.
+  spec own_worth = worth_by(:this_month, lines, terms)
+  spec own_rates_gap = booked(lines, :sale) - own_worth
+
   // The difference is the one between the two companies' books.
   claim result.difference
     == in_group_currency(booked(lines, :sale), terms.seller_rate)
@@ -59,24 +75,25 @@ pub fn split(lines: [Entry], terms: Terms) -> Split {
   claim if lines.all(line => line.period != :next_month)
       and lines.any(line => line.side == :sale)
       and lines.any(line => line.side == :purchase)
-      and (booked(lines, :sale) - booked_worth(lines, :purchase)).abs() > 50 * terms.rounding_unit {
+      and own_rates_gap.abs() > 50 * terms.rounding_unit {
     result.unexplained
       == in_group_currency(booked(lines, :sale), terms.seller_rate)
-        - in_group_currency(booked_worth(lines, :purchase), terms.seller_rate)
+        - in_group_currency(own_worth, terms.seller_rate)
   }
 
   // Exchange rates explain nothing between books that are kept in one currency.
   claim if terms.seller_rate == terms.buyer_rate
       and terms.rounding_unit == 0
-      and lines.all(line => line.worth == line.amount) {
+      and is_one_currency(lines) {
     result.exchange == 0
   }
 
   // Exchange is never more than the rates' movement did to the purchases, apart from rounding.
   claim size_of(i128(result.exchange)) * cent
-    <= size_of(movement(lines, terms)) + rounding(lines, terms) + cent
+    <= size_of(movement(own_worth, lines, terms)) + rounding(lines, terms) + cent
 
-  // Purchases that come to nothing leave no exchange, unless the seller has credited some of a bill.
+  // Purchases that come to nothing leave no exchange, unless the seller has credited some of a
+  // bill.
   claim if booked(lines, :purchase) == 0 and has_one_sign(lines, :sale) {
     size_of(i128(result.exchange)) * cent <= rounding(lines, terms) + cent / 2
   }
@@ -84,7 +101,8 @@ pub fn split(lines: [Entry], terms: Terms) -> Split {
   // Whatever the rates did, a gap at the lines' own rates stays unexplained, but for rounding and
   // what's booked next month.
   claim if has_both_sides(lines) {
-    least = size_of(own_rates_gap(lines)) - size_of(gap_in_next_month(lines))
+    bought_next_month = worth_by(:next_month, lines, terms) - own_worth
+    least = size_of(own_rates_gap) - size_of(sold_next_month(lines) - bought_next_month)
     size_of(i128(result.unexplained)) * cent
       >= least * terms.seller_rate.units - rounding(lines, terms) - cent
   }
@@ -92,7 +110,7 @@ pub fn split(lines: [Entry], terms: Terms) -> Split {
   // Nor do the rates keep anyone from closing: no more than that gap is ever unexplained, and none
   // of it if rounding covers it.
   claim if has_both_sides(lines) {
-    most = size_of(own_rates_gap(lines)) * terms.seller_rate.units
+    most = size_of(own_rates_gap) * terms.seller_rate.units
     size_of(i128(result.unexplained)) * cent <= most + cent
       and (most > rounding(lines, terms) or result.is_agreed())
   }
@@ -108,10 +126,9 @@ pub fn split(lines: [Entry], terms: Terms) -> Split {
   }
 
   slack = terms.slack(lines.size)
-  converted =
-    lines.sum(line => if line.side == :purchase and line.is_booked() { line.worth } else { 0 })
+  converted = worth_by(:this_month, lines, terms)
   worth = if (sold - converted).abs() <= slack { sold } else { converted }
-  late = timing_part(sold - worth, lines, slack)
+  late = timing_part(sold - worth, lines, terms, slack)
 
   // These are the stops on the way from the buyer's figure to the seller's. Each part is the step
   // from one stop to the next, so however those are rounded, the parts add up.
@@ -120,8 +137,8 @@ pub fn split(lines: [Entry], terms: Terms) -> Split {
 
   // For the bounds on the unexplained part.
   spec rate = terms.seller_rate.units
-  spec most = size_of(own_rates_gap(lines))
-  spec least = most - size_of(gap_in_next_month(lines)) - slack
+  spec most = size_of(own_rates_gap)
+  spec least = most - size_of(gap_in(lines, terms, :next_month)) - slack
   proof keeps_bounds(
     sold,
     worth + late,
@@ -133,7 +150,7 @@ pub fn split(lines: [Entry], terms: Terms) -> Split {
   )
 
   // For the bound on exchange.
-  prove converted == booked_worth(lines, :purchase) and bought == booked(lines, :purchase)
+  prove converted == own_worth and bought == booked(lines, :purchase)
   prove rounding(lines, terms) == slack * rate
   prove size_of(worth * rate - converted * rate) <= slack * rate
 
@@ -151,43 +168,22 @@ spec fn booked(lines: [Entry], side: entries.Side) -> Int {
   lines.sum(line => if line.side == side and line.period != :next_month { line.amount } else { 0 })
 }
 
-spec fn booked_worth(lines: [Entry], side: entries.Side) -> Int {
-  lines.sum(line => if line.side == side and line.period != :next_month { line.worth } else { 0 })
-}
-
 spec fn size_of(amount: Int) -> Int { max(amount, -amount) }
 
 spec fn has_both_sides(lines: [Entry]) -> Bool {
   lines.any(line => line.side == :sale) and lines.any(line => line.side == :purchase)
 }
 
-spec fn has_one_sign(lines: [Entry], side: entries.Side) -> Bool {
-  lines.all(line => line.side != side or line.amount >= 0)
-    or lines.all(line => line.side != side or line.amount <= 0)
-}
-
-// The seller's lead, in its own currency, with each purchase converted at the rates of its date.
-spec fn own_rates_gap(lines: [Entry]) -> Int {
-  booked(lines, :sale) - booked_worth(lines, :purchase)
-}
-
-spec fn gap_in_next_month(lines: [Entry]) -> Int {
-  lines.sum(line => if line.period != :next_month {
-    0
-  } else if line.side == :sale {
-    line.worth
-  } else {
-    -line.worth
-  })
+spec fn sold_next_month(lines: [Entry]) -> Int {
+  lines.sum(line => if line.side == :sale and line.period == :next_month { line.worth } else { 0 })
 }
 
 // The rest are in the group's currency, with all the places of an amount times a rate.
 const cent = 10_000_000_000_000
 
 // What the purchases were worth when they were booked, less what they're worth at the month's end.
-spec fn movement(lines: [Entry], terms: Terms) -> Int {
-  booked_worth(lines, :purchase) * terms.seller_rate.units
-    - booked(lines, :purchase) * terms.buyer_rate.units
+spec fn movement(worth: Int, lines: [Entry], terms: Terms) -> Int {
+  worth * terms.seller_rate.units - booked(lines, :purchase) * terms.buyer_rate.units
 }
 
 // Half of a smallest unit for each line, up to 100 lines.

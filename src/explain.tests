@@ -51,11 +51,63 @@ test "a rate that moved explains its own part, and no more" {
     == "500.00 = 0.00 late + 50.00 rates + 450.00"
 }
 
-// NOTES.md, question 11.
-test "a purchase that's reversed at another rate leaves that rate's movement behind" {
-  reversed = [purchase("A", 1000, 10, worth: 900), purchase("A", -1000, 31, worth: -800)]
-  expect parts(reversed + [sale("A", 100)], two_currencies)
-    == "100.00 = 0.00 late + 100.00 rates + 0.00"
+test "a purchase that's reversed at another rate leaves none of that rate's movement behind" {
+  first = purchase("A", 1000, each(-5, 10), worth: 900)
+  expect parts([purchase("A", -1000, 31, worth: -800), first, sale("A", 100)], two_currencies)
+    == "100.00 = 0.00 late + 0.00 rates + 100.00"
+}
+
+test "what a reversal has left over goes at its own rate" {
+  lines = [
+    sale("A", 900),
+    purchase("A", 1000, 10, worth: 900),
+    purchase("A", -1200, 20, worth: -1020),
+  ]
+  expect parts(lines, two_currencies) == "1060.00 = 0.00 late + -10.00 rates + 1070.00"
+}
+
+test "a correction that's worked out at the day's rate leaves that rate's movement unexplained" {
+  booked = [sale("A", 720), purchase("A", 1000, 10, worth: 900)]
+  expect split(booked + [purchase("A", -200, 20, worth: -160)], two_currencies).is_agreed()
+  expect parts(booked + [purchase("A", -225, 20, worth: -180)], two_currencies)
+    == "100.00 = 0.00 late + 77.50 rates + 22.50"
+}
+
+test "a credit note is real within two lines' rounding, however many lines there are" {
+  others = [sale("A", 900), sale("A", -80), purchase("A", 1000, 10, worth: 900)]
+  off = each(-11, -10, 10, 11)
+  credit = purchase("A", -100, 20, worth: samples.Books.units(-80_000 + off))
+  expect split(others + [credit], two_currencies).is_agreed() == (off.abs() <= 10)
+}
+
+test "the seller's credit note serves for the earliest purchase that equals it" {
+  lines = [
+    sale("A", 900),
+    sale("A", -80),
+    purchase("A", 1000, 10, worth: 900),
+    purchase("A", -160, 21, worth: -80),
+    purchase("A", -100, 20, worth: -80),
+  ]
+  expect "{split(lines, two_currencies).unexplained}" == "144.00"
+  expect split(lines + [sale("A", -80)], two_currencies).is_agreed()
+}
+
+test "credit notes that are a cent apart each find their own" {
+  lines = [
+    sale("A", 900),
+    sale("A", -80),
+    sale("A", -80.01),
+    purchase("A", 1000, 10, worth: 900),
+    purchase("A", -100.01, each(19, 21), worth: -80.008),
+    purchase("A", -99.99, 20, worth: -79.992),
+  ]
+  expect split(lines, two_currencies).is_agreed()
+}
+
+test "a credit note that the seller only books next month is timing" {
+  bought = [purchase("A", 1000, 10, worth: 900), purchase("A", -100, 20, worth: -80)]
+  expect parts(bought[..] + [sale("A", 900), sale("A", -80, 33)], two_currencies)
+    == "180.00 = 80.00 late + 100.00 rates + 0.00"
 }
 
 test "one difference can have all three parts" {

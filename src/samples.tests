@@ -1,6 +1,7 @@
 // Entries for tests of the pure code, which reconcile January 2027.
 import time { Date }
-import ./entries { Entry, Period, Side, Terms }
+import ./entries { Conversion, Entry, Period, Side, Terms }
+import ./money { Rate }
 
 pub const one_currency = Terms { seller_rate: 1, buyer_rate: 1, rounding_unit: 0 }
 
@@ -27,7 +28,12 @@ pub fn entry(
     period,
     amount: amount.units,
     worth: (worth else amount).units,
+    conversion: Conversion { from: if worth is some(given) { rate_between(amount, given) } else { 1 } },
   }
+}
+
+fn rate_between(amount: Books, worth: Books) -> Rate {
+  Rate.units(worth.units.mul_div(10.pow(12), amount.units, :half_up) else panic("it's a rate"))
 }
 
 pub fn sale(reference: Str, amount: Books, day: Int = 15) -> Entry {

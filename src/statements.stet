@@ -11,7 +11,7 @@ import ./access { Pair }
 import ./answers { Answer }
 import ./companies { Code, Company }
 import ./documents { Rule }
-import ./entries { Entry, Terms }
+import ./entries { Conversion, Entry, Terms }
 import ./explain { Split }
 import ./lines { Line }
 import ./money { Money, Rate, Thousandths }
@@ -173,14 +173,8 @@ fn rate(month: Month, company: Company, date: Date) -> Rate {
   month.rates.on(company.currency, date) else panic("a line is only accepted once it has rates")
 }
 
-fn in_sellers_currency(
-  month: Month,
-  amount: Thousandths,
-  date: Date,
-  seller: Company,
-  buyer: Company,
-) -> Thousandths {
-  money.convert(amount, from: rate(month, buyer, date), to: rate(month, seller, date))
+fn to_sellers_currency(month: Month, date: Date, seller: Company, buyer: Company) -> Conversion {
+  Conversion { from: rate(month, buyer, date), to: rate(month, seller, date) }
 }
 
 fn entry(month: Month, line: Line, seller: Company, buyer: Company) -> Entry {
@@ -191,12 +185,20 @@ fn entry(month: Month, line: Line, seller: Company, buyer: Company) -> Entry {
   claim if line.side == :purchase {
     month.rates.on(buyer.currency, line.date) is some(from)
       and month.rates.on(seller.currency, line.date) is some(to)
+      and result.conversion == Conversion { from, to }
       and 2 * (result.worth * to.units - result.amount * from.units).abs() <= to.units
   }
 
-  claim if seller.currency == buyer.currency { result.worth == result.amount }
+  claim if seller.currency == buyer.currency {
+    result.worth == result.amount and result.conversion.from == result.conversion.to
+  }
 
   amount = line.amount.units
+  conversion = match line.side {
+    :sale => Conversion {}
+    :purchase => to_sellers_currency(month, line.date, seller, buyer)
+  }
+
   Entry {
     id: line.id,
     side: line.side,
@@ -205,10 +207,8 @@ fn entry(month: Month, line: Line, seller: Company, buyer: Company) -> Entry {
     date: line.date,
     period: month.period_of(line.date),
     amount,
-    worth: match line.side {
-      :sale => amount
-      :purchase => in_sellers_currency(month, amount, line.date, seller, buyer)
-    },
+    worth: conversion.apply(amount),
+    conversion,
   }
 }
 
@@ -218,7 +218,8 @@ fn terms(month: Month, seller: Company, buyer: Company) -> Terms {
   claim if seller.currency == buyer.currency { result.rounding_unit == 0 }
 
   end = month.name.last_day()
-  buyers_unit = in_sellers_currency(month, money.smallest_unit(buyer.decimals), end, seller, buyer)
+  buyers_unit =
+    to_sellers_currency(month, end, seller, buyer).apply(money.smallest_unit(buyer.decimals))
   larger_unit = max(money.smallest_unit(seller.decimals), Int(buyers_unit))
   Terms {
     seller_rate: rate(month, seller, end),
