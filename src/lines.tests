@@ -227,3 +227,17 @@ test "two companies can't pair several documents with several between them" {
     expect gross() == "2000.00"
   })
 }
+
+test "a choice of a sale that's paired elsewhere doesn't net off two purchases" {
+  with_sisters((de, fr) => {
+    sell(de, ["INV-1,1000"])
+    buy(fr, ["PO-7,1000", "INV-1,7000", "CN-3,-7000"])
+    choose(de, ["INV-1,1000"], "PO-7")
+    choose(fr, ["CN-3,-7000"], "INV-1")
+    expect gross() == "14000.00"
+    expect neither_closes(de, fr)
+
+    expect de.delete(pairing_in_books(de, "INV-1,1000")).status() == 204
+    expect gross() == "2000.00"
+  })
+}
