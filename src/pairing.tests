@@ -301,6 +301,16 @@ test "no choices put several of my documents together with several of my sister'
   }
 }
 
+test "no choices put several of my documents together where my sister has no line" (seed: Int) {
+  var rng = random.new(seed)
+  for _ in 0..books_per_seed {
+    for found in pair(drawn_books(edit rng), one_currency) {
+      (sold, bought) = (references_of(found, :sale).size, references_of(found, :purchase).size)
+      expect min(sold, bought) > 0 or sold + bought == 1
+    }
+  }
+}
+
 test "I can pair any number of bills, or of credit notes, with one document" (
   side: Side,
   amounts: List<u16>,
@@ -379,6 +389,19 @@ fn with_choice_as_reference(lines: [Entry], line: Entry) -> Entry {
   Entry { ..copy line, reference, pair_with: none }
 }
 
+// Drops the choice of each purchase that would have no sale under the reference that it names.
+fn without_strays(lines: [Entry]) -> List<Entry> {
+  sold = lines
+    .filter(line => line.side == :sale)
+    .map(line => references.key(with_choice_as_reference(lines, line).reference))
+  lines.map(line => {
+    is_stray = line.side == :purchase
+      and line.pair_with is some(chosen)
+      and not sold.has(references.key(chosen))
+    if is_stray { Entry { ..copy line, pair_with: none } } else { copy line }
+  })
+}
+
 fn breaks_the_rule(lines: [Entry], ids: [Int]) -> Bool {
   var sides_with_several = 0
   for side in Side.all {
@@ -421,6 +444,6 @@ test "the choices that count are those that a plain model keeps" (seed: Int) {
   var rng = random.new(seed)
   for _ in 0..books_per_seed {
     lines = drawn_books(edit rng)
-    expect ids_in(pair(lines, one_currency)) == plainly_paired(lines)
+    expect ids_in(pair(lines, one_currency)) == plainly_paired(without_strays(lines))
   }
 }
