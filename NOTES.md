@@ -3,9 +3,6 @@
 ## Open questions about the spec
 Each has the answer that the program goes by today.
 
-14. **Does a choice count if the sale that it names is paired by hand elsewhere?** Yes. It can then net
-    off two of the buyer's documents with no sale in their difference. It stops counting if the pair
-    needs too many rounds (README.md), which is an exception to the rule for pairing by hand.
 15. **Can next month's references pull this month's pairs apart?** Yes. If "A;B" agrees with bills A and
     B, and next month the buyer books a credit note under A, then A goes with that. This month is then
     unexplained until the bills are paired by hand.
@@ -27,6 +24,7 @@ Each has the answer that the program goes by today.
 10. I can pair by hand one document with one, or several bills with one.
 11. If my purchases in a difference total zero at the month's end, and my sister's lines there all have
     one sign, none of it is exchange, apart from rounding.
+12. My choices never net off my own documents in a difference where my sister has no line.
 
 ## Other rules
 The group
@@ -58,10 +56,10 @@ Pairing, in the order that it's tried
   count, and a digit is the same in any script.
 - One company's lines with the same reference are one document, and are added up. A line's `pair_with`
   stands in for its reference, as long as the sister has an open line with that one, and README.md's
-  rule allows it.
-- For that rule, a line is paired by hand if its `pair_with` stands in, even for the same reference.
-  Totals are in the company's own currency. All the differences that break the rule lose their
-  choices at once, including those that a list or a sum made, or that are wholly in next month.
+  rules allow it.
+- For the rule that bars choices, a line is paired by hand if its `pair_with` stands in, even for the
+  same reference. Totals are in the company's own currency. All the differences that break the rule
+  lose their choices at once, including those that are wholly in next month.
 - Totals of both signs bar a choice with next month's lines or without them. Otherwise a credit note
   that's paired by hand, and reversed next month, would cancel a bill in this one.
 - Documents with the same reference are paired, whatever their amounts. Then one that lists several

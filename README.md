@@ -55,8 +55,11 @@ as $ADMIN_TOKEN /months/2026-11         # "can_group_report":true
 
 ## Pairing by hand
 An accountant can say which of the sister's references one of their own lines belongs with. That can
-pair one document with one, or several bills with one. But choices don't count if they would make a
-difference in which:
+pair one document with one, or several bills with one.
+
+A purchase's choice doesn't count if, with every saved choice applied, no sale would be under the
+reference that it names. The line is then paired as if it had none. That's judged once, and first.
+After that, choices are barred if they would make a difference in which:
 - each company has lines of two or more references, or
 - one company's lines that are paired by hand, added up by their own reference, give both a total
   above zero and a total below zero. The totals are taken with next month's lines, and without them.
@@ -120,10 +123,6 @@ A group can have 300 companies, and a request 10,000 lines or 10 MB. A company c
 lines with each sister. A pair of that size takes about half a second to report, and holds a core
 meanwhile. With the longest references, it takes up to 5 s and 800 MB. Other writes wait for a close.
 
-While a purchase has chosen a sale that's itself paired by hand elsewhere, the lines are paired
-again for each round of choices that stop counting. Once those rounds come to 200,000 lines in all,
-such purchases' choices stop counting too. The largest pair can then take 8 s.
-
 ## What's proved
 The figures
 - Timing, exchange and unexplained add up exactly to each difference, and to a pair's total.
@@ -181,7 +180,8 @@ company's accountants. Each write of a line is limited to the caller's company.
   The proofs take it on trust that different references are told apart, which is tried with every
   letter, mark and number in Unicode.
 - That a sum never sets a bill against a credit note in the month's books.
-- That choices which keep the rule do count. That's tested on drawn books and against a plain model.
+- That choices never put a company's documents together where its sister has no line, and that those
+  which keep the rules do count. Both are tested on drawn books and against a plain model.
 - Counting a company's lines with each sister, for their ids. It's proved that different companies or
   counts never give the same id.
 - Finding a month's lines, rates and answers, and saving and showing its figures.

@@ -32,6 +32,16 @@ pub fn Choices.new(lines: [Entry]) -> Choices {
     }
   }
 
+  if choices.counted.is_empty() { return choices }
+
+  // A purchase's choice doesn't count if that has left no sale under the reference that it names.
+  // No sale has followed such a purchase, or it would be there.
+  var sold = Set<Key>()
+  for at, line in lines {
+    if line.side == :sale { sold.add(choices.key(at)) }
+  }
+
+  choices.counted.retain((_, key) => sold.has(key))
   choices
 }
 
@@ -102,26 +112,15 @@ pub fn Choices.set_aside(edit self, together: [Size]) {
   for at in together { _ = @counted.swap_remove(at) }
 }
 
-// Returns the purchases that have chosen a sale which went elsewhere. Only pairing can tell which
-// match those are in. Setting choices aside never makes more of them.
-pub fn Choices.strays(self, lines: [Entry]) -> List<Size> {
-  var sold = Set<Str>()
-  for at, line in lines {
-    if line.side == :sale { sold.add(@key(at)) }
-  }
-
-  @counted.keys().filter(at => not sold.has(@key(at)))
-}
-
 // Setting choices aside sends lines back to their own references, which can bar the choices there,
 // and so on down a chain of any length. This follows such chains without pairing all the lines
 // again for each link. It only saves time, and sets aside the same choices as that would.
 pub fn Choices.follow_chains(edit self, lines: [Entry]) {
   claim if (old self).is_for(lines) { @is_for(lines) }
 
-  if @counted.is_empty() or not @strays(lines).is_empty() { return }
+  if @counted.is_empty() { return }
 
-  // With no strays, the lines under each chosen key are a whole match.
+  // Both companies have a line under each chosen key, so the lines there are a whole match.
   var under = Map.of(@counted.values(), key => (copy key, List<Size>()))
   for at in 0..lines.size {
     if edit under.get(@key(at)) is some(together) { together.push(at) }

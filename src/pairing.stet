@@ -22,17 +22,13 @@ pub type Match {
   claim every line in @by_hand { @lines.has(line) and line.pair_with is not none }
   claim if @rule is :reference | :unpaired { netting.rest_share_a_reference(@lines, @by_hand) }
 
-// While there are strays, every line is paired again for each round of barred choices. Once that
-// has come to this many lines, the strays are set aside too, and one more round finishes the job.
-const max_lines_paired = 200_000
-
 pub fn pair(lines: [Entry], terms: Terms) -> List<Match> {
   // No line is lost, counted twice or made up.
   claim every line: Entry { times_in(result, line) == lines.count(each => each == line) }
 
-  // Any rule can add lines to those that a choice put together, so it's the finished matches that
-  // are judged. A barred one has a choice to set aside, so this ends.
-  var choices = Choices(lines), lines_paired = 0
+  // It's the finished matches that are judged, whatever rule made them. A barred one has a choice
+  // to set aside, so this ends.
+  var choices = Choices(lines)
   loop {
     invariant choices.is_for(lines)
 
@@ -42,9 +38,6 @@ pub fn pair(lines: [Entry], terms: Terms) -> List<Match> {
     barred = by_head.filter(together => choices.is_barred(lines, together))
     if barred.is_empty() { return gather(lines, choices, found, by_head) }
     for together in barred { choices.set_aside(together) }
-
-    lines_paired += lines.size
-    if lines_paired >= max_lines_paired { choices.set_aside(choices.strays(lines)) }
   }
 }
 

@@ -112,7 +112,7 @@ test "a choice of the sister's document can't net off two differences" {
 }
 
 test "a choice doesn't count if a list or a sum would then pair several with several" {
-  // The chosen sale has gone elsewhere, which leaves X and Y to be paired as one document.
+  // The chosen sale has gone elsewhere, so X and Y mustn't be paired as one document.
   name = each("C", "A,B")
   lines = [
     choosing(sale(name, 7), "Z"),
@@ -126,11 +126,18 @@ test "a choice doesn't count if a list or a sum would then pair several with sev
     == ["reference: {name} Z", "unpaired: A", "unpaired: B", "unpaired: X", "unpaired: Y"]
 }
 
-// NOTES.md, question 14.
-test "a choice of a sale that's paired elsewhere can put two purchases together by themselves" {
-  moved = [choosing(sale("C", 10), "Z"), purchase("Z", 10)]
-  expect paired(moved + [purchase("C", -7000), choosing(purchase("X", 7000), "C")])
-    == ["reference: C Z", "unpaired: C X"]
+test "a purchase that chooses a sale that's paired elsewhere is paired as if it hadn't" {
+  moved = [choosing(sale("C", 10), "Z"), purchase("Z", 10), choosing(purchase("X", 7000), "C")]
+  expect paired(moved + [purchase("C", -7000)]) == ["reference: C Z", "unpaired: X", "unpaired: C"]
+  expect paired(moved + [sale("X", 5)]) == ["reference: C Z", "reference: X X"]
+  expect paired(moved + [sale("D", 7000)]) == ["reference: C Z", "amount: X D"]
+}
+
+test "a purchase's choice counts while any sale is under the reference that it names" {
+  moved = [choosing(sale("C", 10), "Z"), purchase("Z", 10), choosing(purchase("X", 7), "C")]
+  expect paired(moved + [sale("C", 5)]) == ["reference: C Z", "reference: X C"]
+  expect paired(moved + [choosing(sale("D", 5), "C"), purchase("C", 1)])
+    == ["reference: C Z", "reference: X D C"]
 }
 
 test "lines that go back to their own references can stop other choices from counting" {
@@ -147,7 +154,7 @@ test "lines that go back to their own references can stop other choices from cou
     == ["reference: A A", "reference: B B", "unpaired: C", "unpaired: Y", "unpaired: X"]
 }
 
-test "differences are judged together, even if one is only there because of the other" {
+test "a choice of a sale that's paired elsewhere doesn't count again when that sale comes back" {
   lines = [
     choosing(sale("C", 7), "Z"),
     choosing(sale("D", -3), "Z"),
@@ -158,6 +165,7 @@ test "differences are judged together, even if one is only there because of the 
     choosing(purchase("Y", 50), "C"),
   ]
   expect paired(lines) == lines.map(line => "unpaired: {line.reference}")
+  expect paired(lines[..6]) == lines[..6].map(line => "unpaired: {line.reference}")
 }
 
 // Each link's choices are barred once those of the link before it have been set aside. That leaves

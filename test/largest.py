@@ -131,7 +131,7 @@ def bar_longest_chain_of_choices():
     assert pair["differences"][0]["lines"][0]["pair_with"].startswith("B")
     assert (pair["count"], pair["gross_unexplained"]) == (2 * links + 1, f"{5 * links + 1}.00")
 
-    # Now a purchase also chooses a sale that's paired elsewhere, so the chain can't just be followed.
+    # Now a purchase also chooses a sale that's paired elsewhere, which mustn't hold up the chain.
     for token, sister, side, name, choice in [
         (tokens[0], "BUYS", "sale", "C", "Z"),
         (tokens[1], "SELLS", "purchase", "Z", None),
