@@ -241,3 +241,28 @@ test "a choice of a sale that's paired elsewhere doesn't net off two purchases" 
     expect gross() == "2000.00"
   })
 }
+
+// ## Lists and next month's lines
+
+test "next month's credit note doesn't take a bill away from the purchase that lists it" {
+  has_seller_credited = each(false, true)
+  with_sisters((de, fr) => {
+    sell(de, ["INV-1,1000", "INV-2,500"])
+    buy(fr, ["INV-1;INV-2,1500"])
+    buy(fr, ["INV-1,-100"], "2026-12-05")
+    if has_seller_credited { sell(de, ["INV-1,-100"], "2026-12-05") }
+    expect gross() == "0.00"
+    expect both_close(de, fr)
+    expect gross("2026-12") == if has_seller_credited { "0.00" } else { "100.00" }
+  })
+}
+
+test "nor does it take a purchase away from the sale that lists it" {
+  with_sisters((de, fr) => {
+    sell(de, ["INV-1;INV-2,1500"])
+    sell(de, ["INV-1,-100"], "2026-12-05")
+    buy(fr, ["INV-1,1000", "INV-2,500"])
+    expect gross() == "0.00"
+    expect both_close(de, fr)
+  })
+}
