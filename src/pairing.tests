@@ -350,6 +350,21 @@ test "a long chain is followed to its end in time, whatever other choices there 
   expect matches.count(found => found.rule == :reference and found.lines[0].id == 0) == 8_000
 }
 
+test "next month's lines never change what references have paired in this month's books" (
+  seed: Int,
+) {
+  var rng = random.new(seed)
+  for _ in 0..books_per_seed {
+    lines = drawn_books(edit rng)
+      .map(line => Entry { ..copy line, pair_with: none })
+      .sorted_by(line => line.date)
+    later = pair(lines, one_currency).map(found => found.lines.filter(line => line.is_booked()))
+    for found in pair(lines.filter(line => line.is_booked()), one_currency) {
+      if found.rule is :reference | :listed_references { expect later.has(found.lines) }
+    }
+  }
+}
+
 // Each document has at most one booked line and one in next month, and a reference of its own.
 fn drawn_documents(edit rng: random.Rng) -> List<Entry> {
   var lines = List<Entry>()
@@ -379,8 +394,8 @@ test "amounts never set a bill against a credit note in the month's books" (seed
 }
 
 // ## A plain model of which choices count
-// It writes each choice in place of the line's reference, and pairs the lines with no choices. Each
-// line's id is its position.
+// It writes each choice in place of the line's reference, puts the lines under each chosen one
+// together, and pairs the rest with no choices. Each line's id is its position.
 
 fn first_chosen(lines: [Entry], line: Entry) -> Entry? {
   chosen = references.key(try line.pair_with)
@@ -437,8 +452,25 @@ fn ids_in(matches: [Match]) -> List<List<Int>> {
   matches.map(found => found.lines.map(line => line.id))
 }
 
+fn with_every_choice(lines: [Entry]) -> List<List<Int>> {
+  moved = lines.map(line => with_choice_as_reference(lines, line))
+  var by_hand = List<List<Int>>(), rest = List<Entry>()
+  for line in moved {
+    together = moved
+      .filter(other => references.key(other.reference) == references.key(line.reference))
+      .map(other => other.id)
+    if together.any(id => first_chosen(lines, lines[id]) is not none) {
+      _ = by_hand.push_unique(together)
+    } else {
+      rest.push(line)
+    }
+  }
+
+  (by_hand + ids_in(pair(rest, one_currency))).sorted()
+}
+
 fn plainly_paired(take lines: List<Entry>) -> List<List<Int>> {
-  matches = ids_in(pair(lines.map(line => with_choice_as_reference(lines, line)), one_currency))
+  matches = with_every_choice(lines)
   barred = matches.filter(ids => breaks_the_rule(lines, ids))
   if barred.is_empty() { return matches }
   for ids in barred {
@@ -452,6 +484,6 @@ test "the choices that count are those that a plain model keeps" (seed: Int) {
   var rng = random.new(seed)
   for _ in 0..books_per_seed {
     lines = drawn_books(edit rng)
-    expect ids_in(pair(lines, one_currency)) == plainly_paired(without_strays(lines))
+    expect ids_in(pair(lines, one_currency)).sorted() == plainly_paired(without_strays(lines))
   }
 }
