@@ -3,9 +3,10 @@
 ## Open questions about the spec
 Each has the answer that the program goes by today.
 
-15. **Can next month's references pull this month's pairs apart?** Yes. If "A;B" agrees with bills A and
-    B, and next month the buyer books a credit note under A, then A goes with that. This month is then
-    unexplained until the bills are paired by hand.
+1. **Should a list that has found a bill in this month also take one from the next?** It doesn't, since
+   only the documents that are left are tried with next month's. Say that a purchase "A;B" of 300 and
+   the bill A of 100 are in November, and the bill B of 200 in December. November then has 200
+   unexplained, and not timing, until the seller pairs both bills with "A;B" by hand.
 16. **May a CSV file have other columns?** Yes, and they're ignored, even `currency` or `company`. Every
     row is booked to the caller's company, in its currency. JSON refuses unknown fields.
 
@@ -64,6 +65,9 @@ Pairing, in the order that it's tried
   that's paired by hand, and reversed next month, would cancel a bill in this one.
 - Documents with the same reference are paired, whatever their amounts. Then one that lists several
   references, between `,`, `;` or `+`, takes those that are left.
+- Those two are tried first among the documents that have a line booked by the month's end, and then
+  on all that are left, next month's too. Lines that a choice puts together stay together, whatever
+  their month.
 - One line may list both a bill and a credit note, for a buyer who books them net. So a purchase of 0
   for "INV-2,CN-3" agrees with a bill of 7,000 and a credit note of -7,000. Rule 9 doesn't cover that.
 - Then equal amounts up to 31 days apart are paired, nearest dates first.

@@ -48,6 +48,8 @@ pub fn Choices.new(lines: [Entry]) -> Choices {
 // Returns the key that a line is paired under.
 pub fn Choices.key(self, at: Size) -> Str { @counted.get(at) else @own[at] }
 
+pub fn Choices.is_counted(self, at: Size) -> Bool { @counted.has(at) }
+
 // Returns true if choices aren't allowed to put these lines in one difference, because opposite
 // mistakes could cancel there.
 pub fn Choices.is_barred(self, lines: [Entry], together: [Size]) -> Bool {

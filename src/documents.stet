@@ -26,6 +26,7 @@ pub data Document {
   date: Date,  // of its earliest line
   booked: Total = Total {},
   with_next_month: Total = Total {},
+  has_choice: Bool = false,  // if one of its lines is paired by hand
 
   // The position of the document that heads its match, which is its own until it's paired.
   head: Size,
@@ -38,6 +39,8 @@ pub fn Document.total(self, scope: Scope) -> Total {
     :with_next_month => @with_next_month
   }
 }
+
+pub fn Document.has_lines(self, scope: Scope) -> Bool { @total(scope).lines > 0 }
 
 fn Document.add(edit self, line: Entry) {
   if line.date < @date { @date = line.date }
@@ -94,6 +97,7 @@ pub fn Documents.new(lines: [Entry], choices: Choices) -> Documents {
     }
 
     all[at].add(line)
+    if choices.is_counted(index) { all[at].has_choice = true }
     position_for_line.push(at)
   }
 

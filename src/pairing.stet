@@ -2,7 +2,7 @@
 // looks at the documents that are still unpaired.
 import ./amounts
 import ./choices { Choices }
-import ./documents { Documents, Rule }
+import ./documents { Documents, Rule, Scope }
 import ./entries { Entry, Terms }
 import ./netting
 import ./references
@@ -45,12 +45,15 @@ fn pair_documents(lines: [Entry], choices: Choices, terms: Terms) -> Documents {
   claim result.is_of(lines, choices)
 
   var found = Documents(lines, choices)
-  by_reference(edit found)
-  by_listed_references(edit found)
 
-  // Books that agree as they stand mustn't be pulled apart by a line that's booked next month.
-  amounts.pair(edit found, :booked, terms)
-  amounts.pair(edit found, :with_next_month, terms)
+  // Books that agree as they stand mustn't be pulled apart by a line that's booked next month, so
+  // each rule is first tried without those.
+  for scope in Scope.all {
+    by_reference(edit found, scope)
+    by_listed_references(edit found, scope)
+  }
+
+  for scope in Scope.all { amounts.pair(edit found, scope, terms) }
   found
 }
 
@@ -58,22 +61,26 @@ pub spec fn times_in(matches: [Match], line: Entry) -> Int {
   matches.sum(found => found.lines.count(each => each == line))
 }
 
-fn by_reference(edit found: Documents) {
+// What a choice has put under one reference is paired at once, whatever its month.
+fn by_reference(edit found: Documents, scope: Scope) {
   for at in 0..found.all.size {
-    if found.all[at].side == :sale
-        and found.find_unpaired(:purchase, found.all[at].key) is some(other) {
+    if found.all[at].side != :sale or not found.is_unpaired(at) { continue }
+    other = found.find_unpaired(:purchase, found.all[at].key) else continue
+    if [at, other].all(each => found.all[each].has_lines(scope))
+        or [at, other].any(each => found.all[each].has_choice) {
       found.join(at, [other], :reference)
     }
   }
 }
 
 // One company has a document for each bill, and the other has one that lists several.
-fn by_listed_references(edit found: Documents) {
+fn by_listed_references(edit found: Documents, scope: Scope) {
   for at in 0..found.all.size {
-    if not found.is_unpaired(at) { continue }
+    if not found.is_unpaired(at) or not found.all[at].has_lines(scope) { continue }
     side = found.all[at].side.opposite()
-    named =
-      references.names_in(found.all[at].key).filter_map(name => found.find_unpaired(side, name))
+    named = references.names_in(found.all[at].key)
+      .filter_map(name => found.find_unpaired(side, name))
+      .filter(other => found.all[other].has_lines(scope))
     if not named.is_empty() { found.join(at, named, :listed_references) }
   }
 }

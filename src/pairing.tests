@@ -31,10 +31,28 @@ test "a line that lists two bills can't make their differences cancel" {
   expect paired(lines) == ["reference: A A", "reference: B B", "unpaired: A,B"]
 }
 
-// NOTES.md, question 15.
-test "next month's line takes the bill that it names away from a list" {
-  expect paired([sale("A", 100), sale("B", 200), purchase("A;B", 300), purchase("A", -10, 34)])
+test "next month's line only takes a bill away from a list if it's paired with it by hand" {
+  (bill, credit) = (sale("A", 100), purchase("A", -10, 34))
+  others = [sale("B", 200), purchase("A;B", 300)]
+  expect paired(others[..] + [bill, credit]) == ["listed_references: B A;B A", "unpaired: A"]
+
+  by_hand = each([choosing(bill, "A"), credit], [bill, choosing(credit, "A")])
+  expect paired(others[..] + by_hand) == ["listed_references: B A;B", "reference: A A"]
+}
+
+test "what's left is paired with next month's references and lists, before any amounts" {
+  expect paired([sale("A", 100), purchase("X", 100), purchase("A", 90, 34)])
+    == ["reference: A A", "unpaired: X"]
+  expect paired([sale("A", 1), sale("B", 2), purchase("A;B", 9, 34), purchase("A", 5, 35)])
     == ["reference: A A", "listed_references: B A;B"]
+  expect paired([purchase("A;B", 9), sale("A", 1, 34), sale("B", 2, 34)])
+    == ["listed_references: A;B A B"]
+}
+
+// NOTES.md, question 1.
+test "a list that has found a bill in this month doesn't take another from the next" {
+  expect paired([sale("A", 100), purchase("A;B", 300), sale("B", 200, 34)])
+    == ["listed_references: A A;B", "unpaired: B"]
 }
 
 test "a reference counts for more than an amount" {
