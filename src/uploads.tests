@@ -1,6 +1,6 @@
 import keys
 import tasks
-import server/scenarios
+import server/scenarios { Reply, TestClient }
 import ./scenes {
   close_month, controller, figures, is_broken, is_refused, new_company, publish_rate, send,
   submit_all, upload_all, with_group,
@@ -134,5 +134,28 @@ test "moving a late line on by a month doesn't put its difference off again" {
     expect fr.post("/withdrawals", `{"numbers":["1"]}`).status() == 204
     upload_all(fr, ["1,DE,purchase,INV-1,2027-03-01,100.50"])
     expect is_refused(close_month(fr, "2027-02"), 409, "over_limit")
+  })
+}
+
+// ## Rows that are marked with a company or a currency
+
+// Sends a sale to FR for each item of `cells`, which go under `headings`.
+fn send_marked(accountant: TestClient, headings: Str, cells: [Text]) -> Reply {
+  var file = "{headings},number,counterparty,side,reference,date,amount\n"
+  for at, marks in cells { file += "{marks},{at},FR,sale,INV-{at},2027-01-15,100\n" }
+  accountant.post("/lines/csv", file, :text)
+}
+
+test "a file with another currency or company in it is refused whole" {
+  with_group(() => {
+    (de, _, _) = (new_company("DE"), new_company("FR"), new_company("US", "USD"))
+    for (heading, own, other) in [("currency", "EUR", "USD"), ("Company", "DE", "US")] {
+      reply = send_marked(de, heading, [own, other])
+      expect reply.status() == 400 and reply.text_at("field") == "lines[1].{heading.lower_ascii()}"
+      expect reply.text_at("error").contains("line 3")
+    }
+
+    expect de.get("/lines").int_at("items.size") == 0
+    expect send_marked(de, "currency,company,memo", [" eur ,de,x", ",,y"]).int_at("added") == 2
   })
 }
