@@ -1,4 +1,5 @@
 import keys
+import random
 import tasks
 import server/scenarios { Reply, TestClient }
 import ./scenes {
@@ -157,5 +158,72 @@ test "a file with another currency or company in it is refused whole" {
 
     expect de.get("/lines").int_at("items.size") == 0
     expect send_marked(de, "currency,company,memo", [" eur ,de,x", ",,y"]).int_at("added") == 2
+  })
+}
+
+fn drawn_spelling(edit rng: random.Rng, word: Str) -> Text {
+  spaces = ["", "", " ", "\t ", "\u{a0}"]
+  capitals = rng.below(word.size + 1)
+  cased = word[..capitals].upper_ascii() + word[capitals..]
+  padded = "{spaces[rng.below(5)]}{cased}{spaces[rng.below(5)]}"
+  if rng.below(4) == 0 { "\"{padded}\"" } else { padded }
+}
+
+test "a file is accepted just if every mark is empty or mine, however it's spelled" (seed: Int) {
+  var rng = random.new(seed)
+  scenes.with_three_sisters(() => {
+    de = scenes.accountant_of("DE")
+    var stored = 0
+    for _ in 0..10 {
+      columns = List.filled_by(2, _ => Text(["currency", "company", "company name"][rng.below(3)]))
+      headings = columns.map(column => drawn_spelling(edit rng, column))
+
+      // CSV itself refuses two headings that are spelled alike.
+      if Set.of(headings.map(each => Text(each.replace("\"", "").trim()))).size == 1 { continue }
+
+      var rows = List<Text>(), wrong = List<Text>()
+      for at in 0..=rng.below(3) {
+        var cells = List<Text>()
+        for column in columns {
+          own = if column == "currency" { "eur" } else { "de" }
+          mark = [own, own, own, "", "", "", "eur", "de", "usd", "fr", "d e", "e"][rng.below(12)]
+          cells.push(drawn_spelling(edit rng, mark))
+          if column != "company name" and mark != "" and mark != own {
+            wrong.push("lines[{at}].{column}")
+          }
+        }
+
+        rows.push(cells.join(","))
+      }
+
+      reply = send_marked(de, headings.join(","), rows)
+      if wrong.first() is some(field) {
+        expect reply.status() == 400 and reply.text_at("field") == field
+      } else {
+        expect reply.status() == 200
+        stored = max(stored, rows.size)
+      }
+
+      expect de.get("/lines").int_at("items.size") == stored
+    }
+  })
+}
+
+test "no route books a line that's marked as another's" {
+  (name, mark) = each(("currency", "USD"), ("company", "IT"))
+  scenes.with_three_sisters(() => {
+    fr = scenes.accountant_of("FR")
+    marked = accrual.replace(`"number"`, "\"{name}\":\"{mark}\",\"number\"")
+    expect fr.post("/adjustments", marked).status() == 400
+    line = marked.replace(`,"reason":"In transit"`, "")
+    expect fr.post("/lines", "\{\"lines\":[{line}]}").status() == 400
+
+    // A spreadsheet may save a byte-order mark and blank rows.
+    header = "\u{feff}{name},number,counterparty,side,reference,date,amount"
+    file = "{header}\r\n,,,,,,\r\n\r\n{mark},1,DE,sale,A,2027-01-15,1\r\n"
+    reply = fr.post("/lines/csv", file, :text)
+    expect reply.status() == 400 and reply.text_at("field") == "lines[0].{name}"
+    expect reply.text_at("error").contains("line 4")
+    expect fr.get("/lines").int_at("items.size") == 0
   })
 }
