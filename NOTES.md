@@ -7,8 +7,6 @@ Each has the answer that the program goes by today.
    only the documents that are left are tried with next month's. Say that a purchase "A;B" of 300 and
    the bill A of 100 are in November, and the bill B of 200 in December. November then has 200
    unexplained, and not timing, until the seller pairs both bills with "A;B" by hand.
-16. **May a CSV file have other columns?** Yes, and they're ignored, even `currency` or `company`. Every
-    row is booked to the caller's company, in its currency. JSON refuses unknown fields.
 
 ## Rules that must always hold
 1. The timing, exchange and unexplained parts of a difference add up to it exactly.
@@ -26,6 +24,7 @@ Each has the answer that the program goes by today.
 11. If my purchases in a difference total zero at the month's end, and my sister's lines there all have
     one sign, none of it is exchange, apart from rounding.
 12. My choices never net off my own documents in a difference where my sister has no line.
+13. A row that's marked with another company or currency is never booked as mine.
 
 ## Other rules
 The group
@@ -44,6 +43,8 @@ Lines
   need a rate on or before that date. A credit note has a negative amount.
 - A line's `number` is unique in its company. Sending the same line again changes nothing, and
   sending a different one is refused, so withdraw the old one first. One bad line stops an upload.
+- A wrong `currency` or `company` in a CSV file is named like any bad line's field, so the second row's
+  is `lines[1].currency`. The `error` gives its line in the file too.
 - A line's `id` counts its company's lines with that sister, up to 999,999,999, and is never used
   again. Lines are listed by company and sister, and then in the order that they were uploaded. Those
   that were stored before ids were made this way keep theirs, and come first.

@@ -119,6 +119,11 @@ so pass a reply's `next` as `after`. Send amounts as numbers or strings. A repor
 strings, in the group's currency. A refusal has an `error`, and usually a `code` or a `field`. A
 write takes an `idempotency-key` header. `GET /healthz` needs no token.
 
+If a CSV file has a column named `currency` or `company`, each cell there must be empty, or the
+caller's own currency or code. Case and surrounding spaces don't matter, in those headings or their
+cells. Otherwise the whole file gets 400, naming the row and the column. Other columns are ignored.
+JSON refuses unknown fields.
+
 A group can have 300 companies, and a request 10,000 lines or 10 MB. A company can have 50,000 open
 lines with each sister. A pair of that size takes about half a second to report, and holds a core
 meanwhile. With the longest references, it takes up to 5 s and 800 MB. Other writes wait for a close.
@@ -179,9 +184,11 @@ company's accountants. Each write of a line is limited to the caller's company.
   or exchange. Several months in a row are compared with plain models, in one currency and in two.
   The proofs take it on trust that different references are told apart, which is tried with every
   letter, mark and number in Unicode.
+- That next month's lines don't pull apart what references have paired in this month.
 - That a sum never sets a bill against a credit note in the month's books.
 - That choices never put a company's documents together where its sister has no line, and that those
   which keep the rules do count. Both are tested on drawn books and against a plain model.
+- That a row which is marked with another company or currency is refused.
 - Counting a company's lines with each sister, for their ids. It's proved that different companies or
   counts never give the same id.
 - Finding a month's lines, rates and answers, and saving and showing its figures.

@@ -6,6 +6,7 @@ import format { Flat }
 import json { Json }
 import sql { Row }
 import time { Date }
+import unicode
 import server/db { Tx }
 import server/http { Created }
 import server/row
@@ -54,14 +55,50 @@ fn upload_json(me: Accountant, edit tx: Tx, new: Upload) -> Uploaded {
 }
 
 fn upload_csv(me: Accountant, edit tx: Tx, body: http.TextBody) -> Uploaded {
-  new = csv.decode<NewLine>(body.text, ',', csv.RecordOptions { trim_cells: true }) catch e {
+  own = companies.own(edit tx, me)
+  new = read_csv(body.text, own) catch e {
     fail match e {
       csv.ParseError(bad) => bad.error()
       csv.RecordError(bad) => bad.error()
+      error.Error(refusal) => refusal
     }
   }
 
   upload(me, edit tx, new)
+}
+
+fn read_csv(text: Str, own: Company) -> List<NewLine> {
+  check_marks(text, own)
+  csv.decode<NewLine>(text, ',', csv.RecordOptions { trim_cells: true })
+}
+
+// A column whose cells have to be empty, or else the caller's `own`.
+data Mark { position: Size, name: Text, own: Text }
+
+// Fails if a row is marked with another company or currency.
+fn check_marks(text: Str, own: Company) {
+  var file = csv.named_reader(text, ','), marks = List<Mark>()
+  for position, heading in file.names {
+    name = unicode.trim(heading).lower_ascii()
+    if name == "company" { marks.push(Mark { position, name, own: own.code }) }
+    if name == "currency" { marks.push(Mark { position, name, own: own.currency }) }
+  }
+
+  if marks.is_empty() { return }
+
+  var at = 0
+  while file.next() {
+    for mark in marks {
+      cell = unicode.trim(file.row[mark.position])
+      if not cell.is_empty() and not cell.equals_no_case_ascii(mark.own) {
+        not_mine = error.bad_request("must be empty or your own, on line {file.line}")
+        fail error.with_field(not_mine, "lines[{at}].{mark.name}")
+      }
+    }
+
+    // A blank row isn't one of the upload's lines.
+    if not file.row.all(cell => cell.is_blank()) { at += 1 }
+  }
 }
 
 pub data Stored is Row { id: Int, line: NewLine, company: Code, added_by: Int, reason: Text? }
