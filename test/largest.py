@@ -11,6 +11,7 @@ from concurrent.futures import ThreadPoolExecutor
 CONTROLLER = "a controller's token for this test"
 PORTS = [int(os.environ["PORT"]), int(os.environ["PORT"]) + 1]
 MAX_COMPANIES, MAX_REQUEST_LINES, MAX_OPEN_LINES = 300, 10_000, 50_000
+HEADER = "number,counterparty,side,reference,date,amount"
 
 
 def call(token, method, path, body=None, status=200, copy=0):
@@ -57,7 +58,7 @@ def add_accountant(code):
 
 
 def upload(token, rows, status=200, copy=0):
-    text = "number,counterparty,side,reference,date,amount\n" + "\n".join(rows)
+    text = f"{HEADER}\n" + "\n".join(rows)
     return call(token, "POST", "/lines/csv", text, status, copy)
 
 
@@ -147,6 +148,32 @@ def bar_longest_chain_of_choices():
     assert (pair["count"], pair["gross_unexplained"]) == (2 * links + 3, f"{5 * links + 8}.00")
 
 
+def reverse_within_largest_difference():
+    # One difference has every line. The buyer books each bill at 0.50, and each credit note at 0.40.
+    # Every other one is a real credit note, and the rest undo as many dollars at 0.50.
+    add_company("BILLS")
+    add_company("UNDOES", "USD")
+    tokens = [add_accountant(code) for code in ["BILLS", "UNDOES"]]
+    sales, purchases, unexplained = [], [], 0
+    for n in range(MAX_OPEN_LINES // 2):
+        date, credit = f"2020-01-{n % 30 + 1:02}", 4 * (n + 1)
+        dollars = credit * 5 // 2 + 2 * (n % 2)
+        unexplained += (dollars // 2 - credit) * (n % 2)
+        sales += [f"b{n},UNDOES,sale,A,{date},200000", f"c{n},UNDOES,sale,A,2020-01-31,-{credit}"]
+        purchases += [f"b{n},BILLS,purchase,A,{date},400000", f"c{n},BILLS,purchase,A,2020-01-31,-{dollars}"]
+
+    upload_all(tokens[0], sales, 0)
+    for start in range(0, MAX_OPEN_LINES, MAX_REQUEST_LINES):
+        rows = [f"{row},usd,undoes" for row in purchases[start : start + MAX_REQUEST_LINES]]
+        text = f"{HEADER},currency,company\n" + "\n".join(rows)
+        refusal = call(tokens[1], "POST", "/lines/csv", text + "-2", 400)
+        assert refusal["field"] == f"lines[{MAX_REQUEST_LINES - 1}].company", refusal
+        call(tokens[1], "POST", "/lines/csv", text)
+
+    pair = call(tokens[0], "GET", "/months/2020-01/pairs/BILLS/UNDOES")
+    assert (pair["count"], pair["unexplained"]) == (1, f"{unexplained}.00"), pair["unexplained"]
+
+
 def close_many_at_once():
     codes = [f"C{n}" for n in range(12)]
     for code in codes:
@@ -191,6 +218,7 @@ def main():
 
     reconcile_largest_pair(de, us)
     bar_longest_chain_of_choices()
+    reverse_within_largest_difference()
     close_many_at_once()
     fill_the_group()
 
