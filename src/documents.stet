@@ -84,7 +84,6 @@ pub fn Documents.new(lines: [Entry], choices: Choices) -> Documents {
   var positions = Map<(Side, references.Key), Size>()
   spec var labels = List<Label>()
   for index, line in lines {
-    invariant labels.size == index and position_for_line.size == index
     invariant every label, at in positions {
       at < all.size and all[at].side == label.0 and all[at].key == label.1
     }

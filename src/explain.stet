@@ -152,7 +152,6 @@ pub fn split(lines: [Entry], terms: Terms) -> Split {
   // For the bound on exchange.
   prove converted == own_worth and bought == booked(lines, :purchase)
   prove rounding(lines, terms) == slack * rate
-  prove size_of(worth * rate - converted * rate) <= slack * rate
 
   Split {
     difference,

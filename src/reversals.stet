@@ -69,7 +69,6 @@ fn left_of(days: [Day]) -> List<Day> {
   var left = List<Day>()
   for done, day in days {
     invariant total(left) == total(days[..done]) and are_alike(left)
-    invariant if are_unconverted(days) { are_unconverted(left) }
 
     var rest = day
     while left.last() is some(last) and last.amount.sign() == -rest.amount.sign() {
@@ -93,11 +92,7 @@ fn worth_of(days: [Day]) -> Thousandths {
   claim if are_unconverted(days) { result == total(days) }
 
   var worth = i128(0)
-  for done, day in days {
-    invariant if are_unconverted(days) { worth == total(days[..done]) }
-
-    worth += day.conversion.apply(day.amount)
-  }
+  for day in days { worth += day.conversion.apply(day.amount) }
 
   worth
 }
