@@ -87,7 +87,8 @@ purchase below zero that equals one of them at its own date's rates, within two 
 those rates and is left out of the days' totals. Each of the seller's lines serves once, for the
 earliest purchase.
 
-This doesn't change which lines are paired, or a difference whose purchases all have one sign.
+This doesn't change which lines are paired, or a difference whose purchases all have one sign. A
+purchase that was settled when its month closed is in no later difference, so it can't be undone there.
 
 **A correction must use the original line's rate, or the rate's movement on it is unexplained.** Say
 that a bill of €720 was booked as $1,000 at 0.90, and the dollar is now 0.80. Then -$200 puts it right.

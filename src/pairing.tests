@@ -53,6 +53,9 @@ test "what's left is paired with next month's references and lists, before any a
 test "a list that has found a bill in this month doesn't take another from the next" {
   expect paired([sale("A", 100), purchase("A;B", 300), sale("B", 200, 34)])
     == ["listed_references: A A;B", "unpaired: B"]
+
+  by_hand = [sale("A", 100), sale("B", 200, 34)].map(line => choosing(line, "A;B"))
+  expect paired(by_hand + [purchase("A;B", 300)]) == ["reference: A B A;B"]
 }
 
 test "a reference counts for more than an amount" {
