@@ -29,8 +29,8 @@ pub data Entry {
   pair_with: Text? = none,  // one of the sister's references, if an accountant has chosen it
   date: Date,
   period: Period,
-  amount: Thousandths,  // in its own company's currency
-  worth: Thousandths,   // in the seller's currency, at the rates of its date
+  amount: Thousandths,     // in its own company's currency
+  worth: Thousandths,      // in the seller's currency, at the rates of its date
   conversion: Conversion,  // those rates
 } where amount != 0 or worth == 0
 

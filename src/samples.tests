@@ -28,7 +28,9 @@ pub fn entry(
     period,
     amount: amount.units,
     worth: (worth else amount).units,
-    conversion: Conversion { from: if worth is some(given) { rate_between(amount, given) } else { 1 } },
+    conversion: Conversion {
+      from: if worth is some(given) { rate_between(amount, given) } else { 1 },
+    },
   }
 }
 
