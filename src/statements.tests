@@ -81,7 +81,8 @@ fn worth_by(month: Int, bill: [Booking], seller: Sister, buyer: Sister, near: In
     if not has_both_signs(purchases) {
       worth += own
     } else if line.amount < 0
-        and sales.find_where(sale => (sale.amount - own).abs() <= near) is some(at) {
+        and sales.find_min_by(sale => ((sale.amount - own).abs(), sale.amount)) is some(at)
+        and (sales[at].amount - own).abs() <= near {
       _ = sales.remove(at)
       worth += own
     } else {
