@@ -3,10 +3,10 @@
 ## Open questions about the spec
 Each has the answer that the program goes by today.
 
-1. **Should a list that has found a bill in this month also take one from the next?** It doesn't, since
-   only the documents that are left are tried with next month's. Say that a purchase "A;B" of 300 and
-   the bill A of 100 are in November, and the bill B of 200 in December. November then has 200
-   unexplained, and not timing, until the seller pairs both bills with "A;B" by hand.
+1. **Should an exact sum of bills go before equal booked amounts?** It doesn't, since each rule is tried
+   both ways before the next. Say that PO-8 is billed at €720, for bills of 450 and 270, and that its
+   booked amount happens to be worth the same as a third bill. It's paired with that third one, and the
+   rest is unexplained until the seller pairs both bills with PO-8 by hand.
 
 ## Rules that must always hold
 1. The timing, exchange and unexplained parts of a difference add up to it exactly.
@@ -22,14 +22,20 @@ Each has the answer that the program goes by today.
 9. The bills and the credit notes that I pair by hand never cancel each other.
 10. I can pair by hand one document with one, or several bills with one.
 11. If my purchases in a difference total zero at the month's end, and my sister's lines there all have
-    one sign, none of it is exchange, apart from rounding.
+    one sign and are billed in its own currency, none of it is exchange, apart from rounding.
 12. My choices never net off my own documents in a difference where my sister has no line.
 13. A row that's marked with another company or currency is never booked as mine.
+14. Where a difference goes by its bills, a gap between our booked bill amounts is never exchange, beyond
+    a cent, and if they agree nothing is unexplained.
+15. A difference with a booked line that's off rate is split as if no line had bill figures.
+16. Books without bill figures are paired and split as if there were no rules about bills.
 
 ## Other rules
 The group
 - The limit is one amount in the group's currency, which the controller sets. It applies to each pair
   of companies, with both directions of trade added together. Reaching it is allowed.
+- The `rate_tolerance` is a percentage from 0 to 25, with up to two places. It starts at 5, and is kept
+  if it's left out or null. Open months follow a new one at once.
 - A company can't leave the group, or change its currency or first month. One that's added by mistake
   has to submit and close every month like the rest.
 - Of the other pairs, a company only knows who has submitted and closed each month. A close does show
@@ -49,6 +55,16 @@ Lines
   again. Lines are listed by company and sister, and then in the order that they were uploaded. Those
   that were stored before ids were made this way keep theirs, and come first.
 - A reference needs a letter or a digit, and may have 500 bytes. An amount may be up to a trillion.
+- A line may have a `bill_currency` and a `bill_amount`, which never change. Without them, it's billed in
+  its company's currency at its `amount`. A bill amount has an amount's range, and up to three places.
+- It's 400 for one without the other, which names the one that's missing. Opposite signs, or the company's
+  own currency with a different amount, name `bill_amount`. Zero has no sign. A currency with no rate on
+  or before the line's date is 409 `rate_missing`, and names `bill_currency`.
+- A line that's sent again needs the same bill figures, or none if it had none. Adding them makes it a
+  different line, even in the company's own currency.
+- A line is off rate if its amount differs from its bill's by more than the tolerance, as a percentage of
+  the bill's, plus its company's smallest unit. For that, the bill's amount is converted to the nearest
+  thousandth of the company's currency, at the rates of the line's date.
 - An adjustment is a line with a reason, and can't be withdrawn. Give it the reference that the line
   it corrects is paired under. The cap on open lines doesn't stop it.
 - That cap counts the lines in the months that a company hasn't closed, and not those carried forward.
@@ -60,7 +76,7 @@ Pairing, in the order that it's tried
   stands in for its reference, as long as the sister has an open line with that one, and README.md's
   rules allow it.
 - For the rule that bars choices, a line is paired by hand if its `pair_with` stands in, even for the
-  same reference. Totals are in the company's own currency. All the differences that break the rule
+  same reference. Totals are of booked amounts, and not of bills. All the differences that break the rule
   lose their choices at once, including those that are wholly in next month.
 - Totals of both signs bar a choice with next month's lines or without them. Otherwise a credit note
   that's paired by hand, and reversed next month, would cancel a bill in this one.
@@ -69,6 +85,8 @@ Pairing, in the order that it's tried
 - Those two are tried first among the documents that have a line booked by the month's end, and then
   on all that are left, next month's too. Lines that a choice puts together stay together, whatever
   their month.
+- A list that has found a bill in this month also takes those that it names in the next, if pairing by
+  the same reference leaves them unpaired. It goes before any list that has found nothing yet.
 - One line may list both a bill and a credit note, for a buyer who books them net. So a purchase of 0
   for "INV-2,CN-3" agrees with a bill of 7,000 and a credit note of -7,000. Rule 9 doesn't cover that.
 - Then equal amounts up to 31 days apart are paired, nearest dates first.
@@ -76,18 +94,28 @@ Pairing, in the order that it's tried
   the only combination that adds up to it. Those all have one sign, and none has the other at the
   month's end. Combinations are tried among at most 12 candidates, and only when at most 200
   documents are left.
+- Each of those five (equal amounts, a day, a week, a month, a combination) is tried on bill amounts and
+  then on booked ones, before the next. If no document that's left has a foreign bill, it's tried once.
+- Bill amounts must agree exactly, among documents whose lines being added are all billed in one currency,
+  off rate or not. Each currency has its own sums and its own 12 candidates, but the 200 counts them all.
+  A document whose bills total one sign, and whose booked worth has the other, is in no sum of bills.
 - Amounts are tried on the lines that are booked by the month's end, and then with next month's too.
 - Several documents are never paired with several.
 
 Explaining
-- A bill is in the seller's currency. One in another currency still agrees if both companies book it on
-  the same day. Otherwise a rate's movement may be left unexplained.
-- Only the controller's rates count. If a company books at its bank's, what that changes is unexplained.
 - A difference is sales less purchases, at the rates of the month's last day. A rate holds until its
   currency's next one, so the figures are provisional until the last day's is published.
-- Exchange is what's explained by converting each purchase at the rates of its own date, or a reversal
-  at those of what it undoes (README.md). Between two currencies it also takes rounding: half of the
-  larger smallest unit for each line, up to 100 lines.
+- A difference goes by its bills if both companies have lines in it, all billed in one currency and none
+  off rate, and if, where its booked purchases total zero, so do their bill amounts. That test includes
+  next month's lines, unless the booked ones pass it alone and their bill amounts agree.
+- Its gap is then the sales' bill amounts less the purchases', with no allowance for rounding, and a
+  reversal counts at its bill amount. The gap is timing or unexplained, at the closing rate of the bills'
+  currency, and the rest of the difference is exchange.
+- In any other difference, the bill is taken to be in the seller's currency, and only the controller's
+  rates count. If a company books at its bank's, what that changes is unexplained.
+- There, exchange is what's explained by converting each purchase at the rates of its own date, or a
+  reversal at those of what it undoes (README.md). Between two currencies it also takes rounding: half of
+  the larger smallest unit for each line, up to 100 lines.
 - A credit note that equals several of the seller's lines, within rounding, uses the nearest in amount.
   Of one day's credit notes, the first that was uploaded goes first.
 - Timing is a gap that opened this month, as far as next month's lines in that difference close it.
@@ -103,15 +131,18 @@ Explaining
 Who acts next
 - For a pair: a company that hasn't submitted, then the controller if a closing rate is missing, then
   whoever has the most waiting for them if it's over the limit, and then a company that hasn't closed.
-- For an unexplained difference: the buyer, or the seller if there's no sale. An answer passes it to
-  the company that it names. Answers change no figure, and lapse when the difference's lines change.
+- For an unexplained difference: the buyer, or the seller if there's no sale, or if only the seller has a
+  line there that's off rate, counting next month's. An answer passes it to the company that it names.
+  Answers change no figure, and lapse when the difference's lines change.
   One that's given during a close is either in the frozen statement or refused.
 
 Closing
 - A month can be submitted from its last day, in UTC. That covers earlier months, and the company can
   still correct its lines. Months are closed in order, and reopened in reverse.
 - A company can't close until every company has submitted the month, so a slow one holds up the group.
-- The first company of a pair to close freezes the pair's figures and limit for both.
+- A pair needs the closing rates of both companies' currencies, and of every bill currency on its booked
+  lines, including those carried forward. It's frozen on all of those currencies' rates.
+- The first company of a pair to close freezes the pair's figures, off-rate marks and limit for both.
 - Once a month has been frozen on a currency's rates, those up to its end can't be changed. The rate
   that's already in force on a day can still be published for it, as a closing rate may have to be.
 - A company whose month is reopened has to submit it again.
