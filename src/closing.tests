@@ -282,3 +282,32 @@ test "a closing rate that the table asks for can be given after another pair has
     expect close_month(fr).status() == 204
   })
 }
+
+test "a list's bill that's booked next month is timing, unless it has a line of its own there" {
+  (lister, has_own_line, expected) = each(
+    ("FR", false, "-200.00 = -200.00 late + 0.00 rates + 0.00"),
+    ("FR", true, "-200.00 = 0.00 late + 0.00 rates + -200.00"),
+    ("DE", false, "200.00 = 200.00 late + 0.00 rates + 0.00"),
+  )
+  with_group(() => {
+    both = ["DE", "FR"].map(code => new_company(code, first_month: "2026-11"))
+    for at, trade in ["FR,sale", "DE,purchase"] {
+      late = "2,{trade},B,2026-12-02,200"
+      if both[at].name == lister {
+        upload_all(both[at], ["1,{trade},A;B,2026-11-03,300"])
+        if has_own_line { upload_all(both[at], [late]) }
+      } else {
+        upload_all(both[at], ["1,{trade},A,2026-11-03,100", late])
+      }
+    }
+
+    submit_all(both, "2026-11")
+    expect figures(controller().get("/months/2026-11/pairs/DE/FR")) == expected
+    for each in both {
+      expect close_month(each, "2026-11").status() == if has_own_line { 409 } else { 204 }
+    }
+
+    expect controller().get("/months/2026-12/pairs/DE/FR").text_at("gross_unexplained")
+      == if has_own_line { "200.00" } else { "0.00" }
+  })
+}

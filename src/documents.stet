@@ -114,15 +114,19 @@ pub fn Documents.head_for(self, line: Size) -> Size { @all[@position_for_line[li
 
 pub fn Documents.is_unpaired(self, at: Size) -> Bool { @all[at].rule == :unpaired }
 
+pub fn Documents.heads_match(self, at: Size, rule: Rule) -> Bool {
+  @all[at].head == at and @all[at].rule == rule
+}
+
 pub fn Documents.find_unpaired(self, side: Side, key: Str) -> Size? {
   at = try @positions.get((side, Text(key)))
   if @is_unpaired(at) { at } else { none }
 }
 
-// Pairs one document with some of the other company's. A match never has several documents from
-// both companies, since their differences could then cancel.
+// Pairs one document with some of the other company's, or with more of them. A match never has
+// several documents from both companies, since their differences could then cancel.
 pub fn Documents.join(edit self, head: Size, others: [Size], rule: Rule) {
-  require @is_unpaired(head), not others.is_empty()
+  require @is_unpaired(head) or @heads_match(head, rule), not others.is_empty()
   require others.all(at => @is_unpaired(at) and @all[at].side != @all[head].side)
   require rule != :unpaired
   require rule != :reference or others.all(at => @all[at].key == @all[head].key)

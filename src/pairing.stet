@@ -75,14 +75,24 @@ fn by_reference(edit found: Documents, scope: Scope) {
 
 // One company has a document for each bill, and the other has one that lists several.
 fn by_listed_references(edit found: Documents, scope: Scope) {
+  // A list that has found a bill in this month goes first for those in the next.
   for at in 0..found.all.size {
-    if not found.is_unpaired(at) or not found.all[at].has_lines(scope) { continue }
-    side = found.all[at].side.opposite()
-    named = references.names_in(found.all[at].key)
-      .filter_map(name => found.find_unpaired(side, name))
-      .filter(other => found.all[other].has_lines(scope))
-    if not named.is_empty() { found.join(at, named, :listed_references) }
+    if found.heads_match(at, :listed_references) { take_listed(edit found, at, scope) }
   }
+
+  for at in 0..found.all.size {
+    if found.is_unpaired(at) and found.all[at].has_lines(scope) {
+      take_listed(edit found, at, scope)
+    }
+  }
+}
+
+fn take_listed(edit found: Documents, list: Size, scope: Scope) {
+  side = found.all[list].side.opposite()
+  named = references.names_in(found.all[list].key)
+    .filter_map(name => found.find_unpaired(side, name))
+    .filter(other => found.all[other].has_lines(scope))
+  if not named.is_empty() { found.join(list, named, :listed_references) }
 }
 
 // Returns the positions of the lines in the match that each document heads.

@@ -49,13 +49,20 @@ test "what's left is paired with next month's references and lists, before any a
     == ["listed_references: A;B A B"]
 }
 
-// NOTES.md, question 1.
-test "a list that has found a bill in this month doesn't take another from the next" {
+test "a list that has found a bill in this month also takes those that it names in the next" {
   expect paired([sale("A", 100), purchase("A;B", 300), sale("B", 200, 34)])
-    == ["listed_references: A A;B", "unpaired: B"]
+    == ["listed_references: A A;B B"]
 
   by_hand = [sale("A", 100), sale("B", 200, 34)].map(line => choosing(line, "A;B"))
   expect paired(by_hand + [purchase("A;B", 300)]) == ["reference: A B A;B"]
+}
+
+test "next month's bill goes to its own reference, or else to the list that has found a bill" {
+  lines = [sale("A", 100), purchase("A;B", 300), sale("B", 200, 34)]
+  expect paired(lines + [purchase("B", 200, 34)]) == ["listed_references: A A;B", "reference: B B"]
+
+  rival: List<Entry> = [purchase("B;C", 200, each(10, 34))]
+  expect paired(rival + lines) == ["unpaired: B;C", "listed_references: A A;B B"]
 }
 
 test "a reference counts for more than an amount" {
