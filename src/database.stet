@@ -230,5 +230,15 @@ pub Migrations is db.Schema {
     ),
     // The first controller's token is a setting, and no route could revoke a second one.
     db.step("clear_first_controllers_token", "update account set token_hash = null where id = 1"),
+    // A line without these is billed in its company's currency, at its amount.
+    db.step(
+      "add_bill_figures",
+      "alter table line add bill_currency text, add bill_amount numeric(16, 3)",
+    ),
+    db_rules.on_update(
+      "bill_is_never_rewritten",
+      "line",
+      "(new.bill_currency, new.bill_amount) is not distinct from (old.bill_currency, old.bill_amount)",
+    ),
   ]
 }

@@ -10,7 +10,7 @@ import server/verbs { Verbs }
 import ./access { Accountant, Viewer }
 import ./companies { Code }
 import ./entries { Side }
-import ./money { Amount }
+import ./money { Amount, Currency }
 import ./references { Reference }
 
 pub fn add_routes(edit router: http.Router<Text>) {
@@ -34,6 +34,8 @@ pub data Line is Json, Row {
   reference: Reference,
   date: Date,
   amount: Amount,
+  bill_currency: Currency?,  // It has both of these, or neither.
+  bill_amount: Amount?,
   added_by: Int,
   pair_with: Text?,
   reason: Text?,  // if it's an adjustment

@@ -45,6 +45,8 @@ fn set_up_pair(name: Str) -> Customer {
     .put("reference", "{name} order")
     .put("date", "2027-01-11")
     .put("amount", "20")
+    .put("bill_currency", "EUR")
+    .put("bill_amount", "20")
   expect buyer.post("/lines", "\{\"lines\":[{(copy line).put("number", "{name}3").finish()}]}")
       .status()
     == 200

@@ -101,6 +101,12 @@ pub fn send(accountant: TestClient, rows: [Str]) -> Reply {
   accountant.post("/lines/csv", "{header}\n{rows.join("\n")}\n", :text)
 }
 
+// Each row ends with a bill's currency and amount.
+pub fn send_billed(accountant: TestClient, rows: [Str]) -> Reply {
+  header = "number,counterparty,side,reference,date,amount,bill_currency,bill_amount"
+  accountant.post("/lines/csv", "{header}\n{rows.join("\n")}\n", :text)
+}
+
 pub fn upload_all(accountant: TestClient, rows: [Str]) {
   expect send(accountant, rows).int_at("added") == rows.size
 }

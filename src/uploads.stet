@@ -17,7 +17,7 @@ import ./entries { Side }
 import ./group
 import ./line_ids
 import ./lines { Line, Number, Reason }
-import ./money { Amount }
+import ./money { Amount, Currency }
 import ./rates { Rates }
 import ./references { Reference }
 import ./refusals
@@ -45,6 +45,8 @@ pub data NewLine is Json, Csv, Row {
   reference: Reference,
   date: Date,
   amount: Amount,
+  bill_currency: Currency?,
+  bill_amount: Amount?,
 }
 
 data Upload is Json { lines: List<NewLine> }
@@ -69,7 +71,8 @@ fn upload_csv(me: Accountant, edit tx: Tx, body: http.TextBody) -> Uploaded {
 
 fn read_csv(text: Str, own: Company) -> List<NewLine> {
   check_marks(text, own)
-  csv.decode<NewLine>(text, ',', csv.RecordOptions { trim_cells: true })
+  options = csv.RecordOptions { allow_missing: ["bill_currency", "bill_amount"], trim_cells: true }
+  csv.decode<NewLine>(text, ',', options)
 }
 
 // A column whose cells have to be empty, or else the caller's `own`.
@@ -223,6 +226,7 @@ fn Checks.new(edit tx: Tx, me: Accountant, new: [NewLine]) -> Checks {
     new.filter_map(line => sisters.get(line.counterparty).map(sister => Text(sister.currency)))
   )
   currencies.add(own.currency)
+  for line in new { currencies.add(line.bill_currency else continue) }
 
   numbers = new.map(line => Text(line.number))
   stored = tx.all<NewLine>("select * from {access.own_lines(me)} where number = any({numbers})")
@@ -249,6 +253,7 @@ fn Checks.is_new(self, line: NewLine, prefix: Str) -> Bool {
     fail error.with_field(too_fine, "{prefix}amount")
   }
 
+  check_bill(line, @own, prefix)
   check_open(line.date, @own, sister, "{prefix}date")
 
   // Rates are never removed, so every stored line can be converted from then on.
@@ -258,5 +263,26 @@ fn Checks.is_new(self, line: NewLine, prefix: Str) -> Bool {
     fail error.with_field(missing, "{prefix}date")
   }
 
+  if line.bill_currency is some(currency) and @rates.on(currency, line.date) is none {
+    missing = error.conflict("has no rate on or before the line's date", code: "rate_missing")
+    fail error.with_field(missing, "{prefix}bill_currency")
+  }
+
   true
+}
+
+fn check_bill(line: NewLine, own: Company, prefix: Str) {
+  if line.bill_currency is none and line.bill_amount is none { return }
+
+  currency =
+    error.check_field("{prefix}bill_currency", line.bill_currency, "is needed with a bill_amount")
+  field = "{prefix}bill_amount"
+  billed = error.check_field(field, line.bill_amount, "is needed with a bill_currency")
+  if billed < 0 < line.amount or line.amount < 0 < billed {
+    fail error.with_field(error.bad_request("has the opposite sign to the amount"), field)
+  }
+
+  if currency == own.currency and billed != line.amount {
+    fail error.with_field(error.bad_request("must equal the amount, in your own currency"), field)
+  }
 }
