@@ -240,5 +240,12 @@ pub Migrations is db.Schema {
       "line",
       "(new.bill_currency, new.bill_amount) is not distinct from (old.bill_currency, old.bill_amount)",
     ),
+    db.step(
+      "add_rate_tolerance",
+      """
+        alter table policy add rate_tolerance numeric(4, 2) not null default 5
+          check (rate_tolerance between 0 and 25)
+        """,
+    ),
   ]
 }

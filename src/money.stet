@@ -8,6 +8,9 @@ pub type Currency = Text
 // The most that two companies may leave unexplained, in the group's currency.
 pub type Limit = Decimal(2) where 0 <= it <= 1_000_000_000_000
 
+// How far a line may be from its bill at the controller's rates, as a percentage.
+pub type Tolerance = Decimal(2) where 0 <= it <= 25
+
 // How many decimal places a company's books have, such as 2 for euros or 0 for yen.
 pub type Decimals = Int where 0 <= it <= 3
 

@@ -37,6 +37,12 @@ pub fn set_limit(limit: Str) {
   expect controller().put("/group", policy).status() == 204
 }
 
+// This also puts the limit at 50.
+pub fn set_tolerance(percent: Str) -> Reply {
+  policy = json.object().put("currency", "EUR").put("unexplained_limit", 50)
+  controller().put("/group", policy.put("rate_tolerance", percent).finish())
+}
+
 // Runs a scene in a group that reports in euros, with a limit of 50.
 pub fn with_group(scene: fn()) {
   with_server(() => {
