@@ -47,7 +47,7 @@ fn give(
   new: NewAnswer,
 ) {
   viewer = respondent.viewer
-  shared = months.load(edit tx, month)
+  var shared = months.load(edit tx, month)
   pair = shared.pair(viewer, a, b)
   if new.must_adjust != a and new.must_adjust != b {
     fail error.with_field(error.bad_request("isn't one of the pair"), "must_adjust")
@@ -60,7 +60,7 @@ fn give(
     )
   }
 
-  all = statements.work_out(edit tx, shared, pair).differences
+  all = statements.work_out(edit tx, edit shared, pair).differences
   if not all.any(found => found.split.unexplained != 0 and statements.id_of(found) == difference) {
     fail error.not_found("no unexplained difference has that id, so its lines may have changed")
   }

@@ -47,16 +47,16 @@ fn close(closer: Closer, edit tx: Tx, month: YearMonth) {
     fail error.conflict("submit the month first", code: "not_submitted")
   }
 
-  shared = months.load(edit tx, month)
+  var shared = months.load(edit tx, month)
   for pair in shared.pairs(me.viewer()) {
-    if frozen.outcome(edit tx, pair, month) is none { freeze(edit tx, closer, shared, pair) }
+    if frozen.outcome(edit tx, pair, month) is none { freeze(edit tx, closer, edit shared, pair) }
   }
 
   tx.must_change("update {access.own_company(me)} set closed_through = {month}")
 }
 
-fn freeze(edit tx: Tx, closer: Closer, month: Month, pair: Pair) {
-  statement = statements.work_out(edit tx, month, pair)
+fn freeze(edit tx: Tx, closer: Closer, edit month: Month, pair: Pair) {
+  statement = statements.work_out(edit tx, edit month, pair)
   if turns.obstacle(statement.standing(month, pair)) is some(step) {
     fail refusals.about(refusal(step.action), pair.other_than(closer.me.company))
   }

@@ -2,7 +2,7 @@
 import json { Json }
 import sql { Row }
 import time { Date }
-import ./money { Rate, Thousandths }
+import ./money { Currency, Rate, Thousandths }
 
 pub type Side = sale | purchase
 pub Side is Json
@@ -22,6 +22,14 @@ pub fn Conversion.apply(self, amount: Thousandths) -> Thousandths {
   money.convert(amount, @from, @to)
 }
 
+// A line without bill figures is billed in its company's currency, at its amount.
+pub data Bill {
+  currency: Currency,
+  amount: Thousandths,
+  is_foreign: Bool = false,  // if that isn't its company's currency
+  is_off_rate: Bool = false,
+}
+
 pub data Entry {
   id: Int,
   side: Side,
@@ -32,6 +40,7 @@ pub data Entry {
   amount: Thousandths,     // in its own company's currency
   worth: Thousandths,      // in the seller's currency, at the rates of its date
   conversion: Conversion,  // those rates
+  bill: Bill,
 } where amount != 0 or worth == 0
 
 pub fn Entry.is_booked(self) -> Bool { @period != :next_month }

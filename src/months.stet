@@ -13,7 +13,7 @@ pub data Month {
   name: YearMonth,
   policy: Policy,
   companies: Map<Text, Company>,  // those that have joined by then, in order of code
-  rates: Rates,
+  rates: Rates,  // for their currencies, and for the bills of each pair that's been worked out
 }
 
 pub fn load(edit tx: Tx, name: YearMonth) -> Month {

@@ -28,6 +28,15 @@ pub fn load(edit tx: Tx, group_currency: Currency, currencies: [Text]) -> Rates 
   Rates { group_currency, by_currency: rows.group_by(row => Text(row.currency)) }
 }
 
+// Loads any of these currencies that it doesn't have yet.
+pub fn Rates.include(edit self, edit tx: Tx, currencies: Set<Text>) {
+  missing = currencies.keys().filter(each => each != @group_currency and not @by_currency.has(each))
+  if missing.is_empty() { return }
+  for currency, history in load(edit tx, @group_currency, missing).by_currency {
+    @by_currency[currency] = history
+  }
+}
+
 fn Rates.latest(self, currency: Currency, date: Date) -> DatedRate? {
   if currency == @group_currency { return DatedRate { currency, date, rate: 1 } }
   history = try @by_currency.get(currency)

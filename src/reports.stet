@@ -78,7 +78,7 @@ data Table is Json {
 
 // A controller gets every pair, and an accountant those that their company is in.
 fn show_table(viewer: Viewer, edit tx: Tx, month: YearMonth) -> Table {
-  shared = months.load(edit tx, month)
+  var shared = months.load(edit tx, month)
   if shared.companies.is_empty() { fail error.not_found("no company had joined by then") }
 
   saved = frozen.outcomes(edit tx, viewer, month)
@@ -88,7 +88,8 @@ fn show_table(viewer: Viewer, edit tx: Tx, month: YearMonth) -> Table {
     if saved.get(frozen.key(pair, month)) is some(outcome) {
       pairs.push(summary(shared, pair, outcome))
     } else if trading.has(Codes { first: pair.first, second: pair.second }) {
-      pairs.push(open_summary(shared, pair, statements.work_out(edit tx, shared, pair)))
+      statement = statements.work_out(edit tx, edit shared, pair)
+      pairs.push(open_summary(shared, pair, statement))
     } else {
       pairs.push(open_summary(shared, pair, statements.empty()))
     }
@@ -129,7 +130,7 @@ fn show_pair(
   b: Str,
   paging: Paging,
 ) -> PairReport {
-  shared = months.load(edit tx, month)
+  var shared = months.load(edit tx, month)
   pair = shared.pair(viewer, a, b)
   if frozen.outcome(edit tx, pair, month) is some(outcome) {
     return PairReport {
@@ -139,7 +140,7 @@ fn show_pair(
     }
   }
 
-  statement = statements.work_out(edit tx, shared, pair)
+  statement = statements.work_out(edit tx, edit shared, pair)
   all = statement.differences
   page = all[min(paging.offset, all.size)..].first_items(paging.limit)
   PairReport {

@@ -1,6 +1,6 @@
 // Entries for tests of the pure code, which reconcile January 2027.
 import time { Date }
-import ./entries { Conversion, Entry, Period, Side, Terms }
+import ./entries { Bill, Conversion, Entry, Period, Side, Terms }
 import ./money { Rate }
 
 pub const one_currency = Terms { seller_rate: 1, buyer_rate: 1, rounding_unit: 0 }
@@ -31,6 +31,7 @@ pub fn entry(
     conversion: Conversion {
       from: if worth is some(given) { rate_between(amount, given) } else { 1 },
     },
+    bill: Bill { currency: if worth is none { "EUR" } else { "USD" }, amount: amount.units },
   }
 }
 

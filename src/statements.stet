@@ -9,12 +9,13 @@ import server/db { Tx }
 import server/http
 import ./access { Pair }
 import ./answers { Answer }
+import ./bills
 import ./companies { Code, Company }
 import ./documents { Rule }
-import ./entries { Conversion, Entry, Terms }
+import ./entries { Bill, Conversion, Entry, Terms }
 import ./explain { Split }
 import ./lines { Line }
-import ./money { Money, Rate, Thousandths }
+import ./money { Currency, Money, Rate, Thousandths }
 import ./months { Month }
 import ./reconcile { Difference, Totals }
 import ./turns { Opinions, Party, Standing, Waiting }
@@ -36,8 +37,12 @@ pub fn empty() -> Statement {
   Statement { differences: [], totals: Totals([]), lines: Map(), answers: Map() }
 }
 
-pub fn work_out(edit tx: Tx, month: Month, pair: Pair) -> Statement {
+pub fn work_out(edit tx: Tx, edit month: Month, pair: Pair) -> Statement {
   open = open_lines(edit tx, month, pair)
+  month.rates.include(
+    edit tx,
+    Set.of(open.filter_map(line => line.bill_currency.map(each => Text(each)))),
+  )
   (first, second) = (month.company(pair.first), month.company(pair.second))
   var differences = one_way(month, open, first, second) + one_way(month, open, second, first)
   differences.sort_by(found => (-found.split.unexplained.abs(), -found.split.timing.abs()))
@@ -137,9 +142,8 @@ pub fn Statement.standing(self, month: Month, pair: Pair) -> Standing {
 fn Statement.next_party(self, found: Difference, pair: Pair) -> Party? {
   if found.split.unexplained == 0 { return none }
 
-  // The seller's bill is taken to be right, so the buyer goes first unless there's no bill.
   line = @lines[found.lines[0].id]
-  presumed = if found.lines.any(each => each.side == :sale) { line.buyer() } else { line.seller() }
+  presumed = if is_seller_first(found.lines) { line.seller() } else { line.buyer() }
   given = @answers_about(found)
   opinions = Opinions {
     first: opinion(given, :first, pair),
@@ -148,6 +152,14 @@ fn Statement.next_party(self, found: Difference, pair: Pair) -> Party? {
   }
 
   turns.whose_turn(opinions, Party.named(presumed, pair))
+}
+
+// The seller's bill is taken to be right, so the buyer goes first unless there's no bill, or only
+// the seller has a line that's off rate.
+fn is_seller_first(lines: [Entry]) -> Bool {
+  lines.all(line => line.side == :purchase)
+    or (lines.any(line => line.bill.is_off_rate)
+      and not lines.any(line => line.side == :purchase and line.bill.is_off_rate))
 }
 
 fn Statement.answers_about(self, found: Difference) -> List<Answer> {
@@ -169,12 +181,12 @@ fn one_way(month: Month, open: [Line], seller: Company, buyer: Company) -> List<
   reconcile.differences(billed, terms(month, seller, buyer))
 }
 
-fn rate(month: Month, company: Company, date: Date) -> Rate {
-  month.rates.on(company.currency, date) else panic("a line is only accepted once it has rates")
+fn rate(month: Month, currency: Currency, date: Date) -> Rate {
+  month.rates.on(currency, date) else panic("a line is only accepted once it has rates")
 }
 
 fn to_sellers_currency(month: Month, date: Date, seller: Company, buyer: Company) -> Conversion {
-  Conversion { from: rate(month, buyer, date), to: rate(month, seller, date) }
+  Conversion { from: rate(month, buyer.currency, date), to: rate(month, seller.currency, date) }
 }
 
 fn entry(month: Month, line: Line, seller: Company, buyer: Company) -> Entry {
@@ -209,7 +221,23 @@ fn entry(month: Month, line: Line, seller: Company, buyer: Company) -> Entry {
     amount,
     worth: conversion.apply(amount),
     conversion,
+    bill: bill(month, line, if line.side == :sale { seller } else { buyer }),
   }
+}
+
+fn bill(month: Month, line: Line, owner: Company) -> Bill {
+  currency = line.bill_currency else owner.currency
+  amount = (line.bill_amount else line.amount).units
+  if currency == owner.currency { return Bill { currency, amount } }
+
+  to_books = Conversion {
+    from: rate(month, currency, line.date),
+    to: rate(month, owner.currency, line.date),
+  }
+
+  (unit, tolerance) = (money.smallest_unit(owner.decimals), month.policy.rate_tolerance)
+  is_off_rate = bills.is_off_rate(line.amount.units, amount, to_books, unit, tolerance)
+  Bill { currency, amount, is_foreign: true, is_off_rate }
 }
 
 fn terms(month: Month, seller: Company, buyer: Company) -> Terms {
@@ -222,8 +250,8 @@ fn terms(month: Month, seller: Company, buyer: Company) -> Terms {
     to_sellers_currency(month, end, seller, buyer).apply(money.smallest_unit(buyer.decimals))
   larger_unit = max(money.smallest_unit(seller.decimals), Int(buyers_unit))
   Terms {
-    seller_rate: rate(month, seller, end),
-    buyer_rate: rate(month, buyer, end),
+    seller_rate: rate(month, seller.currency, end),
+    buyer_rate: rate(month, buyer.currency, end),
     rounding_unit: if seller.currency == buyer.currency { 0 } else { larger_unit },
   }
 }
@@ -234,6 +262,9 @@ pub fn id_of(found: Difference) -> Text {
   codec.hex(sha256.sha256("{ids}")[..12])
 }
 
+// `off_rate` is left out unless it's true.
+pub data LineView is Json { line: Flat<Line>, off_rate: Bool? }
+
 pub data DifferenceView is Json {
   id: Text,
   seller: Code,
@@ -242,19 +273,22 @@ pub data DifferenceView is Json {
   split: Flat<Split>,
   next_party: Text?,
   answers: List<Answer>,
-  lines: List<Line>,
+  lines: List<LineView>,
 }
 
 pub fn Statement.view(self, found: Difference, pair: Pair) -> DifferenceView {
-  shown = found.lines.map(line => copy @lines[line.id])
+  first = @lines[found.lines[0].id]
   DifferenceView {
     id: id_of(found),
-    seller: shown[0].seller(),
-    buyer: shown[0].buyer(),
+    seller: first.seller(),
+    buyer: first.buyer(),
     paired_by: found.rule,
     split: Flat(found.split),
     next_party: @next_party(found, pair).map(party => party.name_in(pair)),
     answers: @answers_about(found),
-    lines: shown,
+    lines: found.lines.map(line => LineView {
+      line: Flat(@lines[line.id]),
+      off_rate: if line.bill.is_off_rate { true } else { none },
+    }),
   }
 }

@@ -23,7 +23,7 @@ table Books | currency: Str | decimals: Int | unit: Int | usual_rate: Int {
 const days_in_month = 3
 const model_months = 3
 const model_days = days_in_month * (model_months + 1)
-const bills = 4
+const model_bills = 4
 
 fn month_of(day: Int) -> Int { day / days_in_month }
 fn last_day_of(month: Int) -> Int { (month + 1) * days_in_month - 1 }
@@ -237,7 +237,7 @@ fn figures_by_reference(report: Reply) -> Map<Text, Text> {
 // Returns what the model expects of each bill, and takes those that are settled out of `open`.
 fn expected_month(edit open: List<Booking>, sisters: [Sister], month: Int) -> Map<Text, Parts> {
   var expected = Map<Text, Parts>()
-  for bill in 0..bills {
+  for bill in 0..model_bills {
     lines = open.filter(line => line.bill == bill and month_of(line.day) <= month + 1)
     if lines.all(line => month_of(line.day) > month) { continue }
     parts = expected_parts(lines, sisters[bill % 2], sisters[1 - bill % 2], month)
@@ -271,7 +271,7 @@ fn expect_months_to_agree(one: Books, other: Books, seed: Int, has_corrections: 
     )
 
     var open = List<Booking>()
-    for bill in 0..bills {
+    for bill in 0..model_bills {
       (seller, buyer) = (sisters[bill % 2], sisters[1 - bill % 2])
       lines = drawn_bill(edit rng, bill, seller, buyer)
       open += lines

@@ -1,0 +1,116 @@
+import keys
+import server/scenarios { Reply, TestClient }
+import ./scenes {
+  close_month, controller, figures, is_refused, new_company, next_up, publish_rate, send_billed,
+  set_tolerance, submit_all, with_group,
+}
+
+with scenarios
+with Keys, keys.KeyChecks = scenes.server_keys()
+
+test "a line may be off by the tolerance and one smallest unit, either way, and no more" {
+  (sign, way, unit) = (each(1, -1), each(1, -1), each(1, 10, 1000))
+  (tolerance, allowed): (Tolerance, Int) = each((0, 0), (0.01, 100), (5, 50_000), (25, 250_000))
+  for beyond in [0, 1] {
+    amount = sign * (1_000_000 + way * (allowed + unit + beyond))
+    expect is_off_rate(amount, sign * 900_000, Conversion { to: 0.9 }, unit, tolerance)
+      == (beyond == 1)
+  }
+}
+
+test "the largest bill at the most extreme rates doesn't overflow" {
+  largest = 10.pow(15)
+  to_books =
+    each(Conversion { from: 100_000, to: 0.0000001 }, Conversion { from: 0.0000001, to: 100_000 })
+  expect is_off_rate(largest, largest, to_books, 1000, 25)
+}
+
+// ## Whole months
+
+const november: Str = "2026-11"
+
+// Runs a scene with DE, FR and US, who have all submitted November. The pound has no closing rate.
+fn with_november(scene: fn(TestClient, TestClient, TestClient)) {
+  with_group(() => {
+    (de, fr) = (new_company("DE", "EUR", november), new_company("FR", "EUR", november))
+    us = new_company("US", "USD", november)
+    for (currency, day, rate) in [
+      ("USD", "01", "0.9"),
+      ("USD", "10", "0.88"),
+      ("USD", "30", "0.85"),
+      ("GBP", "01", "1.2"),
+    ] {
+      expect publish_rate(currency, "{november}-{day}", rate).status() == 204
+    }
+
+    submit_all([de, fr, us], november)
+    scene(de, fr, us)
+  })
+}
+
+// Each line is a day of 2026, an amount and the bill's cells, as in "11-03,1000,EUR,900".
+fn book(accountant: TestClient, trade: Str, line: Str, reference: Str) {
+  number = accountant.get("/lines").int_at("items.size")
+  expect send_billed(accountant, ["{number},{trade},{reference},2026-{line}"]).int_at("added") == 1
+}
+
+fn sell(de: TestClient, buyer: TestClient, line: Str, reference: Str = "INV-1") {
+  book(de, "{buyer.name},sale", line, reference)
+}
+
+fn buy(buyer: TestClient, line: Str, reference: Str = "INV-1") {
+  book(buyer, "DE,purchase", line, reference)
+}
+
+fn report(buyer: TestClient, month: Str = november) -> Reply {
+  buyer.get("/months/{month}/pairs/DE/{buyer.name}")
+}
+
+fn next_party(buyer: TestClient) -> Text { report(buyer).text_at("next.party") }
+
+// The company of each line that's marked, in the first difference.
+fn off_rate(buyer: TestClient) -> List<Text> {
+  shown = report(buyer)
+  var companies = List<Text>()
+  for at in 0..shown.int_at("differences.0.lines.size") {
+    line = "differences.0.lines.{at}"
+    if not shown.json_at(line).contains("off_rate") { continue }
+    expect shown.json_at("{line}.off_rate") == "true"
+    companies.push(shown.text_at("{line}.company"))
+  }
+
+  companies
+}
+
+test "a line that's off rate is marked, and an open month follows the tolerance at once" {
+  with_november((de, _, us) => {
+    sell(de, us, "11-03,900,,")
+    buy(us, "11-03,1050.02,EUR,900")
+    expect off_rate(us) == ["US"] and not us.get("/lines").contains("off_rate")
+    expect figures(report(us)) == "7.48 = 0.00 late + 52.50 rates + -45.02"
+    expect set_tolerance("5.01").status() == 204 and off_rate(us).is_empty()
+
+    expect set_tolerance("5").status() == 204 and close_month(us, november).status() == 204
+    expect set_tolerance("25").status() == 204 and off_rate(us) == ["US"]
+    expect not report(us, "2026-12").contains("off_rate")
+  })
+}
+
+test "the seller acts first if it alone has a line that's off rate, until someone answers" {
+  with_november((de, _, us) => {
+    sell(de, us, "11-03,89500,USD,10000")
+    expect next_party(us) == "DE"
+    buy(us, "11-12,10000,,")
+    expect figures(report(us)) == "81000.00 = 0.00 late + 300.00 rates + 80700.00"
+    expect off_rate(us) == ["DE"] and next_party(us) == "DE"
+
+    path = "/months/{november}/pairs/DE/US/answers/{report(us).text_at("differences.0.id")}"
+    expect de.put(path, `{"must_adjust":"US","note":"It was for 100,000"}`).status() == 204
+    expect next_party(us) == "US"
+
+    sell(de, us, "11-03,1,,")
+    expect next_party(us) == "DE"
+    buy(us, "{each("11-20", "12-05")},10,EUR,1")
+    expect off_rate(us) == ["DE", "US"] and next_party(us) == "US"
+  })
+}
