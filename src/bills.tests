@@ -114,3 +114,42 @@ test "the seller acts first if it alone has a line that's off rate, until someon
     expect off_rate(us) == ["DE", "US"] and next_party(us) == "US"
   })
 }
+
+test "a close needs the closing rate of a booked line's bill, and then fixes that currency's rates" {
+  with_november((de, fr, _) => {
+    sell(de, fr, "11-03,1200,GBP,1000")
+    buy(fr, "11-03,1210,GBP,1000")
+    expect next_up(november) == "controller publish_rates"
+    for each in [de, fr] {
+      expect is_refused(close_month(each, november), 409, "rate_missing")
+    }
+
+    expect publish_rate("GBP", "2026-11-30", "1.25").status() == 204
+    for each in [de, fr] { expect close_month(each, november).status() == 204 }
+    for date in ["2026-11-01", "2026-11-30"] {
+      expect is_refused(publish_rate("GBP", date, "1.3"), 409, "month_closed")
+    }
+
+    expect publish_rate("GBP", "2026-12-01", "1.3").status() == 204
+    for code in ["DE", "FR"] {
+      _ = controller().post("/months/{november}/reopen/{code}", "")
+    }
+
+    expect publish_rate("GBP", "2026-11-30", "1.3").status() == 204
+  })
+}
+
+test "a carried line's bill needs each month's closing rate, and next month's line needs none" {
+  with_november((de, fr, _) => {
+    _ = publish_rate("CHF", "2026-12-01", "1.1")
+    sell(de, fr, "11-03,12,,")
+    buy(fr, "12-02,11,CHF,10")
+    expect figures(report(fr)) == "12.00 = 11.00 late + 0.00 rates + 1.00"
+    expect close_month(de, november).status() == 204
+    expect publish_rate("CHF", "2026-11-30", "1.2").status() == 204
+
+    submit_all([de, fr], "2027-01")
+    expect publish_rate("CHF", "2026-12-31", "1.1").status() == 204
+    expect next_up("2026-12") == "DE close" and next_up("2027-01") == "controller publish_rates"
+  })
+}

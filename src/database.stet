@@ -247,5 +247,10 @@ pub Migrations is db.Schema {
           check (rate_tolerance between 0 and 25)
         """,
     ),
+    // Those of its booked lines' foreign bills.
+    db.step(
+      "add_frozen_bill_currencies",
+      "alter table frozen_statement add bill_currencies text[] not null default '\{}'",
+    ),
   ]
 }

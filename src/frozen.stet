@@ -6,6 +6,7 @@ import time { YearMonth }
 import server/db { Tx }
 import ./access { Closer, Pair, Viewer }
 import ./companies { Code }
+import ./money { Currency }
 import ./months { Month }
 import ./reconcile
 import ./statements { Outcome, Statement }
@@ -17,7 +18,14 @@ pub fn key(pair: Pair, month: YearMonth) -> Key {
 }
 
 data StatementRow is Row { key: Key, outcome: Outcome }
-data NewStatement is Row { key: Key, outcome: Outcome, carried: List<Int> }
+
+data NewStatement is Row {
+  key: Key,
+  outcome: Outcome,
+  carried: List<Int>,
+  bill_currencies: List<Currency>,
+}
+
 data DifferenceRow is Row { key: Key, position: Int, shown: Text }
 
 pub fn save(edit tx: Tx, closer: Closer, month: Month, pair: Pair, statement: Statement) {
@@ -29,6 +37,7 @@ pub fn save(edit tx: Tx, closer: Closer, month: Month, pair: Pair, statement: St
     key: saved_as,
     outcome: statement.outcome(month),
     carried: statement.lines_to_carry(),
+    bill_currencies: statement.bill_currencies(),
   }
 
   tx.insert(access.own_statements(closer), row)

@@ -97,9 +97,10 @@ data LastUse is Row { currency: Text, month: YearMonth }
 // as they are, or the group's other pairs would close the same month on different ones.
 fn last_frozen_months(controller: Controller, edit tx: Tx) -> Map<Text, YearMonth> {
   rows = tx.all<LastUse>("""
-    select currency, max(month) as month
-    from {access.all_statements(controller)}, unnest(array[first, second]) party, {access.companies()}
-    where company.code = party and all_differences > 0 group by currency
+    select used.currency, max(month) as month
+    from {access.all_statements(controller)}, unnest(array[first, second]) party, {access.companies()},
+      unnest(bill_currencies || company.currency) used (currency)
+    where company.code = party and all_differences > 0 group by used.currency
     """)
   Map.of(rows, row => (copy row.currency, row.month))
 }

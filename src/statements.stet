@@ -100,6 +100,18 @@ pub fn Statement.lines_to_carry(self) -> List<Int> {
     .flat_map(found => found.lines.filter(line => line.is_booked()).map(line => line.id))
 }
 
+// The currencies of the booked lines' foreign bills.
+pub fn Statement.bill_currencies(self) -> List<Currency> {
+  var currencies = Set<Currency>()
+  for found in @differences {
+    for line in found.lines {
+      if line.is_booked() and line.bill.is_foreign { currencies.add(line.bill.currency) }
+    }
+  }
+
+  currencies.keys()
+}
+
 // A statement without its details.
 pub data Outcome is Row {
   totals: Totals,
@@ -132,7 +144,8 @@ pub fn Statement.standing(self, month: Month, pair: Pair) -> Standing {
     has_second_submitted: second.has_submitted(month.name),
     has_closing_rates: @differences.is_empty()
       or (month.rates.has_one_dated(first.currency, end)
-        and month.rates.has_one_dated(second.currency, end)),
+        and month.rates.has_one_dated(second.currency, end)
+        and @bill_currencies().all(currency => month.rates.has_one_dated(currency, end))),
     gross_unexplained: @totals.gross_unexplained,
     limit: month.limit(),
     waiting,
