@@ -119,6 +119,7 @@ test "a close needs the closing rate of a booked line's bill, and then fixes tha
   with_november((de, fr, _) => {
     sell(de, fr, "11-03,1200,GBP,1000")
     buy(fr, "11-03,1210,GBP,1000")
+    expect figures(report(fr)) == "-10.00 = 0.00 late + -10.00 rates + 0.00"
     expect next_up(november) == "controller publish_rates"
     for each in [de, fr] {
       expect is_refused(close_month(each, november), 409, "rate_missing")
@@ -151,5 +152,107 @@ test "a carried line's bill needs each month's closing rate, and next month's li
     submit_all([de, fr], "2027-01")
     expect publish_rate("CHF", "2026-12-31", "1.1").status() == 204
     expect next_up("2026-12") == "DE close" and next_up("2027-01") == "controller publish_rates"
+  })
+}
+
+// ## Explaining
+
+const all_exchange: Str = "500.00 = 0.00 late + 500.00 rates + 0.00"
+const by_the_books: Str = "500.00 = 0.00 late + 300.00 rates + 200.00"
+
+test "bills that agree leave only exchange, whatever comes next month, unless one is off rate" {
+  with_november((de, _, us) => {
+    sell(de, us, "11-03,9000,,")
+    buy(us, "11-12,10000,EUR,9000")
+    expect figures(report(us)) == all_exchange
+    _ = set_tolerance("2")
+    expect figures(report(us)) == by_the_books and off_rate(us) == ["US"]
+
+    _ = set_tolerance("5")
+    buy(us, each("12-05,-100,,", "12-05,-100,EUR,-1"))
+    expect figures(report(us)) == all_exchange
+  })
+}
+
+test "a purchase without bill figures goes by the controller's rates" {
+  with_november((de, _, us) => {
+    sell(de, us, "11-03,9000,,")
+    buy(us, each("11-12,10000,,", "11-12,10000,USD,10000"))
+    expect figures(report(us)) == by_the_books
+  })
+}
+
+test "a lower tolerance doesn't change a frozen month" {
+  with_november((de, _, us) => {
+    sell(de, us, "11-03,9000,,")
+    buy(us, "11-12,10000,EUR,9000")
+    expect close_month(de, november).status() == 204 and set_tolerance("2").status() == 204
+    expect figures(report(us)) == all_exchange and off_rate(us).is_empty()
+    expect close_month(us, november).status() == 204
+  })
+}
+
+test "a gap between the bills is unexplained, though the booked amounts agree" {
+  with_november((de, _, us) => {
+    sell(de, us, "11-03,9000,,")
+    buy(us, "11-03,10000,EUR,8910")
+    expect figures(report(us)) == "500.00 = 0.00 late + 410.00 rates + 90.00"
+    expect next_party(us) == "US"
+    for each in [de, us] {
+      expect is_refused(close_month(each, november), 409, "over_limit")
+    }
+  })
+}
+
+test "a booking that's just within the tolerance passes as exchange" {
+  with_november((de, _, us) => {
+    sell(de, us, "11-03,900,,")
+    buy(us, "11-03,1050.01,EUR,900")
+    expect figures(report(us)) == "7.49 = 0.00 late + 7.49 rates + 0.00"
+  })
+}
+
+test "a sale may be billed in the buyer's currency, and is late at that one's closing rate" {
+  (day, expected) = each(
+    ("11-12", "450.00 = 0.00 late + 450.00 rates + 0.00"),
+    ("12-02", "8950.00 = 8500.00 late + 450.00 rates + 0.00"),
+  )
+  with_november((de, _, us) => {
+    sell(de, us, "11-03,8950,USD,10000")
+    buy(us, "{day},10000,,")
+    expect figures(report(us)) == expected
+  })
+}
+
+test "a gap between bills in a third currency is valued at its closing rate" {
+  with_november((de, fr, _) => {
+    sell(de, fr, "11-03,1200,GBP,1000")
+    buy(fr, "11-03,1089,GBP,900")
+    _ = publish_rate("GBP", "2026-11-30", "1.25")
+    expect figures(report(fr)) == "111.00 = 0.00 late + -14.00 rates + 125.00"
+  })
+}
+
+test "a reversal counts at its bill amount, if it has one" {
+  (bill, expected) = each(
+    (`"bill_currency":"EUR","bill_amount":-9000,`, "474.50 = 0.00 late + 474.50 rates + 0.00"),
+    ("", "474.50 = 0.00 late + 501.50 rates + -27.00"),
+  )
+  with_november((de, _, us) => {
+    sell(de, us, "11-03,9000,,")
+    for _ in 0..2 { buy(us, "11-03,10030,EUR,9000") }
+    line =
+      `"number":"J1","counterparty":"DE","side":"purchase","reference":"INV-1","date":"2026-11-12"`
+    body = "\{{line},{bill}\"amount\":-10030,\"reason\":\"Booked twice\"}"
+    expect us.post("/adjustments", body).status() == 201
+    expect figures(report(us)) == expected
+  })
+}
+
+test "purchases that total zero explain nothing, whatever is left of their bills" {
+  with_november((de, _, us) => {
+    sell(de, us, "11-03,200,,")
+    for line in ["11-03,10000,EUR,9000", "11-12,-10000,EUR,-8800"] { buy(us, line) }
+    expect figures(report(us)) == "200.00 = 0.00 late + 0.00 rates + 200.00"
   })
 }

@@ -49,6 +49,7 @@ pub data Terms {
   // The rates at the end of the month.
   seller_rate: Rate,
   buyer_rate: Rate,
+  bill_rates: Map<Currency, Rate> = Map(),  // for each currency that a booked line is billed in
 
   // The larger of the two currencies' smallest units, in the seller's currency. It's 0 if they're
   // the same currency, since nobody has had to round.

@@ -1,7 +1,8 @@
 // Splits the difference between some sales and the purchases that they were paired with.
 import json { Json }
+import ./bills
 import ./entries { Entry, Terms }
-import ./money { Money, Thousandths, in_group_currency }
+import ./money { Money, Rate, Thousandths, in_group_currency }
 import ./reversals { has_one_sign, is_one_currency, worth_by }
 
 // A difference is what was sold less what was bought, both at the month's closing rates.
@@ -17,10 +18,64 @@ pub Split is Json
 
 pub fn Split.is_agreed(self) -> Bool { @timing == 0 and @unexplained == 0 }
 
+pub fn split(lines: [Entry], terms: Terms) -> Split {
+  // Bills in a company's own currency say nothing that its books don't.
+  if lines.any(line => line.bill.is_foreign) and bills.currency_to_go_by(lines) is some(currency) {
+    return split_by_bills(lines, terms, terms.bill_rates[currency])
+  }
+
+  split_by_books(lines, terms)
+}
+
+// One company's booked lines, at its currency's closing rate.
+fn in_books(lines: [Entry], side: entries.Side, rate: Rate) -> Money {
+  in_group_currency(
+    lines.sum(line => if line.side == side and line.is_booked() { line.amount } else { 0 }),
+    rate,
+  )
+}
+
 // Returns as much of `a` as `b` also has: the smaller of the two, or 0 if their signs differ.
 fn overlap(a: Thousandths, b: Thousandths) -> Thousandths {
   if a > 0 { max(min(a, b), 0) } else { min(max(a, b), 0) }
 }
+
+// Returns the part of a gap that opened this month, and that next month's lines close again, given
+// what each of those months adds to it. An older gap doesn't count, so that nobody can put a
+// difference off month after month.
+fn late_part(gap: Thousandths, this_month: Thousandths, next_month: Thousandths) -> Thousandths {
+  overlap(overlap(gap, this_month), -next_month)
+}
+
+// ## By the bills
+
+fn bill_gap_in(lines: [Entry], period: entries.Period) -> Thousandths {
+  lines.sum(line => {
+    if line.period != period {
+      0
+    } else if line.side == :sale {
+      line.bill.amount
+    } else {
+      -line.bill.amount
+    }
+  })
+}
+
+// `rate` is the closing rate of the bills' currency.
+fn split_by_bills(lines: [Entry], terms: Terms, rate: Rate) -> Split {
+  difference =
+    in_books(lines, :sale, terms.seller_rate) - in_books(lines, :purchase, terms.buyer_rate)
+  (sold, bought) = (bills.total(lines, :sale), bills.total(lines, :purchase))
+  late = late_part(sold - bought, bill_gap_in(lines, :this_month), bill_gap_in(lines, :next_month))
+
+  // The totals are rounded, and not the gap between them, just as for the difference.
+  after_next_month = in_group_currency(bought + late, rate)
+  timing = after_next_month - in_group_currency(bought, rate)
+  unexplained = in_group_currency(sold, rate) - after_next_month
+  Split { difference, timing, exchange: difference - timing - unexplained, unexplained }
+}
+
+// ## By the books
 
 // What a period's lines add to the seller's lead over the buyer, in the seller's currency.
 fn gap_in(lines: [Entry], terms: Terms, period: entries.Period) -> Thousandths {
@@ -37,8 +92,7 @@ fn gap_in(lines: [Entry], terms: Terms, period: entries.Period) -> Thousandths {
   sold - (worth_by(period, lines, terms) - bought_before)
 }
 
-// Returns the part of a gap that opened this month, and that next month's lines close again. An
-// older gap doesn't count, so that nobody can put a difference off month after month.
+// Returns the late part of a gap, or all of it if rounding covers the rest.
 fn timing_part(gap: Thousandths, lines: [Entry], terms: Terms, slack: Thousandths) -> Thousandths {
   claim if lines.all(line => line.period != :next_month) { result == 0 }
   claim if lines.all(line => line.period != :this_month) { result == 0 }
@@ -47,12 +101,11 @@ fn timing_part(gap: Thousandths, lines: [Entry], terms: Terms, slack: Thousandth
     size_of(result) <= size_of(gap_in(lines, terms, :next_month)) + slack
   }
 
-  late =
-    overlap(overlap(gap, gap_in(lines, terms, :this_month)), -gap_in(lines, terms, :next_month))
+  late = late_part(gap, gap_in(lines, terms, :this_month), gap_in(lines, terms, :next_month))
   if late != 0 and (gap - late).abs() <= slack { gap } else { late }
 }
 
-pub fn split(lines: [Entry], terms: Terms) -> Split {
+fn split_by_books(lines: [Entry], terms: Terms) -> Split {
   // What the purchases are worth at their own rates, and the seller's lead over that.
   spec own_worth = worth_by(:this_month, lines, terms)
   spec own_rates_gap = booked(lines, :sale) - own_worth

@@ -191,7 +191,7 @@ fn one_way(month: Month, open: [Line], seller: Company, buyer: Company) -> List<
 
   // With no line in the books yet, there may be no closing rates either.
   if not billed.any(line => line.is_booked()) { return [] }
-  reconcile.differences(billed, terms(month, seller, buyer))
+  reconcile.differences(billed, terms(month, billed, seller, buyer))
 }
 
 fn rate(month: Month, currency: Currency, date: Date) -> Rate {
@@ -253,7 +253,7 @@ fn bill(month: Month, line: Line, owner: Company) -> Bill {
   Bill { currency, amount, is_foreign: true, is_off_rate }
 }
 
-fn terms(month: Month, seller: Company, buyer: Company) -> Terms {
+fn terms(month: Month, billed: [Entry], seller: Company, buyer: Company) -> Terms {
   claim month.rates.on(seller.currency, month.name.last_day()) == result.seller_rate
   claim month.rates.on(buyer.currency, month.name.last_day()) == result.buyer_rate
   claim if seller.currency == buyer.currency { result.rounding_unit == 0 }
@@ -265,8 +265,21 @@ fn terms(month: Month, seller: Company, buyer: Company) -> Terms {
   Terms {
     seller_rate: rate(month, seller.currency, end),
     buyer_rate: rate(month, buyer.currency, end),
+    bill_rates: closing_bill_rates(month, billed),
     rounding_unit: if seller.currency == buyer.currency { 0 } else { larger_unit },
   }
+}
+
+fn closing_bill_rates(month: Month, billed: [Entry]) -> Map<Currency, Rate> {
+  var found = Map<Currency, Rate>()
+  for line in billed {
+    currency = line.bill.currency
+    if line.is_booked() and not found.has(currency) {
+      found[currency] = rate(month, currency, month.name.last_day())
+    }
+  }
+
+  found
 }
 
 // Names a difference by its lines, so it keeps its id for just as long as it keeps those.
