@@ -7,41 +7,68 @@ import ./money { Thousandths }
 // Any further apart, and equal amounts are likelier to be a coincidence or a monthly fee.
 const max_days_apart = 31
 
+// Whether documents are compared by what their bills say, or by what their booked amounts are
+// worth.
+type Basis = bills | books
+
 // Some unpaired documents of one company, taken together.
-data Lot { documents: List<Size>, worth: Thousandths, lines: Size, date: Date }
+data Lot {
+  documents: List<Size> = [],
+  currency: Text,  // of their bills, or empty if they go by the books
+  worth: Thousandths = 0,
+  rounded_lines: Size = 0,  // A bill's amount is exact, so it has none.
+  date: Date,
+}
 
 fn Lot.add(edit self, other: Lot) {
   @documents.extend(other.documents)
   @worth += other.worth
-  @lines += other.lines
+  @rounded_lines += other.rounded_lines
   if other.date > @date { @date = other.date }
 }
 
 pub fn pair(edit found: Documents, scope: Scope, terms: Terms) {
-  (sales, purchases) = (singles(found, :sale, scope), singles(found, :purchase, scope))
-  pair_lots(edit found, sales, purchases, terms, :amount)
+  for basis in bases(found, scope) {
+    sales = singles(found, :sale, scope, basis)
+    pair_lots(edit found, sales, singles(found, :purchase, scope, basis), terms, :amount)
+  }
 
   for span in Span.all {
-    for side in Side.all {
-      others = batches(summable(found, side.opposite(), scope), span)
-      pair_lots(edit found, singles(found, side, scope), others, terms, :sum)
+    for basis in bases(found, scope) {
+      for side in Side.all {
+        others = batches(summable(found, side.opposite(), scope, basis), span)
+        pair_lots(edit found, singles(found, side, scope, basis), others, terms, :sum)
+      }
     }
   }
 
-  for side in Side.all { pair_combinations(edit found, side, scope, terms) }
+  for basis in bases(found, scope) {
+    for side in Side.all { pair_combinations(edit found, side, scope, basis, terms) }
+  }
 }
 
-fn singles(found: Documents, side: Side, scope: Scope) -> List<Lot> {
+// With no foreign bill left, the bills are the books. A rule mustn't then be tried twice, since its
+// second try could find sums among what its first had left.
+fn bases(found: Documents, scope: Scope) -> List<Basis> {
+  if found.all.any(each => each.rule == :unpaired and each.total(scope).has_foreign_bill) {
+    [:bills, :books]
+  } else {
+    [:books]
+  }
+}
+
+fn singles(found: Documents, side: Side, scope: Scope, basis: Basis) -> List<Lot> {
   var lots = List<Lot>()
   for at, document in found.all {
+    if document.side != side or not found.is_unpaired(at) { continue }
     total = document.total(scope)
-    if document.side == side and found.is_unpaired(at) and total.worth != 0 {
-      lots.push(Lot {
-        documents: [at],
-        worth: total.worth,
-        lines: total.lines,
-        date: document.date,
-      })
+    (currency, worth, rounded_lines): (Str, Thousandths, Size) = match basis {
+      :bills => (total.bill_currency else continue, total.bill_amount, 0)
+      :books => ("", total.worth, total.lines)
+    }
+
+    if worth != 0 {
+      lots.push(Lot { documents: [at], currency, worth, rounded_lines, date: document.date })
     }
   }
 
@@ -49,7 +76,13 @@ fn singles(found: Documents, side: Side, scope: Scope) -> List<Lot> {
 }
 
 fn agree(a: Lot, b: Lot, terms: Terms) -> Bool {
-  (a.worth - b.worth).abs() <= terms.slack(a.lines + b.lines)
+  (a.worth - b.worth).abs() <= terms.slack(a.rounded_lines + b.rounded_lines)
+    and a.currency == b.currency
+}
+
+// Bills only agree exactly, so their currency is just needed to break a tie.
+fn Lot.is_before(self, other: Lot) -> Bool {
+  @worth < other.worth or (@worth == other.worth and @currency < other.currency)
 }
 
 // Pairs single documents with lots that agree with them. The nearest dates go first.
@@ -66,10 +99,10 @@ fn pair_lots(edit found: Documents, heads: [Lot], others: [Lot], terms: Terms, r
   }
 }
 
-// Each day's lots are in order of worth.
+// Each day's lots are in order of worth, and then of currency.
 fn by_day(lots: [Lot]) -> Map<Int, List<Lot>> {
   var days = Map<Int, List<Lot>>()
-  for lot in lots.sorted_by(each => (each.date, each.worth)) {
+  for lot in lots.sorted_by(each => (each.date, each.worth, each.currency[..])) {
     days.get_or_insert(lot.date.day_number(), []).push(lot)
   }
 
@@ -85,7 +118,7 @@ fn pair_sorted(edit found: Documents, heads: [Lot], others: [Lot], terms: Terms,
       j += 1
     } else if agree(heads[i], others[j], terms) {
       found.join(heads[i].documents[0], others[j].documents, rule)
-    } else if heads[i].worth < others[j].worth {
+    } else if heads[i].is_before(others[j]) {
       i += 1
     } else {
       j += 1
@@ -98,11 +131,13 @@ fn pair_sorted(edit found: Documents, heads: [Lot], others: [Lot], terms: Terms,
 // mistakes could vanish into any sum.
 
 // A document that next month's lines turn from one into the other would still cancel the rest of a
-// sum in this month's figures, so it's left out.
-fn summable(found: Documents, side: Side, scope: Scope) -> List<Lot> {
-  singles(found, side, scope).filter(lot => {
-    booked = found.all[lot.documents[0]].booked.worth
-    booked == 0 or (booked > 0) == (lot.worth > 0)
+// sum in this month's figures, so it's left out. So is one that's billed as one and booked as the
+// other, since a sum of bills may yet be split by the books.
+fn summable(found: Documents, side: Side, scope: Scope, basis: Basis) -> List<Lot> {
+  singles(found, side, scope, basis).filter(lot => {
+    booked = found.all[lot.documents[0]].booked
+    opposite = -lot.worth.sign()
+    booked.worth.sign() != opposite and (basis == :books or booked.bill_amount.sign() != opposite)
   })
 }
 
@@ -118,10 +153,10 @@ fn Span.start(self, date: Date) -> Date {
 }
 
 fn batches(lots: [Lot], span: Span) -> List<Lot> {
-  var spans = Map<(Date, Bool), Lot>()
+  var spans = Map<(Date, Bool, Text), Lot>()
   for lot in lots {
-    empty = Lot { documents: [], worth: 0, lines: 0, date: lot.date }
-    spans.get_or_insert((span.start(lot.date), lot.worth > 0), empty).add(lot)
+    empty = Lot { currency: lot.currency, date: lot.date }
+    spans.get_or_insert((span.start(lot.date), lot.worth > 0, copy lot.currency), empty).add(lot)
   }
 
   spans.values().filter(batch => batch.documents.size > 1)
@@ -132,8 +167,9 @@ const max_searched = 200
 const max_combined = 12
 
 // Pairs a document with the only combination of the other company's that adds up to it.
-fn pair_combinations(edit found: Documents, side: Side, scope: Scope, terms: Terms) {
-  (heads, others) = (singles(found, side, scope), summable(found, side.opposite(), scope))
+fn pair_combinations(edit found: Documents, side: Side, scope: Scope, basis: Basis, terms: Terms) {
+  heads = singles(found, side, scope, basis)
+  others = summable(found, side.opposite(), scope, basis)
   if heads.size + others.size > max_searched { return }
 
   for head in heads {
@@ -147,11 +183,12 @@ fn pair_combinations(edit found: Documents, side: Side, scope: Scope, terms: Ter
 
 fn may_be_part(part: Lot, whole: Lot) -> Bool {
   (0 < part.worth < whole.worth or whole.worth < part.worth < 0)
+    and part.currency == whole.currency
     and time.days_between(part.date, whole.date).abs() <= max_days_apart
 }
 
 fn only_combination(whole: Lot, parts: [Lot], terms: Terms) -> List<Size>? {
-  var combinations: List<Lot> = [Lot { documents: [], worth: 0, lines: 0, date: whole.date }]
+  var combinations: List<Lot> = [Lot { currency: whole.currency, date: whole.date }]
   for part in parts {
     for at in 0..combinations.size {
       var larger = combinations[at]

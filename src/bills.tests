@@ -256,3 +256,26 @@ test "purchases that total zero explain nothing, whatever is left of their bills
     expect figures(report(us)) == "200.00 = 0.00 late + 0.00 rates + 200.00"
   })
 }
+
+// ## Pairing
+
+test "a buyer's own references are paired by their bills, if those agree exactly" {
+  billed = each("900", "899.99")
+  with_november((de, _, us) => {
+    sell(de, us, "11-03,900,,")
+    sell(de, us, "11-05,450,,", "INV-2")
+    sell(de, us, "11-05,270,,", "INV-3")
+    buy(us, "11-12,1003,EUR,{billed}", "PO-7")
+    buy(us, "11-12,802,EUR,720", "PO-8")
+
+    shown = report(us)
+    rules = List.filled_by(shown.int_at("count"), at => shown.text_at("differences.{at}.paired_by"))
+    if billed == "900" {
+      expect rules == ["amount", "sum"]
+      expect figures(shown) == "85.75 = 0.00 late + 85.75 rates + 0.00"
+    } else {
+      expect rules == ["unpaired", "unpaired", "sum"]
+      expect shown.text_at("gross_unexplained") == "1752.55"
+    }
+  })
+}

@@ -3,7 +3,7 @@ import json { Json }
 import time { Date }
 import ./choices { Choices }
 import ./entries { Entry, Side }
-import ./money { Thousandths }
+import ./money { Currency, Thousandths }
 import ./references
 
 // Why documents were paired.
@@ -13,9 +13,19 @@ pub Rule is Json
 // Which of a document's lines to add up.
 pub type Scope = booked | with_next_month
 
-pub data Total { worth: Thousandths = 0, lines: Size = 0 }
+pub data Total {
+  worth: Thousandths = 0,
+  lines: Size = 0,
+  bill_currency: Currency? = none,  // if those lines are all billed in one
+  bill_amount: Thousandths = 0,
+  has_foreign_bill: Bool = false,
+}
 
 fn Total.add(edit self, line: Entry) {
+  if @lines == 0 { @bill_currency = line.bill.currency }
+  if @bill_currency != line.bill.currency { @bill_currency = none }
+  if line.bill.is_foreign { @has_foreign_bill = true }
+  @bill_amount += line.bill.amount
   @worth += line.worth
   @lines += 1
 }
@@ -33,7 +43,7 @@ pub data Document {
   rule: Rule = :unpaired,
 }
 
-pub fn Document.total(self, scope: Scope) -> Total {
+pub fn Document.total(self, scope: Scope) -> read Total {
   match scope {
     :booked => @booked
     :with_next_month => @with_next_month

@@ -1,6 +1,6 @@
 import random
 import ./entries { Side }
-import ./samples { one_currency, purchase, sale, two_currencies }
+import ./samples { billed, one_currency, purchase, sale, two_currencies }
 
 // Describes each match by its rule and its lines' references.
 fn paired(lines: [Entry], terms: Terms = one_currency) -> List<Text> {
@@ -120,6 +120,73 @@ test "opposite mistakes aren't swept into a sum" {
     == ["unpaired: C", "unpaired: D", "sum: A B X"]
   expect paired([sale("A", 100), sale("B", 100), purchase("X", 90), purchase("Y", 110)]).size == 4
 }
+
+// ## Bill amounts
+
+fn in_pounds(line: Entry, amount: samples.Books) -> Entry { billed(line, "GBP", amount) }
+
+test "equal bills go before equal booked amounts, off rate or not" {
+  (bill, booked) = (in_pounds(sale("A", 120), 100), purchase("X", 120))
+  expect paired([bill, booked, billed(purchase("Y", 500, 25), "GBP", 100, each(false, true))])
+    == ["amount: A Y", "unpaired: X"]
+  expect paired([bill, booked]) == ["amount: A X"]
+  expect paired([bill, booked, sale("B", 120, 1)]) == ["unpaired: A", "amount: X B"]
+}
+
+test "bills only agree exactly, and in one currency" {
+  bill = in_pounds(sale("A", 120), 100)
+  other = each(in_pounds(purchase("X", 121), 100.001), billed(purchase("X", 121), "CHF", 100))
+  expect paired([bill, other], two_currencies).size == 2
+  expect paired([bill, other, in_pounds(purchase("Y", 122), 100)]) == ["amount: A Y", "unpaired: X"]
+}
+
+test "only the lines that are being added have to be billed in one currency" {
+  lines = [in_pounds(sale("A", 120), 100), in_pounds(purchase("X", 125), 100)]
+  expect paired(lines + [billed(sale("A", 1), "CHF", 0)]).size == 2
+  expect paired(lines + [billed(sale("A", 1, 40), "CHF", 1)]) == ["amount: A X A"]
+}
+
+test "each currency's bills have their own sums, for a day, a week, a month or a combination" {
+  (count, days) = each((20, 1), (20, 7), (20, 28), (2, 1))
+  var lines = List.filled_by(count, n => in_pounds(sale("S{n}", 12, 4 + n % days), 10))
+  if count == 2 { lines.push(in_pounds(sale("LARGER", 90, 4), 75)) }
+  lines.push(billed(sale("FRANCS", 11, 4), "CHF", 10))
+  lines.push(in_pounds(purchase("X", 1, 12), samples.Books(10 * count)))
+  expect pair(lines, one_currency)
+      .filter(found => found.rule == :sum)
+      .map(found => found.lines.size)
+    == [count + 1]
+}
+
+// NOTES.md, question 1.
+test "a rule is tried on bills and then on booked amounts, before the next one" {
+  lines = [
+    in_pounds(sale("A", 12), 10),
+    in_pounds(sale("B", 24), 20),
+    in_pounds(purchase("X", 37), 30),
+  ]
+  expect paired(lines + [sale("C", 37)]) == ["unpaired: A", "unpaired: B", "amount: X C"]
+  expect paired(lines + [sale("C", 1)]) == ["sum: A B X", "unpaired: C"]
+}
+
+test "a rule isn't tried twice where no foreign bill is left" {
+  // X has two combinations until Y has taken one of its parts. Next month's Z is tried before X is
+  // again.
+  sales = [
+    sale("A", 10, 1),
+    sale("B", 20, 5),
+    sale("C", 5, 12),
+    sale("D", 25, 19),
+    sale("E", 100, 26),
+  ]
+  lines = sales[..] + [purchase("X", 30), purchase("Y", 105), purchase("Z", 10, 32)]
+  expected: List<Text> = ["amount: A Z", "unpaired: B", "unpaired: D", "unpaired: X", "sum: C E Y"]
+  expect paired(lines) == expected
+  expect paired(lines + [in_pounds(sale("P", 6), 5), purchase("P", 6)])
+    == expected + ["reference: P P"]
+}
+
+// ## Choices
 
 fn choosing(line: Entry, reference: Str) -> Entry {
   Entry { ..copy line, pair_with: Text(reference) }
@@ -416,6 +483,38 @@ test "amounts never set a bill against a credit note in the month's books" (seed
       for side in Side.all {
         booked = found.lines.filter(line => line.side == side and line.is_booked())
         expect booked.all(line => line.amount > 0) or booked.all(line => line.amount < 0)
+      }
+    }
+  }
+}
+
+test "nor do bill amounts, in the books or in the bills" (seed: Int) {
+  var rng = random.new(seed)
+  for _ in 0..books_per_seed {
+    // A document may have several booked lines, each at a rate of its own. Sales are booked in
+    // millions, so that only bills can agree.
+    lines = (drawn_documents(edit rng) + drawn_documents(edit rng)).map(line => {
+      worth = line.amount * (1 + rng.below(4)) * if line.side == :sale { 1_000_000 } else { 1 }
+      bill = entries.Bill { currency: "GBP", amount: line.amount, is_foreign: true }
+      Entry {
+        ..copy line,
+        reference: "{line.side.name} {line.reference}",
+        amount: worth,
+        worth,
+        bill,
+      }
+    })
+
+    for found in pair(lines, one_currency) {
+      for side in Side.all {
+        booked = found.lines.filter(line => line.side == side and line.is_booked())
+        own = booked.group_by(line => copy line.reference).values()
+        for totals in [
+          own.map(each => each.sum(line => line.amount)),
+          own.map(each => each.sum(line => line.bill.amount)),
+        ] {
+          expect totals.all(total => total >= 0) or totals.all(total => total <= 0)
+        }
       }
     }
   }

@@ -1,7 +1,7 @@
 // Entries for tests of the pure code, which reconcile January 2027.
 import time { Date }
 import ./entries { Bill, Conversion, Entry, Period, Side, Terms }
-import ./money { Rate }
+import ./money { Currency, Rate }
 
 pub const one_currency = Terms { seller_rate: 1, buyer_rate: 1, rounding_unit: 0 }
 
@@ -45,4 +45,12 @@ pub fn sale(reference: Str, amount: Books, day: Int = 15) -> Entry {
 
 pub fn purchase(reference: Str, amount: Books, day: Int = 15, worth: Books? = none) -> Entry {
   entry(:purchase, reference, amount, day, worth)
+}
+
+// Gives a line a foreign bill.
+pub fn billed(line: Entry, currency: Currency, amount: Books, is_off_rate: Bool = false) -> Entry {
+  Entry {
+    ..copy line,
+    bill: Bill { currency, amount: amount.units, is_foreign: true, is_off_rate },
+  }
 }
