@@ -1,6 +1,6 @@
 // Splits the difference between some sales and the purchases that they were paired with.
 import json { Json }
-import ./bills
+import ./bills { bill_gap, goes_by_bills }
 import ./entries { Entry, Terms }
 import ./money { Money, Rate, Thousandths, in_group_currency }
 import ./reversals { has_one_sign, is_one_currency, worth_by }
@@ -19,6 +19,48 @@ pub Split is Json
 pub fn Split.is_agreed(self) -> Bool { @timing == 0 and @unexplained == 0 }
 
 pub fn split(lines: [Entry], terms: Terms) -> Split {
+  spec has_foreign_bill = lines.any(line => line.bill.is_foreign)
+
+  // Whatever it goes by, the difference is the one between the books, what the sister has no line
+  // for is never explained away, and timing takes a line in this month and one in the next.
+  claim result.difference
+    == in_group_currency(booked(lines, :sale), terms.seller_rate)
+      - in_group_currency(booked(lines, :purchase), terms.buyer_rate)
+  claim if lines.all(line => line.side == :sale) or lines.all(line => line.side == :purchase) {
+    result.unexplained == result.difference and result.timing == 0 and result.exchange == 0
+  }
+
+  claim if lines.all(line => line.period != :next_month) { result.timing == 0 }
+  claim if lines.all(line => line.period != :this_month) { result.timing == 0 }
+
+  // A gap between the booked bills is never exchange, beyond a cent. No more than that gap is
+  // unexplained, and nothing is if they agree.
+  claim if has_foreign_bill and goes_by_bills(lines) {
+    every line in lines {
+      if line.period != :next_month {
+        terms.bill_rates.get(line.bill.currency) is some(rate)
+          and shows_gap(result, bill_gap(lines), rate)
+      }
+    }
+  }
+
+  // Any other difference is split by the books, as is one with a booked line that's off rate.
+  claim if not has_foreign_bill or not goes_by_bills(lines) {
+    result == split_by_books(lines, terms)
+  }
+
+  claim if lines.any(line => line.period != :next_month and line.bill.is_off_rate) {
+    result == split_by_books(lines, terms)
+  }
+
+  // Purchases that come to nothing leave no exchange, if the sales have one sign and are billed as
+  // they're booked.
+  claim if booked(lines, :purchase) == 0
+      and has_one_sign(lines, :sale)
+      and is_billed_as_booked(lines, :sale, terms.seller_rate, terms) {
+    size_of(i128(result.exchange)) * cent <= rounding(lines, terms) + cent / 2
+  }
+
   // Bills in a company's own currency say nothing that its books don't.
   if lines.any(line => line.bill.is_foreign) and bills.currency_to_go_by(lines) is some(currency) {
     return split_by_bills(lines, terms, terms.bill_rates[currency])
@@ -63,6 +105,8 @@ fn bill_gap_in(lines: [Entry], period: entries.Period) -> Thousandths {
 
 // `rate` is the closing rate of the bills' currency.
 fn split_by_bills(lines: [Entry], terms: Terms, rate: Rate) -> Split {
+  claim shows_gap(result, bill_gap(lines), rate)
+
   difference =
     in_books(lines, :sale, terms.seller_rate) - in_books(lines, :purchase, terms.buyer_rate)
   (sold, bought) = (bills.total(lines, :sale), bills.total(lines, :purchase))
@@ -226,12 +270,28 @@ spec fn has_both_sides(lines: [Entry]) -> Bool {
   lines.any(line => line.side == :sale) and lines.any(line => line.side == :purchase)
 }
 
+// Whether one company's lines are all billed in its own currency, whose closing rate is `rate`.
+spec fn is_billed_as_booked(lines: [Entry], side: entries.Side, rate: Rate, terms: Terms) -> Bool {
+  every line in lines {
+    if line.side == side {
+      line.bill.amount == line.amount
+        and (terms.bill_rates.get(line.bill.currency) else rate) == rate
+    }
+  }
+}
+
 spec fn sold_next_month(lines: [Entry]) -> Int {
   lines.sum(line => if line.side == :sale and line.period == :next_month { line.worth } else { 0 })
 }
 
 // The rest are in the group's currency, with all the places of an amount times a rate.
 const cent = 10_000_000_000_000
+
+spec fn shows_gap(found: Split, gap: Int, rate: Rate) -> Bool {
+  size_of((i128(found.timing) + i128(found.unexplained)) * cent - gap * rate.units) <= cent
+    and size_of(i128(found.unexplained)) * cent <= size_of(gap) * rate.units + cent
+    and (gap != 0 or (found.timing == 0 and found.unexplained == 0))
+}
 
 // What the purchases were worth when they were booked, less what they're worth at the month's end.
 spec fn movement(worth: Int, lines: [Entry], terms: Terms) -> Int {

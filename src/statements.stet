@@ -239,6 +239,18 @@ fn entry(month: Month, line: Line, seller: Company, buyer: Company) -> Entry {
 }
 
 fn bill(month: Month, line: Line, owner: Company) -> Bill {
+  claim if line.bill_currency is some(given) and line.bill_amount is some(billed) {
+    result.currency == given and result.amount == billed.units
+  }
+
+  claim if line.bill_currency is none and line.bill_amount is none {
+    result.currency == owner.currency
+      and result.amount == line.amount.units
+      and not result.is_off_rate
+  }
+
+  claim result.is_foreign == (result.currency != owner.currency)
+
   currency = line.bill_currency else owner.currency
   amount = (line.bill_amount else line.amount).units
   if currency == owner.currency { return Bill { currency, amount } }
@@ -271,6 +283,11 @@ fn terms(month: Month, billed: [Entry], seller: Company, buyer: Company) -> Term
 }
 
 fn closing_bill_rates(month: Month, billed: [Entry]) -> Map<Currency, Rate> {
+  claim every line in billed { line.period == :next_month or result.has(line.bill.currency) }
+  claim every currency, closing in result {
+    month.rates.on(currency, month.name.last_day()) == closing
+  }
+
   var found = Map<Currency, Rate>()
   for line in billed {
     currency = line.bill.currency
