@@ -1,5 +1,10 @@
 import keys
+import sql
+import server/db { Schema }
 import server/scenarios { Reply, TestClient }
+import server/test_db
+import ./database
+import ./main as server
 import ./scenes {
   close_month, controller, figures, is_refused, new_company, next_up, publish_rate, send_billed,
   set_tolerance, submit_all, with_group,
@@ -277,5 +282,33 @@ test "a buyer's own references are paired by their bills, if those agree exactly
       expect rules == ["unpaired", "unpaired", "sum"]
       expect shown.text_at("gross_unexplained") == "1752.55"
     }
+  })
+}
+
+// ## Older data
+
+const without_bills: Sql = """
+  insert into policy (currency, unexplained_limit) values ('EUR', 50);
+  insert into company (code, name, currency, decimals, first_month, ordinal)
+    values ('DE', 'DE', 'EUR', 2, '2026-10', 1), ('US', 'US', 'USD', 2, '2026-10', 2);
+  insert into account (name, role, company, token_hash)
+    select code, 'accountant', code, sha256(code::bytea) from company order by code;
+  insert into rate values ('USD', '2026-10-31', 0.88), ('USD', '2026-11-30', 0.85);
+  insert into frozen_statement values ('DE', 'US', '2026-10', 0, 0, 0, 0, 0, 50.00, 0, 1);
+  insert into line (company, number, counterparty, side, reference, date, amount, added_by)
+    values ('DE', 'old', 'US', 'sale', 'INV-1', '2026-11-03', 9000, 2)
+  """
+
+// How many migrations there were before lines had bill figures.
+const steps_before_bills = 29
+
+test "an old line is billed at its amount, and an old group keeps its frozen rates" {
+  steps = database.Migrations.steps[..steps_before_bills]
+  test_db.run(server.main, steps, inserts: [without_bills], () => {
+    us = scenes.accountant_of("US")
+    expect us.get("/group").json_at("rate_tolerance") == "5.00"
+    buy(us, "11-12,10000,EUR,9000")
+    expect figures(report(us)) == all_exchange
+    expect is_refused(publish_rate("USD", "2026-10-31", "1"), 409, "month_closed")
   })
 }

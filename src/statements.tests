@@ -5,7 +5,7 @@ import random
 import server/scenarios { Reply, TestClient }
 import ./scenes {
   close_month, controller, figures, is_refused, new_company, publish_rate, set_limit, submit_all,
-  upload_all, with_group,
+  send_billed, with_group,
 }
 
 with scenarios
@@ -48,7 +48,16 @@ fn nearest(top: i128, bottom: Int) -> Int {
 data Sister { code: Text, books: Books, rates: List<Int> }
 
 // In thousandths of its own company's currency. Each company sells every other bill.
-data Booking { bill: Int, day: Int, is_sale: Bool, amount: Int }
+data Booking { bill: Int, day: Int, is_sale: Bool, amount: Int, billed: Billed? = none }
+
+// A bill's amount, in the currency of the sister at that position.
+data Billed { sister: Int, amount: Int }
+
+fn Booking.owner(self) -> Int {
+  (@bill + if @is_sale { 0 } else { 1 }) % 2
+}
+
+fn Booking.says(self) -> Billed { @billed else Billed { sister: @owner(), amount: @amount } }
 
 fn converted(amount: Int, day: Int, from: Sister, to: Sister) -> Int {
   nearest(i128(amount) * from.rates[day], to.rates[day])
@@ -136,6 +145,46 @@ fn expected_parts(bill: [Booking], seller: Sister, buyer: Sister, month: Int) ->
   Parts { difference, timing, exchange: difference - timing - unexplained, unexplained }
 }
 
+// At the first tolerance, of 5%.
+fn is_off_rate(line: Booking, sisters: [Sister]) -> Bool {
+  owner = sisters[line.owner()]
+  figure = converted(line.says().amount, line.day, sisters[line.says().sister], owner)
+  20 * (line.amount - figure).abs() > figure.abs() + 20 * owner.books.unit
+}
+
+fn billed_lead(month: Int, lines: [Booking]) -> Int {
+  lines
+    .filter(line => month_of(line.day) <= month)
+    .sum(line => if line.is_sale { line.says().amount } else { -line.says().amount })
+}
+
+fn passes_bill_test(lines: [Booking], sisters: [Sister], month: Int) -> Bool {
+  bought = lines.filter(line => not line.is_sale and month_of(line.day) <= month)
+  Set.of(lines.map(line => line.owner())).size == 2
+    and Set.of(lines.map(line => sisters[line.says().sister].books)).size == 1
+    and not lines.any(line => is_off_rate(line, sisters))
+    and (bought.sum(line => line.amount) != 0 or billed_lead(month, bought) == 0)
+}
+
+// Returns none unless these lines go by their bills.
+fn parts_by_bills(lines: [Booking], sisters: [Sister], month: Int, difference: Int) -> Parts? {
+  (booked, gap) = (lines.filter(line => month_of(line.day) <= month), billed_lead(month, lines))
+  tested = if gap == 0 and passes_bill_test(booked, sisters, month) { booked[..] } else { lines }
+  if not passes_bill_test(tested, sisters, month) { return none }
+
+  (opened, made_up) = (gap - billed_lead(month - 1, lines), gap - billed_lead(month + 1, lines))
+  var left = gap
+  if gap.sign() == opened.sign() and gap.sign() == made_up.sign() {
+    left -= gap.sign() * min(gap.abs(), min(opened.abs(), made_up.abs()))
+  }
+
+  (sold, billed_in) =
+    (billed_lead(month, lines.filter(line => line.is_sale)), booked[0].says().sister)
+  stops = [sold, sold - left, sold - gap].map(amount => in_cents(amount, sisters[billed_in], month))
+  (unexplained, timing) = (stops[0] - stops[1], stops[1] - stops[2])
+  Parts { difference, timing, exchange: difference - timing - unexplained, unexplained }
+}
+
 // Publishes rates within a tenth of the usual one. A day without one keeps the day before's.
 fn drawn_rates(edit rng: random.Rng, books: Books) -> List<Int> {
   if books == :euros { return List.filled(model_days, books.usual_rate) }
@@ -209,18 +258,49 @@ fn drawn_corrections(
   lines
 }
 
+// A bill in any sister's currency. A company whose currency is another books each line at a rate of
+// its own, which may be off, and may forget the bill's figures or book none of it.
+fn drawn_foreign_bill(edit rng: random.Rng, bill: Int, sisters: [Sister]) -> List<Booking> {
+  sister = rng.below(sisters.size)
+  billed_in = sisters[sister]
+  var lines = drawn_bill(edit rng, bill, billed_in, billed_in)
+  if rng.below(3) == 0 {
+    lines += drawn_corrections(edit rng, lines, billed_in, billed_in)
+  }
+
+  for edit line in lines {
+    owner = sisters[line.owner()]
+    if owner.books == billed_in.books { continue }
+    if rng.below(15) > 0 { line.billed = Billed { sister, amount: line.amount } }
+
+    percent = if rng.below(8) == 0 {
+      [0, 94, 95, 105, 106][rng.below(5)]
+    } else {
+      96 + rng.below(9)
+    }
+
+    figure = converted(line.amount, line.day, billed_in, owner)
+    line.amount = nearest(i128(figure) * percent, 100 * owner.books.unit) * owner.books.unit
+  }
+
+  lines
+}
+
 fn drawn_day_from(edit rng: random.Rng, day: Int) -> Int { min(day + rng.below(4), model_days - 1) }
 
 fn upload_bookings(accountants: [TestClient], sisters: [Sister], all: [Booking]) {
   for own in 0..2 {
     var rows = List<Text>()
     for number, line in all {
-      if line.is_sale != (line.bill % 2 == own) { continue }
+      if line.owner() != own { continue }
       trade = "{sisters[1 - own].code},{if line.is_sale { "sale" } else { "purchase" }}"
-      rows.push("{number},{trade},B{line.bill},{date_of(line.day)},{decimal(line.amount, 3)}")
+      cells =
+        line.billed.map(each => "{sisters[each.sister].books.currency},{decimal(each.amount, 3)}")
+      amounts = "{decimal(line.amount, 3)},{cells else ","}"
+      rows.push("{number},{trade},B{line.bill},{date_of(line.day)},{amounts}")
     }
 
-    upload_all(accountants[own], rows)
+    expect send_billed(accountants[own], rows).int_at("added") == rows.size
   }
 }
 
@@ -240,7 +320,8 @@ fn expected_month(edit open: List<Booking>, sisters: [Sister], month: Int) -> Ma
   for bill in 0..model_bills {
     lines = open.filter(line => line.bill == bill and month_of(line.day) <= month + 1)
     if lines.all(line => month_of(line.day) > month) { continue }
-    parts = expected_parts(lines, sisters[bill % 2], sisters[1 - bill % 2], month)
+    by_books = expected_parts(lines, sisters[bill % 2], sisters[1 - bill % 2], month)
+    parts = parts_by_bills(lines, sisters, month, by_books.difference) else by_books
     expected["B{bill}"] = parts
     is_waiting = lines.any(line => {
       lines.all(other => other.is_sale != line.is_sale or month_of(other.day) > month)
@@ -254,11 +335,17 @@ fn expected_month(edit open: List<Booking>, sisters: [Sister], month: Int) -> Ma
   expected
 }
 
-fn expect_months_to_agree(one: Books, other: Books, seed: Int, has_corrections: Bool = false) {
+fn expect_months_to_agree(
+  one: Books,
+  other: Books,
+  seed: Int,
+  has_corrections: Bool = false,
+  has_bills: Bool = false,
+) {
   var rng = random.new(seed)
   with_group(() => {
     rates = drawn_rates(edit rng, one)
-    sisters = [
+    var sisters: List<Sister> = [
       Sister { code: "A", books: one, rates },
       Sister {
         code: "B",
@@ -270,10 +357,22 @@ fn expect_months_to_agree(one: Books, other: Books, seed: Int, has_corrections: 
       each => new_company(each.code, each.books.currency, "2026-01", each.books.decimals)
     )
 
+    // This one only lends its currency to some of the bills.
+    if has_bills {
+      third =
+        Books.all.first_where(each => each != one and each != other) else panic("there are four")
+      sisters.push(Sister { code: "C", books: third, rates: drawn_rates(edit rng, third) })
+    }
+
     var open = List<Booking>()
     for bill in 0..model_bills {
       (seller, buyer) = (sisters[bill % 2], sisters[1 - bill % 2])
-      lines = drawn_bill(edit rng, bill, seller, buyer)
+      lines = if has_bills {
+        drawn_foreign_bill(edit rng, bill, sisters)
+      } else {
+        drawn_bill(edit rng, bill, seller, buyer)
+      }
+
       open += lines
       if has_corrections { open += drawn_corrections(edit rng, lines, seller, buyer) }
     }
@@ -314,4 +413,12 @@ test "they agree with it when purchases are reversed and sales are credited, too
   seed: Int,
 ) {
   expect_months_to_agree(one, other, seed, has_corrections: true)
+}
+
+test "they agree with it when bills are in any currency, and are booked at any rate" (
+  one: Books,
+  other: Books,
+  seed: Int,
+) {
+  expect_months_to_agree(one, other, seed, has_bills: true)
 }
