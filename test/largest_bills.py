@@ -1,0 +1,86 @@
+#!/usr/bin/env python3
+"""Runs the most foreign bills that the limits allow."""
+import sys
+from string import ascii_uppercase
+
+sys.dont_write_bytecode = True
+from harness import (
+    CONTROLLER, HEADER, MAX_OPEN_LINES, MAX_REQUEST_LINES, add_accountant, add_company, at_once, call,
+    with_servers,
+)
+
+
+def upload_both(tokens, sales, purchases):
+    def send(i):
+        for start in range(0, MAX_OPEN_LINES, MAX_REQUEST_LINES):
+            rows = [sales, purchases][i][start : start + MAX_REQUEST_LINES]
+            text = f"{HEADER},bill_currency,bill_amount\n" + "\n".join(rows)
+            call(tokens[i], "POST", "/lines/csv", text, copy=i)
+        call(tokens[i], "POST", "/months/2019-11/submit", status=204, copy=i)
+
+    at_once(send, 2)
+
+
+def pair_most_foreign_bills():
+    # The bills are in 676 currencies, each worth 2 and then 3, and no references match. Of every ten,
+    # the buyer has one a thousandth short, and books one off rate.
+    currencies = [f"Z{a}{b}" for a in ascii_uppercase for b in ascii_uppercase]
+    rates = [
+        {"currency": currency, "date": date, "rate": rate}
+        for currency in currencies for date, rate in [("2019-11-01", 2), ("2019-11-30", 3)]
+    ]
+    call(CONTROLLER, "PUT", "/rates", {"rates": rates}, 204)
+    for code in ["ABROAD", "BANKS"]:
+        add_company(code, first_month="2019-11")
+    tokens = [add_accountant(code) for code in ["ABROAD", "BANKS"]]
+
+    sales, purchases, unexplained, padding = [], [], 0, " " + "x" * 490
+    for n in range(MAX_OPEN_LINES):
+        date, currency, amount = f"2019-11-{n % 28 + 1:02}", currencies[n % len(currencies)], 1000 + n
+        booked = f"{3 * amount if n % 10 == 8 else 2 * amount}.01"
+        billed = f"{amount - 1}.999" if n % 10 == 9 else amount
+        unexplained += {8: 100 * amount + 1, 9: 400 * amount + 1}.get(n % 10, 0)
+        sales.append(f"{n},BANKS,sale,INV-{n}{padding},{date},{2 * amount},{currency},{amount}")
+        purchases.append(f"{n},ABROAD,purchase,PO-{n}{padding},{date},{booked},{currency},{billed}")
+
+    upload_both(tokens, sales, purchases)
+    pair = call(tokens[0], "GET", "/months/2019-11/pairs/ABROAD/BANKS?limit=1000")
+    assert (pair["count"], pair["exchange"]) == (55_000, "-400.00"), (pair["count"], pair["exchange"])
+    assert pair["gross_unexplained"].replace(".", "") == str(unexplained)
+
+    policy = {"currency": "EUR", "unexplained_limit": pair["gross_unexplained"]}
+    call(CONTROLLER, "PUT", "/group", policy, 204)
+    call(tokens[0], "POST", "/months/2019-11/close", status=204)
+    assert call(CONTROLLER, "PUT", "/rates", {"rates": [{**rates[-1], "rate": 4}]}, 409)["code"] == "month_closed"
+
+
+def explain_largest_difference():
+    # One difference has every line, each for nearly a trillion, in a currency that closes at the
+    # highest rate. The buyer books 1% less, and each of its bills is a thousandth short.
+    rates = [
+        {"currency": "GBP", "date": date, "rate": rate}
+        for date, rate in [("2019-11-01", 1), ("2019-11-30", 100_000)]
+    ]
+    call(CONTROLLER, "PUT", "/rates", {"rates": rates}, 204)
+    for code in ["SELLS", "BUYS"]:
+        add_company(code, first_month="2019-11")
+    tokens = [add_accountant(code) for code in ["SELLS", "BUYS"]]
+
+    most, numbers = 10**12, range(MAX_OPEN_LINES)
+    sales = [f"{n},BUYS,sale,A,2019-11-03,{most},GBP,{most}" for n in numbers]
+    purchases = [f"{n},SELLS,purchase,A,2019-11-04,{most // 100 * 99},GBP,{most - 1}.999" for n in numbers]
+    upload_both(tokens, sales, purchases)
+
+    pair = call(tokens[0], "GET", "/months/2019-11/pairs/BUYS/SELLS")
+    difference, unexplained = MAX_OPEN_LINES * most // 100, MAX_OPEN_LINES * 100
+    figures = (pair["count"], pair["exchange"], pair["unexplained"])
+    assert figures == (1, f"{difference - unexplained}.00", f"{unexplained}.00"), figures
+
+
+def main():
+    call(CONTROLLER, "PUT", "/group", {"currency": "EUR", "unexplained_limit": 50}, 204)
+    pair_most_foreign_bills()
+    explain_largest_difference()
+
+
+with_servers(main)
