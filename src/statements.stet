@@ -205,6 +205,7 @@ fn to_sellers_currency(month: Month, date: Date, seller: Company, buyer: Company
 fn entry(month: Month, line: Line, seller: Company, buyer: Company) -> Entry {
   claim result.amount == line.amount.units and result.side == line.side
   claim if line.side == :sale { result.worth == result.amount }
+  claim result.bill == bill(month, line, if line.side == :sale { seller } else { buyer })
 
   // A purchase is converted to the nearest thousandth, at the controller's rates for its own date.
   claim if line.side == :purchase {
@@ -250,6 +251,20 @@ fn bill(month: Month, line: Line, owner: Company) -> Bill {
   }
 
   claim result.is_foreign == (result.currency != owner.currency)
+  claim result.is_foreign or not result.is_off_rate
+
+  // A foreign bill is judged at the rates of its line's date, by the group's tolerance.
+  claim if result.is_foreign {
+    month.rates.on(result.currency, line.date) is some(from)
+      and month.rates.on(owner.currency, line.date) is some(to)
+      and result.is_off_rate == bills.is_off_rate(
+        line.amount.units,
+        result.amount,
+        Conversion { from, to },
+        money.smallest_unit(owner.decimals),
+        month.policy.rate_tolerance,
+      )
+  }
 
   currency = line.bill_currency else owner.currency
   amount = (line.bill_amount else line.amount).units
@@ -269,6 +284,9 @@ fn terms(month: Month, billed: [Entry], seller: Company, buyer: Company) -> Term
   claim month.rates.on(seller.currency, month.name.last_day()) == result.seller_rate
   claim month.rates.on(buyer.currency, month.name.last_day()) == result.buyer_rate
   claim if seller.currency == buyer.currency { result.rounding_unit == 0 }
+  claim every currency, closing in result.bill_rates {
+    month.rates.on(currency, month.name.last_day()) == closing
+  }
 
   end = month.name.last_day()
   buyers_unit =
