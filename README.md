@@ -53,6 +53,30 @@ as $DE /months/2026-11/close -X POST; as $US /months/2026-11/close -X POST
 as $ADMIN_TOKEN /months/2026-11         # "can_group_report":true
 ```
 
+## Foreign bills
+A line or an adjustment may say what its bill does, in `bill_currency` and `bill_amount`. In CSV those
+columns are optional, and their cells may be empty. Their headings have to be spelled just so, or they're
+ignored. A line without them is billed in its company's currency, at its `amount`.
+
+A difference **goes by its bills** if both companies have lines in it, all billed in one currency and
+none off rate. (NOTES.md has the whole test.) The gap between the bills is then timing or unexplained,
+at that currency's closing rate, and the rest is exchange. So a sale of €9,000 agrees with a purchase of
+$10,000 that's billed at €9,000. Any other difference **goes by the books**, and its purchases are
+converted at the controller's rates. Pairing tries each rule for amounts on the bills first.
+
+A line is **off rate** if its amount differs from its bill's, at the controller's rates for its date, by
+more than the group's `rate_tolerance` plus one smallest unit. That starts at 5%. A pair's report marks
+such a line `"off_rate":true`. If only the seller has one in an unexplained difference, it acts first.
+
+**A booking error within the tolerance passes as exchange.** With the dollar at 0.90, a bill of €900 can
+be booked as $1,050.01 with nothing unexplained. Each line has that allowance, and so does its reversal.
+
+**A correction needs bill figures too.** Without them it's billed in its company's currency, so a foreign
+bill's whole difference goes by the books again, and what the bank's rate changed is unexplained.
+
+**A difference that goes by the books ignores its bills.** If its booked amounts agree, nothing is
+unexplained, even where the bills differ. An off-rate mark alone doesn't stop a close.
+
 ## Pairing by hand
 An accountant can say which of the sister's references one of their own lines belongs with. That can
 pair one document with one, or several bills with one.
@@ -77,6 +101,9 @@ CN-2 with PO-7, and FR pairs PO-7 with INV-1. That puts all three in one differe
 hide a difference. A pair's report shows each line's `pair_with`, for the controller to review.
 
 ## Reversals and credit notes
+Where a difference goes by its bills, a reversal just counts at its bill amount. This section is about
+those that go by the books.
+
 Within a difference, each day's purchases are added up, and the days are taken in order, next month's
 included. A day whose total has the opposite sign to what's left of the earlier days undoes them,
 latest first, at their rates. Any remainder goes at its own day's rates. So $1,000 at 0.90, then $500
@@ -97,13 +124,13 @@ Converting the extra €180 at the new rate gives -$225, which leaves €22.50 u
 ## Routes
 | Who | Route | Body, or what it does |
 |-|-|-|
-| Controller | `PUT /group` | `currency`, `unexplained_limit` |
+| Controller | `PUT /group` | `currency`, `unexplained_limit`, and `rate_tolerance` (0 to 25) to change that |
 | | `POST /companies` | `code`, `name`, `currency`, `first_month`, and `decimals` if that isn't 2 |
 | | `POST /accounts`, `GET /accounts` | `name`, `role` (`accountant` or `controller`), and an accountant's `company` |
 | | `POST`, `DELETE /accounts/:id/token` | Replaces or revokes its token. For account 1, change `ADMIN_TOKEN` instead |
 | | `PUT /rates` | `rates`, each a `currency`, a `date` and the `rate` of one unit in the group's currency |
 | | `POST /months/:month/reopen/:company` | Reopens that company's latest closed month |
-| Accountant | `POST /lines`, `POST /lines/csv` | `lines`, or CSV rows: `number`, `counterparty`, `side` (`sale` or `purchase`), `reference`, `date`, `amount` |
+| Accountant | `POST /lines`, `POST /lines/csv` | `lines`, or CSV rows: `number`, `counterparty`, `side` (`sale` or `purchase`), `reference`, `date`, `amount`, and optionally `bill_currency` with `bill_amount` |
 | | `POST /adjustments` | One line's fields, and a `reason` |
 | | `POST /withdrawals` | `numbers` of uploaded lines to remove |
 | | `PUT`, `DELETE /lines/:id/pairing` | `pair_with`, the sister's reference that this line belongs with |
@@ -134,6 +161,18 @@ The figures
 - Timing, exchange and unexplained add up exactly to each difference, and to a pair's total.
 - A difference with lines from only one company is wholly unexplained. One has no timing part unless
   it has a line in this month and a line in the next.
+- A line is billed as its bill figures say, or else in its company's currency at its amount. It's off
+  rate just when its bill is foreign, and it's outside the group's tolerance at the rates for its date.
+  Looking up a rate and a company's smallest unit are only tested.
+- A difference with a foreign bill goes by its bills just when it passes NOTES.md's test. Its timing and
+  unexplained parts then add up to the gap between the booked bills, at their closing rate, to a cent.
+  No more than that is unexplained, and nothing is late or unexplained if the bills agree.
+- Every other difference is split by the books, including any with no foreign bill, or with a booked line
+  that's off rate.
+- If the purchases total zero at the month's end, and the sales all have one sign and are billed in the
+  seller's currency, nothing is exchange, apart from rounding.
+
+A difference that's split by the books
 - Each purchase is converted at the rates for its own date, and a difference at those for the month's
   last day. Which company is the seller, looking up a rate and the rounding unit are only tested.
 - Where a difference's purchases all have one sign, or the books have one currency, those conversions
@@ -182,11 +221,15 @@ company's accountants. Each write of a line is limited to the caller's company.
 
 ## What's only tested
 - Which lines are paired, how references are compared, and exactly how much of a difference is timing
-  or exchange. Several months in a row are compared with plain models, in one currency and in two.
+  or exchange. Several months in a row are compared with plain models, in one currency and in two, and
+  with bills in either or a third.
   The proofs take it on trust that different references are told apart, which is tried with every
   letter, mark and number in Unicode.
 - That next month's lines don't pull apart what references have paired in this month.
-- That a sum never sets a bill against a credit note in the month's books.
+- That a sum never sets a bill against a credit note in the month's books, nor a sum of bills in those.
+- That splitting by the books ignores bill figures, and that books without any are paired as before.
+- Refusing bad bill figures, the closing rates that bills need and that a close fixes, and that a seller
+  with an off-rate line acts first.
 - That choices never put a company's documents together where its sister has no line, and that those
   which keep the rules do count. Both are tested on drawn books and against a plain model.
 - That a row which is marked with another company or currency is refused.
