@@ -3,10 +3,10 @@
 ## Open questions about the spec
 Each has the answer that the program goes by today.
 
-1. **Should an exact sum of bills go before equal booked amounts?** It doesn't, since each rule is tried
-   both ways before the next. Say that PO-8 is billed at €720, for bills of 450 and 270, and that its
-   booked amount happens to be worth the same as a third bill. It's paired with that third one, and the
-   rest is unexplained until the seller pairs both bills with PO-8 by hand.
+1. **May a company see a `booked_elsewhere` mark on its own line?** It doesn't. If DE bills US, and US books
+   that as FR's, the mark shows a line between US and FR, which rule 7 hides from DE. DE could also find
+   out US's other bills by uploading guesses. So only US and the controller get that mark, and DE gets
+   the report as if there were none.
 
 ## Rules that must always hold
 1. The timing, exchange and unexplained parts of a difference add up to it exactly.
@@ -29,6 +29,9 @@ Each has the answer that the program goes by today.
     a cent, and if they agree nothing is unexplained.
 15. A difference with a booked line that's off rate is split as if no line had bill figures.
 16. Books without bill figures are paired and split as if there were no rules about bills.
+17. A `booked_elsewhere` mark never changes a figure, a pairing, a difference's id, who acts next or whether
+    a month can close.
+18. Such a mark always names a line that's stored now, with the same reference and bill.
 
 ## Other rules
 The group
@@ -96,6 +99,7 @@ Pairing, in the order that it's tried
   documents are left.
 - Each of those five (equal amounts, a day, a week, a month, a combination) is tried on bill amounts and
   then on booked ones, before the next. If no document that's left has a foreign bill, it's tried once.
+  So equal booked amounts go before an exact sum of bills, which then has to be paired by hand.
 - Bill amounts must agree exactly, among documents whose lines being added are all billed in one currency,
   off rate or not. Each currency has its own sums and its own 12 candidates, but the 200 counts them all.
   A document whose bills total one sign, and whose booked worth has the other, is in no sum of bills.
@@ -127,6 +131,15 @@ Explaining
   all next month's.
 - Nothing is written off. What's unexplained but within the limit counts again each month until it's
   put right.
+
+A bill that's booked with the wrong sister
+- A pair's report marks each line of an `unpaired` difference that has an unexplained part, if its
+  counterparty has a line or an adjustment with a third company that could be it. That has the opposite
+  side, the same reference of its own and exactly the same bill, and is at most 31 days away.
+- The mark names the nearest in date, then the counterparty whose code sorts first, then the first uploaded.
+  That line may be paired, named by another mark, in a closed month, or with a company that joins later.
+- Next month's lines in such a difference are marked too. A frozen month's report has no marks.
+- A list of references is only the same as another list of just those references.
 
 Who acts next
 - For a pair: a company that hasn't submitted, then the controller if a closing rate is missing, then
