@@ -1,16 +1,70 @@
 // Guesses where a missing line is. If my sister has none for my bill, it may have booked that with
 // a third company.
 import json { Json }
-import time { Date }
+import sql
+import server/db { Tx }
+import ./access { Pair, Viewer }
 import ./companies { Code, Company }
 import ./entries { Side }
 import ./lines { Line, Number }
 import ./money { Amount, Currency }
+import ./months { Month }
 import ./references
 
 pub data Mark is Json { counterparty: Code, number: Number }
 
 const max_days_apart = 31
+
+// Returns the marks for some of a pair's lines, by their ids. A mark shows a line of another pair,
+// so only the lines that the viewer may see are searched. A company's own lines then never have
+// one.
+pub fn marks(
+  edit tx: Tx,
+  viewer: Viewer,
+  month: Month,
+  pair: Pair,
+  lines: [Line],
+) -> Map<Int, Mark> {
+  var found = Map<Int, Mark>()
+  for code in [pair.first, pair.second] {
+    (own, sister) = (month.company(code), month.company(pair.other_than(code)))
+    missing = lines.filter(line => line.company == code)
+    rows = similar_lines(viewer, missing, sister) else continue
+    thirds = tx.all<Code>("""
+      select code from {access.companies()},
+        lateral (select from {rows} where line.counterparty = company.code limit 1) any_line
+      where code <> {code}
+      """)
+    if thirds.is_empty() { continue }
+
+    var search = Search(missing, own, sister)
+    for third in thirds {
+      for other in tx.all<Line>("select * from {rows} where counterparty = {third}") {
+        search.consider(other)
+      }
+    }
+
+    for line in missing { found[line.id] = search.mark(line) else continue }
+  }
+
+  found
+}
+
+// The database can't compare references, but it can leave out most lines by date and amount. It's
+// none if nothing is missing.
+fn similar_lines(viewer: Viewer, missing: [Line], sister: Company) -> sql.Rows<access.Lines>? {
+  first = (try missing.min_by(line => line.date)).date
+  last = (try missing.max_by(line => line.date)).date
+  amounts = Set.of(missing.map(line => line.bill_amount else line.amount)).keys()
+
+  // Written this way, the amounts are always hashed. As a join, or with `= any`, Postgres may go
+  // through them all for each line.
+  access.lines_seen_by(viewer).where("""
+    company = {sister.code}
+      and date between {first}::date - {max_days_apart}::int and {last}::date + {max_days_apart}::int
+      and (coalesce(bill_amount, amount) in (select unnest((select {amounts}::numeric[])))) is true
+    """)
+}
 
 // What the seller's and the buyer's lines for one bill have in common.
 data Trace { key: references.Key, currency: Currency, amount: Amount }

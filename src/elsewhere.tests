@@ -1,17 +1,13 @@
+import keys
 import random
-import time { YearMonth }
-
-fn company(code: Code, currency: Currency) -> Company {
-  Company {
-    code,
-    name: Text(code),
-    currency,
-    decimals: 2,
-    first_month: YearMonth { year: 2026, month: 11 },
-    submitted_through: none,
-    closed_through: none,
-  }
+import time { Date, YearMonth }
+import server/scenarios { Reply }
+import ./scenes {
+  accountant_of, close_month, controller, figures, line_id, send_billed, set_limit, with_rows,
 }
+
+with scenarios
+with Keys, keys.KeyChecks = scenes.server_keys()
 
 // ## A plain model
 
@@ -58,6 +54,18 @@ fn expected_mark(line: Line, books: [Line]) -> Mark? {
   none
 }
 
+fn company(code: Code, currency: Currency) -> Company {
+  Company {
+    code,
+    name: Text(code),
+    currency,
+    decimals: 2,
+    first_month: YearMonth { year: 2026, month: 11 },
+    submitted_through: none,
+    closed_through: none,
+  }
+}
+
 fn pick<T: Copy>(edit rng: random.Rng, items: [T]) -> T { items[rng.below(items.size)] }
 
 fn draw_line(edit rng: random.Rng, id: Int, company: Code, counterparty: Code) -> Line {
@@ -100,4 +108,161 @@ test "a search agrees with a plain model, in whatever order it's given the books
   for other in books { search.consider(other) }
   for line in mine { expect search.mark(line) == expected_mark(line, books) }
   expect mine.any(line => search.mark(line) is not none)
+}
+
+// ## Reports
+
+// Everyone has submitted November. Each accountant has its company's code as a token.
+const november: Sql = """
+  insert into policy (currency, unexplained_limit) values ('EUR', 50);
+  insert into company (code, name, currency, decimals, first_month, submitted_through, ordinal)
+    select code, code, currency, 2, '2026-11', '2026-11', ordinal
+    from unnest(array['IT', 'US', 'DE', 'FR'], array['EUR', 'USD', 'EUR', 'EUR'])
+      with ordinality sister (code, currency, ordinal);
+  insert into account (name, role, company, token_hash)
+    select code, 'accountant', code, sha256(code::bytea) from company order by code;
+  insert into rate values ('USD', '2026-11-01', 0.9), ('USD', '2026-11-30', 0.9)
+  """
+
+fn book(code: Str, row: Str) {
+  expect send_billed(accountant_of(code), [row]).int_at("added") == 1
+}
+
+fn withdraw(code: Str, number: Str) {
+  expect accountant_of(code).post("/withdrawals", "\{\"numbers\":[\"{number}\"]}").status() == 204
+}
+
+const s1: Str = "s1,US,sale,INV-1,2026-11-03,900,,"
+const p1: Str = "p1,FR,purchase,inv001,2026-11-05,1000,EUR,900"
+
+// DE bills US, and US books that as FR's.
+fn with_slip(scene: fn()) {
+  with_rows(november, () => {
+    book("DE", s1)
+    book("US", p1)
+    scene()
+  })
+}
+
+fn report(pair: Str = "DE/US", month: Str = "2026-11", reader: Str? = none) -> Reply {
+  client = if reader is some(code) { accountant_of(code) } else { controller() }
+  client.get("/months/{month}/pairs/{pair}")
+}
+
+// Describes a report's marks, as in "s1: FR p1".
+fn marks_in(shown: Reply) -> Text {
+  var all = List<Text>()
+  for at in 0..shown.int_at("differences.size") {
+    for index in 0..shown.int_at("differences.{at}.lines.size") {
+      line = "differences.{at}.lines.{index}"
+      if not shown.json_at(line).contains("booked_elsewhere") { continue }
+      named =
+        ["counterparty", "number"].map(field => shown.text_at("{line}.booked_elsewhere.{field}"))
+      all.push("{shown.text_at("{line}.number")}: {named.join(" ")}")
+    }
+  }
+
+  all.join(", ")
+}
+
+test "a bill that's booked with the wrong sister is marked, until that's put right" {
+  with_slip(() => {
+    shown = report()
+    expect shown.json_at("differences.0.lines.0.booked_elsewhere")
+      == `{"counterparty":"FR","number":"p1"}`
+    expect report(reader: "US").body == shown.body
+    expect shown.text_at("unexplained") == "900.00" and shown.text_at("next.party") == "US"
+    expect marks_in(report("FR/US")) == ""
+    for path in ["/months/2026-11", "/lines"] {
+      expect not controller().get(path).contains("booked_elsewhere")
+    }
+
+    // Nothing but the mark depends on that line.
+    withdraw("US", "p1")
+    expect report().body
+      == shown.body.replace(`,"booked_elsewhere":{"counterparty":"FR","number":"p1"}`, "")
+    expect marks_in(report()) == ""
+
+    book("US", p1.replace("FR", "DE"))
+    expect report().text_at("gross_unexplained") == "0.00"
+  })
+}
+
+test "a purchase is marked if the seller booked its sale to a third company" {
+  with_rows(november, () => {
+    book("FR", "f1,DE,purchase,INV-2,2026-11-03,400,,")
+    book("DE", "s2,IT,sale,INV-2,2026-11-03,400,,")
+    expect marks_in(report("DE/FR", reader: "DE")) == "f1: IT s2"
+  })
+}
+
+test "a mark needs the same bill and reference, the opposite side, and a date within 31 days" {
+  (from, to, expected): (Str, Str, Str) = each(
+    ("EUR,900", "EUR,899.99", ""),
+    ("EUR,900", ",", ""),
+    ("1000,EUR,900", "900,,", ""),
+    ("inv001", "INV-2", ""),
+    ("purchase", "sale", ""),
+    ("11-05", "12-05", ""),
+    ("11-05", "12-04", "s1: FR p1"),
+  )
+
+  with_rows(november, () => {
+    book("DE", s1)
+    book("US", p1.replace(from, to))
+    expect marks_in(report()) == expected
+  })
+}
+
+test "of several lines, a mark names the nearest, then the first code, then the first uploaded" {
+  (other, expected): (Str, Str) = each(
+    ("p2,IT,purchase,inv001,2026-11-02", "s1: IT p2"),
+    ("p2,IT,purchase,inv001,2026-11-01", "s1: FR p1"),
+    ("p0,FR,purchase,inv001,2026-11-01", "s1: FR p1"),
+  )
+
+  with_slip(() => {
+    book("US", "{other},1000,EUR,900")
+    expect marks_in(report()) == expected
+  })
+}
+
+test "a line that's paired has no mark, even if some of it is unexplained" {
+  with_slip(() => {
+    book("US", "p2,DE,purchase,INV-1,2026-11-05,500,EUR,450")
+    shown = report()
+    expect shown.text_at("differences.0.paired_by") == "reference"
+    expect shown.text_at("unexplained") == "450.00" and marks_in(shown) == ""
+  })
+}
+
+test "a bill that's canceled by a credit note has no mark" {
+  with_slip(() => {
+    book("DE", "s2,US,sale,INV-1,2026-11-03,-900,,")
+    expect report().int_at("count") == 1 and marks_in(report()) == ""
+  })
+}
+
+test "a frozen month has no marks, but a line that's carried from it has one" {
+  with_slip(() => {
+    set_limit("1000")
+    before = report()
+    expect close_month(accountant_of("US"), "2026-11").status() == 204
+    expect figures(report()) == figures(before) and marks_in(report()) == ""
+    expect marks_in(report(month: "2026-12")) == "s1: FR p1"
+
+    expect controller().post("/months/2026-11/reopen/US", "").status() == 204
+    expect marks_in(report()) == "s1: FR p1"
+  })
+}
+
+test "a company gets no mark on its own line, since that would show it another pair's" {
+  with_slip(() => {
+    book("US", "s2,DE,sale,INV-2,2026-11-03,400,,")
+    book("DE", "p2,IT,purchase,INV-2,2026-11-03,360,USD,400")
+    expect marks_in(report()) == "s1: FR p1, s2: IT p2"
+    expect marks_in(report(reader: "US")) == "s1: FR p1"
+    expect marks_in(report(reader: "DE")) == "s2: IT p2"
+    expect marks_in(controller().get("/months/2026-11/pairs/US/DE?offset=1")) == "s2: IT p2"
+  })
 }

@@ -47,7 +47,8 @@ pub fn save(edit tx: Tx, closer: Closer, month: Month, pair: Pair, statement: St
     rows.push(DifferenceRow {
       key: saved_as,
       position,
-      shown: json.encode(statement.view(found, pair)),
+      // It has no marks, since the lines that they'd name could still be withdrawn.
+      shown: json.encode(statement.view(found, pair, marks: Map())),
     })
   }
 

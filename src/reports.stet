@@ -9,6 +9,7 @@ import server/http
 import server/verbs { Verbs }
 import ./access { Pair, Viewer }
 import ./companies { Code }
+import ./elsewhere
 import ./frozen
 import ./money { Currency, Money }
 import ./months { Month }
@@ -143,9 +144,10 @@ fn show_pair(
   statement = statements.work_out(edit tx, edit shared, pair)
   all = statement.differences
   page = all[min(paging.offset, all.size)..].first_items(paging.limit)
+  marks = elsewhere.marks(edit tx, viewer, shared, pair, statement.unpaired_lines(page))
   PairReport {
     summary: Flat(open_summary(shared, pair, statement)),
     count: all.size,
-    differences: page.map(found => json.encode_raw(statement.view(found, pair))),
+    differences: page.map(found => json.encode_raw(statement.view(found, pair, marks))),
   }
 }

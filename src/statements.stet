@@ -12,6 +12,7 @@ import ./answers { Answer }
 import ./bills
 import ./companies { Code, Company }
 import ./documents { Rule }
+import ./elsewhere { Mark }
 import ./entries { Bill, Conversion, Entry, Terms }
 import ./explain { Split }
 import ./lines { Line }
@@ -323,8 +324,15 @@ pub fn id_of(found: Difference) -> Text {
   codec.hex(sha256.sha256("{ids}")[..12])
 }
 
+// The lines in some of its differences that are unexplained, and have nothing of the sister's.
+pub fn Statement.unpaired_lines(self, among: [Difference]) -> List<Line> {
+  among
+    .filter(found => found.rule == :unpaired and found.split.unexplained != 0)
+    .flat_map(found => found.lines.map(line => copy @lines[line.id]))
+}
+
 // `off_rate` is left out unless it's true.
-pub data LineView is Json { line: Flat<Line>, off_rate: Bool? }
+pub data LineView is Json { line: Flat<Line>, off_rate: Bool?, booked_elsewhere: Mark? }
 
 pub data DifferenceView is Json {
   id: Text,
@@ -337,7 +345,7 @@ pub data DifferenceView is Json {
   lines: List<LineView>,
 }
 
-pub fn Statement.view(self, found: Difference, pair: Pair) -> DifferenceView {
+pub fn Statement.view(self, found: Difference, pair: Pair, marks: Map<Int, Mark>) -> DifferenceView {
   first = @lines[found.lines[0].id]
   DifferenceView {
     id: id_of(found),
@@ -350,6 +358,7 @@ pub fn Statement.view(self, found: Difference, pair: Pair) -> DifferenceView {
     lines: found.lines.map(line => LineView {
       line: Flat(@lines[line.id]),
       off_rate: if line.bill.is_off_rate { true } else { none },
+      booked_elsewhere: marks.get(line.id),
     }),
   }
 }
