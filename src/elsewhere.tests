@@ -3,7 +3,8 @@ import random
 import time { Date, YearMonth }
 import server/scenarios { Reply }
 import ./scenes {
-  accountant_of, close_month, controller, figures, line_id, send_billed, set_limit, with_rows,
+  accountant_of, close_month, controller, figures, line_id, new_company, send_billed, set_limit,
+  upload_all, with_rows,
 }
 
 with scenarios
@@ -264,5 +265,72 @@ test "a company gets no mark on its own line, since that would show it another p
     expect marks_in(report(reader: "US")) == "s1: FR p1"
     expect marks_in(report(reader: "DE")) == "s2: IT p2"
     expect marks_in(controller().get("/months/2026-11/pairs/US/DE?offset=1")) == "s2: IT p2"
+  })
+}
+
+test "adjustments are marked and named, and one line can be named twice" {
+  with_rows(november, () => {
+    book("DE", s1)
+    for (code, adjustment) in [
+      ("DE", `"number":"J1","counterparty":"US","side":"sale","amount":900`),
+      ("US", `"number":"J2","counterparty":"IT","side":"purchase","amount":1000`),
+    ] {
+      rest = `"reference":"INV-1","date":"2026-11-04","bill_currency":"EUR","bill_amount":900`
+      body = "\{{adjustment},{rest},\"reason\":\"Missed\"}"
+      expect accountant_of(code).post("/adjustments", body).status() == 201
+    }
+
+    expect marks_in(report()) == "s1: IT J2, J1: IT J2"
+  })
+}
+
+fn choose(code: Str, number: Str, reference: Str) {
+  path = "/lines/{line_id(code, number)}/pairing"
+  expect accountant_of(code).put(path, "\{\"pair_with\":\"{reference}\"}").status() == 204
+}
+
+test "a mark goes by the lines' own references, even if the one it names is paired by hand" {
+  with_slip(() => {
+    book("FR", "f1,US,sale,F-7,2026-11-05,900,,")
+    choose("US", "p1", "F-7")
+    book("US", "p2,IT,purchase,PO-2,2026-11-03,1000,EUR,900")
+    choose("US", "p2", "INV-1")
+    choose("DE", "s1", "PO-2")
+    expect report("FR/US").text_at("differences.0.paired_by") == "reference"
+    expect marks_in(report()) == "s1: FR p1"
+  })
+}
+
+test "next month's line is marked too, by a later one with a company that joins later" {
+  with_slip(() => {
+    _ = new_company("PT", first_month: "2027-01")
+    book("DE", "s2,US,sale,INV-1,2026-12-31,12.5,USD,13.889")
+    book("US", "p2,PT,purchase,INV-1,2027-01-31,13.89,,")
+    expect marks_in(report()) == "s1: FR p1"
+
+    book("DE", "s3,US,sale,INV-1,2026-12-31,12.5,USD,13.89")
+    expect marks_in(report()) == "s1: FR p1, s3: PT p2"
+  })
+}
+
+test "a mark can name a line that was settled in a closed month, up to 31 days before" {
+  with_rows(november, () => {
+    book("US", p1)
+    book("FR", "f1,US,sale,INV-1,2026-11-05,900,,")
+    expect close_month(accountant_of("US"), "2026-11").status() == 204
+    (day, expected) = each(("06", "s1: FR p1"), ("07", ""))
+    book("DE", s1.replace("11-03", "12-{day}"))
+    expect marks_in(report(month: "2026-12")) == Str(expected)
+  })
+}
+
+test "lines on the first and the last days of the calendar are marked" {
+  date = Str(each("0001-01-01", "9999-12-31"))
+  with_rows(november, () => {
+    [a, b, _] = ["A", "B", "C"].map(code => new_company(code, first_month: "0001-01"))
+      else panic("there are three")
+    upload_all(a, ["s1,B,sale,INV-1,{date},900"])
+    upload_all(b, ["p1,C,purchase,INV-1,{date},900"])
+    expect marks_in(report("A/B", month: date.first_bytes(7))) == "s1: C p1"
   })
 }

@@ -129,9 +129,14 @@ fn outsider_view(billed: Int?, sisters_close: Bool, edit hidden: List<Ids>) -> L
     if billed is some(amount) {
       ids = trade("DE", "FR", amount)
       if hidden.is_empty() { hidden.push(ids) }
+
+      // This could be the sale that's missing for IT's adjustment.
+      upload_all(accountant_of("DE"), ["FR4,FR,sale,X,2027-01-31,1"])
     }
 
     ids = hidden + [trade("DE", "IT", 30), trade("IT", "FR", 20)]
+    expect controller().get("/months/2027-01/pairs/DE/IT").contains("booked_elsewhere")
+      == (billed is not none)
     seen += tour(ids, 1)
 
     sisters = ["DE", "FR"].map(code => accountant_of(code))

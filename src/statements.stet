@@ -345,7 +345,12 @@ pub data DifferenceView is Json {
   lines: List<LineView>,
 }
 
-pub fn Statement.view(self, found: Difference, pair: Pair, marks: Map<Int, Mark>) -> DifferenceView {
+pub fn Statement.view(
+  self,
+  found: Difference,
+  pair: Pair,
+  marks: Map<Int, Mark>,
+) -> DifferenceView {
   first = @lines[found.lines[0].id]
   DifferenceView {
     id: id_of(found),
