@@ -1,8 +1,8 @@
 // Guesses where a missing line is. If my sister has none for my bill, it may have booked that with
 // a third company.
 import json { Json }
-import sql
 import server/db { Tx }
+import server/row
 import ./access { Pair, Viewer }
 import ./companies { Code, Company }
 import ./entries { Side }
@@ -29,19 +29,14 @@ pub fn marks(
   for code in [pair.first, pair.second] {
     (own, sister) = (month.company(code), month.company(pair.other_than(code)))
     missing = lines.filter(line => line.company == code)
-    rows = similar_lines(viewer, missing, sister) else continue
-    thirds = tx.all<Code>("""
-      select code from {access.companies()},
-        lateral (select from {rows} where line.counterparty = company.code limit 1) any_line
-      where code <> {code}
-      """)
-    if thirds.is_empty() { continue }
+    ids = similar_lines(edit tx, viewer, missing, own, sister)
+    if ids.is_empty() { continue }
 
     var search = Search(missing, own, sister)
-    for third in thirds {
-      for other in tx.all<Line>("select * from {rows} where counterparty = {third}") {
-        search.consider(other)
-      }
+    for batch in ids.chunks(batch_size) {
+      // The inner subquery hides how many there are, so Postgres goes by the primary key.
+      rows = access.lines_seen_by(viewer).where("id in (select unnest((select {batch}::int8[])))")
+      for other in tx.all<Line>("select * from {rows}") { search.consider(other) }
     }
 
     for line in missing { found[line.id] = search.mark(line) else continue }
@@ -50,20 +45,30 @@ pub fn marks(
   found
 }
 
-// The database can't compare references, but it can leave out most lines by date and amount. It's
-// none if nothing is missing.
-fn similar_lines(viewer: Viewer, missing: [Line], sister: Company) -> sql.Rows<access.Lines>? {
-  first = (try missing.min_by(line => line.date)).date
-  last = (try missing.max_by(line => line.date)).date
+// A sister may have millions of lines with third companies, so they're read this many at a time.
+const batch_size = 10_000
+
+// Returns the ids of the sister's lines that are worth reading. The database can't compare
+// references, but it can leave out most lines by date and amount.
+fn similar_lines(
+  edit tx: Tx,
+  viewer: Viewer,
+  missing: [Line],
+  own: Company,
+  sister: Company,
+) -> List<Int> {
+  dates = missing.map(line => line.date)
+  (first, last) = (dates.min() else return [], dates.max() else return [])
   amounts = Set.of(missing.map(line => line.bill_amount else line.amount)).keys()
 
   // Written this way, the amounts are always hashed. As a join, or with `= any`, Postgres may go
   // through them all for each line.
-  access.lines_seen_by(viewer).where("""
-    company = {sister.code}
+  row.required(tx.one<List<Int>>("""
+    select coalesce(array_agg(id), '\{}') from {access.lines_seen_by(viewer)}
+    where company = {sister.code} and counterparty <> {own.code}
       and date between {first}::date - {max_days_apart}::int and {last}::date + {max_days_apart}::int
       and (coalesce(bill_amount, amount) in (select unnest((select {amounts}::numeric[])))) is true
-    """)
+    """))
 }
 
 // What the seller's and the buyer's lines for one bill have in common.

@@ -1,5 +1,6 @@
 import keys
 import random
+import sql
 import time { Date, YearMonth }
 import server/scenarios { Reply }
 import ./scenes {
