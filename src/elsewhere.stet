@@ -71,44 +71,90 @@ fn similar_lines(
     """))
 }
 
-// What the seller's and the buyer's lines for one bill have in common.
-data Trace { key: references.Key, currency: Currency, amount: Amount }
+// All that a line in the sister's books has to agree on exactly.
+data Trace { side: Side, key: references.Key, currency: Currency, amount: Amount }
 
-fn trace_of(line: Line, owner: Company) -> Trace {
+fn trace_of(line: Line, owner: Company, side: Side) -> Trace {
+  claim result == traced(line, owner, side)
+
   Trace {
+    side,
     key: references.key(line.reference),
     currency: line.bill_currency else owner.currency,
     amount: line.bill_amount else line.amount,
   }
 }
 
+// The best line so far for each day that one is missing on, by the day's number.
+type Days = Map<Int, Line?>
+
 // Looks for some of `own`'s lines in `sister`'s books. It only keeps the best line for each, since
 // those books needn't fit in memory.
 type Search {
   own: Company,
   sister: Company,
-
-  // By the side and the bill that are looked for, and then by the number of the day.
-  best: Map<(Side, Trace), Map<Int, Line?>>,
+  best: Map<Trace, Days>,
+  seen: ProofOnly<List<Line>> = proof_only([]),
 }
+  // What's kept for a day has been seen, and fits.
+  claim every trace, days in @best {
+    every day, best in days {
+      if best is some(held) {
+        @seen.has(held) and has_trace(held, trace, @own, @sister) and is_near(held, day)
+      }
+    }
+  }
+
+  // Nothing better has been seen.
+  claim every trace, days in @best {
+    every day, best in days {
+      every other in @seen {
+        if has_trace(other, trace, @own, @sister) and is_near(other, day) {
+          best is some(held) and goes_first(held, other, day)
+        }
+      }
+    }
+  }
 
 fn Search.new(lines: [Line], own: Company, sister: Company) -> Search {
-  var best = Map<(Side, Trace), Map<Int, Line?>>()
-  for line in lines {
-    edit by_day = best.get_or_insert((line.side.opposite(), trace_of(line, own)), Map())
-    by_day[line.date.day_number()] = none
+  claim result.own == own and result.sister == sister and result.seen.is_empty()
+  claim every line in lines { is_sought(line, own, result.best) }
+
+  var best = Map<Trace, Days>()
+  for at, line in lines {
+    invariant every earlier in lines[..at] { is_sought(earlier, own, best) }
+
+    edit days = best.get_or_insert(trace_of(line, own, line.side.opposite()), Map())
+    days[line.date.day_number()] = none
   }
 
   Search { own, sister, best }
 }
 
 fn Search.consider(edit self, other: Line) {
-  if other.company != @sister.code or other.counterparty == @own.code { return }
+  claim @seen == old @seen + [other] and @own == old @own and @sister == old @sister
+  claim every line: Line {
+    is_sought(line, @own, @best) == is_sought(line, @own, old @best)
+  }
 
-  edit by_day = @best.get((other.side, trace_of(other, @sister))) else return
+  @seen = proof_only(@seen + [other])
+  if other.company != @sister.code or other.counterparty == @own.code { return }
+  if edit @best.get(trace_of(other, @sister, other.side)) is some(days) { offer(edit days, other) }
+}
+
+fn offer(edit days: Days, other: Line) {
+  claim every day: Int {
+    days.get(day) == after_offer((old days).get(day), other, day)
+  }
+
   middle = Int(other.date.day_number())
-  for day in middle - max_days_apart..=middle + max_days_apart {
-    edit best = by_day.get(day) else continue
+  for day in middle - max_days_apart..middle + max_days_apart + 1 {
+    invariant every each: Int {
+      before = (old days).get(each)
+      days.get(each) == if each < day { after_offer(before, other, each) } else { before }
+    }
+
+    edit best = days.get(day) else continue
     if best is some(held) and rank(held, day) <= rank(other, day) { continue }
     best = other
   }
@@ -120,7 +166,76 @@ fn rank(other: Line, day: Int) -> (Int, Str, Int) {
 }
 
 fn Search.mark(self, line: Line) -> Mark? {
-  by_day = try @best.get((line.side.opposite(), trace_of(line, @own)))
-  other = try try by_day.get(line.date.day_number())
-  Mark { counterparty: other.counterparty, number: other.number }
+  spec its_day = line.date.day_number()
+
+  // There's a mark if any line could be this one, and it names the best of those.
+  claim if is_sought(line, @own, @best) and @seen.any(other => @could_be(line, other)) {
+    result is not none
+  }
+
+  claim if result is some(mark) {
+    any named in @seen {
+      named.counterparty == mark.counterparty
+        and named.number == mark.number
+        and @could_be(line, named)
+        and every other in @seen {
+          if @could_be(line, other) { goes_first(named, other, its_day) }
+        }
+    }
+  }
+
+  days = try @best.get(trace_of(line, @own, line.side.opposite()))
+  found = try try days.get(line.date.day_number())
+  Mark { counterparty: found.counterparty, number: found.number }
+}
+
+// ## For the claims
+
+// These three are NOTES.md's rules, in its own words.
+spec fn Search.could_be(self, line: Line, other: Line) -> Bool {
+  other.company == @sister.code
+    and other.counterparty != @own.code
+    and other.side != line.side
+    and references.key(other.reference) == references.key(line.reference)
+    and (other.bill_currency else @sister.currency) == (line.bill_currency else @own.currency)
+    and (other.bill_amount else other.amount) == (line.bill_amount else line.amount)
+    and is_near(other, line.date.day_number())
+}
+
+spec fn is_near(other: Line, day: Int) -> Bool { day - 31 <= other.date.day_number() <= day + 31 }
+
+spec fn goes_first(one: Line, other: Line, day: Int) -> Bool {
+  lead = (other.date.day_number() - day).abs() - (one.date.day_number() - day).abs()
+  if lead != 0 { return lead > 0 }
+  if one.counterparty != other.counterparty { return one.counterparty < other.counterparty }
+  one.id <= other.id
+}
+
+spec fn traced(line: Line, owner: Company, side: Side) -> Trace {
+  Trace {
+    side,
+    key: references.key(line.reference),
+    currency: line.bill_currency else owner.currency,
+    amount: line.bill_amount else line.amount,
+  }
+}
+
+spec fn has_trace(other: Line, trace: Trace, own: Company, sister: Company) -> Bool {
+  other.company == sister.code
+    and other.counterparty != own.code
+    and traced(other, sister, other.side) == trace
+}
+
+spec fn is_sought(line: Line, own: Company, best: Map<Trace, Days>) -> Bool {
+  best.get(traced(line, own, line.side.opposite())) is some(days)
+    and days.has(line.date.day_number())
+}
+
+spec fn after_offer(before: Line??, other: Line, day: Int) -> Line?? {
+  best = before else return none
+  if not is_near(other, day) or (best is some(held) and goes_first(held, other, day)) {
+    return before
+  }
+
+  some(some(other))
 }

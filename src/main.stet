@@ -15,6 +15,7 @@ import ./answers
 import ./closing
 import ./companies { Code }
 import ./database
+import ./elsewhere
 import ./frozen
 import ./group
 import ./lines
@@ -52,6 +53,10 @@ spec fn is_caller(viewer: Viewer) -> Bool {
 // ## Nobody closes over the limit
 // `frozen.save` has its callers prove that, so it has to be the only way to freeze a month.
 claim never uses access.own_statements except [frozen.save]
+
+// ## A mark is only ever shown
+// The table, a close and an answer are worked out without any.
+claim never uses elsewhere.marks except [reports.show_pair]
 
 // ## A pair's rows are only read for one of the pair, or for the controller
 
