@@ -100,6 +100,26 @@ CN-2 with PO-7, and FR pairs PO-7 with INV-1. That puts all three in one differe
 **The service can't tell whether a choice that passes this rule is true.** A wrong one can still
 hide a difference. A pair's report shows each line's `pair_with`, for the controller to review.
 
+## A bill that's booked with the wrong sister
+Say that DE bills US, and US books that as FR's. The report of DE and US then marks DE's line with the
+counterparty and number of US's:
+
+    "booked_elsewhere":{"counterparty":"FR","number":"p1"}
+
+That's looked for on each line of an `unpaired` difference with an unexplained part, among the sister's
+lines with third companies. It needs the opposite side, the same reference (not `pair_with`), exactly the
+same bill currency and amount, and a date at most 31 days away. Of several, it names the nearest in date.
+A mark changes nothing else. A frozen month has none, but a line that's carried forward can have one.
+
+**Only the controller and the company that booked the named line see a mark.** Here that's US. DE doesn't,
+since the line is between US and FR.
+
+**A mark is only a guess, and can be a coincidence.** US may really have a bill from FR with that reference
+and amount. It's named even if it's paired where it is.
+
+**Books in two currencies need bill figures to get one.** Nothing is converted, so a sale of €900 only
+finds a purchase of $1,000 if one of them says what the bill does.
+
 ## Reversals and credit notes
 Where a difference goes by its bills, a reversal just counts at its bill amount. This section is about
 those that go by the books.
@@ -155,6 +175,8 @@ JSON refuses unknown fields.
 A group can have 300 companies, and a request 10,000 lines or 10 MB. A company can have 50,000 open
 lines with each sister. A pair of that size takes about half a second to report, and holds a core
 meanwhile. With the longest references, it takes up to 5 s and 800 MB. Other writes wait for a close.
+Looking for lines that are booked elsewhere adds about half a second for each million that the sister has
+around those dates, and about 6 s if they all have a missing line's amount.
 
 ## What's proved
 The figures
@@ -201,6 +223,13 @@ Pairing and the limit
 - Given the answers about a difference, the controller's decides whose turn it is. Without one, two
   companies that disagree pass it to the controller.
 
+Lines that are booked elsewhere
+- Of the sister's lines that a search is given, a mark names one with a third company that has the
+  opposite side, the same reference and bill, and a date within 31 days. It's the nearest, then the first by
+  code, then the one with the lowest id. A line that's searched for gets a mark if there's any such line.
+  Which lines are searched for, reading the sister's, and putting each mark on its line are only tested.
+- No route but a pair's report looks for marks, so the table, a close and an answer never do.
+
 Every route, including any that's added later
 - It only asks to write the lines of the signed-in accountant's company, and only asks to submit,
   close or answer as the caller. An upload or an adjustment puts that company and that accountant on
@@ -232,6 +261,8 @@ company's accountants. Each write of a line is limited to the caller's company.
   with an off-rate line acts first.
 - That choices never put a company's documents together where its sister has no line, and that those
   which keep the rules do count. Both are tested on drawn books and against a plain model.
+- That a `booked_elsewhere` mark changes nothing else in a report, goes once its line is withdrawn, isn't
+  frozen, and isn't shown to a company outside the named line's pair.
 - That a row which is marked with another company or currency is refused.
 - Counting a company's lines with each sister, for their ids. It's proved that different companies or
   counts never give the same id.
