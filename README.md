@@ -179,16 +179,20 @@ Looking for lines that are booked elsewhere adds about half a second for each mi
 around those dates, and about 6 s if they all have a missing line's amount.
 
 ## What's proved
+The proofs about figures and pairing start from the lines and rates that they're given. Giving them the
+right ones is only tested: both directions of trade, which company is the seller, which month a line is
+in, each rate and each smallest unit. So is telling whether two references are the same.
+
 The figures
 - Timing, exchange and unexplained add up exactly to each difference, and to a pair's total.
-- A difference with lines from only one company is wholly unexplained. One has no timing part unless
-  it has a line in this month and a line in the next.
+- A difference with lines from only one company is wholly unexplained.
+- A difference has no timing part unless it has a line in this month and a line in the next.
 - A line is billed as its bill figures say, or else in its company's currency at its amount. It's off
   rate just when its bill is foreign, and it's outside the group's tolerance at the rates for its date.
-  Looking up a rate and a company's smallest unit are only tested.
 - A difference with a foreign bill goes by its bills just when it passes NOTES.md's test. Its timing and
   unexplained parts then add up to the gap between the booked bills, at their closing rate, to a cent.
-  No more than that is unexplained, and nothing is late or unexplained if the bills agree.
+  No more than that is unexplained, and both parts are zero if the bills agree. How much of the gap
+  may be timing is only tested.
 - Every other difference is split by the books, including any with no foreign bill, or with a booked line
   that's off rate.
 - If the purchases total zero at the month's end, and the sales all have one sign and are billed in the
@@ -196,30 +200,31 @@ The figures
 
 A difference that's split by the books
 - Each purchase is converted at the rates for its own date, and a difference at those for the month's
-  last day. Which company is the seller, looking up a rate and the rounding unit are only tested.
-- Where a difference's purchases all have one sign, or the books have one currency, those conversions
-  are what the purchases are worth. Otherwise a line's own rates, below, are those that the rule for
-  reversals gives it. Which days it undoes, and which credit notes are real, are only tested.
+  last day.
+- The purchases' **booked worth** is the sum of those conversions, if they all have one sign or the books
+  have one currency. Otherwise it follows the rule for reversals, which is only tested, and the next two
+  rules take it on trust.
+- Exchange is never more than the change from that worth to the month's end, plus rounding and a cent.
+- Where both companies have lines, what's unexplained is at most the gap between the sales and that worth.
+  It's at least that gap, less rounding and next month's net lines. Both hold to a cent. If rounding covers
+  the gap, nothing is timing or unexplained.
 - If the purchases total zero at the month's end, and the sales all have one sign, nothing is exchange,
-  apart from rounding. Nor is anything between books in one currency.
-- Exchange is never more than the move from their own rates did to the purchases, plus rounding and a
-  cent.
-- Where both companies have lines, take the gap between them at the lines' own rates. To a cent, no
-  more than that is unexplained, and no less than that minus rounding and next month's net lines. If
-  rounding covers the gap, nothing is late or unexplained.
+  apart from rounding.
+- Nothing is exchange between books in one currency.
 
 Pairing and the limit
 - Pairing puts each booked line that it's given in exactly one difference.
 - No difference has several of one company's references together with several of the other's. For
   choices made by hand that's proved outright. That the automatic rules only join one document with
   the other company's is checked on every call.
-- In no difference do one company's lines that are paired by hand include both a bill and a credit
-  note, with next month's lines or without. A line is only paired by hand if it has a choice of its own.
-  This says nothing of a line that lists both, or of lines with one reference.
-- The amount that's held against the limit adds up every unexplained part of such differences without
-  its sign, and a pair's month is only ever frozen when that's within the limit.
-- The booked lines of every late or unexplained difference are on the list of those to carry forward.
-  So are those of a difference in which the other company only has next month's lines.
+- A company never has both a bill and a credit note paired by hand in one difference, with next month's
+  lines or without. That only covers lines with a `pair_with` of their own. A bill and a credit note can
+  still cancel if just one of them has that, if they share a reference, or if one line lists both.
+- The amount that's held against the limit adds up every difference's unexplained part without its sign.
+  A pair's month is only ever frozen when that's within the limit. That a company can't close until all its
+  pairs are frozen isn't proved, but the database checks it on every close.
+- The booked lines of every difference with a timing or an unexplained part are on the list to carry
+  forward. So are those of a difference in which the other company only has next month's lines.
 - Given the answers about a difference, the controller's decides whose turn it is. Without one, two
   companies that disagree pass it to the controller.
 
@@ -240,7 +245,8 @@ Every route, including any that's added later
   the limit.
 
 Those last proofs (src/main.stet) stop at the functions in src/access.stet, since a proof can't see
-what SQL does. They don't cover a function that's added there without a claim of its own.
+what SQL does. They don't cover a function that's added there without a claim of its own. That only a
+controller can change the limit, rates, companies and accounts, or reopen a month, isn't proved either.
 
 ## What's checked at run time
 The database refuses a close that lacks a frozen statement for each sister, a statement that's over
@@ -252,8 +258,7 @@ company's accountants. Each write of a line is limited to the caller's company.
 - Which lines are paired, how references are compared, and exactly how much of a difference is timing
   or exchange. Several months in a row are compared with plain models, in one currency and in two, and
   with bills in either or a third.
-  The proofs take it on trust that different references are told apart, which is tried with every
-  letter, mark and number in Unicode.
+  Telling references apart is tried with every letter, mark and number in Unicode.
 - That next month's lines don't pull apart what references have paired in this month.
 - That a sum never sets a bill against a credit note in the month's books, nor a sum of bills in those.
 - That splitting by the books ignores bill figures, and that books without any are paired as before.
