@@ -198,6 +198,14 @@ test "a purchase is marked if the seller booked its sale to a third company" {
   })
 }
 
+test "a mark doesn't need the reference's punctuation" {
+  with_rows(november, () => {
+    book("DE", "s3,FR,sale,DE-INV-3,2026-11-03,400,,")
+    book("FR", "p1,IT,purchase,DEINV3,2026-11-03,400,,")
+    expect marks_in(report("DE/FR")) == "s3: IT p1"
+  })
+}
+
 test "a mark needs the same bill and reference, the opposite side, and a date within 31 days" {
   (from, to, expected): (Str, Str, Str) = each(
     ("EUR,900", "EUR,899.99", ""),

@@ -90,6 +90,22 @@ fn gross(month: Str = november) -> Text {
   amount
 }
 
+// Describes each of November's differences by its rule, its lines' numbers and what's unexplained.
+fn differences() -> List<Text> {
+  shown = report()
+  List
+    .filled_by(shown.int_at("count"), at => {
+      path = "differences.{at}"
+      numbers = List.filled_by(
+        shown.int_at("{path}.lines.size"),
+        line => shown.text_at("{path}.lines.{line}.number"),
+      )
+      rule = shown.text_at("{path}.paired_by")
+      "{rule}: {numbers.sorted().join(", ")}: {shown.text_at("{path}.unexplained")}"
+    })
+    .sorted()
+}
+
 fn both_close(de: TestClient, fr: TestClient) -> Bool {
   [de, fr].all(each => close_month(each, november).status() == 204)
 }
@@ -264,5 +280,39 @@ test "nor does it take a purchase away from the sale that lists it" {
     buy(fr, ["INV-1,1000", "INV-2,500"])
     expect gross() == "0.00"
     expect both_close(de, fr)
+  })
+}
+
+// ## Spelling
+
+test "punctuation between letters doesn't keep a bill from its purchase" {
+  (billed, booked) = each(("DE-INV-42", "DEINV42"), ("R.E. 42", "re042"))
+  with_sisters((de, fr) => {
+    sell(de, ["{billed},1000"])
+    buy(fr, ["{booked},990"])
+    expect differences() == ["reference: {billed} 1000, {booked} 990: 10.00"]
+    expect both_close(de, fr)
+  })
+}
+
+test "punctuation between digits keeps two numbers apart" {
+  (billed, booked) = each(("1-23", "12-3"), ("2026-0043", "20260043"))
+  with_sisters((de, fr) => {
+    sell(de, ["{billed},1000"])
+    buy(fr, ["{booked},990"])
+    expect differences() == ["unpaired: {billed} 1000: 1000.00", "unpaired: {booked} 990: -990.00"]
+    expect gross() == "1990.00"
+  })
+}
+
+test "a list or a choice needn't have the punctuation of the bills that it names" {
+  with_sisters((de, fr) => {
+    sell(de, ["DE-INV-1,600", "DE-INV-2,400", "DE-INV-3,75"])
+    buy(fr, ["DEINV1;DEINV2,990", "PO-7,70"])
+    choose(fr, ["PO-7,70"], "DEINV3")
+    expect differences() == [
+      "listed_references: DE-INV-1 600, DE-INV-2 400, DEINV1;DEINV2 990: 10.00",
+      "reference: DE-INV-3 75, PO-7 70: 5.00",
+    ]
   })
 }
