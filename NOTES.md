@@ -73,8 +73,10 @@ Lines
 - That cap counts the lines in the months that a company hasn't closed, and not those carried forward.
 
 Pairing, in the order that it's tried
-- References are compared without case, punctuation, symbols or leading zeros. Accents and vowel marks
-  count, and a digit is the same in any script.
+- References are compared without case, spaces, punctuation, symbols or leading zeros, so `R.E. 42` is
+  `re042`. But between two digits, a space, a punctuation mark or a symbol keeps the numbers apart:
+  `1-23` is `1/23`, and isn't `12-3` or `123`.
+- Accents and vowel marks count, unless they're on a symbol. A digit is the same in any script.
 - One company's lines with the same reference are one document, and are added up. A line's `pair_with`
   stands in for its reference, as long as the sister has an open line with that one, and README.md's
   rules allow it.

@@ -26,33 +26,39 @@ pub fn key(reference: Str) -> Key {
   names.join(",")
 }
 
-type Kind = letter | digit | other
+type Kind = letter | digit | symbol | other
 
-// Anything that can tell two references apart counts as a letter, such as a vowel mark or Ⅳ.
-fn kind_of(c: Char) -> Kind {
+// Anything that can tell two references apart counts as a letter, such as a vowel mark or Ⅳ. But a
+// mark on a symbol is part of that symbol, as the stroke in ⫝̸ is.
+fn kind_of(c: Char, previous: Kind) -> Kind {
   match unicode.category(c) {
     :decimal_number => :digit
     :uppercase_letter | :lowercase_letter | :titlecase_letter | :modifier_letter | :other_letter
       | :letter_number | :other_number => :letter
+    :nonspacing_mark | :spacing_mark | :enclosing_mark if previous == :symbol => :symbol
     :nonspacing_mark | :spacing_mark | :enclosing_mark if not unicode.is_default_ignorable(c) =>
       :letter
+    :math_symbol | :currency_symbol | :modifier_symbol | :other_symbol => :symbol
     else => :other
   }
 }
 
-// Keeps the runs of letters and of digits apart, so that 1-23 isn't taken for 12-3.
+// Letters run together, whatever is between them. Numbers are kept apart, so that 1-23 isn't taken
+// for 12-3.
 fn standard_spelling(name: Str) -> Text {
-  var words = List<Text>(), last = Kind.other
+  var words = List<Text>(), previous = Kind.other, is_in_letters = false
   for c in unicode.name_key(name).chars {
-    kind = kind_of(c)
-    if kind != :other {
-      if kind != last { words.push("") }
+    kind = kind_of(c, previous)
+    if kind is :letter | :digit {
+      is_same_word = if kind == :letter { is_in_letters } else { previous == :digit }
+      if not is_same_word { words.push("") }
       edit word = words[words.size - 1]
       if word == "0" { word.clear() }
       if unicode.digit_value(c) is some(value) { word.add_int(value) } else { word.push_char(c) }
+      is_in_letters = kind == :letter
     }
 
-    last = kind
+    previous = kind
   }
 
   words.join("-")
