@@ -258,6 +258,34 @@ test "a choice of a sale that's paired elsewhere doesn't net off two purchases" 
   })
 }
 
+test "a sale's choice goes with the purchase that's still under that reference, in any order" {
+  (purchases, is_second_paired) =
+    (each(["PO-7,990", "PO-7,490"], ["PO-7,490", "PO-7,990"]), each(false, true))
+  with_sisters((de, fr) => {
+    sell(de, ["INV-1,1000", "INV-2,500"])
+    buy(fr, purchases)
+    choose(fr, ["PO-7,990"], "INV-1")
+    choose(de, ["INV-2,500"], "PO-7")
+    if is_second_paired { choose(fr, ["PO-7,490"], "INV-2") }
+    expect differences()
+      == ["reference: INV-1 1000, PO-7 990: 10.00", "reference: INV-2 500, PO-7 490: 10.00"]
+    expect both_close(de, fr)
+  })
+}
+
+test "next month's purchase doesn't keep a sale's choice from following the booked one" {
+  is_late_first = each(false, true)
+  with_sisters((de, fr) => {
+    sell(de, ["INV-1,1000", "CN-2,-200"])
+    if is_late_first { buy(fr, ["PO-7,300"], "2026-12-03") }
+    buy(fr, ["PO-7,800"])
+    if not is_late_first { buy(fr, ["PO-7,300"], "2026-12-03") }
+    choose(de, ["CN-2,-200"], "PO-7")
+    choose(fr, ["PO-7,800"], "INV-1")
+    expect differences() == ["reference: CN-2 -200, INV-1 1000, PO-7 800: 0.00"]
+  })
+}
+
 // ## Lists and next month's lines
 
 test "next month's credit note doesn't take a bill away from the purchase that lists it" {
