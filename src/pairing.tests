@@ -414,6 +414,31 @@ test "no choices put several of my documents together where my sister has no lin
   }
 }
 
+// The ids in each match that has a line whose choice counts.
+fn paired_by_hand(lines: [Entry]) -> List<List<Int>> {
+  var choices = Choices(lines)
+  choices.follow_chains(lines)
+  var chosen = List<Int>()
+  for at, line in lines {
+    if choices.is_counted(at) { chosen.push(line.id) }
+  }
+
+  ids_in(pair(lines, one_currency))
+    .filter(ids => ids.any(id => chosen.has(id)))
+    .map(ids => ids.sorted())
+    .sorted()
+}
+
+test "where a choice goes never depends on the order of the lines" (seed: Int) {
+  var rng = random.new(seed)
+  for _ in 0..books_per_seed {
+    var lines = drawn_books(edit rng)
+    expected = paired_by_hand(lines)
+    rng.shuffle(edit lines)
+    expect paired_by_hand(lines) == expected
+  }
+}
+
 test "I can pair any number of bills, or of credit notes, with one document" (
   side: Side,
   amounts: List<u16>,
@@ -524,19 +549,25 @@ test "nor do bill amounts, in the books or in the bills" (seed: Int) {
 // It writes each choice in place of the line's reference, puts the lines under each chosen one
 // together, and pairs the rest with no choices. Each line's id is its position.
 
-fn first_chosen(lines: [Entry], line: Entry) -> Entry? {
+// Returns the reference that a line's choice puts it under, if any.
+fn destination(lines: [Entry], line: Entry) -> Text? {
   chosen = references.key(try line.pair_with)
-  lines.first_where(other => other.side != line.side and references.key(other.reference) == chosen)
+  var named =
+    lines.filter(other => other.side != line.side and references.key(other.reference) == chosen)
+  if named.is_empty() { return none }
+  if line.side == :purchase { return chosen }
+
+  if named.any(other => other.period != :next_month) {
+    named.retain(other => other.period != :next_month)
+  }
+
+  places = named.map(other => destination(lines, other) else copy chosen)
+  if places.has(chosen) { return chosen }
+  if places.all(place => place == places[0]) { places[0] } else { none }
 }
 
 fn with_choice_as_reference(lines: [Entry], line: Entry) -> Entry {
-  reference = match first_chosen(lines, line) {
-    none => line.reference
-    some(other) if line.side == :sale and first_chosen(lines, other) is some(bill) => bill.reference
-    some(other) => other.reference
-  }
-
-  Entry { ..copy line, reference, pair_with: none }
+  Entry { ..copy line, reference: destination(lines, line) else line.reference, pair_with: none }
 }
 
 // Drops the choice of each purchase that would have no sale under the reference that it names.
@@ -552,6 +583,21 @@ fn without_strays(lines: [Entry]) -> List<Entry> {
   })
 }
 
+// Also drops the choice of each sale that has nowhere to go. A stray that has come back gives it
+// somewhere, unless that would take it away from a purchase that has chosen it.
+fn before_barring(lines: [Entry]) -> List<Entry> {
+  kept = without_strays(lines)
+  chosen = kept.filter(line => line.side == :purchase).filter_map(line => destination(kept, line))
+  kept.map(line => {
+    is_held = destination(lines, line) is none and chosen.has(references.key(line.reference))
+    if is_held or destination(kept, line) is none {
+      Entry { ..copy line, pair_with: none }
+    } else {
+      copy line
+    }
+  })
+}
+
 fn breaks_the_rule(lines: [Entry], ids: [Int]) -> Bool {
   var sides_with_several = 0
   for side in Side.all {
@@ -561,7 +607,7 @@ fn breaks_the_rule(lines: [Entry], ids: [Int]) -> Bool {
 
     for counts_next_month in [true, false] {
       by_hand = own.filter(line => {
-        first_chosen(lines, line) is not none and (counts_next_month or line.period != :next_month)
+        destination(lines, line) is not none and (counts_next_month or line.period != :next_month)
       })
 
       totals = names.map(name => {
@@ -586,7 +632,7 @@ fn with_every_choice(lines: [Entry]) -> List<List<Int>> {
     together = moved
       .filter(other => references.key(other.reference) == references.key(line.reference))
       .map(other => other.id)
-    if together.any(id => first_chosen(lines, lines[id]) is not none) {
+    if together.any(id => destination(lines, lines[id]) is not none) {
       _ = by_hand.push_unique(together)
     } else {
       rest.push(line)
@@ -611,6 +657,6 @@ test "the choices that count are those that a plain model keeps" (seed: Int) {
   var rng = random.new(seed)
   for _ in 0..books_per_seed {
     lines = drawn_books(edit rng)
-    expect ids_in(pair(lines, one_currency)).sorted() == plainly_paired(without_strays(lines))
+    expect ids_in(pair(lines, one_currency)).sorted() == plainly_paired(before_barring(lines))
   }
 }
