@@ -7,6 +7,10 @@ Each has the answer that the program goes by today.
    that as FR's, the mark shows a line between US and FR, which rule 7 hides from DE. DE could also find
    out US's other bills by uploading guesses. So only US and the controller get that mark, and DE gets
    the report as if there were none.
+2. **Does a sale's choice count when its purchases have gone to several references, and one comes back?**
+   It does if that purchase's choice left it with no sale, unless another purchase has chosen this sale's
+   reference, where rule 12 needs the sale to stay. It doesn't if that purchase's choice was barred, which
+   is judged later. The buyer can then remove the barred choice.
 
 ## Rules that must always hold
 1. The timing, exchange and unexplained parts of a difference add up to it exactly.
@@ -32,6 +36,7 @@ Each has the answer that the program goes by today.
 17. A `booked_elsewhere` mark never changes a figure, a pairing, a difference's id, who acts next or whether
     a month can close.
 18. Such a mark always names a line that's stored now, with the same reference and bill.
+19. Where a choice by hand goes never depends on the order in which lines were uploaded.
 
 ## Other rules
 The group

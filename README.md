@@ -81,6 +81,11 @@ unexplained, even where the bills differ. An off-rate mark alone doesn't stop a 
 An accountant can say which of the sister's references one of their own lines belongs with. That can
 pair one document with one, or several bills with one.
 
+A sale's choice goes with the purchases that are still under the reference it names, once the buyer's
+choices are applied. If they've all gone to one other reference, it follows them. If they've gone to
+several and none is left, it doesn't count. For this, next month's purchases count only if none with that
+reference is booked. The order of the uploads never matters.
+
 A purchase's choice doesn't count if, with every saved choice applied, no sale would be under the
 reference that it names. The line is then paired as if it had none. That's judged once, and first.
 After that, choices are barred if they would make a difference in which:

@@ -16,33 +16,71 @@ pub fn Choices.new(lines: [Entry]) -> Choices {
   claim result.is_for(lines)
 
   var choices = Choices { own: lines.map(line => references.key(line.reference)), counted: Map() }
-  var first_with = Map<(Side, Key), Size>()
+  if lines.all(line => line.pair_with is none) { return choices }
+
+  // The buyer goes first and the seller follows, so lines that choose each other end up together.
+  billed = choices.keys_of_sales(lines)
   for at, line in lines {
-    _ = first_with.get_or_insert((line.side, copy choices.own[at]), at)
+    if line.side != :purchase { continue }
+    chosen = references.key(line.pair_with else continue)
+    if billed.has(chosen) { choices.counted[at] = chosen }
   }
 
-  // One side goes first and the other follows it, so lines that choose each other end up together.
-  for side in [Side.purchase, Side.sale] {
-    for at, line in lines {
-      if line.side != side { continue }
-      chosen = references.key(line.pair_with else continue)
-      if first_with.get((side.opposite(), chosen)) is some(other) {
-        choices.counted[at] = Text(choices.key(other))
-      }
-    }
-  }
-
-  if choices.counted.is_empty() { return choices }
+  choices.follow_purchases(lines, staying: Set())
 
   // A purchase's choice doesn't count if that has left no sale under the reference that it names.
   // No sale has followed such a purchase, or it would be there.
-  var sold = Set<Key>()
+  sold = choices.keys_of_sales(lines)
+  before = choices.counted.size
+  choices.counted.retain((_, key) => sold.has(key))
+  if choices.counted.size == before { return choices }
+
+  // Those purchases are back under their own references, where a sale that had nowhere to go can
+  // join them. One that a purchase has chosen stays, so that no purchase is left without a sale.
+  staying =
+    choices.counted.filter_map((at, key) => if lines[at].side == :purchase { copy key } else { none })
+  choices.follow_purchases(lines, Set.of(staying))
+  choices
+}
+
+fn Choices.keys_of_sales(self, lines: [Entry]) -> Set<Key> {
+  var keys = Set<Key>()
   for at, line in lines {
-    if line.side == :sale { sold.add(choices.key(at)) }
+    if line.side == :sale { keys.add(@key(at)) }
   }
 
-  choices.counted.retain((_, key) => sold.has(key))
-  choices
+  keys
+}
+
+// Applies each sale's choice that doesn't count yet, unless its own reference is in `staying`.
+fn Choices.follow_purchases(edit self, lines: [Entry], staying: Set<Key>) {
+  claim if (old self).is_for(lines) { @is_for(lines) }
+
+  (booked, next_month) = (@places(lines, is_booked: true), @places(lines, is_booked: false))
+  for at, line in lines {
+    if line.side != :sale or @counted.has(at) or staying.has(@own[at]) { continue }
+    chosen = references.key(line.pair_with else continue)
+    place = booked.get(chosen) else next_month.get(chosen) else continue
+    @counted[at] = place else continue
+  }
+}
+
+// Returns where the purchases with each reference are. That's the reference itself while any is
+// still under it, and none if they've all left for several others.
+fn Choices.places(self, lines: [Entry], is_booked: Bool) -> Map<Key, Key?> {
+  var places = Map<Key, Key?>()
+  for at, line in lines {
+    if line.side != :purchase or line.is_booked() != is_booked { continue }
+    (own, key) = (@own[at], Text(@key(at)))
+    edit place = places.get_or_insert(own, copy key)
+    if key == own or place == own {
+      place = own
+    } else if place != key {
+      place = none
+    }
+  }
+
+  places
 }
 
 // Returns the key that a line is paired under.

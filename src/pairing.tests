@@ -235,6 +235,40 @@ test "a purchase's choice counts while any sale is under the reference that it n
     == ["reference: C Z", "reference: X D C"]
 }
 
+test "a sale's choice follows purchases that have all gone to one reference, but not to several" {
+  books = [
+    sale("A", 100),
+    sale("B", 200),
+    choosing(sale("C", 7), "X"),
+    choosing(purchase("X", 90), "A"),
+  ]
+  expect paired(books + [choosing(purchase("X", 9), "A")]) == ["reference: A C X X", "unpaired: B"]
+  expect paired(books + [choosing(purchase("X", 9), "B")])
+    == ["reference: A X", "reference: B X", "unpaired: C"]
+}
+
+test "a sale's choice only goes by next month's purchases if none with that reference is booked" {
+  books = [sale("A", 100), sale("B", 200), choosing(sale("C", 7), "X")]
+  late = choosing(purchase("X", 9, 40), "B")
+  expect paired(books[..] + [late]) == ["unpaired: A", "reference: B C X"]
+  expect paired(books[..] + [late, choosing(purchase("X", 90, each(-5, 15)), "A")])
+    == ["reference: A C X", "reference: B X"]
+}
+
+test "a sale joins a purchase whose own choice doesn't count, unless another has chosen that sale" {
+  books = [
+    choosing(sale("A", 100), "Z"),
+    purchase("Z", 100),
+    sale("B", 200),
+    choosing(sale("C", 7), "X"),
+    choosing(purchase("X", 90), "A"),
+  ]
+  expect paired(books + [choosing(purchase("X", 9), "B")])
+    == ["reference: A Z", "reference: B X", "reference: C X"]
+  expect paired(books + [choosing(purchase("X", 9), "C")])
+    == ["reference: A Z", "unpaired: B", "reference: C X", "unpaired: X"]
+}
+
 test "lines that go back to their own references can stop other choices from counting" {
   lines = [
     sale("A", 1),
