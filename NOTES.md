@@ -3,11 +3,7 @@
 ## Open questions about the spec
 Each has the answer that the program goes by today.
 
-1. **May a company see a `booked_elsewhere` mark on its own line?** It doesn't. If DE bills US, and US books
-   that as FR's, the mark shows a line between US and FR, which rule 7 hides from DE. DE could also find
-   out US's other bills by uploading guesses. So only US and the controller get that mark, and DE gets
-   the report as if there were none.
-2. **Does a sale's choice count when its purchases have gone to several references, and one comes back?**
+1. **Does a sale's choice count when its purchases have gone to several references, and one comes back?**
    It does if that purchase's choice left it with no sale, unless another purchase has chosen this sale's
    reference, where rule 12 needs the sale to stay. It doesn't if that purchase's choice was barred, which
    is judged later. The buyer can then remove the barred choice.
@@ -73,8 +69,8 @@ Lines
 - A line is off rate if its amount differs from its bill's by more than the tolerance, as a percentage of
   the bill's, plus its company's smallest unit. For that, the bill's amount is converted to the nearest
   thousandth of the company's currency, at the rates of the line's date.
-- An adjustment is a line with a reason, and can't be withdrawn. Give it the reference that the line
-  it corrects is paired under. The cap on open lines doesn't stop it.
+- An adjustment is a line with a reason, and can't be withdrawn. Give it the same reference and the
+  same `pair_with` as the line it corrects. The cap on open lines doesn't stop it.
 - That cap counts the lines in the months that a company hasn't closed, and not those carried forward.
 
 Pairing, in the order that it's tried
@@ -145,6 +141,8 @@ A bill that's booked with the wrong sister
   side, the same reference of its own and exactly the same bill, and is at most 31 days away.
 - The mark names the nearest in date, then the counterparty whose code sorts first, then the first uploaded.
   That line may be paired, named by another mark, in a closed month, or with a company that joins later.
+- A company never sees a mark on its own line, since that would show a line of a pair that it isn't in.
+  It gets the report as if there were none.
 - Next month's lines in such a difference are marked too. A frozen month's report has no marks.
 - A list of references is only the same as another list of just those references.
 

@@ -37,8 +37,12 @@ pub fn Choices.new(lines: [Entry]) -> Choices {
 
   // Those purchases are back under their own references, where a sale that had nowhere to go can
   // join them. One that a purchase has chosen stays, so that no purchase is left without a sale.
-  staying =
-    choices.counted.filter_map((at, key) => if lines[at].side == :purchase { copy key } else { none })
+  staying = choices.counted.filter_map((at, key) => if lines[at].side == :purchase {
+    copy key
+  } else {
+    none
+  })
+
   choices.follow_purchases(lines, Set.of(staying))
   choices
 }
@@ -73,11 +77,7 @@ fn Choices.places(self, lines: [Entry], is_booked: Bool) -> Map<Key, Key?> {
     if line.side != :purchase or line.is_booked() != is_booked { continue }
     (own, key) = (@own[at], Text(@key(at)))
     edit place = places.get_or_insert(own, copy key)
-    if key == own or place == own {
-      place = own
-    } else if place != key {
-      place = none
-    }
+    if key == own or place == own { place = own } else if place != key { place = none }
   }
 
   places

@@ -225,6 +225,23 @@ test "a bill and its credit note go with one net purchase once the buyer has cho
   })
 }
 
+test "an adjustment with the same reference and choice as the line it corrects joins that line" {
+  with_sisters((de, fr) => {
+    sell(de, ["INV-1,1000", "CN-2,-200"])
+    buy(fr, ["PO-7,700"])
+    choose(de, ["CN-2,-200"], "PO-7")
+    choose(fr, ["PO-7,700"], "INV-1")
+    expect gross() == "100.00"
+
+    line = `"number":"PO-7 100","counterparty":"DE","side":"purchase","reference":"PO-7"`
+    body = "\{{line},\"date\":\"2026-11-10\",\"amount\":100,\"reason\":\"Short\"}"
+    expect fr.post("/adjustments", body).status() == 201
+    choose(fr, ["PO-7,100"], "INV-1")
+    expect gross() == "0.00"
+    expect both_close(de, fr)
+  })
+}
+
 test "two companies can't pair several documents with several between them" {
   is_seller_first = each(true, false)
   with_sisters((de, fr) => {

@@ -158,7 +158,6 @@ test "each currency's bills have their own sums, for a day, a week, a month or a
     == [count + 1]
 }
 
-// NOTES.md, question 1.
 test "a rule is tried on bills and then on booked amounts, before the next one" {
   lines = [
     in_pounds(sale("A", 12), 10),
