@@ -45,9 +45,9 @@ def wait_until_up(copy):
     raise SystemExit("the server didn't start")
 
 
-def add_company(code, currency="EUR", first_month="2020-01", status=201):
+def add_company(code, currency="EUR", first_month="2020-01", status=201, decimals=2):
     company = {"code": code, "name": code, "currency": currency, "first_month": first_month}
-    call(CONTROLLER, "POST", "/companies", company, status)
+    call(CONTROLLER, "POST", "/companies", {**company, "decimals": decimals}, status)
 
 
 def add_accountant(code):

@@ -113,6 +113,20 @@ def reverse_within_largest_difference():
     assert (pair["count"], pair["unexplained"]) == (1, f"{unexplained}.00"), pair["unexplained"]
 
 
+def add_up_most_small_foreign_lines():
+    # Each purchase is worth 0.6135, so rounding them one at a time would add 25.00.
+    rates = [{"currency": "JPY", "date": f"2020-01-{day}", "rate": "0.006135"} for day in ["01", "31"]]
+    call(CONTROLLER, "PUT", "/rates", {"rates": rates}, 204)
+    add_company("FEES")
+    add_company("JP", "JPY", decimals=0)
+    upload(add_accountant("FEES"), ["1,JP,sale,FEE,2020-01-31,30675"])
+    upload_all(add_accountant("JP"), [f"{n},FEES,purchase,FEE,2020-01-31,100" for n in range(MAX_OPEN_LINES)], 0)
+
+    pair = call(CONTROLLER, "GET", "/months/2020-01/pairs/FEES/JP")
+    parts = [pair[name] for name in ["difference", "timing", "exchange", "unexplained"]]
+    assert parts == ["0.00"] * 4, parts
+
+
 def close_many_at_once():
     codes = [f"C{n}" for n in range(12)]
     for code in codes:
@@ -158,6 +172,7 @@ def main():
     reconcile_largest_pair(de, us)
     bar_longest_chain_of_choices()
     reverse_within_largest_difference()
+    add_up_most_small_foreign_lines()
     close_many_at_once()
     fill_the_group()
 
