@@ -1,4 +1,7 @@
-import ./samples { one_currency, purchase, sale }
+import random
+import ./entries { Conversion }
+import ./money { Rate }
+import ./samples { Books, converted, one_currency, purchase, sale }
 
 test "opposite differences cancel in the net figure, but not in the gross one" {
   lines = [sale("A", 100), purchase("A", 70), sale("B", 100), purchase("B", 130)]
@@ -23,4 +26,52 @@ test "the largest amounts at the most extreme rates don't overflow" {
   lines = List.filled(100_000, converted) + [sale("A", 1)]
   terms = Terms { seller_rate: high, buyer_rate: high, rounding_unit: 0 }
   expect "{Totals(differences(lines, terms)).gross_unexplained}".size >= 37
+}
+
+// ## Books that agree exactly
+
+// How the buyer has booked a sale in many small parts.
+type Parts = under_one_reference | each_with_its_own | with_a_reversal | with_credit_notes
+
+test "books that agree exactly at the controller's rates have nothing unexplained" (seed: Int) {
+  parts = each(Parts.all)
+  var rng = random.new(seed)
+
+  // Rates are in millionths. With only two, the purchases tend to be rounded the same way.
+  (unit, to) = ([1, 10, 1000][rng.below(3)], [1_000_000, 900_000, 3_260_001][rng.below(3)])
+  rates = [0, 1].map(_ => 1 + rng.below([30, 10_000, 1_000_000][rng.below(3)]))
+  days = [1, 28, if parts == :each_with_its_own { 31 } else { 1500 }][rng.below(3)]
+  (size, count) = (1 + rng.below(100), 1 + rng.below(3000))
+
+  var bought = List<(Int, Int, Int)>(), lines = List<Entry>()
+  for n in 0..count {
+    (day, from) = (31 - n % days, rates[n % days % 2])
+    bought.push((size, day, from))
+    if parts == :with_a_reversal and n == 0 { bought += [(7, day, from), (-7, day, from)] }
+    if parts == :with_credit_notes {
+      bought.push((-3 * size, day, from))
+      lines.push(sale("A", Books.units(-max(3000 * size * from / to / unit, 1) * unit), day))
+    }
+  }
+
+  // One more purchase makes the total a whole number of the seller's units.
+  total = bought.sum(((amount, _, from)) => amount * from)
+  last_rate = to - total.floor_mod(to)
+  bought.push((1, if parts == :each_with_its_own { 31 } else { 31 - days }, last_rate))
+  lines.push(
+    sale(
+      "A",
+      Books((total + last_rate) / to) - Books.units(Int(lines.sum(line => line.amount))),
+      31,
+    )
+  )
+
+  for n, (amount, day, from) in bought {
+    reference = if parts == :each_with_its_own { "T-{n}" } else { "A" }
+    conversion = Conversion { from: Rate.units(from * 1_000_000), to: Rate.units(to * 1_000_000) }
+    lines.push(converted(purchase(reference, Books(amount), day), conversion))
+  }
+
+  terms = Terms { seller_rate: 100, buyer_rate: 1, rounding_unit: unit }
+  expect differences(lines, terms).map(found => found.split.is_agreed()) == [true]
 }

@@ -54,3 +54,8 @@ pub fn billed(line: Entry, currency: Currency, amount: Books, is_off_rate: Bool 
     bill: Bill { currency, amount: amount.units, is_foreign: true, is_off_rate },
   }
 }
+
+// Puts a purchase in another currency than the seller's.
+pub fn converted(line: Entry, conversion: Conversion) -> Entry {
+  Entry { ..copy line, worth: conversion.apply(line.amount), conversion }
+}
