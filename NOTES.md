@@ -33,6 +33,8 @@ Each has the answer that the program goes by today.
     a month can close.
 18. Such a mark always names a line that's stored now, with the same reference and bill.
 19. Where a choice by hand goes never depends on the order in which lines were uploaded.
+20. A difference that goes by the books, and agrees exactly at the controller's rates, has nothing
+    unexplained, however many lines it has.
 
 ## Other rules
 The group
@@ -123,6 +125,8 @@ Explaining
 - There, exchange is what's explained by converting each purchase at the rates of its own date, or a
   reversal at those of what it undoes (README.md). Between two currencies it also takes rounding: half of
   the larger smallest unit for each line, up to 100 lines.
+- Converted purchases are added up first, and their total is rounded to a thousandth. That also goes for
+  pairing a document, or a day's, a week's or a month's. A combination adds its documents' rounded totals.
 - A credit note that equals several of the seller's lines, within rounding, uses the nearest in amount.
   Of one day's credit notes, the first that was uploaded goes first.
 - Timing is a gap that opened this month, as far as next month's lines in that difference close it.

@@ -2,7 +2,7 @@
 import time { Date }
 import ./documents { Documents, Rule, Scope }
 import ./entries { Side, Terms }
-import ./money { Thousandths }
+import ./worth { Worth }
 
 // Any further apart, and equal amounts are likelier to be a coincidence or a monthly fee.
 const max_days_apart = 31
@@ -15,14 +15,14 @@ type Basis = bills | books
 data Lot {
   documents: List<Size> = [],
   currency: Text,  // of their bills, or empty if they go by the books
-  worth: Thousandths = 0,
+  worth: Worth = Worth.of(0),
   rounded_lines: Size = 0,  // A bill's amount is exact, so it has none.
   date: Date,
 }
 
 fn Lot.add(edit self, other: Lot) {
   @documents.extend(other.documents)
-  @worth += other.worth
+  @worth.add(other.worth)
   @rounded_lines += other.rounded_lines
   if other.date > @date { @date = other.date }
 }
@@ -62,12 +62,12 @@ fn singles(found: Documents, side: Side, scope: Scope, basis: Basis) -> List<Lot
   for at, document in found.all {
     if document.side != side or not found.is_unpaired(at) { continue }
     total = document.total(scope)
-    (currency, worth, rounded_lines): (Str, Thousandths, Size) = match basis {
-      :bills => (total.bill_currency else continue, total.bill_amount, 0)
+    (currency, worth, rounded_lines): (Str, Worth, Size) = match basis {
+      :bills => (total.bill_currency else continue, Worth.of(total.bill_amount), 0)
       :books => ("", total.worth, total.lines)
     }
 
-    if worth != 0 {
+    if worth.sign() != 0 {
       lots.push(Lot { documents: [at], currency, worth, rounded_lines, date: document.date })
     }
   }
@@ -76,13 +76,13 @@ fn singles(found: Documents, side: Side, scope: Scope, basis: Basis) -> List<Lot
 }
 
 fn agree(a: Lot, b: Lot, terms: Terms) -> Bool {
-  (a.worth - b.worth).abs() <= terms.slack(a.rounded_lines + b.rounded_lines)
+  (a.worth.rounded() - b.worth.rounded()).abs() <= terms.slack(a.rounded_lines + b.rounded_lines)
     and a.currency == b.currency
 }
 
 // Bills only agree exactly, so their currency is just needed to break a tie.
 fn Lot.is_before(self, other: Lot) -> Bool {
-  @worth < other.worth or (@worth == other.worth and @currency < other.currency)
+  (@worth.rounded(), @currency[..]) < (other.worth.rounded(), other.currency[..])
 }
 
 // Pairs single documents with lots that agree with them. The nearest dates go first.
@@ -102,7 +102,7 @@ fn pair_lots(edit found: Documents, heads: [Lot], others: [Lot], terms: Terms, r
 // Each day's lots are in order of worth, and then of currency.
 fn by_day(lots: [Lot]) -> Map<Int, List<Lot>> {
   var days = Map<Int, List<Lot>>()
-  for lot in lots.sorted_by(each => (each.date, each.worth, each.currency[..])) {
+  for lot in lots.sorted_by(each => (each.date, each.worth.rounded(), each.currency[..])) {
     days.get_or_insert(lot.date.day_number(), []).push(lot)
   }
 
@@ -156,7 +156,7 @@ fn batches(lots: [Lot], span: Span) -> List<Lot> {
   var spans = Map<(Date, Bool, Text), Lot>()
   for lot in lots {
     empty = Lot { currency: lot.currency, date: lot.date }
-    spans.get_or_insert((span.start(lot.date), lot.worth > 0, copy lot.currency), empty).add(lot)
+    spans.get_or_insert((span.start(lot.date), lot.worth.sign() > 0, copy lot.currency), empty).add(lot)
   }
 
   spans.values().filter(batch => batch.documents.size > 1)
@@ -182,17 +182,19 @@ fn pair_combinations(edit found: Documents, side: Side, scope: Scope, basis: Bas
 }
 
 fn may_be_part(part: Lot, whole: Lot) -> Bool {
-  (0 < part.worth < whole.worth or whole.worth < part.worth < 0)
+  (some_of, all_of) = (part.worth.rounded(), whole.worth.rounded())
+  (0 < some_of < all_of or all_of < some_of < 0)
     and part.currency == whole.currency
     and time.days_between(part.date, whole.date).abs() <= max_days_apart
 }
 
+// Each part is rounded by itself. There are too few for that to exceed their allowance.
 fn only_combination(whole: Lot, parts: [Lot], terms: Terms) -> List<Size>? {
   var combinations: List<Lot> = [Lot { currency: whole.currency, date: whole.date }]
   for part in parts {
     for at in 0..combinations.size {
       var larger = combinations[at]
-      larger.add(part)
+      larger.add(Lot { ..copy part, worth: Worth.of(part.worth.rounded()) })
       combinations.push(larger)
     }
   }

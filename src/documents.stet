@@ -5,6 +5,7 @@ import ./choices { Choices }
 import ./entries { Entry, Side }
 import ./money { Currency, Thousandths }
 import ./references
+import ./worth { Worth }
 
 // Why documents were paired.
 pub type Rule = unpaired | reference | listed_references | amount | sum
@@ -14,7 +15,7 @@ pub Rule is Json
 pub type Scope = booked | with_next_month
 
 pub data Total {
-  worth: Thousandths = 0,
+  worth: Worth = Worth.of(0),
   lines: Size = 0,
   bill_currency: Currency? = none,  // if those lines are all billed in one
   bill_amount: Thousandths = 0,
@@ -26,7 +27,7 @@ fn Total.add(edit self, line: Entry) {
   if @bill_currency != line.bill.currency { @bill_currency = none }
   if line.bill.is_foreign { @has_foreign_bill = true }
   @bill_amount += line.bill.amount
-  @worth += line.worth
+  @worth.add(line.worth)
   @lines += 1
 }
 

@@ -3,6 +3,7 @@ import json { Json }
 import sql { Row }
 import time { Date }
 import ./money { Currency, Rate, Thousandths }
+import ./worth { Worth }
 
 pub type Side = sale | purchase
 pub Side is Json
@@ -22,6 +23,9 @@ pub fn Conversion.apply(self, amount: Thousandths) -> Thousandths {
   money.convert(amount, @from, @to)
 }
 
+// For an amount that's going to be added to others.
+pub fn Conversion.worth_of(self, amount: Thousandths) -> Worth { Worth.at_rates(amount, @from, @to) }
+
 // A line without bill figures is billed in its company's currency, at its amount.
 pub data Bill {
   currency: Currency,
@@ -38,10 +42,10 @@ pub data Entry {
   date: Date,
   period: Period,
   amount: Thousandths,     // in its own company's currency
-  worth: Thousandths,      // in the seller's currency, at the rates of its date
+  worth: Worth,            // in the seller's currency, at the rates of its date
   conversion: Conversion,  // those rates
   bill: Bill,
-} where amount != 0 or worth == 0
+} where amount != 0 or worth == Worth.of(0)
 
 pub fn Entry.is_booked(self) -> Bool { @period != :next_month }
 

@@ -126,7 +126,7 @@ fn gap_in(lines: [Entry], terms: Terms, period: entries.Period) -> Thousandths {
   if lines.all(line => line.period != period) { return 0 }
 
   sold =
-    lines.sum(line => if line.side == :sale and line.period == period { line.worth } else { 0 })
+    lines.sum(line => if line.side == :sale and line.period == period { line.amount } else { 0 })
   bought_before = match period {
     :earlier => 0
     :this_month => worth_by(:earlier, lines, terms)
@@ -281,7 +281,7 @@ spec fn is_billed_as_booked(lines: [Entry], side: entries.Side, rate: Rate, term
 }
 
 spec fn sold_next_month(lines: [Entry]) -> Int {
-  lines.sum(line => if line.side == :sale and line.period == :next_month { line.worth } else { 0 })
+  lines.sum(line => if line.side == :sale and line.period == :next_month { line.amount } else { 0 })
 }
 
 // The rest are in the group's currency, with all the places of an amount times a rate.

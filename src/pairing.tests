@@ -1,6 +1,7 @@
 import random
 import ./entries { Side }
 import ./samples { billed, one_currency, purchase, sale, two_currencies }
+import ./worth { Worth }
 
 // Describes each match by its rule and its lines' references.
 fn paired(lines: [Entry], terms: Terms = one_currency) -> List<Text> {
@@ -351,9 +352,9 @@ test "only like references or like amounts are paired, and never several with se
     )
     sold = Set.of(sales.map(line => copy line.reference))
     bought = Set.of(purchases.map(line => copy line.reference))
-    gap = sales.sum(line => line.worth) - purchases.sum(line => line.worth)
-    late_gap = sales.sum(line => if line.is_booked() { 0 } else { line.worth })
-      - purchases.sum(line => if line.is_booked() { 0 } else { line.worth })
+    gap = sales.sum(line => line.amount) - purchases.sum(line => line.amount)
+    late_gap = sales.sum(line => if line.is_booked() { 0 } else { line.amount })
+      - purchases.sum(line => if line.is_booked() { 0 } else { line.amount })
 
     expect min(sold.size, bought.size) == if found.rule == :unpaired { 0 } else { 1 }
     expect match found.rule {
@@ -558,7 +559,7 @@ test "nor do bill amounts, in the books or in the bills" (seed: Int) {
         ..copy line,
         reference: "{line.side.name} {line.reference}",
         amount: worth,
-        worth,
+        worth: Worth.of(worth),
         bill,
       }
     })

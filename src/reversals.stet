@@ -4,12 +4,13 @@ import sorted { SortedMap }
 import time { Date }
 import ./entries { Conversion, Entry, Period, Side, Terms }
 import ./money { Thousandths }
+import ./worth { Worth, is_nearest, parts }
 
 // Returns the worth of the purchases that are booked by the end of a period.
 pub fn worth_by(end: Period, lines: [Entry], terms: Terms) -> Thousandths {
-  // With nothing to undo, each purchase keeps the rates of its own date.
+  // With nothing to undo, each purchase keeps the rates of its own date. Only their total is rounded.
   claim if has_one_sign(lines, :purchase) {
-    result == lines.sum(line => if is_bought_by(end, line) { line.worth } else { 0 })
+    is_nearest(result, own_worth_by(end, lines))
   }
 
   // Purchases that come to nothing are worth nothing, unless one may be a real credit note.
@@ -17,22 +18,20 @@ pub fn worth_by(end: Period, lines: [Entry], terms: Terms) -> Thousandths {
 
   claim if is_one_currency(lines) { result == amount_by(end, lines) }
 
-  if not has_both_signs(lines, :purchase) {
-    return lines.sum(line => if is_bought_by(end, line) { line.worth } else { 0 })
-  }
+  if not has_both_signs(lines, :purchase) { return at_own_rates(end, lines).rounded() }
 
   purchases = lines.filter(line => is_bought_by(end, line)).sorted_by(line => line.date)
   has_credit_notes = has_both_signs(lines, :sale)
-  var sales = UnusedSales(lines), credited = i128(0), days = List<Day>()
+  var sales = UnusedSales(lines), credited = Worth.of(0), days = List<Day>()
   for done, line in purchases {
-    invariant has_credit_notes or credited == 0
+    invariant has_credit_notes or credited.in_parts() == 0
     invariant if is_one_currency(lines) { are_unconverted(days) }
     invariant if is_one_currency(lines) or not has_credit_notes {
-      credited + total(days) == purchases[..done].sum(each => each.amount)
+      credited.in_parts() == (purchases[..done].sum(each => each.amount) - total(days)) * parts
     }
 
-    if has_credit_notes and line.amount < 0 and sales.use_nearest(line.worth, terms.slack(2)) {
-      credited += line.worth
+    if has_credit_notes and line.amount < 0 and sales.use_nearest(line.worth.rounded(), terms.slack(2)) {
+      credited.add(line.worth)
     } else if days.last()?.date == line.date {
       days[days.size - 1].amount += line.amount
     } else {
@@ -40,7 +39,19 @@ pub fn worth_by(end: Period, lines: [Entry], terms: Terms) -> Thousandths {
     }
   }
 
-  credited + worth_of(left_of(days))
+  credited.add(worth_of(left_of(days)))
+  credited.rounded()
+}
+
+fn at_own_rates(end: Period, lines: [Entry]) -> Worth {
+  claim result.in_parts() == own_worth_by(end, lines)
+
+  var sum = Worth.of(0)
+  for line in lines {
+    if is_bought_by(end, line) { sum.add(line.worth) }
+  }
+
+  sum
 }
 
 fn is_bought_by(end: Period, line: Entry) -> Bool {
@@ -87,14 +98,14 @@ fn left_of(days: [Day]) -> List<Day> {
   left
 }
 
-fn worth_of(days: [Day]) -> Thousandths {
-  claim if days.is_empty() { result == 0 }
-  claim if are_unconverted(days) { result == total(days) }
+fn worth_of(days: [Day]) -> Worth {
+  claim if days.is_empty() { result.in_parts() == 0 }
+  claim if are_unconverted(days) { result.in_parts() == total(days) * parts }
 
-  var worth = i128(0)
-  for day in days { worth += day.conversion.apply(day.amount) }
+  var sum = Worth.of(0)
+  for day in days { sum.add(day.conversion.worth_of(day.amount)) }
 
-  worth
+  sum
 }
 
 // How many of the seller's lines of each amount have yet to vouch for a credit note.
@@ -109,12 +120,12 @@ fn UnusedSales.new(lines: [Entry]) -> UnusedSales {
   UnusedSales { counts }
 }
 
-// Uses up the line that's nearest to `worth`, or returns false if none is within `slack` of it.
-fn UnusedSales.use_nearest(edit self, worth: Thousandths, slack: Thousandths) -> Bool {
-  var below = @counts.iter().at_most(worth).descending(), above = @counts.iter().at_least(worth)
+// Uses up the line that's nearest to `value`, or returns false if none is within `slack` of it.
+fn UnusedSales.use_nearest(edit self, value: Thousandths, slack: Thousandths) -> Bool {
+  var below = @counts.iter().at_most(value).descending(), above = @counts.iter().at_least(value)
   neighbors = [below.next()?.key, above.next()?.key].filter_map(amount => amount)
-  nearest = neighbors.min_by(amount => (amount - worth).abs()) else return false
-  if (nearest - worth).abs() > slack { return false }
+  nearest = neighbors.min_by(amount => (amount - value).abs()) else return false
+  if (nearest - value).abs() > slack { return false }
 
   count = @counts.remove(nearest) else panic("it was just found")
   if count > 1 { _ = @counts.put(nearest, count - 1) }
@@ -129,11 +140,15 @@ pub spec fn has_one_sign(lines: [Entry], side: Side) -> Bool {
 }
 
 pub spec fn is_one_currency(lines: [Entry]) -> Bool {
-  lines.all(line => line.worth == line.amount and line.conversion.from == line.conversion.to)
+  lines.all(line => line.worth.in_parts() == line.amount * parts and line.conversion.from == line.conversion.to)
 }
 
 spec fn amount_by(end: Period, lines: [Entry]) -> Int {
   lines.sum(line => if is_bought_by(end, line) { line.amount } else { 0 })
+}
+
+spec fn own_worth_by(end: Period, lines: [Entry]) -> Int {
+  lines.sum(line => if is_bought_by(end, line) { line.worth.in_parts() } else { 0 })
 }
 
 spec fn total(days: [Day]) -> Int { days.sum(day => day.amount) }

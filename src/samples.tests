@@ -2,6 +2,7 @@
 import time { Date }
 import ./entries { Bill, Conversion, Entry, Period, Side, Terms }
 import ./money { Currency, Rate }
+import ./worth { Worth }
 
 pub const one_currency = Terms { seller_rate: 1, buyer_rate: 1, rounding_unit: 0 }
 
@@ -27,7 +28,7 @@ pub fn entry(
     date,
     period,
     amount: amount.units,
-    worth: (worth else amount).units,
+    worth: Worth.of((worth else amount).units),
     conversion: Conversion {
       from: if worth is some(given) { rate_between(amount, given) } else { 1 },
     },
@@ -57,5 +58,5 @@ pub fn billed(line: Entry, currency: Currency, amount: Books, is_off_rate: Bool 
 
 // Puts a purchase in another currency than the seller's.
 pub fn converted(line: Entry, conversion: Conversion) -> Entry {
-  Entry { ..copy line, worth: conversion.apply(line.amount), conversion }
+  Entry { ..copy line, worth: conversion.worth_of(line.amount), conversion }
 }

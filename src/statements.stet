@@ -20,6 +20,7 @@ import ./money { Currency, Money, Rate, Thousandths }
 import ./months { Month }
 import ./reconcile { Difference, Totals }
 import ./turns { Opinions, Party, Standing, Waiting }
+import ./worth
 
 // For any route that works out a statement. The most lines that a pair may have, with the longest
 // references, take about a third of this memory.
@@ -205,19 +206,23 @@ fn to_sellers_currency(month: Month, date: Date, seller: Company, buyer: Company
 
 fn entry(month: Month, line: Line, seller: Company, buyer: Company) -> Entry {
   claim result.amount == line.amount.units and result.side == line.side
-  claim if line.side == :sale { result.worth == result.amount }
+  claim if line.side == :sale { result.worth.in_parts() == result.amount * worth.parts }
   claim result.bill == bill(month, line, if line.side == :sale { seller } else { buyer })
 
-  // A purchase is converted to the nearest thousandth, at the controller's rates for its own date.
+  // A purchase is converted to within a part of a thousandth, at the controller's rates for its own
+  // date.
   claim if line.side == :purchase {
     month.rates.on(buyer.currency, line.date) is some(from)
       and month.rates.on(seller.currency, line.date) is some(to)
       and result.conversion == Conversion { from, to }
-      and 2 * (result.worth * to.units - result.amount * from.units).abs() <= to.units
+      and 0
+        <= result.amount * from.units * worth.parts - result.worth.in_parts() * to.units
+        < to.units
   }
 
   claim if seller.currency == buyer.currency {
-    result.worth == result.amount and result.conversion.from == result.conversion.to
+    result.worth.in_parts() == result.amount * worth.parts
+      and result.conversion.from == result.conversion.to
   }
 
   amount = line.amount.units
@@ -234,7 +239,7 @@ fn entry(month: Month, line: Line, seller: Company, buyer: Company) -> Entry {
     date: line.date,
     period: month.period_of(line.date),
     amount,
-    worth: conversion.apply(amount),
+    worth: conversion.worth_of(amount),
     conversion,
     bill: bill(month, line, if line.side == :sale { seller } else { buyer }),
   }

@@ -63,6 +63,13 @@ fn converted(amount: Int, day: Int, from: Sister, to: Sister) -> Int {
   nearest(i128(amount) * from.rates[day], to.rates[day])
 }
 
+const trillion = 1_000_000_000_000
+
+// In trillionths of a thousandth.
+fn unrounded(amount: Int, day: Int, from: Sister, to: Sister) -> i128 {
+  i128(amount) * from.rates[day] * trillion / to.rates[day]
+}
+
 // In cents.
 data Parts { difference: Int, timing: Int, exchange: Int, unexplained: Int }
 
@@ -84,16 +91,16 @@ fn worth_by(month: Int, bill: [Booking], seller: Sister, buyer: Sister, near: In
   purchases = bill.filter(line => not line.is_sale).sorted_by(line => line.day)
   if not has_both_signs(sales) { sales.clear() }
 
-  var worth = 0, balances = List.filled(last_day_of(month) + 1, 0)
+  var worth = i128(0), balances = List.filled(last_day_of(month) + 1, 0)
   for line in purchases.filter(each => month_of(each.day) <= month) {
     own = converted(line.amount, line.day, buyer, seller)
     if not has_both_signs(purchases) {
-      worth += own
+      worth += unrounded(line.amount, line.day, buyer, seller)
     } else if line.amount < 0
         and sales.find_min_by(sale => ((sale.amount - own).abs(), sale.amount)) is some(at)
         and (sales[at].amount - own).abs() <= near {
       _ = sales.remove(at)
-      worth += own
+      worth += unrounded(line.amount, line.day, buyer, seller)
     } else {
       for day in line.day..balances.size { balances[day] += line.amount }
     }
@@ -104,11 +111,11 @@ fn worth_by(month: Int, bill: [Booking], seller: Sister, buyer: Sister, near: In
   for day, balance in balances {
     least = balances[day..].map(later => later * balance.sign()).min() else panic("it has this day")
     lasting = max(least, 0) * balance.sign()
-    worth += converted(lasting - older, day, buyer, seller)
+    worth += unrounded(lasting - older, day, buyer, seller)
     older = lasting
   }
 
-  worth
+  nearest(worth, trillion)
 }
 
 // The seller's lead at a month's end.
