@@ -116,6 +116,48 @@ test "one line is paired with the only combination that adds up to it" {
   expect paired(ambiguous).size == 5
 }
 
+// Tries every combination of two or more documents, each of which is its lines' amounts.
+fn plain_combination(whole: Int, documents: [List<Int>], unit: Int) -> List<Int>? {
+  var fitting = List<List<Int>>()
+  for chosen in 0..1 << documents.size {
+    among = List.filled_by(documents.size, at => at).filter(at => (chosen >> at) & 1 == 1)
+    (total, lines) = (among.sum(at => documents[at].sum()), 1 + among.sum(at => documents[at].size))
+    if among.size > 1 and 2 * (total - whole).abs() <= unit * min(lines, 100) {
+      fitting.push(among)
+    }
+  }
+
+  if fitting.size == 1 { fitting[0] } else { none }
+}
+
+test "a combination is paired just when a plain search finds no other" (seed: Int) {
+  var rng = random.new(seed)
+  for _ in 0..10 {
+    (unit, sign) = ([0, 1, 10][rng.below(3)], [1, -1][rng.below(2)])
+    spread = [5, 300, 100_000][rng.below(3)]
+    documents = List.filled_by(rng.below(13), _ => {
+      List.filled([1, 1, 2, 60][rng.below(4)] - 1, 0) + [sign * (1000 + rng.below(spread))]
+    })
+
+    // It's near a sum, and too large to be paired with one document.
+    near = documents.sum(amounts => if rng.below(2) == 0 { amounts.sum().abs() } else { 0 })
+    whole = sign * max(near + [0, 0, 1, -3, 20, -400][rng.below(6)], 1501 + spread)
+    var lines: List<Entry> = [Entry { ..sale("WHOLE", samples.Books.units(whole), 31), id: -1 }]
+    for id, amounts in documents {
+      for amount in amounts {
+        lines.push(Entry { ..purchase("P{id}", samples.Books.units(amount), 31), id })
+      }
+    }
+
+    // This spoils the day's, the week's and the month's sums, and is too large to be a part.
+    lines.push(purchase("LARGE", samples.Books.units(10 * whole), 31))
+    found = pair(lines, Terms { ..one_currency, rounding_unit: unit })
+      .first_where(each => each.rule == :sum)
+      .map(each => Set.of(each.lines[1..].map(line => line.id)).keys())
+    expect found == plain_combination(whole, documents, unit)
+  }
+}
+
 test "opposite mistakes aren't swept into a sum" {
   expect paired([sale("A", 10), sale("B", 20), sale("C", 500), sale("D", -500), purchase("X", 30)])
     == ["unpaired: C", "unpaired: D", "sum: A B X"]

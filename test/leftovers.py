@@ -4,56 +4,91 @@ import sys
 import time
 
 sys.dont_write_bytecode = True
-from harness import CONTROLLER, add_accountant, add_company, call, upload, with_servers
-
-MAX_SEARCHED = 12
+from harness import CONTROLLER, HEADER, add_accountant, add_company, call, with_servers
 
 
-def timed_table(token):
-    started = time.monotonic()
-    table = call(token, "GET", "/months/2019-11")
-    return time.monotonic() - started, table["pairs"]
+def add_companies(currencies):
+    for code, currency in currencies.items():
+        add_company(code, currency, first_month="2019-11")
+    return {code: add_accountant(code) for code in currencies}
 
 
-def rows(sisters, side, lines):
+# Each document is its lines' amounts, which have a bill's currency and amount after them.
+def documents(side, amounts):
     return [
-        f"{sister}-{reference},{sister},{side},{reference},2019-11-{n % 28 + 1:02},{amount}"
-        for sister in sisters for n, reference, amount in lines
+        (f"{side}-{n}-{at}", f"{side},{side}-{n},2019-11-{n % 28 + 1:02},{amount}")
+        for n, document in enumerate(amounts) for at, amount in enumerate(document)
     ]
 
 
-def compare_tables():
-    codes = [f"C{n}" for n in range(20)]
-    for code in codes:
-        add_company(code, first_month="2019-11")
-    tokens = {code: add_accountant(code) for code in codes}
-    sisters = {code: [other for other in codes if other != code] for code in codes}
+def book(tokens, lines):
+    for code, token in tokens.items():
+        rows = [f"{sister} {number},{sister},{rest}" for sister in tokens if sister != code for number, rest in lines]
+        call(token, "POST", "/lines/csv", f"{HEADER},bill_currency,bill_amount\n" + "\n".join(rows))
 
-    sales = [(n, f"INV-{n}", 1001 + 2 * n) for n in range(100)]
-    purchases = [(n, f"PO-{n}", 100 + 20 * n) for n in range(MAX_SEARCHED + 1)]
-    for code in codes:
-        upload(tokens[code], rows(sisters[code], "sale", sales) + rows(sisters[code], "purchase", purchases[:-1]))
 
-    pairs = timed_table(CONTROLLER)[1]
-    assert [(pair["open_differences"], pair["gross_unexplained"]) for pair in pairs] == [(224, "225040.00")] * 190
+def withdraw(tokens, lines):
+    for code, token in tokens.items():
+        numbers = [f"{sister} {number}" for sister in tokens if sister != code for number, _ in lines]
+        call(token, "POST", "/withdrawals", {"numbers": numbers}, 204)
+
+
+def timed_table():
+    started = time.monotonic()
+    table = call(CONTROLLER, "GET", "/months/2019-11")
+    return time.monotonic() - started, [pair for pair in table["pairs"] if pair["open_differences"]]
+
+
+# Every company has these sales to each sister, and these 13 purchases. Returns the pairs with 12.
+def compare(name, tokens, sales, purchases):
+    lines = documents("sale", sales) + documents("purchase", purchases)
+    last = lines.pop()
+    book(tokens, lines)
+    pairs = timed_table()[1]
+    assert {pair["open_differences"] for pair in pairs} == {2 * (len(sales) + 12)}, name
 
     # They take turns, and the best times count, since other scripts share the machine.
     searched, skipped = [], []
     for _ in range(4):
-        searched.append(timed_table(CONTROLLER)[0])
-        for code in codes:
-            upload(tokens[code], rows(sisters[code], "purchase", purchases[-1:]))
-        skipped.append(timed_table(CONTROLLER)[0])
-        for code in codes:
-            numbers = [f"{sister}-{purchases[-1][1]}" for sister in sisters[code]]
-            call(tokens[code], "POST", "/withdrawals", {"numbers": numbers}, 204)
+        searched.append(timed_table()[0])
+        book(tokens, [last])
+        skipped.append(timed_table()[0])
+        withdraw(tokens, [last])
 
-    assert min(searched) <= 3 * min(skipped), (searched, skipped)
+    print(f"{name}: {min(searched):.2f} s with 12, and {min(skipped):.2f} s with 13", flush=True)
+    assert min(searched) <= 3 * min(skipped), name
+    withdraw(tokens, lines)
+    return pairs
+
+
+def booked(amounts):
+    return [[f"{amount},,"] for amount in amounts]
+
+
+def billed(amounts):
+    return [[f"{amount},ZAA,{amount}"] for amount in amounts]
 
 
 def main():
     call(CONTROLLER, "PUT", "/group", {"currency": "EUR", "unexplained_limit": 50}, 204)
-    compare_tables()
+    euros = add_companies({f"C{n}": "EUR" for n in range(20)})
+    odd, even = [1001 + 2 * n for n in range(100)], [100 + 20 * n for n in range(13)]
+    pairs = compare("no sum fits", euros, booked(odd), booked(even))
+    assert [pair["gross_unexplained"] for pair in pairs] == ["225040.00"] * 190
+
+    currencies = {f"F{letter}": f"ZZ{letter}" for letter in "ABCDEFGHIJ"}
+    rates = [{"currency": each, "date": "2019-11-01", "rate": 1} for each in ["ZAA", *currencies.values()]]
+    call(CONTROLLER, "PUT", "/rates", {"rates": rates}, 204)
+    abroad = add_companies(currencies)
+    compare("many sums fit", abroad, booked([800] * 100), booked([100] * 13))
+
+    # The most documents that are searched, by their bills and then by the books.
+    distinct = [4096 + 2 ** (n + 1) for n in range(13)]
+    compare("every sum differs", abroad, billed(28_001 + 2 * n for n in range(187)), billed(distinct))
+
+    # A thousand sums are within the rounding of a hundred lines, but not within their own.
+    near = [["9,,"] * 100] + booked([1000] + ["0.01"] * 11)
+    compare("many sums nearly fit", abroad, booked(["1000.30"] * 187), near)
 
 
 with_servers(main)
