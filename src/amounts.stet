@@ -2,6 +2,7 @@
 import time { Date }
 import ./documents { Documents, Rule, Scope }
 import ./entries { Side, Terms }
+import ./money { Thousandths }
 import ./worth { Worth }
 
 // Any further apart, and equal amounts are likelier to be a coincidence or a monthly fee.
@@ -188,18 +189,79 @@ fn may_be_part(part: Lot, whole: Lot) -> Bool {
     and time.days_between(part.date, whole.date).abs() <= max_days_apart
 }
 
-// Each part is rounded by itself. There are too few for that to exceed their allowance.
+// Some of the parts that are being searched. Each is rounded by itself, since there are too few for
+// that to exceed their allowance.
+data Combination {
+  positions: Int = 0,  // a bit for each
+  worth: Thousandths = 0,
+  rounded_lines: Size = 0,
+}
+
+fn Combination.plus(self, other: Combination) -> Combination {
+  Combination {
+    positions: @positions | other.positions,
+    worth: @worth + other.worth,
+    rounded_lines: @rounded_lines + other.rounded_lines,
+  }
+}
+
+// A table does this for every unpaired document in the group. So it only lists the combinations of
+// each half of the parts, and puts together those that come near the whole.
 fn only_combination(whole: Lot, parts: [Lot], terms: Terms) -> List<Size>? {
-  var combinations: List<Lot> = [Lot { currency: whole.currency, date: whole.date }]
-  for part in parts {
-    for at in 0..combinations.size {
-      var larger = combinations[at]
-      larger.add(Lot { ..copy part, worth: Worth.of(part.worth.rounded()) })
-      combinations.push(larger)
+  half = parts.size / 2
+  (firsts, seconds) = (combinations(parts, 0, half), combinations(parts, half, parts.size))
+  target = whole.worth.rounded()
+  most_slack = terms.slack(whole.rounded_lines + parts.sum(part => part.rounded_lines))
+
+  var only: Combination? = none, end = seconds.size
+  for first in firsts {
+    while end > 0 and first.worth + seconds[end - 1].worth > target + most_slack { end -= 1 }
+    for second in reverse seconds[..end] {
+      both = first.plus(second)
+      if both.worth < target - most_slack { break }
+      if (both.worth - target).abs() <= terms.slack(whole.rounded_lines + both.rounded_lines)
+          and both.positions.count_ones() > 1 {
+        if only is not none { return none }
+        only = both
+      }
     }
   }
 
-  [only] =
-    combinations.filter(lot => lot.documents.size > 1 and agree(lot, whole, terms)) else return none
-  only.documents
+  chosen = (try only).positions
+  var documents = List<Size>()
+  for at, part in parts {
+    if (chosen >> at) & 1 == 1 { documents.extend(part.documents) }
+  }
+
+  documents
+}
+
+// Returns every combination of the parts in a range of positions, in order of worth.
+fn combinations(parts: [Lot], start: Size, end: Size) -> List<Combination> {
+  var all: List<Combination> = [Combination {}]
+  for at in start..end {
+    (worth, rounded_lines) = (parts[at].worth.rounded(), parts[at].rounded_lines)
+    part = Combination { positions: 1 << at, worth, rounded_lines }
+    all = with_and_without(all, part)
+  }
+
+  all
+}
+
+// Adding a part keeps them in order, so the two lists only have to be merged.
+fn with_and_without(sorted: [Combination], part: Combination) -> List<Combination> {
+  var merged = List<Combination>(), next = 0
+  merged.reserve(2 * sorted.size)
+  for each in sorted {
+    larger = each.plus(part)
+    while next < sorted.size and sorted[next].worth < larger.worth {
+      merged.push(sorted[next])
+      next += 1
+    }
+
+    merged.push(larger)
+  }
+
+  merged.extend(sorted[next..])
+  merged
 }
