@@ -31,6 +31,7 @@ data DifferenceRow is Row { key: Key, position: Int, shown: Text }
 pub fn save(edit tx: Tx, closer: Closer, month: Month, pair: Pair, statement: Statement) {
   proved require reconcile.gross_unexplained(statement.differences)
     <= month.policy.unexplained_limit.units
+  proved require statement.can_be_carried()
 
   saved_as = key(pair, month.name)
   row = NewStatement {

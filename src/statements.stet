@@ -10,6 +10,7 @@ import server/http
 import ./access { Pair }
 import ./answers { Answer }
 import ./bills
+import ./carrying
 import ./companies { Code, Company }
 import ./documents { Rule }
 import ./elsewhere { Mark }
@@ -101,6 +102,8 @@ pub fn Statement.lines_to_carry(self) -> List<Int> {
     .filter(found => found.is_open())
     .flat_map(found => found.lines.filter(line => line.is_booked()).map(line => line.id))
 }
+
+pub fn Statement.can_be_carried(self) -> Bool { carrying.capacity.holds(@lines_to_carry(), @lines) }
 
 // The currencies of the booked lines' foreign bills.
 pub fn Statement.bill_currencies(self) -> List<Currency> {

@@ -10,6 +10,7 @@ from concurrent.futures import ThreadPoolExecutor
 CONTROLLER = "a controller's token for this test"
 PORTS = [int(os.environ["PORT"]), int(os.environ["PORT"]) + 1]
 MAX_COMPANIES, MAX_REQUEST_LINES, MAX_OPEN_LINES = 300, 10_000, 50_000
+MAX_CARRIED_LINES, MAX_CARRIED_REFERENCES, MAX_CARRIED_BYTES = 2_000_000, 500_000, 400_000_000
 HEADER = "number,counterparty,side,reference,date,amount"
 
 
@@ -64,6 +65,11 @@ def upload(token, rows, status=200, copy=0):
 def upload_all(token, rows, copy):
     for start in range(0, len(rows), MAX_REQUEST_LINES):
         upload(token, rows[start : start + MAX_REQUEST_LINES], copy=copy)
+
+
+# For what would take minutes to put there by requests.
+def run_sql(statements):
+    subprocess.run(["psql", "-Xq", os.environ["DATABASE_URL"], "-c", statements], check=True)
 
 
 def at_once(work, count):

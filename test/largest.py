@@ -1,13 +1,11 @@
 #!/usr/bin/env python3
 """Runs the most lines, choices and companies that the limits allow."""
-import os
-import subprocess
 import sys
 
 sys.dont_write_bytecode = True
 from harness import (
     CONTROLLER, HEADER, MAX_COMPANIES, MAX_OPEN_LINES, MAX_REQUEST_LINES, add_accountant, add_company,
-    at_once, call, upload, upload_all, with_servers,
+    at_once, call, run_sql, upload, upload_all, with_servers,
 )
 
 
@@ -65,7 +63,7 @@ def bar_longest_chain_of_choices():
         where company = 'SELLS' and number <> '0';
         update line set pair_with = 'B' || substr(reference, 2)
         where company = 'BUYS' and number like 'X%'"""
-    subprocess.run(["psql", "-Xq", os.environ["DATABASE_URL"], "-c", choose], check=True)
+    run_sql(choose)
 
     pair = call(tokens[0], "GET", "/months/2020-03/pairs/BUYS/SELLS")
     assert pair["differences"][0]["lines"][0]["pair_with"].startswith("B")
