@@ -35,6 +35,8 @@ Each has the answer that the program goes by today.
 19. Where a choice by hand goes never depends on the order in which lines were uploaded.
 20. A difference that goes by the books, and agrees exactly at the controller's rates, has nothing
     unexplained, however many lines it has.
+21. Uploads and closes that were accepted never leave a pair too large to close once its differences are
+    put right.
 
 ## Other rules
 The group
@@ -46,9 +48,8 @@ The group
   has to submit and close every month like the rest.
 - Of the other pairs, a company only knows who has submitted and closed each month. A close does show
   that all of that company's pairs were within the limit.
-- There's no quota on requests, adjustments or carried lines. Twenty refused closes of the largest
-  pair, sent at once, hold up every write for over 30 s. And a cent that's left unexplained carries
-  every line with its reference, so at 50,000 lines a month on each side, the 17th month can't be closed.
+- There's no quota on requests, adjustments or choices. Twenty refused closes of a pair with the most open
+  lines, sent at once, hold up every write for over 30 s, and so can one close of a pair that carries the most.
 
 Lines
 - A line belongs to the month of its date, which has to be open for both companies. Both currencies
@@ -152,7 +153,8 @@ A bill that's booked with the wrong sister
 
 Who acts next
 - For a pair: a company that hasn't submitted, then the controller if a closing rate is missing, then
-  whoever has the most waiting for them if it's over the limit, and then a company that hasn't closed.
+  whoever has the most waiting for them if it's over the limit or has too much to carry, and then a company
+  that hasn't closed. A tie, as when all that's open is timing, goes to the company whose code sorts first.
 - For an unexplained difference: the buyer, or the seller if there's no sale, or if only the seller has a
   line there that's off rate, counting next month's. An answer passes it to the company that it names.
   Answers change no figure, and lapse when the difference's lines change.
@@ -164,6 +166,9 @@ Closing
 - A company can't close until every company has submitted the month, so a slow one holds up the group.
 - A pair needs the closing rates of both companies' currencies, and of every bill currency on its booked
   lines, including those carried forward. It's frozen on all of those currencies' rates.
+- README.md's limits on what's carried count the booked lines of the open differences, in both directions
+  of trade. Reaching one is allowed. For those, each spelling of a reference counts separately, and a pair
+  that's also over the limit on what's unexplained gets `over_limit`.
 - The first company of a pair to close freezes the pair's figures, off-rate marks and limit for both.
 - Once a month has been frozen on a currency's rates, those up to its end can't be changed. The rate
   that's already in force on a day can still be published for it, as a closing rate may have to be.

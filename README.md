@@ -183,6 +183,18 @@ meanwhile. With the longest references, it takes up to 5 s and 800 MB. Other wri
 Looking for lines that are booked elsewhere adds about half a second for each million that the sister has
 around those dates, and about 6 s if they all have a missing line's amount.
 
+**There's a limit to what a pair can carry into its next month.** An open difference carries all of its
+lines, so one cent that's left unexplained carries every month's rent under that reference. A pair may carry:
+- 2,000,000 lines,
+- with 250,000 different references,
+- and 400 MB (400,000,000 bytes) in their `number`, `reference`, `pair_with` and `reason`.
+
+At 50,000 lines a month on each side, that's 20 months with short references, or 7 with the longest. A close
+that would carry more gets 409 `too_much_to_carry`, with the `counterparty`, and the table says `resolve`.
+Once enough of the open differences are put right, the month closes. A pair at all three limits takes up to
+a minute and 6 GB to report or close, so give the server that much for each that's worked out at once. One
+request may use 8 GB.
+
 ## What's proved
 The proofs about figures and pairing start from the lines and rates that they're given. Giving them the
 right ones is only tested: both directions of trade, which company is the seller, which month a line is
@@ -284,4 +296,7 @@ company's accountants. Each write of a line is limited to the caller's company.
   Lines that were stored when ids came from one sequence keep them, gaps and all.
 - Requests that race. A close is overlapped with ten kinds of write, at each of their statements, and
   the outcome has to be as if they came in turn. Two races are also simulated in over 100 orders each.
-- The largest inputs, on two copies of the server.
+- The largest inputs, on two copies of the server, and how long the search for combinations makes the table.
+- Measuring what a pair carries, and that a pair at those limits can still close. The scripts in slow/ try
+  the largest, and take minutes each, so the gate leaves them out. To run one on an empty database:
+  `DATA=$(mktemp -d) PORT=8080 PROGRAM=tmp/main kit/bin/with-database slow/rent.py`.

@@ -157,7 +157,8 @@ fn batches(lots: [Lot], span: Span) -> List<Lot> {
   var spans = Map<(Date, Bool, Text), Lot>()
   for lot in lots {
     empty = Lot { currency: lot.currency, date: lot.date }
-    spans.get_or_insert((span.start(lot.date), lot.worth.sign() > 0, copy lot.currency), empty).add(lot)
+    spans.get_or_insert((span.start(lot.date), lot.worth.sign() > 0, copy lot.currency), empty)
+      .add(lot)
   }
 
   spans.values().filter(batch => batch.documents.size > 1)

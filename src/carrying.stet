@@ -5,7 +5,7 @@ import ./lines { Line }
 pub data Capacity { lines: Size, references: Size, bytes: Size }
 
 // statements.route_limits has room for this, and for the two months that a close adds to it.
-pub const capacity = Capacity { lines: 2_000_000, references: 500_000, bytes: 400_000_000 }
+pub const capacity = Capacity { lines: 2_000_000, references: 250_000, bytes: 400_000_000 }
 
 // Whether it has room for the lines with these ids.
 pub fn Capacity.holds(self, ids: [Int], lines: Map<Int, Line>) -> Bool {

@@ -15,7 +15,7 @@ pub type Choices {
 pub fn Choices.new(lines: [Entry]) -> Choices {
   claim result.is_for(lines)
 
-  var choices = Choices { own: lines.map(line => references.key(line.reference)), counted: Map() }
+  var choices = Choices { own: own_keys(lines), counted: Map() }
   if lines.all(line => line.pair_with is none) { return choices }
 
   // The buyer goes first and the seller follows, so lines that choose each other end up together.
@@ -45,6 +45,20 @@ pub fn Choices.new(lines: [Entry]) -> Choices {
 
   choices.follow_purchases(lines, Set.of(staying))
   choices
+}
+
+// Months of lines may share a long reference, so each is only read once.
+fn own_keys(lines: [Entry]) -> List<Key> {
+  claim result.size == lines.size
+  claim every at, line in lines { result[at] == references.key(line.reference) }
+
+  var keys = List<Key>(), first_with = Map<Str, Size>()
+  for at, line in lines {
+    first = first_with.get_or_insert(line.reference, at)
+    keys.push(if first == at { references.key(line.reference) } else { copy keys[first] })
+  }
+
+  keys
 }
 
 fn Choices.keys_of_sales(self, lines: [Entry]) -> Set<Key> {

@@ -11,7 +11,7 @@ import ./frozen
 import ./months { Month }
 import ./refusals
 import ./statements
-import ./turns { Action }
+import ./turns { Action, Standing }
 
 pub fn add_routes(edit router: http.Router<Text>) {
   router.change("POST /months/:month/submit", submit)
@@ -57,19 +57,25 @@ fn close(closer: Closer, edit tx: Tx, month: YearMonth) {
 
 fn freeze(edit tx: Tx, closer: Closer, edit month: Month, pair: Pair) {
   statement = statements.work_out(edit tx, edit month, pair)
-  if turns.obstacle(statement.standing(month, pair)) is some(step) {
-    fail refusals.about(refusal(step.action), pair.other_than(closer.me.company))
+  standing = statement.standing(month, pair)
+  if turns.obstacle(standing) is some(step) {
+    fail refusals.about(refusal(step.action, standing), pair.other_than(closer.me.company))
   }
 
   frozen.save(edit tx, closer, month, pair, statement)
 }
 
-fn refusal(needed: Action) -> error.Error {
+fn refusal(needed: Action, standing: Standing) -> error.Error {
   match needed {
     :submit => error.conflict("a sister hasn't submitted the month", code: "sister_not_submitted")
     :publish_rates =>
       error.conflict("the rates for the month's last day aren't in", code: "rate_missing")
-    :resolve => error.conflict("too much is unexplained with a sister", code: "over_limit")
+    :resolve if standing.gross_unexplained > standing.limit =>
+      error.conflict("too much is unexplained with a sister", code: "over_limit")
+    :resolve => error.conflict(
+      "the open differences with a sister are too large to carry forward",
+      code: "too_much_to_carry",
+    )
     :close => panic("closing isn't an obstacle to closing")
   }
 }

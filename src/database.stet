@@ -252,5 +252,24 @@ pub Migrations is db.Schema {
       "add_frozen_bill_currencies",
       "alter table frozen_statement add bill_currencies text[] not null default '\{}'",
     ),
+    // A difference is shown as the text of all its pieces, in order.
+    db.step(
+      "add_frozen_piece",
+      "alter table frozen_difference add piece integer not null default 0",
+    ),
+    db.step(
+      "index_frozen_piece",
+      """
+        create unique index concurrently if not exists frozen_piece
+          on frozen_difference (first, second, month, position, piece)
+        """,
+    ),
+    db.step(
+      "key_frozen_piece",
+      """
+        alter table frozen_difference drop constraint frozen_difference_pkey,
+          add primary key using index frozen_piece
+        """,
+    ),
   ]
 }

@@ -24,7 +24,9 @@ pub fn Conversion.apply(self, amount: Thousandths) -> Thousandths {
 }
 
 // For an amount that's going to be added to others.
-pub fn Conversion.worth_of(self, amount: Thousandths) -> Worth { Worth.at_rates(amount, @from, @to) }
+pub fn Conversion.worth_of(self, amount: Thousandths) -> Worth {
+  Worth.at_rates(amount, @from, @to)
+}
 
 // A line without bill figures is billed in its company's currency, at its amount.
 pub data Bill {

@@ -26,7 +26,10 @@ data NewStatement is Row {
   bill_currencies: List<Currency>,
 }
 
-data DifferenceRow is Row { key: Key, position: Int, shown: Text }
+data DifferenceRow is Row { key: Key, position: Int, piece: Int, shown: Text }
+
+// A statement's differences are sent to the database about this much at a time.
+const batch_bytes = 10_000_000
 
 pub fn save(edit tx: Tx, closer: Closer, month: Month, pair: Pair, statement: Statement) {
   proved require reconcile.gross_unexplained(statement.differences)
@@ -43,14 +46,19 @@ pub fn save(edit tx: Tx, closer: Closer, month: Month, pair: Pair, statement: St
 
   tx.insert(access.own_statements(closer), row)
 
-  var rows = List<DifferenceRow>()
+  var rows = List<DifferenceRow>(), bytes = 0
   for position, found in statement.differences {
-    rows.push(DifferenceRow {
-      key: saved_as,
-      position,
+    for piece in 0..statements.count_pieces(found) {
       // It has no marks, since the lines that they'd name could still be withdrawn.
-      shown: json.encode(statement.view(found, pair, marks: Map())),
-    })
+      shown = statement.json_piece(found, piece, pair, marks: Map())
+      bytes += shown.size
+      rows.push(DifferenceRow { key: saved_as, position, piece, shown })
+      if bytes >= batch_bytes {
+        _ = tx.insert_all(access.own_differences(closer), rows)
+        rows.clear()
+        bytes = 0
+      }
+    }
   }
 
   _ = tx.insert_all(access.own_differences(closer), rows)
@@ -66,6 +74,8 @@ pub fn outcomes(edit tx: Tx, viewer: Viewer, month: YearMonth) -> Map<Key, Outco
   Map.of(rows, row => (copy row.key, row.outcome))
 }
 
+data Piece is Row { position: Int, shown: Text }
+
 pub fn differences(
   edit tx: Tx,
   pair: Pair,
@@ -73,9 +83,12 @@ pub fn differences(
   offset: Int,
   limit: Int,
 ) -> List<RawJson> {
-  tx.all<Text>("""
-    select shown from {access.differences_of(pair)}
-    where month = {month} and position >= {offset} order by position limit {limit}
+  rows = tx.all<Piece>("""
+    select position, shown from {access.differences_of(pair)}
+    where month = {month} and position >= {offset} and position < {offset + limit}
+    order by position, piece
     """)
-    .map(text => RawJson.read_json(text) else panic("it was saved as JSON"))
+  var pieces = Map<Int, List<Text>>()
+  for row in take rows { pieces.get_or_insert(row.position, []).push(row.shown) }
+  pieces.map((_, each) => statements.joined(each))
 }

@@ -133,7 +133,7 @@ pub fn main() {
   // Every company uploads at the month's end, and large serializable uploads would keep undoing
   // each other. So the callers in access.stet take locks instead.
   var opened = db.open_from_settings(db.all_read_committed())
-  opened.idle_transaction_timeout = 1m  // A transaction is idle while its lines are being paired.
+  opened.idle_transaction_timeout = 2m  // A transaction is idle while its lines are being paired.
   opened.migrate<database.Migrations>()
 
   // Up to four cores serve requests. They share what's created above, and the database's

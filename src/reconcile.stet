@@ -46,10 +46,11 @@ pub fn differences(lines: [Entry], terms: Terms) -> List<Difference> {
   }
 
   matches = pairing.pair(lines, terms)
+  spec paired = matches
   var all = List<Difference>()
-  for at, found in matches {
+  for at, found in take matches {
     invariant every line: Entry {
-      if line.period != :next_month { times_in(all, line) == pairing.times_in(matches[..at], line) }
+      if line.period != :next_month { times_in(all, line) == pairing.times_in(paired[..at], line) }
     }
 
     if found.lines.any(line => line.is_booked()) { all.push(Difference(found, terms)) }

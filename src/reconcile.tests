@@ -22,7 +22,8 @@ test "lines that are all in next month aren't this month's business" {
 test "the largest amounts at the most extreme rates don't overflow" {
   (low, high): (money.Rate, money.Rate) = (0.0000001, 100_000)
   largest = purchase("A", each(1_000_000_000_000, -1_000_000_000_000))
-  lines = List.filled(100_000, converted(largest, Conversion { from: high, to: low })) + [sale("A", 1)]
+  lines =
+    List.filled(100_000, converted(largest, Conversion { from: high, to: low })) + [sale("A", 1)]
   terms = Terms { seller_rate: high, buyer_rate: high, rounding_unit: 0 }
   expect "{Totals(differences(lines, terms)).gross_unexplained}".size >= 37
 }

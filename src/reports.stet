@@ -148,6 +148,11 @@ fn show_pair(
   PairReport {
     summary: Flat(open_summary(shared, pair, statement)),
     count: all.size,
-    differences: page.map(found => json.encode_raw(statement.view(found, pair, marks))),
+    differences: page.map(found => {
+      count = statements.count_pieces(found)
+      statements.joined(
+        List.filled_by(count, piece => statement.json_piece(found, piece, pair, marks))
+      )
+    }),
   }
 }

@@ -8,10 +8,9 @@ import ./worth { Worth, is_nearest, parts }
 
 // Returns the worth of the purchases that are booked by the end of a period.
 pub fn worth_by(end: Period, lines: [Entry], terms: Terms) -> Thousandths {
-  // With nothing to undo, each purchase keeps the rates of its own date. Only their total is rounded.
-  claim if has_one_sign(lines, :purchase) {
-    is_nearest(result, own_worth_by(end, lines))
-  }
+  // With nothing to undo, each purchase keeps the rates of its own date. Only their total is
+  // rounded.
+  claim if has_one_sign(lines, :purchase) { is_nearest(result, own_worth_by(end, lines)) }
 
   // Purchases that come to nothing are worth nothing, unless one may be a real credit note.
   claim if has_one_sign(lines, :sale) and amount_by(end, lines) == 0 { result == 0 }
@@ -20,7 +19,8 @@ pub fn worth_by(end: Period, lines: [Entry], terms: Terms) -> Thousandths {
 
   if not has_both_signs(lines, :purchase) { return at_own_rates(end, lines).rounded() }
 
-  purchases = lines.filter(line => is_bought_by(end, line)).sorted_by(line => line.date)
+  var purchases = lines.filter(line => is_bought_by(end, line))
+  purchases.sort_by(line => line.date)
   has_credit_notes = has_both_signs(lines, :sale)
   var sales = UnusedSales(lines), credited = Worth.of(0), days = List<Day>()
   for done, line in purchases {
@@ -30,7 +30,9 @@ pub fn worth_by(end: Period, lines: [Entry], terms: Terms) -> Thousandths {
       credited.in_parts() == (purchases[..done].sum(each => each.amount) - total(days)) * parts
     }
 
-    if has_credit_notes and line.amount < 0 and sales.use_nearest(line.worth.rounded(), terms.slack(2)) {
+    if has_credit_notes
+        and line.amount < 0
+        and sales.use_nearest(line.worth.rounded(), terms.slack(2)) {
       credited.add(line.worth)
     } else if days.last()?.date == line.date {
       days[days.size - 1].amount += line.amount
@@ -140,7 +142,10 @@ pub spec fn has_one_sign(lines: [Entry], side: Side) -> Bool {
 }
 
 pub spec fn is_one_currency(lines: [Entry]) -> Bool {
-  lines.all(line => line.worth.in_parts() == line.amount * parts and line.conversion.from == line.conversion.to)
+  lines.all(
+    line => line.worth.in_parts() == line.amount * parts
+      and line.conversion.from == line.conversion.to
+  )
 }
 
 spec fn amount_by(end: Period, lines: [Entry]) -> Int {

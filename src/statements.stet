@@ -1,7 +1,7 @@
 // A statement is a pair of companies' differences for a month, in both directions of trade.
 import codec
 import format { Flat }
-import json { Json }
+import json { Json, RawJson }
 import sha256
 import sql { Row }
 import time { Date, YearMonth }
@@ -23,9 +23,8 @@ import ./reconcile { Difference, Totals }
 import ./turns { Opinions, Party, Standing, Waiting }
 import ./worth
 
-// For any route that works out a statement. The most lines that a pair may have, with the longest
-// references, take about a third of this memory.
-pub const route_limits = http.Options { cpu: 10s, time_limit: 10m, memory: 2 << 30 }
+// For any route that works out a statement. slow/most_carried.py runs the largest.
+pub const route_limits = http.Options { cpu: 60s, time_limit: 10m, memory: 8 << 30 }
 
 pub type Statement {
   // The largest unexplained ones come first, then timing, and then those that agree.
@@ -49,12 +48,12 @@ pub fn work_out(edit tx: Tx, edit month: Month, pair: Pair) -> Statement {
   (first, second) = (month.company(pair.first), month.company(pair.second))
   var differences = one_way(month, open, first, second) + one_way(month, open, second, first)
   differences.sort_by(found => (-found.split.unexplained.abs(), -found.split.timing.abs()))
-  Statement {
-    totals: Totals(differences),
-    differences,
-    lines: Map.of(open, line => (line.id, copy line)),
-    answers: answers.load(edit tx, pair),
-  }
+
+  var by_id = Map<Int, Line>()
+  for line in take open { by_id[line.id] = line }
+
+  totals = Totals(differences)
+  Statement { totals, differences, lines: by_id, answers: answers.load(edit tx, pair) }
 }
 
 data LastFrozen is Row { month: YearMonth, carried: List<Int> }
@@ -98,9 +97,10 @@ pub fn Statement.lines_to_carry(self) -> List<Int> {
     }
   }
 
-  @differences
-    .filter(found => found.is_open())
-    .flat_map(found => found.lines.filter(line => line.is_booked()).map(line => line.id))
+  @differences.flat_map(found => {
+    if not found.is_open() { return [] }
+    found.lines.filter_map(line => if line.is_booked() { line.id } else { none })
+  })
 }
 
 pub fn Statement.can_be_carried(self) -> Bool { carrying.capacity.holds(@lines_to_carry(), @lines) }
@@ -136,6 +136,7 @@ pub fn Statement.outcome(self, month: Month) -> Outcome {
 
 pub fn Statement.standing(self, month: Month, pair: Pair) -> Standing {
   claim result.gross_unexplained == @totals.gross_unexplained and result.limit == month.limit()
+  claim result.can_be_carried == @can_be_carried()
 
   var waiting = Waiting {}
   for found in @differences {
@@ -153,6 +154,7 @@ pub fn Statement.standing(self, month: Month, pair: Pair) -> Standing {
         and @bill_currencies().all(currency => month.rates.has_one_dated(currency, end))),
     gross_unexplained: @totals.gross_unexplained,
     limit: month.limit(),
+    can_be_carried: @can_be_carried(),
     waiting,
   }
 }
@@ -334,15 +336,17 @@ pub fn id_of(found: Difference) -> Text {
 
 // The lines in some of its differences that are unexplained, and have nothing of the sister's.
 pub fn Statement.unpaired_lines(self, among: [Difference]) -> List<Line> {
-  among
-    .filter(found => found.rule == :unpaired and found.split.unexplained != 0)
-    .flat_map(found => found.lines.map(line => copy @lines[line.id]))
+  among.flat_map(found => {
+    if found.rule != :unpaired or found.split.unexplained == 0 { return [] }
+    found.lines.map(line => copy @lines[line.id])
+  })
 }
 
 // `off_rate` is left out unless it's true.
-pub data LineView is Json { line: Flat<Line>, off_rate: Bool?, booked_elsewhere: Mark? }
+data LineView is Json { line: Flat<Line>, off_rate: Bool?, booked_elsewhere: Mark? }
 
-pub data DifferenceView is Json {
+// All that's shown of a difference, apart from its lines.
+data Heading is Json {
   id: Text,
   seller: Code,
   buyer: Code,
@@ -350,17 +354,11 @@ pub data DifferenceView is Json {
   split: Flat<Split>,
   next_party: Text?,
   answers: List<Answer>,
-  lines: List<LineView>,
 }
 
-pub fn Statement.view(
-  self,
-  found: Difference,
-  pair: Pair,
-  marks: Map<Int, Mark>,
-) -> DifferenceView {
+fn Statement.heading(self, found: Difference, pair: Pair) -> Heading {
   first = @lines[found.lines[0].id]
-  DifferenceView {
+  Heading {
     id: id_of(found),
     seller: first.seller(),
     buyer: first.buyer(),
@@ -368,10 +366,39 @@ pub fn Statement.view(
     split: Flat(found.split),
     next_party: @next_party(found, pair).map(party => party.name_in(pair)),
     answers: @answers_about(found),
-    lines: found.lines.map(line => LineView {
+  }
+}
+
+// A difference may have millions of lines, which is more JSON than Postgres takes as one value. So
+// that's written in pieces, which only make sense once they're joined.
+const lines_per_piece = 10_000
+
+pub fn count_pieces(found: Difference) -> Size { found.lines.size.ceil_div(lines_per_piece) }
+
+pub fn Statement.json_piece(
+  self,
+  found: Difference,
+  piece: Size,
+  pair: Pair,
+  marks: Map<Int, Mark>,
+) -> Text {
+  listed = found.lines[piece * lines_per_piece..].first_items(lines_per_piece).map(line => {
+    json.encode(LineView {
       line: Flat(@lines[line.id]),
       off_rate: if line.bill.is_off_rate { true } else { none },
       booked_elsewhere: marks.get(line.id),
-    }),
+    })
+  })
+
+  start: Text = if piece == 0 {
+    "{json.encode(@heading(found, pair)).trim_suffix("}")},\"lines\":["
+  } else {
+    ","
   }
+
+  "{start}{listed.join(",")}{if piece == count_pieces(found) - 1 { "]}" } else { "" }}"
+}
+
+pub fn joined(pieces: [Text]) -> RawJson {
+  RawJson.read_json(pieces.join("")) else panic("they're the pieces of one difference")
 }

@@ -70,6 +70,7 @@ pub data Standing {
   has_closing_rates: Bool,
   gross_unexplained: Money,
   limit: Money,
+  can_be_carried: Bool,  // if next month has room for what's still open
   waiting: Waiting,
 }
 
@@ -79,7 +80,8 @@ pub fn obstacle(standing: Standing) -> Step? {
     == (standing.has_first_submitted
       and standing.has_second_submitted
       and standing.has_closing_rates
-      and standing.gross_unexplained <= standing.limit)
+      and standing.gross_unexplained <= standing.limit
+      and standing.can_be_carried)
 
   // Nobody is told to resolve differences while more is waiting for someone else.
   claim if result is some(step) and step.action == :resolve {
@@ -91,7 +93,7 @@ pub fn obstacle(standing: Standing) -> Step? {
   if not standing.has_first_submitted { return Step { party: :first, action: :submit } }
   if not standing.has_second_submitted { return Step { party: :second, action: :submit } }
   if not standing.has_closing_rates { return Step { party: :controller, action: :publish_rates } }
-  if standing.gross_unexplained <= standing.limit { return none }
+  if standing.gross_unexplained <= standing.limit and standing.can_be_carried { return none }
 
   waiting = standing.waiting
   party: Party = if waiting.first >= max(waiting.second, waiting.controller) {

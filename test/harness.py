@@ -10,7 +10,7 @@ from concurrent.futures import ThreadPoolExecutor
 CONTROLLER = "a controller's token for this test"
 PORTS = [int(os.environ["PORT"]), int(os.environ["PORT"]) + 1]
 MAX_COMPANIES, MAX_REQUEST_LINES, MAX_OPEN_LINES = 300, 10_000, 50_000
-MAX_CARRIED_LINES, MAX_CARRIED_REFERENCES, MAX_CARRIED_BYTES = 2_000_000, 500_000, 400_000_000
+MAX_CARRIED_LINES, MAX_CARRIED_REFERENCES, MAX_CARRIED_BYTES = 2_000_000, 250_000, 400_000_000
 HEADER = "number,counterparty,side,reference,date,amount"
 
 

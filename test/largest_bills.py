@@ -76,6 +76,13 @@ def explain_largest_difference():
     figures = (pair["count"], pair["exchange"], pair["unexplained"])
     assert figures == (1, f"{difference - unexplained}.00", f"{unexplained}.00"), figures
 
+    # It's frozen in many pieces, and reads back as it was.
+    call(CONTROLLER, "PUT", "/group", {"currency": "EUR", "unexplained_limit": unexplained}, 204)
+    call(tokens[0], "POST", "/months/2019-11/close", status=204)
+    assert call(tokens[1], "GET", "/months/2019-11/pairs/BUYS/SELLS")["differences"] == pair["differences"]
+    numbers = [line["number"] for line in pair["differences"][0]["lines"]]
+    assert numbers == [str(n) for n in range(MAX_OPEN_LINES)] * 2
+
 
 def main():
     call(CONTROLLER, "PUT", "/group", {"currency": "EUR", "unexplained_limit": 50}, 204)
