@@ -193,7 +193,8 @@ At 50,000 lines a month on each side, that's 20 months with short references, or
 that would carry more gets 409 `too_much_to_carry`, with the `counterparty`, and the table says `resolve`.
 Once enough of the open differences are put right, the month closes. A pair at all three limits takes up to
 a minute and 6 GB to report or close, so give the server that much for each that's worked out at once. One
-request may use 8 GB.
+request may use 8 GB. Adjustments and choices are never refused for their size, so hundreds of thousands of
+the longest, on top of such a pair, could still exceed that.
 
 ## What's proved
 The proofs about figures and pairing start from the lines and rates that they're given. Giving them the
@@ -218,9 +219,11 @@ The figures
 A difference that's split by the books
 - Each purchase is converted at the rates for its own date, and a difference at those for the month's
   last day.
-- The purchases' **booked worth** is the sum of those conversions, if they all have one sign or the books
-  have one currency. Otherwise it follows the rule for reversals, which is only tested, and the next two
-  rules take it on trust.
+- If the purchases all have one sign and come to exactly the sales at those rates, and both companies have
+  lines, nothing is timing or unexplained, however many there are. With both signs, that's only tested.
+- The purchases' **booked worth** is the sum of those conversions, rounded once to a thousandth, if they all
+  have one sign or the books have one currency. Otherwise it follows the rule for reversals, which is only
+  tested, and the next two rules take it on trust.
 - Exchange is never more than the change from that worth to the month's end, plus rounding and a cent.
 - Where both companies have lines, what's unexplained is at most the gap between the sales and that worth.
   It's at least that gap, less rounding and next month's net lines. Both hold to a cent. If rounding covers
@@ -242,6 +245,8 @@ Pairing and the limit
   pairs are frozen isn't proved, but the database checks it on every close.
 - The booked lines of every difference with a timing or an unexplained part are on the list to carry
   forward. So are those of a difference in which the other company only has next month's lines.
+- A month is only frozen if that list passes the test of how much may be carried. The test itself, and that
+  the next month then fits in memory, are only tested.
 - Given the answers about a difference, the controller's decides whose turn it is. Without one, two
   companies that disagree pass it to the controller.
 
@@ -275,7 +280,10 @@ company's accountants. Each write of a line is limited to the caller's company.
 - Which lines are paired, how references are compared, and exactly how much of a difference is timing
   or exchange. Several months in a row are compared with plain models, in one currency and in two, and
   with bills in either or a third.
-  Telling references apart is tried with every letter, mark and number in Unicode.
+  Telling references apart is tried with every letter, mark, number, space, punctuation mark and symbol in
+  Unicode. The search for a combination is compared with a plain one.
+- That where a choice goes doesn't depend on the order of the lines, which is tried on shuffled books.
+- That many small foreign lines are paired with their exact total.
 - That next month's lines don't pull apart what references have paired in this month.
 - That a sum never sets a bill against a credit note in the month's books, nor a sum of bills in those.
 - That splitting by the books ignores bill figures, and that books without any are paired as before.

@@ -54,6 +54,12 @@ fn own_keys(lines: [Entry]) -> List<Key> {
 
   var keys = List<Key>(), first_with = Map<Str, Size>()
   for at, line in lines {
+    invariant keys.size == at
+    invariant every done in 0..at { keys[done] == references.key(lines[done].reference) }
+    invariant every reference, first in first_with {
+      first < at and lines[first].reference == reference
+    }
+
     first = first_with.get_or_insert(line.reference, at)
     keys.push(if first == at { references.key(line.reference) } else { copy keys[first] })
   }

@@ -212,6 +212,13 @@ fn split_by_books(lines: [Entry], terms: Terms) -> Split {
       and (most > rounding(lines, terms) or result.is_agreed())
   }
 
+  // However many lines there are, books that agree exactly leave nothing open.
+  claim if has_both_sides(lines)
+      and has_one_sign(lines, :purchase)
+      and reversals.are_worth_exactly(lines, booked(lines, :sale)) {
+    result.is_agreed()
+  }
+
   sold = lines.sum(line => if line.side == :sale and line.is_booked() { line.amount } else { 0 })
   bought =
     lines.sum(line => if line.side == :purchase and line.is_booked() { line.amount } else { 0 })

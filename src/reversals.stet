@@ -20,7 +20,9 @@ pub fn worth_by(end: Period, lines: [Entry], terms: Terms) -> Thousandths {
   if not has_both_signs(lines, :purchase) { return at_own_rates(end, lines).rounded() }
 
   var purchases = lines.filter(line => is_bought_by(end, line))
+  prove purchases.sum(each => each.amount) == amount_by(end, lines)
   purchases.sort_by(line => line.date)
+  prove purchases.sum(each => each.amount) == amount_by(end, lines)
   has_credit_notes = has_both_signs(lines, :sale)
   var sales = UnusedSales(lines), credited = Worth.of(0), days = List<Day>()
   for done, line in purchases {
@@ -47,9 +49,13 @@ pub fn worth_by(end: Period, lines: [Entry], terms: Terms) -> Thousandths {
 
 fn at_own_rates(end: Period, lines: [Entry]) -> Worth {
   claim result.in_parts() == own_worth_by(end, lines)
+  claim if is_one_currency(lines) { result.in_parts() == amount_by(end, lines) * parts }
 
   var sum = Worth.of(0)
-  for line in lines {
+  for done, line in lines {
+    invariant sum.in_parts() == own_worth_by(end, lines[..done])
+    invariant if is_one_currency(lines) { sum.in_parts() == amount_by(end, lines[..done]) * parts }
+
     if is_bought_by(end, line) { sum.add(line.worth) }
   }
 
@@ -150,6 +156,11 @@ pub spec fn is_one_currency(lines: [Entry]) -> Bool {
 
 spec fn amount_by(end: Period, lines: [Entry]) -> Int {
   lines.sum(line => if is_bought_by(end, line) { line.amount } else { 0 })
+}
+
+// Whether the booked purchases come to this amount, but for the part that each conversion may lose.
+pub spec fn are_worth_exactly(lines: [Entry], amount: Int) -> Bool {
+  0 <= amount * parts - own_worth_by(:this_month, lines) <= lines.size
 }
 
 spec fn own_worth_by(end: Period, lines: [Entry]) -> Int {
