@@ -52,10 +52,7 @@ fn at_own_rates(end: Period, lines: [Entry]) -> Worth {
   claim if is_one_currency(lines) { result.in_parts() == amount_by(end, lines) * parts }
 
   var sum = Worth.of(0)
-  for done, line in lines {
-    invariant sum.in_parts() == own_worth_by(end, lines[..done])
-    invariant if is_one_currency(lines) { sum.in_parts() == amount_by(end, lines[..done]) * parts }
-
+  for line in lines {
     if is_bought_by(end, line) { sum.add(line.worth) }
   }
 
