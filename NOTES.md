@@ -7,6 +7,10 @@ Each has the answer that the program goes by today.
    It does if that purchase's choice left it with no sale, unless another purchase has chosen this sale's
    reference, where rule 12 needs the sale to stay. It doesn't if that purchase's choice was barred, which
    is judged later. The buyer can then remove the barred choice.
+2. **In rule 20, which of the controller's rates does a purchase below zero go by?** Those that README.md gives
+   it, so a reversal goes by the rates of what it undoes. Books that only agree with every line at its own
+   date's rates can still have something unexplained. That includes a real credit note that the buyer books
+   in parts, or whose line in the seller's books was nearer to an earlier purchase.
 
 ## Rules that must always hold
 1. The timing, exchange and unexplained parts of a difference add up to it exactly.

@@ -104,6 +104,19 @@ test "credit notes that are a cent apart each find their own" {
   expect split(lines, two_currencies).is_agreed()
 }
 
+// NOTES.md, question 2.
+test "a credit note whose own was nearer to an earlier purchase is taken for a reversal" {
+  lines = [
+    sale("A", 899.98),
+    sale("A", -80.01),
+    sale("A", -80.02),
+    purchase("A", 1000, 10, worth: 899.999),
+    purchase("A", -100, 20, worth: -80.019),
+    purchase("A", -100, 21, worth: -80.03),
+  ]
+  expect "{split(lines, two_currencies).unexplained}" == "9.97"
+}
+
 test "a credit note that the seller only books next month is timing" {
   bought = [purchase("A", 1000, 10, worth: 900), purchase("A", -100, 20, worth: -80)]
   expect parts(bought[..] + [sale("A", 900), sale("A", -80, 33)], two_currencies)

@@ -50,9 +50,15 @@ test "books that agree exactly at the controller's rates have nothing unexplaine
     if parts == :with_a_reversal and n == 0 { bought += [(7, day, from), (-7, day, from)] }
     if parts == :with_credit_notes {
       bought.push((-3 * size, day, from))
-      lines.push(sale("A", Books.units(-max(3000 * size * from / to / unit, 1) * unit), day))
+
+      // The seller's is to the nearest unit, so that's the one which serves for this purchase.
+      thousandths = (6000 * size * from + to) / (2 * to)
+      lines.push(sale("A", Books.units(-max((thousandths + unit / 2) / unit, 1) * unit), day))
     }
   }
+
+  // With these, no shorter span is within rounding of the sale, which would pair it first.
+  if parts == :each_with_its_own { bought += [(1000, 31, to), (1000, 32 - days, to)] }
 
   // One more purchase makes the total a whole number of the seller's units.
   total = bought.sum(((amount, _, from)) => amount * from)
