@@ -1,20 +1,9 @@
 # Notes
 
-## Open questions about the spec
-Each has the answer that the program goes by today.
-
-1. **Does a sale's choice count when its purchases have gone to several references, and one comes back?**
-   It does if that purchase's choice left it with no sale, unless another purchase has chosen this sale's
-   reference, where rule 12 needs the sale to stay. It doesn't if that purchase's choice was barred, which
-   is judged later. The buyer can then remove the barred choice.
-2. **In rule 20, which of the controller's rates does a purchase below zero go by?** Those that README.md gives
-   it, so a reversal goes by the rates of what it undoes. Books that only agree with every line at its own
-   date's rates can still have something unexplained. That includes a real credit note that the buyer books
-   in parts, or whose line in the seller's books was nearer to an earlier purchase.
-
 ## Rules that must always hold
 1. The timing, exchange and unexplained parts of a difference add up to it exactly.
-2. Only my company's accountants can add, adjust or withdraw my company's lines.
+2. Only my company's accountants can add, adjust or withdraw my company's lines, and a row that names
+   another company or currency is never booked as mine.
 3. Neither company closes while their unexplained differences exceed the limit, and being over on
    one bill never makes up for being under on another.
 4. Every open line is counted once: pairing never loses one, or uses one twice.
@@ -22,24 +11,21 @@ Each has the answer that the program goes by today.
 6. Once I've closed a month, its figures don't change unless the controller reopens it.
 7. A company that isn't part of a pair never sees that pair's lines or differences, and no reply to
    it depends on them, apart from who has closed.
-8. Pairing by hand never puts several of my documents together with several of my sister's.
-9. The bills and the credit notes that I pair by hand never cancel each other.
-10. I can pair by hand one document with one, or several bills with one.
-11. If my purchases in a difference total zero at the month's end, and my sister's lines there all have
+8. Pairing by hand never nets off my documents. It never puts several of them together with several of my
+   sister's, or where my sister has no line, and the bills and the credit notes that I pair by hand never
+   cancel each other.
+9. I can pair by hand one document with one, or several bills with one. Where a choice goes never depends
+   on the order in which lines were uploaded.
+10. If my purchases in a difference total zero at the month's end, and my sister's lines there all have
     one sign and are billed in its own currency, none of it is exchange, apart from rounding.
-12. My choices never net off my own documents in a difference where my sister has no line.
-13. A row that's marked with another company or currency is never booked as mine.
-14. Where a difference goes by its bills, a gap between our booked bill amounts is never exchange, beyond
-    a cent, and if they agree nothing is unexplained.
-15. A difference with a booked line that's off rate is split as if no line had bill figures.
-16. Books without bill figures are paired and split as if there were no rules about bills.
-17. A `booked_elsewhere` mark never changes a figure, a pairing, a difference's id, who acts next or whether
-    a month can close.
-18. Such a mark always names a line that's stored now, with the same reference and bill.
-19. Where a choice by hand goes never depends on the order in which lines were uploaded.
-20. A difference that goes by the books, and agrees exactly at the controller's rates, has nothing
-    unexplained, however many lines it has.
-21. Uploads and closes that were accepted never leave a pair too large to close once its differences are
+11. Where a difference goes by its bills, a gap between our booked bill amounts is never exchange, beyond
+    a cent, and if they agree nothing is unexplained. A difference with a booked line that's off rate is
+    split as if no line had bill figures.
+12. A difference that goes by the books, and agrees exactly at the controller's rates, has nothing
+    unexplained, however many lines it has. For this, a reversal goes by the rates of what it undoes.
+13. A `booked_elsewhere` mark always names a line that's stored now, with the same reference and bill. It
+    never changes a figure, a pairing, a difference's id, who acts next or whether a month can close.
+14. Uploads and closes that were accepted never leave a pair too large to close once its differences are
     put right.
 
 ## Other rules
@@ -88,6 +74,9 @@ Pairing, in the order that it's tried
 - One company's lines with the same reference are one document, and are added up. A line's `pair_with`
   stands in for its reference, as long as the sister has an open line with that one, and README.md's
   rules allow it.
+- If the purchases that a sale has chosen have gone to several references, its choice still counts once one
+  of them comes back for lack of a sale, unless another purchase has chosen this sale's reference. It doesn't
+  count if that purchase came back because its choice was barred. The buyer can then remove the barred choice.
 - For the rule that bars choices, a line is paired by hand if its `pair_with` stands in, even for the
   same reference. Totals are of booked amounts, and not of bills. All the differences that break the rule
   lose their choices at once, including those that are wholly in next month.
@@ -101,7 +90,7 @@ Pairing, in the order that it's tried
 - A list that has found a bill in this month also takes those that it names in the next, if pairing by
   the same reference leaves them unpaired. It goes before any list that has found nothing yet.
 - One line may list both a bill and a credit note, for a buyer who books them net. So a purchase of 0
-  for "INV-2,CN-3" agrees with a bill of 7,000 and a credit note of -7,000. Rule 9 doesn't cover that.
+  for "INV-2,CN-3" agrees with a bill of 7,000 and a credit note of -7,000. That isn't pairing by hand.
 - Then equal amounts up to 31 days apart are paired, nearest dates first.
 - Then one document is paired with the sister's remaining ones for a day, a week or a month, or with
   the only combination that adds up to it. Those all have one sign, and none has the other at the
@@ -132,6 +121,9 @@ Explaining
   the larger smallest unit for each line, up to 100 lines.
 - Converted purchases are added up first, and their total is rounded to a thousandth. That also goes for
   pairing a document, or a day's, a week's or a month's. A combination adds its documents' rounded totals.
+- Books that only agree with every line at its own date's rates can still have something unexplained. That
+  includes a real credit note that the buyer books in parts, or whose line in the seller's books was nearer
+  to an earlier purchase.
 - A credit note that equals several of the seller's lines, within rounding, uses the nearest in amount.
   Of one day's credit notes, the first that was uploaded goes first.
 - Timing is a gap that opened this month, as far as next month's lines in that difference close it.

@@ -104,7 +104,6 @@ test "credit notes that are a cent apart each find their own" {
   expect split(lines, two_currencies).is_agreed()
 }
 
-// NOTES.md, question 2.
 test "a credit note whose own was nearer to an earlier purchase is taken for a reversal" {
   lines = [
     sale("A", 899.98),
