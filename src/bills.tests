@@ -6,7 +6,7 @@ import server/test_db
 import ./database
 import ./main as server
 import ./scenes {
-  close_month, controller, figures, is_refused, new_company, next_up, publish_rate, send_billed,
+  close_month, controller, figures, is_refused, new_company, next_up, publish_rate, send,
   set_tolerance, submit_all, with_group,
 }
 
@@ -56,7 +56,7 @@ fn with_november(scene: fn(TestClient, TestClient, TestClient)) {
 // Each line is a day of 2026, an amount and the bill's cells, as in "11-03,1000,EUR,900".
 fn book(accountant: TestClient, trade: Str, line: Str, reference: Str) {
   number = accountant.get("/lines").int_at("items.size")
-  expect send_billed(accountant, ["{number},{trade},{reference},2026-{line}"]).int_at("added") == 1
+  expect send(accountant, ["{number},{trade},{reference},2026-{line}"]).int_at("added") == 1
 }
 
 fn sell(de: TestClient, buyer: TestClient, line: Str, reference: Str = "INV-1") {

@@ -2,8 +2,8 @@ import keys
 import tasks
 import server/scenarios
 import ./scenes {
-  close_month, controller, figures, is_broken, is_refused, line_id, new_company, next_up,
-  publish_rate, send, set_limit, submit_all, upload_all, with_group,
+  choose, close_month, controller, figures, is_broken, is_refused, new_company, next_up,
+  publish_rate, send, set_limit, submit_all, upload_all, with_group, withdraw,
 }
 
 with scenarios
@@ -245,7 +245,7 @@ test "a bill and a credit note that the sister only books next month aren't sett
     expect close_month(fr).status() == 204
     expect de.get("/months/2027-02/pairs/DE/FR").int_at("open_differences") == 0
 
-    expect fr.post("/withdrawals", `{"numbers":["1"]}`).status() == 204
+    expect withdraw(fr, ["1"]).status() == 204
     expect de.get("/months/2027-02/pairs/DE/FR").text_at("gross_unexplained") == "14000.00"
     expect is_refused(close_month(fr, "2027-02"), 409, "over_limit")
   })
@@ -256,7 +256,7 @@ test "what the sister books next month finds its bill, even if that was credited
     (de, fr) = (new_company("DE"), new_company("FR"))
     upload_all(de, ["1,FR,sale,INV-1,2027-01-30,1000", "2,FR,sale,CN-2,2027-01-31,-1000"])
     upload_all(fr, ["1,DE,purchase,INV-1,2027-02-02,1000"])
-    expect de.put("/lines/{line_id("DE", "2")}/pairing", `{"pair_with":"INV-1"}`).status() == 204
+    choose(de, ["2"], "INV-1")
     submit_all([de, fr])
     expect close_month(de).status() == 204
 

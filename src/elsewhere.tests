@@ -4,7 +4,7 @@ import sql
 import time { Date, YearMonth }
 import server/scenarios { Reply }
 import ./scenes {
-  accountant_of, close_month, controller, figures, line_id, new_company, send_billed, set_limit,
+  accountant_of, close_month, controller, figures, line_id, new_company, send, set_limit,
   upload_all, with_rows,
 }
 
@@ -126,9 +126,7 @@ const november: Sql = """
   insert into rate values ('USD', '2026-11-01', 0.9), ('USD', '2026-11-30', 0.9)
   """
 
-fn book(code: Str, row: Str) {
-  expect send_billed(accountant_of(code), [row]).int_at("added") == 1
-}
+fn book(code: Str, row: Str) { expect send(accountant_of(code), [row]).int_at("added") == 1 }
 
 fn withdraw(code: Str, number: Str) {
   expect accountant_of(code).post("/withdrawals", "\{\"numbers\":[\"{number}\"]}").status() == 204

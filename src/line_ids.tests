@@ -6,7 +6,7 @@ import server/test_db
 import ./database
 import ./main as server
 import ./scenes {
-  accountant_of, is_refused, line_id, new_company, send, upload_all, with_three_sisters,
+  accountant_of, is_refused, line_id, new_company, send, upload_all, with_three_sisters, withdraw,
 }
 
 with scenarios
@@ -21,7 +21,7 @@ test "a company counts its lines with each sister, and never uses an id again" {
     expect ["a", "b", "c"].map(number => line_id("DE", number))
       == [1_003_000_000_001, 1_002_000_000_001, 1_003_000_000_002]
 
-    expect de.post("/withdrawals", `{"numbers":["c"]}`).status() == 204
+    expect withdraw(de, ["c"]).status() == 204
     upload_all(de, ["c,IT,sale,B,2027-01-15,2"])
     expect line_id("DE", "c") == 1_003_000_000_003
   })

@@ -6,8 +6,8 @@ import server/access_test { Customer }
 import server/scenarios
 import server/test_db
 import ./scenes {
-  close_month, controller, new_accountant, new_company, is_refused, publish_rate, send, set_limit,
-  submit_all, upload_all, with_group,
+  choice_json, close_month, controller, is_refused, lines_json, new_accountant, new_company,
+  publish_rate, send, set_limit, submit_all, upload_all, with_group, withdraw,
 }
 
 with scenarios
@@ -47,21 +47,16 @@ fn set_up_pair(name: Str) -> Customer {
     .put("amount", "20")
     .put("bill_currency", "EUR")
     .put("bill_amount", "20")
-  expect buyer.post("/lines", "\{\"lines\":[{(copy line).put("number", "{name}3").finish()}]}")
-      .status()
-    == 200
+  expect buyer.post("/lines", lines_json((copy line).put("number", "{name}3"))).status() == 200
   expect buyer.post(
     "/adjustments",
     line.put("number", "{name}4").put("reason", "{name} reason").finish(),
   ).status() == 201
-  expect seller.post("/withdrawals", json.object().put("numbers", ["{name}2"]).finish()).status()
-    == 204
+  expect withdraw(seller, ["{name}2"]).status() == 204
 
   id = seller.get("/lines").int_at("items.0.id")
   _ = seller.get("/lines?after={seller.get("/lines?limit=1").text_at("next")}")
-  expect seller.put("/lines/{id}/pairing", json.object().put("pair_with", "{name} order").finish())
-      .status()
-    == 204
+  expect seller.put("/lines/{id}/pairing", choice_json("{name} order")).status() == 204
   pair = "/months/2027-01/pairs/{a}/{b}"
   answer = json.object().put("must_adjust", a).put("note", "{name} note").finish()
   expect buyer.put("{pair}/answers/{buyer.get(pair).text_at("differences.0.id")}", answer).status()

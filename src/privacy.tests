@@ -3,35 +3,16 @@
 //
 // server/two_worlds would find the requests by itself, but it tries every three words that it has
 // seen as a month and a pair, which takes minutes for even one line.
-import json
 import keys
-import server/scenarios { Reply, TestClient }
+import server/scenarios
 import ./scenes {
-  accountant_of, close_month, controller, line_id, submit_all, upload_all, with_three_sisters,
+  accountant_of, adjust, adjustment_json, answer, answer_json, choice_json, choose, close_month,
+  controller, line_id, line_json, lines_json, submit_all, upload_all, with_three_sisters, withdraw,
+  withdrawal_json,
 }
 
 with scenarios
 with Keys, keys.KeyChecks = scenes.server_keys()
-
-const with_a: Str = `{"pair_with":"A"}`
-
-fn blame(company: Str) -> Text {
-  json.object().put("must_adjust", company).put("note", "Never received").finish()
-}
-
-fn purchase(number: Str, sister: Str, date: Str) -> json.Writer {
-  json.object()
-    .put("number", number)
-    .put("counterparty", sister)
-    .put("side", "purchase")
-    .put("reference", "X")
-    .put("date", date)
-    .put("amount", "1")
-}
-
-fn adjustment(number: Str, sister: Str, date: Str) -> Text {
-  purchase(number, sister, date).put("reason", "In transit").finish()
-}
 
 // The ids of a line and of a difference, for the routes that take one.
 data Ids { line: Int, difference: Text }
@@ -46,16 +27,14 @@ fn trade(seller: Str, buyer: Str, billed: Int) -> Ids {
     "{buyer}3,{buyer},sale,C,2027-02-10,5",
   ])
   upload_all(buys, ["{seller}1,{seller},purchase,Y,2027-01-10,10"])
-  expect buys.post("/adjustments", adjustment("{seller}2", seller, "2027-01-31")).status() == 201
-  expect sells.post("/withdrawals", json.object().put("numbers", ["{buyer}2"]).finish()).status()
-    == 204
+  expect adjust(buys, "{seller}2,{seller},purchase,X,2027-01-31,1").status() == 201
+  expect withdraw(sells, ["{buyer}2"]).status() == 204
 
-  line = line_id(buyer, "{seller}1")
-  expect buys.put("/lines/{line}/pairing", with_a).status() == 204
+  choose(buys, ["{seller}1"], "A")
   pair = "/months/2027-01/pairs/{seller}/{buyer}"
   difference = buys.get(pair).text_at("differences.0.id")
-  expect buys.put("{pair}/answers/{difference}", blame(seller)).status() == 204
-  Ids { line, difference }
+  expect answer(buys, pair, difference, seller).status() == 204
+  Ids { line: line_id(buyer, "{seller}1"), difference }
 }
 
 // The paths and bodies that IT sends to a route. A route that's added has to be listed here.
@@ -76,17 +55,17 @@ fn probes(route: Str, pattern: Str, ids: [Ids], round: Int) -> List<(Text, Text)
     "GET /months/:month/pairs/:a/:b" =>
       pairs.flat_map(pair => [(copy pair, Text()), ("{pair}?offset=1&limit=1", Text())])
     "PUT /months/:month/pairs/:a/:b/answers/:difference" => pairs.flat_map(
-      pair => ids.map(id => ("{pair}/answers/{id.difference}", blame(pair.last_bytes(2))))
+      pair => ids.map(id => ("{pair}/answers/{id.difference}", answer_json(pair.last_bytes(2))))
     )
-    "PUT /lines/:id/pairing" => ids.map(id => ("/lines/{id.line}/pairing", Text(with_a)))
+    "PUT /lines/:id/pairing" => ids.map(id => ("/lines/{id.line}/pairing", choice_json("A")))
     "DELETE /lines/:id/pairing" => ids.map(id => ("/lines/{id.line}/pairing", Text()))
-    "POST /lines" => [(pattern, "\{\"lines\":[{purchase("{new}a", "DE", date).finish()}]}")]
+    "POST /lines" => [(pattern, lines_json(line_json("{new}a,DE,purchase,X,{date},1")))]
     "POST /lines/csv" => [
       (pattern, "number,counterparty,side,reference,date,amount\n{new}b,FR,sale,A,{date},5\n"),
     ]
-    "POST /adjustments" => [(pattern, adjustment("{new}c", "FR", date))]
+    "POST /adjustments" => [(pattern, adjustment_json("{new}c,FR,purchase,X,{date},1"))]
     "POST /withdrawals" =>
-      ["FR3", "{new}a"].map(number => (Text(pattern), "\{\"numbers\":[\"{number}\"]}"))
+      ["FR3", "{new}a"].map(number => (Text(pattern), withdrawal_json([Text(number)])))
     "POST /months/:month/submit" | "POST /months/:month/close" => [
       (pattern.replace(":month", "2027-01"), ""),
     ]

@@ -7,7 +7,9 @@ import sha256
 import sql
 import tasks
 import server/scenarios { Reply }
-import ./scenes { accountant_of, close_month, controller, publish_rate, send, with_rows }
+import ./scenes {
+  accountant_of, adjust, answer, close_month, controller, publish_rate, send, with_rows, withdraw,
+}
 
 with scenarios
 with Keys, keys.KeyChecks = scenes.server_keys()
@@ -50,14 +52,10 @@ fn ask(request: Request) -> Reply {
     :close => close_month(de)
     :sister_close => close_month(us)
     :upload => send(us, ["2,DE,sale,B,2027-01-10,200"])
-    :adjust => us.post(
-      "/adjustments",
-      `{"number":"J1","counterparty":"DE","side":"sale","reference":"D","date":"2027-01-31","amount":400,"reason":"Missed"}`,
-    )
-    :withdraw => us.post("/withdrawals", `{"numbers":["1"]}`)
+    :adjust => adjust(us, "J1,DE,sale,D,2027-01-31,400")
+    :withdraw => withdraw(us, ["1"])
     :unpair => us.delete("/lines/2/pairing")
-    :answer =>
-      us.put("{january}/answers/{difference_id()}", `{"must_adjust":"DE","note":"Too much"}`)
+    :answer => answer(us, january, difference_id(), "DE")
     :change_rate => publish_rate("USD", "2027-01-01", "0.1")
     :lower_limit => controller().put("/group", `{"currency":"EUR","unexplained_limit":9}`)
     :reopen => controller().post("/months/2027-01/reopen/DE", "")

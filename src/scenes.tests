@@ -102,19 +102,51 @@ pub fn publish_rate(currency: Str, date: Str, rate: Str) -> Reply {
   controller().put("/rates", "\{\"rates\":[{new}]}")
 }
 
-pub fn send(accountant: TestClient, rows: [Str]) -> Reply {
-  header = "number,counterparty,side,reference,date,amount"
-  accountant.post("/lines/csv", "{header}\n{rows.join("\n")}\n", :text)
-}
+// ## Lines
+// A line is written as its CSV row, as in "1,FR,sale,INV-1,2027-01-15,100". That may go on with a
+// bill's currency and amount.
 
-// Each row ends with a bill's currency and amount.
-pub fn send_billed(accountant: TestClient, rows: [Str]) -> Reply {
-  header = "number,counterparty,side,reference,date,amount,bill_currency,bill_amount"
-  accountant.post("/lines/csv", "{header}\n{rows.join("\n")}\n", :text)
+const columns: List<Text> = [
+  "number", "counterparty", "side", "reference", "date", "amount", "bill_currency", "bill_amount",
+]
+
+// The file has as many columns as its first row.
+pub fn send(accountant: TestClient, rows: [Str]) -> Reply {
+  header = if rows.first() is some(row) { columns[..=row.count(",")] } else { columns[..] }
+  accountant.post("/lines/csv", "{header.join(",")}\n{rows.join("\n")}\n", :text)
 }
 
 pub fn upload_all(accountant: TestClient, rows: [Str]) {
   expect send(accountant, rows).int_at("added") == rows.size
+}
+
+pub fn line_json(row: Str) -> json.Writer {
+  var line = json.object()
+  for at, cell in row.split(',').list() {
+    if cell.is_empty() { continue }
+    name = columns[at]
+    line = if name.ends_with("amount") { line.raw(name, cell) } else { line.put(name, cell) }
+  }
+
+  line
+}
+
+pub fn lines_json(take line: json.Writer) -> Text {
+  json.object().json_list("lines", [line.finish_raw()]).finish()
+}
+
+pub fn adjustment_json(row: Str, reason: Str = "In transit") -> Text {
+  line_json(row).put("reason", reason).finish()
+}
+
+pub fn adjust(accountant: TestClient, row: Str, reason: Str = "In transit") -> Reply {
+  accountant.post("/adjustments", adjustment_json(row, reason))
+}
+
+pub fn withdrawal_json(numbers: [Text]) -> Text { json.object().texts("numbers", numbers).finish() }
+
+pub fn withdraw(accountant: TestClient, numbers: [Text]) -> Reply {
+  accountant.post("/withdrawals", withdrawal_json(numbers))
 }
 
 // Returns the id of one of a company's first thousand lines.
@@ -125,6 +157,35 @@ pub fn line_id(company: Str, number: Str) -> Int {
   }
 
   panic("{company} has no line {number}")
+}
+
+pub fn pairing_path(company: Str, number: Str) -> Text {
+  "/lines/{line_id(company, number)}/pairing"
+}
+
+pub fn choice_json(reference: Str) -> Text { json.object().put("pair_with", reference).finish() }
+
+// Pairs the accountant's lines with these numbers by hand.
+pub fn choose(accountant: TestClient, numbers: [Str], reference: Str) {
+  for number in numbers {
+    expect accountant.put(pairing_path(accountant.name, number), choice_json(reference)).status()
+      == 204
+  }
+}
+
+pub fn remove_choice(accountant: TestClient, number: Str) {
+  expect accountant.delete(pairing_path(accountant.name, number)).status() == 204
+}
+
+// ## Months
+
+pub fn answer_json(must_adjust: Str) -> Text {
+  json.object().put("must_adjust", must_adjust).put("note", "See the delivery note").finish()
+}
+
+// Says which company has to adjust for a difference. `report` is the path of its pair's report.
+pub fn answer(party: TestClient, report: Str, difference: Str, must_adjust: Str) -> Reply {
+  party.put("{report}/answers/{difference}", answer_json(must_adjust))
 }
 
 // Describes the difference, or the totals, whose fields begin with `path`.
@@ -150,6 +211,8 @@ pub fn next_up(month: Str = "2027-01") -> Text {
 pub fn close_month(accountant: TestClient, month: Str = "2027-01") -> Reply {
   accountant.post("/months/{month}/close", "")
 }
+
+// ## The database
 
 // Sends a write straight to the database, and returns true if the rule with that name refuses it.
 pub fn is_broken(rule: Str, write: sql.Statement) -> Bool {

@@ -4,8 +4,8 @@ import keys
 import random
 import server/scenarios { Reply, TestClient }
 import ./scenes {
-  close_month, controller, figures, is_refused, new_company, publish_rate, set_limit, submit_all,
-  send_billed, with_group,
+  close_month, controller, figures, is_refused, new_company, publish_rate, send, set_limit,
+  submit_all, with_group,
 }
 
 with scenarios
@@ -307,7 +307,7 @@ fn upload_bookings(accountants: [TestClient], sisters: [Sister], all: [Booking])
       rows.push("{number},{trade},B{line.bill},{date_of(line.day)},{amounts}")
     }
 
-    expect send_billed(accountants[own], rows).int_at("added") == rows.size
+    expect send(accountants[own], rows).int_at("added") == rows.size
   }
 }
 

@@ -3,8 +3,8 @@ import random
 import tasks
 import server/scenarios { Reply, TestClient }
 import ./scenes {
-  close_month, controller, figures, is_broken, is_refused, new_company, publish_rate, send,
-  send_billed, submit_all, upload_all, with_group,
+  close_month, controller, figures, is_broken, is_refused, line_json, lines_json, new_company,
+  publish_rate, send, submit_all, upload_all, with_group,
 }
 
 with scenarios
@@ -83,20 +83,20 @@ test "one bad line stops the whole upload, and the reply says which" {
   })
 }
 
-const accrual: Str = `{"number":"J1","counterparty":"DE","side":"purchase","reference":"inv 1","date":"2027-01-31","amount":100.5,"reason":"In transit"}`
+const accrual: Str = "J1,DE,purchase,inv 1,2027-01-31,100.5"
 
 test "an adjustment changes only the caller's side, once, and stays on record" {
   with_group(() => {
     (de, fr) = (new_company("DE"), new_company("FR"))
     upload_all(de, [bill])
-    expect controller().post("/adjustments", accrual).status() == 403
-    expect de.post("/adjustments", accrual).text_at("field") == "counterparty"
-    expect fr.post("/adjustments", accrual.replace("In transit", " ")).status() == 400
+    expect scenes.adjust(controller(), accrual).status() == 403
+    expect scenes.adjust(de, accrual).text_at("field") == "counterparty"
+    expect scenes.adjust(fr, accrual, reason: " ").status() == 400
 
-    _ = simulate(only: [:lost_reply], () => fr.post("/adjustments", accrual))
-    expect fr.post("/adjustments", accrual).status() == 201
-    expect is_refused(fr.post("/adjustments", accrual.replace("In", "On")), 409, "number_taken")
-    expect is_refused(fr.post("/withdrawals", `{"numbers":["J1"]}`), 409, "is_adjustment")
+    _ = simulate(only: [:lost_reply], () => scenes.adjust(fr, accrual))
+    expect scenes.adjust(fr, accrual).status() == 201
+    expect is_refused(scenes.adjust(fr, accrual, reason: "On transit"), 409, "number_taken")
+    expect is_refused(scenes.withdraw(fr, ["J1"]), 409, "is_adjustment")
 
     report = de.get("/months/2027-01/pairs/DE/FR")
     expect figures(report) == "0.00 = 0.00 late + 0.00 rates + 0.00"
@@ -110,16 +110,16 @@ test "an accountant withdraws only their own lines, and only from an open month"
     (de, fr) = (new_company("DE"), new_company("FR"))
     upload_all(de, ["1,FR,sale,A,2027-01-15,1", "2,FR,sale,B,2027-01-15,2"])
     upload_all(fr, ["1,DE,purchase,A,2027-01-15,1"])
-    expect fr.post("/withdrawals", `{"numbers":["1","2"]}`).text_at("field") == "numbers[1]"
+    expect scenes.withdraw(fr, ["1", "2"]).text_at("field") == "numbers[1]"
     expect de.get("/lines").int_at("items.size") == 3
-    expect fr.post("/withdrawals", `{"numbers":["1"]}`).status() == 204
+    expect scenes.withdraw(fr, ["1"]).status() == 204
     expect de.get("/lines").int_at("items.size") == 2
       and de.get("/lines?company=DE").int_at("items.size") == 2
 
     submit_all([de, fr])
     expect close_month(fr).status() == 204
-    expect is_refused(de.post("/withdrawals", `{"numbers":["2"]}`), 409, "month_closed")
-    expect is_refused(fr.post("/adjustments", accrual), 409, "month_closed")
+    expect is_refused(scenes.withdraw(de, ["2"]), 409, "month_closed")
+    expect is_refused(scenes.adjust(fr, accrual), 409, "month_closed")
     expect is_broken("line_leaves_only_open_month", "delete from line")
   })
 }
@@ -132,7 +132,7 @@ test "moving a late line on by a month doesn't put its difference off again" {
     submit_all([de, fr], "2027-02")
     expect close_month(fr).status() == 204
 
-    expect fr.post("/withdrawals", `{"numbers":["1"]}`).status() == 204
+    expect scenes.withdraw(fr, ["1"]).status() == 204
     upload_all(fr, ["1,DE,purchase,INV-1,2027-03-01,100.50"])
     expect is_refused(close_month(fr, "2027-02"), 409, "over_limit")
   })
@@ -213,10 +213,9 @@ test "no route books a line that's marked as another's" {
   (name, mark) = each(("currency", "USD"), ("company", "IT"))
   scenes.with_three_sisters(() => {
     fr = scenes.accountant_of("FR")
-    marked = accrual.replace(`"number"`, "\"{name}\":\"{mark}\",\"number\"")
-    expect fr.post("/adjustments", marked).status() == 400
-    line = marked.replace(`,"reason":"In transit"`, "")
-    expect fr.post("/lines", "\{\"lines\":[{line}]}").status() == 400
+    line = line_json(accrual).put(name, mark)
+    expect fr.post("/adjustments", (copy line).put("reason", "In transit").finish()).status() == 400
+    expect fr.post("/lines", lines_json(line)).status() == 400
 
     // A spreadsheet may save a byte-order mark and blank rows.
     header = "\u{feff}{name},number,counterparty,side,reference,date,amount"
@@ -241,7 +240,7 @@ fn with_dollar_books(scene: fn(TestClient)) {
 // The first purchase has no bill figures. `cells` are the second's amount and those.
 fn send_purchases(us: TestClient, cells: Str) -> Reply {
   trade = "DE,purchase,INV-1,2026-11-03"
-  send_billed(us, ["1,{trade},1000,,", "2,{trade},{cells}"])
+  send(us, ["1,{trade},1000,,", "2,{trade},{cells}"])
 }
 
 test "bill figures are listed with their line, are part of what's sent again, and never change" {
@@ -301,12 +300,12 @@ test "a bill may be in my own currency, have three places, or be zero or booked 
 
 test "JSON lines and adjustments take bill figures too, and a pair's report shows them" {
   with_dollar_books(us => {
-    billed = accrual.replace(`"amount"`, `"bill_currency":"EUR","bill_amount":"90","amount"`)
-    line = billed.replace("J1", "1").replace(`,"reason":"In transit"`, "")
-    expect us.post("/lines", "\{\"lines\":[{line}]}").int_at("added") == 1
-    expect us.post("/adjustments", billed.replace("90", "-90")).text_at("field") == "bill_amount"
-    for _ in 0..2 { expect us.post("/adjustments", billed).status() == 201 }
-    expect is_refused(us.post("/adjustments", accrual), 409, "number_taken")
+    // An amount may be sent as text.
+    line = line_json("1,DE,purchase,inv 1,2027-01-31,100.5,EUR").put("bill_amount", "90")
+    expect us.post("/lines", lines_json(line)).int_at("added") == 1
+    expect scenes.adjust(us, "{accrual},EUR,-90").text_at("field") == "bill_amount"
+    for _ in 0..2 { expect scenes.adjust(us, "{accrual},EUR,90").status() == 201 }
+    expect is_refused(scenes.adjust(us, accrual), 409, "number_taken")
 
     report = us.get("/months/2027-01/pairs/DE/US")
     for at in 0..2 {
