@@ -1,13 +1,16 @@
 import keys
 import sql
 import server/db { Schema }
-import server/scenarios { Reply, TestClient }
+import server/scenarios
 import server/test_db
 import ./database
 import ./main as server
+import ./november {
+  both_are_over_limit, both_close, buy, close, de, fr, report, sell, us, with_november,
+}
 import ./scenes {
-  close_month, controller, figures, is_refused, new_company, next_up, publish_rate, send,
-  set_tolerance, submit_all, with_group,
+  adjust, answer, controller, figures, is_refused, next_up, publish_rate, set_tolerance, submit_all,
+  upload_all,
 }
 
 with scenarios
@@ -32,50 +35,14 @@ test "the largest bill at the most extreme rates doesn't overflow" {
 
 // ## Whole months
 
-const november: Str = "2026-11"
+// The pound has no closing rate.
+const rates = ["USD 11-01 0.9", "USD 11-10 0.88", "USD 11-30 0.85", "GBP 11-01 1.2"]
 
-// Runs a scene with DE, FR and US, who have all submitted November. The pound has no closing rate.
-fn with_november(scene: fn(TestClient, TestClient, TestClient)) {
-  with_group(() => {
-    (de, fr) = (new_company("DE", "EUR", november), new_company("FR", "EUR", november))
-    us = new_company("US", "USD", november)
-    for (currency, day, rate) in [
-      ("USD", "01", "0.9"),
-      ("USD", "10", "0.88"),
-      ("USD", "30", "0.85"),
-      ("GBP", "01", "1.2"),
-    ] {
-      expect publish_rate(currency, "{november}-{day}", rate).status() == 204
-    }
-
-    submit_all([de, fr, us], november)
-    scene(de, fr, us)
-  })
-}
-
-// Each line is a day of 2026, an amount and the bill's cells, as in "11-03,1000,EUR,900".
-fn book(accountant: TestClient, trade: Str, line: Str, reference: Str) {
-  number = accountant.get("/lines").int_at("items.size")
-  expect send(accountant, ["{number},{trade},{reference},2026-{line}"]).int_at("added") == 1
-}
-
-fn sell(de: TestClient, buyer: TestClient, line: Str, reference: Str = "INV-1") {
-  book(de, "{buyer.name},sale", line, reference)
-}
-
-fn buy(buyer: TestClient, line: Str, reference: Str = "INV-1") {
-  book(buyer, "DE,purchase", line, reference)
-}
-
-fn report(buyer: TestClient, month: Str = november) -> Reply {
-  buyer.get("/months/{month}/pairs/DE/{buyer.name}")
-}
-
-fn next_party(buyer: TestClient) -> Text { report(buyer).text_at("next.party") }
+fn next_party() -> Text { report("DE/US").text_at("next.party") }
 
 // The company of each line that's marked, in the first difference.
-fn off_rate(buyer: TestClient) -> List<Text> {
-  shown = report(buyer)
+fn off_rate() -> List<Text> {
+  shown = report("DE/US", reader: us)
   var companies = List<Text>()
   for at in 0..shown.int_at("differences.0.lines.size") {
     line = "differences.0.lines.{at}"
@@ -88,70 +55,66 @@ fn off_rate(buyer: TestClient) -> List<Text> {
 }
 
 test "a line that's off rate is marked, and an open month follows the tolerance at once" {
-  with_november((de, _, us) => {
-    sell(de, us, "11-03,900,,")
-    buy(us, "11-03,1050.02,EUR,900")
-    expect off_rate(us) == ["US"] and not us.get("/lines").contains("off_rate")
-    expect figures(report(us)) == "7.48 = 0.00 late + 52.50 rates + -45.02"
-    expect set_tolerance("5.01").status() == 204 and off_rate(us).is_empty()
+  with_november(rates, () => {
+    sell(de, us, ["INV-1 900"])
+    buy(us, de, ["INV-1 1050.02 11-03 EUR 900"])
+    expect off_rate() == ["US"] and not us.get("/lines").contains("off_rate")
+    expect figures(report("DE/US")) == "7.48 = 0.00 late + 52.50 rates + -45.02"
+    expect set_tolerance("5.01").status() == 204 and off_rate().is_empty()
 
-    expect set_tolerance("5").status() == 204 and close_month(us, november).status() == 204
-    expect set_tolerance("25").status() == 204 and off_rate(us) == ["US"]
-    expect not report(us, "2026-12").contains("off_rate")
+    expect set_tolerance("5").status() == 204 and close(us).status() == 204
+    expect set_tolerance("25").status() == 204 and off_rate() == ["US"]
+    expect not report("DE/US", "2026-12").contains("off_rate")
   })
 }
 
 test "the seller acts first if it alone has a line that's off rate, until someone answers" {
-  with_november((de, _, us) => {
-    sell(de, us, "11-03,89500,USD,10000")
-    expect next_party(us) == "DE"
-    buy(us, "11-12,10000,,")
-    expect figures(report(us)) == "81000.00 = 0.00 late + 300.00 rates + 80700.00"
-    expect off_rate(us) == ["DE"] and next_party(us) == "DE"
+  with_november(rates, () => {
+    sell(de, us, ["INV-1 89500 11-03 USD 10000"])
+    expect next_party() == "DE"
+    buy(us, de, ["INV-1 10000 11-12"])
+    expect figures(report("DE/US")) == "81000.00 = 0.00 late + 300.00 rates + 80700.00"
+    expect off_rate() == ["DE"] and next_party() == "DE"
 
-    path = "/months/{november}/pairs/DE/US/answers/{report(us).text_at("differences.0.id")}"
-    expect de.put(path, `{"must_adjust":"US","note":"It was for 100,000"}`).status() == 204
-    expect next_party(us) == "US"
+    id = report("DE/US").text_at("differences.0.id")
+    expect answer(de, "/months/2026-11/pairs/DE/US", id, "US").status() == 204
+    expect next_party() == "US"
 
-    sell(de, us, "11-03,1,,")
-    expect next_party(us) == "DE"
-    buy(us, "{each("11-20", "12-05")},10,EUR,1")
-    expect off_rate(us) == ["DE", "US"] and next_party(us) == "US"
+    sell(de, us, ["INV-1 1"])
+    expect next_party() == "DE"
+    buy(us, de, ["INV-1 10 {each("11-20", "12-05")} EUR 1"])
+    expect off_rate() == ["DE", "US"] and next_party() == "US"
   })
 }
 
 test "a close needs the closing rate of a booked line's bill, and then fixes that currency's rates" {
-  with_november((de, fr, _) => {
-    sell(de, fr, "11-03,1200,GBP,1000")
-    buy(fr, "11-03,1210,GBP,1000")
-    expect figures(report(fr)) == "-10.00 = 0.00 late + -10.00 rates + 0.00"
-    expect next_up(november) == "controller publish_rates"
-    for each in [de, fr] {
-      expect is_refused(close_month(each, november), 409, "rate_missing")
-    }
+  with_november(rates, () => {
+    sell(de, fr, ["INV-1 1200 11-03 GBP 1000"])
+    buy(fr, de, ["INV-1 1210 11-03 GBP 1000"])
+    expect figures(report("DE/FR")) == "-10.00 = 0.00 late + -10.00 rates + 0.00"
+    expect next_up("2026-11") == "controller publish_rates"
+    for each in [de, fr] { expect is_refused(close(each), 409, "rate_missing") }
 
     expect publish_rate("GBP", "2026-11-30", "1.25").status() == 204
-    for each in [de, fr] { expect close_month(each, november).status() == 204 }
+    expect both_close(de, fr)
     for date in ["2026-11-01", "2026-11-30"] {
       expect is_refused(publish_rate("GBP", date, "1.3"), 409, "month_closed")
     }
 
     expect publish_rate("GBP", "2026-12-01", "1.3").status() == 204
-    for code in ["DE", "FR"] {
-      _ = controller().post("/months/{november}/reopen/{code}", "")
-    }
+    for code in ["DE", "FR"] { _ = controller().post("/months/2026-11/reopen/{code}", "") }
 
     expect publish_rate("GBP", "2026-11-30", "1.3").status() == 204
   })
 }
 
 test "a carried line's bill needs each month's closing rate, and next month's line needs none" {
-  with_november((de, fr, _) => {
+  with_november(rates, () => {
     _ = publish_rate("CHF", "2026-12-01", "1.1")
-    sell(de, fr, "11-03,12,,")
-    buy(fr, "12-02,11,CHF,10")
-    expect figures(report(fr)) == "12.00 = 11.00 late + 0.00 rates + 1.00"
-    expect close_month(de, november).status() == 204
+    sell(de, fr, ["INV-1 12"])
+    buy(fr, de, ["INV-1 11 12-02 CHF 10"])
+    expect figures(report("DE/FR")) == "12.00 = 11.00 late + 0.00 rates + 1.00"
+    expect close(de).status() == 204
     expect publish_rate("CHF", "2026-11-30", "1.2").status() == 204
 
     submit_all([de, fr], "2027-01")
@@ -166,54 +129,52 @@ const all_exchange: Str = "500.00 = 0.00 late + 500.00 rates + 0.00"
 const by_the_books: Str = "500.00 = 0.00 late + 300.00 rates + 200.00"
 
 test "bills that agree leave only exchange, whatever comes next month, unless one is off rate" {
-  with_november((de, _, us) => {
-    sell(de, us, "11-03,9000,,")
-    buy(us, "11-12,10000,EUR,9000")
-    expect figures(report(us)) == all_exchange
+  with_november(rates, () => {
+    sell(de, us, ["INV-1 9000"])
+    buy(us, de, ["INV-1 10000 11-12 EUR 9000"])
+    expect figures(report("DE/US")) == all_exchange
     _ = set_tolerance("2")
-    expect figures(report(us)) == by_the_books and off_rate(us) == ["US"]
+    expect figures(report("DE/US")) == by_the_books and off_rate() == ["US"]
 
     _ = set_tolerance("5")
-    buy(us, each("12-05,-100,,", "12-05,-100,EUR,-1"))
-    expect figures(report(us)) == all_exchange
+    buy(us, de, [each("INV-1 -100 12-05", "INV-1 -100 12-05 EUR -1")])
+    expect figures(report("DE/US")) == all_exchange
   })
 }
 
 test "a purchase without bill figures goes by the controller's rates" {
-  with_november((de, _, us) => {
-    sell(de, us, "11-03,9000,,")
-    buy(us, each("11-12,10000,,", "11-12,10000,USD,10000"))
-    expect figures(report(us)) == by_the_books
+  with_november(rates, () => {
+    sell(de, us, ["INV-1 9000"])
+    buy(us, de, [each("INV-1 10000 11-12", "INV-1 10000 11-12 USD 10000")])
+    expect figures(report("DE/US")) == by_the_books
   })
 }
 
 test "a lower tolerance doesn't change a frozen month" {
-  with_november((de, _, us) => {
-    sell(de, us, "11-03,9000,,")
-    buy(us, "11-12,10000,EUR,9000")
-    expect close_month(de, november).status() == 204 and set_tolerance("2").status() == 204
-    expect figures(report(us)) == all_exchange and off_rate(us).is_empty()
-    expect close_month(us, november).status() == 204
+  with_november(rates, () => {
+    sell(de, us, ["INV-1 9000"])
+    buy(us, de, ["INV-1 10000 11-12 EUR 9000"])
+    expect close(de).status() == 204 and set_tolerance("2").status() == 204
+    expect figures(report("DE/US")) == all_exchange and off_rate().is_empty()
+    expect close(us).status() == 204
   })
 }
 
 test "a gap between the bills is unexplained, though the booked amounts agree" {
-  with_november((de, _, us) => {
-    sell(de, us, "11-03,9000,,")
-    buy(us, "11-03,10000,EUR,8910")
-    expect figures(report(us)) == "500.00 = 0.00 late + 410.00 rates + 90.00"
-    expect next_party(us) == "US"
-    for each in [de, us] {
-      expect is_refused(close_month(each, november), 409, "over_limit")
-    }
+  with_november(rates, () => {
+    sell(de, us, ["INV-1 9000"])
+    buy(us, de, ["INV-1 10000 11-03 EUR 8910"])
+    expect figures(report("DE/US")) == "500.00 = 0.00 late + 410.00 rates + 90.00"
+    expect next_party() == "US"
+    expect both_are_over_limit(de, us)
   })
 }
 
 test "a booking that's just within the tolerance passes as exchange" {
-  with_november((de, _, us) => {
-    sell(de, us, "11-03,900,,")
-    buy(us, "11-03,1050.01,EUR,900")
-    expect figures(report(us)) == "7.49 = 0.00 late + 7.49 rates + 0.00"
+  with_november(rates, () => {
+    sell(de, us, ["INV-1 900"])
+    buy(us, de, ["INV-1 1050.01 11-03 EUR 900"])
+    expect figures(report("DE/US")) == "7.49 = 0.00 late + 7.49 rates + 0.00"
   })
 }
 
@@ -222,43 +183,43 @@ test "a sale may be billed in the buyer's currency, and is late at that one's cl
     ("11-12", "450.00 = 0.00 late + 450.00 rates + 0.00"),
     ("12-02", "8950.00 = 8500.00 late + 450.00 rates + 0.00"),
   )
-  with_november((de, _, us) => {
-    sell(de, us, "11-03,8950,USD,10000")
-    buy(us, "{day},10000,,")
-    expect figures(report(us)) == expected
+  with_november(rates, () => {
+    sell(de, us, ["INV-1 8950 11-03 USD 10000"])
+    buy(us, de, ["INV-1 10000 {day}"])
+    expect figures(report("DE/US")) == expected
   })
 }
 
 test "a gap between bills in a third currency is valued at its closing rate" {
-  with_november((de, fr, _) => {
-    sell(de, fr, "11-03,1200,GBP,1000")
-    buy(fr, "11-03,1089,GBP,900")
+  with_november(rates, () => {
+    sell(de, fr, ["INV-1 1200 11-03 GBP 1000"])
+    buy(fr, de, ["INV-1 1089 11-03 GBP 900"])
     _ = publish_rate("GBP", "2026-11-30", "1.25")
-    expect figures(report(fr)) == "111.00 = 0.00 late + -14.00 rates + 125.00"
+    expect figures(report("DE/FR")) == "111.00 = 0.00 late + -14.00 rates + 125.00"
   })
 }
 
 test "a reversal counts at its bill amount, if it has one" {
   (bill, expected) = each(
-    (`"bill_currency":"EUR","bill_amount":-9000,`, "474.50 = 0.00 late + 474.50 rates + 0.00"),
-    ("", "474.50 = 0.00 late + 501.50 rates + -27.00"),
+    ("EUR,-9000", "474.50 = 0.00 late + 474.50 rates + 0.00"),
+    (",", "474.50 = 0.00 late + 501.50 rates + -27.00"),
   )
-  with_november((de, _, us) => {
-    sell(de, us, "11-03,9000,,")
-    for _ in 0..2 { buy(us, "11-03,10030,EUR,9000") }
-    line =
-      `"number":"J1","counterparty":"DE","side":"purchase","reference":"INV-1","date":"2026-11-12"`
-    body = "\{{line},{bill}\"amount\":-10030,\"reason\":\"Booked twice\"}"
-    expect us.post("/adjustments", body).status() == 201
-    expect figures(report(us)) == expected
+  with_november(rates, () => {
+    sell(de, us, ["INV-1 9000"])
+    for number in 1..=2 {
+      upload_all(us, ["{number},DE,purchase,INV-1,2026-11-03,10030,EUR,9000"])
+    }
+
+    expect adjust(us, "J1,DE,purchase,INV-1,2026-11-12,-10030,{bill}").status() == 201
+    expect figures(report("DE/US")) == expected
   })
 }
 
 test "purchases that total zero explain nothing, whatever is left of their bills" {
-  with_november((de, _, us) => {
-    sell(de, us, "11-03,200,,")
-    for line in ["11-03,10000,EUR,9000", "11-12,-10000,EUR,-8800"] { buy(us, line) }
-    expect figures(report(us)) == "200.00 = 0.00 late + 0.00 rates + 200.00"
+  with_november(rates, () => {
+    sell(de, us, ["INV-1 200"])
+    buy(us, de, ["INV-1 10000 11-03 EUR 9000", "INV-1 -10000 11-12 EUR -8800"])
+    expect figures(report("DE/US")) == "200.00 = 0.00 late + 0.00 rates + 200.00"
   })
 }
 
@@ -266,14 +227,11 @@ test "purchases that total zero explain nothing, whatever is left of their bills
 
 test "a buyer's own references are paired by their bills, if those agree exactly" {
   billed = each("900", "899.99")
-  with_november((de, _, us) => {
-    sell(de, us, "11-03,900,,")
-    sell(de, us, "11-05,450,,", "INV-2")
-    sell(de, us, "11-05,270,,", "INV-3")
-    buy(us, "11-12,1003,EUR,{billed}", "PO-7")
-    buy(us, "11-12,802,EUR,720", "PO-8")
+  with_november(rates, () => {
+    sell(de, us, ["INV-1 900", "INV-2 450 11-05", "INV-3 270 11-05"])
+    buy(us, de, ["PO-7 1003 11-12 EUR {billed}", "PO-8 802 11-12 EUR 720"])
 
-    shown = report(us)
+    shown = report("DE/US")
     rules = List.filled_by(shown.int_at("count"), at => shown.text_at("differences.{at}.paired_by"))
     if billed == "900" {
       expect rules == ["amount", "sum"]
@@ -305,10 +263,9 @@ const steps_before_bills = 29
 test "an old line is billed at its amount, and an old group keeps its frozen rates" {
   steps = database.Migrations.steps[..steps_before_bills]
   test_db.run(server.main, steps, inserts: [without_bills], () => {
-    us = scenes.accountant_of("US")
     expect us.get("/group").json_at("rate_tolerance") == "5.00"
-    buy(us, "11-12,10000,EUR,9000")
-    expect figures(report(us)) == all_exchange
+    buy(us, de, ["INV-1 10000 11-12 EUR 9000"])
+    expect figures(report("DE/US")) == all_exchange
     expect is_refused(publish_rate("USD", "2026-10-31", "1"), 409, "month_closed")
   })
 }

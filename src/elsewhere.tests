@@ -1,11 +1,10 @@
 import keys
 import random
-import sql
 import time { Date, YearMonth }
 import server/scenarios { Reply }
+import ./november { close, de, fr, report, us, with_november }
 import ./scenes {
-  accountant_of, close_month, controller, figures, line_id, new_company, send, set_limit,
-  upload_all, with_rows,
+  adjust, choose, controller, figures, new_company, set_limit, upload_all, withdraw,
 }
 
 with scenarios
@@ -114,39 +113,18 @@ test "a search agrees with a plain model, in whatever order it's given the books
 
 // ## Reports
 
-// Everyone has submitted November. Each accountant has its company's code as a token.
-const november: Sql = """
-  insert into policy (currency, unexplained_limit) values ('EUR', 50);
-  insert into company (code, name, currency, decimals, first_month, submitted_through, ordinal)
-    select code, code, currency, 2, '2026-11', '2026-11', ordinal
-    from unnest(array['IT', 'US', 'DE', 'FR'], array['EUR', 'USD', 'EUR', 'EUR'])
-      with ordinality sister (code, currency, ordinal);
-  insert into account (name, role, company, token_hash)
-    select code, 'accountant', code, sha256(code::bytea) from company order by code;
-  insert into rate values ('USD', '2026-11-01', 0.9), ('USD', '2026-11-30', 0.9)
-  """
+const steady_dollar = ["USD 11-01 0.9", "USD 11-30 0.9"]
 
-fn book(code: Str, row: Str) { expect send(accountant_of(code), [row]).int_at("added") == 1 }
-
-fn withdraw(code: Str, number: Str) {
-  expect accountant_of(code).post("/withdrawals", "\{\"numbers\":[\"{number}\"]}").status() == 204
-}
-
-const s1: Str = "s1,US,sale,INV-1,2026-11-03,900,,"
+const s1: Str = "s1,US,sale,INV-1,2026-11-03,900"
 const p1: Str = "p1,FR,purchase,inv001,2026-11-05,1000,EUR,900"
 
 // DE bills US, and US books that as FR's.
 fn with_slip(scene: fn()) {
-  with_rows(november, () => {
-    book("DE", s1)
-    book("US", p1)
+  with_november(steady_dollar, () => {
+    upload_all(de, [s1])
+    upload_all(us, [p1])
     scene()
   })
-}
-
-fn report(pair: Str = "DE/US", month: Str = "2026-11", reader: Str? = none) -> Reply {
-  client = if reader is some(code) { accountant_of(code) } else { controller() }
-  client.get("/months/{month}/pairs/{pair}")
 }
 
 // Describes a report's marks, as in "s1: FR p1".
@@ -167,10 +145,10 @@ fn marks_in(shown: Reply) -> Text {
 
 test "a bill that's booked with the wrong sister is marked, until that's put right" {
   with_slip(() => {
-    shown = report()
+    shown = report("DE/US")
     expect shown.json_at("differences.0.lines.0.booked_elsewhere")
       == `{"counterparty":"FR","number":"p1"}`
-    expect report(reader: "US").body == shown.body
+    expect report("DE/US", reader: us).body == shown.body
     expect shown.text_at("unexplained") == "900.00" and shown.text_at("next.party") == "US"
     expect marks_in(report("FR/US")) == ""
     for path in ["/months/2026-11", "/lines"] {
@@ -178,28 +156,28 @@ test "a bill that's booked with the wrong sister is marked, until that's put rig
     }
 
     // Nothing but the mark depends on that line.
-    withdraw("US", "p1")
-    expect report().body
+    expect withdraw(us, ["p1"]).status() == 204
+    expect report("DE/US").body
       == shown.body.replace(`,"booked_elsewhere":{"counterparty":"FR","number":"p1"}`, "")
-    expect marks_in(report()) == ""
+    expect marks_in(report("DE/US")) == ""
 
-    book("US", p1.replace("FR", "DE"))
-    expect report().text_at("gross_unexplained") == "0.00"
+    upload_all(us, [p1.replace("FR", "DE")])
+    expect report("DE/US").text_at("gross_unexplained") == "0.00"
   })
 }
 
 test "a purchase is marked if the seller booked its sale to a third company" {
-  with_rows(november, () => {
-    book("FR", "f1,DE,purchase,INV-2,2026-11-03,400,,")
-    book("DE", "s2,IT,sale,INV-2,2026-11-03,400,,")
-    expect marks_in(report("DE/FR", reader: "DE")) == "f1: IT s2"
+  with_november(steady_dollar, () => {
+    upload_all(fr, ["f1,DE,purchase,INV-2,2026-11-03,400"])
+    upload_all(de, ["s2,IT,sale,INV-2,2026-11-03,400"])
+    expect marks_in(report("DE/FR", reader: de)) == "f1: IT s2"
   })
 }
 
 test "a mark doesn't need the reference's punctuation" {
-  with_rows(november, () => {
-    book("DE", "s3,FR,sale,DE-INV-3,2026-11-03,400,,")
-    book("FR", "p1,IT,purchase,DEINV3,2026-11-03,400,,")
+  with_november(steady_dollar, () => {
+    upload_all(de, ["s3,FR,sale,DE-INV-3,2026-11-03,400"])
+    upload_all(fr, ["p1,IT,purchase,DEINV3,2026-11-03,400"])
     expect marks_in(report("DE/FR")) == "s3: IT p1"
   })
 }
@@ -215,10 +193,10 @@ test "a mark needs the same bill and reference, the opposite side, and a date wi
     ("11-05", "12-04", "s1: FR p1"),
   )
 
-  with_rows(november, () => {
-    book("DE", s1)
-    book("US", p1.replace(from, to))
-    expect marks_in(report()) == expected
+  with_november(steady_dollar, () => {
+    upload_all(de, [s1])
+    upload_all(us, [p1.replace(from, to)])
+    expect marks_in(report("DE/US")) == expected
   })
 }
 
@@ -230,15 +208,15 @@ test "of several lines, a mark names the nearest, then the first code, then the 
   )
 
   with_slip(() => {
-    book("US", "{other},1000,EUR,900")
-    expect marks_in(report()) == expected
+    upload_all(us, ["{other},1000,EUR,900"])
+    expect marks_in(report("DE/US")) == expected
   })
 }
 
 test "a line that's paired has no mark, even if some of it is unexplained" {
   with_slip(() => {
-    book("US", "p2,DE,purchase,INV-1,2026-11-05,500,EUR,450")
-    shown = report()
+    upload_all(us, ["p2,DE,purchase,INV-1,2026-11-05,500,EUR,450"])
+    shown = report("DE/US")
     expect shown.text_at("differences.0.paired_by") == "reference"
     expect shown.text_at("unexplained") == "450.00" and marks_in(shown) == ""
   })
@@ -246,94 +224,82 @@ test "a line that's paired has no mark, even if some of it is unexplained" {
 
 test "a bill that's canceled by a credit note has no mark" {
   with_slip(() => {
-    book("DE", "s2,US,sale,INV-1,2026-11-03,-900,,")
-    expect report().int_at("count") == 1 and marks_in(report()) == ""
+    upload_all(de, ["s2,US,sale,INV-1,2026-11-03,-900"])
+    expect report("DE/US").int_at("count") == 1 and marks_in(report("DE/US")) == ""
   })
 }
 
 test "a frozen month has no marks, but a line that's carried from it has one" {
   with_slip(() => {
     set_limit("1000")
-    before = report()
-    expect close_month(accountant_of("US"), "2026-11").status() == 204
-    expect figures(report()) == figures(before) and marks_in(report()) == ""
-    expect marks_in(report(month: "2026-12")) == "s1: FR p1"
+    before = report("DE/US")
+    expect close(us).status() == 204
+    expect figures(report("DE/US")) == figures(before) and marks_in(report("DE/US")) == ""
+    expect marks_in(report("DE/US", "2026-12")) == "s1: FR p1"
 
     expect controller().post("/months/2026-11/reopen/US", "").status() == 204
-    expect marks_in(report()) == "s1: FR p1"
+    expect marks_in(report("DE/US")) == "s1: FR p1"
   })
 }
 
 test "a company gets no mark on its own line, since that would show it another pair's" {
   with_slip(() => {
-    book("US", "s2,DE,sale,INV-2,2026-11-03,400,,")
-    book("DE", "p2,IT,purchase,INV-2,2026-11-03,360,USD,400")
-    expect marks_in(report()) == "s1: FR p1, s2: IT p2"
-    expect marks_in(report(reader: "US")) == "s1: FR p1"
-    expect marks_in(report(reader: "DE")) == "s2: IT p2"
+    upload_all(us, ["s2,DE,sale,INV-2,2026-11-03,400"])
+    upload_all(de, ["p2,IT,purchase,INV-2,2026-11-03,360,USD,400"])
+    expect marks_in(report("DE/US")) == "s1: FR p1, s2: IT p2"
+    expect marks_in(report("DE/US", reader: us)) == "s1: FR p1"
+    expect marks_in(report("DE/US", reader: de)) == "s2: IT p2"
     expect marks_in(controller().get("/months/2026-11/pairs/US/DE?offset=1")) == "s2: IT p2"
   })
 }
 
 test "adjustments are marked and named, and one line can be named twice" {
-  with_rows(november, () => {
-    book("DE", s1)
-    for (code, adjustment) in [
-      ("DE", `"number":"J1","counterparty":"US","side":"sale","amount":900`),
-      ("US", `"number":"J2","counterparty":"IT","side":"purchase","amount":1000`),
-    ] {
-      rest = `"reference":"INV-1","date":"2026-11-04","bill_currency":"EUR","bill_amount":900`
-      body = "\{{adjustment},{rest},\"reason\":\"Missed\"}"
-      expect accountant_of(code).post("/adjustments", body).status() == 201
-    }
-
-    expect marks_in(report()) == "s1: IT J2, J1: IT J2"
+  with_november(steady_dollar, () => {
+    upload_all(de, [s1])
+    expect adjust(de, "J1,US,sale,INV-1,2026-11-04,900,EUR,900").status() == 201
+    expect adjust(us, "J2,IT,purchase,INV-1,2026-11-04,1000,EUR,900").status() == 201
+    expect marks_in(report("DE/US")) == "s1: IT J2, J1: IT J2"
   })
-}
-
-fn choose(code: Str, number: Str, reference: Str) {
-  path = "/lines/{line_id(code, number)}/pairing"
-  expect accountant_of(code).put(path, "\{\"pair_with\":\"{reference}\"}").status() == 204
 }
 
 test "a mark goes by the lines' own references, even if the one it names is paired by hand" {
   with_slip(() => {
-    book("FR", "f1,US,sale,F-7,2026-11-05,900,,")
-    choose("US", "p1", "F-7")
-    book("US", "p2,IT,purchase,PO-2,2026-11-03,1000,EUR,900")
-    choose("US", "p2", "INV-1")
-    choose("DE", "s1", "PO-2")
+    upload_all(fr, ["f1,US,sale,F-7,2026-11-05,900"])
+    choose(us, ["p1"], "F-7")
+    upload_all(us, ["p2,IT,purchase,PO-2,2026-11-03,1000,EUR,900"])
+    choose(us, ["p2"], "INV-1")
+    choose(de, ["s1"], "PO-2")
     expect report("FR/US").text_at("differences.0.paired_by") == "reference"
-    expect marks_in(report()) == "s1: FR p1"
+    expect marks_in(report("DE/US")) == "s1: FR p1"
   })
 }
 
 test "next month's line is marked too, by a later one with a company that joins later" {
   with_slip(() => {
     _ = new_company("PT", first_month: "2027-01")
-    book("DE", "s2,US,sale,INV-1,2026-12-31,12.5,USD,13.889")
-    book("US", "p2,PT,purchase,INV-1,2027-01-31,13.89,,")
-    expect marks_in(report()) == "s1: FR p1"
+    upload_all(de, ["s2,US,sale,INV-1,2026-12-31,12.5,USD,13.889"])
+    upload_all(us, ["p2,PT,purchase,INV-1,2027-01-31,13.89"])
+    expect marks_in(report("DE/US")) == "s1: FR p1"
 
-    book("DE", "s3,US,sale,INV-1,2026-12-31,12.5,USD,13.89")
-    expect marks_in(report()) == "s1: FR p1, s3: PT p2"
+    upload_all(de, ["s3,US,sale,INV-1,2026-12-31,12.5,USD,13.89"])
+    expect marks_in(report("DE/US")) == "s1: FR p1, s3: PT p2"
   })
 }
 
 test "a mark can name a line that was settled in a closed month, up to 31 days before" {
-  with_rows(november, () => {
-    book("US", p1)
-    book("FR", "f1,US,sale,INV-1,2026-11-05,900,,")
-    expect close_month(accountant_of("US"), "2026-11").status() == 204
+  with_november(steady_dollar, () => {
+    upload_all(us, [p1])
+    upload_all(fr, ["f1,US,sale,INV-1,2026-11-05,900"])
+    expect close(us).status() == 204
     (day, expected) = each(("06", "s1: FR p1"), ("07", ""))
-    book("DE", s1.replace("11-03", "12-{day}"))
-    expect marks_in(report(month: "2026-12")) == Str(expected)
+    upload_all(de, [s1.replace("11-03", "12-{day}")])
+    expect marks_in(report("DE/US", "2026-12")) == Str(expected)
   })
 }
 
 test "lines on the first and the last days of the calendar are marked" {
   date = Str(each("0001-01-01", "9999-12-31"))
-  with_rows(november, () => {
+  with_november(steady_dollar, () => {
     [a, b, _] = ["A", "B", "C"].map(code => new_company(code, first_month: "0001-01"))
       else panic("there are three")
     upload_all(a, ["s1,B,sale,INV-1,{date},900"])

@@ -2,6 +2,7 @@ import keys
 import random
 import tasks
 import server/scenarios { Reply, TestClient }
+import ./november { us, with_november }
 import ./scenes {
   close_month, controller, figures, is_broken, is_refused, line_json, lines_json, new_company,
   publish_rate, send, submit_all, upload_all, with_group,
@@ -229,30 +230,22 @@ test "no route books a line that's marked as another's" {
 
 // ## Bill figures
 
-fn with_dollar_books(scene: fn(TestClient)) {
-  with_group(() => {
-    (_, us) = (new_company("DE", "EUR", "2026-11"), new_company("US", "USD", "2026-11"))
-    expect publish_rate("USD", "2026-11-01", "0.9").status() == 204
-    scene(us)
-  })
-}
-
 // The first purchase has no bill figures. `cells` are the second's amount and those.
-fn send_purchases(us: TestClient, cells: Str) -> Reply {
+fn send_purchases(cells: Str) -> Reply {
   trade = "DE,purchase,INV-1,2026-11-03"
   send(us, ["1,{trade},1000,,", "2,{trade},{cells}"])
 }
 
 test "bill figures are listed with their line, are part of what's sent again, and never change" {
-  with_dollar_books(us => {
-    expect send_purchases(us, "1000,EUR,900").int_at("added") == 2
+  with_november(() => {
+    expect send_purchases("1000,EUR,900").int_at("added") == 2
     listed = us.get("/lines")
     expect not listed.json_at("items.0").contains("bill_")
     expect listed.json_at("items.1").contains(`"bill_currency":"EUR","bill_amount":900.000`)
 
-    expect send_purchases(us, "1000,EUR,900").body == `{"added":0,"unchanged":2}`
+    expect send_purchases("1000,EUR,900").body == `{"added":0,"unchanged":2}`
     for other in ["1000,EUR,901", "1000,GBP,900", "1000,,"] {
-      expect is_refused(send_purchases(us, other), 409, "number_taken")
+      expect is_refused(send_purchases(other), 409, "number_taken")
     }
 
     expect is_broken("bill_is_never_rewritten", "update line set bill_amount = bill_amount + 1")
@@ -261,7 +254,7 @@ test "bill figures are listed with their line, are part of what's sent again, an
 }
 
 test "bill figures that can't be right, or that have no rate, stop the whole upload" {
-  with_dollar_books(us => {
+  with_november(() => {
     _ = publish_rate("GBP", "2026-11-04", "1.2")
     for (bad, field) in [
       ("1000,EUR,", "bill_amount"),
@@ -270,7 +263,7 @@ test "bill figures that can't be right, or that have no rate, stop the whole upl
       ("-1000,EUR,900", "bill_amount"),
       ("1000,USD,999", "bill_amount"),
     ] {
-      reply = send_purchases(us, bad)
+      reply = send_purchases(bad)
       expect reply.status() == 400 and reply.text_at("field") == "lines[1].{field}"
     }
 
@@ -279,12 +272,12 @@ test "bill figures that can't be right, or that have no rate, stop the whole upl
       ("1000,EUR,900.0001", "bill_amount"),
       ("1000,EUR,1000000000001", "bill_amount"),
     ] {
-      reply = send_purchases(us, bad)
+      reply = send_purchases(bad)
       expect reply.status() == 400 and reply.contains(column) and reply.contains("line 3")
     }
 
     for bad in ["1000,CHF,900", "1000,GBP,750"] {
-      reply = send_purchases(us, bad)
+      reply = send_purchases(bad)
       expect is_refused(reply, 409, "rate_missing")
       expect reply.text_at("field") == "lines[1].bill_currency"
     }
@@ -295,11 +288,11 @@ test "bill figures that can't be right, or that have no rate, stop the whole upl
 
 test "a bill may be in my own currency, have three places, or be zero or booked as zero" {
   good = each("1000,USD,1000", "-1000,EUR,-900.001", "1000,EUR,0", "0,EUR,-1000000000000")
-  with_dollar_books(us => { expect send_purchases(us, good).int_at("added") == 2 })
+  with_november(() => { expect send_purchases(good).int_at("added") == 2 })
 }
 
 test "JSON lines and adjustments take bill figures too, and a pair's report shows them" {
-  with_dollar_books(us => {
+  with_november(() => {
     // An amount may be sent as text.
     line = line_json("1,DE,purchase,inv 1,2027-01-31,100.5,EUR").put("bill_amount", "90")
     expect us.post("/lines", lines_json(line)).int_at("added") == 1
