@@ -56,3 +56,15 @@ test "whoever's token it is, it stops working just when the reply says that it d
     }
   })
 }
+
+test "an account that's sent twice with one idempotency key is added once" {
+  with_group(() => {
+    client = controller().with_header("idempotency-key", "add the deputy")
+    replies = [1, 2].map(_ => client.post("/accounts", `{"name":"deputy","role":"controller"}`))
+    expect replies.all(reply => reply.status() == 201)
+    expect replies[0].int_at("id") == replies[1].int_at("id")
+
+    listed = controller().get("/accounts")
+    expect listed.int_at("items.size") == 2 and listed.text_at("items.1.name") == "deputy"
+  })
+}

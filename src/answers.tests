@@ -1,8 +1,9 @@
 import keys
 import server/scenarios
+import ./november { report, sell, with_november }
 import ./scenes {
   answer, close_month, controller, is_refused, new_company, next_up, submit_all, upload_all,
-  with_group,
+  with_group, withdraw,
 }
 
 with scenarios
@@ -46,5 +47,22 @@ test "only the pair and the controller answer, and an answer is carried with its
     expect close_month(de).status() == 204
     expect is_refused(answer(de, january, id, "FR"), 409, "month_closed")
     expect de.get("/months/2027-02/pairs/DE/FR").text_at("differences.0.next_party") == "DE"
+  })
+}
+
+test "an answer lapses when its line is withdrawn, even if the same one is uploaded again" {
+  with_november(() => {
+    sell(november.de, november.fr, ["INV-1 200"])
+    (path, id) = ("/months/2026-11/pairs/FR/DE", report("DE/FR").text_at("differences.0.id"))
+    expect answer(controller(), path, id, "DE").status() == 204
+    expect next_up("2026-11") == "DE resolve"
+
+    expect withdraw(november.de, ["INV-1 200"]).status() == 204
+    sell(november.de, november.fr, ["INV-1 200"])
+    shown = report("DE/FR")
+    expect shown.text_at("differences.0.id") != id
+      and shown.int_at("differences.0.answers.size") == 0
+    expect next_up("2026-11") == "FR resolve"
+    expect answer(controller(), path, id, "DE").status() == 404
   })
 }

@@ -223,6 +223,16 @@ test "purchases that total zero explain nothing, whatever is left of their bills
   })
 }
 
+test "books that agree can close, though a line is off rate and the bills differ tenfold" {
+  with_november(() => {
+    sell(de, us, ["INV-1 900"])
+    buy(us, de, ["INV-1 1000 11-03 EUR 9000"])
+    expect off_rate() == ["US"]
+    expect figures(report("DE/US")) == "100.00 = 0.00 late + 100.00 rates + 0.00"
+    expect both_close(de, us)
+  })
+}
+
 // ## Pairing
 
 test "a buyer's own references are paired by their bills, if those agree exactly" {

@@ -195,3 +195,29 @@ test "next month's purchase doesn't keep a sale's choice from following the book
     expect differences("DE/FR") == ["reference: CN-2 -200, INV-1 1000, PO-7 800: 0.00"]
   })
 }
+
+test "a barred choice doesn't give a sale somewhere to go, until the buyer removes it" {
+  with_november(() => {
+    sell(de, fr, ["INV-1 1000", "INV-2 500", "INV-3 70"])
+    buy(fr, de, ["PO-7 60", "PO-7 490", "CN-9 -25"])
+    choose(de, ["INV-3 70"], "PO-7")
+    choose(fr, ["PO-7 490"], "INV-2")
+    choose(fr, ["PO-7 60", "CN-9 -25"], "INV-1")
+    expect gross() == "1165.00"
+    expect differences("DE/FR") == [
+      "reference: INV-2 500, PO-7 490: 10.00",
+      "unpaired: CN-9 -25: 25.00",
+      "unpaired: INV-1 1000: 1000.00",
+      "unpaired: INV-3 70: 70.00",
+      "unpaired: PO-7 60: -60.00",
+    ]
+
+    remove_choice(fr, "PO-7 60")
+    expect gross() == "1045.00"
+    expect differences("DE/FR") == [
+      "reference: CN-9 -25, INV-1 1000: 1025.00",
+      "reference: INV-2 500, PO-7 490: 10.00",
+      "reference: INV-3 70, PO-7 60: 10.00",
+    ]
+  })
+}

@@ -5,7 +5,8 @@ import server/scenarios
 import server/test_db
 import ./database
 import ./main as server
-import ./scenes { controller }
+import ./november { buy, close, de, fr, report, sell, with_november }
+import ./scenes { controller, upload_all }
 
 with scenarios
 with Keys, keys.KeyChecks = scenes.server_keys()
@@ -28,5 +29,30 @@ test "differences that were frozen whole are shown as they were, a page at a tim
       shown = controller().get("/months/2027-01/pairs/DE/FR{query}")
       expect shown.json_at("differences") == expected
     }
+  })
+}
+
+// A piece has 10,000 lines.
+test "a difference that fills one piece, or just needs two, is shown whole, frozen or not" {
+  set_time_limit(2m)
+  sales = each(9999, 10_000)
+  with_november(() => {
+    rows = List.filled_by(sales, n => "{n},FR,sale,A,2026-11-03,1")
+    upload_all(de, rows)
+    sell(de, fr, ["B 7"])
+    buy(fr, de, ["A {sales - 20}"])
+
+    queries = ["", "?limit=1", "?offset=1"]
+    pages = queries.map(query => report("DE/FR{query}").json_at("differences"))
+    shown = report("DE/FR")
+    expect shown.int_at("count") == 2 and shown.int_at("differences.0.lines.size") == sales + 1
+    expect shown.text_at("differences.0.unexplained") == "20.00"
+    expect shown.text_at("differences.1.lines.0.reference") == "B"
+    for at in 0..2 {
+      expect pages[1 + at] == "[{shown.json_at("differences.{at}")}]"
+    }
+
+    expect close(de).status() == 204
+    expect queries.map(query => report("DE/FR{query}").json_at("differences")) == pages
   })
 }

@@ -31,3 +31,12 @@ test "the tolerance is from 0 to 25, with two places, and is kept when it's left
     expect controller().get("/group").json_at("rate_tolerance") == "2.00"
   })
 }
+
+test "a tolerance of null is as if it were left out" {
+  with_server(() => {
+    expect set_tolerance("2").status() == 204
+    policy = `{"currency":"EUR","unexplained_limit":50,"rate_tolerance":null}`
+    expect controller().put("/group", policy).status() == 204
+    expect controller().get("/group").json_at("rate_tolerance") == "2.00"
+  })
+}

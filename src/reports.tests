@@ -1,5 +1,6 @@
 import keys
 import server/scenarios
+import ./november { sell, with_november }
 import ./scenes {
   controller, figures, new_company, next_up, publish_rate, submit_all, upload_all, with_group,
 }
@@ -114,5 +115,20 @@ test "the table says who has to act next" {
     upload_all(de, ["2,US,sale,B,2027-01-10,60"])
     expect next_up() == "DE close"
     expect de.get("/months/2027-01/pairs/DE/US").text_at("differences.0.next_party") == "US"
+  })
+}
+
+test "whoever has the most waiting for them is next, and in a tie the first by code" {
+  (amount, expected) = each(("100", "DE"), ("100.01", "FR"))
+  with_november(() => {
+    sell(november.de, november.fr, ["INV-1 {amount}"])
+    sell(november.fr, november.de, ["INV-1 100"])
+    shown = november.report("DE/FR")
+    expect shown.int_at("count") == 2
+    for at in 0..2 {
+      expect shown.text_at("differences.{at}.next_party") == shown.text_at("differences.{at}.buyer")
+    }
+
+    expect shown.text_at("next.party") == expected and shown.text_at("next.action") == "resolve"
   })
 }

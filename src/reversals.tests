@@ -67,3 +67,16 @@ test "a credit note that the seller has too keeps its own rate, but only once" {
     expect figures(report("DE/US")) == "180.00 = 0.00 late + 90.00 rates + 90.00"
   })
 }
+
+test "a credit note that the buyer books in two lines is taken for a reversal" {
+  (credited, expected): (List<Str>, Str) = each(
+    (["INV-1 -60 11-25", "INV-1 -40 11-25"], "100.00 = 0.00 late + 90.00 rates + 10.00"),
+    (["INV-1 -100 11-25"], "100.00 = 0.00 late + 100.00 rates + 0.00"),
+  )
+  with_november(() => {
+    sell(de, us, ["INV-1 900", "INV-1 -80 11-25"])
+    buy(us, de, ["INV-1 1000"])
+    buy(us, de, credited)
+    expect figures(report("DE/US")) == expected
+  })
+}
