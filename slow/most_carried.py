@@ -6,8 +6,8 @@ import sys
 sys.dont_write_bytecode = True
 sys.path.append(str(pathlib.Path(__file__).parent.parent / "test"))
 from harness import (
-    CONTROLLER, MAX_CARRIED_BYTES, MAX_CARRIED_LINES, MAX_CARRIED_REFERENCES, MAX_OPEN_LINES,
-    add_accountant, add_company, call, run_sql, with_servers,
+    MAX_CARRIED_BYTES, MAX_CARRIED_LINES, MAX_CARRIED_REFERENCES, MAX_OPEN_LINES, adjust, call, close,
+    close_all, new_company, publish_rates, run_sql, set_limit, submit_all, with_servers,
 )
 
 # Letters and digits that take turns have the longest standard spelling.
@@ -32,25 +32,18 @@ def insert(first, count, date, reference, amount, number="lpad(n::text, 8, '0')"
 
 
 def main():
-    call(CONTROLLER, "PUT", "/group", {"currency": "EUR", "unexplained_limit": 10**12}, 204)
-    rates = [
-        {"currency": currency, "date": date, "rate": rate}
-        for currency, rate in [("USD", 1), ("GBP", 2)] for date in ["2020-01-01", "2020-01-31", "2020-02-29"]
-    ]
-    call(CONTROLLER, "PUT", "/rates", {"rates": rates}, 204)
-    add_company("DE")
-    add_company("US", "USD")
-    de, us = add_accountant("DE"), add_accountant("US")
-    for token in [de, us]:
-        call(token, "POST", "/months/2020-02/submit", status=204)
+    set_limit(10**12)
+    dates = ["2020-01-01", "2020-01-31", "2020-02-29"]
+    publish_rates([(currency, date, rate) for currency, rate in [("USD", 1), ("GBP", 2)] for date in dates])
+    de, us = new_company("DE"), new_company("US", "USD")
+    submit_all([de, us], "2020-02")
 
     # The first lines are one difference, with both signs, in which US has booked 10,000 too few. No
     # rule can pair any of the rest, so each is tried on them all.
     sharing = "case when n = 0 then -10000 when n % 8 in (1, 2) then -1 else 1 end"
     insert(0, SHARING, "2020-01-01", f"'{SHARED}'", sharing)
     insert(SHARING, UNPAIRED, "2020-01-01", LONG, "(10 + n % 1000) * (n % 2 * 2 - 1)")
-    for token in [de, us]:
-        call(token, "POST", "/months/2020-01/close", status=204)
+    close_all([de, us], "2020-01")
 
     # February's lines agree. March can only be full too if February has been reopened. They all have
     # the longest numbers, and references that are longest as JSON.
@@ -59,18 +52,13 @@ def main():
     insert(MAX_CARRIED_LINES, most, "2020-02-01", escaped, "1", number)
     insert(MAX_CARRIED_LINES + most, most, "2020-03-01", LONG, "5000 * (n % 2 * 2 - 1)", number)
 
-    def adjust(number, amount):
-        line = {"number": number, "counterparty": "DE", "side": "purchase", "reference": SHARED}
-        call(us, "POST", "/adjustments", {**line, "date": "2020-02-03", "amount": amount, "reason": "Short"}, 201)
-
-    adjust("J1", 1)
-    assert call(de, "POST", "/months/2020-02/close", status=409)["code"] == "too_much_to_carry"
+    adjust(us, f"J1,DE,purchase,{SHARED},2020-02-03,1")
+    assert close(de, "2020-02", status=409)["code"] == "too_much_to_carry"
     [largest] = call(us, "GET", "/months/2020-02/pairs/DE/US?limit=1")["differences"]
     assert (len(largest["lines"]), largest["unexplained"]) == (SHARING + 1, "9999.00")
 
-    adjust("J2", 9999)
-    for token in [de, us]:
-        call(token, "POST", "/months/2020-02/close", status=204)
+    adjust(us, f"J2,DE,purchase,{SHARED},2020-02-03,9999")
+    close_all([de, us], "2020-02")
 
 
 with_servers(main)

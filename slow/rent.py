@@ -6,7 +6,8 @@ import sys
 sys.dont_write_bytecode = True
 sys.path.append(str(pathlib.Path(__file__).parent.parent / "test"))
 from harness import (
-    CONTROLLER, MAX_OPEN_LINES, add_accountant, add_company, at_once, call, upload_all, with_servers,
+    CONTROLLER, MAX_OPEN_LINES, add_accountant, adjust, call, close_all, new_company, reopen_all,
+    submit_all, upload_both, with_servers,
 )
 
 
@@ -15,18 +16,12 @@ def month_name(count):
 
 
 def close_months(codes, reference, months):
-    for code in codes:
-        add_company(code, first_month="2025-01")
-    tokens = [add_accountant(code) for code in codes]
-    for code in [each["code"] for each in call(CONTROLLER, "GET", "/companies")["items"]]:
-        call(add_accountant(code), "POST", f"/months/{month_name(months)}/submit", status=204)
+    tokens = [new_company(code, first_month="2025-01") for code in codes]
+    everyone = [add_accountant(each["code"]) for each in call(CONTROLLER, "GET", "/companies")["items"]]
+    submit_all(everyone, month_name(months))
 
     def report(month):
         return call(CONTROLLER, "GET", f"/months/{month}/pairs/{codes[0]}/{codes[1]}")
-
-    def close(month):
-        for token in tokens:
-            call(token, "POST", f"/months/{month}/close", status=204)
 
     for month in map(month_name, range(months)):
         sales, purchases = [
@@ -35,29 +30,25 @@ def close_months(codes, reference, months):
         ]
         if month == "2025-01":
             purchases[0] = purchases[0].removesuffix("100") + "99.99"
-        at_once(lambda i: upload_all(tokens[i], [sales, purchases][i], i), 2)
-        close(month)
+        upload_both(tokens, sales, purchases)
+        close_all(tokens, month)
 
     frozen = report(month)
     assert frozen["unexplained"] == "0.01"
     assert len(frozen["differences"][0]["lines"]) == 2 * MAX_OPEN_LINES * months
 
     # The last month is closed again, this time with the cent put right.
-    for code in codes:
-        call(CONTROLLER, "POST", f"/months/{month}/reopen/{code}", status=204)
-    for token in tokens:
-        call(token, "POST", f"/months/{month}/submit", status=204)
+    reopen_all(codes, month)
+    submit_all(tokens, month)
     assert report(month)["differences"] == frozen["differences"]
 
-    cent = {"number": "J1", "counterparty": codes[0], "side": "purchase", "reference": reference}
-    call(tokens[1], "POST", "/adjustments", {**cent, "date": f"{month}-03", "amount": "0.01", "reason": "Short"}, 201)
-    close(month)
+    adjust(tokens[1], f"J1,{codes[0]},purchase,{reference},{month}-03,0.01")
+    close_all(tokens, month)
     assert report(month)["gross_unexplained"] == "0.00"
     assert report(month_name(months))["count"] == 0
 
 
 def main():
-    call(CONTROLLER, "PUT", "/group", {"currency": "EUR", "unexplained_limit": 50}, 204)
     close_months(["DE", "FR"], "RENT " + "x" * 495, 5)
     close_months(["ES", "IT"], "RENT", 17)
 

@@ -4,17 +4,14 @@ import sys
 
 sys.dont_write_bytecode = True
 from harness import (
-    CONTROLLER, MAX_CARRIED_BYTES, add_accountant, add_company, call, run_sql, with_servers,
+    CONTROLLER, MAX_CARRIED_BYTES, adjust, call, close, close_all, new_company, run_sql, submit_all,
+    with_servers,
 )
 
 
 def main():
-    call(CONTROLLER, "PUT", "/group", {"currency": "EUR", "unexplained_limit": 50}, 204)
-    for code in ["DE", "FR"]:
-        add_company(code)
-    de, fr = add_accountant("DE"), add_accountant("FR")
-    for token in [de, fr]:
-        call(token, "POST", "/months/2020-02/submit", status=204)
+    de, fr = new_company("DE"), new_company("FR")
+    submit_all([de, fr], "2020-02")
 
     # Reasons are the quickest way there. Each line has 8,000 bytes of text, and FR is a cent short.
     count = MAX_CARRIED_BYTES // 8000
@@ -26,25 +23,19 @@ def main():
           join (values (1, 'DE', 'FR', 'sale'), (0, 'FR', 'DE', 'purchase')) sides (odd, own, sister, side)
             on odd = n % 2
           join account on account.company = own""")
-    for token in [de, fr]:
-        call(token, "POST", "/months/2020-01/close", status=204)
-
-    def adjust(number, amount):
-        line = {"number": number, "counterparty": "DE", "side": "purchase", "reference": "RENT"}
-        call(fr, "POST", "/adjustments", {**line, "date": "2020-02-03", "amount": amount, "reason": "Short"}, 201)
+    close_all([de, fr], "2020-01")
 
     def next_step():
         return call(CONTROLLER, "GET", "/months/2020-02")["pairs"][0]["next"]
 
-    adjust("J1", 0)
-    refusal = call(de, "POST", "/months/2020-02/close", status=409)
+    adjust(fr, "J1,DE,purchase,RENT,2020-02-03,0")
+    refusal = close(de, "2020-02", status=409)
     assert (refusal["code"], refusal["counterparty"]) == ("too_much_to_carry", "FR"), refusal
     assert next_step() == {"party": "FR", "action": "resolve"}
 
-    adjust("J2", "0.01")
+    adjust(fr, "J2,DE,purchase,RENT,2020-02-03,0.01")
     assert next_step() == {"party": "DE", "action": "close"}
-    for token in [de, fr]:
-        call(token, "POST", "/months/2020-02/close", status=204)
+    close_all([de, fr], "2020-02")
     assert call(de, "GET", "/months/2020-03/pairs/DE/FR")["count"] == 0
 
 

@@ -12,6 +12,7 @@ PORTS = [int(os.environ["PORT"]), int(os.environ["PORT"]) + 1]
 MAX_COMPANIES, MAX_REQUEST_LINES, MAX_OPEN_LINES = 300, 10_000, 50_000
 MAX_CARRIED_LINES, MAX_CARRIED_REFERENCES, MAX_CARRIED_BYTES = 2_000_000, 250_000, 400_000_000
 HEADER = "number,counterparty,side,reference,date,amount"
+BILL_HEADER = f"{HEADER},bill_currency,bill_amount"
 
 
 def call(token, method, path, body=None, status=200, copy=0):
@@ -46,6 +47,16 @@ def wait_until_up(copy):
     raise SystemExit("the server didn't start")
 
 
+def set_limit(limit):
+    call(CONTROLLER, "PUT", "/group", {"currency": "EUR", "unexplained_limit": limit}, 204)
+
+
+# Each rate is a currency, a date and its rate.
+def publish_rates(rates, status=204):
+    listed = [{"currency": currency, "date": date, "rate": rate} for currency, date, rate in rates]
+    return call(CONTROLLER, "PUT", "/rates", {"rates": listed}, status)
+
+
 def add_company(code, currency="EUR", first_month="2020-01", status=201, decimals=2):
     company = {"code": code, "name": code, "currency": currency, "first_month": first_month}
     call(CONTROLLER, "POST", "/companies", {**company, "decimals": decimals}, status)
@@ -57,14 +68,53 @@ def add_accountant(code):
     return call(CONTROLLER, "POST", f"/accounts/{number}/token", status=201)["token"]
 
 
-def upload(token, rows, status=200, copy=0):
-    text = f"{HEADER}\n" + "\n".join(rows)
-    return call(token, "POST", "/lines/csv", text, status, copy)
+# Adds a company, and returns its accountant's token.
+def new_company(code, currency="EUR", first_month="2020-01", decimals=2):
+    add_company(code, currency, first_month, decimals=decimals)
+    return add_accountant(code)
 
 
-def upload_all(token, rows, copy):
-    for start in range(0, len(rows), MAX_REQUEST_LINES):
-        upload(token, rows[start : start + MAX_REQUEST_LINES], copy=copy)
+def upload(token, rows, status=200, copy=0, header=HEADER):
+    return call(token, "POST", "/lines/csv", "\n".join([header, *rows]), status, copy)
+
+
+def batches(rows):
+    return [rows[start : start + MAX_REQUEST_LINES] for start in range(0, len(rows), MAX_REQUEST_LINES)]
+
+
+def upload_all(token, rows, copy=0, header=HEADER):
+    for batch in batches(rows):
+        upload(token, batch, copy=copy, header=header)
+
+
+# The seller and the buyer upload at once, each to a copy of its own.
+def upload_both(tokens, sales, purchases, header=HEADER):
+    at_once(lambda i: upload_all(tokens[i], [sales, purchases][i], i, header), 2)
+
+
+# Adds a CSV row as an adjustment, and returns its id.
+def adjust(token, row):
+    line = dict(zip(HEADER.split(","), row.split(",")))
+    return call(token, "POST", "/adjustments", {**line, "reason": "Short"}, 201)["id"]
+
+
+def submit_all(tokens, month, copy=0):
+    for token in tokens:
+        call(token, "POST", f"/months/{month}/submit", status=204, copy=copy)
+
+
+def close(token, month, status=204, copy=0):
+    return call(token, "POST", f"/months/{month}/close", status=status, copy=copy)
+
+
+def close_all(tokens, month):
+    for token in tokens:
+        close(token, month)
+
+
+def reopen_all(codes, month):
+    for code in codes:
+        call(CONTROLLER, "POST", f"/months/{month}/reopen/{code}", status=204)
 
 
 # For what would take minutes to put there by requests.
@@ -77,6 +127,7 @@ def at_once(work, count):
         list(pool.map(work, range(count)))
 
 
+# Runs `work` in a group that reports in euros, with a limit of 50.
 def with_servers(work):
     servers = [
         subprocess.Popen(
@@ -88,6 +139,7 @@ def with_servers(work):
     try:
         for copy in range(len(servers)):
             wait_until_up(copy)
+        set_limit(50)
         work()
     finally:
         for server in servers:

@@ -4,8 +4,9 @@ import sys
 
 sys.dont_write_bytecode = True
 from harness import (
-    CONTROLLER, HEADER, MAX_COMPANIES, MAX_OPEN_LINES, MAX_REQUEST_LINES, add_accountant, add_company,
-    at_once, call, run_sql, upload, upload_all, with_servers,
+    CONTROLLER, HEADER, MAX_COMPANIES, MAX_OPEN_LINES, MAX_REQUEST_LINES, add_company, adjust, at_once,
+    batches, call, close, new_company, publish_rates, reopen_all, run_sql, set_limit, submit_all,
+    upload, upload_all, upload_both, with_servers,
 )
 
 
@@ -22,7 +23,7 @@ def reconcile_largest_pair(de, us):
         purchases.append(f"{n},DE,purchase,{reference}{padding},{date},{booked}")
 
     upload(de, sales[: MAX_REQUEST_LINES + 1], status=413)
-    at_once(lambda i: upload_all([de, us][i], [sales, purchases][i], i), 2)
+    upload_both([de, us], sales, purchases)
     assert upload(de, ["extra,US,sale,X,2020-01-01,1"], status=409)["code"] == "too_many_lines"
 
     pair = call(de, "GET", "/months/2020-01/pairs/DE/US?limit=1000")
@@ -30,32 +31,28 @@ def reconcile_largest_pair(de, us):
     answer = {"must_adjust": "DE", "note": "Never received"}
     path = f"/months/2020-01/pairs/DE/US/answers/{pair['differences'][0]['id']}"
     call(us, "PUT", path, answer, 204)
-    assert call(de, "POST", "/months/2020-01/close", status=409)["code"] == "over_limit"
+    assert close(de, "2020-01", status=409)["code"] == "over_limit"
 
-    policy = {"currency": "EUR", "unexplained_limit": pair["gross_unexplained"]}
-    call(CONTROLLER, "PUT", "/group", policy, 204)
-    at_once(lambda i: call([de, us][i], "POST", "/months/2020-01/close", status=204, copy=i), 2)
+    set_limit(pair["gross_unexplained"])
+    at_once(lambda i: close([de, us][i], "2020-01", copy=i), 2)
     assert call(us, "GET", "/months/2020-01/pairs/DE/US")["exchange"] == pair["exchange"]
     assert call(us, "GET", "/months/2020-02/pairs/DE/US")["count"] == 10_000
 
-    for code in ["DE", "US"]:
-        call(CONTROLLER, "POST", f"/months/2020-01/reopen/{code}", status=204)
+    reopen_all(["DE", "US"], "2020-01")
     call(de, "POST", "/withdrawals", {"numbers": [str(n) for n in range(MAX_REQUEST_LINES)]}, 204)
 
 
 def bar_longest_chain_of_choices():
     # Each link has two purchases under one bill's reference, and the next bill has chosen it too. So
     # once a link's own bill comes back to it, it's barred, and sends that next bill back.
-    for code in ["SELLS", "BUYS"]:
-        add_company(code)
-    tokens = [add_accountant(code) for code in ["SELLS", "BUYS"]]
+    tokens = [new_company(code) for code in ["SELLS", "BUYS"]]
     links, padding = MAX_OPEN_LINES // 2, " " + "x" * 493
     sales = [f"{n},BUYS,sale,B{n}{padding},2020-03-15,1" for n in range(links + 1)]
     purchases = [
         f"{name}{n},SELLS,purchase,{name}{n}{padding},2020-03-15,{amount}"
         for n in range(links) for name, amount in [("B", 1), ("X", 5)]
     ]
-    at_once(lambda i: upload_all(tokens[i], [sales, purchases][i], i), 2)
+    upload_both(tokens, sales, purchases)
 
     # A request for each choice would take minutes.
     choose = f"""
@@ -70,14 +67,13 @@ def bar_longest_chain_of_choices():
     assert (pair["count"], pair["gross_unexplained"]) == (2 * links + 1, f"{5 * links + 1}.00")
 
     # Now a purchase also chooses a sale that's paired elsewhere, which mustn't hold up the chain.
+    # These are adjustments, since there's no room to upload them.
     for token, sister, side, name, choice in [
         (tokens[0], "BUYS", "sale", "C", "Z"),
         (tokens[1], "SELLS", "purchase", "Z", None),
         (tokens[1], "SELLS", "purchase", "Y", "C"),
     ]:
-        line = {"number": name, "counterparty": sister, "side": side, "reference": name}
-        line.update(date="2020-03-15", amount=7, reason="There's no room to upload it")
-        number = call(token, "POST", "/adjustments", line, 201)["id"]
+        number = adjust(token, f"{name},{sister},{side},{name},2020-03-15,7")
         if choice:
             call(token, "PUT", f"/lines/{number}/pairing", {"pair_with": choice}, 204)
 
@@ -88,9 +84,7 @@ def bar_longest_chain_of_choices():
 def reverse_within_largest_difference():
     # One difference has every line. The buyer books each bill at 0.50, and each credit note at 0.40.
     # Every other one is a real credit note, and the rest undo as many dollars at 0.50.
-    add_company("BILLS")
-    add_company("UNDOES", "USD")
-    tokens = [add_accountant(code) for code in ["BILLS", "UNDOES"]]
+    tokens = [new_company("BILLS"), new_company("UNDOES", "USD")]
     sales, purchases, unexplained = [], [], 0
     for n in range(MAX_OPEN_LINES // 2):
         date, credit = f"2020-01-{n % 30 + 1:02}", 4 * (n + 1)
@@ -99,13 +93,12 @@ def reverse_within_largest_difference():
         sales += [f"b{n},UNDOES,sale,A,{date},200000", f"c{n},UNDOES,sale,A,2020-01-31,-{credit}"]
         purchases += [f"b{n},BILLS,purchase,A,{date},400000", f"c{n},BILLS,purchase,A,2020-01-31,-{dollars}"]
 
-    upload_all(tokens[0], sales, 0)
-    for start in range(0, MAX_OPEN_LINES, MAX_REQUEST_LINES):
-        rows = [f"{row},usd,undoes" for row in purchases[start : start + MAX_REQUEST_LINES]]
-        text = f"{HEADER},currency,company\n" + "\n".join(rows)
-        refusal = call(tokens[1], "POST", "/lines/csv", text + "-2", 400)
+    upload_all(tokens[0], sales)
+    header = f"{HEADER},currency,company"
+    for rows in batches([f"{row},usd,undoes" for row in purchases]):
+        refusal = upload(tokens[1], rows[:-1] + [rows[-1] + "-2"], status=400, header=header)
         assert refusal["field"] == f"lines[{MAX_REQUEST_LINES - 1}].company", refusal
-        call(tokens[1], "POST", "/lines/csv", text)
+        upload(tokens[1], rows, header=header)
 
     pair = call(tokens[0], "GET", "/months/2020-01/pairs/BILLS/UNDOES")
     assert (pair["count"], pair["unexplained"]) == (1, f"{unexplained}.00"), pair["unexplained"]
@@ -113,12 +106,10 @@ def reverse_within_largest_difference():
 
 def add_up_most_small_foreign_lines():
     # Each purchase is worth 0.6135, so rounding them one at a time would add 25.00.
-    rates = [{"currency": "JPY", "date": f"2020-01-{day}", "rate": "0.006135"} for day in ["01", "31"]]
-    call(CONTROLLER, "PUT", "/rates", {"rates": rates}, 204)
-    add_company("FEES")
-    add_company("JP", "JPY", decimals=0)
-    upload(add_accountant("FEES"), ["1,JP,sale,FEE,2020-01-31,30675"])
-    upload_all(add_accountant("JP"), [f"{n},FEES,purchase,FEE,2020-01-31,100" for n in range(MAX_OPEN_LINES)], 0)
+    publish_rates([("JPY", date, "0.006135") for date in ["2020-01-01", "2020-01-31"]])
+    fees, jp = new_company("FEES"), new_company("JP", "JPY", decimals=0)
+    upload(fees, ["1,JP,sale,FEE,2020-01-31,30675"])
+    upload_all(jp, [f"{n},FEES,purchase,FEE,2020-01-31,100" for n in range(MAX_OPEN_LINES)])
 
     pair = call(CONTROLLER, "GET", "/months/2020-01/pairs/FEES/JP")
     parts = [pair[name] for name in ["difference", "timing", "exchange", "unexplained"]]
@@ -127,9 +118,7 @@ def add_up_most_small_foreign_lines():
 
 def close_many_at_once():
     codes = [f"C{n}" for n in range(12)]
-    for code in codes:
-        add_company(code, first_month="2019-12")
-    tokens = [add_accountant(code) for code in codes]
+    tokens = [new_company(code, first_month="2019-12") for code in codes]
 
     def send(i):
         rows = [
@@ -137,10 +126,10 @@ def close_many_at_once():
             for sister in codes if sister != codes[i] for side in ["sale", "purchase"] for n in range(450)
         ]
         upload(tokens[i], rows, copy=i)
-        call(tokens[i], "POST", "/months/2019-12/submit", status=204, copy=i)
+        submit_all([tokens[i]], "2019-12", copy=i)
 
     at_once(send, len(codes))
-    at_once(lambda i: call(tokens[i], "POST", "/months/2019-12/close", status=204, copy=i), len(codes))
+    at_once(lambda i: close(tokens[i], "2019-12", copy=i), len(codes))
     table = call(CONTROLLER, "GET", "/months/2019-12")
     assert table["can_group_report"] and len(table["pairs"]) == 66
     assert all(pair["gross_unexplained"] == "0.00" for pair in table["pairs"])
@@ -155,17 +144,9 @@ def fill_the_group():
 
 
 def main():
-    call(CONTROLLER, "PUT", "/group", {"currency": "EUR", "unexplained_limit": 50}, 204)
-    rates = [
-        {"currency": "USD", "date": "2020-01-01", "rate": "0.5"},
-        {"currency": "USD", "date": "2020-01-31", "rate": "0.4"},
-    ]
-    call(CONTROLLER, "PUT", "/rates", {"rates": rates}, 204)
-    add_company("DE")
-    add_company("US", "USD")
-    de, us = add_accountant("DE"), add_accountant("US")
-    for token in [de, us]:
-        call(token, "POST", "/months/2020-01/submit", status=204)
+    publish_rates([("USD", "2020-01-01", "0.5"), ("USD", "2020-01-31", "0.4")])
+    de, us = new_company("DE"), new_company("US", "USD")
+    submit_all([de, us], "2020-01")
 
     reconcile_largest_pair(de, us)
     bar_longest_chain_of_choices()

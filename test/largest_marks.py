@@ -4,15 +4,12 @@ import sys
 
 sys.dont_write_bytecode = True
 from harness import (
-    CONTROLLER, MAX_OPEN_LINES, add_accountant, add_company, at_once, call, upload_all, with_servers,
+    MAX_OPEN_LINES, call, new_company, upload_both, with_servers,
 )
 
 
 def main():
-    call(CONTROLLER, "PUT", "/group", {"currency": "EUR", "unexplained_limit": 50}, 204)
-    for code in ["DE", "US", "FR", "IT"]:
-        add_company(code)
-    de, us = add_accountant("DE"), add_accountant("US")
+    de, us, _, _ = [new_company(code) for code in ["DE", "US", "FR", "IT"]]
 
     # One difference has every sale, so they're all on one page. Half of them are for one amount, and
     # the rest each have their own. US has booked them all as FR's, and again a day nearer as IT's.
@@ -23,7 +20,7 @@ def main():
         f"{code}{n},{code},purchase,{reference},2020-01-{day},{amount}"
         for code, day in [("FR", 12), ("IT", 11)] for n, amount in enumerate(amounts)
     ]
-    at_once(lambda i: upload_all([de, us][i], [sales, purchases][i], i), 2)
+    upload_both([de, us], sales, purchases)
 
     def marks_for(token):
         [difference] = call(token, "GET", "/months/2020-01/pairs/DE/US")["differences"]

@@ -4,13 +4,13 @@ import sys
 import time
 
 sys.dont_write_bytecode = True
-from harness import CONTROLLER, HEADER, add_accountant, add_company, call, with_servers
+from harness import (
+    BILL_HEADER, CONTROLLER, call, new_company, publish_rates, upload, with_servers,
+)
 
 
 def add_companies(currencies):
-    for code, currency in currencies.items():
-        add_company(code, currency, first_month="2019-11")
-    return {code: add_accountant(code) for code in currencies}
+    return {code: new_company(code, currency, "2019-11") for code, currency in currencies.items()}
 
 
 # Each document is its lines' amounts, which have a bill's currency and amount after them.
@@ -24,7 +24,7 @@ def documents(side, amounts):
 def book(tokens, lines):
     for code, token in tokens.items():
         rows = [f"{sister} {number},{sister},{rest}" for sister in tokens if sister != code for number, rest in lines]
-        call(token, "POST", "/lines/csv", f"{HEADER},bill_currency,bill_amount\n" + "\n".join(rows))
+        upload(token, rows, header=BILL_HEADER)
 
 
 def withdraw(tokens, lines):
@@ -70,15 +70,13 @@ def billed(amounts):
 
 
 def main():
-    call(CONTROLLER, "PUT", "/group", {"currency": "EUR", "unexplained_limit": 50}, 204)
     euros = add_companies({f"C{n}": "EUR" for n in range(20)})
     odd, even = [1001 + 2 * n for n in range(100)], [100 + 20 * n for n in range(13)]
     pairs = compare("no sum fits", euros, booked(odd), booked(even))
     assert [pair["gross_unexplained"] for pair in pairs] == ["225040.00"] * 190
 
     currencies = {f"F{letter}": f"ZZ{letter}" for letter in "ABCDEFGHIJ"}
-    rates = [{"currency": each, "date": "2019-11-01", "rate": 1} for each in ["ZAA", *currencies.values()]]
-    call(CONTROLLER, "PUT", "/rates", {"rates": rates}, 204)
+    publish_rates([(currency, "2019-11-01", 1) for currency in ["ZAA", *currencies.values()]])
     abroad = add_companies(currencies)
     compare("many sums fit", abroad, booked([800] * 100), booked([100] * 13))
 
