@@ -49,7 +49,7 @@ def compare(name, tokens, sales, purchases):
 
     # They take turns, and the best times count, since other scripts share the machine.
     searched, skipped = [], []
-    for _ in range(4):
+    for _ in range(8):
         searched.append(timed_table()[0])
         book(tokens, [last])
         skipped.append(timed_table()[0])
