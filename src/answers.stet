@@ -8,6 +8,7 @@ import server/db { Tx }
 import server/http
 import server/verbs { Verbs }
 import ./access { Pair, Respondent }
+import ./capacity
 import ./companies { Code }
 import ./frozen
 import ./lines { Reason }
@@ -15,7 +16,7 @@ import ./months
 import ./statements
 
 pub fn add_routes(edit router: http.Router<Text>) {
-  router.with(statements.route_limits, slow => {
+  router.with(capacity.route_limits, slow => {
     slow.change("PUT /months/:month/pairs/:a/:b/answers/:difference", give)
   })
 }

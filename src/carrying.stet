@@ -1,25 +1,55 @@
-// How much a pair may carry into its next month. That month is worked out in memory, with all that
-// was carried, so without a limit it could be too large to close even once it agreed.
+// A frozen month lists the lines that it leaves open, and the pair's next month starts with those.
+import sql { Row }
+import time { YearMonth }
+import server/db { Tx }
+import ./access { Pair }
 import ./lines { Line }
+import ./months { Month }
+import ./reconcile { Difference }
 
-pub data Capacity { lines: Size, references: Size, bytes: Size }
+pub fn lines_to_carry(differences: [Difference]) -> List<Int> {
+  // Nothing that's late or unexplained is dropped when the month closes.
+  claim every found in differences {
+    if found.split.timing != 0 or found.split.unexplained != 0 {
+      every line in found.lines {
+        if line.period != :next_month { result.has(line.id) }
+      }
+    }
+  }
 
-// statements.route_limits has room for this, and for the two months that a close adds to it.
-pub const capacity = Capacity { lines: 2_000_000, references: 250_000, bytes: 400_000_000 }
+  // Nor is a line settled against the sister's next month alone, which can still be changed.
+  claim every found in differences {
+    every line in found.lines {
+      if line.period != :next_month
+          and found.lines.any(other => other.side != line.side)
+          and found.lines.all(other => other.side == line.side or other.period == :next_month) {
+        result.has(line.id)
+      }
+    }
+  }
 
-// Whether it has room for the lines with these ids.
-pub fn Capacity.holds(self, ids: [Int], lines: Map<Int, Line>) -> Bool {
-  if ids.size > @lines or ids.sum(id => bytes_of_text(lines[id])) > @bytes { return false }
-  if ids.size <= @references { return true }
-
-  var references = Set<Str>()
-  for id in ids { references.add(lines[id].reference) }
-  references.size <= @references
+  differences.flat_map(found => {
+    if not found.is_open() { return [] }
+    found.lines.filter_map(line => if line.is_booked() { line.id } else { none })
+  })
 }
 
-fn bytes_of_text(line: Line) -> Int {
-  line.number.size
-    + line.reference.size
-    + (line.pair_with?.size else 0)
-    + (line.reason?.size else 0)
+data LastFrozen is Row { month: YearMonth, carried: List<Int> }
+
+// Returns the lines that the pair's last frozen statement left open, and all that came after it.
+pub fn open_lines(edit tx: Tx, month: Month, pair: Pair) -> List<Line> {
+  rows = access.lines_between(pair)
+  last = tx.one<LastFrozen>("""
+    select month, carried from {access.statements_of(pair)} where month < {month.name}
+    order by month desc limit 1
+    """)
+    else return tx.all<Line>(
+      "select * from {rows} where date <= {month.horizon()} order by date, id"
+    )
+
+  carried = tx.all<Line>("select * from {rows} where id = any({last.carried}) order by date, id")
+  carried + tx.all<Line>("""
+    select * from {rows} where date > {last.month.last_day()} and date <= {month.horizon()}
+    order by date, id
+    """)
 }

@@ -6,6 +6,7 @@ import server/db { Tx }
 import server/http
 import server/verbs { Verbs }
 import ./access { Accountant, Closer, Controller, Pair }
+import ./capacity
 import ./companies
 import ./frozen
 import ./months { Month }
@@ -15,7 +16,7 @@ import ./turns { Action, Standing }
 
 pub fn add_routes(edit router: http.Router<Text>) {
   router.change("POST /months/:month/submit", submit)
-  router.with(statements.route_limits, slow => {
+  router.with(capacity.route_limits, slow => {
     slow.change("POST /months/:month/close", close)
     slow.change("POST /months/:month/reopen/:company", reopen)
   })

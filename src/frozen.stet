@@ -5,6 +5,7 @@ import sql { Row }
 import time { YearMonth }
 import server/db { Tx }
 import ./access { Closer, Pair, Viewer }
+import ./carrying
 import ./companies { Code }
 import ./money { Currency }
 import ./months { Month }
@@ -40,7 +41,7 @@ pub fn save(edit tx: Tx, closer: Closer, month: Month, pair: Pair, statement: St
   row = NewStatement {
     key: saved_as,
     outcome: statement.outcome(month),
-    carried: statement.lines_to_carry(),
+    carried: carrying.lines_to_carry(statement.differences),
     bill_currencies: statement.bill_currencies(),
   }
 

@@ -8,6 +8,7 @@ import server/db { Tx }
 import server/http
 import server/verbs { Verbs }
 import ./access { Pair, Viewer }
+import ./capacity
 import ./companies { Code }
 import ./elsewhere
 import ./frozen
@@ -18,7 +19,7 @@ import ./statements { Outcome, Statement }
 import ./turns { Action, Party, Step }
 
 pub fn add_routes(edit router: http.Router<Text>) {
-  router.with(statements.route_limits, slow => {
+  router.with(capacity.route_limits, slow => {
     slow.query("GET /months/:month", show_table)
     slow.query("GET /months/:month/pairs/:a/:b", show_pair)
   })

@@ -4,11 +4,10 @@ import format { Flat }
 import json { Json, RawJson }
 import sha256
 import sql { Row }
-import time { YearMonth }
 import server/db { Tx }
-import server/http
 import ./access { Pair }
 import ./answers { Answer }
+import ./capacity
 import ./carrying
 import ./companies { Code, Company }
 import ./converting
@@ -21,9 +20,6 @@ import ./money { Currency, Money }
 import ./months { Month }
 import ./reconcile { Difference, Totals }
 import ./turns { Opinions, Party, Standing, Waiting }
-
-// For any route that works out a statement. slow/most_carried.py runs the largest.
-pub const route_limits = http.Options { cpu: 60s, time_limit: 10m, memory: 8 << 30 }
 
 pub type Statement {
   // The largest unexplained ones come first, then timing, and then those that agree.
@@ -39,7 +35,7 @@ pub fn empty() -> Statement {
 }
 
 pub fn work_out(edit tx: Tx, edit month: Month, pair: Pair) -> Statement {
-  open = open_lines(edit tx, month, pair)
+  open = carrying.open_lines(edit tx, month, pair)
   month.rates.include(
     edit tx,
     Set.of(open.filter_map(line => line.bill_currency.map(each => Text(each)))),
@@ -55,54 +51,9 @@ pub fn work_out(edit tx: Tx, edit month: Month, pair: Pair) -> Statement {
   Statement { totals, differences, lines: by_id, answers: answers.load(edit tx, pair) }
 }
 
-data LastFrozen is Row { month: YearMonth, carried: List<Int> }
-
-// Returns the lines that the pair's last frozen statement left open, and all that came after it.
-fn open_lines(edit tx: Tx, month: Month, pair: Pair) -> List<Line> {
-  rows = access.lines_between(pair)
-  last = tx.one<LastFrozen>("""
-    select month, carried from {access.statements_of(pair)} where month < {month.name}
-    order by month desc limit 1
-    """)
-    else return tx.all<Line>(
-      "select * from {rows} where date <= {month.horizon()} order by date, id"
-    )
-
-  carried = tx.all<Line>("select * from {rows} where id = any({last.carried}) order by date, id")
-  carried + tx.all<Line>("""
-    select * from {rows} where date > {last.month.last_day()} and date <= {month.horizon()}
-    order by date, id
-    """)
+pub fn Statement.can_be_carried(self) -> Bool {
+  capacity.to_carry.holds(carrying.lines_to_carry(@differences), @lines)
 }
-
-pub fn Statement.lines_to_carry(self) -> List<Int> {
-  // Nothing that's late or unexplained is dropped when the month closes.
-  claim every found in @differences {
-    if found.split.timing != 0 or found.split.unexplained != 0 {
-      every line in found.lines {
-        if line.period != :next_month { result.has(line.id) }
-      }
-    }
-  }
-
-  // Nor is a line settled against the sister's next month alone, which can still be changed.
-  claim every found in @differences {
-    every line in found.lines {
-      if line.period != :next_month
-          and found.lines.any(other => other.side != line.side)
-          and found.lines.all(other => other.side == line.side or other.period == :next_month) {
-        result.has(line.id)
-      }
-    }
-  }
-
-  @differences.flat_map(found => {
-    if not found.is_open() { return [] }
-    found.lines.filter_map(line => if line.is_booked() { line.id } else { none })
-  })
-}
-
-pub fn Statement.can_be_carried(self) -> Bool { carrying.capacity.holds(@lines_to_carry(), @lines) }
 
 // The currencies of the booked lines' foreign bills.
 pub fn Statement.bill_currencies(self) -> List<Currency> {
