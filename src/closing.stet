@@ -12,7 +12,7 @@ import ./frozen
 import ./months { Month }
 import ./refusals
 import ./statements
-import ./turns { Action, Standing }
+import ./turns { Obstacle, Standing }
 
 pub fn add_routes(edit router: http.Router<Text>) {
   router.change("POST /months/:month/submit", submit)
@@ -58,26 +58,24 @@ fn close(closer: Closer, edit tx: Tx, month: YearMonth) {
 
 fn freeze(edit tx: Tx, closer: Closer, edit month: Month, pair: Pair) {
   statement = statements.work_out(edit tx, edit month, pair)
-  standing = statement.standing(month, pair)
-  if turns.obstacle(standing) is some(step) {
-    fail refusals.about(refusal(step.action, standing), pair.other_than(closer.me.company))
+  if turns.obstacle(Standing(statement, month, pair)) is some(obstacle) {
+    fail refusals.about(refusal(obstacle), pair.other_than(closer.me.company))
   }
 
   frozen.save(edit tx, closer, month, pair, statement)
 }
 
-fn refusal(needed: Action, standing: Standing) -> error.Error {
-  match needed {
-    :submit => error.conflict("a sister hasn't submitted the month", code: "sister_not_submitted")
-    :publish_rates =>
+fn refusal(obstacle: Obstacle) -> error.Error {
+  match obstacle {
+    :not_submitted(_) =>
+      error.conflict("a sister hasn't submitted the month", code: "sister_not_submitted")
+    :no_closing_rates =>
       error.conflict("the rates for the month's last day aren't in", code: "rate_missing")
-    :resolve if standing.gross_unexplained > standing.limit =>
-      error.conflict("too much is unexplained with a sister", code: "over_limit")
-    :resolve => error.conflict(
+    :over_limit => error.conflict("too much is unexplained with a sister", code: "over_limit")
+    :too_much_to_carry => error.conflict(
       "the open differences with a sister are too large to carry forward",
       code: "too_much_to_carry",
     )
-    :close => panic("closing isn't an obstacle to closing")
   }
 }
 

@@ -16,7 +16,7 @@ import ./money { Currency, Money }
 import ./months { Month }
 import ./reconcile { Totals }
 import ./statements { Outcome, Statement }
-import ./turns { Action, Party, Step }
+import ./turns { Action, Step }
 
 pub fn add_routes(edit router: http.Router<Text>) {
   router.with(capacity.route_limits, slow => {
@@ -38,9 +38,8 @@ data Summary is Json {
   next: Next?,
 }
 
-fn summary(month: Month, pair: Pair, outcome: Outcome, obstacle: Step? = none) -> Summary {
+fn summary(month: Month, pair: Pair, outcome: Outcome, step: Step?) -> Summary {
   both = [copy pair.first, copy pair.second]
-  step = obstacle else last_step(month, pair)
   Summary {
     companies: both,
     totals: Flat(outcome.totals),
@@ -52,23 +51,12 @@ fn summary(month: Month, pair: Pair, outcome: Outcome, obstacle: Step? = none) -
   }
 }
 
-// What's left to do once the pair's figures are good enough.
-fn last_step(month: Month, pair: Pair) -> Step? {
-  for party in [Party.first, Party.second] {
-    company = month.company(party.name_in(pair))
-    if not company.has_closed(month.name) {
-      return Step {
-        party,
-        action: if company.has_submitted(month.name) { :close } else { :submit },
-      }
-    }
-  }
-
-  none
+fn open_summary(month: Month, pair: Pair, statement: Statement) -> Summary {
+  summary(month, pair, statement.outcome(month), turns.next_step(statement, month, pair))
 }
 
-fn open_summary(month: Month, pair: Pair, statement: Statement) -> Summary {
-  summary(month, pair, statement.outcome(month), turns.obstacle(statement.standing(month, pair)))
+fn frozen_summary(month: Month, pair: Pair, outcome: Outcome) -> Summary {
+  summary(month, pair, outcome, turns.closing_step(month, pair))
 }
 
 data Table is Json {
@@ -88,7 +76,7 @@ fn show_table(viewer: Viewer, edit tx: Tx, month: YearMonth) -> Table {
   var pairs = List<Summary>()
   for pair in shared.pairs(viewer) {
     if saved.get(frozen.key(pair, month)) is some(outcome) {
-      pairs.push(summary(shared, pair, outcome))
+      pairs.push(frozen_summary(shared, pair, outcome))
     } else if trading.has(Codes { first: pair.first, second: pair.second }) {
       statement = statements.work_out(edit tx, edit shared, pair)
       pairs.push(open_summary(shared, pair, statement))
@@ -136,7 +124,7 @@ fn show_pair(
   pair = shared.pair(viewer, a, b)
   if frozen.outcome(edit tx, pair, month) is some(outcome) {
     return PairReport {
-      summary: Flat(summary(shared, pair, outcome)),
+      summary: Flat(frozen_summary(shared, pair, outcome)),
       count: outcome.all_differences,
       differences: frozen.differences(edit tx, pair, month, paging.offset, paging.limit),
     }

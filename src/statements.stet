@@ -19,7 +19,7 @@ import ./lines { Line }
 import ./money { Currency, Money }
 import ./months { Month }
 import ./reconcile { Difference, Totals }
-import ./turns { Opinions, Party, Standing, Waiting }
+import ./turns
 
 pub type Statement {
   // The largest unexplained ones come first, then timing, and then those that agree.
@@ -67,6 +67,15 @@ pub fn Statement.bill_currencies(self) -> List<Currency> {
   currencies.keys()
 }
 
+pub fn Statement.has_closing_rates(self, month: Month, pair: Pair) -> Bool {
+  if @differences.is_empty() { return true }
+
+  own = [pair.first, pair.second].map(code => copy month.company(code).currency)
+  (own + @bill_currencies()).all(
+    currency => month.rates.has_one_dated(currency, month.name.last_day())
+  )
+}
+
 // A statement without its details.
 pub data Outcome is Row {
   totals: Totals,
@@ -84,61 +93,11 @@ pub fn Statement.outcome(self, month: Month) -> Outcome {
   }
 }
 
-pub fn Statement.standing(self, month: Month, pair: Pair) -> Standing {
-  claim result.gross_unexplained == @totals.gross_unexplained and result.limit == month.limit()
-  claim result.can_be_carried == @can_be_carried()
+// The stored line that an entry was made from.
+pub fn Statement.line(self, entry: Entry) -> read Line { @lines[entry.id] }
 
-  var waiting = Waiting {}
-  for found in @differences {
-    if @next_party(found, pair) is some(party) { waiting.add(party, found.split.unexplained.abs()) }
-  }
-
-  (first, second) = (month.company(pair.first), month.company(pair.second))
-  end = month.name.last_day()
-  Standing {
-    has_first_submitted: first.has_submitted(month.name),
-    has_second_submitted: second.has_submitted(month.name),
-    has_closing_rates: @differences.is_empty()
-      or (month.rates.has_one_dated(first.currency, end)
-        and month.rates.has_one_dated(second.currency, end)
-        and @bill_currencies().all(currency => month.rates.has_one_dated(currency, end))),
-    gross_unexplained: @totals.gross_unexplained,
-    limit: month.limit(),
-    can_be_carried: @can_be_carried(),
-    waiting,
-  }
-}
-
-fn Statement.next_party(self, found: Difference, pair: Pair) -> Party? {
-  if found.split.unexplained == 0 { return none }
-
-  line = @lines[found.lines[0].id]
-  presumed = if is_seller_first(found.lines) { line.seller() } else { line.buyer() }
-  given = @answers_about(found)
-  opinions = Opinions {
-    first: opinion(given, :first, pair),
-    second: opinion(given, :second, pair),
-    controller: opinion(given, :controller, pair),
-  }
-
-  turns.whose_turn(opinions, Party.named(presumed, pair))
-}
-
-// The seller's bill is taken to be right, so the buyer goes first unless there's no bill, or only
-// the seller has a line that's off rate.
-fn is_seller_first(lines: [Entry]) -> Bool {
-  lines.all(line => line.side == :purchase)
-    or (lines.any(line => line.bill.is_off_rate)
-      and not lines.any(line => line.side == :purchase and line.bill.is_off_rate))
-}
-
-fn Statement.answers_about(self, found: Difference) -> List<Answer> {
+pub fn Statement.answers_about(self, found: Difference) -> List<Answer> {
   @answers.get(id_of(found)) else []
-}
-
-fn opinion(given: [Answer], party: Party, pair: Pair) -> Party? {
-  answer = try given.first_where(each => each.party == party.name_in(pair))
-  Party.named(answer.must_adjust, pair)
 }
 
 fn one_way(month: Month, open: [Line], seller: Company, buyer: Company) -> List<Difference> {
@@ -187,7 +146,7 @@ fn Statement.heading(self, found: Difference, pair: Pair) -> Heading {
     buyer: first.buyer(),
     paired_by: found.rule,
     split: Flat(found.split),
-    next_party: @next_party(found, pair).map(party => party.name_in(pair)),
+    next_party: turns.next_party(self, found, pair).map(party => party.name_in(pair)),
     answers: @answers_about(found),
   }
 }
