@@ -9,11 +9,22 @@ import ./entries { Side }
 import ./lines { Line, Number }
 import ./money { Amount, Currency }
 import ./months { Month }
+import ./reconcile { Difference }
 import ./references
+import ./statements { Statement }
 
 pub data Mark is Json { counterparty: Code, number: Number }
 
 const max_days_apart = 31
+
+// The lines to look for in some of a statement's differences. They're in those that are
+// unexplained, and have nothing of the sister's.
+pub fn missing_lines(statement: Statement, among: [Difference]) -> List<Line> {
+  among.flat_map(found => {
+    if found.rule != :unpaired or found.split.unexplained == 0 { return [] }
+    found.lines.map(entry => copy statement.line(entry))
+  })
+}
 
 // Returns the marks for some of a pair's lines, by their ids. A mark shows a line of another pair,
 // so only the lines that the viewer may see are searched. A company's own lines then never have

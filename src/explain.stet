@@ -1,5 +1,4 @@
 // Splits the difference between some sales and the purchases that they were paired with.
-import json { Json }
 import ./bills { bill_gap, goes_by_bills }
 import ./entries { Entry, Terms }
 import ./money { Money, Rate, Thousandths, in_group_currency }
@@ -13,8 +12,6 @@ pub type Split {
   pub readonly unexplained: Money,
 }
   claim @timing + @exchange + @unexplained == @difference
-
-pub Split is Json
 
 pub fn Split.is_agreed(self) -> Bool { @timing == 0 and @unexplained == 0 }
 

@@ -11,6 +11,7 @@ import ./money { Currency }
 import ./months { Month }
 import ./reconcile
 import ./statements { Outcome, Statement }
+import ./views
 
 pub data Key is Row { first: Code, second: Code, month: YearMonth }
 
@@ -29,9 +30,6 @@ data NewStatement is Row {
 
 data DifferenceRow is Row { key: Key, position: Int, piece: Int, shown: Text }
 
-// A statement's differences are sent to the database about this much at a time.
-const batch_bytes = 10_000_000
-
 pub fn save(edit tx: Tx, closer: Closer, month: Month, pair: Pair, statement: Statement) {
   proved require reconcile.gross_unexplained(statement.differences)
     <= month.policy.unexplained_limit.units
@@ -46,20 +44,27 @@ pub fn save(edit tx: Tx, closer: Closer, month: Month, pair: Pair, statement: St
   }
 
   tx.insert(access.own_statements(closer), row)
+  save_differences(edit tx, closer, saved_as, pair, statement)
+}
 
+// A statement's differences are sent to the database about this much at a time.
+const batch_bytes = 10_000_000
+
+// They have no marks, since the lines that those would name could still be withdrawn.
+fn save_differences(edit tx: Tx, closer: Closer, saved_as: Key, pair: Pair, statement: Statement) {
   var rows = List<DifferenceRow>(), bytes = 0
   for position, found in statement.differences {
-    for piece in 0..statements.count_pieces(found) {
-      // It has no marks, since the lines that they'd name could still be withdrawn.
-      shown = statement.json_piece(found, piece, pair, marks: Map())
-      bytes += shown.size
+    var piece = 0
+    views.in_pieces(statement, found, pair, marks: Map(), shown => {
       rows.push(DifferenceRow { key: saved_as, position, piece, shown })
+      piece += 1
+      bytes += shown.size
       if bytes >= batch_bytes {
         _ = tx.insert_all(access.own_differences(closer), rows)
         rows.clear()
         bytes = 0
       }
-    }
+    })
   }
 
   _ = tx.insert_all(access.own_differences(closer), rows)
@@ -91,5 +96,5 @@ pub fn differences(
     """)
   var pieces = Map<Int, List<Text>>()
   for row in take rows { pieces.get_or_insert(row.position, []).push(row.shown) }
-  pieces.map((_, each) => statements.joined(each))
+  pieces.map((_, each) => views.joined(each))
 }

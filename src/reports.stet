@@ -17,6 +17,7 @@ import ./months { Month }
 import ./reconcile { Totals }
 import ./statements { Outcome, Statement }
 import ./turns { Action, Step }
+import ./views
 
 pub fn add_routes(edit router: http.Router<Text>) {
   router.with(capacity.route_limits, slow => {
@@ -133,15 +134,10 @@ fn show_pair(
   statement = statements.work_out(edit tx, edit shared, pair)
   all = statement.differences
   page = all[min(paging.offset, all.size)..].first_items(paging.limit)
-  marks = elsewhere.marks(edit tx, viewer, shared, pair, statement.unpaired_lines(page))
+  marks = elsewhere.marks(edit tx, viewer, shared, pair, elsewhere.missing_lines(statement, page))
   PairReport {
     summary: Flat(open_summary(shared, pair, statement)),
     count: all.size,
-    differences: page.map(found => {
-      count = statements.count_pieces(found)
-      statements.joined(
-        List.filled_by(count, piece => statement.json_piece(found, piece, pair, marks))
-      )
-    }),
+    differences: page.map(found => views.whole(statement, found, pair, marks)),
   }
 }

@@ -1,7 +1,5 @@
 // A statement is a pair of companies' differences for a month, in both directions of trade.
 import codec
-import format { Flat }
-import json { Json, RawJson }
 import sha256
 import sql { Row }
 import server/db { Tx }
@@ -9,17 +7,13 @@ import ./access { Pair }
 import ./answers { Answer }
 import ./capacity
 import ./carrying
-import ./companies { Code, Company }
+import ./companies { Company }
 import ./converting
-import ./documents { Rule }
-import ./elsewhere { Mark }
 import ./entries { Entry }
-import ./explain { Split }
 import ./lines { Line }
 import ./money { Currency, Money }
 import ./months { Month }
 import ./reconcile { Difference, Totals }
-import ./turns
 
 pub type Statement {
   // The largest unexplained ones come first, then timing, and then those that agree.
@@ -49,6 +43,29 @@ pub fn work_out(edit tx: Tx, edit month: Month, pair: Pair) -> Statement {
 
   totals = Totals(differences)
   Statement { totals, differences, lines: by_id, answers: answers.load(edit tx, pair) }
+}
+
+fn one_way(month: Month, open: [Line], seller: Company, buyer: Company) -> List<Difference> {
+  billed = open.filter_map(line => {
+    if line.seller() == seller.code { converting.entry(month, line, seller, buyer) } else { none }
+  })
+
+  // With no line in the books yet, there may be no closing rates either.
+  if not billed.any(line => line.is_booked()) { return [] }
+  reconcile.differences(billed, converting.terms(month, billed, seller, buyer))
+}
+
+// The stored line that an entry was made from.
+pub fn Statement.line(self, entry: Entry) -> read Line { @lines[entry.id] }
+
+pub fn Statement.answers_about(self, found: Difference) -> List<Answer> {
+  @answers.get(id_of(found)) else []
+}
+
+// Names a difference by its lines, so it keeps its id for just as long as it keeps those.
+pub fn id_of(found: Difference) -> Text {
+  ids = found.lines.map(line => line.id).sorted()
+  codec.hex(sha256.sha256("{ids}")[..12])
 }
 
 pub fn Statement.can_be_carried(self) -> Bool {
@@ -91,96 +108,4 @@ pub fn Statement.outcome(self, month: Month) -> Outcome {
     open_differences: @differences.count(found => found.is_open()),
     all_differences: @differences.size,
   }
-}
-
-// The stored line that an entry was made from.
-pub fn Statement.line(self, entry: Entry) -> read Line { @lines[entry.id] }
-
-pub fn Statement.answers_about(self, found: Difference) -> List<Answer> {
-  @answers.get(id_of(found)) else []
-}
-
-fn one_way(month: Month, open: [Line], seller: Company, buyer: Company) -> List<Difference> {
-  billed = open.filter_map(line => {
-    if line.seller() == seller.code { converting.entry(month, line, seller, buyer) } else { none }
-  })
-
-  // With no line in the books yet, there may be no closing rates either.
-  if not billed.any(line => line.is_booked()) { return [] }
-  reconcile.differences(billed, converting.terms(month, billed, seller, buyer))
-}
-
-// Names a difference by its lines, so it keeps its id for just as long as it keeps those.
-pub fn id_of(found: Difference) -> Text {
-  ids = found.lines.map(line => line.id).sorted()
-  codec.hex(sha256.sha256("{ids}")[..12])
-}
-
-// The lines in some of its differences that are unexplained, and have nothing of the sister's.
-pub fn Statement.unpaired_lines(self, among: [Difference]) -> List<Line> {
-  among.flat_map(found => {
-    if found.rule != :unpaired or found.split.unexplained == 0 { return [] }
-    found.lines.map(line => copy @lines[line.id])
-  })
-}
-
-// `off_rate` is left out unless it's true.
-data LineView is Json { line: Flat<Line>, off_rate: Bool?, booked_elsewhere: Mark? }
-
-// All that's shown of a difference, apart from its lines.
-data Heading is Json {
-  id: Text,
-  seller: Code,
-  buyer: Code,
-  paired_by: Rule,
-  split: Flat<Split>,
-  next_party: Text?,
-  answers: List<Answer>,
-}
-
-fn Statement.heading(self, found: Difference, pair: Pair) -> Heading {
-  first = @lines[found.lines[0].id]
-  Heading {
-    id: id_of(found),
-    seller: first.seller(),
-    buyer: first.buyer(),
-    paired_by: found.rule,
-    split: Flat(found.split),
-    next_party: turns.next_party(self, found, pair).map(party => party.name_in(pair)),
-    answers: @answers_about(found),
-  }
-}
-
-// A difference may have millions of lines, which is more JSON than Postgres takes as one value. So
-// that's written in pieces, which only make sense once they're joined.
-const lines_per_piece = 10_000
-
-pub fn count_pieces(found: Difference) -> Size { found.lines.size.ceil_div(lines_per_piece) }
-
-pub fn Statement.json_piece(
-  self,
-  found: Difference,
-  piece: Size,
-  pair: Pair,
-  marks: Map<Int, Mark>,
-) -> Text {
-  listed = found.lines[piece * lines_per_piece..].first_items(lines_per_piece).map(line => {
-    json.encode(LineView {
-      line: Flat(@lines[line.id]),
-      off_rate: if line.bill.is_off_rate { true } else { none },
-      booked_elsewhere: marks.get(line.id),
-    })
-  })
-
-  start: Text = if piece == 0 {
-    "{json.encode(@heading(found, pair)).trim_suffix("}")},\"lines\":["
-  } else {
-    ","
-  }
-
-  "{start}{listed.join(",")}{if piece == count_pieces(found) - 1 { "]}" } else { "" }}"
-}
-
-pub fn joined(pieces: [Text]) -> RawJson {
-  RawJson.read_json(pieces.join("")) else panic("they're the pieces of one difference")
 }
