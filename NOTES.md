@@ -74,9 +74,6 @@ Pairing, in the order that it's tried
 - One company's lines with the same reference are one document, and are added up. A line's `pair_with`
   stands in for its reference, as long as the sister has an open line with that one, and README.md's
   rules allow it.
-- If the purchases that a sale has chosen have gone to several references, its choice still counts once one
-  of them comes back for lack of a sale, unless another purchase has chosen this sale's reference. It doesn't
-  count if that purchase came back because its choice was barred. The buyer can then remove the barred choice.
 - For the rule that bars choices, a line is paired by hand if its `pair_with` stands in, even for the
   same reference. Totals are of booked amounts, and not of bills. All the differences that break the rule
   lose their choices at once, including those that are wholly in next month.

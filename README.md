@@ -81,22 +81,27 @@ unexplained, even where the bills differ. An off-rate mark alone doesn't stop a 
 An accountant can say which of the sister's references one of their own lines belongs with. That can
 pair one document with one, or several bills with one.
 
-A sale's choice goes with the purchases that are still under the reference it names, once the buyer's
-choices are applied. If they've all gone to one other reference, it follows them. If they've gone to
-several and none is left, it doesn't count. For this, next month's purchases count only if none with that
-reference is booked. The order of the uploads never matters.
+The service decides which choices count in five steps. The order of the uploads never matters.
 
-A purchase's choice doesn't count if, with every saved choice applied, no sale would be under the
-reference that it names. The line is then paired as if it had none. That's judged once, and first.
-After that, choices are barred if they would make a difference in which:
-- each company has lines of two or more references, or
-- one company's lines that are paired by hand, added up by their own reference, give both a total
-  above zero and a total below zero. The totals are taken with next month's lines, and without them.
+1. **Purchases move.** Each goes to the reference that it names, if the seller has an open line with that one.
+2. **Sales move.** Each goes to the reference that it names, if one of the buyer's purchases with that
+   reference is still under it. If those have all gone to one other reference, the sale follows them. If they
+   have gone to several, the sale is stranded, and stays under its own. Next month's purchases only count
+   here if none with that reference is booked.
+3. **Lone purchases return.** A purchase goes back to its own reference if no sale is now under the one that
+   it chose. This is only judged once.
+4. **Stranded sales join them.** A stranded sale goes to the reference that it names if one of its purchases
+   has just returned there. It stays where it is if another purchase has chosen this sale's reference.
+5. **Choices are barred** if they make a difference in which either of these is true:
+   - Each company has lines of two or more references. Those are the lines' own references.
+   - One company's lines that are paired by hand, added up by their own reference, give both a total above
+     zero and a total below zero. The totals are taken with next month's lines, and without them.
 
-References here are the lines' own, compared in the usual way. None of the choices on that
-difference's lines counts, and those lines are paired as if they had none. If that makes another such
-difference, the same goes for it. A choice that doesn't count is still saved and shown, and counts
-once the obstacle is gone. Frozen months keep their figures.
+   None of the choices on that difference's lines then counts. If that makes another such difference, the same
+   goes for it. A purchase that returns this way doesn't free a stranded sale until the buyer removes its choice.
+
+A line whose choice doesn't count is paired as if it had none. The choice is still saved and shown, and it
+counts once the obstacle is gone.
 
 **A bill and its credit note, with one net purchase.** Say that DE has INV-1 for 1,000 and CN-2 for
 -200, and FR has PO-7 for 800. If DE pairs both with PO-7, neither choice counts. So DE pairs only

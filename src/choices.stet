@@ -10,40 +10,18 @@ pub type Choices {
   counted: Map<Size, Key>,  // what stands in for it, for each line whose choice counts
 }
 
-// A line's `pair_with` only counts while the sister has that reference, so nobody can use it to
-// merge their own documents and net off their differences.
+// Takes the first four of README.md's steps for choices. The fifth is barring, which needs the
+// finished matches, so `pairing.pair` takes that.
 pub fn Choices.new(lines: [Entry]) -> Choices {
   claim result.is_for(lines)
 
   var choices = Choices { own: own_keys(lines), counted: Map() }
   if lines.all(line => line.pair_with is none) { return choices }
 
-  // The buyer goes first and the seller follows, so lines that choose each other end up together.
-  billed = choices.keys_of_sales(lines)
-  for at, line in lines {
-    if line.side != :purchase { continue }
-    chosen = references.key(line.pair_with else continue)
-    if billed.has(chosen) { choices.counted[at] = chosen }
-  }
-
-  choices.follow_purchases(lines, staying: Set())
-
-  // A purchase's choice doesn't count if that has left no sale under the reference that it names.
-  // No sale has followed such a purchase, or it would be there.
-  sold = choices.keys_of_sales(lines)
-  before = choices.counted.size
-  choices.counted.retain((_, key) => sold.has(key))
-  if choices.counted.size == before { return choices }
-
-  // Those purchases are back under their own references, where a sale that had nowhere to go can
-  // join them. One that a purchase has chosen stays, so that no purchase is left without a sale.
-  staying = choices.counted.filter_map((at, key) => if lines[at].side == :purchase {
-    copy key
-  } else {
-    none
-  })
-
-  choices.follow_purchases(lines, Set.of(staying))
+  choices.move_purchases(lines)
+  stranded = choices.move_sales(lines)
+  choices.return_lone_purchases(lines)
+  choices.join_returned_purchases(lines, stranded)
   choices
 }
 
@@ -66,6 +44,70 @@ fn own_keys(lines: [Entry]) -> List<Key> {
   keys
 }
 
+// A purchase goes to the reference that it names. The seller has to have that, so nobody can use a
+// choice to merge their own documents and net off their differences.
+fn Choices.move_purchases(edit self, lines: [Entry]) {
+  claim if (old self).is_for(lines) { @is_for(lines) }
+
+  billed = @keys_of_sales(lines)
+  for at, line in lines {
+    if line.side != :purchase { continue }
+    chosen = references.key(line.pair_with else continue)
+    if billed.has(chosen) { @counted[at] = chosen }
+  }
+}
+
+// A sale goes to where the purchases that it names now are, so lines that choose each other end up
+// together. Returns the stranded sales, whose purchases have scattered.
+fn Choices.move_sales(edit self, lines: [Entry]) -> List<Size> {
+  claim if (old self).is_for(lines) { @is_for(lines) }
+
+  places = @places(lines)
+  var stranded = List<Size>()
+  for at, line in lines {
+    if line.side != :sale { continue }
+    chosen = references.key(line.pair_with else continue)
+    place = places.get(chosen) else continue
+    match place {
+      :at_home => @counted[at] = chosen
+      :moved_to(key) => @counted[at] = key
+      :scattered => stranded.push(at)
+    }
+  }
+
+  stranded
+}
+
+// A purchase goes back to its own reference if no sale is left under the one that it chose. No sale
+// has followed such a purchase, or it would be there.
+fn Choices.return_lone_purchases(edit self, lines: [Entry]) {
+  claim if (old self).is_for(lines) { @is_for(lines) }
+
+  sold = @keys_of_sales(lines)
+  @counted.retain((_, key) => sold.has(key))
+}
+
+// A stranded sale joins one of its purchases that has gone back. But a sale that a purchase has
+// chosen stays where it is, or that purchase would be left alone.
+fn Choices.join_returned_purchases(edit self, lines: [Entry], stranded: [Size]) {
+  claim if (old self).is_for(lines) { @is_for(lines) }
+
+  if stranded.is_empty() { return }
+
+  places = @places(lines)
+  var chosen_by_purchases = Set<Key>()
+  for at, key in @counted {
+    if lines[at].side == :purchase { chosen_by_purchases.add(key) }
+  }
+
+  for at in stranded {
+    chosen = references.key(lines[at].pair_with else panic("a stranded sale has a choice"))
+    if places[chosen] == :at_home and not chosen_by_purchases.has(@own[at]) {
+      @counted[at] = chosen
+    }
+  }
+}
+
 fn Choices.keys_of_sales(self, lines: [Entry]) -> Set<Key> {
   var keys = Set<Key>()
   for at, line in lines {
@@ -75,28 +117,35 @@ fn Choices.keys_of_sales(self, lines: [Entry]) -> Set<Key> {
   keys
 }
 
-// Applies each sale's choice that doesn't count yet, unless its own reference is in `staying`.
-fn Choices.follow_purchases(edit self, lines: [Entry], staying: Set<Key>) {
-  claim if (old self).is_for(lines) { @is_for(lines) }
+// Where the purchases that have one reference are.
+type Place =
+  | at_home        // At least one is still under that reference.
+  | moved_to(Key)  // They've all gone to this one.
+  | scattered      // They've all gone, to several.
 
-  (booked, next_month) = (@places(lines, is_booked: true), @places(lines, is_booked: false))
-  for at, line in lines {
-    if line.side != :sale or @counted.has(at) or staying.has(@own[at]) { continue }
-    chosen = references.key(line.pair_with else continue)
-    place = booked.get(chosen) else next_month.get(chosen) else continue
-    @counted[at] = place else continue
-  }
+fn Place.along_with(self, other: Place) -> Place {
+  if self == :at_home or other == :at_home { return :at_home }
+  if self == other { self } else { :scattered }
 }
 
-// Returns where the purchases with each reference are. That's the reference itself while any is
-// still under it, and none if they've all left for several others.
-fn Choices.places(self, lines: [Entry], is_booked: Bool) -> Map<Key, Key?> {
-  var places = Map<Key, Key?>()
+// Returns a place for each of the buyer's references. Next month's purchases only count if none
+// with that reference is booked.
+fn Choices.places(self, lines: [Entry]) -> Map<Key, Place> {
+  var places = @places_among(lines, is_booked: true)
+  for reference, place in @places_among(lines, is_booked: false) {
+    if not places.has(reference) { places[reference] = place }
+  }
+
+  places
+}
+
+fn Choices.places_among(self, lines: [Entry], is_booked: Bool) -> Map<Key, Place> {
+  var places = Map<Key, Place>()
   for at, line in lines {
     if line.side != :purchase or line.is_booked() != is_booked { continue }
-    (own, key) = (@own[at], Text(@key(at)))
-    edit place = places.get_or_insert(own, copy key)
-    if key == own or place == own { place = own } else if place != key { place = none }
+    place: Place = if @key(at) == @own[at] { :at_home } else { :moved_to(@key(at)) }
+    edit all = places.get_or_insert(@own[at], copy place)
+    all = all.along_with(place)
   }
 
   places
@@ -212,7 +261,7 @@ pub spec fn Choices.is_for(self, lines: [Entry]) -> Bool {
     and every at, _ in @counted { at < lines.size and lines[at].pair_with is not none }
 }
 
-// README.md's rule for pairing by hand.
+// README.md's rule for barring choices.
 pub spec fn Choices.allows(self, lines: [Entry], together: [Size]) -> Bool {
   not netting.could_cancel(@by_hand(lines, together))
     and ((every at in together { not @counted.has(at) })
