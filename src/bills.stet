@@ -1,6 +1,7 @@
 // What a line's bill says, and when that can be relied on.
-import ./entries { Conversion, Entry, Side }
+import ./entries { Entry, Side }
 import ./money { Currency, Thousandths, Tolerance }
+import ./worth { Conversion }
 
 // A tolerance is counted in hundredths of a percent.
 const whole = 10_000
@@ -15,12 +16,12 @@ pub fn is_off_rate(
   tolerance: Tolerance,
 ) -> Bool {
   // The amounts that pass are those from the bill's less the allowance to the bill's plus it.
-  spec figure = to_books.apply(billed)
+  spec figure = to_books.rounded(billed)
   spec allowance = max(figure, -figure) * tolerance.units + unit * 10_000
   claim result
     == not (figure * 10_000 - allowance <= amount * 10_000 <= figure * 10_000 + allowance)
 
-  expected = to_books.apply(billed)
+  expected = to_books.rounded(billed)
   ((amount - expected).abs() - unit) * whole > expected.abs() * tolerance.units
 }
 

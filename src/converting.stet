@@ -3,30 +3,30 @@
 import time { Date }
 import ./bills
 import ./companies { Company }
-import ./entries { Bill, Conversion, Entry, Terms }
+import ./entries { Bill, Entry, Terms }
 import ./lines { Line }
 import ./money { Currency, Rate }
 import ./months { Month }
-import ./worth
+import ./worth { Conversion }
 
 pub fn entry(month: Month, line: Line, seller: Company, buyer: Company) -> Entry {
   claim result.amount == line.amount.units and result.side == line.side
-  claim if line.side == :sale { result.worth.in_parts() == result.amount * worth.parts }
+  claim if line.side == :sale { result.worth.in_grains() == result.amount * worth.grains }
   claim result.bill == bill(month, line, if line.side == :sale { seller } else { buyer })
 
-  // A purchase is converted to within a part of a thousandth, at the controller's rates for its own
+  // A purchase is converted to within a grain, at the controller's rates for its own
   // date.
   claim if line.side == :purchase {
     month.rates.on(buyer.currency, line.date) is some(from)
       and month.rates.on(seller.currency, line.date) is some(to)
       and result.conversion == Conversion { from, to }
       and 0
-        <= result.amount * from.units * worth.parts - result.worth.in_parts() * to.units
+        <= result.amount * from.units * worth.grains - result.worth.in_grains() * to.units
         < to.units
   }
 
   claim if seller.currency == buyer.currency {
-    result.worth.in_parts() == result.amount * worth.parts
+    result.worth.in_grains() == result.amount * worth.grains
       and result.conversion.from == result.conversion.to
   }
 
@@ -44,7 +44,7 @@ pub fn entry(month: Month, line: Line, seller: Company, buyer: Company) -> Entry
     date: line.date,
     period: month.period_of(line.date),
     amount,
-    worth: conversion.worth_of(amount),
+    worth: conversion.exact(amount),
     conversion,
     bill: bill(month, line, if line.side == :sale { seller } else { buyer }),
   }
@@ -101,7 +101,7 @@ pub fn terms(month: Month, billed: [Entry], seller: Company, buyer: Company) -> 
 
   end = month.name.last_day()
   buyers_unit =
-    to_sellers_currency(month, end, seller, buyer).apply(money.smallest_unit(buyer.decimals))
+    to_sellers_currency(month, end, seller, buyer).rounded(money.smallest_unit(buyer.decimals))
   larger_unit = max(money.smallest_unit(seller.decimals), Int(buyers_unit))
   Terms {
     seller_rate: rate(month, seller.currency, end),

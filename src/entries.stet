@@ -3,7 +3,7 @@ import json { Json }
 import sql { Row }
 import time { Date }
 import ./money { Currency, Rate, Thousandths }
-import ./worth { Worth }
+import ./worth { Conversion, Worth }
 
 pub type Side = sale | purchase
 pub Side is Json
@@ -15,18 +15,6 @@ pub fn Side.opposite(self) -> Side {
 
 // When a line was booked, as seen from the month that's being reconciled.
 pub type Period = earlier | this_month | next_month
-
-// The rates that take a line's amount to the seller's currency. A sale is in that already.
-pub data Conversion { from: Rate = 1, to: Rate = 1 }
-
-pub fn Conversion.apply(self, amount: Thousandths) -> Thousandths {
-  money.convert(amount, @from, @to)
-}
-
-// For an amount that's going to be added to others.
-pub fn Conversion.worth_of(self, amount: Thousandths) -> Worth {
-  Worth.at_rates(amount, @from, @to)
-}
 
 // A line without bill figures is billed in its company's currency, at its amount.
 pub data Bill {
@@ -45,7 +33,7 @@ pub data Entry {
   period: Period,
   amount: Thousandths,     // in its own company's currency
   worth: Worth,            // in the seller's currency, at the rates of its date
-  conversion: Conversion,  // those rates
+  conversion: Conversion,  // those rates, which change nothing for a sale
   bill: Bill,
 } where amount != 0 or worth == Worth.of(0)
 

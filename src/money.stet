@@ -61,10 +61,3 @@ pub fn in_group_currency(amount: Thousandths, rate: Rate) -> Money {
 
   Money(amount.mul_div(rate.units, dropped_places, :half_up) else panic("a total is too large"))
 }
-
-// Converts an amount from one company's currency to another's, to the nearest thousandth.
-pub fn convert(amount: Thousandths, from: Rate, to: Rate) -> Thousandths {
-  claim -to.units <= 2 * (result * to.units - amount * from.units) <= to.units
-
-  amount.mul_div(from.units, to.units, :half_up) else panic("an amount is too large")
-}

@@ -8,5 +8,4 @@ test "money reads back as it's written" (cents: Int, scale: u32) {
 
 test "a half is rounded away from zero, so a credit note undoes its bill" {
   expect in_group_currency(10_010, 0.5) == 501 and in_group_currency(-10_010, 0.5) == -501
-  expect convert(1_100_000, from: 0.9, to: 1.2) == 825_000
 }

@@ -1,7 +1,7 @@
 import random
-import ./entries { Conversion }
 import ./money { Rate }
 import ./samples { Books, converted, one_currency, purchase, sale }
+import ./worth { Conversion }
 
 test "opposite differences cancel in the net figure, but not in the gross one" {
   lines = [sale("A", 100), purchase("A", 70), sale("B", 100), purchase("B", 130)]

@@ -2,9 +2,9 @@
 // purchases at their rates, so the rates' movement in between explains nothing.
 import sorted { SortedMap }
 import time { Date }
-import ./entries { Conversion, Entry, Period, Side, Terms }
+import ./entries { Entry, Period, Side, Terms }
 import ./money { Thousandths }
-import ./worth { Worth, is_nearest, parts }
+import ./worth { Conversion, Worth, grains, is_nearest }
 
 // Returns the worth of the purchases that are booked by the end of a period.
 pub fn worth_by(end: Period, lines: [Entry], terms: Terms) -> Thousandths {
@@ -26,10 +26,10 @@ pub fn worth_by(end: Period, lines: [Entry], terms: Terms) -> Thousandths {
   has_credit_notes = has_both_signs(lines, :sale)
   var sales = UnusedSales(lines), credited = Worth.of(0), days = List<Day>()
   for done, line in purchases {
-    invariant has_credit_notes or credited.in_parts() == 0
+    invariant has_credit_notes or credited.in_grains() == 0
     invariant if is_one_currency(lines) { are_unconverted(days) }
     invariant if is_one_currency(lines) or not has_credit_notes {
-      credited.in_parts() == (purchases[..done].sum(each => each.amount) - total(days)) * parts
+      credited.in_grains() == (purchases[..done].sum(each => each.amount) - total(days)) * grains
     }
 
     if has_credit_notes
@@ -48,8 +48,8 @@ pub fn worth_by(end: Period, lines: [Entry], terms: Terms) -> Thousandths {
 }
 
 fn at_own_rates(end: Period, lines: [Entry]) -> Worth {
-  claim result.in_parts() == own_worth_by(end, lines)
-  claim if is_one_currency(lines) { result.in_parts() == amount_by(end, lines) * parts }
+  claim result.in_grains() == own_worth_by(end, lines)
+  claim if is_one_currency(lines) { result.in_grains() == amount_by(end, lines) * grains }
 
   var sum = Worth.of(0)
   for line in lines {
@@ -104,11 +104,11 @@ fn left_of(days: [Day]) -> List<Day> {
 }
 
 fn worth_of(days: [Day]) -> Worth {
-  claim if days.is_empty() { result.in_parts() == 0 }
-  claim if are_unconverted(days) { result.in_parts() == total(days) * parts }
+  claim if days.is_empty() { result.in_grains() == 0 }
+  claim if are_unconverted(days) { result.in_grains() == total(days) * grains }
 
   var sum = Worth.of(0)
-  for day in days { sum.add(day.conversion.worth_of(day.amount)) }
+  for day in days { sum.add(day.conversion.exact(day.amount)) }
 
   sum
 }
@@ -146,7 +146,7 @@ pub spec fn has_one_sign(lines: [Entry], side: Side) -> Bool {
 
 pub spec fn is_one_currency(lines: [Entry]) -> Bool {
   lines.all(
-    line => line.worth.in_parts() == line.amount * parts
+    line => line.worth.in_grains() == line.amount * grains
       and line.conversion.from == line.conversion.to
   )
 }
@@ -155,13 +155,14 @@ spec fn amount_by(end: Period, lines: [Entry]) -> Int {
   lines.sum(line => if is_bought_by(end, line) { line.amount } else { 0 })
 }
 
-// Whether the booked purchases come to this amount, but for the part that each conversion may lose.
+// Whether the booked purchases come to this amount, but for the grain that each conversion may
+// lose.
 pub spec fn are_worth_exactly(lines: [Entry], amount: Int) -> Bool {
-  0 <= amount * parts - own_worth_by(:this_month, lines) <= lines.size
+  0 <= amount * grains - own_worth_by(:this_month, lines) <= lines.size
 }
 
 spec fn own_worth_by(end: Period, lines: [Entry]) -> Int {
-  lines.sum(line => if is_bought_by(end, line) { line.worth.in_parts() } else { 0 })
+  lines.sum(line => if is_bought_by(end, line) { line.worth.in_grains() } else { 0 })
 }
 
 spec fn total(days: [Day]) -> Int { days.sum(day => day.amount) }

@@ -1,8 +1,8 @@
 // Entries for tests of the pure code, which reconcile January 2027.
 import time { Date }
-import ./entries { Bill, Conversion, Entry, Period, Side, Terms }
+import ./entries { Bill, Entry, Period, Side, Terms }
 import ./money { Currency, Rate }
-import ./worth { Worth }
+import ./worth { Conversion, Worth }
 
 pub const one_currency = Terms { seller_rate: 1, buyer_rate: 1, rounding_unit: 0 }
 
@@ -58,5 +58,5 @@ pub fn billed(line: Entry, currency: Currency, amount: Books, is_off_rate: Bool 
 
 // Puts a purchase in another currency than the seller's.
 pub fn converted(line: Entry, conversion: Conversion) -> Entry {
-  Entry { ..copy line, worth: conversion.worth_of(line.amount), conversion }
+  Entry { ..copy line, worth: conversion.exact(line.amount), conversion }
 }
