@@ -175,52 +175,55 @@ fn pair_combinations(edit found: Documents, side: Side, scope: Scope, basis: Bas
   if heads.size + others.size > max_searched { return }
 
   for head in heads {
-    parts =
-      others.filter(other => found.is_unpaired(other.documents[0]) and may_be_part(other, head))
-    if parts.size <= max_combined and only_combination(head, parts, terms) is some(chosen) {
+    candidates =
+      others.filter(other => found.is_unpaired(other.documents[0]) and is_candidate(other, head))
+    if candidates.size <= max_combined
+        and only_combination(head, candidates, terms) is some(chosen) {
       found.join(head.documents[0], chosen, :sum)
     }
   }
 }
 
-fn may_be_part(part: Lot, whole: Lot) -> Bool {
-  (some_of, all_of) = (part.worth.rounded(), whole.worth.rounded())
+fn is_candidate(lot: Lot, whole: Lot) -> Bool {
+  (some_of, all_of) = (lot.worth.rounded(), whole.worth.rounded())
   (0 < some_of < all_of or all_of < some_of < 0)
-    and part.currency == whole.currency
-    and time.days_between(part.date, whole.date).abs() <= max_days_apart
+    and lot.currency == whole.currency
+    and time.days_between(lot.date, whole.date).abs() <= max_days_apart
 }
 
-// Some of the parts that are being searched. Each is rounded by itself, since there are too few for
-// that to exceed their allowance.
+// Some of the candidates. Each is rounded by itself, since there are too few for that to exceed
+// their allowance.
 data Combination {
   positions: Int = 0,  // a bit for each
-  worth: Thousandths = 0,
+  amount: Thousandths = 0,
   rounded_lines: Size = 0,
 }
 
 fn Combination.plus(self, other: Combination) -> Combination {
   Combination {
     positions: @positions | other.positions,
-    worth: @worth + other.worth,
+    amount: @amount + other.amount,
     rounded_lines: @rounded_lines + other.rounded_lines,
   }
 }
 
 // A table does this for every unpaired document in the group. So it only lists the combinations of
-// each half of the parts, and puts together those that come near the whole.
-fn only_combination(whole: Lot, parts: [Lot], terms: Terms) -> List<Size>? {
-  half = parts.size / 2
-  (firsts, seconds) = (combinations(parts, 0, half), combinations(parts, half, parts.size))
+// each half of the candidates, and puts together those that come near the whole.
+fn only_combination(whole: Lot, candidates: [Lot], terms: Terms) -> List<Size>? {
+  half = candidates.size / 2
+  (firsts, seconds) =
+    (combinations(candidates, 0, half), combinations(candidates, half, candidates.size))
   target = whole.worth.rounded()
-  most_slack = terms.slack(whole.rounded_lines + parts.sum(part => part.rounded_lines))
+  most_slack =
+    terms.slack(whole.rounded_lines + candidates.sum(candidate => candidate.rounded_lines))
 
   var only: Combination? = none, end = seconds.size
   for first in firsts {
-    while end > 0 and first.worth + seconds[end - 1].worth > target + most_slack { end -= 1 }
+    while end > 0 and first.amount + seconds[end - 1].amount > target + most_slack { end -= 1 }
     for second in reverse seconds[..end] {
       both = first.plus(second)
-      if both.worth < target - most_slack { break }
-      if (both.worth - target).abs() <= terms.slack(whole.rounded_lines + both.rounded_lines)
+      if both.amount < target - most_slack { break }
+      if (both.amount - target).abs() <= terms.slack(whole.rounded_lines + both.rounded_lines)
           and both.positions.count_ones() > 1 {
         if only is not none { return none }
         only = both
@@ -230,32 +233,32 @@ fn only_combination(whole: Lot, parts: [Lot], terms: Terms) -> List<Size>? {
 
   chosen = (try only).positions
   var documents = List<Size>()
-  for at, part in parts {
-    if (chosen >> at) & 1 == 1 { documents.extend(part.documents) }
+  for at, candidate in candidates {
+    if (chosen >> at) & 1 == 1 { documents.extend(candidate.documents) }
   }
 
   documents
 }
 
-// Returns every combination of the parts in a range of positions, in order of worth.
-fn combinations(parts: [Lot], start: Size, end: Size) -> List<Combination> {
+// Returns every combination of the candidates in a range of positions, in order of amount.
+fn combinations(candidates: [Lot], start: Size, end: Size) -> List<Combination> {
   var all: List<Combination> = [Combination {}]
   for at in start..end {
-    (worth, rounded_lines) = (parts[at].worth.rounded(), parts[at].rounded_lines)
-    part = Combination { positions: 1 << at, worth, rounded_lines }
-    all = with_and_without(all, part)
+    (amount, rounded_lines) = (candidates[at].worth.rounded(), candidates[at].rounded_lines)
+    candidate = Combination { positions: 1 << at, amount, rounded_lines }
+    all = with_and_without(all, candidate)
   }
 
   all
 }
 
-// Adding a part keeps them in order, so the two lists only have to be merged.
-fn with_and_without(sorted: [Combination], part: Combination) -> List<Combination> {
+// Adding a candidate keeps them in order, so the two lists only have to be merged.
+fn with_and_without(sorted: [Combination], candidate: Combination) -> List<Combination> {
   var merged = List<Combination>(), next = 0
   merged.reserve(2 * sorted.size)
   for each in sorted {
-    larger = each.plus(part)
-    while next < sorted.size and sorted[next].worth < larger.worth {
+    larger = each.plus(candidate)
+    while next < sorted.size and sorted[next].amount < larger.amount {
       merged.push(sorted[next])
       next += 1
     }

@@ -82,7 +82,7 @@ test "a combination is paired just when a plain search finds no other" (seed: In
       }
     }
 
-    // This spoils the day's, the week's and the month's sums, and is too large to be a part.
+    // This spoils the day's, the week's and the month's sums, and is too large to be a candidate.
     lines.push(purchase("LARGE", samples.Books.units(10 * whole), 31))
     found = pairing.pair(lines, Terms { ..one_currency, rounding_unit: unit })
       .first_where(each => each.rule == :sum)
@@ -145,8 +145,8 @@ test "a rule is tried on bills and then on booked amounts, before the next one" 
 }
 
 test "a rule isn't tried twice where no foreign bill is left" {
-  // X has two combinations until Y has taken one of its parts. Next month's Z is tried before X is
-  // again.
+  // X has two combinations until Y has taken one of its candidates. Next month's Z is tried before
+  // X is again.
   sales = [
     sale("A", 10, 1),
     sale("B", 20, 5),

@@ -2,7 +2,7 @@
 import ./bills { bill_gap, goes_by_bills }
 import ./entries { Entry, Terms }
 import ./money { Money, Rate, Thousandths, in_group_currency }
-import ./reversals { has_one_sign, is_one_currency, worth_by }
+import ./reversals { has_one_sign, is_one_currency, rounded_worth_by }
 
 // A difference is what was sold less what was bought, both at the month's closing rates.
 pub type Split {
@@ -126,11 +126,11 @@ fn gap_in(lines: [Entry], terms: Terms, period: entries.Period) -> Thousandths {
     lines.sum(line => if line.side == :sale and line.period == period { line.amount } else { 0 })
   bought_before = match period {
     :earlier => 0
-    :this_month => worth_by(:earlier, lines, terms)
-    :next_month => worth_by(:this_month, lines, terms)
+    :this_month => rounded_worth_by(:earlier, lines, terms)
+    :next_month => rounded_worth_by(:this_month, lines, terms)
   }
 
-  sold - (worth_by(period, lines, terms) - bought_before)
+  sold - (rounded_worth_by(period, lines, terms) - bought_before)
 }
 
 // Returns the late part of a gap, or all of it if rounding covers the rest.
@@ -148,8 +148,8 @@ fn timing_part(gap: Thousandths, lines: [Entry], terms: Terms, slack: Thousandth
 
 fn split_by_books(lines: [Entry], terms: Terms) -> Split {
   // What the purchases are worth at their own rates, and the seller's lead over that.
-  spec own_worth = worth_by(:this_month, lines, terms)
-  spec own_rates_gap = booked(lines, :sale) - own_worth
+  spec at_own_rates = rounded_worth_by(:this_month, lines, terms)
+  spec own_rates_gap = booked(lines, :sale) - at_own_rates
 
   // The difference is the one between the two companies' books.
   claim result.difference
@@ -172,7 +172,7 @@ fn split_by_books(lines: [Entry], terms: Terms) -> Split {
       and own_rates_gap.abs() > 50 * terms.rounding_unit {
     result.unexplained
       == in_group_currency(booked(lines, :sale), terms.seller_rate)
-        - in_group_currency(own_worth, terms.seller_rate)
+        - in_group_currency(at_own_rates, terms.seller_rate)
   }
 
   // Exchange rates explain nothing between books that are kept in one currency.
@@ -184,7 +184,7 @@ fn split_by_books(lines: [Entry], terms: Terms) -> Split {
 
   // Exchange is never more than the rates' movement did to the purchases, apart from rounding.
   claim size_of(i128(result.exchange)) * cent
-    <= size_of(movement(own_worth, lines, terms)) + rounding(lines, terms) + cent
+    <= size_of(movement(at_own_rates, lines, terms)) + rounding(lines, terms) + cent
 
   // Purchases that come to nothing leave no exchange, unless the seller has credited some of a
   // bill.
@@ -195,7 +195,7 @@ fn split_by_books(lines: [Entry], terms: Terms) -> Split {
   // Whatever the rates did, a gap at the lines' own rates stays unexplained, but for rounding and
   // what's booked next month.
   claim if has_both_sides(lines) {
-    bought_next_month = worth_by(:next_month, lines, terms) - own_worth
+    bought_next_month = rounded_worth_by(:next_month, lines, terms) - at_own_rates
     least = size_of(own_rates_gap) - size_of(sold_next_month(lines) - bought_next_month)
     size_of(i128(result.unexplained)) * cent
       >= least * terms.seller_rate.units - rounding(lines, terms) - cent
@@ -227,14 +227,14 @@ fn split_by_books(lines: [Entry], terms: Terms) -> Split {
   }
 
   slack = terms.slack(lines.size)
-  converted = worth_by(:this_month, lines, terms)
-  worth = if (sold - converted).abs() <= slack { sold } else { converted }
-  late = timing_part(sold - worth, lines, terms, slack)
+  converted = rounded_worth_by(:this_month, lines, terms)
+  accepted = if (sold - converted).abs() <= slack { sold } else { converted }
+  late = timing_part(sold - accepted, lines, terms, slack)
 
   // These are the stops on the way from the buyer's figure to the seller's. Each part is the step
   // from one stop to the next, so however those are rounded, the parts add up.
-  at_sellers_rate = in_group_currency(worth, terms.seller_rate)
-  after_next_month = in_group_currency(worth + late, terms.seller_rate)
+  at_sellers_rate = in_group_currency(accepted, terms.seller_rate)
+  after_next_month = in_group_currency(accepted + late, terms.seller_rate)
 
   // For the bounds on the unexplained part.
   spec rate = terms.seller_rate.units
@@ -242,7 +242,7 @@ fn split_by_books(lines: [Entry], terms: Terms) -> Split {
   spec least = most - size_of(gap_in(lines, terms, :next_month)) - slack
   proof keeps_bounds(
     sold,
-    worth + late,
+    accepted + late,
     i128(in_sellers_books),
     i128(after_next_month),
     rate,
@@ -251,7 +251,7 @@ fn split_by_books(lines: [Entry], terms: Terms) -> Split {
   )
 
   // For the bound on exchange.
-  prove converted == own_worth and bought == booked(lines, :purchase)
+  prove converted == at_own_rates and bought == booked(lines, :purchase)
   prove rounding(lines, terms) == slack * rate
 
   Split {
@@ -298,8 +298,8 @@ spec fn shows_gap(found: Split, gap: Int, rate: Rate) -> Bool {
 }
 
 // What the purchases were worth when they were booked, less what they're worth at the month's end.
-spec fn movement(worth: Int, lines: [Entry], terms: Terms) -> Int {
-  worth * terms.seller_rate.units - booked(lines, :purchase) * terms.buyer_rate.units
+spec fn movement(at_own_rates: Int, lines: [Entry], terms: Terms) -> Int {
+  at_own_rates * terms.seller_rate.units - booked(lines, :purchase) * terms.buyer_rate.units
 }
 
 // Half of a smallest unit for each line, up to 100 lines.

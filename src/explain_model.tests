@@ -86,7 +86,7 @@ fn has_both_signs(lines: [Booking]) -> Bool {
 }
 
 // What the purchases up to a month's end are worth to the seller. `near` is two lines' rounding.
-fn worth_by(month: Int, bill: [Booking], seller: Sister, buyer: Sister, near: Int) -> Int {
+fn rounded_worth_by(month: Int, bill: [Booking], seller: Sister, buyer: Sister, near: Int) -> Int {
   var sales = bill.filter(line => line.is_sale)
   purchases = bill.filter(line => not line.is_sale).sorted_by(line => line.day)
   if not has_both_signs(sales) { sales.clear() }
@@ -121,7 +121,7 @@ fn worth_by(month: Int, bill: [Booking], seller: Sister, buyer: Sister, near: In
 // The seller's lead at a month's end.
 fn lead(month: Int, bill: [Booking], seller: Sister, buyer: Sister, near: Int) -> Int {
   bill.filter(line => line.is_sale and month_of(line.day) <= month).sum(line => line.amount)
-    - worth_by(month, bill, seller, buyer, near)
+    - rounded_worth_by(month, bill, seller, buyer, near)
 }
 
 fn expected_parts(bill: [Booking], seller: Sister, buyer: Sister, month: Int) -> Parts {

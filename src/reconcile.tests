@@ -30,25 +30,25 @@ test "the largest amounts at the most extreme rates don't overflow" {
 
 // ## Books that agree exactly
 
-// How the buyer has booked a sale in many small parts.
-type Parts = under_one_reference | each_with_its_own | with_a_reversal | with_credit_notes
+// How the buyer has booked a sale in many small lines.
+type Habit = under_one_reference | each_with_its_own | with_a_reversal | with_credit_notes
 
 test "books that agree exactly at the controller's rates have nothing unexplained" (seed: Int) {
-  parts = each(Parts.all)
+  habit = each(Habit.all)
   var rng = random.new(seed)
 
   // Rates are in millionths. With only two, the purchases tend to be rounded the same way.
   (unit, to) = ([1, 10, 1000][rng.below(3)], [1_000_000, 900_000, 3_260_001][rng.below(3)])
   rates = [0, 1].map(_ => 1 + rng.below([30, 10_000, 1_000_000][rng.below(3)]))
-  days = [1, 28, if parts == :each_with_its_own { 31 } else { 1500 }][rng.below(3)]
+  days = [1, 28, if habit == :each_with_its_own { 31 } else { 1500 }][rng.below(3)]
   (size, count) = (1 + rng.below(100), 1 + rng.below(3000))
 
   var bought = List<(Int, Int, Int)>(), lines = List<Entry>()
   for n in 0..count {
     (day, from) = (31 - n % days, rates[n % days % 2])
     bought.push((size, day, from))
-    if parts == :with_a_reversal and n == 0 { bought += [(7, day, from), (-7, day, from)] }
-    if parts == :with_credit_notes {
+    if habit == :with_a_reversal and n == 0 { bought += [(7, day, from), (-7, day, from)] }
+    if habit == :with_credit_notes {
       bought.push((-3 * size, day, from))
 
       // The seller's is to the nearest unit, so that's the one which serves for this purchase.
@@ -58,12 +58,12 @@ test "books that agree exactly at the controller's rates have nothing unexplaine
   }
 
   // With these, no shorter span is within rounding of the sale, which would pair it first.
-  if parts == :each_with_its_own { bought += [(1000, 31, to), (1000, 32 - days, to)] }
+  if habit == :each_with_its_own { bought += [(1000, 31, to), (1000, 32 - days, to)] }
 
   // One more purchase makes the total a whole number of the seller's units.
   total = bought.sum(((amount, _, from)) => amount * from)
   last_rate = to - total.floor_mod(to)
-  bought.push((1, if parts == :each_with_its_own { 31 } else { 31 - days }, last_rate))
+  bought.push((1, if habit == :each_with_its_own { 31 } else { 31 - days }, last_rate))
   lines.push(
     sale(
       "A",
@@ -73,7 +73,7 @@ test "books that agree exactly at the controller's rates have nothing unexplaine
   )
 
   for n, (amount, day, from) in bought {
-    reference = if parts == :each_with_its_own { "T-{n}" } else { "A" }
+    reference = if habit == :each_with_its_own { "T-{n}" } else { "A" }
     conversion = Conversion { from: Rate.units(from * 1_000_000), to: Rate.units(to * 1_000_000) }
     lines.push(converted(purchase(reference, Books(amount), day), conversion))
   }

@@ -16,8 +16,8 @@ const separators = ascii_set(",;+")
 // "INV-0042; inv 7" names inv-42 and inv-7.
 pub fn key(reference: Str) -> Key {
   var names = List<Text>()
-  for part in reference.split_in(separators) {
-    name = standard_spelling(part)
+  for listed in reference.split_in(separators) {
+    name = standard_spelling(listed)
     if not name.is_empty() { names.push(name) }
   }
 

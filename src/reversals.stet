@@ -6,11 +6,12 @@ import ./entries { Entry, Period, Side, Terms }
 import ./money { Thousandths }
 import ./worth { Conversion, Worth, grains, is_nearest }
 
-// Returns the worth of the purchases that are booked by the end of a period.
-pub fn worth_by(end: Period, lines: [Entry], terms: Terms) -> Thousandths {
+// Returns the worth of the purchases that are booked by the end of a period, to the nearest
+// thousandth.
+pub fn rounded_worth_by(end: Period, lines: [Entry], terms: Terms) -> Thousandths {
   // With nothing to undo, each purchase keeps the rates of its own date. Only their total is
   // rounded.
-  claim if has_one_sign(lines, :purchase) { is_nearest(result, own_worth_by(end, lines)) }
+  claim if has_one_sign(lines, :purchase) { is_nearest(result, grains_by(end, lines)) }
 
   // Purchases that come to nothing are worth nothing, unless one may be a real credit note.
   claim if has_one_sign(lines, :sale) and amount_by(end, lines) == 0 { result == 0 }
@@ -48,7 +49,7 @@ pub fn worth_by(end: Period, lines: [Entry], terms: Terms) -> Thousandths {
 }
 
 fn at_own_rates(end: Period, lines: [Entry]) -> Worth {
-  claim result.in_grains() == own_worth_by(end, lines)
+  claim result.in_grains() == grains_by(end, lines)
   claim if is_one_currency(lines) { result.in_grains() == amount_by(end, lines) * grains }
 
   var sum = Worth.of(0)
@@ -158,10 +159,10 @@ spec fn amount_by(end: Period, lines: [Entry]) -> Int {
 // Whether the booked purchases come to this amount, but for the grain that each conversion may
 // lose.
 pub spec fn are_worth_exactly(lines: [Entry], amount: Int) -> Bool {
-  0 <= amount * grains - own_worth_by(:this_month, lines) <= lines.size
+  0 <= amount * grains - grains_by(:this_month, lines) <= lines.size
 }
 
-spec fn own_worth_by(end: Period, lines: [Entry]) -> Int {
+spec fn grains_by(end: Period, lines: [Entry]) -> Int {
   lines.sum(line => if is_bought_by(end, line) { line.worth.in_grains() } else { 0 })
 }
 

@@ -70,32 +70,34 @@ fn upload_csv(me: Accountant, edit tx: Tx, body: http.TextBody) -> Uploaded {
 }
 
 fn read_csv(text: Str, own: Company) -> List<NewLine> {
-  check_marks(text, own)
+  check_owner(text, own)
   options = csv.RecordOptions { allow_missing: ["bill_currency", "bill_amount"], trim_cells: true }
   csv.decode<NewLine>(text, ',', options)
 }
 
 // A column whose cells have to be empty, or else the caller's `own`.
-data Mark { position: Size, name: Text, own: Text }
+data OwnerColumn { position: Size, name: Text, own: Text }
 
-// Fails if a row is marked with another company or currency.
-fn check_marks(text: Str, own: Company) {
-  var file = csv.named_reader(text, ','), marks = List<Mark>()
+// Fails if a row names another company or currency.
+fn check_owner(text: Str, own: Company) {
+  var file = csv.named_reader(text, ','), columns = List<OwnerColumn>()
   for position, heading in file.names {
     name = unicode.trim(heading).lower_ascii()
-    if name == "company" { marks.push(Mark { position, name, own: own.code }) }
-    if name == "currency" { marks.push(Mark { position, name, own: own.currency }) }
+    if name == "company" { columns.push(OwnerColumn { position, name, own: own.code }) }
+    if name == "currency" {
+      columns.push(OwnerColumn { position, name, own: own.currency })
+    }
   }
 
-  if marks.is_empty() { return }
+  if columns.is_empty() { return }
 
   var at = 0
   while file.next() {
-    for mark in marks {
-      cell = unicode.trim(file.row[mark.position])
-      if not cell.is_empty() and not cell.equals_no_case_ascii(mark.own) {
+    for column in columns {
+      cell = unicode.trim(file.row[column.position])
+      if not cell.is_empty() and not cell.equals_no_case_ascii(column.own) {
         not_mine = error.bad_request("must be empty or your own, on line {file.line}")
-        fail error.with_field(not_mine, "lines[{at}].{mark.name}")
+        fail error.with_field(not_mine, "lines[{at}].{column.name}")
       }
     }
 

@@ -139,12 +139,12 @@ test "moving a late line on by a month doesn't put its difference off again" {
   })
 }
 
-// ## Rows that are marked with a company or a currency
+// ## Rows that name a company or a currency
 
 // Sends a sale to FR for each item of `cells`, which go under `headings`.
-fn send_marked(accountant: TestClient, headings: Str, cells: [Text]) -> Reply {
+fn send_with_columns(accountant: TestClient, headings: Str, cells: [Text]) -> Reply {
   var file = "{headings},number,counterparty,side,reference,date,amount\n"
-  for at, marks in cells { file += "{marks},{at},FR,sale,INV-{at},2027-01-15,100\n" }
+  for at, extra in cells { file += "{extra},{at},FR,sale,INV-{at},2027-01-15,100\n" }
   accountant.post("/lines/csv", file, :text)
 }
 
@@ -152,13 +152,14 @@ test "a file with another currency or company in it is refused whole" {
   with_group(() => {
     (de, _, _) = (new_company("DE"), new_company("FR"), new_company("US", "USD"))
     for (heading, own, other) in [("currency", "EUR", "USD"), ("Company", "DE", "US")] {
-      reply = send_marked(de, heading, [own, other])
+      reply = send_with_columns(de, heading, [own, other])
       expect reply.status() == 400 and reply.text_at("field") == "lines[1].{heading.lower_ascii()}"
       expect reply.text_at("error").contains("line 3")
     }
 
     expect de.get("/lines").int_at("items.size") == 0
-    expect send_marked(de, "currency,company,memo", [" eur ,de,x", ",,y"]).int_at("added") == 2
+    expect send_with_columns(de, "currency,company,memo", [" eur ,de,x", ",,y"]).int_at("added")
+      == 2
   })
 }
 
@@ -170,7 +171,9 @@ fn drawn_spelling(edit rng: random.Rng, word: Str) -> Text {
   if rng.below(4) == 0 { "\"{padded}\"" } else { padded }
 }
 
-test "a file is accepted just if every mark is empty or mine, however it's spelled" (seed: Int) {
+test "a file is accepted just if every company and currency is empty or mine, however it's spelled" (
+  seed: Int,
+) {
   var rng = random.new(seed)
   scenes.with_three_sisters(() => {
     de = scenes.accountant_of("DE")
@@ -187,9 +190,9 @@ test "a file is accepted just if every mark is empty or mine, however it's spell
         var cells = List<Text>()
         for column in columns {
           own = if column == "currency" { "eur" } else { "de" }
-          mark = [own, own, own, "", "", "", "eur", "de", "usd", "fr", "d e", "e"][rng.below(12)]
-          cells.push(drawn_spelling(edit rng, mark))
-          if column != "company name" and mark != "" and mark != own {
+          named = [own, own, own, "", "", "", "eur", "de", "usd", "fr", "d e", "e"][rng.below(12)]
+          cells.push(drawn_spelling(edit rng, named))
+          if column != "company name" and named != "" and named != own {
             wrong.push("lines[{at}].{column}")
           }
         }
@@ -197,7 +200,7 @@ test "a file is accepted just if every mark is empty or mine, however it's spell
         rows.push(cells.join(","))
       }
 
-      reply = send_marked(de, headings.join(","), rows)
+      reply = send_with_columns(de, headings.join(","), rows)
       if wrong.first() is some(field) {
         expect reply.status() == 400 and reply.text_at("field") == field
       } else {
@@ -210,17 +213,17 @@ test "a file is accepted just if every mark is empty or mine, however it's spell
   })
 }
 
-test "no route books a line that's marked as another's" {
-  (name, mark) = each(("currency", "USD"), ("company", "IT"))
+test "no route books a line that names another company or currency" {
+  (name, named) = each(("currency", "USD"), ("company", "IT"))
   scenes.with_three_sisters(() => {
     fr = scenes.accountant_of("FR")
-    line = line_json(accrual).put(name, mark)
+    line = line_json(accrual).put(name, named)
     expect fr.post("/adjustments", (copy line).put("reason", "In transit").finish()).status() == 400
     expect fr.post("/lines", lines_json(line)).status() == 400
 
-    // A spreadsheet may save a byte-order mark and blank rows.
+    // A spreadsheet may save a byte-order named and blank rows.
     header = "\u{feff}{name},number,counterparty,side,reference,date,amount"
-    file = "{header}\r\n,,,,,,\r\n\r\n{mark},1,DE,sale,A,2027-01-15,1\r\n"
+    file = "{header}\r\n,,,,,,\r\n\r\n{named},1,DE,sale,A,2027-01-15,1\r\n"
     reply = fr.post("/lines/csv", file, :text)
     expect reply.status() == 400 and reply.text_at("field") == "lines[0].{name}"
     expect reply.text_at("error").contains("line 4")
