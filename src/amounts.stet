@@ -2,7 +2,7 @@
 import time { Date }
 import ./documents { Documents, Rule, Scope }
 import ./entries { Side, Terms }
-import ./money { Thousandths }
+import ./money { Currency, Thousandths }
 import ./worth { Worth }
 
 // Any further apart, and equal amounts are likelier to be a coincidence or a monthly fee.
@@ -15,8 +15,8 @@ type Basis = bills | books
 // Some unpaired documents of one company, taken together.
 data Lot {
   documents: List<Size> = [],
-  currency: Text,  // of their bills, or empty if they go by the books
   worth: Worth = Worth.of(0),
+  currency: Currency,       // that `worth` is in
   rounded_lines: Size = 0,  // A bill's amount is exact, so it has none.
   date: Date,
 }
@@ -30,15 +30,15 @@ fn Lot.add(edit self, other: Lot) {
 
 pub fn pair(edit found: Documents, scope: Scope, terms: Terms) {
   for basis in bases(found, scope) {
-    sales = singles(found, :sale, scope, basis)
-    pair_lots(edit found, sales, singles(found, :purchase, scope, basis), terms, :amount)
+    sales = singles(found, :sale, scope, basis, terms)
+    pair_lots(edit found, sales, singles(found, :purchase, scope, basis, terms), terms, :amount)
   }
 
   for span in Span.all {
     for basis in bases(found, scope) {
       for side in Side.all {
-        others = batches(summable(found, side.opposite(), scope, basis), span)
-        pair_lots(edit found, singles(found, side, scope, basis), others, terms, :sum)
+        others = batches(summable(found, side.opposite(), scope, basis, terms), span)
+        pair_lots(edit found, singles(found, side, scope, basis, terms), others, terms, :sum)
       }
     }
   }
@@ -58,14 +58,14 @@ fn bases(found: Documents, scope: Scope) -> List<Basis> {
   }
 }
 
-fn singles(found: Documents, side: Side, scope: Scope, basis: Basis) -> List<Lot> {
+fn singles(found: Documents, side: Side, scope: Scope, basis: Basis, terms: Terms) -> List<Lot> {
   var lots = List<Lot>()
   for at, document in found.all {
     if document.side != side or not found.is_unpaired(at) { continue }
     total = document.total(scope)
-    (currency, worth, rounded_lines): (Str, Worth, Size) = match basis {
+    (currency, worth, rounded_lines): (Currency, Worth, Size) = match basis {
       :bills => (total.bill_currency else continue, Worth.of(total.bill_amount), 0)
-      :books => ("", total.worth, total.lines)
+      :books => (terms.seller_currency, total.worth, total.lines)
     }
 
     if worth.sign() != 0 {
@@ -134,8 +134,8 @@ fn pair_sorted(edit found: Documents, heads: [Lot], others: [Lot], terms: Terms,
 // A document that next month's lines turn from one into the other would still cancel the rest of a
 // sum in this month's figures, so it's left out. So is one that's billed as one and booked as the
 // other, since a sum of bills may yet be split by the books.
-fn summable(found: Documents, side: Side, scope: Scope, basis: Basis) -> List<Lot> {
-  singles(found, side, scope, basis).filter(lot => {
+fn summable(found: Documents, side: Side, scope: Scope, basis: Basis, terms: Terms) -> List<Lot> {
+  singles(found, side, scope, basis, terms).filter(lot => {
     booked = found.all[lot.documents[0]].booked
     opposite = -lot.worth.sign()
     booked.worth.sign() != opposite and (basis == :books or booked.bill_amount.sign() != opposite)
@@ -154,7 +154,7 @@ fn Span.start(self, date: Date) -> Date {
 }
 
 fn batches(lots: [Lot], span: Span) -> List<Lot> {
-  var spans = Map<(Date, Bool, Text), Lot>()
+  var spans = Map<(Date, Bool, Currency), Lot>()
   for lot in lots {
     empty = Lot { currency: lot.currency, date: lot.date }
     spans.get_or_insert((span.start(lot.date), lot.worth.sign() > 0, copy lot.currency), empty)
@@ -170,8 +170,8 @@ const max_combined = 12
 
 // Pairs a document with the only combination of the other company's that adds up to it.
 fn pair_combinations(edit found: Documents, side: Side, scope: Scope, basis: Basis, terms: Terms) {
-  heads = singles(found, side, scope, basis)
-  others = summable(found, side.opposite(), scope, basis)
+  heads = singles(found, side, scope, basis, terms)
+  others = summable(found, side.opposite(), scope, basis, terms)
   if heads.size + others.size > max_searched { return }
 
   for head in heads {

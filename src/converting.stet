@@ -104,6 +104,7 @@ pub fn terms(month: Month, billed: [Entry], seller: Company, buyer: Company) -> 
     to_sellers_currency(month, end, seller, buyer).rounded(money.smallest_unit(buyer.decimals))
   larger_unit = max(money.smallest_unit(seller.decimals), Int(buyers_unit))
   Terms {
+    seller_currency: seller.currency,
     seller_rate: rate(month, seller.currency, end),
     buyer_rate: rate(month, buyer.currency, end),
     bill_rates: closing_bill_rates(month, billed),

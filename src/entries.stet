@@ -40,6 +40,8 @@ pub data Entry {
 pub fn Entry.is_booked(self) -> Bool { @period != :next_month }
 
 pub data Terms {
+  seller_currency: Currency,
+
   // The rates at the end of the month.
   seller_rate: Rate,
   buyer_rate: Rate,

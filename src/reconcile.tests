@@ -24,7 +24,7 @@ test "the largest amounts at the most extreme rates don't overflow" {
   largest = purchase("A", each(1_000_000_000_000, -1_000_000_000_000))
   lines =
     List.filled(100_000, converted(largest, Conversion { from: high, to: low })) + [sale("A", 1)]
-  terms = Terms { seller_rate: high, buyer_rate: high, rounding_unit: 0 }
+  terms = Terms { ..one_currency, seller_rate: high, buyer_rate: high }
   expect "{Totals(differences(lines, terms)).gross_unexplained}".size >= 37
 }
 
@@ -78,6 +78,6 @@ test "books that agree exactly at the controller's rates have nothing unexplaine
     lines.push(converted(purchase(reference, Books(amount), day), conversion))
   }
 
-  terms = Terms { seller_rate: 100, buyer_rate: 1, rounding_unit: unit }
+  terms = Terms { ..one_currency, seller_rate: 100, rounding_unit: unit }
   expect differences(lines, terms).map(found => found.split.is_agreed()) == [true]
 }

@@ -4,10 +4,20 @@ import ./entries { Bill, Entry, Period, Side, Terms }
 import ./money { Currency, Rate }
 import ./worth { Conversion, Worth }
 
-pub const one_currency = Terms { seller_rate: 1, buyer_rate: 1, rounding_unit: 0 }
+pub const one_currency = Terms {
+  seller_currency: "EUR",
+  seller_rate: 1,
+  buyer_rate: 1,
+  rounding_unit: 0,
+}
 
 // The buyer's currency closes at 0.80, and both have cents.
-pub const two_currencies = Terms { seller_rate: 1, buyer_rate: 0.8, rounding_unit: 10 }
+pub const two_currencies = Terms {
+  seller_currency: "EUR",
+  seller_rate: 1,
+  buyer_rate: 0.8,
+  rounding_unit: 10,
+}
 
 pub type Books = Decimal(3)
 
