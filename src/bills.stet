@@ -52,9 +52,7 @@ fn are_comparable(lines: [Entry], currency: Currency) -> Bool {
 
 // Whether the booked purchases come to nothing, though their bills don't.
 fn has_unbooked_bills(lines: [Entry]) -> Bool {
-  bought =
-    lines.sum(line => if line.side == :purchase and line.is_booked() { line.amount } else { 0 })
-  bought == 0 and total(lines, :purchase) != 0
+  entries.in_books(lines, :purchase) == 0 and total(lines, :purchase) != 0
 }
 
 // What the bills of one company's booked lines add up to.

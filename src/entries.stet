@@ -39,6 +39,11 @@ pub data Entry {
 
 pub fn Entry.is_booked(self) -> Bool { @period != :next_month }
 
+// What one company's booked lines add up to, in its own currency.
+pub fn in_books(lines: [Entry], side: Side) -> Thousandths {
+  lines.sum(line => if line.side == side and line.is_booked() { line.amount } else { 0 })
+}
+
 pub data Terms {
   seller_currency: Currency,
 
@@ -57,7 +62,10 @@ const max_rounded_lines = 100
 
 // How far apart the two sides of this many lines can be, just from rounding a conversion.
 pub fn Terms.slack(self, lines: Size) -> Thousandths {
-  claim 0 <= result <= 50 * @rounding_unit
+  claim 0 <= result <= @most_slack()
 
   i128(@rounding_unit) * min(lines, max_rounded_lines) / 2
 }
+
+// Rounding is allowed half a unit for each line, and counts at most 100 lines.
+pub spec fn Terms.most_slack(self) -> Int { 100 / 2 * @rounding_unit }
