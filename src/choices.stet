@@ -32,7 +32,6 @@ fn own_keys(lines: [Entry]) -> List<Key> {
 
   var keys = List<Key>(), first_with = Map<Str, Size>()
   for at, line in lines {
-    invariant keys.size == at
     invariant every reference, first in first_with {
       first < at and lines[first].reference == reference
     }

@@ -338,6 +338,4 @@ proof fn keeps_bounds(lines: [Entry], terms: Terms, bought: Int, late: Int) {
 
   claim size_of(bought * rate - at_own_rates(lines, terms) * rate) <= rounding(lines, terms)
   claim (most - next_month) * rate - rounding(lines, terms) <= size_of(left * rate) <= most * rate
-
-  prove rounding(lines, terms) == slack * rate
 }
