@@ -87,7 +87,13 @@ fn Lot.is_before(self, other: Lot) -> Bool {
 }
 
 // Pairs single documents with lots that agree with them. The nearest dates go first.
-fn pair_lots(edit found: Documents, heads: [Lot], others: [Lot], terms: Terms, rule: Rule) {
+fn pair_lots(
+  edit found: Documents,
+  take heads: List<Lot>,
+  take others: List<Lot>,
+  terms: Terms,
+  rule: Rule,
+) {
   (heads_by_day, others_by_day) = (by_day(heads), by_day(others))
   for distance in 0..=max_days_apart {
     for day, on_day in heads_by_day {
@@ -101,11 +107,10 @@ fn pair_lots(edit found: Documents, heads: [Lot], others: [Lot], terms: Terms, r
 }
 
 // Each day's lots are in order of worth, and then of currency.
-fn by_day(lots: [Lot]) -> Map<Int, List<Lot>> {
+fn by_day(take lots: List<Lot>) -> Map<Int, List<Lot>> {
+  lots.sort_by(each => (each.date, each.worth.rounded(), each.currency[..]))
   var days = Map<Int, List<Lot>>()
-  for lot in lots.sorted_by(each => (each.date, each.worth.rounded(), each.currency[..])) {
-    days.get_or_insert(lot.date.day_number(), []).push(lot)
-  }
+  for lot in take lots { days.get_or_insert(lot.date.day_number(), []).push(lot) }
 
   days
 }
@@ -135,11 +140,14 @@ fn pair_sorted(edit found: Documents, heads: [Lot], others: [Lot], terms: Terms,
 // sum in this month's figures, so it's left out. So is one that's billed as one and booked as the
 // other, since a sum of bills may yet be split by the books.
 fn summable(found: Documents, side: Side, scope: Scope, basis: Basis, terms: Terms) -> List<Lot> {
-  singles(found, side, scope, basis, terms).filter(lot => {
+  var lots = singles(found, side, scope, basis, terms)
+  lots.retain(lot => {
     booked = found.all[lot.documents[0]].booked
     opposite = -lot.worth.sign()
     booked.worth.sign() != opposite and (basis == :books or booked.bill_amount.sign() != opposite)
   })
+
+  lots
 }
 
 // How much a company may book as one line.
@@ -156,9 +164,8 @@ fn Span.start(self, date: Date) -> Date {
 fn batches(lots: [Lot], span: Span) -> List<Lot> {
   var spans = Map<(Date, Bool, Currency), Lot>()
   for lot in lots {
-    empty = Lot { currency: lot.currency, date: lot.date }
-    spans.get_or_insert((span.start(lot.date), lot.worth.sign() > 0, copy lot.currency), empty)
-      .add(lot)
+    key = (span.start(lot.date), lot.worth.sign() > 0, copy lot.currency)
+    spans.get_or_insert_by(key, () => Lot { currency: lot.currency, date: lot.date }).add(lot)
   }
 
   spans.values().filter(batch => batch.documents.size > 1)

@@ -59,6 +59,7 @@ fn one_way(month: Month, open: [Line], seller: Company, buyer: Company) -> List<
 pub fn Statement.line(self, entry: Entry) -> read Line { @lines[entry.id] }
 
 pub fn Statement.answers_about(self, found: Difference) -> List<Answer> {
+  if @answers.is_empty() { return [] }  // This saves hashing its lines.
   @answers.get(id_of(found)) else []
 }
 
