@@ -64,7 +64,7 @@ pub fn total(lines: [Entry], side: Side) -> Thousandths {
 
 // ## For the claims
 
-// NOTES.md's test, in its own words.
+// README.md's test, in its own words.
 pub spec fn goes_by_bills(lines: [Entry]) -> Bool {
   passes(lines, with_next_month: true)
     or (passes(lines, with_next_month: false) and bill_gap(lines) == 0)

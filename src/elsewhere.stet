@@ -202,7 +202,7 @@ fn Search.mark(self, line: Line) -> Mark? {
 
 // ## For the claims
 
-// These three are NOTES.md's rules, in its own words.
+// These three are the rules in README.md and NOTES.md, in their own words.
 spec fn Search.could_be(self, line: Line, other: Line) -> Bool {
   other.company == @sister.code
     and other.counterparty != @own.code

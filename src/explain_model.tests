@@ -1,4 +1,4 @@
-// Several months in two currencies, against a plain model of NOTES.md's rules for explaining. The
+// Several months in two currencies, against a plain model of the rules for explaining. The
 // model shares no code with the server, and does its own rounding.
 import keys
 import random

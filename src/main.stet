@@ -1,5 +1,5 @@
 // Reconciles what a group's companies bill each other. Any number of copies can share the database.
-// database.stet has the tables, access.stet says who may do what, and NOTES.md lists the rules.
+// database.stet has the tables, access.stet says who may do what, and AGENTS.md maps the rest.
 
 import cores
 import keys

@@ -7,7 +7,7 @@ import urllib.error
 import urllib.request
 from concurrent.futures import ThreadPoolExecutor
 
-CONTROLLER = "a controller's token for this test"
+CONTROLLER = "the-controllers-token-for-this-test"
 PORTS = [int(os.environ["PORT"]), int(os.environ["PORT"]) + 1]
 MAX_COMPANIES, MAX_REQUEST_LINES, MAX_OPEN_LINES = 300, 10_000, 50_000
 MAX_CARRIED_LINES, MAX_CARRIED_REFERENCES, MAX_CARRIED_BYTES = 2_000_000, 250_000, 400_000_000
@@ -127,8 +127,8 @@ def at_once(work, count):
         list(pool.map(work, range(count)))
 
 
-# Runs `work` in a group that reports in euros, with a limit of 50.
-def with_servers(work):
+# Runs `work` in a group that reports in euros. With no limit, the group isn't set up yet.
+def with_servers(work, limit=50):
     servers = [
         subprocess.Popen(
             [os.environ["PROGRAM"]],
@@ -139,7 +139,8 @@ def with_servers(work):
     try:
         for copy in range(len(servers)):
             wait_until_up(copy)
-        set_limit(50)
+        if limit is not None:
+            set_limit(limit)
         work()
     finally:
         for server in servers:
